@@ -1,0 +1,14 @@
+# Notes
+
+## Open questions about the spec
+- **What is a pixel?** The spec says only "integer". Here it's 1 to 4 channels of 8 bits each.
+- **Which filters, exactly?** The spec names kinds and gives no arithmetic. README.md defines a Gaussian blur, a box blur, an unsharp mask, a shrink by a whole factor and a weighted blend.
+- **What counts as scratch memory?** Here it's every buffer that a run makes: each thread's tile buffers and line buffers, and the stages that are stored whole. The caller's inputs and output don't count, and nor do the plan, the lists' headers or the threads' stacks.
+
+## Rules that must always hold
+1. Every pixel is what I'd get by running each filter over the whole picture in turn, whatever the tile size, the thread count or the stages that were stored.
+2. No seams: a tile's halo has every pixel that its filters read.
+3. A plan never needs more scratch memory than I allowed, and a run never holds more than its plan says.
+4. A chain that can't be fitted is refused before any work starts, and I'm told a limit that is enough.
+5. A bad size, setting or input is refused with a reason, and changes nothing.
+6. Scratch buffers are reused: working on a tile allocates nothing.
