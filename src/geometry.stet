@@ -1,0 +1,102 @@
+// Sizes and parts of pictures, and the arithmetic of halos.
+
+// This keeps the largest picture, at 2^46 bytes, within what a list can hold.
+pub const max_side = 1 << 22
+pub const max_channels = 4
+
+pub type Side = Int where 1 <= it <= max_side
+pub type Channels = Int where 1 <= it <= max_channels
+pub type Position = Int where 0 <= it <= max_side
+
+// A picture's samples go row by row from the top, with each pixel's channels side by side.
+pub data Shape { width: Side, height: Side, channels: Channels }
+
+pub fn Shape.row_size(self) -> Size { @width * @channels }
+
+pub fn Shape.sample_count(self) -> Size { @row_size() * @height }
+
+Shape is Shown {
+  fn text(self) -> Text { "{@width}x{@height}x{@channels}" }
+}
+
+// The columns or rows from start up to end, which is left out.
+pub data Span { start: Position, end: Position } where start <= end
+
+pub fn Span.size(self) -> Position { @end - @start }
+
+pub fn Span.covers(self, other: Span) -> Bool { @start <= other.start and other.end <= @end }
+
+pub data Region { columns: Span, rows: Span }
+
+pub fn Region.whole(shape: Shape) -> Region {
+  Region {
+    columns: Span { start: 0, end: shape.width },
+    rows: Span { start: 0, end: shape.height },
+  }
+}
+
+// Says which part of an earlier picture is needed to make a part of a later one. It's the same
+// along both axes: positions are multiplied by scale, and then halo more are added at each end.
+pub data Reach { scale: Side, halo: Position }
+
+pub const same_pixels = Reach { scale: 1, halo: 0 }
+const whole_picture = Reach { scale: 1, halo: max_side }
+
+// Returns what a tile needs of an earlier picture that's `side` pixels long on this axis.
+pub fn Reach.span(self, tile: Span, side: Side) -> Span {
+  claim result.end <= side
+  claim result.size() <= @extent(tile.size(), side)
+
+  if @halo >= side { return Span { start: 0, end: side } }
+  Span {
+    start: (tile.start * @scale - @halo).clamp(0, side),
+    end: min(tile.end * @scale + @halo, side),
+  }
+}
+
+pub fn Reach.region(self, tile: Region, shape: Shape) -> Region {
+  Region { columns: @span(tile.columns, shape.width), rows: @span(tile.rows, shape.height) }
+}
+
+// Returns the longest span that a tile of this length can need, wherever it is.
+pub fn Reach.extent(self, tile_size: Position, side: Side) -> Position {
+  min(tile_size * @scale + 2 * @halo, side)
+}
+
+// Takes one step backward: if a tile needs `self` of a filter's result, and the filter has this
+// footprint, returns what the tile needs of the filter's source. Nothing is lost by stopping at
+// max_side, since a reach that long takes in the rest of any picture.
+pub fn Reach.through(self, footprint: Reach) -> Reach {
+  Reach {
+    scale: min(@scale * footprint.scale, max_side),
+    halo: min(@halo * footprint.scale + footprint.halo, max_side),
+  }
+}
+
+// Returns a reach that serves two readers of one picture. Their scales can differ only where
+// shrinks by different factors happened to round to one size, which takes a very small result.
+pub fn Reach.merged(self, other: Reach) -> Reach {
+  if @scale != other.scale { return whole_picture }
+  Reach { scale: @scale, halo: max(@halo, other.halo) }
+}
+
+// All that a filter reads for its part of a tile is inside the part of its source that's made.
+pub proof fn halo_covers_the_footprint(
+  reach: Reach,
+  footprint: Reach,
+  tile: Span,
+  side: Side,
+  source_side: Side,
+) {
+  require tile.size() > 0, source_side <= side * footprint.scale
+  require reach.span(tile, side).size() > 0
+
+  spec made = reach.through(footprint).span(tile, source_side)
+  claim made.covers(footprint.span(reach.span(tile, side), source_side))
+}
+
+// A picture with two readers is made large enough for both.
+pub proof fn merged_halo_covers_both(first: Reach, second: Reach, tile: Span, side: Side) {
+  claim first.merged(second).span(tile, side).covers(first.span(tile, side))
+  claim first.merged(second).span(tile, side).covers(second.span(tile, side))
+}

@@ -1,0 +1,26 @@
+const blur_by_3 = Reach { scale: 1, halo: 3 }
+const halve = Reach { scale: 2, halo: 0 }
+
+test "a halo stops at the picture's edges" {
+  expect blur_by_3.span(Span { start: 10, end: 20 }, 100) == Span { start: 7, end: 23 }
+  expect blur_by_3.span(Span { start: 2, end: 98 }, 100) == Span { start: 0, end: 100 }
+  expect halve.span(Span { start: 2, end: 4 }, 7) == Span { start: 4, end: 7 }
+}
+
+test "halos add up, and a shrink multiplies those that come after it" {
+  expect blur_by_3.through(blur_by_3) == Reach { scale: 1, halo: 6 }
+  expect blur_by_3.through(halve) == Reach { scale: 2, halo: 6 }
+  expect halve.through(blur_by_3) == Reach { scale: 2, halo: 3 }
+}
+
+test "two readers get the wider halo, or the whole picture if their scales differ" {
+  tile = Span { start: 1, end: 2 }
+  expect blur_by_3.merged(same_pixels) == blur_by_3
+  expect blur_by_3.merged(halve).span(tile, 50) == Span { start: 0, end: 50 }
+}
+
+test "any number of shrinks can follow each other" {
+  var reach = blur_by_3
+  for _ in 0..100 { reach = reach.through(halve) }
+  expect reach.span(Span { start: 0, end: 1 }, max_side).size() == max_side
+}
