@@ -1,0 +1,72 @@
+import random
+import ./geometry { Channels, Region, Span }
+import /testing/plain { Picture }
+
+// Widths reach past 128 samples, so that every size of block is used.
+type Width = Int where 1 <= it <= 150
+type Height = Int where 1 <= it <= 12
+data Sample { width: Width, height: Height, channels: Channels, seed: u64 }
+
+fn Sample.picture(self) -> Picture { plain.noise(@width, @height, @channels, @seed) }
+
+fn shape_of(picture: Picture) -> Shape {
+  Shape { width: picture.width, height: picture.height, channels: picture.channels }
+}
+
+fn cropped(picture: Picture, region: Region) -> List<u8> {
+  var samples = List<u8>()
+  for y in region.rows.start..region.rows.end {
+    for x in region.columns.start..region.columns.end {
+      for channel in 0..picture.channels { samples.push(u8(picture.at(x, y, channel))) }
+    }
+  }
+
+  samples
+}
+
+// Makes a region from nothing but its footprint, with lines that are left over from other work.
+fn apply_to(filter: Filter, source: Picture, region: Region) -> List<u8> {
+  shape = shape_of(source)
+  needed = filter.footprint().region(region, shape)
+  samples = cropped(source, needed)
+  row_size = region.columns.size() * shape.channels
+  var out = List.filled(row_size * region.rows.size(), u8(77))
+  var lines = Lines(filter.line_sizes(region.columns.size(), shape))
+  lines.narrow.fill(0xbeef)
+  lines.wide.fill(0xdead_beef)
+  layout = Layout { region, row_size, stride: row_size }
+  filter.apply(View { samples, shape, region: needed }, layout, edit out, edit lines)
+  out
+}
+
+fn any_span(edit rng: random.Rng, side: Int) -> Span {
+  start = rng.below(side)
+  Span { start, end: start + 1 + rng.below(side - start) }
+}
+
+fn expect_every_part_matches(filter: Filter, source: Picture, expected: Picture, seed: u64) {
+  expect apply_to(filter, source, Region.whole(shape_of(expected))) == expected.samples
+  var rng = random.new(seed)
+  for _ in 0..4 {
+    columns = any_span(edit rng, expected.width)
+    region = Region { columns, rows: any_span(edit rng, expected.height) }
+    expect apply_to(filter, source, region) == cropped(expected, region)
+  }
+}
+
+fn kernel_for(sigma: F64) -> Kernel { Kernel.of(sigma) else panic("a test's sigma is in range") }
+
+fn gray(width: Int, take samples: List<u8>) -> Picture {
+  Picture { width, height: samples.size / width, channels: 1, samples }
+}
+
+test "a blur spreads a line of light by its weights" {
+  source = gray(7, [0, 0, 0, 255, 0, 0, 0])
+  expect_every_part_matches(:blur(kernel_for(1.0)), source, gray(7, [1, 14, 62, 102, 62, 14, 1]), 1)
+}
+
+test "any part of a blur matches the plain one" (sample: Sample, sixteenths: u8) {
+  source = sample.picture()
+  kernel = kernel_for(F64(sixteenths) / 16.0)
+  expect_every_part_matches(:blur(kernel), source, plain.blur(source, kernel.weights), sample.seed)
+}

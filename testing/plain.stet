@@ -1,0 +1,47 @@
+// The filters as README.md defines them, over whole pictures and a sample at a time. Tests compare
+// the package with this, so it mustn't call any of the package's code.
+import random
+
+pub data Picture { width: Int, height: Int, channels: Int, samples: List<u8> }
+
+fn Picture.of(width: Int, height: Int, channels: Int, sample: fn(Int, Int, Int) -> Int) -> Picture {
+  var samples = List<u8>()
+  for y in 0..height {
+    for x in 0..width {
+      for channel in 0..channels { samples.push(u8(sample(x, y, channel))) }
+    }
+  }
+
+  Picture { width, height, channels, samples }
+}
+
+// Beyond its edges, a picture repeats the nearest pixel.
+pub fn Picture.at(self, x: Int, y: Int, channel: Int) -> Int {
+  @samples[(y.clamp(0, @height - 1) * @width + x.clamp(0, @width - 1)) * @channels + channel]
+}
+
+// Noise on a coarse pattern, so that there's detail left after a blur, and black and white to clip.
+pub fn noise(width: Int, height: Int, channels: Int, seed: u64) -> Picture {
+  var rng = random.new(seed)
+  Picture.of(width, height, channels, (x, y, channel) => {
+    (rng.below(256) + 100 * ((x / 5 + y / 3 + channel) % 3 - 1)).clamp(0, 255)
+  })
+}
+
+// Rounds to the nearest whole number, and a half upward.
+fn rounded(total: Int, divisor: Int) -> Int { (2 * total + divisor) / (2 * divisor) }
+
+pub fn blur(picture: Picture, weights: [u16]) -> Picture {
+  blur_along(blur_along(picture, weights, 0, 1), weights, 1, 0)
+}
+
+fn blur_along(picture: Picture, weights: [u16], step_x: Int, step_y: Int) -> Picture {
+  Picture.of(picture.width, picture.height, picture.channels, (x, y, channel) => {
+    var total = 0
+    for d in 1 - weights.size..weights.size {
+      total += weights[d.abs()] * picture.at(x + d * step_x, y + d * step_y, channel)
+    }
+
+    rounded(total, 256)
+  })
+}
