@@ -1,14 +1,16 @@
 // What the rest of the package needs to know about each kind of filter.
 import ./gaussian { Kernel }
 import ./geometry { Reach, Shape, Side }
+import ./mixing { Percent, Strength }
 import ./view { Layout, View }
 
-pub type Filter = blur(Kernel)
+pub type Filter = blur(Kernel) | sharpen(Kernel, Strength) | blend(Percent)
 
 // Says which pixels of its sources the filter reads to make a part of its result.
 pub fn Filter.footprint(self) -> Reach {
   match self {
-    :blur(kernel) => kernel.footprint()
+    :blur(kernel) | :sharpen(kernel, _) => kernel.footprint()
+    :blend(_) => geometry.same_pixels
   }
 }
 
@@ -23,16 +25,27 @@ pub fn Lines.new(sizes: LineSizes) -> Lines {
 // Returns the working space for a result that's up to this many pixels wide.
 pub fn Filter.line_sizes(self, width: Side, source: Shape) -> LineSizes {
   match self {
-    :blur(kernel) => LineSizes { narrow: kernel.line_size(width, source.channels) }
+    :blur(kernel) | :sharpen(kernel, _) => {
+      LineSizes { narrow: kernel.line_size(width, source.channels) }
+    }
+    :blend(_) => LineSizes {}
   }
 }
 
-// Makes one region of the filter's result. The source has to hold that region's footprint.
-pub fn Filter.apply(self, source: View, layout: Layout, edit out: [u8], edit lines: Lines) {
+// Makes one region of the filter's result. Each source has to hold that region's footprint.
+pub fn Filter.apply(self, sources: [View], layout: Layout, edit out: [u8], edit lines: Lines) {
+  source = sources[0]
   columns = layout.region.columns
   match self {
     :blur(kernel) => layout.each_row(edit out, (y, edit row) => {
       gaussian.blur_row(kernel, source, columns, y, edit row, edit lines.narrow)
+    })
+    :sharpen(kernel, strength) => layout.each_row(edit out, (y, edit row) => {
+      gaussian.blur_row(kernel, source, columns, y, edit row, edit lines.narrow)
+      mixing.sharpen_row(source.row(columns, y), strength, edit row)
+    })
+    :blend(percent) => layout.each_row(edit out, (y, edit row) => {
+      mixing.blend_row(source.row(columns, y), sources[1].row(columns, y), percent, edit row)
     })
   }
 }

@@ -25,17 +25,18 @@ fn cropped(picture: Picture, region: Region) -> List<u8> {
 }
 
 // Makes a region from nothing but its footprint, with lines that are left over from other work.
-fn apply_to(filter: Filter, source: Picture, region: Region) -> List<u8> {
-  shape = shape_of(source)
+fn apply_to(filter: Filter, sources: [Picture], region: Region) -> List<u8> {
+  shape = shape_of(sources[0])
   needed = filter.footprint().region(region, shape)
-  samples = cropped(source, needed)
+  parts = sources.map(source => cropped(source, needed))
+  views = parts.map(samples => View { samples, shape, region: needed })
   row_size = region.columns.size() * shape.channels
   var out = List.filled(row_size * region.rows.size(), u8(77))
   var lines = Lines(filter.line_sizes(region.columns.size(), shape))
   lines.narrow.fill(0xbeef)
   lines.wide.fill(0xdead_beef)
   layout = Layout { region, row_size, stride: row_size }
-  filter.apply(View { samples, shape, region: needed }, layout, edit out, edit lines)
+  filter.apply(views, layout, edit out, edit lines)
   out
 }
 
@@ -44,13 +45,13 @@ fn any_span(edit rng: random.Rng, side: Int) -> Span {
   Span { start, end: start + 1 + rng.below(side - start) }
 }
 
-fn expect_every_part_matches(filter: Filter, source: Picture, expected: Picture, seed: u64) {
-  expect apply_to(filter, source, Region.whole(shape_of(expected))) == expected.samples
+fn expect_every_part_matches(filter: Filter, sources: [Picture], expected: Picture, seed: u64) {
+  expect apply_to(filter, sources, Region.whole(shape_of(expected))) == expected.samples
   var rng = random.new(seed)
   for _ in 0..4 {
     columns = any_span(edit rng, expected.width)
     region = Region { columns, rows: any_span(edit rng, expected.height) }
-    expect apply_to(filter, source, region) == cropped(expected, region)
+    expect apply_to(filter, sources, region) == cropped(expected, region)
   }
 }
 
@@ -62,11 +63,38 @@ fn gray(width: Int, take samples: List<u8>) -> Picture {
 
 test "a blur spreads a line of light by its weights" {
   source = gray(7, [0, 0, 0, 255, 0, 0, 0])
-  expect_every_part_matches(:blur(kernel_for(1.0)), source, gray(7, [1, 14, 62, 102, 62, 14, 1]), 1)
+  expected = gray(7, [1, 14, 62, 102, 62, 14, 1])
+  expect_every_part_matches(:blur(kernel_for(1.0)), [source], expected, 1)
 }
 
 test "any part of a blur matches the plain one" (sample: Sample, sixteenths: u8) {
   source = sample.picture()
   kernel = kernel_for(F64(sixteenths) / 16.0)
-  expect_every_part_matches(:blur(kernel), source, plain.blur(source, kernel.weights), sample.seed)
+  expected = plain.blur(source, kernel.weights)
+  expect_every_part_matches(:blur(kernel), [source], expected, sample.seed)
+}
+
+test "a sharpen steepens an edge, and clips at white" {
+  source = gray(6, [100, 100, 100, 250, 250, 250])
+  expected = gray(6, [100, 100, 84, 255, 250, 250])
+  expect_every_part_matches(:sharpen(kernel_for(0.5), 100), [source], expected, 1)
+}
+
+test "any part of a sharpen matches the plain one" (sample: Sample, strength: Strength) {
+  source = sample.picture()
+  kernel = kernel_for(F64(sample.seed % 30) / 10.0)
+  expected = plain.sharpen(source, kernel.weights, strength)
+  expect_every_part_matches(:sharpen(kernel, strength), [source], expected, sample.seed)
+}
+
+test "a blend's percent is the second picture's share" {
+  sources = [gray(3, [0, 200, 255]), gray(3, [2, 100, 255])]
+  expect_every_part_matches(:blend(25), sources, gray(3, [1, 175, 255]), 1)
+}
+
+test "any part of a blend matches the plain one" (sample: Sample, percent: Percent) {
+  first = sample.picture()
+  second = Sample { ..sample, seed: sample.seed +% 1 }.picture()
+  expected = plain.blend(first, second, percent)
+  expect_every_part_matches(:blend(percent), [first, second], expected, sample.seed)
 }

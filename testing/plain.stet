@@ -45,3 +45,18 @@ fn blur_along(picture: Picture, weights: [u16], step_x: Int, step_y: Int) -> Pic
     rounded(total, 256)
   })
 }
+
+pub fn sharpen(picture: Picture, weights: [u16], percent: Int) -> Picture {
+  blurred = blur(picture, weights)
+  Picture.of(picture.width, picture.height, picture.channels, (x, y, channel) => {
+    original = picture.at(x, y, channel)
+    difference = original - blurred.at(x, y, channel)
+    (original + difference.sign() * rounded(difference.abs() * percent, 100)).clamp(0, 255)
+  })
+}
+
+pub fn blend(first: Picture, second: Picture, percent: Int) -> Picture {
+  Picture.of(first.width, first.height, first.channels, (x, y, channel) => {
+    rounded(first.at(x, y, channel) * (100 - percent) + second.at(x, y, channel) * percent, 100)
+  })
+}
