@@ -1,15 +1,17 @@
 // What the rest of the package needs to know about each kind of filter.
+import ./box { Radius }
 import ./gaussian { Kernel }
 import ./geometry { Reach, Shape, Side }
 import ./mixing { Percent, Strength }
 import ./view { Layout, View }
 
-pub type Filter = blur(Kernel) | sharpen(Kernel, Strength) | blend(Percent)
+pub type Filter = blur(Kernel) | box_blur(Radius) | sharpen(Kernel, Strength) | blend(Percent)
 
 // Says which pixels of its sources the filter reads to make a part of its result.
 pub fn Filter.footprint(self) -> Reach {
   match self {
     :blur(kernel) | :sharpen(kernel, _) => kernel.footprint()
+    :box_blur(radius) => box.footprint(radius)
     :blend(_) => geometry.same_pixels
   }
 }
@@ -28,6 +30,7 @@ pub fn Filter.line_sizes(self, width: Side, source: Shape) -> LineSizes {
     :blur(kernel) | :sharpen(kernel, _) => {
       LineSizes { narrow: kernel.line_size(width, source.channels) }
     }
+    :box_blur(radius) => LineSizes { wide: box.line_size(radius, width, source.channels) }
     :blend(_) => LineSizes {}
   }
 }
@@ -40,6 +43,7 @@ pub fn Filter.apply(self, sources: [View], layout: Layout, edit out: [u8], edit 
     :blur(kernel) => layout.each_row(edit out, (y, edit row) => {
       gaussian.blur_row(kernel, source, columns, y, edit row, edit lines.narrow)
     })
+    :box_blur(radius) => box.blur(radius, source, layout, edit out, edit lines.wide)
     :sharpen(kernel, strength) => layout.each_row(edit out, (y, edit row) => {
       gaussian.blur_row(kernel, source, columns, y, edit row, edit lines.narrow)
       mixing.sharpen_row(source.row(columns, y), strength, edit row)

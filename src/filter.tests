@@ -98,3 +98,25 @@ test "any part of a blend matches the plain one" (sample: Sample, percent: Perce
   expected = plain.blend(first, second, percent)
   expect_every_part_matches(:blend(percent), [first, second], expected, sample.seed)
 }
+
+test "a box blur is the mean of a square, with the edges repeated" {
+  source = gray(3, [90, 0, 0, 0, 0, 0])
+  expect_every_part_matches(:box_blur(1), [source], gray(3, [40, 20, 0, 20, 10, 0]), 1)
+}
+
+test "any part of a box blur matches the plain one" (sample: Sample, size: u8) {
+  source = sample.picture()
+  radius = size % 10
+  expect_every_part_matches(
+    :box_blur(radius),
+    [source],
+    plain.box_blur(source, radius),
+    sample.seed,
+  )
+}
+
+test "the widest box blur keeps white white, on a row so long that its totals wrap" {
+  white = gray(9000, List.filled(9000, u8(255)))
+  expect apply_to(:box_blur(box.max_radius), [white], Region.whole(shape_of(white)))
+    == white.samples
+}

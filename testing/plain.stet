@@ -46,6 +46,17 @@ fn blur_along(picture: Picture, weights: [u16], step_x: Int, step_y: Int) -> Pic
   })
 }
 
+pub fn box_blur(picture: Picture, radius: Int) -> Picture {
+  Picture.of(picture.width, picture.height, picture.channels, (x, y, channel) => {
+    var total = 0
+    for dy in -radius..=radius {
+      for dx in -radius..=radius { total += picture.at(x + dx, y + dy, channel) }
+    }
+
+    rounded(total, (2 * radius + 1).pow(2))
+  })
+}
+
 pub fn sharpen(picture: Picture, weights: [u16], percent: Int) -> Picture {
   blurred = blur(picture, weights)
   Picture.of(picture.width, picture.height, picture.channels, (x, y, channel) => {
