@@ -3,17 +3,32 @@ import ./box { Radius }
 import ./gaussian { Kernel }
 import ./geometry { Reach, Shape, Side }
 import ./mixing { Percent, Strength }
+import ./shrink { Factor }
 import ./view { Layout, View }
 
-pub type Filter = blur(Kernel) | box_blur(Radius) | sharpen(Kernel, Strength) | blend(Percent)
+pub type Filter =
+  | blur(Kernel)
+  | box_blur(Radius)
+  | sharpen(Kernel, Strength)
+  | shrink(Factor)
+  | blend(Percent)
 
 // Says which pixels of its sources the filter reads to make a part of its result.
 pub fn Filter.footprint(self) -> Reach {
   match self {
     :blur(kernel) | :sharpen(kernel, _) => kernel.footprint()
     :box_blur(radius) => box.footprint(radius)
+    :shrink(factor) => shrink.footprint(factor)
     :blend(_) => geometry.same_pixels
   }
+}
+
+pub fn Filter.result_shape(self, source: Shape) -> Shape {
+  // This is what halo_covers_the_footprint asks of a filter.
+  spec scale = @footprint().scale
+  claim source.width <= result.width * scale and source.height <= result.height * scale
+
+  if self is :shrink(factor) { shrink.shrunk_shape(source, factor) } else { source }
 }
 
 // A filter's working space, which holds a row or two of sums.
@@ -31,6 +46,7 @@ pub fn Filter.line_sizes(self, width: Side, source: Shape) -> LineSizes {
       LineSizes { narrow: kernel.line_size(width, source.channels) }
     }
     :box_blur(radius) => LineSizes { wide: box.line_size(radius, width, source.channels) }
+    :shrink(factor) => LineSizes { wide: shrink.line_size(factor, width, source) }
     :blend(_) => LineSizes {}
   }
 }
@@ -47,6 +63,9 @@ pub fn Filter.apply(self, sources: [View], layout: Layout, edit out: [u8], edit 
     :sharpen(kernel, strength) => layout.each_row(edit out, (y, edit row) => {
       gaussian.blur_row(kernel, source, columns, y, edit row, edit lines.narrow)
       mixing.sharpen_row(source.row(columns, y), strength, edit row)
+    })
+    :shrink(factor) => layout.each_row(edit out, (y, edit row) => {
+      shrink.shrink_row(factor, source, columns, y, edit row, edit lines.wide)
     })
     :blend(percent) => layout.each_row(edit out, (y, edit row) => {
       mixing.blend_row(source.row(columns, y), sources[1].row(columns, y), percent, edit row)

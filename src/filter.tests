@@ -46,6 +46,7 @@ fn any_span(edit rng: random.Rng, side: Int) -> Span {
 }
 
 fn expect_every_part_matches(filter: Filter, sources: [Picture], expected: Picture, seed: u64) {
+  expect filter.result_shape(shape_of(sources[0])) == shape_of(expected)
   expect apply_to(filter, sources, Region.whole(shape_of(expected))) == expected.samples
   var rng = random.new(seed)
   for _ in 0..4 {
@@ -119,4 +120,31 @@ test "the widest box blur keeps white white, on a row so long that its totals wr
   white = gray(9000, List.filled(9000, u8(255)))
   expect apply_to(:box_blur(box.max_radius), [white], Region.whole(shape_of(white)))
     == white.samples
+}
+
+test "a shrink's last blocks are the means of the pixels that they have" {
+  source = gray(3, [0, 10, 100, 20, 32, 201, 7, 8, 9])
+  expect_every_part_matches(:shrink(2), [source], gray(2, [16, 151, 8, 9]), 1)
+  expect_every_part_matches(:shrink(shrink.max_factor), [source], gray(1, [43]), 1)
+}
+
+test "any part of a shrink matches the plain one" (sample: Sample, size: u8) {
+  source = sample.picture()
+  for factor in [2, 3, 1 + size % 40] {
+    expect_every_part_matches(:shrink(factor), [source], plain.shrink(source, factor), sample.seed)
+  }
+}
+
+test "the largest shrink keeps white white" {
+  white = gray(2048, List.filled(2048 * 2048, u8(255)))
+  var out = [u8(0)], lines = Lines(Filter.shrink(2048).line_sizes(1, shape_of(white)))
+  layout = Layout {
+    region: Region.whole(Shape { width: 1, height: 1, channels: 1 }),
+    row_size: 1,
+    stride: 1,
+  }
+
+  Filter.shrink(2048)
+    .apply([View.whole(white.samples, shape_of(white))], layout, edit out, edit lines)
+  expect out == [255]
 }

@@ -66,6 +66,21 @@ pub fn sharpen(picture: Picture, weights: [u16], percent: Int) -> Picture {
   })
 }
 
+pub fn shrink(picture: Picture, factor: Int) -> Picture {
+  (width, height) = (picture.width.ceil_div(factor), picture.height.ceil_div(factor))
+  Picture.of(width, height, picture.channels, (x, y, channel) => {
+    var total = 0, count = 0
+    for source_y in y * factor..min((y + 1) * factor, picture.height) {
+      for source_x in x * factor..min((x + 1) * factor, picture.width) {
+        total += picture.at(source_x, source_y, channel)
+        count += 1
+      }
+    }
+
+    rounded(total, count)
+  })
+}
+
 pub fn blend(first: Picture, second: Picture, percent: Int) -> Picture {
   Picture.of(first.width, first.height, first.channels, (x, y, channel) => {
     rounded(first.at(x, y, channel) * (100 - percent) + second.at(x, y, channel) * percent, 100)
