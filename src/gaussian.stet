@@ -4,7 +4,7 @@ import ./geometry { Channels, Reach, Span }
 import ./view { View, repeat_edges }
 
 // Weights are in 256ths so that a sum fits in 16 bits. They're too coarse for a wider bell.
-pub const max_sigma = 16.0
+pub const max_sigma = 16
 const total_weight = 256
 
 // weights[d] is the share of each pixel that's d away from the center.
@@ -15,7 +15,7 @@ pub type Kernel { pub readonly weights: List<u16> }
 // Rounds the area under each tail of the bell, rather than each weight, so that the errors of
 // neighboring weights cancel and the total is exact.
 pub fn Kernel.of(sigma: F64) -> Kernel? {
-  if not 0.0 <= sigma <= max_sigma { return none }
+  if not 0.0 <= sigma <= F64(max_sigma) { return none }
 
   // Four sigmas out, a tail's area is far less than half of a 256th.
   count = (4.0 * sigma).ceil().to_int() else panic("sigma is in range")

@@ -1,0 +1,96 @@
+// A caller's description of the work. Building one touches no pixels.
+import ./box { Radius }
+import ./filter { Filter }
+import ./gaussian { Kernel }
+import ./geometry { Channels, Shape, Side }
+import ./mixing { Percent, Strength }
+import ./problem { Problem }
+import ./shrink { Factor }
+
+// A stage is a picture. It's either the input with this number, or a filter's result.
+pub type Origin = input(Size) | filtered(Filter)
+pub data Stage { shape: Shape, origin: Origin, sources: List<Size> }
+
+// Names a picture in the graph that returned it.
+pub type Node { index: Size, pub readonly shape: Shape }
+
+pub type Graph { internal readonly stages: List<Stage>, internal readonly inputs: List<Shape> }
+  // A stage comes after those that it reads, so there are no cycles.
+  claim every index, stage in @stages {
+    every source in stage.sources { source < index }
+  }
+
+pub fn Graph.new() -> Graph { Graph { stages: [], inputs: [] } }
+
+// Declares a picture that's supplied when a plan is run. Inputs are passed in the order that they
+// were declared.
+pub fn Graph.input(edit self, width: Int, height: Int, channels: Int) -> Node fails Problem {
+  claim if fails { identical(self, old self) }
+
+  shape = Shape {
+    width: Side.of(width) else fail :out_of_range(:width),
+    height: Side.of(height) else fail :out_of_range(:height),
+    channels: Channels.of(channels) else fail :out_of_range(:channels),
+  }
+
+  @stages.push(Stage { shape, origin: :input(@inputs.size), sources: [] })
+  @inputs.push(shape)
+  Node { index: @stages.size - 1, shape }
+}
+
+// A Gaussian blur, with a standard deviation of sigma pixels.
+pub fn Graph.blur(edit self, source: Node, sigma: F64) -> Node fails Problem {
+  claim if fails { identical(self, old self) }
+
+  @add(:blur(Kernel.of(sigma) else fail :out_of_range(:sigma)), [source])
+}
+
+// Makes each pixel the mean of the square that reaches `radius` pixels to each side of it.
+pub fn Graph.box_blur(edit self, source: Node, radius: Int) -> Node fails Problem {
+  claim if fails { identical(self, old self) }
+
+  @add(:box_blur(Radius.of(radius) else fail :out_of_range(:radius)), [source])
+}
+
+// An unsharp mask, which adds this percent of each pixel's difference from its Gaussian blur.
+pub fn Graph.sharpen(edit self, source: Node, sigma: F64, percent: Int) -> Node fails Problem {
+  claim if fails { identical(self, old self) }
+
+  kernel = Kernel.of(sigma) else fail :out_of_range(:sigma)
+  strength = Strength.of(percent) else fail :out_of_range(:sharpen_percent)
+  @add(:sharpen(kernel, strength), [source])
+}
+
+// Divides the width and the height by the factor, rounding up. Each pixel is the mean of a block.
+pub fn Graph.shrink(edit self, source: Node, factor: Int) -> Node fails Problem {
+  claim if fails { identical(self, old self) }
+
+  @add(:shrink(Factor.of(factor) else fail :out_of_range(:factor)), [source])
+}
+
+// Mixes two pictures of one shape. A percent of 0 gives the first, and 100 gives the second.
+pub fn Graph.blend(edit self, first: Node, second: Node, percent: Int) -> Node fails Problem {
+  claim if fails { identical(self, old self) }
+  claim if succeeds { first.shape == second.shape }
+
+  if first.shape != second.shape { fail :shapes_differ(first.shape, second.shape) }
+  @add(:blend(Percent.of(percent) else fail :out_of_range(:blend_percent)), [first, second])
+}
+
+fn Graph.add(edit self, take filter: Filter, nodes: [Node]) -> Node fails Problem {
+  require nodes.size > 0
+
+  sources = nodes.map(node => @index_of(node))
+  shape = filter.result_shape(nodes[0].shape)
+  @stages.push(Stage { shape, origin: :filtered(filter), sources })
+  Node { index: @stages.size - 1, shape }
+}
+
+internal fn Graph.index_of(self, node: Node) -> Size fails Problem {
+  claim if succeeds {
+    result < @stages.size and @stages[result].shape == node.shape
+  }
+
+  if @stages.get(node.index)?.shape != node.shape { fail :unknown_node }
+  node.index
+}

@@ -1,0 +1,51 @@
+test "only a shrink changes the shape, and it rounds up" {
+  var graph = Graph.new()
+  photo = graph.input(10, 7, 3)
+  mixed = graph.blend(graph.blur(photo, 1.0), graph.sharpen(graph.box_blur(photo, 2), 1.0, 80), 50)
+  expect mixed.shape == photo.shape
+  expect graph.shrink(mixed, 3).shape == Shape { width: 4, height: 3, channels: 3 }
+}
+
+test "the ends of each range are accepted" {
+  var graph = Graph.new()
+  for photo in [graph.input(1, 1, 1), graph.input(4_194_304, 4_194_304, 4)] {
+    _ = [graph.blur(photo, 0.0), graph.blur(photo, 16.0)]
+    _ = [graph.box_blur(photo, 0), graph.box_blur(photo, 1023)]
+    _ = [graph.sharpen(photo, 0.0, 0), graph.sharpen(photo, 16.0, 25_500)]
+    _ = [graph.shrink(photo, 1), graph.shrink(photo, 2048)]
+    _ = [graph.blend(photo, photo, 0), graph.blend(photo, photo, 100)]
+  }
+
+  expect graph.stages.size == 22
+}
+
+test "a setting that's out of range is refused by name" {
+  var graph = Graph.new()
+  photo = graph.input(10, 7, 3)
+  expect graph.input(0, 1, 1) fails :out_of_range(:width)
+  expect graph.input(1, 4_194_305, 1) fails :out_of_range(:height)
+  expect graph.input(1, 1, 5) fails :out_of_range(:channels)
+  expect graph.blur(photo, 0.0 / 0.0) fails :out_of_range(:sigma)
+  expect graph.box_blur(photo, 1024) fails :out_of_range(:radius)
+  expect graph.sharpen(photo, -1.0, 100) fails :out_of_range(:sigma)
+  expect graph.sharpen(photo, 1.0, -1) fails :out_of_range(:sharpen_percent)
+  expect graph.shrink(photo, 0) fails :out_of_range(:factor)
+  expect graph.blend(photo, photo, 101) fails :out_of_range(:blend_percent)
+  expect graph.stages.size == 1 and graph.inputs.size == 1
+  expect "{Problem.out_of_range(:factor)}" == "factor has to be from 1 to 2048"
+}
+
+test "pictures of different shapes can't be blended" {
+  var graph = Graph.new()
+  photo = graph.input(10, 7, 3)
+  other = graph.input(each(10, 7), 7, 1)
+  expect graph.blend(photo, other, 50) fails :shapes_differ(_, _)
+}
+
+test "another graph's node is refused if it can't be one of this graph's" {
+  var graph = Graph.new(), other = Graph.new()
+  _ = graph.input(10, 7, 3)
+  stranger = other.input(5, 5, 3)
+  expect graph.blur(stranger, 1.0) fails :unknown_node
+  expect graph.blur(other.blur(stranger, 1.0), 1.0) fails :unknown_node
+}

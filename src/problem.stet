@@ -1,0 +1,29 @@
+// The reasons that a call can be refused.
+import ./box
+import ./gaussian
+import ./geometry { Shape }
+import ./mixing
+import ./shrink
+
+pub table Setting | least: Int | most: Int {
+  width           | 1          | geometry.max_side
+  height          | 1          | geometry.max_side
+  channels        | 1          | geometry.max_channels
+  sigma           | 0          | gaussian.max_sigma
+  radius          | 0          | box.max_radius
+  sharpen_percent | 0          | mixing.max_strength
+  factor          | 1          | shrink.max_factor
+  blend_percent   | 0          | 100
+}
+
+pub type Problem = out_of_range(Setting) | unknown_node | shapes_differ(Shape, Shape)
+
+Problem is Shown {
+  fn text(self) -> Text {
+    match self {
+      :out_of_range(setting) => "{setting.name} has to be from {setting.least} to {setting.most}"
+      :unknown_node => "a node is from another graph"
+      :shapes_differ(first, second) => "can't blend a {first} picture with a {second} one"
+    }
+  }
+}
