@@ -1,7 +1,7 @@
 // What the rest of the package needs to know about each kind of filter.
 import ./box { Radius }
 import ./gaussian { Kernel }
-import ./geometry { Reach, Shape, Side }
+import ./geometry { Position, Reach, Shape }
 import ./mixing { Percent, Strength }
 import ./shrink { Factor }
 import ./view { Layout, View }
@@ -40,7 +40,7 @@ pub fn Lines.new(sizes: LineSizes) -> Lines {
 }
 
 // Returns the working space for a result that's up to this many pixels wide.
-pub fn Filter.line_sizes(self, width: Side, source: Shape) -> LineSizes {
+pub fn Filter.line_sizes(self, width: Position, source: Shape) -> LineSizes {
   match self {
     :blur(kernel) | :sharpen(kernel, _) => {
       LineSizes { narrow: kernel.line_size(width, source.channels) }

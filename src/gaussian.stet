@@ -17,8 +17,8 @@ pub type Kernel { pub readonly weights: List<u16> }
 pub fn Kernel.of(sigma: F64) -> Kernel? {
   if not 0.0 <= sigma <= F64(max_sigma) { return none }
 
-  // Four sigmas out, a tail's area is far less than half of a 256th.
-  count = (4.0 * sigma).ceil().to_int() else panic("sigma is in range")
+  // Beyond nine sigmas, the bell is too low to change a sum of floats.
+  count = (9.0 * sigma).ceil().to_int() else panic("sigma is in range")
   heights = List.filled_by(count, i => (-0.5 * (F64(i + 1) / sigma).powi(2)).exp())
   area = 1.0 + 2.0 * heights.sum()
   var tails = List.filled_by(count, i => {

@@ -1,3 +1,5 @@
+import /testing/plain
+
 fn weights_for(sigma: F64) -> List<u16>? { (try Kernel.of(sigma)).weights }
 
 test "known kernels" {
@@ -10,10 +12,11 @@ test "a sigma that's out of range has no kernel" {
   expect Kernel.of(each(-0.1, 16.1, F64.infinity(), 0.0 / 0.0)) is none
 }
 
-test "each weight is within a 256th of the true bell's" {
+test "each weight is the plain one, and within a 256th of the true bell's" {
   for tenths in 1..=160 {
     sigma = F64(tenths) / 10.0
     weights = try weights_for(sigma)
+    expect weights == plain.gaussian_weights(sigma)
     bell = List.filled_by(200, d => (-F64(d * d) / (2.0 * sigma * sigma)).exp())
     area = 2.0 * bell.sum() - bell[0]
     for d, height in bell {

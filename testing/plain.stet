@@ -31,6 +31,21 @@ pub fn noise(width: Int, height: Int, channels: Int, seed: u64) -> Picture {
 // Rounds to the nearest whole number, and a half upward.
 fn rounded(total: Int, divisor: Int) -> Int { (2 * total + divisor) / (2 * divisor) }
 
+// Returns the weights in 256ths, from the center outward.
+pub fn gaussian_weights(sigma: F64) -> List<u16> {
+  bell =
+    List.filled_by(200, d => if d == 0 { 1.0 } else { (-F64(d * d) / (2.0 * sigma * sigma)).exp() })
+  area = 2.0 * bell.sum() - 1.0
+  tails =
+    List.filled_by(60, d => (256.0 * bell[d..].sum() / area).round().to_int() else panic("finite"))
+  var weights: List<u16> = [u16(256 - 2 * tails[1])]
+  while tails[weights.size] > 0 {
+    weights.push(u16(tails[weights.size] - tails[weights.size + 1]))
+  }
+
+  weights
+}
+
 pub fn blur(picture: Picture, weights: [u16]) -> Picture {
   blur_along(blur_along(picture, weights, 0, 1), weights, 1, 0)
 }

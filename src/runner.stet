@@ -1,0 +1,120 @@
+// Runs passes on threads.
+import ./filter { Lines }
+import ./geometry { Region, Span }
+import ./memory { Scratch, ScratchSizes, Tiling }
+import ./pass { Pass, Source, Step }
+import ./view { Layout, View }
+
+pub data TiledPass { pass: Pass, tiling: Tiling }
+
+// The whole pictures that a pass can read. Stored ones are found by their stage's number.
+data Pictures { inputs: [[u8]], stored: read Map<Size, List<u8>> }
+
+// Before each pass, this checks what it's about to hold against what the planner counted.
+pub fn run(passes: [TiledPass], scratch_bytes: Int, inputs: [[u8]], edit output: [u8]) {
+  var stored = Map<Size, List<u8>>()
+  for i, tiled in passes {
+    is_last = i == passes.size - 1
+    sizes = ScratchSizes.of(tiled.pass, tiled.tiling)
+    picture_size = if is_last { 0 } else { tiled.pass.shape.sample_count() }
+    var held = picture_size + tiled.tiling.threads * sizes.bytes()
+    for _, picture in stored { held += picture.size }
+    if held > scratch_bytes { panic("a pass would take more memory than was planned") }
+
+    if is_last {
+      run_pass(tiled, sizes, Pictures { inputs, stored }, edit output)
+    } else {
+      var picture = List.filled(picture_size, u8(0))
+      run_pass(tiled, sizes, Pictures { inputs, stored }, edit picture)
+      stored[tiled.pass.stage] = picture
+    }
+
+    for stage in tiled.pass.releases { _ = stored.swap_remove(stage) }
+  }
+}
+
+// There are never more bands than threads, since each band has its own scratch.
+fn run_pass(tiled: TiledPass, sizes: ScratchSizes, pictures: Pictures, edit picture: [u8]) {
+  require picture.size == tiled.pass.shape.sample_count()
+
+  row_size = tiled.pass.shape.row_size()
+  band_size = memory.band_height(tiled.pass.shape.height, tiled.tiling.threads) * row_size
+  picture.parallel_chunks(band_size, (start, edit band) => {
+    var scratch = Scratch(sizes)
+    rows = Span { start: start / row_size, end: (start + band.size) / row_size }
+    run_band(tiled, rows, pictures, edit scratch, edit band)
+  })
+}
+
+fn run_band(
+  tiled: TiledPass,
+  rows: Span,
+  pictures: Pictures,
+  edit scratch: Scratch,
+  edit band: [u8],
+) {
+  claim never allocates
+
+  (shape, tiling) = (tiled.pass.shape, tiled.tiling)
+  for y in rows.start..rows.end by tiling.height {
+    for x in 0..shape.width by tiling.width {
+      tile = Region {
+        columns: Span { start: x, end: min(x + tiling.width, shape.width) },
+        rows: Span { start: y, end: min(y + tiling.height, rows.end) },
+      }
+
+      corner = (y - rows.start) * shape.row_size() + x * shape.channels
+      run_tile(tiled.pass, tile, pictures, edit scratch, edit band[corner..])
+    }
+  }
+}
+
+// `out` starts at the tile's first pixel in the pass's picture.
+fn run_tile(pass: Pass, tile: Region, pictures: Pictures, edit scratch: Scratch, edit out: [u8]) {
+  for step in pass.steps {
+    if step.buffer is some(number) {
+      // The buffer is taken out for the step, so that the others can be read while it's written.
+      var buffer = replace(edit scratch.buffers[number], [])
+      run_step(step, tile, pictures, scratch.buffers, edit buffer, edit scratch.lines)
+      scratch.buffers[number] = buffer
+    } else {
+      run_step(step, tile, pictures, scratch.buffers, edit out, edit scratch.lines)
+    }
+  }
+}
+
+fn run_step(
+  step: Step,
+  tile: Region,
+  pictures: Pictures,
+  buffers: [List<u8>],
+  edit out: [u8],
+  edit lines: Lines,
+) {
+  region = step.reach.region(tile, step.shape)
+  row_size = region.columns.size() * step.shape.channels
+  stride = if step.buffer is none { step.shape.row_size() } else { row_size }
+
+  // For a filter with one source, these are the same.
+  first = view_of(step.sources[0], tile, pictures, buffers)
+  last = view_of(step.sources[step.sources.size - 1], tile, pictures, buffers)
+  step.filter.apply([first, last], Layout { region, row_size, stride }, edit out, edit lines)
+}
+
+fn view_of(source: Source, tile: Region, pictures: Pictures, buffers: [List<u8>]) -> View {
+  shape = source.shape
+  match source.place {
+    :input(number) => View.whole(pictures.inputs[number], shape)
+    :stored(stage) => {
+      View.whole(
+        pictures.stored.get(stage) else panic("a stage is kept until its last reader"),
+        shape,
+      )
+    }
+    :buffer(number, reach) => View {
+      samples: buffers[number],
+      shape,
+      region: reach.region(tile, shape),
+    }
+  }
+}

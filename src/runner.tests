@@ -1,0 +1,82 @@
+import random
+import ./geometry { Channels }
+import ./graph { Graph, Node }
+import ./order
+import /testing/chains
+import /testing/plain
+
+type Small = Int where 1 <= it <= 40
+
+fn passes_of(graph: Graph, output: Node, is_stored: fn(Int) -> Bool) -> List<Pass> {
+  stages = order.stages_for(graph.stages, graph.index_of(output))
+  pass.passes_for(stages, List.filled_by(stages.size, is_stored))
+}
+
+fn peak_bytes(passes: [TiledPass]) -> Int {
+  var peak = 0
+  for i, stored in memory.stored_bytes(passes.map(tiled => tiled.pass)) {
+    sizes = ScratchSizes.of(passes[i].pass, passes[i].tiling)
+    peak = max(peak, stored + passes[i].tiling.threads * sizes.bytes())
+  }
+
+  peak
+}
+
+fn output_of(passes: [TiledPass], inputs: [[u8]]) -> List<u8> {
+  var output = List.filled(passes[passes.size - 1].pass.shape.sample_count(), u8(77))
+  run(passes, peak_bytes(passes), inputs, edit output)
+  output
+}
+
+test "any graph gives the plain pixels, with any tiles, threads and stored stages" (
+  width: Small,
+  height: Small,
+  channels: Channels,
+  seed: u64,
+) {
+  var rng = random.new(seed)
+  chain = chains.any_chain(plain.noise(width, height, channels, seed), 1 + rng.below(10), seed)
+  for stored_in_four in [0, 1, 2, 4] {
+    passes = passes_of(chain.graph, chain.output().node, _ => rng.below(4) < stored_in_four)
+    tiled = passes.map(pass => {
+      tiling = Tiling {
+        width: 1 + rng.below(24),
+        height: 1 + rng.below(24),
+        threads: 1 + rng.below(6),
+      }
+
+      TiledPass { pass, tiling }
+    })
+
+    expect output_of(tiled, chain.input_samples()) == chain.output().picture.samples
+  }
+}
+
+test "every tile size and thread count gives the plain pixels on a small picture" {
+  photo = plain.noise(9, 7, 2, 1)
+  weights = plain.gaussian_weights(0.5)
+  soft = plain.blur(photo, weights)
+  mixed = plain.blend(soft, plain.box_blur(soft, 1), 30)
+  expected = plain.sharpen(plain.shrink(mixed, 2), weights, 200)
+
+  var graph = Graph.new()
+  soft_node = graph.blur(graph.input(9, 7, 2), 0.5)
+  mixed_node = graph.blend(soft_node, graph.box_blur(soft_node, 1), 30)
+  output = graph.sharpen(graph.shrink(mixed_node, 2), 0.5, 200)
+  pass = passes_of(graph, output, _ => false)[0]
+  tiling = Tiling { width: each(1..7), height: each(1..6), threads: each(1..6) }
+  expect output_of([TiledPass { pass, tiling }], [photo.samples[..]]) == expected.samples
+}
+
+test "one stage can be read at two scales" {
+  photo = plain.noise(16, 16, 1, 1)
+  soft = plain.box_blur(photo, 1)
+  expected = plain.blend(plain.shrink(soft, 4), plain.shrink(soft, 5), 50)
+
+  var graph = Graph.new()
+  soft_node = graph.box_blur(graph.input(16, 16, 1), 1)
+  output = graph.blend(graph.shrink(soft_node, 4), graph.shrink(soft_node, 5), 50)
+  pass = passes_of(graph, output, _ => false)[0]
+  tiling = Tiling { width: each(1..5), height: each(1..5), threads: 2 }
+  expect output_of([TiledPass { pass, tiling }], [photo.samples[..]]) == expected.samples
+}
