@@ -1,0 +1,104 @@
+// Chooses a pass's tile size and thread count. The times here are rough guesses in nanoseconds.
+// They steer only how fast a plan is, and never its pixels or whether it fits.
+import ./geometry { Side }
+import ./memory { ScratchSizes, Tiling }
+import ./pass { Pass, Step }
+
+// A thread's buffers should fit in its core's second-level cache.
+const cache_bytes = 512.0 * 1024.0
+const uncached_sample_time = 0.1
+const row_time = 40.0
+const tile_time = 100.0
+
+pub data TileSize { width: Side, height: Side }
+
+// `bytes` is the scratch of all the threads together.
+pub data Choice { tiling: Tiling, bytes: Int, time: F64 }
+
+// Returns the fewest bytes that the pass can run in, which takes one thread and the smallest tile.
+pub fn least_bytes(pass: Pass, fixed: TileSize?) -> Int { smallest(pass, 1, fixed).bytes }
+
+// Returns the quickest tiling that's found within `room` bytes, or none if none can fit. Where
+// memory is short, a few threads with large tiles can beat many with small ones.
+pub fn choose(pass: Pass, room: Int, max_threads: Side, fixed: TileSize?) -> Choice? {
+  claim if result is some(choice) { choice.bytes <= room }
+
+  var best: Choice? = none, threads: Int = min(max_threads, pass.shape.height)
+  while threads > 0 {
+    invariant if best is some(choice) { choice.bytes <= room }
+    decreases threads
+
+    start = smallest(pass, threads, fixed)
+    if start.bytes <= room {
+      choice = if fixed is none { grow(pass, start, room) } else { start }
+      if choice.time < (best?.time else F64.infinity()) { best = choice }
+
+      // If the tile had room to double again, fewer threads would gain nothing.
+      if choice.bytes <= room / 2 { break }
+    }
+
+    threads = threads * 3 / 4
+  }
+
+  best
+}
+
+fn smallest(pass: Pass, threads: Side, fixed: TileSize?) -> Choice {
+  tile = fixed else TileSize { width: 1, height: 1 }
+  rate(pass, tile.width, tile.height, threads)
+}
+
+// Doubles the tile's width or its height, whichever saves more, for as long as that fits and helps.
+fn grow(pass: Pass, start: Choice, room: Int) -> Choice {
+  require start.bytes <= room
+  claim result.bytes <= room
+
+  var best = start
+  loop {
+    invariant best.bytes <= room
+
+    now = best.tiling
+    wider = rate(pass, 2 * now.width, now.height, now.threads)
+    taller = rate(pass, now.width, 2 * now.height, now.threads)
+    for choice in [wider, taller] {
+      if choice.bytes <= room and choice.time < best.time { best = choice }
+    }
+
+    if best.tiling == now { return best }
+  }
+}
+
+// Leaves out any threads that would get no rows, and any part of the tile that's outside a band.
+fn rate(pass: Pass, width: Int, height: Int, threads: Side) -> Choice {
+  require width > 0, height > 0
+
+  band = memory.band_height(pass.shape.height, threads)
+  tiling = Tiling {
+    width: min(width, pass.shape.width),
+    height: min(height, band),
+    threads: pass.shape.height.ceil_div(band),
+  }
+
+  thread_bytes = ScratchSizes.of(pass, tiling).bytes()
+  spill = (F64(thread_bytes) / cache_bytes - 1.0).clamp(0.0, 1.0) * uncached_sample_time
+  time = pass.steps.sum(step => band_time(step, pass.shape.width, band, tiling, spill))
+  Choice { tiling, bytes: tiling.threads * thread_bytes, time }
+}
+
+// Estimates one step's time on one band, counting what neighboring tiles both have to make.
+fn band_time(step: Step, band_width: Side, band_height: Side, tiling: Tiling, spill: F64) -> F64 {
+  (across, down) = (band_width.ceil_div(tiling.width), band_height.ceil_div(tiling.height))
+  columns = total_length(step, band_width, tiling.width, step.shape.width)
+  rows = total_length(step, band_height, tiling.height, step.shape.height)
+  samples = columns * rows * F64(step.shape.channels)
+  samples * (step.filter.sample_time() + spill)
+    + F64(across) * (rows * row_time + F64(down) * tile_time)
+}
+
+// Adds up a step's lengths along one axis, over all the tiles of a band. A filter also does part
+// of its work on its own footprint, which counts for half.
+fn total_length(step: Step, band: Side, tile: Side, side: Side) -> F64 {
+  tiles = band.ceil_div(tile)
+  unclipped = band * step.reach.scale + 2 * step.reach.halo * tiles
+  F64(min(unclipped, step.reach.extent(tile, side) * tiles) + step.filter.footprint().halo * tiles)
+}

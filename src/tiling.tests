@@ -1,0 +1,43 @@
+import ./graph { Graph }
+
+// One pass of this many box blurs, on a picture that's 8,000 pixels wide.
+fn blurs(count: Int, radius: Int, height: Int = 6000) -> Pass {
+  var graph = Graph.new()
+  var node = graph.input(8000, height, 3)
+  for _ in 0..count { node = graph.box_blur(node, radius) }
+  pass.passes_for(graph.stages, List.filled(graph.stages.size, false))[0]
+}
+
+test "with room to spare, tiles are wide and stay in the cache, and every thread is used" {
+  choice = try choose(blurs(5, 2), 1 << 40, 4, none)
+  expect choice.tiling.threads == 4 and choice.bytes <= 4 * 1024 * 1024
+  expect choice.tiling.width >= 256 and choice.tiling.height >= 32
+}
+
+test "a wide halo gets a tile that's wider than it, though that leaves the cache" {
+  tiling = (try choose(blurs(3, 300), 1 << 40, 4, none)).tiling
+  expect tiling.width >= 1200 and tiling.height >= 1200
+}
+
+test "threads are given up before tiles become tiny" {
+  pass = blurs(5, 10)
+  tiling = (try choose(pass, 4 * least_bytes(pass, none), 4, none)).tiling
+  expect tiling.threads < 4 and tiling.width * tiling.height >= 256
+}
+
+test "a fixed tile is kept, but cut to the picture, and no thread is left idle" {
+  fixed = TileSize { width: 9000, height: 1 }
+  choice = try choose(blurs(2, 1, height: 5), 1 << 40, 4, fixed)
+  expect choice.tiling == Tiling { width: 8000, height: 1, threads: 3 }
+}
+
+test "a tiling is found exactly when the least one fits" (
+  spare: i16,
+  threads: Side,
+  fixed: TileSize?,
+) {
+  pass = blurs(3, 4)
+  choice = choose(pass, least_bytes(pass, fixed) + spare, threads, fixed)
+  expect (choice is not none) == (spare >= 0)
+  if choice is some(found) { expect found.tiling.threads <= threads }
+}
