@@ -16,7 +16,14 @@ pub table Setting | least: Int | most: Int {
   blend_percent   | 0          | 100
 }
 
-pub type Problem = out_of_range(Setting) | unknown_node | shapes_differ(Shape, Shape)
+// `needed` is the least limit that a plan was found for.
+pub data Shortage { needed: Int, allowed: Int }
+
+pub type Problem =
+  | out_of_range(Setting)
+  | unknown_node
+  | shapes_differ(Shape, Shape)
+  | does_not_fit(Shortage)
 
 Problem is Shown {
   fn text(self) -> Text {
@@ -24,6 +31,9 @@ Problem is Shown {
       :out_of_range(setting) => "{setting.name} has to be from {setting.least} to {setting.most}"
       :unknown_node => "a node is from another graph"
       :shapes_differ(first, second) => "can't blend a {first} picture with a {second} one"
+      :does_not_fit(shortage) => {
+        "the chain needs {shortage.needed} bytes of scratch, and the limit is {shortage.allowed}"
+      }
     }
   }
 }

@@ -1,0 +1,77 @@
+import ./graph { Graph }
+import ./order
+import /testing/chains
+import /testing/plain
+
+const plenty = Budget { bytes: 1 << 40, threads: 4, tile: none }
+
+fn blurs(count: Int, radius: Int) -> List<Stage> {
+  var graph = Graph.new()
+  var node = graph.input(8000, 6000, 3)
+  for _ in 0..count { node = graph.box_blur(node, radius) }
+  graph.stages
+}
+
+test "ten light filters are recomputed in one pass" {
+  found = schedule(blurs(10, 2), plenty)
+  expect found.passes.size == 1 and found.bytes < 8_000_000
+}
+
+test "wide blurs are stored if there's room, and recomputed if there isn't" {
+  expect schedule(blurs(4, 400), plenty).passes.size > 1
+  expect schedule(blurs(4, 400), Budget { ..plenty, bytes: 100_000_000 }).passes.size == 1
+}
+
+test "a chain fits by storing a small stage when recomputing it wouldn't" {
+  var graph = Graph.new()
+  _ = graph.box_blur(graph.shrink(graph.blur(graph.input(8000, 6000, 3), 2.0), 16), 100)
+  expect least_bytes(graph.stages, [false; 4], none) > 30_000_000
+  found = schedule(graph.stages, Budget { ..plenty, bytes: 1_000_000 })
+  expect found.passes.map(tiled => Int(tiled.pass.stage)) == [2, 3]
+}
+
+test "a chain fits when that takes two stored stages, and neither helps alone" {
+  var graph = Graph.new()
+  photo = graph.input(8000, 8000, 1)
+  branches = [1.0, 2.0].map(sigma => graph.shrink(graph.blur(photo, sigma), 32))
+  output = graph.box_blur(
+    graph.blend(graph.box_blur(branches[0], 100), graph.box_blur(branches[1], 100), 50),
+    1,
+  )
+  stages = order.stages_for(graph.stages, graph.index_of(output))
+  expect schedule(stages, Budget { ..plenty, bytes: 300_000 }).passes.size >= 3
+}
+
+fn needed_for(stages: [Stage], budget: Budget) -> Int {
+  _ = schedule(stages, Budget { ..budget, bytes: -1 }) catch :does_not_fit(shortage) {
+    return shortage.needed
+  }
+
+  panic("nothing fits in less than no memory")
+}
+
+// A chain's pictures are small here, so that its halos can be as large as they are.
+fn any_stages(filters: Int, seed: u64) -> List<Stage> {
+  chain = chains.any_chain(plain.noise(24, 18, 1, seed), filters, seed)
+  order.stages_for(chain.graph.stages, chain.graph.index_of(chain.output().node))
+}
+
+test "a short chain is refused only if no choice of stored stages fits" (
+  seed: u64,
+  tile: TileSize?,
+  flips: [Bool; 16],
+) {
+  stages = any_stages(7, seed)
+  budget = Budget { ..plenty, tile }
+  needed = needed_for(stages, budget)
+  expect schedule(stages, Budget { ..budget, bytes: needed }).bytes == needed
+  tight = Budget { ..budget, bytes: needed - 1 }
+  expect schedule(stages, tight) fails :does_not_fit(_)
+  expect schedule_for(stages, flips[..stages.size], tight) is none
+}
+
+test "any limit from the one in a refusal upward gets a plan" (seed: u64, spare: u16) {
+  stages = any_stages(Int(seed % 30), seed)
+  bytes = needed_for(stages, plenty) + spare
+  expect schedule(stages, Budget { ..plenty, bytes }).bytes <= bytes
+}
