@@ -13,6 +13,14 @@ pub type Filter =
   | shrink(Factor)
   | blend(Percent)
 
+pub table Filter.title(self) -> Str {
+  :blur(_)       => "blur"
+  :box_blur(_)   => "box blur"
+  :sharpen(_, _) => "sharpen"
+  :shrink(_)     => "shrink"
+  :blend(_)      => "blend"
+}
+
 // Says which pixels of its sources the filter reads to make a part of its result.
 pub fn Filter.footprint(self) -> Reach {
   match self {

@@ -19,11 +19,18 @@ pub table Setting | least: Int | most: Int {
 // `needed` is the least limit that a plan was found for.
 pub data Shortage { needed: Int, allowed: Int }
 
+pub data WrongSize { expected: Int, given: Int }
+
 pub type Problem =
   | out_of_range(Setting)
   | unknown_node
   | shapes_differ(Shape, Shape)
+  | no_threads
+  | empty_tile
   | does_not_fit(Shortage)
+  | wrong_input_count(WrongSize)
+  | wrong_input_size(Int, WrongSize)
+  | wrong_output_size(WrongSize)
 
 Problem is Shown {
   fn text(self) -> Text {
@@ -31,9 +38,14 @@ Problem is Shown {
       :out_of_range(setting) => "{setting.name} has to be from {setting.least} to {setting.most}"
       :unknown_node => "a node is from another graph"
       :shapes_differ(first, second) => "can't blend a {first} picture with a {second} one"
+      :no_threads => "a plan needs at least one thread"
+      :empty_tile => "a tile has to be at least one pixel wide and high"
       :does_not_fit(shortage) => {
         "the chain needs {shortage.needed} bytes of scratch, and the limit is {shortage.allowed}"
       }
+      :wrong_input_count(count) => "the plan takes {count.expected} inputs, not {count.given}"
+      :wrong_input_size(i, size) => "input {i} has {size.given} samples, not {size.expected}"
+      :wrong_output_size(size) => "the output has {size.given} samples, not {size.expected}"
     }
   }
 }

@@ -1,0 +1,120 @@
+// A plan ties a graph's schedule to the pictures that it takes and makes.
+import ./geometry { Shape }
+import ./graph { Graph, Node }
+import ./order
+import ./planner { Budget }
+import ./problem { Problem, WrongSize }
+import ./runner { TiledPass }
+import ./tiling { TileSize }
+
+// If the output is itself an input, there's nothing to do but copy it.
+type Work = passes(List<TiledPass>) | copy_input(Size)
+
+// A plan holds no pixels, and can be run any number of times.
+pub type Plan {
+  inputs: List<Shape>,
+  work: Work,
+  pub readonly shape: Shape,
+  // The most scratch that a run holds at once, over all of its threads.
+  pub readonly scratch_bytes: Int,
+}
+
+// Plans how to make `output` within scratch_limit bytes, on at most this many threads. The planner
+// chooses the tile's width and height, unless `tile` gives them.
+pub fn Plan.new(
+  graph: Graph,
+  output: Node,
+  scratch_limit: Int,
+  threads: Int,
+  tile: (Int, Int)? = none,
+) -> Plan fails Problem {
+  claim if succeeds {
+    result.scratch_bytes <= scratch_limit and result.shape == output.shape
+  }
+
+  if threads < 1 { fail :no_threads }
+  if tile is some((width, height)) and (width < 1 or height < 1) { fail :empty_tile }
+
+  // No picture has room for a larger tile, or rows for more threads.
+  budget = Budget {
+    bytes: scratch_limit,
+    threads: min(threads, geometry.max_side),
+    tile: tile.map(((width, height)) => {
+      TileSize { width: min(width, geometry.max_side), height: min(height, geometry.max_side) }
+    }),
+  }
+
+  index = graph.index_of(output)
+  schedule = planner.schedule(order.stages_for(graph.stages, index), budget)
+  work = match graph.stages[index].origin {
+    :input(number) => Work.copy_input(number)
+    :filtered(_) => :passes(schedule.passes)
+  }
+
+  Plan { inputs: graph.inputs, work, shape: output.shape, scratch_bytes: schedule.bytes }
+}
+
+// Returns the output's samples. It takes those of each of the graph's inputs, in order.
+pub fn Plan.run(self, inputs: [[u8]]) -> List<u8> fails Problem {
+  @check(inputs)
+  var output = List.filled(@shape.sample_count(), u8(0))
+  @run_into(inputs, edit output)
+  output
+}
+
+// The same, but it overwrites a picture that the caller already has.
+pub fn Plan.run_into(self, inputs: [[u8]], edit output: [u8]) fails Problem {
+  claim succeeds == (@accepts(inputs) and output.size == @shape.sample_count())
+  claim if fails { output == old output }
+
+  @check(inputs)
+  if output.size != @shape.sample_count() {
+    fail :wrong_output_size(WrongSize { expected: @shape.sample_count(), given: output.size })
+  }
+
+  match @work {
+    :passes(passes) => runner.run(passes, @scratch_bytes, inputs, edit output)
+    :copy_input(number) => output.copy_from(inputs[number])
+  }
+}
+
+spec fn Plan.accepts(self, inputs: [[u8]]) -> Bool {
+  inputs.size == @inputs.size and every i, shape in @inputs {
+    inputs[i].size == shape.width * shape.height * shape.channels
+  }
+}
+
+fn Plan.check(self, inputs: [[u8]]) fails Problem {
+  claim succeeds == @accepts(inputs)
+
+  if inputs.size != @inputs.size {
+    fail :wrong_input_count(WrongSize { expected: @inputs.size, given: inputs.size })
+  }
+
+  for i, shape in @inputs {
+    if inputs[i].size != shape.sample_count() {
+      fail :wrong_input_size(i, WrongSize { expected: shape.sample_count(), given: inputs[i].size })
+    }
+  }
+}
+
+// Prints each pass, and under it each filter with the halo that's made around a tile.
+Plan is Shown {
+  fn text(self) -> Text {
+    var text = "{@scratch_bytes} bytes of scratch"
+    :passes(passes) = @work else return text
+    for i, tiled in passes {
+      (pass, tiling) = (tiled.pass, tiled.tiling)
+      text.add("\n{if i == passes.size - 1 { "output" } else { "store" }} {pass.shape}")
+      text.add(
+        " in {tiling.width}x{tiling.height} tiles on {tiling.threads.with_noun("thread", "threads")}"
+      )
+      for step in pass.steps {
+        halo = min(step.reach.halo, max(step.shape.width, step.shape.height))
+        text.add("\n  {step.filter.title()} {step.shape}, halo {halo}")
+      }
+    }
+
+    text
+  }
+}

@@ -1,0 +1,24 @@
+import sim
+import ./memory
+
+// The runtime counts the bytes here, so this doesn't rest on the package's own arithmetic.
+test "a run allocates what its plan says, however many tiles there are" {
+  var graph = Graph.new()
+  photo = graph.input(240, 160, 3)
+  soft = graph.box_blur(graph.blur(photo, 1.0), 2)
+  output = graph.sharpen(graph.shrink(graph.blend(photo, soft, 50), 3), 0.5, 100)
+  plan = Plan(graph, output, each(20_000, 100_000, 1 << 40), each(1, 3), each(none, (8, 8)))
+  samples = List.filled(photo.shape.sample_count(), u8(9))
+  var result = List.filled(output.shape.sample_count(), u8(0))
+  allocated = sim.bytes_allocated(() => plan.run_into([samples[..]], edit result))
+
+  // That counts what was freed too, so it's the total over all the passes.
+  :passes(passes) = plan.work else panic("the output is filtered")
+  var planned = passes[..passes.size - 1].sum(tiled => Int(tiled.pass.shape.sample_count()))
+  for tiled in passes {
+    planned += tiled.tiling.threads * memory.ScratchSizes.of(tiled.pass, tiled.tiling).bytes()
+  }
+
+  if passes.size == 1 { expect planned == plan.scratch_bytes }
+  expect planned <= allocated <= planned + 1000  // The extra is for the lists' headers.
+}

@@ -1,0 +1,82 @@
+import ./testing/chains
+import ./testing/plain
+
+type Small = Int where 1 <= it <= 40
+const plenty = 1 << 40
+
+fn least_limit(graph: Graph, output: Node, tile: (Int, Int)?) -> Int {
+  _ = Plan(graph, output, Int.min_value(), 1, tile) catch :does_not_fit(shortage) {
+    return shortage.needed
+  }
+
+  panic("nothing fits in less than no memory")
+}
+
+test "a plan gives the plain pixels within its limit, however tight that is" (
+  size: (Small, Small, Channels),
+  seed: u64,
+  spare: u16,
+  threads: Small,
+  tile: (Small, Small)?,
+) {
+  chain = chains.any_chain(plain.noise(size.0, size.1, size.2, seed), Int(seed % 12), seed)
+  output = chain.output()
+  fixed = tile.map(((width, height)) => (Int(width), Int(height)))
+  limit = least_limit(chain.graph, output.node, fixed) + spare
+  plan = Plan(chain.graph, output.node, limit, threads, fixed)
+  expect plan.scratch_bytes <= limit
+  expect plan.run(chain.input_samples()) == output.picture.samples
+}
+
+test "a chain that can't be fitted is refused when it's planned, without any pixels" {
+  var graph = Graph.new()
+  output = graph.box_blur(graph.blur(graph.input(4_194_304, 4_194_304, 4), 0.0), 500)
+
+  // One pixel needs 1,001 by 1,001 of the first blur, and a line of sums for each filter.
+  needed = 1001 * 1001 * 4 + 1001 * 4 * 2 + 2004 * 4 * 4
+  expect least_limit(graph, output, none) == needed
+  expect Plan(graph, output, needed - 1, 4) fails :does_not_fit(_)
+  expect Plan(graph, output, needed, 4).scratch_bytes == needed
+  expect Plan(graph, output, Int.max_value(), Int.max_value()) succeeds
+}
+
+test "bad settings for a plan are refused, and huge ones aren't" {
+  var graph = Graph.new()
+  output = graph.blur(graph.input(3, 1, 1), 0.5)
+  expect Plan(graph, output, plenty, 0) fails :no_threads
+  expect Plan(graph, output, plenty, 1, each((0, 5), (5, -1))) fails :empty_tile
+  expect Plan(Graph.new(), output, plenty, 1) fails :unknown_node
+  huge = Int.max_value()
+  expect Plan(graph, output, huge, huge, (huge, huge)).run([[0, 255, 0]]) == [27, 201, 27]
+}
+
+test "pictures of the wrong size are refused, and the output is left alone" {
+  var graph = Graph.new()
+  output = graph.blend(graph.input(2, 1, 1), graph.input(2, 1, 1), 50)
+  plan = Plan(graph, output, 0, 1)
+  var result: List<u8> = [7, 7]
+  expect plan.run_into([[1, 2]], edit result) fails :wrong_input_count(_)
+  expect plan.run_into([[1, 2], [3]], edit result) fails :wrong_input_size(1, _)
+  expect plan.run_into([[1, 2], [3, 4]], edit result[..1]) fails :wrong_output_size(_)
+  expect result == [7, 7]
+  expect plan.run([[1, 2], [3, 4]]) == [2, 3] and plan.run([[9, 9], [1, 1]]) == [5, 5]
+}
+
+test "an input can be the output" {
+  var graph = Graph.new()
+  _ = graph.input(1, 1, 1)
+  second = graph.input(2, 1, 1)
+  expect Plan(graph, second, 0, 1).run([[1], [2, 3]]) == [2, 3]
+}
+
+test "a plan prints its passes and halos" {
+  var graph = Graph.new()
+  output = graph.box_blur(graph.shrink(graph.blur(graph.input(80, 60, 1), 1.0), 2), 3)
+  expect "{Plan(graph, output, 1300, 1, (8, 8))}" == """
+    1216 bytes of scratch
+    output 40x30x1 in 8x8 tiles on 1 thread
+      blur 80x60x1, halo 6
+      shrink 40x30x1, halo 3
+      box blur 40x30x1, halo 0
+    """
+}
