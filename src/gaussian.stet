@@ -81,7 +81,7 @@ data Rows { samples: [u8], stride: Size, center: Size, last: Size }
 
 // These two work on as many samples at once as they can. If a row isn't a whole number of blocks,
 // its last block overlaps the one before it.
-simd fn blur_down(weights: [u16], rows: Rows, edit line: [u16]) {
+fn blur_down(weights: [u16], rows: Rows, edit line: [u16]) {
   if line.size >= 128 {
     down_in_blocks<128>(weights, rows, edit line)
   } else if line.size >= 16 {
@@ -91,7 +91,7 @@ simd fn blur_down(weights: [u16], rows: Rows, edit line: [u16]) {
   }
 }
 
-simd fn blur_across(weights: [u16], line: [u16], channels: Channels, edit row: [u8]) {
+fn blur_across(weights: [u16], line: [u16], channels: Channels, edit row: [u8]) {
   if row.size >= 128 {
     across_in_blocks<128>(weights, line, channels, edit row)
   } else if row.size >= 16 {
@@ -103,7 +103,7 @@ simd fn blur_across(weights: [u16], line: [u16], channels: Channels, edit row: [
 
 // The sums here and below never wrap, since a Kernel's weights add up to 256 and 255 * 256 + 128
 // fits in a u16. The wrapping operators only spare each lane a check.
-inline fn down_in_blocks<lanes>(weights: [u16], rows: Rows, edit line: [u16]) {
+simd fn down_in_blocks<lanes>(weights: [u16], rows: Rows, edit line: [u16]) {
   require line.size >= lanes
 
   for start in 0..line.size by lanes {
@@ -127,7 +127,7 @@ inline fn down_in_blocks<lanes>(weights: [u16], rows: Rows, edit line: [u16]) {
   }
 }
 
-inline fn across_in_blocks<lanes>(weights: [u16], line: [u16], channels: Channels, edit row: [u8]) {
+simd fn across_in_blocks<lanes>(weights: [u16], line: [u16], channels: Channels, edit row: [u8]) {
   require row.size >= lanes
 
   for start in 0..row.size by lanes {

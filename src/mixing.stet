@@ -18,7 +18,7 @@ inline fn blended(first: u8, second: u8, percent: Percent) -> u8 {
   // A blend never makes a spot that's brighter or darker than both of its pictures.
   claim min(first, second) <= result <= max(first, second)
 
-  u8.wrap((u16(first) *% u16(100 - percent) +% u16(second) *% u16(percent) +% 50) / 100)
+  u8.wrap(hundredth(u16(first) *% u16(100 - percent) +% u16(second) *% u16(percent)))
 }
 
 // The row starts as the blurred original, and ends as the sharpened one.
@@ -39,7 +39,14 @@ inline fn sharpened(original: u8, blurred: u8, strength: Strength) -> u8 {
 
   // The strength is split at 100 so that both products fit in 16 bits.
   gap = u16(max(original, blurred) - min(original, blurred))
-  scaled = gap *% u16(strength / 100) +% (gap *% u16(strength % 100) +% 50) / 100
+  scaled = gap *% u16(strength / 100) +% hundredth(gap *% u16(strength % 100))
   step = u8(min(scaled, 255))
   if original > blurred { original.saturating_add(step) } else { original.saturating_sub(step) }
+}
+
+// Divides by 100 and rounds, in half the instructions that a division of any u16 takes.
+inline fn hundredth(n: u16) -> u16 {
+  claim if n <= 25_500 { Int(result) == (Int(n) + 50) / 100 }
+
+  u16((u32(n +% 50) * 5243) >> 16) >> 3
 }

@@ -8,11 +8,6 @@ import ./problem { Problem }
 import ./runner { TiledPass }
 import ./tiling { TileSize }
 
-// Getting a byte of fresh memory, writing it and reading it back takes about half a nanosecond.
-// It's charged at three times that, so that a whole picture isn't spent on a gain that nobody would
-// feel.
-const stored_byte_time = 1.5
-
 // With up to this many stages between the inputs and the output, every choice of stored stages is
 // tried before a chain is refused. Each one more would double the time that takes.
 const max_exhaustive_stages = 12
@@ -55,7 +50,7 @@ fn schedule_for(stages: [Stage], is_stored: [Bool], budget: Budget) -> Schedule?
     tiled.push(TiledPass { pass, tiling: choice.tiling })
     bytes = max(bytes, stored_bytes[i] + choice.bytes)
     time += choice.time
-      + stored_byte_time * F64(pass.shape.sample_count()) / F64(choice.tiling.threads)
+      + tiling.fresh_byte_time * F64(pass.shape.sample_count()) / F64(choice.tiling.threads)
   }
 
   Schedule { passes: tiled, bytes, time }

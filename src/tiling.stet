@@ -5,10 +5,14 @@ import ./memory { ScratchSizes, Tiling }
 import ./pass { Pass, Step }
 
 // A thread's buffers should fit in its core's second-level cache.
-const cache_bytes = 512.0 * 1024.0
-const uncached_sample_time = 0.1
-const row_time = 40.0
+const cache_bytes = 1024.0 * 1024.0
+const uncached_sample_time = 0.05
+const row_time = 80.0
 const tile_time = 100.0
+
+// Getting a byte of fresh memory, writing it and reading it back takes about half a nanosecond.
+// It's charged at three times that, so that memory isn't spent on a gain that nobody would feel.
+pub const fresh_byte_time = 1.5
 
 pub data TileSize { width: Side, height: Side }
 
@@ -81,8 +85,12 @@ fn rate(pass: Pass, width: Int, height: Int, threads: Side) -> Choice {
 
   thread_bytes = ScratchSizes.of(pass, tiling).bytes()
   spill = (F64(thread_bytes) / cache_bytes - 1.0).clamp(0.0, 1.0) * uncached_sample_time
-  time = pass.steps.sum(step => band_time(step, pass.shape.width, band, tiling, spill))
-  Choice { tiling, bytes: tiling.threads * thread_bytes, time }
+  work = pass.steps.sum(step => band_time(step, pass.shape.width, band, tiling, spill))
+  Choice {
+    tiling,
+    bytes: tiling.threads * thread_bytes,
+    time: work + fresh_byte_time * F64(thread_bytes),
+  }
 }
 
 // Estimates one step's time on one band, counting what neighboring tiles both have to make.
