@@ -8,7 +8,7 @@ pub const max_sigma = 16
 const total_weight = 256
 
 // weights[d] is the share of each pixel that's d away from the center.
-pub type Kernel { pub readonly weights: List<u16> }
+pub data Kernel { weights: List<u16> }
   where 1 <= weights.size <= 128,
     weights[0] + 2 * weights[1..].sum(weight => Int(weight)) == total_weight
 

@@ -1,4 +1,5 @@
 // A caller's description of the work. Building one touches no pixels.
+import fnv
 import ./box { Radius }
 import ./filter { Filter }
 import ./gaussian { Kernel }
@@ -11,16 +12,24 @@ import ./shrink { Factor }
 pub type Origin = input(Size) | filtered(Filter)
 pub data Stage { shape: Shape, origin: Origin, sources: List<Size> }
 
-// Names a picture in the graph that returned it.
-pub type Node { index: Size, pub readonly shape: Shape }
+// Names a picture in the graph that returned it. The fingerprint is a hash of all the stages up to
+// this one, so another graph takes the node only if it means the same picture there.
+pub type Node { index: Size, fingerprint: u64, pub readonly shape: Shape }
 
-pub type Graph { internal readonly stages: List<Stage>, internal readonly inputs: List<Shape> }
+pub type Graph {
+  internal readonly stages: List<Stage>,
+  internal readonly inputs: List<Shape>,
+  nodes: List<Node>,
+}
+  claim @nodes.size == @stages.size
+  claim every index, stage in @stages { @nodes[index].shape == stage.shape }
+
   // A stage comes after those that it reads, so there are no cycles.
   claim every index, stage in @stages {
     every source in stage.sources { source < index }
   }
 
-pub fn Graph.new() -> Graph { Graph { stages: [], inputs: [] } }
+pub fn Graph.new() -> Graph { Graph { stages: [], inputs: [], nodes: [] } }
 
 // Declares a picture that's supplied when a plan is run. Inputs are passed in the order that they
 // were declared.
@@ -33,9 +42,8 @@ pub fn Graph.input(edit self, width: Int, height: Int, channels: Int) -> Node fa
     channels: Channels.of(channels) else fail :out_of_range(:channels),
   }
 
-  @stages.push(Stage { shape, origin: :input(@inputs.size), sources: [] })
   @inputs.push(shape)
-  Node { index: @stages.size - 1, shape }
+  @push(Stage { shape, origin: :input(@inputs.size - 1), sources: [] })
 }
 
 // A Gaussian blur, with a standard deviation of sigma pixels.
@@ -82,8 +90,17 @@ fn Graph.add(edit self, take filter: Filter, nodes: [Node]) -> Node fails Proble
 
   sources = nodes.map(node => @index_of(node))
   shape = filter.result_shape(nodes[0].shape)
-  @stages.push(Stage { shape, origin: :filtered(filter), sources })
-  Node { index: @stages.size - 1, shape }
+  @push(Stage { shape, origin: :filtered(filter), sources })
+}
+
+fn Graph.push(edit self, take stage: Stage) -> Node {
+  require every source in stage.sources { source < @stages.size }
+
+  fingerprint = fnv.hash_64("{@nodes.last()?.fingerprint else 0} {stage}")
+  node = Node { index: @stages.size, fingerprint, shape: stage.shape }
+  @stages.push(stage)
+  @nodes.push(node)
+  node
 }
 
 internal fn Graph.index_of(self, node: Node) -> Size fails Problem {
@@ -91,6 +108,6 @@ internal fn Graph.index_of(self, node: Node) -> Size fails Problem {
     result < @stages.size and @stages[result].shape == node.shape
   }
 
-  if @stages.get(node.index)?.shape != node.shape { fail :unknown_node }
+  if @nodes.get(node.index) != node { fail :unknown_node }
   node.index
 }

@@ -42,10 +42,26 @@ test "pictures of different shapes can't be blended" {
   expect graph.blend(photo, other, 50) fails :shapes_differ(_, _)
 }
 
-test "another graph's node is refused if it can't be one of this graph's" {
+test "another graph's node is refused" {
   var graph = Graph.new(), other = Graph.new()
   _ = graph.input(10, 7, 3)
   stranger = other.input(5, 5, 3)
   expect graph.blur(stranger, 1.0) fails :unknown_node
   expect graph.blur(other.blur(stranger, 1.0), 1.0) fails :unknown_node
+}
+
+test "a node is refused even if this graph has one of its shape in its place" {
+  var graph = Graph.new(), other = Graph.new()
+  (photo, other_photo) = (graph.input(10, 7, 3), other.input(10, 7, 3))
+  _ = graph.box_blur(graph.blur(photo, 1.0), 1)
+  stranger = other.blur(other_photo, 2.0)
+  expect graph.shrink(stranger, 2) fails :unknown_node
+  expect graph.shrink(other.box_blur(stranger, 1), 2) fails :unknown_node
+}
+
+test "a copy of a graph takes the nodes that it was copied with" {
+  var graph = Graph.new()
+  soft = graph.blur(graph.input(10, 7, 3), 1.0)
+  var variant = copy graph
+  expect variant.shrink(soft, 2).shape.width == 5
 }
