@@ -94,7 +94,7 @@ fn Graph.add(edit self, take filter: Filter, nodes: [Node]) -> Node fails Proble
 }
 
 fn Graph.push(edit self, take stage: Stage) -> Node {
-  require every source in stage.sources { source < @stages.size }
+  proved require every source in stage.sources { source < @stages.size }
 
   fingerprint = fnv.hash_64("{@nodes.last()?.fingerprint else 0} {stage}")
   node = Node { index: @stages.size, fingerprint, shape: stage.shape }

@@ -18,6 +18,16 @@ pub data ScratchSizes { buffers: List<Size>, lines: LineSizes }
 
 // Makes each buffer large enough for every step that uses it, on any tile.
 pub fn ScratchSizes.of(pass: Pass, tiling: Tiling) -> ScratchSizes {
+  claim result.buffers.size == pass.buffer_count
+  claim every step in pass.steps {
+    if step.buffer is some(number) {
+      spec width = step.reach.extent(tiling.width, step.shape.width)
+      spec height = step.reach.extent(tiling.height, step.shape.height)
+      number < result.buffers.size
+        and width * height * step.shape.channels <= result.buffers[number]
+    }
+  }
+
   var buffers = List<Size>.filled(pass.buffer_count, 0), lines = LineSizes {}
   for step in pass.steps {
     width = step.reach.extent(tiling.width, step.shape.width)

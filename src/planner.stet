@@ -38,6 +38,14 @@ pub fn schedule(stages: [Stage], budget: Budget) -> Schedule fails Problem {
 // Returns none if a pass doesn't fit beside the stages that are stored while it runs.
 fn schedule_for(stages: [Stage], is_stored: [Bool], budget: Budget) -> Schedule? {
   claim if result is some(found) { 0 <= found.bytes <= budget.bytes }
+  claim if result is some(found) {
+    spec passes = pass.passes_for(stages, is_stored)
+    spec stored_bytes = memory.stored_bytes(passes)
+    found.passes.size == passes.size and every i, tiled in found.passes {
+      spec buffers = tiled.tiling.threads * memory.ScratchSizes.of(tiled.pass, tiled.tiling).bytes()
+      stored_bytes[i] + buffers <= found.bytes and tiled.tiling.threads <= budget.threads
+    }
+  }
 
   if budget.bytes < 0 { return none }
   passes = pass.passes_for(stages, is_stored)

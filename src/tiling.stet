@@ -19,17 +19,26 @@ pub data TileSize { width: Side, height: Side }
 // `bytes` is the scratch of all the threads together.
 pub data Choice { tiling: Tiling, bytes: Int, time: F64 }
 
+pub spec fn Choice.is_counted(self, pass: Pass) -> Bool {
+  @bytes == @tiling.threads * ScratchSizes.of(pass, @tiling).bytes()
+}
+
 // Returns the fewest bytes that the pass can run in, which takes one thread and the smallest tile.
 pub fn least_bytes(pass: Pass, fixed: TileSize?) -> Int { smallest(pass, 1, fixed).bytes }
 
 // Returns the quickest tiling that's found within `room` bytes, or none if none can fit. Where
 // memory is short, a few threads with large tiles can beat many with small ones.
 pub fn choose(pass: Pass, room: Int, max_threads: Side, fixed: TileSize?) -> Choice? {
-  claim if result is some(choice) { choice.bytes <= room }
+  claim if result is some(choice) { choice.bytes <= room and choice.is_counted(pass) }
+  claim if result is some(choice) { choice.tiling.threads <= max_threads }
 
   var best: Choice? = none, threads: Int = min(max_threads, pass.shape.height)
   while threads > 0 {
-    invariant if best is some(choice) { choice.bytes <= room }
+    invariant threads <= max_threads
+    invariant if best is some(choice) {
+      choice.bytes <= room and choice.is_counted(pass) and choice.tiling.threads <= max_threads
+    }
+
     decreases threads
 
     start = smallest(pass, threads, fixed)
@@ -48,18 +57,22 @@ pub fn choose(pass: Pass, room: Int, max_threads: Side, fixed: TileSize?) -> Cho
 }
 
 fn smallest(pass: Pass, threads: Side, fixed: TileSize?) -> Choice {
+  claim result.is_counted(pass) and result.tiling.threads <= threads
+
   tile = fixed else TileSize { width: 1, height: 1 }
   rate(pass, tile.width, tile.height, threads)
 }
 
 // Doubles the tile's width or its height, whichever saves more, for as long as that fits and helps.
 fn grow(pass: Pass, start: Choice, room: Int) -> Choice {
-  require start.bytes <= room
-  claim result.bytes <= room
+  proved require start.bytes <= room and start.is_counted(pass)
+  claim result.bytes <= room and result.is_counted(pass)
+  claim result.tiling.threads <= start.tiling.threads
 
   var best = start
   loop {
-    invariant best.bytes <= room
+    invariant best.bytes <= room and best.is_counted(pass)
+    invariant best.tiling.threads <= start.tiling.threads
 
     now = best.tiling
     wider = rate(pass, 2 * now.width, now.height, now.threads)
@@ -75,6 +88,7 @@ fn grow(pass: Pass, start: Choice, room: Int) -> Choice {
 // Leaves out any threads that would get no rows, and any part of the tile that's outside a band.
 fn rate(pass: Pass, width: Int, height: Int, threads: Side) -> Choice {
   require width > 0, height > 0
+  claim result.is_counted(pass) and result.tiling.threads <= threads
 
   band = memory.band_height(pass.shape.height, threads)
   tiling = Tiling {
