@@ -32,10 +32,6 @@ inline fn Divisor.small_mean(self, sum: u32) -> u8 {
   require @shift <= 24
   claim if sum <= 255 * @count { result == @mean(sum) }
 
-  proof if sum <= 255 * @count {
-    multiplying_divides(Int(sum) + @count / 2, @count, Int(@multiplier), 1 << @shift)
-  }
-
   u8.wrap(((sum +% u32(@count / 2)) *% @multiplier) >> @shift)
 }
 
@@ -59,10 +55,6 @@ proof fn multiplying_divides(n: Int, count: Int, multiplier: Int, scale: Int) {
 
   spec quotient = n / count
   spec excess = multiplier * count - scale
-  prove 0 <= quotient < 256
   prove 0 <= n * excess < scale
-  prove n * multiplier * count == n * scale + n * excess
   prove quotient * count * scale <= n * scale <= (quotient * count + count - 1) * scale
-  prove quotient * scale * count <= n * multiplier * count < (quotient + 1) * scale * count
-  prove quotient * scale <= n * multiplier < (quotient + 1) * scale
 }

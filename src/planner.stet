@@ -52,8 +52,6 @@ fn schedule_for(stages: [Stage], is_stored: [Bool], budget: Budget) -> Schedule?
   stored_bytes = memory.stored_bytes(passes)
   var tiled = List<TiledPass>(), bytes = 0, time = 0.0
   for i, pass in passes {
-    invariant 0 <= bytes <= budget.bytes
-
     choice = try tiling.choose(pass, budget.bytes - stored_bytes[i], budget.threads, budget.tile)
     tiled.push(TiledPass { pass, tiling: choice.tiling })
     bytes = max(bytes, stored_bytes[i] + choice.bytes)

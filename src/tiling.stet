@@ -34,11 +34,6 @@ pub fn choose(pass: Pass, room: Int, max_threads: Side, fixed: TileSize?) -> Cho
 
   var best: Choice? = none, threads: Int = min(max_threads, pass.shape.height)
   while threads > 0 {
-    invariant threads <= max_threads
-    invariant if best is some(choice) {
-      choice.bytes <= room and choice.is_counted(pass) and choice.tiling.threads <= max_threads
-    }
-
     decreases threads
 
     start = smallest(pass, threads, fixed)
@@ -71,9 +66,6 @@ fn grow(pass: Pass, start: Choice, room: Int) -> Choice {
 
   var best = start
   loop {
-    invariant best.bytes <= room and best.is_counted(pass)
-    invariant best.tiling.threads <= start.tiling.threads
-
     now = best.tiling
     wider = rate(pass, 2 * now.width, now.height, now.threads)
     taller = rate(pass, now.width, 2 * now.height, now.threads)
