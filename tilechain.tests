@@ -80,3 +80,12 @@ test "a plan prints its passes and halos" {
       box blur 40x30x1, halo 0
     """
 }
+
+test "a refusal says what was needed and what was given" {
+  shortage = Problem.does_not_fit(Shortage { needed: 9, allowed: 5 })
+  expect "{shortage}" == "the chain needs 9 bytes of scratch, and the limit is 5"
+  size = WrongSize { expected: 6, given: 4 }
+  expect "{Problem.wrong_input_count(size)}" == "the plan takes 6 inputs, not 4"
+  expect "{Problem.wrong_input_size(1, size)}" == "input 1 has 4 samples, not 6"
+  expect "{Problem.wrong_output_size(size)}" == "the output has 4 samples, not 6"
+}

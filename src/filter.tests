@@ -148,3 +148,7 @@ test "the largest shrink keeps white white" {
     .apply([View.whole(white.samples, shape_of(white))], layout, edit out, edit lines)
   expect out == [255]
 }
+
+test "the widest box blur tells 1,023 white columns from 1,024" {
+  expect_every_part_matches(:box_blur(box.max_radius), [gray(2, [0, 255])], gray(2, [127, 128]), 1)
+}
