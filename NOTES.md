@@ -12,3 +12,13 @@
 4. A chain that can't be fitted is refused before any work starts, and I'm told a limit that is enough.
 5. A bad size, setting or input is refused with a reason, and changes nothing.
 6. Scratch buffers are reused: working on a tile allocates nothing.
+
+## Other rules
+- Stages that the output doesn't depend on are never made, but all of the graph's inputs still have to be passed.
+- The planner chooses the order of the stages, to keep few buffers alive. The least limit is the least for that order.
+- A stage is stored only if that's clearly faster or the chain needs it to fit, so a generous limit may go unused.
+- A fixed tile is cut to the picture and to a thread's band of rows. It applies to every pass, in the pixels of the picture that the pass makes.
+- A picture never gets more threads than it has rows.
+- If the output is an input, a run copies it and takes no scratch.
+- A negative limit fits nothing.
+- A node from another graph is refused, unless both graphs were built alike up to that node. They're compared by a 64-bit hash.

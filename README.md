@@ -1,2 +1,78 @@
 # tilechain
-Runs a whole chain of image filters tile by tile across threads, within a limit on scratch memory.
+Runs a whole chain of image filters tile by tile across threads, within a limit on scratch memory. You describe a graph of blurs, sharpens, shrinks and blends. The planner works backward to find the halo that each tile needs, and decides which stages to recompute for each tile and which to store whole. The pixels are exactly those of running each filter over the whole picture in turn.
+
+Add it with `stet add PATH/TO/THIS/FOLDER local/tilechain`, and then:
+
+```stet
+import local/tilechain { Graph, Plan }
+
+fn main() {
+  var graph = Graph.new()
+  photo = graph.input(width: 4000, height: 3000, channels: 3)
+  soft = graph.blend(photo, graph.blur(photo, sigma: 2.0), percent: 50)
+  output = graph.sharpen(graph.shrink(soft, factor: 2), sigma: 1.0, percent: 80)
+
+  // A chain that can't be fitted fails here, with a limit that would be enough.
+  plan = Plan(graph, output, scratch_limit: 4 << 20, threads: 4)
+  Console.print("{plan}")  // This shows the passes, tiles and halos.
+
+  samples = List.filled(photo.shape.sample_count(), u8(200))
+  pixels = plan.run([samples[..]])
+  Console.print("{plan.shape} starts with {pixels[0]}")
+}
+```
+
+demo/main.stet draws a picture, filters it and saves demo.ppm. Build it with `stet build demo/main.stet -o tmp/demo`, and run `tmp/demo`.
+
+## Pictures and filters
+A picture is bytes, row by row from the top with no gaps, and with each pixel's 1 to 4 channels side by side. Its width and height can each be up to 4,194,304. Each channel is filtered by itself, so premultiply alpha first. Every result is rounded to the nearest integer, with halves going up.
+
+| Call on a Graph | Each sample of the result |
+|-|-|
+| `input(width, height, channels)` | Is supplied when the plan is run. |
+| `blur(source, sigma)` | Is a Gaussian blur down the columns, rounded, and then along the rows. Sigma is from 0 to 16. For a wider one, chain three box blurs. |
+| `box_blur(source, radius)` | Is the mean of the square of side 2 × radius + 1 around it. The radius is from 0 to 1,023. |
+| `sharpen(source, sigma, percent)` | Moves away from its Gaussian blur by that percent of their distance, rounded, and stops at 0 and 255. The percent is from 0 to 25,500. |
+| `shrink(source, factor)` | Is the mean of a factor × factor block. Sizes round up, and a block that's cut short is the mean of the pixels that it has. The factor is from 1 to 2,048. |
+| `blend(first, second, percent)` | Is that percent of the second picture and the rest of the first. Both have to have the same shape. |
+
+Blurs and sharpens repeat a picture's edge pixels beyond its edges. The Gaussian's weights are whole 256ths: the bell is sampled at each whole distance, the share of each tail is rounded to 256ths, and a weight is the difference between two neighboring tails. testing/plain.stet has all of this as short, slow code.
+
+## Plans
+| Call | What it does |
+|-|-|
+| `Plan(graph, output, scratch_limit, threads)` | Plans how to make `output`, without touching a pixel. Add `tile: (256, 64)` to fix the tile's width and height. |
+| `plan.run(inputs)` | Returns the output's samples. It takes every input of the graph, in the order that they were declared. |
+| `plan.run_into(inputs, edit output)` | Writes them into a picture that you already have. |
+| `plan.shape`, `plan.scratch_bytes` | The output's shape, and the most scratch that a run holds at once. |
+
+A call that's refused fails with a `Problem`, and changes nothing. A plan can be run any number of times.
+
+- **Scratch** is all the threads' tile and line buffers, plus the stages that are stored whole. Your inputs and output don't count, and nor do the plan, the lists' headers, the threads' stacks or memory that the allocator keeps after it's freed.
+- **`threads` is a maximum.** Each takes a band of rows. A plan uses fewer if larger tiles are a better use of the memory.
+- **`:does_not_fit(shortage)`** has `shortage.needed`, and any limit from that upward gets a plan. With up to 13 filters, every choice of stored stages is tried before a refusal. With more it's a local search, which may miss a leaner plan. A limit near the least one means tiny tiles, and a run that can be thousands of times slower.
+
+## Speed
+bench/main.stet runs ten filters on an RGB picture. On a 4-core Xeon with AVX-512:
+
+| Picture | As one chain, in 5.9 MB of scratch | The same on one thread | One filter at a time, with the same loops on 4 threads |
+|-|-|-|-|
+| 12,000 × 8,400 (300 MB) | 0.47 s | 1.6 s | 0.58 s |
+| 40,000 × 37,000 (4.4 GB) | 6.7 s | 19 s | 13 s |
+
+Planning takes about a millisecond for ten filters, 0.1 s for a hundred and 20 s for a thousand.
+
+## What's proved, and what isn't
+**Proved,** for calls that return:
+- A plan's `scratch_bytes` is within your limit. The planner's total covers every thread's buffers in every pass, together with its count of the stored stages, and no pass has more threads than you allowed.
+- One step backward through a filter gives a halo that covers the filter's footprint, and a stage with two readers gets a halo that covers both. Each tile buffer is large enough for its steps on any tile.
+- Working through a band's tiles allocates nothing.
+- The fast arithmetic for one sample of a blend or a sharpen, and for turning a sum into a mean, equals the definitions above.
+- `run_into` fails exactly when a picture has the wrong size or the number of inputs is wrong, and then leaves the output alone. A refused call leaves a graph as it was.
+
+**Checked on every run,** with a panic if it's false: before each pass, the stored pictures and the buffers that are about to be made are within `scratch_bytes`. The columns and rows that a filter asks of a source are inside the part that was made.
+
+**Only tested:**
+- That the pixels equal the plain filters', on random graphs with random tiles, thread counts and stored stages. This is what covers the filters' loops, the walk backward through a whole graph and the reuse of buffers. test/built.sh does it with vector instructions and real threads.
+- That a run allocates what was planned, and that the stored stages are counted rightly.
+- That a chain which fits isn't refused, and that the limit in a refusal is enough.
