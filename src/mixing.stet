@@ -45,7 +45,7 @@ inline fn sharpened(original: u8, blurred: u8, strength: Strength) -> u8 {
 }
 
 // Divides by 100 and rounds, in half the instructions that a division of any u16 takes.
-inline fn hundredth(n: u16) -> u16 {
+pub inline fn hundredth(n: u16) -> u16 {
   claim if n <= 25_500 { Int(result) == (Int(n) + 50) / 100 }
 
   u16((u32(n +% 50) * 5243) >> 16) >> 3

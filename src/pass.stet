@@ -9,6 +9,17 @@ import ./graph { Stage }
 pub type Place = input(Size) | stored(Size) | buffer(Size, Reach)
 pub data Source { shape: Shape, place: Place }
 
+// The whole pictures that a pass can read. Stored ones are found by their stage's number.
+pub data Pictures { inputs: [[u8]], stored: read Map<Size, List<u8>> }
+
+pub fn Pictures.at(self, place: Place) -> [u8] {
+  match place {
+    :input(number) => @inputs[number]
+    :stored(stage) => @stored.get(stage) else panic("a stage is kept until its last reader")
+    :buffer(_, _) => panic("a buffer doesn't hold a whole picture")
+  }
+}
+
 // One filter's work for a tile. The last step of a pass has no buffer, and writes to the picture.
 pub data Step { filter: Filter, shape: Shape, reach: Reach, sources: List<Source>, buffer: Size? }
 

@@ -2,13 +2,10 @@
 import ./filter { Lines }
 import ./geometry { Region, Span }
 import ./memory { Scratch, ScratchSizes, Tiling }
-import ./pass { Pass, Source, Step }
+import ./pass { Pass, Pictures, Source, Step }
 import ./view { Layout, View }
 
 pub data TiledPass { pass: Pass, tiling: Tiling }
-
-// The whole pictures that a pass can read. Stored ones are found by their stage's number.
-data Pictures { inputs: [[u8]], stored: read Map<Size, List<u8>> }
 
 // Before each pass, this checks what it's about to hold against what the planner counted.
 pub fn run(passes: [TiledPass], scratch_bytes: Int, inputs: [[u8]], edit output: [u8]) {
@@ -104,13 +101,7 @@ fn run_step(
 fn view_of(source: Source, tile: Region, pictures: Pictures, buffers: [List<u8>]) -> View {
   shape = source.shape
   match source.place {
-    :input(number) => View.whole(pictures.inputs[number], shape)
-    :stored(stage) => {
-      View.whole(
-        pictures.stored.get(stage) else panic("a stage is kept until its last reader"),
-        shape,
-      )
-    }
+    :input(_) | :stored(_) => View.whole(pictures.at(source.place), shape)
     :buffer(number, reach) => View {
       samples: buffers[number],
       shape,

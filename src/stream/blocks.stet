@@ -18,3 +18,49 @@ pub inline fn store(edit samples: [u8], at: Int, block: Block) {
   edit part = samples[at..at + 64]
   for k in 0..64 { part[k] = block[k] }
 }
+
+pub type Weights = [i8; 64]
+pub type Words = [i16; 32]
+
+// Takes `unit` bytes from each block in turn. Like the instruction, it works within each group of
+// 16 bytes, on the first half (0) or the second (1).
+pub inline fn zip<unit, half>(first: Block, second: Block) -> Block {
+  var zipped = [u8(0); 64]
+  for k in 0..64 {
+    from = k / 16 * 16 + half * 8 + k % 16 / (2 * unit) * unit + k % unit
+    zipped[k] = if k / unit % 2 == 0 { first[from] } else { second[from] }
+  }
+
+  zipped
+}
+
+// Undoes the order of the two halves of a `zip`, and stops each word at 0 and 255.
+pub inline fn unzip_clipped(low: Words, high: Words) -> Block {
+  var block = [u8(0); 64]
+  for k in 0..64 {
+    word = if k % 16 < 8 { low[k / 16 * 8 + k % 8] } else { high[k / 16 * 8 + k % 8] }
+    block[k] = u8(word.clamp(0, 255))
+  }
+
+  block
+}
+
+pub inline fn alternating(even: i8, odd: i8) -> Weights {
+  var weights = [i8(0); 64]
+  for k in 0..64 {
+    weights[k] = if k % 2 == 0 { even } else { odd }
+  }
+
+  weights
+}
+
+// Returns the weighted sum of each pair of samples, which stops at the ends of an i16's range.
+pub inline fn weigh_pairs(block: Block, weights: Weights) -> Words {
+  var sums = [i16(0); 32]
+  for k in 0..32 {
+    sum = i32(block[2 * k]) * i32(weights[2 * k]) + i32(block[2 * k + 1]) * i32(weights[2 * k + 1])
+    sums[k] = i16(sum.clamp(-32_768, 32_767))
+  }
+
+  sums
+}

@@ -1,0 +1,141 @@
+// Streams one tile through a pipeline.
+import ../geometry { Region, Side, Span }
+import ../pass { Pictures }
+import ../view { View }
+import ./blocks { Offset }
+import ./mix_rows
+import ./pipeline { Pipeline, Ring, Station }
+import ./planes
+import ./ring { Batch, Window, batch_rows }
+
+// A station's progress down the tile. Its batch number n ends n batches below `origin`.
+data Progress { ring: Ring, region: Region, origin: Int = 0, next_batch: Int = 0 }
+
+// What a thread reuses for all of its tiles in one pass.
+pub type Scratch { samples: List<u8>, progress: List<Progress> }
+
+pub fn Scratch.new(pipeline: Pipeline, width: Side, height: Side) -> Scratch {
+  var progress = List<Progress>(), size: Size = 0
+  progress.reserve_exact(pipeline.stations.size)
+  pipeline.each_ring(width, height, (station, ring) => {
+    progress.push(Progress { ring, region: Region.whole(station.shape) })
+    size = ring.end
+  })
+
+  Scratch { samples: List.filled(size, u8(0)), progress }
+}
+
+fn Progress.batch_start(self) -> Int { @origin + (@next_batch - 1) * batch_rows }
+
+fn Progress.is_done(self) -> Bool { @batch_start() >= @region.rows.end }
+
+// Where the next batch goes in the ring's first plane.
+fn Progress.batch_offset(self) -> Offset {
+  @ring.first + (@batch_start() - @origin).floor_mod(@ring.slots) * @ring.pitch
+}
+
+// `out` starts at the tile's first pixel in the pass's picture. In each tick, the stations with the
+// most rows to make do one batch, and those after a shrink take their turns less often.
+pub fn run_tile(
+  pipeline: Pipeline,
+  tile: Region,
+  pictures: Pictures,
+  edit scratch: Scratch,
+  edit out: [u8],
+) {
+  stations = pipeline.stations
+  var ticks_per_batch = 1
+  for station in stations { ticks_per_batch = max(ticks_per_batch, station.reach.scale) }
+
+  var tick = Int.max_value()
+  for index, station in stations {
+    edit progress = scratch.progress[index]
+    progress.region = station.reach.region(tile, station.shape)
+    progress.origin = tile.rows.start * station.reach.scale + station.reach.halo
+    progress.next_batch = (progress.region.rows.start - progress.origin).floor_div(batch_rows) + 1
+    tick = min(tick, (progress.next_batch * ticks_per_batch).floor_div(station.reach.scale))
+  }
+
+  while not scratch.progress[stations.size - 1].is_done() {
+    for index, station in stations {
+      progress = scratch.progress[index]
+      is_due = progress.next_batch * ticks_per_batch <= tick * station.reach.scale
+      if not is_due or progress.is_done() { continue }
+      scratch.make_batch(station, progress, pictures)
+      if index == stations.size - 1 { deliver(station, progress, scratch.samples, edit out) }
+      scratch.progress[index].next_batch += 1
+    }
+
+    tick += 1
+  }
+}
+
+fn Scratch.make_batch(edit self, station: Station, own: Progress, pictures: Pictures) {
+  (columns, ring) = (own.region.columns, own.ring)
+  batch = Batch { y: own.batch_start(), width: columns.size(), pitch: ring.pitch }
+  at = own.batch_offset()
+  if station.work is :fetch(place) {
+    return fetch(pictures.at(place), station, own, edit @samples[at..])
+  }
+
+  first = @progress[station.sources[0]]
+  last = @progress[station.sources[station.sources.size - 1]]
+  @samples.edit_split(ring.start, (edit earlier, edit later) => {
+    for channel in 0..station.shape.channels {
+      edit out = later[at - ring.start + channel * ring.plane_size()..]
+      source = first.window(earlier, channel, station, own)
+      match station.work {
+        :fetch(_) => {}
+        :blend(percent) => {
+          mix_rows.blend(
+            source,
+            last.window(earlier, channel, station, own),
+            percent,
+            batch,
+            edit out,
+          )
+        }
+      }
+    }
+  })
+}
+
+// Returns a plane of this station's ring, for the next batch of one of its readers.
+fn Progress.window(self, samples: [u8], channel: Int, reader: Station, place: Progress) -> Window {
+  column = place.region.columns.start * reader.footprint.scale - reader.footprint.halo
+  Window {
+    samples,
+    left: @ring.first + channel * @ring.plane_size() + column - @region.columns.start,
+    pitch: @ring.pitch,
+    slots: @ring.slots,
+    origin: @origin,
+    rows: @region.rows,
+  }
+}
+
+// The rows of the next batch that are part of the tile.
+fn Progress.batch_span(self) -> Span {
+  start = @batch_start()
+  Span { start: max(start, @region.rows.start), end: min(start + batch_rows, @region.rows.end) }
+}
+
+fn fetch(picture: [u8], station: Station, own: Progress, edit out: [u8]) {
+  whole = View.whole(picture, station.shape)
+  rows = own.batch_span()
+  for y in rows.start..rows.end {
+    edit row = out[(y - own.batch_start()) * own.ring.pitch..]
+    pixels = whole.row(own.region.columns, y)
+    planes.split(pixels, station.shape.channels, edit row, own.ring.plane_size())
+  }
+}
+
+fn deliver(station: Station, own: Progress, samples: [u8], edit out: [u8]) {
+  (shape, rows) = (station.shape, own.batch_span())
+  batch = samples[own.batch_offset()..]
+  for y in rows.start..rows.end {
+    start = (y - own.region.rows.start) * shape.row_size()
+    edit pixels = out[start..start + own.region.columns.size() * shape.channels]
+    row = batch[(y - own.batch_start()) * own.ring.pitch..]
+    planes.join(row, own.ring.plane_size(), shape.channels, edit pixels)
+  }
+}

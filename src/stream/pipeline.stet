@@ -1,0 +1,108 @@
+// Lays a pass out for streaming. All of its steps go down a tile together, a batch of rows at a
+// time, so a tile can be as high as a thread's whole band and still stay in the cache.
+import ../filter { Filter }
+import ../geometry { Position, Reach, Shape, Side }
+import ../mixing { Percent }
+import ../pass { Pass, Place }
+import ./blocks { block_size }
+import ./ring { batch_rows }
+
+// The filters read whole blocks, and so can go this far beyond the last row of a ring.
+const overread = 4 * block_size
+
+pub type Work = fetch(Place) | blend(Percent)
+
+// A step of the pass, or the copying in of a whole picture that it reads.
+pub data Station {
+  work: Work,
+  shape: Shape,
+  reach: Reach,
+  footprint: Reach = geometry.same_pixels,
+  // The stations that it reads, which come before it.
+  sources: List<Size> = [],
+  // How many rows its readers need at once, and how far beyond the picture's sides they read.
+  kept_rows: Size = batch_rows,
+  margin: Position = 0,
+}
+
+// The last station makes the pass's picture.
+pub data Pipeline { stations: List<Station> }
+
+// Returns none if a stage is needed whole, or at two scales, since then it can't keep in step with
+// its readers.
+pub fn Pipeline.of(pass: Pass) -> Pipeline? {
+  var stations = List<Station>(), writers = Map<Size, Size>(), fetches = Map<(Place, Side), Size>()
+  for step in pass.steps {
+    footprint = step.filter.footprint()
+    needed = step.reach.through(footprint)
+    if max(needed.scale, needed.halo) == geometry.max_side { return none }
+    sources = step.sources.map(source => {
+      if source.place is :buffer(number, _) {
+        return writers.get(number) else panic("a buffer is written before it's read")
+      }
+
+      index = fetches.get_or_insert((source.place, needed.scale), stations.size)
+      if index == stations.size {
+        stations.push(Station { work: :fetch(source.place), shape: source.shape, reach: needed })
+      }
+
+      stations[index].reach = stations[index].reach.merged(needed)
+      index
+    })
+
+    if step.buffer is some(number) { writers[number] = stations.size }
+    work = try work_for(step.filter)
+    stations.push(Station { work, shape: step.shape, reach: step.reach, footprint, sources })
+  }
+
+  for index in 0..stations.size { keep_rows_for(index, edit stations) }
+  Pipeline { stations }
+}
+
+fn work_for(filter: Filter) -> Work? {
+  match filter {
+    :blend(percent) => :blend(percent)
+    else => none
+  }
+}
+
+// Each station runs ahead of the pass's picture by its halo. So a source has to keep the rows from
+// the first that a reader's batch needs up to its own newest.
+fn keep_rows_for(index: Size, edit stations: [Station]) {
+  (reach, footprint) = (stations[index].reach, stations[index].footprint)
+  oldest = (reach.halo - batch_rows) * footprint.scale - footprint.halo
+  for number in copy stations[index].sources {
+    edit source = stations[number]
+    source.kept_rows = max(source.kept_rows, source.reach.halo - oldest)
+    source.margin = max(source.margin, footprint.halo)
+  }
+}
+
+// Where a station's ring is among a thread's samples. It has a plane for each channel, which has
+// `slots` rows that are `pitch` apart. `first` is the first column of the first of those.
+pub data Ring { start: Size, first: Size, end: Size, pitch: Size, slots: Size }
+
+pub fn Ring.plane_size(self) -> Size { @slots * @pitch }
+
+fn Station.ring_at(self, start: Size, tile_width: Side, tile_height: Side) -> Ring {
+  width = @reach.extent(tile_width, @shape.width)
+  height = @reach.extent(tile_height, @shape.height)
+  slots = min(@kept_rows, height + batch_rows).round_up(batch_rows)
+
+  // A row's left margin is at the end of the row before it. An odd number of blocks keeps a column
+  // from crowding into a few of the cache's sets.
+  used = max(width.round_up(block_size), width + @margin) + @margin
+  pitch = (used.ceil_div(block_size) | 1) * block_size
+  first = start + @margin.round_up(block_size)
+  Ring { start, first, end: first + @shape.channels * slots * pitch + overread, pitch, slots }
+}
+
+// Calls `visit` with each station and its ring, for tiles of up to this size.
+pub fn Pipeline.each_ring(self, width: Side, height: Side, visit: fn(Station, Ring)) {
+  var start: Size = 0
+  for station in @stations {
+    ring = station.ring_at(start, width, height)
+    visit(station, ring)
+    start = ring.end
+  }
+}
