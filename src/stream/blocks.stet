@@ -64,3 +64,44 @@ pub inline fn weigh_pairs(block: Block, weights: Weights) -> Words {
 
   sums
 }
+
+// Returns word * fraction / 32,768, to the nearest whole number. A half rounds upward.
+pub inline fn scaled(word: i16, fraction: i16) -> i16 {
+  i16.wrap((i32(word) * i32(fraction) + 0x4000) >> 15)
+}
+
+pub type Sums = [i32; 16]
+
+// Repeats four weights across a block.
+pub inline fn repeated(packed: u32) -> Weights {
+  copies = [packed; 16]
+  var weights = [i8(0); 64]
+  for k in 0..64 { weights[k] = i8.wrap(copies[k / 4] >> (8 * (k % 4))) }
+  weights
+}
+
+// Adds the weighted sum of each four samples.
+pub inline fn add_quads(sums: Sums, block: Block, weights: Weights) -> Sums {
+  var result = [i32(0); 16]
+  for k in 0..16 {
+    result[k] = sums[k] +% (
+      i32(block[4 * k]) * i32(weights[4 * k]) + i32(block[4 * k + 1]) * i32(weights[4 * k + 1])
+        + i32(block[4 * k + 2]) * i32(weights[4 * k + 2])
+        + i32(block[4 * k + 3]) * i32(weights[4 * k + 3])
+    )
+  }
+
+  result
+}
+
+pub inline fn bytes_of_sums(sums: Sums) -> Block {
+  var block = [u8(0); 64]
+  for k in 0..64 { block[k] = u8.wrap(sums[k / 4] >> (8 * (k % 4))) }
+  block
+}
+
+pub inline fn add_bytes(first: Block, second: Block) -> Block {
+  var sums = [u8(0); 64]
+  for k in 0..64 { sums[k] = first[k] +% second[k] }
+  sums
+}

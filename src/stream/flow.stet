@@ -1,28 +1,30 @@
 // Streams one tile through a pipeline.
-import ../geometry { Region, Side, Span }
+import ../geometry { Region, Shape, Side, Span }
 import ../pass { Pictures }
 import ../view { View }
 import ./blocks { Offset }
+import ./blur_rows
 import ./mix_rows
 import ./pipeline { Pipeline, Ring, Station }
 import ./planes
 import ./ring { Batch, Window, batch_rows }
 
 // A station's progress down the tile. Its batch number n ends n batches below `origin`.
-data Progress { ring: Ring, region: Region, origin: Int = 0, next_batch: Int = 0 }
+data Progress { shape: Shape, ring: Ring, region: Region, origin: Int = 0, next_batch: Int = 0 }
 
 // What a thread reuses for all of its tiles in one pass.
-pub type Scratch { samples: List<u8>, progress: List<Progress> }
+pub type Scratch { samples: List<u8>, line: List<u8>, progress: List<Progress> }
 
 pub fn Scratch.new(pipeline: Pipeline, width: Side, height: Side) -> Scratch {
-  var progress = List<Progress>(), size: Size = 0
+  var progress = List<Progress>(), size: Size = 0, line_size: Size = 0
   progress.reserve_exact(pipeline.stations.size)
   pipeline.each_ring(width, height, (station, ring) => {
-    progress.push(Progress { ring, region: Region.whole(station.shape) })
+    progress.push(Progress { shape: station.shape, ring, region: Region.whole(station.shape) })
     size = ring.end
+    line_size = max(line_size, station.line_size(width))
   })
 
-  Scratch { samples: List.filled(size, u8(0)), progress }
+  Scratch { samples: List.filled(size, u8(0)), line: List.filled(line_size, u8(0)), progress }
 }
 
 fn Progress.batch_start(self) -> Int { @origin + (@next_batch - 1) * batch_rows }
@@ -62,6 +64,7 @@ pub fn run_tile(
       is_due = progress.next_batch * ticks_per_batch <= tick * station.reach.scale
       if not is_due or progress.is_done() { continue }
       scratch.make_batch(station, progress, pictures)
+      if station.margin > 0 { repeat_edges(station, progress, edit scratch.samples) }
       if index == stations.size - 1 { deliver(station, progress, scratch.samples, edit out) }
       scratch.progress[index].next_batch += 1
     }
@@ -80,12 +83,26 @@ fn Scratch.make_batch(edit self, station: Station, own: Progress, pictures: Pict
 
   first = @progress[station.sources[0]]
   last = @progress[station.sources[station.sources.size - 1]]
+  if not first.holds_footprint(station, own) or not last.holds_footprint(station, own) {
+    panic("a filter would read pixels that aren't in its source's ring")
+  }
+
   @samples.edit_split(ring.start, (edit earlier, edit later) => {
     for channel in 0..station.shape.channels {
       edit out = later[at - ring.start + channel * ring.plane_size()..]
       source = first.window(earlier, channel, station, own)
       match station.work {
         :fetch(_) => {}
+        :blur(taps) => blur_rows.blur(taps, source, batch, edit @line, edit out)
+        :sharpen(taps, strength) => {
+          blur_rows.blur(taps, source, batch, edit @line, edit out)
+          mix_rows.sharpen(
+            Window { ..source, left: source.left + taps.radius },
+            strength,
+            batch,
+            edit out,
+          )
+        }
         :blend(percent) => {
           mix_rows.blend(
             source,
@@ -98,6 +115,17 @@ fn Scratch.make_batch(edit self, station: Station, own: Progress, pictures: Pict
       }
     }
   })
+}
+
+// Says whether this station's ring has all that one of its readers needs for its next batch.
+fn Progress.holds_footprint(self, reader: Station, place: Progress) -> Bool {
+  batch = Region { columns: place.region.columns, rows: place.batch_span() }
+  needed = reader.footprint.region(batch, @shape)
+  made_end = @batch_start()
+  @region.columns.covers(needed.columns)
+    and @region.rows.covers(needed.rows)
+    and made_end - @ring.slots <= needed.rows.start
+    and needed.rows.end <= made_end
 }
 
 // Returns a plane of this station's ring, for the next batch of one of its readers.
@@ -126,6 +154,22 @@ fn fetch(picture: [u8], station: Station, own: Progress, edit out: [u8]) {
     edit row = out[(y - own.batch_start()) * own.ring.pitch..]
     pixels = whole.row(own.region.columns, y)
     planes.split(pixels, station.shape.channels, edit row, own.ring.plane_size())
+  }
+}
+
+// Where a tile touches a side of the picture, fills the batch's margins with its nearest pixels.
+fn repeat_edges(station: Station, own: Progress, edit samples: [u8]) {
+  (columns, margin) = (own.region.columns, station.margin)
+  if columns.start > 0 and columns.end < station.shape.width { return }
+  at = own.batch_offset()
+  for channel in 0..station.shape.channels {
+    for i in 0..batch_rows {
+      start = at + channel * own.ring.plane_size() + i * own.ring.pitch
+      end = start + columns.size()
+      (leftmost, rightmost) = (samples[start], samples[end - 1])
+      samples[start - margin..start].fill(leftmost)
+      samples[end..end + margin].fill(rightmost)
+    }
   }
 }
 

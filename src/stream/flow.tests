@@ -22,6 +22,7 @@ fn streamed(graph: Graph, output: Node, inputs: [Picture], width: Side, height: 
   line = Pipeline.of(only_pass) else panic("a test's pass can be streamed")
   var scratch = Scratch(line, width, height)
   scratch.samples.fill(0xa5)
+  scratch.line.fill(0x5a)
   samples = inputs.map(input => input.samples[..])
   stored = Map<Size, List<u8>>()
   shape = output.shape
@@ -58,4 +59,25 @@ test "streamed blends match the plain ones" (sample: Sample, percent: mixing.Per
   output = graph.blend(graph.blend(first_node, second_node, percent), first_node, 30)
   expected = plain.blend(plain.blend(first, second, percent), first, 30)
   expect_matches(graph, output, [first, second], expected, sample.seed)
+}
+
+test "a streamed blur matches the plain one" (sample: Sample, size: u8) {
+  source = sample.picture()
+  for sigma in [F64(size % 13) / 10.0, F64(size) / 16.0] {
+    var graph = Graph.new()
+    output = graph.blur(graph.input_for(source), sigma)
+    expected = plain.blur(source, plain.gaussian_weights(sigma))
+    expect_matches(graph, output, [source], expected, sample.seed)
+  }
+}
+
+test "a streamed sharpen matches the plain one" (sample: Sample, strength: mixing.Strength) {
+  source = sample.picture()
+  sigma = F64(sample.seed % 30) / 10.0
+  for percent in [strength, strength % 300] {
+    var graph = Graph.new()
+    output = graph.sharpen(graph.input_for(source), sigma, percent)
+    expected = plain.sharpen(source, plain.gaussian_weights(sigma), percent)
+    expect_matches(graph, output, [source], expected, sample.seed)
+  }
 }

@@ -2,15 +2,16 @@
 // time, so a tile can be as high as a thread's whole band and still stay in the cache.
 import ../filter { Filter }
 import ../geometry { Position, Reach, Shape, Side }
-import ../mixing { Percent }
+import ../mixing { Percent, Strength }
 import ../pass { Pass, Place }
 import ./blocks { block_size }
+import ./blur_rows { Taps }
 import ./ring { batch_rows }
 
 // The filters read whole blocks, and so can go this far beyond the last row of a ring.
 const overread = 4 * block_size
 
-pub type Work = fetch(Place) | blend(Percent)
+pub type Work = fetch(Place) | blur(Taps) | sharpen(Taps, Strength) | blend(Percent)
 
 // A step of the pass, or the copying in of a whole picture that it reads.
 pub data Station {
@@ -61,6 +62,8 @@ pub fn Pipeline.of(pass: Pass) -> Pipeline? {
 
 fn work_for(filter: Filter) -> Work? {
   match filter {
+    :blur(kernel) => :blur(Taps.of(kernel))
+    :sharpen(kernel, strength) => :sharpen(Taps.of(kernel), strength)
     :blend(percent) => :blend(percent)
     else => none
   }
@@ -104,5 +107,13 @@ pub fn Pipeline.each_ring(self, width: Side, height: Side, visit: fn(Station, Ri
     ring = station.ring_at(start, width, height)
     visit(station, ring)
     start = ring.end
+  }
+}
+
+// Returns how large a line the station needs, to hold a batch that's half made.
+pub fn Station.line_size(self, tile_width: Side) -> Size {
+  match @work {
+    :blur(taps) | :sharpen(taps, _) => taps.line_size(@reach.extent(tile_width, @shape.width))
+    :fetch(_) | :blend(_) => 0
   }
 }

@@ -29,3 +29,15 @@ pub inline fn Window.offset(self, y: Int) -> Offset {
 }
 
 pub inline fn Window.row(self, y: Int) -> [u8] { @samples[@offset(y)..] }
+
+// Writes the offsets of the rows from y on, with only one division.
+pub inline fn Window.find_rows(self, y: Int, edit offsets: [Offset]) {
+  var offset = @offset(y)
+  last_slot = @left + (@slots - 1) * @pitch
+  for i in 0..offsets.size {
+    offsets[i] = offset
+    if @rows.start <= y + i < @rows.end - 1 {
+      offset = if offset == last_slot { @left } else { offset + @pitch }
+    }
+  }
+}

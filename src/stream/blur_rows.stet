@@ -1,0 +1,238 @@
+// The Gaussian blur of a batch of rows, down the columns into a line and then along that line.
+//
+// One instruction weighs four neighboring samples in each of 16 lanes. So the taps are taken in
+// groups of four, and the four results that start within a group share its samples, each with the
+// weights moved along by one more place.
+import ../gaussian { Kernel }
+import ../geometry { Position }
+import ./blocks {
+  Block, Offset, Sums, Weights, add_bytes, add_quads, block_size, bytes_of_sums, load, repeated,
+  store, zip,
+}
+import ./ring { Batch, Window, batch_rows }
+
+// Up to this radius, a result's taps fit in two groups with a place to spare.
+const max_narrow_radius = 3
+const max_groups = 65
+const half: Sums = [128; 16]
+
+// groups[g][place] has the weights of group g's four samples, for the result at that place.
+//
+// A weight has to fit in an i8. Only a narrow kernel's center can be too large. It's then lowered
+// by 256, which lowers a result by just the center sample, and that's added back.
+pub data Taps { radius: Position, groups: List<[u32; 4]>, is_center_lowered: Bool }
+
+pub fn Taps.of(kernel: Kernel) -> Taps {
+  radius = kernel.radius()
+  is_center_lowered = kernel.weights[0] > 127 and radius <= max_narrow_radius
+  groups = List.filled_by(max((2 * radius + 4).ceil_div(4), 2), group => {
+    var places = [u32(0); 4]
+    for place in 0..4 {
+      for i in 0..4 {
+        distance = (4 * group + i - place - radius).abs()
+        lowering = if distance == 0 and is_center_lowered { 256 } else { 0 }
+        weight = i8(Int(kernel.weights.get(distance) else 0) - lowering)
+        places[place] |= u32(u8.wrap(weight)) << (8 * i)
+      }
+    }
+
+    places
+  })
+
+  Taps { radius, groups, is_center_lowered }
+}
+
+// Each of the line's rows has room for the footprint, from the start of the block that it begins
+// in.
+pub fn Taps.line_size(self, width: Position) -> Size { batch_rows * @line_pitch(width) }
+
+fn Taps.line_pitch(self, width: Position) -> Offset {
+  (((width + 4 * @groups.size).ceil_div(block_size) + 2) | 1) * block_size
+}
+
+pub fn blur(taps: Taps, source: Window, batch: Batch, edit line: [u8], edit out: [u8]) {
+  // Going down starts at a whole block, since loads that cross one take twice as long.
+  skipped = source.left % block_size
+  aligned = Window { ..source, left: source.left - skipped }
+  columns = Batch {
+    y: batch.y - taps.radius,
+    width: skipped + batch.width + 2 * taps.radius,
+    pitch: taps.line_pitch(batch.width),
+  }
+
+  if taps.radius > max_narrow_radius {
+    wide_down(taps.groups, aligned, columns, edit line)
+    wide_across(taps.groups, line[skipped..], columns.pitch, batch, edit out)
+  } else if taps.is_center_lowered {
+    narrow_down<1>(taps, aligned, columns, edit line)
+    narrow_across<1>(taps, line[skipped..], columns.pitch, batch, edit out)
+  } else {
+    narrow_down<0>(taps, aligned, columns, edit line)
+    narrow_across<0>(taps, line[skipped..], columns.pitch, batch, edit out)
+  }
+}
+
+// The narrow versions use only the first two places, and take the groups again two samples later.
+inline fn Taps.narrow_weights(self) -> [[Weights; 2]; 2] {
+  [
+    [repeated(@groups[0][0]), repeated(@groups[0][1])],
+    [repeated(@groups[1][0]), repeated(@groups[1][1])],
+  ]
+}
+
+// Going down, batch.y is the first row of the first result's footprint.
+simd fn narrow_down<lowered>(taps: Taps, source: Window, batch: Batch, edit line: [u8]) {
+  weights = taps.narrow_weights()
+  var rows = [Offset(0); 10]
+  source.find_rows(batch.y, edit rows)
+  centers = [rows[taps.radius], rows[taps.radius + 1], rows[taps.radius + 2], rows[taps.radius + 3]]
+  for x in 0..batch.width by block_size {
+    column = source.samples[x..]
+    var pairs = [[[u8(0); 64]; 2]; 5]
+    for i in 0..5 {
+      pairs[i] = zip_rows(load(column, rows[2 * i]), load(column, rows[2 * i + 1]))
+    }
+
+    for start in 0..2 {
+      var sums = [[half; 4]; 2]
+      for group in 0..2 {
+        quads = zip_pairs(pairs[start + 2 * group], pairs[start + 2 * group + 1])
+        for place in 0..2 {
+          for j in 0..4 {
+            sums[place][j] = add_quads(sums[place][j], quads[j], weights[group][place])
+          }
+        }
+      }
+
+      for place in 0..2 {
+        i = 2 * start + place
+        var result = unzip_sums(sums[place])
+        if lowered == 1 { result = add_bytes(result, load(column, centers[i])) }
+        store(edit line, i * batch.pitch + x, result)
+      }
+    }
+  }
+}
+
+simd fn narrow_across<lowered>(
+  taps: Taps,
+  line: [u8],
+  pitch: Offset,
+  batch: Batch,
+  edit out: [u8],
+) {
+  weights = taps.narrow_weights()
+  for i in 0..batch_rows {
+    samples = line[i * pitch..]
+    edit row = out[i * batch.pitch..]
+    for x in 0..batch.width by block_size {
+      near = samples[x..x + 72]
+      var sums = [half; 4]
+      for group in 0..2 {
+        for start in 0..2 {
+          quads = load(near, 4 * group + 2 * start)
+          for place in 0..2 {
+            sums[2 * start + place] =
+              add_quads(sums[2 * start + place], quads, weights[group][place])
+          }
+        }
+      }
+
+      var result = merge_places(sums)
+      if lowered == 1 { result = add_bytes(result, load(near, taps.radius)) }
+      store(edit row, x, result)
+    }
+  }
+}
+
+simd fn wide_down(groups: [[u32; 4]], source: Window, batch: Batch, edit line: [u8]) {
+  require groups.size <= max_groups
+
+  var rows = [Offset(0); 4 * max_groups]
+  source.find_rows(batch.y, edit rows[..4 * groups.size])
+  for x in 0..batch.width by block_size {
+    column = source.samples[x..]
+    var sums = [[half; 4]; 4]
+    for g in 0..groups.size {
+      upper = zip_rows(load(column, rows[4 * g]), load(column, rows[4 * g + 1]))
+      lower = zip_rows(load(column, rows[4 * g + 2]), load(column, rows[4 * g + 3]))
+      quads = zip_pairs(upper, lower)
+      for place in 0..4 {
+        weights = repeated(groups[g][place])
+        for j in 0..4 {
+          sums[place][j] = add_quads(sums[place][j], quads[j], weights)
+        }
+      }
+    }
+
+    for i in 0..4 { store(edit line, i * batch.pitch + x, unzip_sums(sums[i])) }
+  }
+}
+
+simd fn wide_across(groups: [[u32; 4]], line: [u8], pitch: Offset, batch: Batch, edit out: [u8]) {
+  for x in 0..batch.width by block_size {
+    var sums = [[half; 4]; 4]
+    for g in 0..groups.size {
+      var quads = [[u8(0); 64]; 4]
+      for i in 0..4 { quads[i] = load(line, i * pitch + x + 4 * g) }
+      for place in 0..4 {
+        weights = repeated(groups[g][place])
+        for i in 0..4 {
+          sums[i][place] = add_quads(sums[i][place], quads[i], weights)
+        }
+      }
+    }
+
+    for i in 0..4 { store(edit out, i * batch.pitch + x, merge_places(sums[i])) }
+  }
+}
+
+// Together, these two put each column's samples from four rows side by side.
+inline fn zip_rows(upper: Block, lower: Block) -> [Block; 2] {
+  [zip<1, 0>(upper, lower), zip<1, 1>(upper, lower)]
+}
+
+inline fn zip_pairs(upper: [Block; 2], lower: [Block; 2]) -> [Block; 4] {
+  [
+    zip<2, 0>(upper[0], lower[0]),
+    zip<2, 1>(upper[0], lower[0]),
+    zip<2, 0>(upper[1], lower[1]),
+    zip<2, 1>(upper[1], lower[1]),
+  ]
+}
+
+// Puts the columns back in order. The sums are in 256ths, so a result is its sum's second byte.
+inline fn unzip_sums(sums: [Sums; 4]) -> Block {
+  var halves = [[u8(0); 64]; 2], result = [u8(0); 64]
+  for h in 0..2 {
+    (first, second) = (bytes_of_sums(sums[2 * h]), bytes_of_sums(sums[2 * h + 1]))
+    for k in 0..64 {
+      from = k / 16 * 16 + k % 4 * 4 + 1
+      halves[h][k] = if k % 8 < 4 { first[from] } else { second[from] }
+    }
+  }
+
+  for k in 0..64 {
+    result[k] = if k % 16 < 8 { halves[0][k] } else { halves[1][k] }
+  }
+
+  result
+}
+
+// The same for the sums along a row, where sums[place] has every fourth column.
+inline fn merge_places(sums: [Sums; 4]) -> Block {
+  var halves = [[u8(0); 64]; 2], result = [u8(0); 64]
+  for h in 0..2 {
+    (first, second) = (bytes_of_sums(sums[2 * h]), bytes_of_sums(sums[2 * h + 1]))
+    for k in 0..64 {
+      from = k / 4 * 4 + 1
+      halves[h][k] = if k % 2 == 0 { first[from] } else { second[from] }
+    }
+  }
+
+  for k in 0..64 {
+    result[k] = if k % 4 < 2 { halves[0][k] } else { halves[1][k] }
+  }
+
+  result
+}
