@@ -89,7 +89,7 @@ fn write_block_means(
 }
 
 // A block's sum is at most 2,048 * 2,048 * 255, so it never wraps.
-simd fn add_across<channels>(columns: [u32], width: Factor, edit blocks: [u32]) {
+pub simd fn add_across<channels>(columns: [u32], width: Factor, edit blocks: [u32]) {
   for x in 0..blocks.size / channels {
     block = columns.chunk(x, width * channels)
     var sums = [u32(0); channels]

@@ -8,23 +8,29 @@ import ./mix_rows
 import ./pipeline { Pipeline, Ring, Station }
 import ./planes
 import ./ring { Batch, Window, batch_rows }
+import ./shrink_rows
 
 // A station's progress down the tile. Its batch number n ends n batches below `origin`.
 data Progress { shape: Shape, ring: Ring, region: Region, origin: Int = 0, next_batch: Int = 0 }
 
 // What a thread reuses for all of its tiles in one pass.
-pub type Scratch { samples: List<u8>, line: List<u8>, progress: List<Progress> }
+pub type Scratch { samples: List<u8>, line: List<u8>, sums: List<u32>, progress: List<Progress> }
 
 pub fn Scratch.new(pipeline: Pipeline, width: Side, height: Side) -> Scratch {
-  var progress = List<Progress>(), size: Size = 0, line_size: Size = 0
+  var progress = List<Progress>(), size: Size = 0
   progress.reserve_exact(pipeline.stations.size)
   pipeline.each_ring(width, height, (station, ring) => {
     progress.push(Progress { shape: station.shape, ring, region: Region.whole(station.shape) })
     size = ring.end
-    line_size = max(line_size, station.line_size(width))
   })
 
-  Scratch { samples: List.filled(size, u8(0)), line: List.filled(line_size, u8(0)), progress }
+  lines = pipeline.line_sizes(width)
+  Scratch {
+    samples: List.filled(size, u8(0)),
+    line: List.filled(lines.bytes, u8(0)),
+    sums: List.filled(lines.sums, u32(0)),
+    progress,
+  }
 }
 
 fn Progress.batch_start(self) -> Int { @origin + (@next_batch - 1) * batch_rows }
@@ -102,6 +108,10 @@ fn Scratch.make_batch(edit self, station: Station, own: Progress, pictures: Pict
             batch,
             edit out,
           )
+        }
+        :shrink(factor) => {
+          source_width = first.region.columns.end - columns.start * factor
+          shrink_rows.reduce(factor, source, source_width, batch, edit @sums, edit out)
         }
         :blend(percent) => {
           mix_rows.blend(

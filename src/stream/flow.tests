@@ -23,6 +23,7 @@ fn streamed(graph: Graph, output: Node, inputs: [Picture], width: Side, height: 
   var scratch = Scratch(line, width, height)
   scratch.samples.fill(0xa5)
   scratch.line.fill(0x5a)
+  scratch.sums.fill(0xdead_beef)
   samples = inputs.map(input => input.samples[..])
   stored = Map<Size, List<u8>>()
   shape = output.shape
@@ -80,4 +81,23 @@ test "a streamed sharpen matches the plain one" (sample: Sample, strength: mixin
     expected = plain.sharpen(source, plain.gaussian_weights(sigma), percent)
     expect_matches(graph, output, [source], expected, sample.seed)
   }
+}
+
+test "a streamed shrink matches the plain one" (sample: Sample, size: u8) {
+  source = sample.picture()
+  for factor in [2, 3, 4, 1 + size % 40] {
+    var graph = Graph.new()
+    output = graph.shrink(graph.input_for(source), factor)
+    expect_matches(graph, output, [source], plain.shrink(source, factor), sample.seed)
+  }
+}
+
+test "shrinks by different factors keep in step" (seed: u64) {
+  (first, second) = (plain.noise(270, 60, 1, seed), plain.noise(404, 89, 1, seed))
+  var graph = Graph.new()
+  halved = graph.shrink(graph.blur(graph.input_for(first), 0.5), 2)
+  output = graph.blur(graph.blend(halved, graph.shrink(graph.input_for(second), 3), 50), 0.5)
+  weights = plain.gaussian_weights(0.5)
+  mixed = plain.blend(plain.shrink(plain.blur(first, weights), 2), plain.shrink(second, 3), 50)
+  expect_matches(graph, output, [first, second], plain.blur(mixed, weights), seed)
 }

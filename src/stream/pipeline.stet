@@ -4,14 +4,21 @@ import ../filter { Filter }
 import ../geometry { Position, Reach, Shape, Side }
 import ../mixing { Percent, Strength }
 import ../pass { Pass, Place }
+import ../shrink { Factor }
 import ./blocks { block_size }
 import ./blur_rows { Taps }
 import ./ring { batch_rows }
+import ./shrink_rows
 
 // The filters read whole blocks, and so can go this far beyond the last row of a ring.
-const overread = 4 * block_size
+const overread = 5 * block_size
 
-pub type Work = fetch(Place) | blur(Taps) | sharpen(Taps, Strength) | blend(Percent)
+pub type Work =
+  | fetch(Place)
+  | blur(Taps)
+  | sharpen(Taps, Strength)
+  | shrink(Factor)
+  | blend(Percent)
 
 // A step of the pass, or the copying in of a whole picture that it reads.
 pub data Station {
@@ -64,6 +71,7 @@ fn work_for(filter: Filter) -> Work? {
   match filter {
     :blur(kernel) => :blur(Taps.of(kernel))
     :sharpen(kernel, strength) => :sharpen(Taps.of(kernel), strength)
+    :shrink(factor) => :shrink(factor)
     :blend(percent) => :blend(percent)
     else => none
   }
@@ -110,10 +118,22 @@ pub fn Pipeline.each_ring(self, width: Side, height: Side, visit: fn(Station, Ri
   }
 }
 
-// Returns how large a line the station needs, to hold a batch that's half made.
-pub fn Station.line_size(self, tile_width: Side) -> Size {
-  match @work {
-    :blur(taps) | :sharpen(taps, _) => taps.line_size(@reach.extent(tile_width, @shape.width))
-    :fetch(_) | :blend(_) => 0
+// The working space that the stations share, for a batch that's half made.
+pub data LineSizes { bytes: Size = 0, sums: Size = 0 }
+
+pub fn Pipeline.line_sizes(self, tile_width: Side) -> LineSizes {
+  var sizes = LineSizes {}
+  for station in @stations {
+    width = station.reach.extent(tile_width, station.shape.width)
+    match station.work {
+      :blur(taps) | :sharpen(taps, _) => sizes.bytes = max(sizes.bytes, taps.line_size(width))
+      :shrink(factor) => {
+        source_width = @stations[station.sources[0]].shape.width
+        sizes.sums = max(sizes.sums, shrink_rows.line_size(factor, width, source_width))
+      }
+      :fetch(_) | :blend(_) => {}
+    }
   }
+
+  sizes
 }
