@@ -105,3 +105,41 @@ pub inline fn add_bytes(first: Block, second: Block) -> Block {
   for k in 0..64 { sums[k] = first[k] +% second[k] }
   sums
 }
+
+// These two read the same 64 bytes as the other type, which takes no instruction.
+pub inline fn words_of(block: Block) -> Words {
+  var words = [i16(0); 32]
+  for k in 0..32 {
+    words[k] = i16.wrap(u16(block[2 * k]) | (u16(block[2 * k + 1]) << 8))
+  }
+
+  words
+}
+
+pub inline fn bytes_of(words: Words) -> Block {
+  var block = [u8(0); 64]
+  for k in 0..64 { block[k] = u8.wrap(words[k / 2] >> (8 * (k % 2))) }
+  block
+}
+
+pub inline fn add(first: Words, second: Words) -> Words {
+  var sums = [i16(0); 32]
+  for k in 0..32 { sums[k] = first[k] +% second[k] }
+  sums
+}
+
+pub inline fn subtract(first: Words, second: Words) -> Words {
+  var differences = [i16(0); 32]
+  for k in 0..32 { differences[k] = first[k] -% second[k] }
+  differences
+}
+
+// Returns the words that are `distance` lanes back, where `earlier` comes before `words`.
+pub inline fn back<distance>(earlier: Words, words: Words) -> Words {
+  var lanes = [i16(0); 32]
+  for k in 0..32 {
+    lanes[k] = if k >= distance { words[k - distance] } else { earlier[32 + k - distance] }
+  }
+
+  lanes
+}

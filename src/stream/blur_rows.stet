@@ -55,6 +55,7 @@ pub fn blur(taps: Taps, source: Window, batch: Batch, edit line: [u8], edit out:
   skipped = source.left % block_size
   aligned = Window { ..source, left: source.left - skipped }
   columns = Batch {
+    ..batch,
     y: batch.y - taps.radius,
     width: skipped + batch.width + 2 * taps.radius,
     pitch: taps.line_pitch(batch.width),

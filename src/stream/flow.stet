@@ -4,6 +4,7 @@ import ../pass { Pictures }
 import ../view { View }
 import ./blocks { Offset }
 import ./blur_rows
+import ./box_rows
 import ./mix_rows
 import ./pipeline { Pipeline, Ring, Station }
 import ./planes
@@ -81,7 +82,14 @@ pub fn run_tile(
 
 fn Scratch.make_batch(edit self, station: Station, own: Progress, pictures: Pictures) {
   (columns, ring) = (own.region.columns, own.ring)
-  batch = Batch { y: own.batch_start(), width: columns.size(), pitch: ring.pitch }
+  y = own.batch_start()
+  batch = Batch {
+    y,
+    width: columns.size(),
+    pitch: ring.pitch,
+    is_first: y <= own.region.rows.start,
+  }
+
   at = own.batch_offset()
   if station.work is :fetch(place) {
     return fetch(pictures.at(place), station, own, edit @samples[at..])
@@ -95,7 +103,8 @@ fn Scratch.make_batch(edit self, station: Station, own: Progress, pictures: Pict
 
   @samples.edit_split(ring.start, (edit earlier, edit later) => {
     for channel in 0..station.shape.channels {
-      edit out = later[at - ring.start + channel * ring.plane_size()..]
+      split = at - ring.start + channel * ring.plane_size()
+      edit out = later[split..]
       source = first.window(earlier, channel, station, own)
       match station.work {
         :fetch(_) => {}
@@ -109,6 +118,10 @@ fn Scratch.make_batch(edit self, station: Station, own: Progress, pictures: Pict
             edit out,
           )
         }
+        :box_blur(radius) => later.edit_split(split, (edit states, edit rows) => {
+          edit state = states.chunk(channel, ring.state_size)
+          box_rows.blur(radius, source, batch, edit state, edit @line, edit @sums, edit rows)
+        })
         :shrink(factor) => {
           source_width = first.region.columns.end - columns.start * factor
           shrink_rows.reduce(factor, source, source_width, batch, edit @sums, edit out)

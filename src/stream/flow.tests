@@ -1,7 +1,11 @@
 import random
+import ../box
 import ../geometry { Channels }
 import ../graph { Graph, Node }
 import ../order
+import ../pass { Pass }
+import ../view { Layout }
+import /testing/chains
 import /testing/plain { Picture }
 import ../mixing
 
@@ -16,15 +20,17 @@ fn Graph.input_for(edit self, picture: Picture) -> Node {
   @input(picture.width, picture.height, picture.channels)
 }
 
-fn streamed(graph: Graph, output: Node, inputs: [Picture], width: Side, height: Side) -> List<u8> {
+fn only_pass(graph: Graph, output: Node) -> Pass {
   stages = order.stages_for(graph.stages, graph.index_of(output))
-  only_pass = pass.passes_for(stages, List.filled(stages.size, false))[0]
-  line = Pipeline.of(only_pass) else panic("a test's pass can be streamed")
+  pass.passes_for(stages, List.filled(stages.size, false))[0]
+}
+
+fn streamed(graph: Graph, output: Node, inputs: [[u8]], width: Side, height: Side) -> List<u8> {
+  line = Pipeline.of(only_pass(graph, output)) else panic("a test's pass can be streamed")
   var scratch = Scratch(line, width, height)
   scratch.samples.fill(0xa5)
   scratch.line.fill(0x5a)
   scratch.sums.fill(0xdead_beef)
-  samples = inputs.map(input => input.samples[..])
   stored = Map<Size, List<u8>>()
   shape = output.shape
   var out = List.filled(shape.sample_count(), u8(77))
@@ -36,7 +42,7 @@ fn streamed(graph: Graph, output: Node, inputs: [Picture], width: Side, height: 
       }
 
       corner = y * shape.row_size() + x * shape.channels
-      run_tile(line, tile, Pictures { inputs: samples, stored }, edit scratch, edit out[corner..])
+      run_tile(line, tile, Pictures { inputs, stored }, edit scratch, edit out[corner..])
     }
   }
 
@@ -44,7 +50,7 @@ fn streamed(graph: Graph, output: Node, inputs: [Picture], width: Side, height: 
 }
 
 // Streams the picture as one tile, and then in tiles of some other size.
-fn expect_matches(graph: Graph, output: Node, inputs: [Picture], expected: Picture, seed: u64) {
+fn expect_matches(graph: Graph, output: Node, inputs: [[u8]], expected: Picture, seed: u64) {
   (width, height) = (expected.width, expected.height)
   expect streamed(graph, output, inputs, width, height) == expected.samples
   var rng = random.new(seed)
@@ -59,7 +65,7 @@ test "streamed blends match the plain ones" (sample: Sample, percent: mixing.Per
   (first_node, second_node) = (graph.input_for(first), graph.input_for(second))
   output = graph.blend(graph.blend(first_node, second_node, percent), first_node, 30)
   expected = plain.blend(plain.blend(first, second, percent), first, 30)
-  expect_matches(graph, output, [first, second], expected, sample.seed)
+  expect_matches(graph, output, [first.samples, second.samples], expected, sample.seed)
 }
 
 test "a streamed blur matches the plain one" (sample: Sample, size: u8) {
@@ -68,7 +74,7 @@ test "a streamed blur matches the plain one" (sample: Sample, size: u8) {
     var graph = Graph.new()
     output = graph.blur(graph.input_for(source), sigma)
     expected = plain.blur(source, plain.gaussian_weights(sigma))
-    expect_matches(graph, output, [source], expected, sample.seed)
+    expect_matches(graph, output, [source.samples], expected, sample.seed)
   }
 }
 
@@ -79,7 +85,7 @@ test "a streamed sharpen matches the plain one" (sample: Sample, strength: mixin
     var graph = Graph.new()
     output = graph.sharpen(graph.input_for(source), sigma, percent)
     expected = plain.sharpen(source, plain.gaussian_weights(sigma), percent)
-    expect_matches(graph, output, [source], expected, sample.seed)
+    expect_matches(graph, output, [source.samples], expected, sample.seed)
   }
 }
 
@@ -88,7 +94,7 @@ test "a streamed shrink matches the plain one" (sample: Sample, size: u8) {
   for factor in [2, 3, 4, 1 + size % 40] {
     var graph = Graph.new()
     output = graph.shrink(graph.input_for(source), factor)
-    expect_matches(graph, output, [source], plain.shrink(source, factor), sample.seed)
+    expect_matches(graph, output, [source.samples], plain.shrink(source, factor), sample.seed)
   }
 }
 
@@ -99,5 +105,54 @@ test "shrinks by different factors keep in step" (seed: u64) {
   output = graph.blur(graph.blend(halved, graph.shrink(graph.input_for(second), 3), 50), 0.5)
   weights = plain.gaussian_weights(0.5)
   mixed = plain.blend(plain.shrink(plain.blur(first, weights), 2), plain.shrink(second, 3), 50)
-  expect_matches(graph, output, [first, second], plain.blur(mixed, weights), seed)
+  expect_matches(graph, output, [first.samples, second.samples], plain.blur(mixed, weights), seed)
+}
+
+test "a streamed box blur matches the plain one" (sample: Sample, size: u8) {
+  source = sample.picture()
+  radius = size % 6
+  var graph = Graph.new()
+  output = graph.box_blur(graph.input_for(source), radius)
+  expect_matches(graph, output, [source.samples], plain.box_blur(source, radius), sample.seed)
+}
+
+// The plain box blur is too slow for many of these, so they're compared with the buffered one.
+fn buffered_box_blur(source: Picture, radius: Int) -> Picture {
+  shape = Shape { width: source.width, height: source.height, channels: source.channels }
+  layout = Layout {
+    region: Region.whole(shape),
+    row_size: shape.row_size(),
+    stride: shape.row_size(),
+  }
+
+  var result = copy source
+  var line = List.filled(box.line_size(radius, shape.width, shape.channels), u32(0))
+  box.blur(radius, View.whole(source.samples, shape), layout, edit result.samples, edit line)
+  result
+}
+
+test "a wide streamed box blur matches the buffered one" (sample: Sample, size: u8) {
+  source = sample.picture()
+  radius = 6 + size % 40
+  var graph = Graph.new()
+  output = graph.box_blur(graph.input_for(source), radius)
+  expect_matches(graph, output, [source.samples], buffered_box_blur(source, radius), sample.seed)
+}
+
+test "a square's sum can swing as fast as black and white allow" {
+  radius = each(1, 2, 3, 4, 25, 26, 27, box.max_radius)
+  samples = List.filled_by(3 * 170, i => if 2 <= i / 3 < 90 { u8(255) } else { 0 })
+  source = Picture { width: 3, height: 170, channels: 1, samples }
+  var graph = Graph.new()
+  output = graph.box_blur(graph.input_for(source), radius)
+  expect streamed(graph, output, [source.samples], 3, 170)
+    == buffered_box_blur(source, radius).samples
+}
+
+test "any graph that can be streamed gives the plain pixels" (sample: Sample) {
+  photo = Sample { ..sample, width: 1 + sample.width / 2 }.picture()
+  chain = chains.any_chain(photo, 1 + Int(sample.seed % 8), sample.seed)
+  (node, expected) = (chain.output().node, chain.output().picture)
+  if Pipeline.of(only_pass(chain.graph, node)) is none { return }
+  expect_matches(chain.graph, node, chain.input_samples(), expected, sample.seed)
 }

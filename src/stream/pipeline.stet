@@ -1,12 +1,15 @@
 // Lays a pass out for streaming. All of its steps go down a tile together, a batch of rows at a
 // time, so a tile can be as high as a thread's whole band and still stay in the cache.
+import ../box { Radius }
 import ../filter { Filter }
+import ../gaussian { Kernel }
 import ../geometry { Position, Reach, Shape, Side }
 import ../mixing { Percent, Strength }
 import ../pass { Pass, Place }
 import ../shrink { Factor }
 import ./blocks { block_size }
 import ./blur_rows { Taps }
+import ./box_rows
 import ./ring { batch_rows }
 import ./shrink_rows
 
@@ -17,6 +20,7 @@ pub type Work =
   | fetch(Place)
   | blur(Taps)
   | sharpen(Taps, Strength)
+  | box_blur(Radius)
   | shrink(Factor)
   | blend(Percent)
 
@@ -59,7 +63,7 @@ pub fn Pipeline.of(pass: Pass) -> Pipeline? {
     })
 
     if step.buffer is some(number) { writers[number] = stations.size }
-    work = try work_for(step.filter)
+    work = work_for(step.filter)
     stations.push(Station { work, shape: step.shape, reach: step.reach, footprint, sources })
   }
 
@@ -67,13 +71,14 @@ pub fn Pipeline.of(pass: Pass) -> Pipeline? {
   Pipeline { stations }
 }
 
-fn work_for(filter: Filter) -> Work? {
+fn work_for(filter: Filter) -> Work {
   match filter {
     :blur(kernel) => :blur(Taps.of(kernel))
     :sharpen(kernel, strength) => :sharpen(Taps.of(kernel), strength)
+    :box_blur(0) | :shrink(1) => :blur(Taps.of(Kernel { weights: [256] }))
+    :box_blur(radius) => :box_blur(radius)
     :shrink(factor) => :shrink(factor)
     :blend(percent) => :blend(percent)
-    else => none
   }
 }
 
@@ -81,7 +86,8 @@ fn work_for(filter: Filter) -> Work? {
 // the first that a reader's batch needs up to its own newest.
 fn keep_rows_for(index: Size, edit stations: [Station]) {
   (reach, footprint) = (stations[index].reach, stations[index].footprint)
-  oldest = (reach.halo - batch_rows) * footprint.scale - footprint.halo
+  leaving_rows = if stations[index].work is :box_blur(_) { 1 } else { 0 }
+  oldest = (reach.halo - batch_rows) * footprint.scale - footprint.halo - leaving_rows
   for number in copy stations[index].sources {
     edit source = stations[number]
     source.kept_rows = max(source.kept_rows, source.reach.halo - oldest)
@@ -90,8 +96,9 @@ fn keep_rows_for(index: Size, edit stations: [Station]) {
 }
 
 // Where a station's ring is among a thread's samples. It has a plane for each channel, which has
-// `slots` rows that are `pitch` apart. `first` is the first column of the first of those.
-pub data Ring { start: Size, first: Size, end: Size, pitch: Size, slots: Size }
+// `slots` rows that are `pitch` apart. `first` is the first column of the first of those. Before
+// the rows, a box blur has a state for each plane.
+pub data Ring { start: Size, state_size: Size, first: Size, end: Size, pitch: Size, slots: Size }
 
 pub fn Ring.plane_size(self) -> Size { @slots * @pitch }
 
@@ -104,8 +111,16 @@ fn Station.ring_at(self, start: Size, tile_width: Side, tile_height: Side) -> Ri
   // from crowding into a few of the cache's sets.
   used = max(width.round_up(block_size), width + @margin) + @margin
   pitch = (used.ceil_div(block_size) | 1) * block_size
-  first = start + @margin.round_up(block_size)
-  Ring { start, first, end: first + @shape.channels * slots * pitch + overread, pitch, slots }
+  state_size = if @work is :box_blur(radius) { box_rows.state_size(radius, width) } else { 0 }
+  first = start + @shape.channels * state_size + @margin.round_up(block_size)
+  Ring {
+    start,
+    state_size,
+    first,
+    end: first + @shape.channels * slots * pitch + overread,
+    pitch,
+    slots,
+  }
 }
 
 // Calls `visit` with each station and its ring, for tiles of up to this size.
@@ -127,6 +142,10 @@ pub fn Pipeline.line_sizes(self, tile_width: Side) -> LineSizes {
     width = station.reach.extent(tile_width, station.shape.width)
     match station.work {
       :blur(taps) | :sharpen(taps, _) => sizes.bytes = max(sizes.bytes, taps.line_size(width))
+      :box_blur(radius) => {
+        sizes.bytes = max(sizes.bytes, box_rows.line_size(radius, width))
+        sizes.sums = max(sizes.sums, box_rows.sums_size(radius, width))
+      }
       :shrink(factor) => {
         source_width = @stations[station.sources[0]].shape.width
         sizes.sums = max(sizes.sums, shrink_rows.line_size(factor, width, source_width))

@@ -8,7 +8,7 @@ pub const batch_rows = 4
 
 // The rows that a filter is to make of one plane: those from y on, `pitch` apart. It writes whole
 // blocks, so what's beyond `width` in the last one means nothing. Nor do rows outside the picture.
-pub data Batch { y: Int, width: Position, pitch: Offset }
+pub data Batch { y: Int, width: Position, pitch: Offset, is_first: Bool }
 
 // One plane of a source's ring, as its reader sees it.
 pub data Window {

@@ -1,0 +1,224 @@
+// The box blur of a batch of rows. As a square moves down, one row enters it and one leaves, so
+// each column keeps a running state, and the time doesn't depend on the radius.
+import ../box { Radius }
+import ../divisor { Divisor }
+import ../geometry { Position }
+import ./blocks {
+  Block, Offset, Words, add, add_bytes, alternating, back, block_size, bytes_of, load, store,
+  subtract, weigh_pairs, words_of,
+}
+import ./ring { Batch, Window, batch_rows }
+
+// Up to this radius, twice what a square's sum can gain in a row fits in an i16 beside a remainder.
+const max_narrow_radius = 26
+
+// Returns the room that a row's footprint takes, and one more column, in whole blocks.
+fn padded(radius: Radius, width: Position) -> Offset {
+  (width + 2 * radius + 1).round_up(block_size)
+}
+
+// A plane's state is a row of zeros, and then three or four bytes for each column.
+pub fn state_size(radius: Radius, width: Position) -> Size {
+  padded(radius, width) * if radius <= max_narrow_radius { 4 } else { 5 }
+}
+
+pub fn line_size(radius: Radius, width: Position) -> Size {
+  if radius <= max_narrow_radius { 2 * batch_rows * padded(radius, width) + block_size } else { 0 }
+}
+
+pub fn sums_size(radius: Radius, width: Position) -> Size {
+  if radius <= max_narrow_radius { 0 } else { 2 * padded(radius, width) }
+}
+
+// The rows that enter and leave the square, for each of a batch's rows.
+data Slides { entering: [[u8]; 4], leaving: [[u8]; 4] }
+
+pub fn blur(
+  radius: Radius,
+  source: Window,
+  batch: Batch,
+  edit state: [u8],
+  edit line: [u8],
+  edit sums: [u32],
+  edit out: [u8],
+) {
+  require radius > 0
+
+  size = padded(radius, batch.width)
+  state[..state_size(radius, batch.width)].edit_split(size, (edit zeros, edit columns) => {
+    if batch.is_first {
+      // A tile starts as if all above it were black, and the first square's rows then enter.
+      zeros.fill(0)
+      columns.fill(0)
+      if radius <= max_narrow_radius { start_remainders(radius, edit columns) }
+      for y in batch.y - radius - 1..batch.y + radius by batch_rows {
+        var slides = Slides { entering: [zeros; 4], leaving: [zeros; 4] }
+        for i in 0..min(batch_rows, batch.y + radius - y) { slides.entering[i] = source.row(y + i) }
+        slide(radius, slides, batch, edit columns, edit line, edit sums, edit out)
+      }
+    }
+
+    var slides = Slides { entering: [zeros; 4], leaving: [zeros; 4] }
+    for i in 0..batch_rows {
+      slides.entering[i] = source.row(batch.y + i + radius)
+      slides.leaving[i] = source.row(batch.y + i - radius - 1)
+    }
+
+    slide(radius, slides, batch, edit columns, edit line, edit sums, edit out)
+  })
+}
+
+fn slide(
+  radius: Radius,
+  slides: Slides,
+  batch: Batch,
+  edit columns: [u8],
+  edit line: [u8],
+  edit sums: [u32],
+  edit out: [u8],
+) {
+  size = padded(radius, batch.width)
+  for i in 0..batch_rows {
+    (entering, leaving) = (slides.entering[i][..size], slides.leaving[i][..size])
+    if radius <= max_narrow_radius {
+      total_changes(entering, leaving, edit line[2 * i * size..][..2 * size])
+    } else {
+      total_columns(entering, leaving, edit columns[..4 * size], edit sums[..size])
+      box.write_differences(
+        sums[..size][..batch.width + 2 * radius + 1],
+        edit sums[size..][..batch.width],
+      )
+      edit row = out[i * batch.pitch..][..batch.width]
+      Divisor((2 * radius + 1).pow(2)).write_means(sums[size..size + batch.width], edit row)
+    }
+  }
+
+  if radius <= max_narrow_radius { update_means(radius, line, batch, edit columns, edit out) }
+}
+
+// A narrow square's sum is too large for 16 bits, so a column keeps its mean and the remainder of
+// that division. Sums are doubled and the remainder is odd, so that no quotient is ever close to a
+// whole number. It starts at half of the divisor, which rounds the mean.
+//
+// For each block, the state has the even columns' remainders, the odd columns' and then the means.
+fn start_remainders(radius: Radius, edit columns: [u8]) {
+  start = bytes_of([i16((2 * radius + 1).pow(2)); 32])
+  for at in 0..columns.size by 3 * block_size {
+    store(edit columns, at, start)
+    store(edit columns, at + block_size, start)
+  }
+}
+
+// Writes running totals along the row of how much each column gains, doubled. The first half of
+// `totals` has the total before each even column, and the second half before each odd one. They
+// wrap, but the difference of two that are a square apart is exact.
+simd fn total_changes(entering: [u8], leaving: [u8], edit totals: [u8]) {
+  require leaving.size == entering.size, totals.size == 2 * entering.size
+
+  (both, first) = (alternating(2, 2), alternating(2, 0))
+  var earlier = [[i16(0); 32]; 6]
+  for x in 0..entering.size by block_size {
+    (new, gone) = (load(entering, x), load(leaving, x))
+    pairs = subtract(weigh_pairs(new, both), weigh_pairs(gone, both))
+    evens = subtract(weigh_pairs(new, first), weigh_pairs(gone, first))
+
+    // Each step doubles how many pairs a lane has the sum of.
+    twos = add(pairs, back<1>(earlier[0], pairs))
+    fours = add(twos, back<2>(earlier[1], twos))
+    eights = add(fours, back<4>(earlier[2], fours))
+    sixteens = add(eights, back<8>(earlier[3], eights))
+    all = add(earlier[5], add(sixteens, back<16>(earlier[4], sixteens)))
+    earlier = [pairs, twos, fours, eights, sixteens, all]
+    before_even = subtract(all, pairs)
+    store(edit totals, x, bytes_of(before_even))
+    store(edit totals, entering.size + x, bytes_of(add(before_even, evens)))
+  }
+}
+
+simd fn update_means(
+  radius: Radius,
+  totals: [u8],
+  batch: Batch,
+  edit columns: [u8],
+  edit out: [u8],
+) {
+  size = padded(radius, batch.width)
+  divisor = i16(2 * (2 * radius + 1).pow(2))
+  shift = divisor.bit_width() - 2
+  multiplier = i16(((1 << (16 + shift)) + Int(divisor) / 2) / Int(divisor))
+  for x in 0..batch.width by block_size {
+    edit state = columns[3 * x..3 * x + 3 * block_size]
+    var remainders = [words_of(load(state, 0)), words_of(load(state, 64))], means = load(state, 128)
+    for i in 0..batch_rows {
+      (even, odd) = (2 * i * size + x, (2 * i + 1) * size + x)
+      gains = [
+        subtract(words_of(load(totals, odd + 2 * radius)), words_of(load(totals, even))),
+        subtract(words_of(load(totals, even + 2 * radius + 2)), words_of(load(totals, odd))),
+      ]
+
+      var steps = [[i16(0); 32]; 2]
+      for parity in 0..2 {
+        for k in 0..32 {
+          sum = remainders[parity][k] +% gains[parity][k]
+          step = i16.wrap((i32(sum) * i32(multiplier)) >> 16) >> shift
+          steps[parity][k] = step
+          remainders[parity][k] = sum -% step *% divisor
+        }
+      }
+
+      means = add_bytes(means, interleaved(steps[0], steps[1]))
+      store(edit out, i * batch.pitch + x, means)
+    }
+
+    store(edit state, 0, bytes_of(remainders[0]))
+    store(edit state, 64, bytes_of(remainders[1]))
+    store(edit state, 128, means)
+  }
+}
+
+// Takes the low bytes of the even columns' words and of the odd columns' in turn.
+inline fn interleaved(even: Words, odd: Words) -> Block {
+  (first, second) = (bytes_of(even), bytes_of(odd))
+  var block = [u8(0); 64]
+  for k in 0..64 {
+    block[k] = if k % 2 == 0 { first[k] } else { second[k - 1] }
+  }
+
+  block
+}
+
+// For a wide square, each column keeps its sum. This updates those, and writes the total before
+// each column. The totals wrap, but a square's sum fits in a u32.
+simd fn total_columns(entering: [u8], leaving: [u8], edit columns: [u8], edit totals: [u32]) {
+  require leaving.size == entering.size, totals.size == entering.size
+  require columns.size == 4 * entering.size
+
+  var earlier = [[u32(0); 16]; 5]
+  for x in 0..entering.size by 16 {
+    (new, gone) = (entering[x..x + 16], leaving[x..x + 16])
+    edit sums = columns[4 * x..4 * x + 64]
+    var steps = [[u32(0); 16]; 5]
+    for k in 0..16 {
+      steps[0][k] = sums.load_le32(4 * k) +% u32(new[k]) -% u32(gone[k])
+    }
+
+    for k in 0..16 { sums.store_le32(4 * k, steps[0][k]) }
+    for level in 0..4 {
+      distance = 1 << level
+      for k in 0..16 {
+        before = if k >= distance {
+          steps[level][k - distance]
+        } else {
+          earlier[level][16 + k - distance]
+        }
+
+        steps[level + 1][k] = steps[level][k] +% before
+      }
+    }
+
+    for k in 0..16 { steps[4][k] = steps[4][k] +% earlier[4][k] }
+    edit part = totals[x..x + 16]
+    for k in 0..16 { part[k] = steps[4][k] -% steps[0][k] }
+    earlier = steps
+  }
+}
