@@ -3,9 +3,20 @@
 import ./filter { LineSizes, Lines }
 import ./geometry { Side }
 import ./pass { Pass }
+import ./stream/flow
 
-// A pass's picture is cut into a band of rows for each thread, and each band into tiles.
-pub data Tiling { width: Side, height: Side, threads: Side }
+// A pass's picture is cut into a band of rows for each thread, and each band into tiles. A tile is
+// streamed through the pass's pipeline, or else each step makes all of its part in a buffer. That's
+// slower, but it works for any pass, and on small tiles it takes less memory.
+pub data Tiling { width: Side, height: Side, threads: Side, is_streamed: Bool = false }
+
+pub fn thread_bytes(pass: Pass, tiling: Tiling) -> Int {
+  if tiling.is_streamed and pass.pipeline is some(pipeline) {
+    return flow.scratch_bytes(pipeline, tiling.width, tiling.height)
+  }
+
+  ScratchSizes.of(pass, tiling).bytes()
+}
 
 pub fn band_height(height: Side, threads: Side) -> Side {
   claim result * threads >= height

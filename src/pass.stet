@@ -3,6 +3,7 @@
 import ./filter { Filter }
 import ./geometry { Reach, Shape }
 import ./graph { Stage }
+import ./stream/pipeline { Pipeline }
 
 // Where a step finds a source: among the inputs, among the stored stages, or in a tile buffer that
 // holds this reach of it.
@@ -28,6 +29,8 @@ pub data Pass {
   shape: Shape,
   steps: List<Step>,
   buffer_count: Size,
+  // The same steps, laid out for streaming, if they can be.
+  pipeline: Pipeline?,
   // The stored stages that no later pass reads.
   releases: List<Size> = [],
 }
@@ -123,5 +126,11 @@ fn pass_for(stages: [Stage], is_stored: [Bool], target: Size) -> Pass {
     })
   }
 
-  Pass { stage: target, shape: stages[target].shape, steps, buffer_count }
+  Pass {
+    stage: target,
+    shape: stages[target].shape,
+    pipeline: Pipeline.of(steps),
+    steps,
+    buffer_count,
+  }
 }

@@ -109,6 +109,7 @@ Plan is Shown {
       text.add(
         " in {tiling.width}x{tiling.height} tiles on {tiling.threads.with_noun("thread", "threads")}"
       )
+      if tiling.is_streamed { text.add(", streamed") }
       for step in pass.steps {
         halo = min(step.reach.halo, max(step.shape.width, step.shape.height))
         text.add("\n  {step.filter.title()} {step.shape}, halo {halo}")

@@ -16,7 +16,7 @@ test "a run allocates what its plan says, however many tiles there are" {
   :passes(passes) = plan.work else panic("the output is filtered")
   var planned = passes[..passes.size - 1].sum(tiled => Int(tiled.pass.shape.sample_count()))
   for tiled in passes {
-    planned += tiled.tiling.threads * memory.ScratchSizes.of(tiled.pass, tiled.tiling).bytes()
+    planned += tiled.tiling.threads * memory.thread_bytes(tiled.pass, tiled.tiling)
   }
 
   if passes.size == 1 { expect planned == plan.scratch_bytes }

@@ -42,7 +42,7 @@ fn schedule_for(stages: [Stage], is_stored: [Bool], budget: Budget) -> Schedule?
     spec passes = pass.passes_for(stages, is_stored)
     spec stored_bytes = memory.stored_bytes(passes)
     found.passes.size == passes.size and every i, tiled in found.passes {
-      spec buffers = tiled.tiling.threads * memory.ScratchSizes.of(tiled.pass, tiled.tiling).bytes()
+      spec buffers = tiled.tiling.threads * memory.thread_bytes(tiled.pass, tiled.tiling)
       stored_bytes[i] + buffers <= found.bytes and tiled.tiling.threads <= budget.threads
     }
   }

@@ -3,6 +3,8 @@ import ./filter { Lines }
 import ./geometry { Region, Span }
 import ./memory { Scratch, ScratchSizes, Tiling }
 import ./pass { Pass, Pictures, Source, Step }
+import ./stream/flow
+import ./stream/pipeline { Pipeline }
 import ./view { Layout, View }
 
 pub data TiledPass { pass: Pass, tiling: Tiling }
@@ -12,17 +14,16 @@ pub fn run(passes: [TiledPass], scratch_bytes: Int, inputs: [[u8]], edit output:
   var stored = Map<Size, List<u8>>()
   for i, tiled in passes {
     is_last = i == passes.size - 1
-    sizes = ScratchSizes.of(tiled.pass, tiled.tiling)
     picture_size = if is_last { 0 } else { tiled.pass.shape.sample_count() }
-    var held = picture_size + tiled.tiling.threads * sizes.bytes()
+    var held = picture_size + tiled.tiling.threads * memory.thread_bytes(tiled.pass, tiled.tiling)
     for _, picture in stored { held += picture.size }
     if held > scratch_bytes { panic("a pass would take more memory than was planned") }
 
     if is_last {
-      run_pass(tiled, sizes, Pictures { inputs, stored }, edit output)
+      run_pass(tiled, Pictures { inputs, stored }, edit output)
     } else {
       var picture = List.filled(picture_size, u8(0))
-      run_pass(tiled, sizes, Pictures { inputs, stored }, edit picture)
+      run_pass(tiled, Pictures { inputs, stored }, edit picture)
       stored[tiled.pass.stage] = picture
     }
 
@@ -31,15 +32,35 @@ pub fn run(passes: [TiledPass], scratch_bytes: Int, inputs: [[u8]], edit output:
 }
 
 // There are never more bands than threads, since each band has its own scratch.
-fn run_pass(tiled: TiledPass, sizes: ScratchSizes, pictures: Pictures, edit picture: [u8]) {
+fn run_pass(tiled: TiledPass, pictures: Pictures, edit picture: [u8]) {
   require picture.size == tiled.pass.shape.sample_count()
 
   row_size = tiled.pass.shape.row_size()
   band_size = memory.band_height(tiled.pass.shape.height, tiled.tiling.threads) * row_size
   picture.parallel_chunks(band_size, (start, edit band) => {
-    var scratch = Scratch(sizes)
     rows = Span { start: start / row_size, end: (start + band.size) / row_size }
-    run_band(tiled, rows, pictures, edit scratch, edit band)
+    if tiled.tiling.is_streamed and tiled.pass.pipeline is some(pipeline) {
+      var scratch = flow.Scratch(pipeline, tiled.tiling.width, tiled.tiling.height)
+      stream_band(tiled, pipeline, rows, pictures, edit scratch, edit band)
+    } else {
+      var scratch = Scratch(ScratchSizes.of(tiled.pass, tiled.tiling))
+      run_band(tiled, rows, pictures, edit scratch, edit band)
+    }
+  })
+}
+
+fn stream_band(
+  tiled: TiledPass,
+  pipeline: Pipeline,
+  rows: Span,
+  pictures: Pictures,
+  edit scratch: flow.Scratch,
+  edit band: [u8],
+) {
+  claim never allocates
+
+  each_tile(tiled, rows, (tile, corner) => {
+    flow.run_tile(pipeline, tile, pictures, edit scratch, edit band[corner..])
   })
 }
 
@@ -52,6 +73,13 @@ fn run_band(
 ) {
   claim never allocates
 
+  each_tile(tiled, rows, (tile, corner) => {
+    run_tile(tiled.pass, tile, pictures, edit scratch, edit band[corner..])
+  })
+}
+
+// Calls `visit` with each tile of a band, and the place of its first pixel in that band.
+inline fn each_tile(tiled: TiledPass, rows: Span, visit: fn(Region, Int)) {
   (shape, tiling) = (tiled.pass.shape, tiled.tiling)
   for y in rows.start..rows.end by tiling.height {
     for x in 0..shape.width by tiling.width {
@@ -60,8 +88,7 @@ fn run_band(
         rows: Span { start: y, end: min(y + tiling.height, rows.end) },
       }
 
-      corner = (y - rows.start) * shape.row_size() + x * shape.channels
-      run_tile(tiled.pass, tile, pictures, edit scratch, edit band[corner..])
+      visit(tile, (y - rows.start) * shape.row_size() + x * shape.channels)
     }
   }
 }

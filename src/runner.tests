@@ -15,8 +15,8 @@ fn passes_of(graph: Graph, output: Node, is_stored: fn(Int) -> Bool) -> List<Pas
 fn peak_bytes(passes: [TiledPass]) -> Int {
   var peak = 0
   for i, stored in memory.stored_bytes(passes.map(tiled => tiled.pass)) {
-    sizes = ScratchSizes.of(passes[i].pass, passes[i].tiling)
-    peak = max(peak, stored + passes[i].tiling.threads * sizes.bytes())
+    bytes = memory.thread_bytes(passes[i].pass, passes[i].tiling)
+    peak = max(peak, stored + passes[i].tiling.threads * bytes)
   }
 
   peak
@@ -43,6 +43,7 @@ test "any graph gives the plain pixels, with any tiles, threads and stored stage
         width: 1 + rng.below(24),
         height: 1 + rng.below(24),
         threads: 1 + rng.below(6),
+        is_streamed: rng.below(2) == 0,
       }
 
       TiledPass { pass, tiling }
@@ -64,7 +65,13 @@ test "every tile size and thread count gives the plain pixels on a small picture
   mixed_node = graph.blend(soft_node, graph.box_blur(soft_node, 1), 30)
   output = graph.sharpen(graph.shrink(mixed_node, 2), 0.5, 200)
   pass = passes_of(graph, output, _ => false)[0]
-  tiling = Tiling { width: each(1..7), height: each(1..6), threads: each(1..6) }
+  tiling = Tiling {
+    width: each(1..7),
+    height: each(1..6),
+    threads: each(1..6),
+    is_streamed: each(false, true),
+  }
+
   expect output_of([TiledPass { pass, tiling }], [photo.samples[..]]) == expected.samples
 }
 

@@ -1,14 +1,21 @@
 // Chooses a pass's tile size and thread count. The times here are rough guesses in nanoseconds.
 // They steer only how fast a plan is, and never its pixels or whether it fits.
-import ./geometry { Side }
-import ./memory { ScratchSizes, Tiling }
+import ./geometry { Reach, Side }
+import ./memory { Tiling }
 import ./pass { Pass, Step }
+import ./stream/pipeline { Station }
 
 // A thread's buffers should fit in its core's second-level cache.
 const cache_bytes = 1024.0 * 1024.0
 const uncached_sample_time = 0.05
 const row_time = 80.0
 const tile_time = 100.0
+
+// Each of a streamed tile's rings is in use all the time, beside the pictures that pass through.
+const ring_cache_bytes = 512.0 * 1024.0
+const uncached_ring_time = 0.02
+const batch_time = 40.0
+const tick_time = 2.0
 
 // Getting a byte of fresh memory, writing it and reading it back takes about half a nanosecond.
 // It's charged at three times that, so that memory isn't spent on a gain that nobody would feel.
@@ -20,15 +27,33 @@ pub data TileSize { width: Side, height: Side }
 pub data Choice { tiling: Tiling, bytes: Int, time: F64 }
 
 pub spec fn Choice.is_counted(self, pass: Pass) -> Bool {
-  @bytes == @tiling.threads * ScratchSizes.of(pass, @tiling).bytes()
+  @bytes == @tiling.threads * memory.thread_bytes(pass, @tiling)
 }
 
 // Returns the fewest bytes that the pass can run in, which takes one thread and the smallest tile.
-pub fn least_bytes(pass: Pass, fixed: TileSize?) -> Int { smallest(pass, 1, fixed).bytes }
+pub fn least_bytes(pass: Pass, fixed: TileSize?) -> Int {
+  min(smallest(pass, 1, fixed, false).bytes, smallest(pass, 1, fixed, true).bytes)
+}
 
-// Returns the quickest tiling that's found within `room` bytes, or none if none can fit. Where
-// memory is short, a few threads with large tiles can beat many with small ones.
+// Returns the quickest tiling that's found within `room` bytes, or none if none can fit.
 pub fn choose(pass: Pass, room: Int, max_threads: Side, fixed: TileSize?) -> Choice? {
+  claim if result is some(choice) { choice.bytes <= room and choice.is_counted(pass) }
+  claim if result is some(choice) { choice.tiling.threads <= max_threads }
+
+  buffered = choose_threads(pass, room, max_threads, fixed, false)
+  if pass.pipeline is none { return buffered }
+  streamed = choose_threads(pass, room, max_threads, fixed, true) else return buffered
+  if streamed.time < (buffered?.time else F64.infinity()) { streamed } else { buffered }
+}
+
+// Where memory is short, a few threads with large tiles can beat many with small ones.
+fn choose_threads(
+  pass: Pass,
+  room: Int,
+  max_threads: Side,
+  fixed: TileSize?,
+  is_streamed: Bool,
+) -> Choice? {
   claim if result is some(choice) { choice.bytes <= room and choice.is_counted(pass) }
   claim if result is some(choice) { choice.tiling.threads <= max_threads }
 
@@ -36,7 +61,7 @@ pub fn choose(pass: Pass, room: Int, max_threads: Side, fixed: TileSize?) -> Cho
   while threads > 0 {
     decreases threads
 
-    start = smallest(pass, threads, fixed)
+    start = smallest(pass, threads, fixed, is_streamed)
     if start.bytes <= room {
       choice = if fixed is none { grow(pass, start, room) } else { start }
       if choice.time < (best?.time else F64.infinity()) { best = choice }
@@ -51,11 +76,11 @@ pub fn choose(pass: Pass, room: Int, max_threads: Side, fixed: TileSize?) -> Cho
   best
 }
 
-fn smallest(pass: Pass, threads: Side, fixed: TileSize?) -> Choice {
+fn smallest(pass: Pass, threads: Side, fixed: TileSize?, is_streamed: Bool) -> Choice {
   claim result.is_counted(pass) and result.tiling.threads <= threads
 
   tile = fixed else TileSize { width: 1, height: 1 }
-  rate(pass, tile.width, tile.height, threads)
+  rate(pass, tile.width, tile.height, threads, is_streamed)
 }
 
 // Doubles the tile's width or its height, whichever saves more, for as long as that fits and helps.
@@ -67,8 +92,8 @@ fn grow(pass: Pass, start: Choice, room: Int) -> Choice {
   var best = start
   loop {
     now = best.tiling
-    wider = rate(pass, 2 * now.width, now.height, now.threads)
-    taller = rate(pass, now.width, 2 * now.height, now.threads)
+    wider = rate(pass, 2 * now.width, now.height, now.threads, now.is_streamed)
+    taller = rate(pass, now.width, 2 * now.height, now.threads, now.is_streamed)
     for choice in [wider, taller] {
       if choice.bytes <= room and choice.time < best.time { best = choice }
     }
@@ -78,7 +103,7 @@ fn grow(pass: Pass, start: Choice, room: Int) -> Choice {
 }
 
 // Leaves out any threads that would get no rows, and any part of the tile that's outside a band.
-fn rate(pass: Pass, width: Int, height: Int, threads: Side) -> Choice {
+fn rate(pass: Pass, width: Int, height: Int, threads: Side, is_streamed: Bool) -> Choice {
   require width > 0, height > 0
   claim result.is_counted(pass) and result.tiling.threads <= threads
 
@@ -87,11 +112,18 @@ fn rate(pass: Pass, width: Int, height: Int, threads: Side) -> Choice {
     width: min(width, pass.shape.width),
     height: min(height, band),
     threads: pass.shape.height.ceil_div(band),
+    is_streamed,
   }
 
-  thread_bytes = ScratchSizes.of(pass, tiling).bytes()
-  spill = (F64(thread_bytes) / cache_bytes - 1.0).clamp(0.0, 1.0) * uncached_sample_time
-  work = pass.steps.sum(step => band_time(step, pass.shape.width, band, tiling, spill))
+  thread_bytes = memory.thread_bytes(pass, tiling)
+  work = if is_streamed and pass.pipeline is some(pipeline) {
+    spill = (F64(thread_bytes) / ring_cache_bytes - 1.0).clamp(0.0, 1.0) * uncached_ring_time
+    stream_time(pipeline.stations, pass.shape.width, band, tiling, spill)
+  } else {
+    spill = (F64(thread_bytes) / cache_bytes - 1.0).clamp(0.0, 1.0) * uncached_sample_time
+    pass.steps.sum(step => band_time(step, pass.shape.width, band, tiling, spill))
+  }
+
   Choice {
     tiling,
     bytes: tiling.threads * thread_bytes,
@@ -102,17 +134,42 @@ fn rate(pass: Pass, width: Int, height: Int, threads: Side) -> Choice {
 // Estimates one step's time on one band, counting what neighboring tiles both have to make.
 fn band_time(step: Step, band_width: Side, band_height: Side, tiling: Tiling, spill: F64) -> F64 {
   (across, down) = (band_width.ceil_div(tiling.width), band_height.ceil_div(tiling.height))
-  columns = total_length(step, band_width, tiling.width, step.shape.width)
-  rows = total_length(step, band_height, tiling.height, step.shape.height)
+  own_halo = step.filter.footprint().halo
+  columns = total_length(step.reach, own_halo, band_width, tiling.width, step.shape.width)
+  rows = total_length(step.reach, own_halo, band_height, tiling.height, step.shape.height)
   samples = columns * rows * F64(step.shape.channels)
   samples * (step.filter.sample_time() + spill)
     + F64(across) * (rows * row_time + F64(down) * tile_time)
 }
 
-// Adds up a step's lengths along one axis, over all the tiles of a band. A filter also does part
-// of its work on its own footprint, which counts for half.
-fn total_length(step: Step, band: Side, tile: Side, side: Side) -> F64 {
+// The same for all of a pipeline's stations. They make whole blocks and whole batches of rows.
+fn stream_time(
+  stations: [Station],
+  band_width: Side,
+  band_height: Side,
+  tiling: Tiling,
+  spill: F64,
+) -> F64 {
+  (across, down) =
+    (F64(band_width.ceil_div(tiling.width)), F64(band_height.ceil_div(tiling.height)))
+  var time = 0.0, scale = 1, halo = 0
+  for station in stations {
+    (reach, shape, own_halo) = (station.reach, station.shape, station.footprint.halo)
+    columns = total_length(reach, own_halo, band_width, tiling.width, shape.width) + 48.0 * across
+    rows = total_length(reach, own_halo, band_height, tiling.height, shape.height) + 3.0 * down
+    row_cost = columns * (station.work.sample_time() + spill) + across * batch_time / 4.0
+    time += rows * F64(shape.channels) * row_cost
+    (scale, halo) = (max(scale, reach.scale), max(halo, reach.halo))
+  }
+
+  ticks = down * F64(tiling.height * scale + 2 * halo) / 4.0
+  time + across * ticks * F64(stations.size) * tick_time
+}
+
+// Adds up a stage's lengths along one axis, over all the tiles of a band. A filter also does part
+// of its work on its own halo, which counts for half.
+fn total_length(reach: Reach, own_halo: Int, band: Side, tile: Side, side: Side) -> F64 {
   tiles = band.ceil_div(tile)
-  unclipped = band * step.reach.scale + 2 * step.reach.halo * tiles
-  F64(min(unclipped, step.reach.extent(tile, side) * tiles) + step.filter.footprint().halo * tiles)
+  unclipped = band * reach.scale + 2 * reach.halo * tiles
+  F64(min(unclipped, reach.extent(tile, side) * tiles) + own_halo * tiles)
 }

@@ -10,7 +10,7 @@ import ./blocks {
 import ./ring { Batch, Window, batch_rows }
 
 // Up to this radius, twice what a square's sum can gain in a row fits in an i16 beside a remainder.
-const max_narrow_radius = 26
+pub const max_narrow_radius = 26
 
 // Returns the room that a row's footprint takes, and one more column, in whole blocks.
 fn padded(radius: Radius, width: Position) -> Offset {

@@ -14,8 +14,19 @@ import ./shrink_rows
 // A station's progress down the tile. Its batch number n ends n batches below `origin`.
 data Progress { shape: Shape, ring: Ring, region: Region, origin: Int = 0, next_batch: Int = 0 }
 
+// A Progress is 15 Ints.
+const progress_bytes = 120
+
 // What a thread reuses for all of its tiles in one pass.
 pub type Scratch { samples: List<u8>, line: List<u8>, sums: List<u32>, progress: List<Progress> }
+
+// Counts what `Scratch.new` makes.
+pub fn scratch_bytes(pipeline: Pipeline, width: Side, height: Side) -> Size {
+  var size: Size = 0
+  pipeline.each_ring(width, height, (_, ring) => { size = ring.end })
+  lines = pipeline.line_sizes(width)
+  size + lines.bytes + 4 * lines.sums + progress_bytes * pipeline.stations.size
+}
 
 pub fn Scratch.new(pipeline: Pipeline, width: Side, height: Side) -> Scratch {
   var progress = List<Progress>(), size: Size = 0

@@ -1,4 +1,5 @@
 import random
+import sim
 import ../box
 import ../geometry { Channels }
 import ../graph { Graph, Node }
@@ -26,7 +27,7 @@ fn only_pass(graph: Graph, output: Node) -> Pass {
 }
 
 fn streamed(graph: Graph, output: Node, inputs: [[u8]], width: Side, height: Side) -> List<u8> {
-  line = Pipeline.of(only_pass(graph, output)) else panic("a test's pass can be streamed")
+  line = only_pass(graph, output).pipeline else panic("a test's pass can be streamed")
   var scratch = Scratch(line, width, height)
   scratch.samples.fill(0xa5)
   scratch.line.fill(0x5a)
@@ -153,6 +154,15 @@ test "any graph that can be streamed gives the plain pixels" (sample: Sample) {
   photo = Sample { ..sample, width: 1 + sample.width / 2 }.picture()
   chain = chains.any_chain(photo, 1 + Int(sample.seed % 8), sample.seed)
   (node, expected) = (chain.output().node, chain.output().picture)
-  if Pipeline.of(only_pass(chain.graph, node)) is none { return }
+  if only_pass(chain.graph, node).pipeline is none { return }
   expect_matches(chain.graph, node, chain.input_samples(), expected, sample.seed)
+}
+
+test "a thread's scratch is as large as it's counted to be" (width: Width, height: Height) {
+  var graph = Graph.new()
+  small = graph.shrink(graph.box_blur(graph.blur(graph.input(900, 700, 3), 2.0), 5), 5)
+  output = graph.box_blur(small, 40)
+  line = try only_pass(graph, output).pipeline
+  allocated = sim.bytes_allocated(() => { _ = Scratch(line, width, height) })
+  expect allocated == scratch_bytes(line, width, height)
 }

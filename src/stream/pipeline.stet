@@ -5,7 +5,7 @@ import ../filter { Filter }
 import ../gaussian { Kernel }
 import ../geometry { Position, Reach, Shape, Side }
 import ../mixing { Percent, Strength }
-import ../pass { Pass, Place }
+import ../pass { Place, Step }
 import ../shrink { Factor }
 import ./blocks { block_size }
 import ./blur_rows { Taps }
@@ -23,6 +23,19 @@ pub type Work =
   | box_blur(Radius)
   | shrink(Factor)
   | blend(Percent)
+
+// Returns about how many nanoseconds each sample of the result takes, with 64-byte vectors.
+pub fn Work.sample_time(self) -> F64 {
+  match self {
+    :fetch(_) => 0.03
+    :blur(taps) => 0.02 + 0.013 * F64(taps.radius)
+    :sharpen(taps, _) => 0.04 + 0.013 * F64(taps.radius)
+    :box_blur(radius) => if radius <= box_rows.max_narrow_radius { 0.06 } else { 0.25 }
+    :shrink(factor) if factor <= 4 => 0.01 * F64(factor * factor)
+    :shrink(factor) => 0.3 + 0.3 * F64(factor) + 0.05 * F64(factor * factor)
+    :blend(_) => 0.02
+  }
+}
 
 // A step of the pass, or the copying in of a whole picture that it reads.
 pub data Station {
@@ -42,9 +55,9 @@ pub data Pipeline { stations: List<Station> }
 
 // Returns none if a stage is needed whole, or at two scales, since then it can't keep in step with
 // its readers.
-pub fn Pipeline.of(pass: Pass) -> Pipeline? {
+pub fn Pipeline.of(steps: [Step]) -> Pipeline? {
   var stations = List<Station>(), writers = Map<Size, Size>(), fetches = Map<(Place, Side), Size>()
-  for step in pass.steps {
+  for step in steps {
     footprint = step.filter.footprint()
     needed = step.reach.through(footprint)
     if max(needed.scale, needed.halo) == geometry.max_side { return none }
