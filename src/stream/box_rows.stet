@@ -145,7 +145,7 @@ simd fn update_means(
   size = padded(radius, batch.width)
   divisor = i16(2 * (2 * radius + 1).pow(2))
   shift = divisor.bit_width() - 2
-  multiplier = i16(((1 << (16 + shift)) + Int(divisor) / 2) / Int(divisor))
+  multipliers = [i16(((1 << (16 + shift)) + Int(divisor) / 2) / Int(divisor)); 32]
   for x in 0..batch.width by block_size {
     edit state = columns[3 * x..3 * x + 3 * block_size]
     var remainders = [words_of(load(state, 0)), words_of(load(state, 64))], means = load(state, 128)
@@ -160,7 +160,7 @@ simd fn update_means(
       for parity in 0..2 {
         for k in 0..32 {
           sum = remainders[parity][k] +% gains[parity][k]
-          step = i16.wrap((i32(sum) * i32(multiplier)) >> 16) >> shift
+          step = i16.wrap((i32(sum) * i32(multipliers[k])) >> 16) >> shift
           steps[parity][k] = step
           remainders[parity][k] = sum -% step *% divisor
         }

@@ -1,7 +1,8 @@
 // Blends and sharpens, a block at a time.
 import ../mixing { Percent, Strength }
 import ./blocks {
-  Block, Weights, alternating, block_size, load, scaled, store, unzip_clipped, weigh_pairs, zip,
+  Block, Weights, Words, alternating, block_size, load, scaled, store, unzip_clipped, weigh_pairs,
+  zip,
 }
 import ./ring { Batch, Window, batch_rows }
 
@@ -44,7 +45,7 @@ pub simd fn sharpen(original: Window, strength: Strength, batch: Batch, edit out
   whole = alternating(i8(1 + strength / 100), i8(-(strength / 100)))
 
   // This is in 32,768ths. It's a little too large, so that a half rounds away from zero.
-  fraction = i16(strength % 100 * 32_768 / 100 + 1)
+  fraction = [i16(strength % 100 * 32_768 / 100 + 1); 32]
   for i in 0..batch_rows {
     original_row = original.row(batch.y + i)
     edit row = out[i * batch.pitch..]
@@ -54,14 +55,14 @@ pub simd fn sharpen(original: Window, strength: Strength, batch: Batch, edit out
   }
 }
 
-inline fn sharpened(original: Block, blurred: Block, whole: Weights, fraction: i16) -> Block {
+inline fn sharpened(original: Block, blurred: Block, whole: Weights, fraction: Words) -> Block {
   pairs = [zip<1, 0>(original, blurred), zip<1, 1>(original, blurred)]
   var results = [[i16(0); 32]; 2]
   for half in 0..2 {
     gaps = weigh_pairs(pairs[half], alternating(1, -1))
     pushed = weigh_pairs(pairs[half], whole)
     for k in 0..32 {
-      results[half][k] = pushed[k].saturating_add(scaled(gaps[k], fraction))
+      results[half][k] = pushed[k].saturating_add(scaled(gaps[k], fraction[k]))
     }
   }
 
