@@ -28,7 +28,7 @@ pub simd fn sharpen_row(original: [u8], strength: Strength, edit row: [u8]) {
   for i in 0..row.size { row[i] = sharpened(original[i], row[i], strength) }
 }
 
-inline fn sharpened(original: u8, blurred: u8, strength: Strength) -> u8 {
+pub inline fn sharpened(original: u8, blurred: u8, strength: Strength) -> u8 {
   spec push = ((Int(original) - Int(blurred)).abs() * strength + 50) / 100
   claim Int(result)
     == if original > blurred { min(original + push, 255) } else { max(original - push, 0) }

@@ -154,10 +154,11 @@ fn stream_time(
     (F64(band_width.ceil_div(tiling.width)), F64(band_height.ceil_div(tiling.height)))
   var time = 0.0, scale = 1, halo = 0
   for station in stations {
-    (reach, shape, own_halo) = (station.reach, station.shape, station.footprint.halo)
+    (reach, shape) = (station.reach, station.shape)
+    own_halo = station.links.first()?.footprint.halo else 0
     columns = total_length(reach, own_halo, band_width, tiling.width, shape.width) + 48.0 * across
     rows = total_length(reach, own_halo, band_height, tiling.height, shape.height) + 3.0 * down
-    row_cost = columns * (station.work.sample_time() + spill) + across * batch_time / 4.0
+    row_cost = columns * (station.sample_time() + spill) + across * batch_time / 4.0
     time += rows * F64(shape.channels) * row_cost
     (scale, halo) = (max(scale, reach.scale), max(halo, reach.halo))
   }

@@ -14,6 +14,12 @@ pub inline fn load(samples: [u8], at: Int) -> Block {
   block
 }
 
+pub inline fn load_rows(samples: [u8], rows: [Offset; 4], x: Offset) -> [Block; 4] {
+  var blocks = [[u8(0); 64]; 4]
+  for i in 0..4 { blocks[i] = load(samples, rows[i] + x) }
+  blocks
+}
+
 pub inline fn store(edit samples: [u8], at: Int, block: Block) {
   edit part = samples[at..at + 64]
   for k in 0..64 { part[k] = block[k] }

@@ -9,6 +9,7 @@ import ./blocks {
   Block, Offset, Sums, Weights, add_bytes, add_quads, block_size, bytes_of_sums, load, repeated,
   store, zip,
 }
+import ./mix_rows { Mixer }
 import ./ring { Batch, Window, batch_rows }
 
 // Up to this radius, a result's taps fit in two groups with a place to spare.
@@ -50,7 +51,14 @@ fn Taps.line_pitch(self, width: Position) -> Offset {
   (((width + 4 * @groups.size).ceil_div(block_size) + 2) | 1) * block_size
 }
 
-pub fn blur(taps: Taps, source: Window, batch: Batch, edit line: [u8], edit out: [u8]) {
+pub fn blur(
+  taps: Taps,
+  source: Window,
+  mixer: Mixer,
+  batch: Batch,
+  edit line: [u8],
+  edit out: [u8],
+) {
   // Going down starts at a whole block, since loads that cross one take twice as long.
   skipped = source.left % block_size
   aligned = Window { ..source, left: source.left - skipped }
@@ -63,13 +71,13 @@ pub fn blur(taps: Taps, source: Window, batch: Batch, edit line: [u8], edit out:
 
   if taps.radius > max_narrow_radius {
     wide_down(taps.groups, aligned, columns, edit line)
-    wide_across(taps.groups, line[skipped..], columns.pitch, batch, edit out)
+    wide_across(taps.groups, line[skipped..], columns.pitch, mixer, batch, edit out)
   } else if taps.is_center_lowered {
     narrow_down<1>(taps, aligned, columns, edit line)
-    narrow_across<1>(taps, line[skipped..], columns.pitch, batch, edit out)
+    narrow_across<1>(taps, line[skipped..], columns.pitch, mixer, batch, edit out)
   } else {
     narrow_down<0>(taps, aligned, columns, edit line)
-    narrow_across<0>(taps, line[skipped..], columns.pitch, batch, edit out)
+    narrow_across<0>(taps, line[skipped..], columns.pitch, mixer, batch, edit out)
   }
 }
 
@@ -84,8 +92,7 @@ inline fn Taps.narrow_weights(self) -> [[Weights; 2]; 2] {
 // Going down, batch.y is the first row of the first result's footprint.
 simd fn narrow_down<lowered>(taps: Taps, source: Window, batch: Batch, edit line: [u8]) {
   weights = taps.narrow_weights()
-  var rows = [Offset(0); 10]
-  source.find_rows(batch.y, edit rows)
+  rows = source.offsets<10>(batch.y)
   centers = [rows[taps.radius], rows[taps.radius + 1], rows[taps.radius + 2], rows[taps.radius + 3]]
   for x in 0..batch.width by block_size {
     column = source.samples[x..]
@@ -119,15 +126,15 @@ simd fn narrow_across<lowered>(
   taps: Taps,
   line: [u8],
   pitch: Offset,
+  mixer: Mixer,
   batch: Batch,
   edit out: [u8],
 ) {
   weights = taps.narrow_weights()
-  for i in 0..batch_rows {
-    samples = line[i * pitch..]
-    edit row = out[i * batch.pitch..]
-    for x in 0..batch.width by block_size {
-      near = samples[x..x + 72]
+  mixer.fill(batch, edit out, x => {
+    var results = [[u8(0); 64]; 4]
+    for i in 0..batch_rows {
+      near = line[i * pitch + x..][..72]
       var sums = [half; 4]
       for group in 0..2 {
         for start in 0..2 {
@@ -139,18 +146,19 @@ simd fn narrow_across<lowered>(
         }
       }
 
-      var result = merge_places(sums)
-      if lowered == 1 { result = add_bytes(result, load(near, taps.radius)) }
-      store(edit row, x, result)
+      results[i] = merge_places(sums)
+      if lowered == 1 { results[i] = add_bytes(results[i], load(near, taps.radius)) }
     }
-  }
+
+    results
+  })
 }
 
 simd fn wide_down(groups: [[u32; 4]], source: Window, batch: Batch, edit line: [u8]) {
   require groups.size <= max_groups
 
   var rows = [Offset(0); 4 * max_groups]
-  source.find_rows(batch.y, edit rows[..4 * groups.size])
+  for i in 0..4 * groups.size { rows[i] = source.offset(batch.y + i) }
   for x in 0..batch.width by block_size {
     column = source.samples[x..]
     var sums = [[half; 4]; 4]
@@ -170,8 +178,15 @@ simd fn wide_down(groups: [[u32; 4]], source: Window, batch: Batch, edit line: [
   }
 }
 
-simd fn wide_across(groups: [[u32; 4]], line: [u8], pitch: Offset, batch: Batch, edit out: [u8]) {
-  for x in 0..batch.width by block_size {
+simd fn wide_across(
+  groups: [[u32; 4]],
+  line: [u8],
+  pitch: Offset,
+  mixer: Mixer,
+  batch: Batch,
+  edit out: [u8],
+) {
+  mixer.fill(batch, edit out, x => {
     var sums = [[half; 4]; 4]
     for g in 0..groups.size {
       var quads = [[u8(0); 64]; 4]
@@ -184,8 +199,8 @@ simd fn wide_across(groups: [[u32; 4]], line: [u8], pitch: Offset, batch: Batch,
       }
     }
 
-    for i in 0..4 { store(edit out, i * batch.pitch + x, merge_places(sums[i])) }
-  }
+    [merge_places(sums[0]), merge_places(sums[1]), merge_places(sums[2]), merge_places(sums[3])]
+  })
 }
 
 // Together, these two put each column's samples from four rows side by side.

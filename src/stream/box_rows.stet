@@ -7,6 +7,7 @@ import ./blocks {
   Block, Offset, Words, add, add_bytes, alternating, back, block_size, bytes_of, load, store,
   subtract, weigh_pairs, words_of,
 }
+import ./mix_rows { Mixer }
 import ./ring { Batch, Window, batch_rows }
 
 // Up to this radius, twice what a square's sum can gain in a row fits in an i16 beside a remainder.
@@ -36,6 +37,7 @@ data Slides { entering: [[u8]; 4], leaving: [[u8]; 4] }
 pub fn blur(
   radius: Radius,
   source: Window,
+  mixer: Mixer,
   batch: Batch,
   edit state: [u8],
   edit line: [u8],
@@ -54,7 +56,7 @@ pub fn blur(
       for y in batch.y - radius - 1..batch.y + radius by batch_rows {
         var slides = Slides { entering: [zeros; 4], leaving: [zeros; 4] }
         for i in 0..min(batch_rows, batch.y + radius - y) { slides.entering[i] = source.row(y + i) }
-        slide(radius, slides, batch, edit columns, edit line, edit sums, edit out)
+        slide(radius, slides, mixer, batch, edit columns, edit line, edit sums, edit out)
       }
     }
 
@@ -64,13 +66,14 @@ pub fn blur(
       slides.leaving[i] = source.row(batch.y + i - radius - 1)
     }
 
-    slide(radius, slides, batch, edit columns, edit line, edit sums, edit out)
+    slide(radius, slides, mixer, batch, edit columns, edit line, edit sums, edit out)
   })
 }
 
 fn slide(
   radius: Radius,
   slides: Slides,
+  mixer: Mixer,
   batch: Batch,
   edit columns: [u8],
   edit line: [u8],
@@ -93,7 +96,9 @@ fn slide(
     }
   }
 
-  if radius <= max_narrow_radius { update_means(radius, line, batch, edit columns, edit out) }
+  if radius <= max_narrow_radius {
+    update_means(radius, line, mixer, batch, edit columns, edit out)
+  }
 }
 
 // A narrow square's sum is too large for 16 bits, so a column keeps its mean and the remainder of
@@ -138,6 +143,7 @@ simd fn total_changes(entering: [u8], leaving: [u8], edit totals: [u8]) {
 simd fn update_means(
   radius: Radius,
   totals: [u8],
+  mixer: Mixer,
   batch: Batch,
   edit columns: [u8],
   edit out: [u8],
@@ -146,7 +152,8 @@ simd fn update_means(
   divisor = i16(2 * (2 * radius + 1).pow(2))
   shift = divisor.bit_width() - 2
   multipliers = [i16(((1 << (16 + shift)) + Int(divisor) / 2) / Int(divisor)); 32]
-  for x in 0..batch.width by block_size {
+  mixer.fill(batch, edit out, x => {
+    var results = [[u8(0); 64]; 4]
     edit state = columns[3 * x..3 * x + 3 * block_size]
     var remainders = [words_of(load(state, 0)), words_of(load(state, 64))], means = load(state, 128)
     for i in 0..batch_rows {
@@ -167,13 +174,14 @@ simd fn update_means(
       }
 
       means = add_bytes(means, interleaved(steps[0], steps[1]))
-      store(edit out, i * batch.pitch + x, means)
+      results[i] = means
     }
 
     store(edit state, 0, bytes_of(remainders[0]))
     store(edit state, 64, bytes_of(remainders[1]))
     store(edit state, 128, means)
-  }
+    results
+  })
 }
 
 // Takes the low bytes of the even columns' words and of the odd columns' in turn.

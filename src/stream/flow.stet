@@ -1,21 +1,22 @@
 // Streams one tile through a pipeline.
-import ../geometry { Region, Shape, Side, Span }
+import ../geometry { Region, Side, Span }
 import ../pass { Pictures }
 import ../view { View }
 import ./blocks { Offset }
 import ./blur_rows
 import ./box_rows
-import ./mix_rows
-import ./pipeline { Pipeline, Ring, Station }
+import ./mix_rows { Mixer }
+import ./pipeline { Link, Pipeline, Ring, Station }
 import ./planes
 import ./ring { Batch, Window, batch_rows }
 import ./shrink_rows
 
-// A station's progress down the tile. Its batch number n ends n batches below `origin`.
-data Progress { shape: Shape, ring: Ring, region: Region, origin: Int = 0, next_batch: Int = 0 }
+// A station's progress down the tile. Its next batch starts at row y, goes in that slot of its
+// ring, and is made once the tile's ticks times the station's scale reach `due`.
+data Progress { ring: Ring, region: Region, y: Int = 0, slot: Size = 0, due: Int = 0 }
 
-// A Progress is 15 Ints.
-const progress_bytes = 120
+// A Progress is 13 Ints.
+const progress_bytes = 104
 
 // What a thread reuses for all of its tiles in one pass.
 pub type Scratch { samples: List<u8>, line: List<u8>, sums: List<u32>, progress: List<Progress> }
@@ -32,7 +33,7 @@ pub fn Scratch.new(pipeline: Pipeline, width: Side, height: Side) -> Scratch {
   var progress = List<Progress>(), size: Size = 0
   progress.reserve_exact(pipeline.stations.size)
   pipeline.each_ring(width, height, (station, ring) => {
-    progress.push(Progress { shape: station.shape, ring, region: Region.whole(station.shape) })
+    progress.push(Progress { ring, region: Region.whole(station.shape) })
     size = ring.end
   })
 
@@ -45,14 +46,10 @@ pub fn Scratch.new(pipeline: Pipeline, width: Side, height: Side) -> Scratch {
   }
 }
 
-fn Progress.batch_start(self) -> Int { @origin + (@next_batch - 1) * batch_rows }
-
-fn Progress.is_done(self) -> Bool { @batch_start() >= @region.rows.end }
+fn Progress.is_done(self) -> Bool { @y >= @region.rows.end }
 
 // Where the next batch goes in the ring's first plane.
-fn Progress.batch_offset(self) -> Offset {
-  @ring.first + (@batch_start() - @origin).floor_mod(@ring.slots) * @ring.pitch
-}
+fn Progress.batch_offset(self) -> Offset { @ring.first + @slot * @ring.pitch }
 
 // `out` starts at the tile's first pixel in the pass's picture. In each tick, the stations with the
 // most rows to make do one batch, and those after a shrink take their turns less often.
@@ -67,125 +64,130 @@ pub fn run_tile(
   var ticks_per_batch = 1
   for station in stations { ticks_per_batch = max(ticks_per_batch, station.reach.scale) }
 
+  // In tick 0, each station has just made the rows above the tile and its own halo's worth more.
   var tick = Int.max_value()
   for index, station in stations {
-    edit progress = scratch.progress[index]
-    progress.region = station.reach.region(tile, station.shape)
-    progress.origin = tile.rows.start * station.reach.scale + station.reach.halo
-    progress.next_batch = (progress.region.rows.start - progress.origin).floor_div(batch_rows) + 1
-    tick = min(tick, (progress.next_batch * ticks_per_batch).floor_div(station.reach.scale))
+    region = station.reach.region(tile, station.shape)
+    origin = tile.rows.start * station.reach.scale + station.reach.halo
+    batches = (region.rows.start - origin).floor_div(batch_rows)
+    due = (batches + 1) * ticks_per_batch
+    scratch.progress[index] = Progress {
+      ring: scratch.progress[index].ring,
+      region,
+      y: origin + batches * batch_rows,
+      due,
+    }
+
+    tick = min(tick, due.floor_div(station.reach.scale))
+    for link in station.links {
+      needed = link.footprint.region(region, stations[link.index].shape)
+      made = scratch.progress[link.index].region
+      if not made.columns.covers(needed.columns) or not made.rows.covers(needed.rows) {
+        panic("a filter would read pixels that aren't made")
+      }
+    }
   }
 
   while not scratch.progress[stations.size - 1].is_done() {
     for index, station in stations {
       progress = scratch.progress[index]
-      is_due = progress.next_batch * ticks_per_batch <= tick * station.reach.scale
-      if not is_due or progress.is_done() { continue }
+      if progress.due > tick * station.reach.scale or progress.is_done() { continue }
       scratch.make_batch(station, progress, pictures)
       if station.margin > 0 { repeat_edges(station, progress, edit scratch.samples) }
       if index == stations.size - 1 { deliver(station, progress, scratch.samples, edit out) }
-      scratch.progress[index].next_batch += 1
+      scratch.progress[index].advance(ticks_per_batch)
     }
 
     tick += 1
   }
 }
 
-fn Scratch.make_batch(edit self, station: Station, own: Progress, pictures: Pictures) {
-  (columns, ring) = (own.region.columns, own.ring)
-  y = own.batch_start()
-  batch = Batch {
-    y,
-    width: columns.size(),
-    pitch: ring.pitch,
-    is_first: y <= own.region.rows.start,
-  }
+fn Progress.advance(edit self, ticks_per_batch: Int) {
+  @y += batch_rows
+  @slot = if @slot + batch_rows == @ring.slots { 0 } else { @slot + batch_rows }
+  @due += ticks_per_batch
+}
 
-  at = own.batch_offset()
+fn Scratch.make_batch(edit self, station: Station, own: Progress, pictures: Pictures) {
+  (columns, ring, at) = (own.region.columns, own.ring, own.batch_offset())
   if station.work is :fetch(place) {
     return fetch(pictures.at(place), station, own, edit @samples[at..])
   }
 
-  first = @progress[station.sources[0]]
-  last = @progress[station.sources[station.sources.size - 1]]
-  if not first.holds_footprint(station, own) or not last.holds_footprint(station, own) {
-    panic("a filter would read pixels that aren't in its source's ring")
+  batch = Batch {
+    y: own.y,
+    width: columns.size(),
+    pitch: ring.pitch,
+    is_first: own.y <= own.region.rows.start,
   }
 
+  (first, last) = (station.links[0], station.links[station.links.size - 1])
   @samples.edit_split(ring.start, (edit earlier, edit later) => {
     for channel in 0..station.shape.channels {
-      split = at - ring.start + channel * ring.plane_size()
-      edit out = later[split..]
-      source = first.window(earlier, channel, station, own)
-      match station.work {
-        :fetch(_) => {}
-        :blur(taps) => blur_rows.blur(taps, source, batch, edit @line, edit out)
-        :sharpen(taps, strength) => {
-          blur_rows.blur(taps, source, batch, edit @line, edit out)
-          mix_rows.sharpen(
-            Window { ..source, left: source.left + taps.radius },
-            strength,
-            batch,
-            edit out,
-          )
-        }
-        :box_blur(radius) => later.edit_split(split, (edit states, edit rows) => {
-          edit state = states.chunk(channel, ring.state_size)
-          box_rows.blur(radius, source, batch, edit state, edit @line, edit @sums, edit rows)
-        })
-        :shrink(factor) => {
-          source_width = first.region.columns.end - columns.start * factor
-          shrink_rows.reduce(factor, source, source_width, batch, edit @sums, edit out)
-        }
-        :blend(percent) => {
-          mix_rows.blend(
-            source,
-            last.window(earlier, channel, station, own),
-            percent,
-            batch,
-            edit out,
-          )
-        }
+      source = @progress[first.index].window(earlier, channel, first, own)
+      mixer = if station.mix.is_needed() {
+        Mixer(station.mix, @progress[last.index].window(earlier, channel, last, own), own.y)
+      } else {
+        mix_rows.no_mixer
       }
+
+      later.edit_split(at - ring.start + channel * ring.plane_size(), (edit states, edit out) => {
+        match station.work {
+          :fetch(_) | :unchanged => mix_rows.mix_source(source, mixer, batch, edit out)
+          :blur(taps) => blur_rows.blur(taps, source, mixer, batch, edit @line, edit out)
+          :box_blur(radius) => {
+            edit state = states.chunk(channel, ring.state_size)
+            box_rows.blur(
+              radius,
+              source,
+              mixer,
+              batch,
+              edit state,
+              edit @line,
+              edit @sums,
+              edit out,
+            )
+          }
+          :shrink(factor) => {
+            source_width = @progress[first.index].region.columns.end - columns.start * factor
+            shrink_rows.reduce(factor, source, source_width, batch, edit @sums, edit out)
+          }
+        }
+      })
     }
   })
 }
 
-// Says whether this station's ring has all that one of its readers needs for its next batch.
-fn Progress.holds_footprint(self, reader: Station, place: Progress) -> Bool {
-  batch = Region { columns: place.region.columns, rows: place.batch_span() }
-  needed = reader.footprint.region(batch, @shape)
-  made_end = @batch_start()
-  @region.columns.covers(needed.columns)
-    and @region.rows.covers(needed.rows)
-    and made_end - @ring.slots <= needed.rows.start
-    and needed.rows.end <= made_end
-}
-
 // Returns a plane of this station's ring, for the next batch of one of its readers.
-fn Progress.window(self, samples: [u8], channel: Int, reader: Station, place: Progress) -> Window {
-  column = place.region.columns.start * reader.footprint.scale - reader.footprint.halo
+fn Progress.window(self, samples: [u8], channel: Int, link: Link, reader: Progress) -> Window {
+  (made, scale, halo) = (@region.rows, link.footprint.scale, link.footprint.halo)
+  held = Span { start: max(made.start, @y - @ring.slots), end: min(made.end, @y) }
+  oldest = (reader.y * scale + link.oldest).clamp(made.start, made.end - 1)
+  if oldest < held.start or held.end < min((reader.y + batch_rows) * scale + halo, made.end) {
+    panic("a filter would read rows that aren't in its source's ring")
+  }
+
+  column = reader.region.columns.start * scale - halo
   Window {
     samples,
     left: @ring.first + channel * @ring.plane_size() + column - @region.columns.start,
     pitch: @ring.pitch,
     slots: @ring.slots,
-    origin: @origin,
-    rows: @region.rows,
+    rows: held,
+    origin: @y - @slot,
   }
 }
 
 // The rows of the next batch that are part of the tile.
 fn Progress.batch_span(self) -> Span {
-  start = @batch_start()
-  Span { start: max(start, @region.rows.start), end: min(start + batch_rows, @region.rows.end) }
+  Span { start: max(@y, @region.rows.start), end: min(@y + batch_rows, @region.rows.end) }
 }
 
 fn fetch(picture: [u8], station: Station, own: Progress, edit out: [u8]) {
   whole = View.whole(picture, station.shape)
   rows = own.batch_span()
   for y in rows.start..rows.end {
-    edit row = out[(y - own.batch_start()) * own.ring.pitch..]
+    edit row = out[(y - own.y) * own.ring.pitch..]
     pixels = whole.row(own.region.columns, y)
     planes.split(pixels, station.shape.channels, edit row, own.ring.plane_size())
   }
@@ -213,7 +215,7 @@ fn deliver(station: Station, own: Progress, samples: [u8], edit out: [u8]) {
   for y in rows.start..rows.end {
     start = (y - own.region.rows.start) * shape.row_size()
     edit pixels = out[start..start + own.region.columns.size() * shape.channels]
-    row = batch[(y - own.batch_start()) * own.ring.pitch..]
+    row = batch[(y - own.y) * own.ring.pitch..]
     planes.join(row, own.ring.plane_size(), shape.channels, edit pixels)
   }
 }

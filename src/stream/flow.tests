@@ -1,7 +1,7 @@
 import random
 import sim
 import ../box
-import ../geometry { Channels }
+import ../geometry { Channels, Shape }
 import ../graph { Graph, Node }
 import ../order
 import ../pass { Pass }

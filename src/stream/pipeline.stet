@@ -1,50 +1,47 @@
 // Lays a pass out for streaming. All of its steps go down a tile together, a batch of rows at a
 // time, so a tile can be as high as a thread's whole band and still stay in the cache.
 import ../box { Radius }
-import ../filter { Filter }
-import ../gaussian { Kernel }
 import ../geometry { Position, Reach, Shape, Side }
-import ../mixing { Percent, Strength }
+import ../mixing { Percent }
 import ../pass { Place, Step }
 import ../shrink { Factor }
 import ./blocks { block_size }
 import ./blur_rows { Taps }
 import ./box_rows
+import ./mix_rows { Mix }
 import ./ring { batch_rows }
 import ./shrink_rows
 
 // The filters read whole blocks, and so can go this far beyond the last row of a ring.
 const overread = 5 * block_size
 
-pub type Work =
-  | fetch(Place)
-  | blur(Taps)
-  | sharpen(Taps, Strength)
-  | box_blur(Radius)
-  | shrink(Factor)
-  | blend(Percent)
+pub type Work = fetch(Place) | blur(Taps) | box_blur(Radius) | shrink(Factor) | unchanged
 
 // Returns about how many nanoseconds each sample of the result takes, with 64-byte vectors.
-pub fn Work.sample_time(self) -> F64 {
-  match self {
+pub fn Station.sample_time(self) -> F64 {
+  work_time = match @work {
     :fetch(_) => 0.03
     :blur(taps) => 0.02 + 0.013 * F64(taps.radius)
-    :sharpen(taps, _) => 0.04 + 0.013 * F64(taps.radius)
     :box_blur(radius) => if radius <= box_rows.max_narrow_radius { 0.06 } else { 0.25 }
     :shrink(factor) if factor <= 4 => 0.01 * F64(factor * factor)
     :shrink(factor) => 0.3 + 0.3 * F64(factor) + 0.05 * F64(factor * factor)
-    :blend(_) => 0.02
+    :unchanged => 0.01
   }
+
+  if @mix.is_needed() { work_time + 0.015 } else { work_time }
 }
 
-// A step of the pass, or the copying in of a whole picture that it reads.
+// How a station reads an earlier one. A batch from row y needs the rows from `y * scale + oldest`.
+pub data Link { index: Size, footprint: Reach = geometry.same_pixels, oldest: Int = 0 }
+
+// One or two steps of the pass, or the copying in of a whole picture that it reads.
 pub data Station {
   work: Work,
+  mix: Mix = mix_rows.no_mix,
   shape: Shape,
   reach: Reach,
-  footprint: Reach = geometry.same_pixels,
-  // The stations that it reads, which come before it.
-  sources: List<Size> = [],
+  // The work's source, and then the picture that its result is mixed with.
+  links: List<Link> = [],
   // How many rows its readers need at once, and how far beyond the picture's sides they read.
   kept_rows: Size = batch_rows,
   margin: Position = 0,
@@ -57,9 +54,8 @@ pub data Pipeline { stations: List<Station> }
 // its readers.
 pub fn Pipeline.of(steps: [Step]) -> Pipeline? {
   var stations = List<Station>(), writers = Map<Size, Size>(), fetches = Map<(Place, Side), Size>()
-  for step in steps {
-    footprint = step.filter.footprint()
-    needed = step.reach.through(footprint)
+  for position, step in steps {
+    needed = step.reach.through(step.filter.footprint())
     if max(needed.scale, needed.halo) == geometry.max_side { return none }
     sources = step.sources.map(source => {
       if source.place is :buffer(number, _) {
@@ -75,36 +71,78 @@ pub fn Pipeline.of(steps: [Step]) -> Pipeline? {
       index
     })
 
-    if step.buffer is some(number) { writers[number] = stations.size }
-    work = work_for(step.filter)
-    stations.push(Station { work, shape: step.shape, reach: step.reach, footprint, sources })
+    is_absorbed = step.filter is :blend(percent)
+      and is_read_once(steps, position)
+      and absorb_blend(percent, sources, edit stations)
+    if not is_absorbed { stations.push(station_for(step, sources)) }
+    if step.buffer is some(number) { writers[number] = stations.size - 1 }
   }
 
   for index in 0..stations.size { keep_rows_for(index, edit stations) }
   Pipeline { stations }
 }
 
-fn work_for(filter: Filter) -> Work {
-  match filter {
-    :blur(kernel) => :blur(Taps.of(kernel))
-    :sharpen(kernel, strength) => :sharpen(Taps.of(kernel), strength)
-    :box_blur(0) | :shrink(1) => :blur(Taps.of(Kernel { weights: [256] }))
-    :box_blur(radius) => :box_blur(radius)
-    :shrink(factor) => :shrink(factor)
-    :blend(percent) => :blend(percent)
+fn station_for(step: Step, sources: [Size]) -> Station {
+  footprint = step.filter.footprint()
+  (work, mix) = match step.filter {
+    :blur(kernel) => (Work.blur(Taps.of(kernel)), mix_rows.no_mix)
+    :sharpen(kernel, strength) => (Work.blur(Taps.of(kernel)), Mix.sharpen(strength))
+    :box_blur(0) | :shrink(1) => (Work.unchanged, mix_rows.no_mix)
+    :box_blur(radius) => (Work.box_blur(radius), mix_rows.no_mix)
+    :shrink(factor) => (Work.shrink(factor), mix_rows.no_mix)
+    :blend(percent) => (Work.unchanged, Mix.blend(100 - percent))
   }
+
+  // A box blur also reads the row that has just left its square.
+  oldest = -footprint.halo - if work is :box_blur(_) { 1 } else { 0 }
+  var links: List<Link> = [Link { index: sources[0], footprint, oldest }]
+  if mix.is_needed() { links.push(Link { index: sources[sources.size - 1] }) }
+  Station { work, mix, shape: step.shape, reach: step.reach, links }
+}
+
+// Says whether no step after this one reads the result of the step before it.
+fn is_read_once(steps: [Step], position: Size) -> Bool {
+  number = steps.get(position - 1)?.buffer else return false
+  for step in steps[position + 1..] {
+    if step.sources.any(source => source.place is :buffer(held, _) and held == number) {
+      return false
+    }
+
+    if step.buffer == number { break }
+  }
+
+  true
+}
+
+// Has the latest station do a blend of its own result, if it can. Returns whether it does.
+fn absorb_blend(percent: Percent, sources: [Size], edit stations: [Station]) -> Bool {
+  latest = stations.size - 1
+  edit station = stations[latest]
+  can_mix = match station.work {
+    :blur(_) => true
+    :box_blur(radius) => radius <= box_rows.max_narrow_radius
+    :fetch(_) | :shrink(_) | :unchanged => false
+  }
+
+  if not can_mix or station.mix.is_needed() or sources.count(index => index == latest) != 1 {
+    return false
+  }
+
+  is_second = sources[1] == latest
+  station.mix = Mix.blend(if is_second { percent } else { 100 - percent })
+  station.links.push(Link { index: sources[if is_second { 0 } else { 1 }] })
+  true
 }
 
 // Each station runs ahead of the pass's picture by its halo. So a source has to keep the rows from
 // the first that a reader's batch needs up to its own newest.
 fn keep_rows_for(index: Size, edit stations: [Station]) {
-  (reach, footprint) = (stations[index].reach, stations[index].footprint)
-  leaving_rows = if stations[index].work is :box_blur(_) { 1 } else { 0 }
-  oldest = (reach.halo - batch_rows) * footprint.scale - footprint.halo - leaving_rows
-  for number in copy stations[index].sources {
-    edit source = stations[number]
+  batch_start = stations[index].reach.halo - batch_rows
+  for link in copy stations[index].links {
+    edit source = stations[link.index]
+    oldest = batch_start * link.footprint.scale + link.oldest
     source.kept_rows = max(source.kept_rows, source.reach.halo - oldest)
-    source.margin = max(source.margin, footprint.halo)
+    source.margin = max(source.margin, link.footprint.halo)
   }
 }
 
@@ -154,16 +192,16 @@ pub fn Pipeline.line_sizes(self, tile_width: Side) -> LineSizes {
   for station in @stations {
     width = station.reach.extent(tile_width, station.shape.width)
     match station.work {
-      :blur(taps) | :sharpen(taps, _) => sizes.bytes = max(sizes.bytes, taps.line_size(width))
+      :blur(taps) => sizes.bytes = max(sizes.bytes, taps.line_size(width))
       :box_blur(radius) => {
         sizes.bytes = max(sizes.bytes, box_rows.line_size(radius, width))
         sizes.sums = max(sizes.sums, box_rows.sums_size(radius, width))
       }
       :shrink(factor) => {
-        source_width = @stations[station.sources[0]].shape.width
+        source_width = @stations[station.links[0].index].shape.width
         sizes.sums = max(sizes.sums, shrink_rows.line_size(factor, width, source_width))
       }
-      :fetch(_) | :blend(_) => {}
+      :fetch(_) | :unchanged => {}
     }
   }
 

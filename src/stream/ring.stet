@@ -17,27 +17,22 @@ pub data Window {
   left: Offset,
   pitch: Offset,
   slots: Offset,
-  // A row that goes in the first slot.
-  origin: Int,
-  // The rows that are made for this tile.
+  // The rows that the ring holds, and the latest row to belong in its first slot.
   rows: Span,
+  origin: Int,
 }
 
 // Returns where a row starts in the samples. Rows beyond the picture repeat its first or last one.
 pub inline fn Window.offset(self, y: Int) -> Offset {
-  @left + (y.clamp(@rows.start, @rows.end - 1) - @origin).floor_mod(@slots) * @pitch
+  slot = y.clamp(@rows.start, @rows.end - 1) - @origin
+  @left + (if slot < 0 { slot + @slots } else { slot }) * @pitch
 }
 
 pub inline fn Window.row(self, y: Int) -> [u8] { @samples[@offset(y)..] }
 
-// Writes the offsets of the rows from y on, with only one division.
-pub inline fn Window.find_rows(self, y: Int, edit offsets: [Offset]) {
-  var offset = @offset(y)
-  last_slot = @left + (@slots - 1) * @pitch
-  for i in 0..offsets.size {
-    offsets[i] = offset
-    if @rows.start <= y + i < @rows.end - 1 {
-      offset = if offset == last_slot { @left } else { offset + @pitch }
-    }
-  }
+// Returns the offsets of the rows from y on.
+pub inline fn Window.offsets<count>(self, y: Int) -> [Offset; count] {
+  var offsets = [Offset(0); count]
+  for i in 0..count { offsets[i] = @offset(y + i) }
+  offsets
 }

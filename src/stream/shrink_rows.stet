@@ -3,9 +3,7 @@ import ../box
 import ../divisor { Divisor }
 import ../geometry { Position }
 import ../shrink { Factor }
-import ./blocks {
-  Offset, add_quads, alternating, block_size, load, repeated, scaled, store, weigh_pairs,
-}
+import ./blocks { add_quads, alternating, block_size, load, repeated, scaled, store, weigh_pairs }
 import ./ring { Batch, Window, batch_rows }
 
 // Returns the room for the columns' sums and the squares' sums.
@@ -85,8 +83,7 @@ simd fn halve(upper: [u8], lower: [u8], width: Position, edit row: [u8]) {
 
 // Gives each square a lane of four samples in each of its rows.
 simd fn shrink_small<factor>(source: Window, top: Int, width: Position, edit row: [u8]) {
-  var rows = [Offset(0); factor]
-  source.find_rows(top, edit rows)
+  rows = source.offsets<factor>(top)
   ones = repeated(0x0101_0101 >> (8 * (4 - factor)))
   fraction = i16(32_768.ceil_div(factor * factor))
   for x in 0..width by block_size {
