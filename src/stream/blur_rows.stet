@@ -6,22 +6,29 @@
 import ../gaussian { Kernel }
 import ../geometry { Position }
 import ./blocks {
-  Block, Offset, Sums, Weights, add_bytes, add_quads, block_size, bytes_of_sums, load, repeated,
-  store, zip,
+  Block, Offset, Sums, Weights, add_bytes, add_quads, block_size, bytes_of_sums, load, load_rows,
+  repeated, store, zip,
 }
 import ./mix_rows { Mixer }
 import ./ring { Batch, Window, batch_rows }
 
 // Up to this radius, a result's taps fit in two groups with a place to spare.
 const max_narrow_radius = 3
-const max_groups = 65
+const group_size = 4 * block_size
 const half: Sums = [128; 16]
 
 // groups[g][place] has the weights of group g's four samples, for the result at that place.
 //
+// `turns` has all but the last group twice over, so that it can be read from any of them.
+//
 // A weight has to fit in an i8. Only a narrow kernel's center can be too large. It's then lowered
 // by 256, which lowers a result by just the center sample, and that's added back.
-pub data Taps { radius: Position, groups: List<[u32; 4]>, is_center_lowered: Bool }
+pub data Taps {
+  radius: Position,
+  groups: List<[u32; 4]>,
+  is_center_lowered: Bool,
+  turns: List<[u32; 4]>,
+}
 
 pub fn Taps.of(kernel: Kernel) -> Taps {
   radius = kernel.radius()
@@ -40,7 +47,19 @@ pub fn Taps.of(kernel: Kernel) -> Taps {
     places
   })
 
-  Taps { radius, groups, is_center_lowered }
+  Taps { radius, groups, is_center_lowered, turns: groups[..groups.size - 1].repeat(2) }
+}
+
+pub fn Taps.is_wide(self) -> Bool { @radius > max_narrow_radius }
+
+// A wide blur takes each of its source's rows just once, and keeps them in its state, zipped into
+// groups. For each block of columns, that has a slot for every group but the last.
+pub fn Taps.state_size(self, width: Position) -> Size {
+  if @is_wide() {
+    ((width + 2 * @radius).round_up(block_size) + block_size) * 4 * (@groups.size - 1)
+  } else {
+    0
+  }
 }
 
 // Each of the line's rows has room for the footprint, from the start of the block that it begins
@@ -56,6 +75,7 @@ pub fn blur(
   source: Window,
   mixer: Mixer,
   batch: Batch,
+  edit state: [u8],
   edit line: [u8],
   edit out: [u8],
 ) {
@@ -69,9 +89,11 @@ pub fn blur(
     pitch: taps.line_pitch(batch.width),
   }
 
-  if taps.radius > max_narrow_radius {
-    wide_down(taps.groups, aligned, columns, edit line)
-    wide_across(taps.groups, line[skipped..], columns.pitch, mixer, batch, edit out)
+  if taps.is_wide() {
+    newest = Batch { ..columns, y: batch.y + taps.radius }
+    if not batch.is_wanted { return take_in(taps, aligned, newest, edit state) }
+    wide_down(taps, aligned, newest, edit state, edit line)
+    wide_across(taps, line[skipped..], columns.pitch, mixer, batch, edit out)
   } else if taps.is_center_lowered {
     narrow_down<1>(taps, aligned, columns, edit line)
     narrow_across<1>(taps, line[skipped..], columns.pitch, mixer, batch, edit out)
@@ -154,52 +176,105 @@ simd fn narrow_across<lowered>(
   })
 }
 
-simd fn wide_down(groups: [[u32; 4]], source: Window, batch: Batch, edit line: [u8]) {
-  require groups.size <= max_groups
+// The newest group of rows goes in this slot, and those after it hold older and older ones.
+fn Taps.newest_slot(self, y: Int) -> Size { (-y).floor_div(batch_rows).floor_mod(@groups.size - 1) }
 
-  var rows = [Offset(0); 4 * max_groups]
-  for i in 0..4 * groups.size { rows[i] = source.offset(batch.y + i) }
+// A group's rows are zipped from the lowest up, which the kernel's symmetry allows.
+inline fn zip_upward(rows: [Block; 4]) -> [Block; 4] {
+  zip_pairs(zip_rows(rows[3], rows[2]), zip_rows(rows[1], rows[0]))
+}
+
+// Adds the rows from batch.y to the state, without making anything. A tile's first batch is one of
+// these, and fills the other slots with its top row, which is what's above the top of the picture.
+simd fn take_in(taps: Taps, source: Window, batch: Batch, edit state: [u8]) {
+  (slots, newest) = (taps.groups.size - 1, taps.newest_slot(batch.y))
+  rows = source.offsets<4>(batch.y)
   for x in 0..batch.width by block_size {
-    column = source.samples[x..]
-    var sums = [[half; 4]; 4]
-    for g in 0..groups.size {
-      upper = zip_rows(load(column, rows[4 * g]), load(column, rows[4 * g + 1]))
-      lower = zip_rows(load(column, rows[4 * g + 2]), load(column, rows[4 * g + 3]))
-      quads = zip_pairs(upper, lower)
-      for place in 0..4 {
-        weights = repeated(groups[g][place])
-        for j in 0..4 {
-          sums[place][j] = add_quads(sums[place][j], quads[j], weights)
-        }
-      }
+    edit groups = state[4 * slots * x..][..slots * group_size]
+    fresh = load_rows(source.samples, rows, x)
+    if batch.is_first {
+      top = zip_upward([fresh[0]; 4])
+      for slot in 0..slots { store_group(edit groups, slot, top) }
     }
 
-    for i in 0..4 { store(edit line, i * batch.pitch + x, unzip_sums(sums[i])) }
+    store_group(edit groups, newest, zip_upward(fresh))
+  }
+}
+
+simd fn wide_down(taps: Taps, source: Window, batch: Batch, edit state: [u8], edit line: [u8]) {
+  (slots, newest) = (taps.groups.size - 1, taps.newest_slot(batch.y))
+  turn = taps.turns[slots - newest..][..slots]
+  last = taps.groups[slots]
+  rows = source.offsets<4>(batch.y)
+  for x in 0..batch.width by block_size {
+    edit groups = state[4 * slots * x..][..slots * group_size]
+    var sums = [[half; 4]; 4]
+    add_group(edit sums, load_group(groups, newest), last, taps.radius % 2 == 1)
+    store_group(edit groups, newest, zip_upward(load_rows(source.samples, rows, x)))
+    for slot in 0..slots {
+      add_group(edit sums, load_group(groups, slot), turn[slot], false)
+    }
+
+    for i in 0..4 {
+      store(edit line, i * batch.pitch + x, unzip_sums(sums[3 - i]))
+    }
+  }
+}
+
+inline fn load_group(groups: [u8], slot: Size) -> [Block; 4] {
+  load_rows(groups.chunk(slot, group_size), [0, 64, 128, 192], 0)
+}
+
+inline fn store_group(edit groups: [u8], slot: Size, quads: [Block; 4]) {
+  edit group = groups.chunk(slot, group_size)
+  for j in 0..4 { store(edit group, j * block_size, quads[j]) }
+}
+
+// With an odd radius, the last group has no taps for the first two places.
+inline fn add_group(
+  edit sums: [[Sums; 4]; 4],
+  quads: [Block; 4],
+  places: [u32; 4],
+  is_short: Bool,
+) {
+  for place in 2..4 {
+    weights = repeated(places[place])
+    for j in 0..4 {
+      sums[place][j] = add_quads(sums[place][j], quads[j], weights)
+    }
+  }
+
+  if is_short { return }
+  for place in 0..2 {
+    weights = repeated(places[place])
+    for j in 0..4 {
+      sums[place][j] = add_quads(sums[place][j], quads[j], weights)
+    }
   }
 }
 
 simd fn wide_across(
-  groups: [[u32; 4]],
+  taps: Taps,
   line: [u8],
   pitch: Offset,
   mixer: Mixer,
   batch: Batch,
   edit out: [u8],
 ) {
+  (groups, last) = (taps.groups[..taps.groups.size - 1], taps.groups[taps.groups.size - 1])
+  rows: [Offset; 4] = [0, pitch, 2 * pitch, 3 * pitch]
   mixer.fill(batch, edit out, x => {
-    var sums = [[half; 4]; 4]
-    for g in 0..groups.size {
-      var quads = [[u8(0); 64]; 4]
-      for i in 0..4 { quads[i] = load(line, i * pitch + x + 4 * g) }
-      for place in 0..4 {
-        weights = repeated(groups[g][place])
-        for i in 0..4 {
-          sums[i][place] = add_quads(sums[i][place], quads[i], weights)
-        }
-      }
+    var sums = [[half; 4]; 4], results = [[u8(0); 64]; 4]
+    add_group(edit sums, load_rows(line, rows, x + 4 * groups.size), last, taps.radius % 2 == 1)
+    for g, places in groups {
+      add_group(edit sums, load_rows(line, rows, x + 4 * g), places, false)
     }
 
-    [merge_places(sums[0]), merge_places(sums[1]), merge_places(sums[2]), merge_places(sums[3])]
+    for i in 0..4 {
+      results[i] = merge_places([sums[0][i], sums[1][i], sums[2][i], sums[3][i]])
+    }
+
+    results
   })
 }
 

@@ -46,6 +46,8 @@ pub fn Scratch.new(pipeline: Pipeline, width: Side, height: Side) -> Scratch {
   }
 }
 
+fn Progress.is_wanted(self) -> Bool { @y + batch_rows > @region.rows.start }
+
 fn Progress.is_done(self) -> Bool { @y >= @region.rows.end }
 
 // Where the next batch goes in the ring's first plane.
@@ -69,7 +71,7 @@ pub fn run_tile(
   for index, station in stations {
     region = station.reach.region(tile, station.shape)
     origin = tile.rows.start * station.reach.scale + station.reach.halo
-    batches = (region.rows.start - origin).floor_div(batch_rows)
+    batches = (station.first_row(region.rows.start) - origin).floor_div(batch_rows)
     due = (batches + 1) * ticks_per_batch
     scratch.progress[index] = Progress {
       ring: scratch.progress[index].ring,
@@ -93,8 +95,11 @@ pub fn run_tile(
       progress = scratch.progress[index]
       if progress.due > tick * station.reach.scale or progress.is_done() { continue }
       scratch.make_batch(station, progress, pictures)
-      if station.margin > 0 { repeat_edges(station, progress, edit scratch.samples) }
-      if index == stations.size - 1 { deliver(station, progress, scratch.samples, edit out) }
+      if progress.is_wanted() {
+        if station.margin > 0 { repeat_edges(station, progress, edit scratch.samples) }
+        if index == stations.size - 1 { deliver(station, progress, scratch.samples, edit out) }
+      }
+
       scratch.progress[index].advance(ticks_per_batch)
     }
 
@@ -118,25 +123,27 @@ fn Scratch.make_batch(edit self, station: Station, own: Progress, pictures: Pict
     y: own.y,
     width: columns.size(),
     pitch: ring.pitch,
-    is_first: own.y <= own.region.rows.start,
+    is_first: own.y <= station.first_row(own.region.rows.start),
+    is_wanted: own.is_wanted(),
   }
 
   (first, last) = (station.links[0], station.links[station.links.size - 1])
   @samples.edit_split(ring.start, (edit earlier, edit later) => {
     for channel in 0..station.shape.channels {
       source = @progress[first.index].window(earlier, channel, first, own)
-      mixer = if station.mix.is_needed() {
+      mixer = if station.mix.is_needed() and batch.is_wanted {
         Mixer(station.mix, @progress[last.index].window(earlier, channel, last, own), own.y)
       } else {
         mix_rows.no_mixer
       }
 
       later.edit_split(at - ring.start + channel * ring.plane_size(), (edit states, edit out) => {
+        edit state = states.chunk(channel, ring.state_size)
         match station.work {
           :fetch(_) | :unchanged => mix_rows.mix_source(source, mixer, batch, edit out)
-          :blur(taps) => blur_rows.blur(taps, source, mixer, batch, edit @line, edit out)
+          :blur(taps) =>
+            blur_rows.blur(taps, source, mixer, batch, edit state, edit @line, edit out)
           :box_blur(radius) => {
-            edit state = states.chunk(channel, ring.state_size)
             box_rows.blur(
               radius,
               source,

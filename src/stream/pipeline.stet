@@ -50,6 +50,15 @@ pub data Station {
 // The last station makes the pass's picture.
 pub data Pipeline { stations: List<Station> }
 
+// Returns the row to start from, for a tile that needs this station's rows from `top`.
+pub fn Station.first_row(self, top: Position) -> Int {
+  if @work is :blur(taps) and taps.is_wide() {
+    max(top - taps.radius, 0) - taps.radius
+  } else {
+    top
+  }
+}
+
 // Returns none if a stage is needed whole, or at two scales, since then it can't keep in step with
 // its readers.
 pub fn Pipeline.of(steps: [Step]) -> Pipeline? {
@@ -93,8 +102,13 @@ fn station_for(step: Step, sources: [Size]) -> Station {
     :blend(percent) => (Work.unchanged, Mix.blend(100 - percent))
   }
 
-  // A box blur also reads the row that has just left its square.
-  oldest = -footprint.halo - if work is :box_blur(_) { 1 } else { 0 }
+  // A wide blur reads only the newest rows, and a box blur also one that has just left its square.
+  oldest = match work {
+    :blur(taps) if taps.is_wide() => footprint.halo
+    :box_blur(_) => -footprint.halo - 1
+    else => -footprint.halo
+  }
+
   var links: List<Link> = [Link { index: sources[0], footprint, oldest }]
   if mix.is_needed() { links.push(Link { index: sources[sources.size - 1] }) }
   Station { work, mix, shape: step.shape, reach: step.reach, links }
@@ -148,7 +162,7 @@ fn keep_rows_for(index: Size, edit stations: [Station]) {
 
 // Where a station's ring is among a thread's samples. It has a plane for each channel, which has
 // `slots` rows that are `pitch` apart. `first` is the first column of the first of those. Before
-// the rows, a box blur has a state for each plane.
+// the rows, some filters have a state for each plane.
 pub data Ring { start: Size, state_size: Size, first: Size, end: Size, pitch: Size, slots: Size }
 
 pub fn Ring.plane_size(self) -> Size { @slots * @pitch }
@@ -162,7 +176,12 @@ fn Station.ring_at(self, start: Size, tile_width: Side, tile_height: Side) -> Ri
   // from crowding into a few of the cache's sets.
   used = max(width.round_up(block_size), width + @margin) + @margin
   pitch = (used.ceil_div(block_size) | 1) * block_size
-  state_size = if @work is :box_blur(radius) { box_rows.state_size(radius, width) } else { 0 }
+  state_size = match @work {
+    :blur(taps) => taps.state_size(width)
+    :box_blur(radius) => box_rows.state_size(radius, width)
+    :fetch(_) | :shrink(_) | :unchanged => 0
+  }
+
   first = start + @shape.channels * state_size + @margin.round_up(block_size)
   Ring {
     start,

@@ -8,7 +8,10 @@ pub const batch_rows = 4
 
 // The rows that a filter is to make of one plane: those from y on, `pitch` apart. It writes whole
 // blocks, so what's beyond `width` in the last one means nothing. Nor do rows outside the picture.
-pub data Batch { y: Int, width: Position, pitch: Offset, is_first: Bool }
+//
+// A filter that keeps a state starts it in a tile's first batch. A wide blur begins above the rows
+// that are wanted of it, to take in its source's.
+pub data Batch { y: Int, width: Position, pitch: Offset, is_first: Bool, is_wanted: Bool = true }
 
 // One plane of a source's ring, as its reader sees it.
 pub data Window {
