@@ -8,7 +8,7 @@ import ./box_rows
 import ./mix_rows { Mixer }
 import ./pipeline { Link, Pipeline, Ring, Station }
 import ./planes
-import ./ring { Batch, Window, batch_rows }
+import ./ring { Batch, Lookahead, Window, batch_rows }
 import ./shrink_rows
 
 // A station's progress down the tile. Its next batch starts at row y, goes in that slot of its
@@ -94,7 +94,7 @@ pub fn run_tile(
     for index, station in stations {
       progress = scratch.progress[index]
       if progress.due > tick * station.reach.scale or progress.is_done() { continue }
-      scratch.make_batch(station, progress, pictures)
+      scratch.make_batch(pipeline, station, progress, pictures)
       if progress.is_wanted() {
         if station.margin > 0 { repeat_edges(station, progress, edit scratch.samples) }
         if index == stations.size - 1 { deliver(station, progress, scratch.samples, edit out) }
@@ -113,13 +113,19 @@ fn Progress.advance(edit self, ticks_per_batch: Int) {
   @due += ticks_per_batch
 }
 
-fn Scratch.make_batch(edit self, station: Station, own: Progress, pictures: Pictures) {
+fn Scratch.make_batch(
+  edit self,
+  pipeline: Pipeline,
+  station: Station,
+  own: Progress,
+  pictures: Pictures,
+) {
   (columns, ring, at) = (own.region.columns, own.ring, own.batch_offset())
   if station.work is :fetch(place) {
     return fetch(pictures.at(place), station, own, edit @samples[at..])
   }
 
-  batch = Batch {
+  var batch = Batch {
     y: own.y,
     width: columns.size(),
     pitch: ring.pitch,
@@ -130,6 +136,10 @@ fn Scratch.make_batch(edit self, station: Station, own: Progress, pictures: Pict
   (first, last) = (station.links[0], station.links[station.links.size - 1])
   @samples.edit_split(ring.start, (edit earlier, edit later) => {
     for channel in 0..station.shape.channels {
+      if station.share is some(share) {
+        batch.ahead = lookahead(pipeline, @progress[0], pictures, share, channel, batch.width)
+      }
+
       source = @progress[first.index].window(earlier, channel, first, own)
       mixer = if station.mix.is_needed() and batch.is_wanted {
         Mixer(station.mix, @progress[last.index].window(earlier, channel, last, own), own.y)
@@ -163,6 +173,27 @@ fn Scratch.make_batch(edit self, station: Station, own: Progress, pictures: Pict
       })
     }
   })
+}
+
+// Divides the first station's next rows among the planes of the blurs that prefetch them.
+fn lookahead(
+  pipeline: Pipeline,
+  first: Progress,
+  pictures: Pictures,
+  share: Size,
+  channel: Int,
+  width: Side,
+) -> Lookahead {
+  (station, columns) = (pipeline.stations[0], first.region.columns)
+  :fetch(place) = station.work else panic("the first station has nothing to read but a picture")
+  if first.is_done() { return Lookahead {} }
+  size = columns.size().ceil_div(pipeline.shares)
+  row = View.whole(pictures.at(place), station.shape).starting_at(columns, max(first.y, 0))
+  Lookahead {
+    samples: row[min((share * station.shape.channels + channel) * size, row.size)..],
+    stride: station.shape.row_size(),
+    pace: u16(min((256 * size).ceil_div(width), 1024)),
+  }
 }
 
 // Returns a plane of this station's ring, for the next batch of one of its readers.

@@ -45,10 +45,12 @@ pub data Station {
   // How many rows its readers need at once, and how far beyond the picture's sides they read.
   kept_rows: Size = batch_rows,
   margin: Position = 0,
+  // Which share of the first station's next rows it prefetches, if any.
+  share: Size? = none,
 }
 
 // The last station makes the pass's picture.
-pub data Pipeline { stations: List<Station> }
+pub data Pipeline { stations: List<Station>, shares: Size }
 
 // Returns the row to start from, for a tile that needs this station's rows from `top`.
 pub fn Station.first_row(self, top: Position) -> Int {
@@ -88,7 +90,18 @@ pub fn Pipeline.of(steps: [Step]) -> Pipeline? {
   }
 
   for index in 0..stations.size { keep_rows_for(index, edit stations) }
-  Pipeline { stations }
+
+  // The blurs that run as often as the first fetch does share the job of prefetching for it.
+  scale = stations.first()?.reach.scale
+  var shares: Size = 0
+  for edit station in stations {
+    if station.work is :blur(_) and station.reach.scale == scale {
+      station.share = shares
+      shares += 1
+    }
+  }
+
+  Pipeline { stations, shares }
 }
 
 fn station_for(step: Step, sources: [Size]) -> Station {

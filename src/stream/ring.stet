@@ -11,7 +11,14 @@ pub const batch_rows = 4
 //
 // A filter that keeps a state starts it in a tile's first batch. A wide blur begins above the rows
 // that are wanted of it, to take in its source's.
-pub data Batch { y: Int, width: Position, pitch: Offset, is_first: Bool, is_wanted: Bool = true }
+pub data Batch {
+  y: Int,
+  width: Position,
+  pitch: Offset,
+  is_first: Bool,
+  is_wanted: Bool = true,
+  ahead: Lookahead = Lookahead {},
+}
 
 // One plane of a source's ring, as its reader sees it.
 pub data Window {
@@ -38,4 +45,16 @@ pub inline fn Window.offsets<count>(self, y: Int) -> [Offset; count] {
   var offsets = [Offset(0); count]
   for i in 0..count { offsets[i] = @offset(y + i) }
   offsets
+}
+
+// A part of the rows that the next batch will fetch from a whole picture. A blur asks for them a
+// little at a time as it goes, so that they come from memory while it works. For each of its
+// columns it moves along them by `pace` 256ths of a sample.
+pub data Lookahead { samples: [u8] = [], stride: Offset = 0, pace: u16 = 0 }
+
+// Asks for the first two rows (0) or the last two (1).
+pub inline fn Lookahead.prefetch(self, pair: Offset, x: Position) {
+  at = (x * @pace) >> 8
+  @samples.prefetch(2 * pair * @stride + at)
+  @samples.prefetch((2 * pair + 1) * @stride + at)
 }
