@@ -30,14 +30,23 @@ test "a plan gives the plain pixels within its limit, however tight that is" (
 
 test "a chain that can't be fitted is refused when it's planned, without any pixels" {
   var graph = Graph.new()
-  output = graph.box_blur(graph.blur(graph.input(4_194_304, 4_194_304, 4), 0.0), 500)
+  output = graph.box_blur(graph.blur(graph.input(4_194_304, 4_194_304, 4), 0.0), 20)
 
-  // One pixel needs 1,001 by 1,001 of the first blur, and a line of sums for each filter.
-  needed = 1001 * 1001 * 4 + 1001 * 4 * 2 + 2004 * 4 * 4
+  // One pixel needs 41 by 41 of the first blur, and a line of sums for each filter.
+  needed = 41 * 41 * 4 + 41 * 4 * 2 + 84 * 4 * 4
   expect least_limit(graph, output, none) == needed
   expect Plan(graph, output, needed - 1, 4) fails :does_not_fit(_)
   expect Plan(graph, output, needed, 4).scratch_bytes == needed
   expect Plan(graph, output, Int.max_value(), Int.max_value()) succeeds
+}
+
+test "streaming by channel fits a wide blur in less than its buffers would take" {
+  var graph = Graph.new()
+  output = graph.box_blur(graph.blur(graph.input(4_194_304, 4_194_304, 4), 0.0), 500)
+  needed = least_limit(graph, output, none)
+  expect 2 * 1001 * 1001 < needed < 4 * 1001 * 1001
+  expect Plan(graph, output, needed - 1, 4) fails :does_not_fit(_)
+  expect Plan(graph, output, needed, 4).scratch_bytes == needed
 }
 
 test "bad settings for a plan are refused, and huge ones aren't" {

@@ -4,15 +4,27 @@ import ./filter { LineSizes, Lines }
 import ./geometry { Side }
 import ./pass { Pass }
 import ./stream/flow
+import ./stream/pipeline { Capacity }
 
-// A pass's picture is cut into a band of rows for each thread, and each band into tiles. A tile is
-// streamed through the pass's pipeline, or else each step makes all of its part in a buffer. That's
-// slower, but it works for any pass, and on small tiles it takes less memory.
-pub data Tiling { width: Side, height: Side, threads: Side, is_streamed: Bool = false }
+// How a tile is made.
+// - `buffered`: each step makes all of its part in a buffer. That's the slowest way, but it works
+//   for any pass, and on small tiles it takes the least memory.
+// - `streamed`: the tile goes through the pass's pipeline.
+// - `by_channel`: it does so once for each channel. That reads the sources more often, but a tile
+//   can be that many times wider in the same memory, which pays if the halos are wide.
+pub type Method = buffered | streamed | by_channel
+
+// A pass's picture is cut into a band of rows for each thread, and each band into tiles.
+pub data Tiling { width: Side, height: Side, threads: Side, method: Method = :buffered }
+
+pub fn Tiling.capacity(self, pass: Pass) -> Capacity {
+  planes = if @method is :by_channel { 1 } else { pass.shape.channels }
+  Capacity { width: @width, height: @height, planes }
+}
 
 pub fn thread_bytes(pass: Pass, tiling: Tiling) -> Int {
-  if tiling.is_streamed and pass.pipeline is some(pipeline) {
-    return flow.scratch_bytes(pipeline, tiling.width, tiling.height)
+  if tiling.method is not :buffered and pass.pipeline is some(pipeline) {
+    return flow.scratch_bytes(pipeline, tiling.capacity(pass))
   }
 
   ScratchSizes.of(pass, tiling).bytes()

@@ -109,7 +109,12 @@ Plan is Shown {
       text.add(
         " in {tiling.width}x{tiling.height} tiles on {tiling.threads.with_noun("thread", "threads")}"
       )
-      if tiling.is_streamed { text.add(", streamed") }
+      text.add(match tiling.method {
+        :buffered => ""
+        :streamed => ", streamed"
+        :by_channel => ", streamed by channel"
+      })
+
       for step in pass.steps {
         halo = min(step.reach.halo, max(step.shape.width, step.shape.height))
         text.add("\n  {step.filter.title()} {step.shape}, halo {halo}")

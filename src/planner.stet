@@ -56,7 +56,7 @@ fn schedule_for(stages: [Stage], is_stored: [Bool], budget: Budget) -> Schedule?
     tiled.push(TiledPass { pass, tiling: choice.tiling })
     bytes = max(bytes, stored_bytes[i] + choice.bytes)
     time += choice.time
-      + tiling.fresh_byte_time * F64(pass.shape.sample_count()) / F64(choice.tiling.threads)
+      + tiling.stored_byte_time * F64(pass.shape.sample_count()) / F64(choice.tiling.threads)
   }
 
   Schedule { passes: tiled, bytes, time }

@@ -24,7 +24,7 @@ test "wide blurs are stored if there's room, and recomputed if there isn't" {
 
 test "a chain fits by storing a small stage when recomputing it wouldn't" {
   var graph = Graph.new()
-  _ = graph.box_blur(graph.shrink(graph.blur(graph.input(8000, 6000, 3), 2.0), 16), 100)
+  _ = graph.box_blur(graph.shrink(graph.blur(graph.input(8000, 6000, 3), 2.0), 32), 100)
   expect least_bytes(graph.stages, [false; 4], none) > 1_000_000
   found = schedule(graph.stages, Budget { ..plenty, bytes: 1_000_000 })
   expect found.passes.map(tiled => Int(tiled.pass.stage)) == [2, 3]

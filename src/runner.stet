@@ -39,8 +39,8 @@ fn run_pass(tiled: TiledPass, pictures: Pictures, edit picture: [u8]) {
   band_size = memory.band_height(tiled.pass.shape.height, tiled.tiling.threads) * row_size
   picture.parallel_chunks(band_size, (start, edit band) => {
     rows = Span { start: start / row_size, end: (start + band.size) / row_size }
-    if tiled.tiling.is_streamed and tiled.pass.pipeline is some(pipeline) {
-      var scratch = flow.Scratch(pipeline, tiled.tiling.width, tiled.tiling.height)
+    if tiled.tiling.method is not :buffered and tiled.pass.pipeline is some(pipeline) {
+      var scratch = flow.Scratch(pipeline, tiled.tiling.capacity(tiled.pass))
       stream_band(tiled, pipeline, rows, pictures, edit scratch, edit band)
     } else {
       var scratch = Scratch(ScratchSizes.of(tiled.pass, tiled.tiling))

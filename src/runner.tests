@@ -1,6 +1,7 @@
 import random
 import ./geometry { Channels }
 import ./graph { Graph, Node }
+import ./memory { Method }
 import ./order
 import /testing/chains
 import /testing/plain
@@ -43,7 +44,7 @@ test "any graph gives the plain pixels, with any tiles, threads and stored stage
         width: 1 + rng.below(24),
         height: 1 + rng.below(24),
         threads: 1 + rng.below(6),
-        is_streamed: rng.below(2) == 0,
+        method: Method.all[rng.below(3)],
       }
 
       TiledPass { pass, tiling }
@@ -69,7 +70,7 @@ test "every tile size and thread count gives the plain pixels on a small picture
     width: each(1..7),
     height: each(1..6),
     threads: each(1..6),
-    is_streamed: each(false, true),
+    method: each(Method.all),
   }
 
   expect output_of([TiledPass { pass, tiling }], [photo.samples[..]]) == expected.samples

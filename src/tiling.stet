@@ -1,7 +1,7 @@
 // Chooses a pass's tile size and thread count. The times here are rough guesses in nanoseconds.
 // They steer only how fast a plan is, and never its pixels or whether it fits.
 import ./geometry { Reach, Side }
-import ./memory { Tiling }
+import ./memory { Method, Tiling }
 import ./pass { Pass, Step }
 import ./stream/pipeline { Station }
 
@@ -12,14 +12,17 @@ const row_time = 80.0
 const tile_time = 100.0
 
 // Each of a streamed tile's rings is in use all the time, beside the pictures that pass through.
-const ring_cache_bytes = 512.0 * 1024.0
-const uncached_ring_time = 0.02
-const batch_time = 40.0
+const ring_cache_bytes = 768.0 * 1024.0
+const uncached_ring_time = 0.005
+const batch_time = 60.0
+const reread_time = 0.03
 const tick_time = 2.0
 
-// Getting a byte of fresh memory, writing it and reading it back takes about half a nanosecond.
-// It's charged at three times that, so that memory isn't spent on a gain that nobody would feel.
-pub const fresh_byte_time = 1.5
+// Getting a byte of fresh memory, writing it and reading it back takes about half a nanosecond, or
+// a quarter of that for a whole picture, which gets huge pages. Both are charged at three times
+// their cost, so that memory isn't spent on a gain that nobody would feel.
+const scratch_byte_time = 1.5
+pub const stored_byte_time = 0.4
 
 pub data TileSize { width: Side, height: Side }
 
@@ -32,7 +35,14 @@ pub spec fn Choice.is_counted(self, pass: Pass) -> Bool {
 
 // Returns the fewest bytes that the pass can run in, which takes one thread and the smallest tile.
 pub fn least_bytes(pass: Pass, fixed: TileSize?) -> Int {
-  min(smallest(pass, 1, fixed, false).bytes, smallest(pass, 1, fixed, true).bytes)
+  var least = Int.max_value()
+  for method in methods_for(pass) { least = min(least, smallest(pass, 1, fixed, method).bytes) }
+  least
+}
+
+fn methods_for(pass: Pass) -> [Method] {
+  if pass.pipeline is none { return Method.all[..1] }
+  if pass.shape.channels == 1 { Method.all[..2] } else { Method.all }
 }
 
 // Returns the quickest tiling that's found within `room` bytes, or none if none can fit.
@@ -40,10 +50,13 @@ pub fn choose(pass: Pass, room: Int, max_threads: Side, fixed: TileSize?) -> Cho
   claim if result is some(choice) { choice.bytes <= room and choice.is_counted(pass) }
   claim if result is some(choice) { choice.tiling.threads <= max_threads }
 
-  buffered = choose_threads(pass, room, max_threads, fixed, false)
-  if pass.pipeline is none { return buffered }
-  streamed = choose_threads(pass, room, max_threads, fixed, true) else return buffered
-  if streamed.time < (buffered?.time else F64.infinity()) { streamed } else { buffered }
+  var best: Choice? = none
+  for method in methods_for(pass) {
+    choice = choose_threads(pass, room, max_threads, fixed, method) else continue
+    if choice.time < (best?.time else F64.infinity()) { best = choice }
+  }
+
+  best
 }
 
 // Where memory is short, a few threads with large tiles can beat many with small ones.
@@ -52,7 +65,7 @@ fn choose_threads(
   room: Int,
   max_threads: Side,
   fixed: TileSize?,
-  is_streamed: Bool,
+  method: Method,
 ) -> Choice? {
   claim if result is some(choice) { choice.bytes <= room and choice.is_counted(pass) }
   claim if result is some(choice) { choice.tiling.threads <= max_threads }
@@ -61,7 +74,7 @@ fn choose_threads(
   while threads > 0 {
     decreases threads
 
-    start = smallest(pass, threads, fixed, is_streamed)
+    start = smallest(pass, threads, fixed, method)
     if start.bytes <= room {
       choice = if fixed is none { grow(pass, start, room) } else { start }
       if choice.time < (best?.time else F64.infinity()) { best = choice }
@@ -76,11 +89,11 @@ fn choose_threads(
   best
 }
 
-fn smallest(pass: Pass, threads: Side, fixed: TileSize?, is_streamed: Bool) -> Choice {
+fn smallest(pass: Pass, threads: Side, fixed: TileSize?, method: Method) -> Choice {
   claim result.is_counted(pass) and result.tiling.threads <= threads
 
   tile = fixed else TileSize { width: 1, height: 1 }
-  rate(pass, tile.width, tile.height, threads, is_streamed)
+  rate(pass, tile.width, tile.height, threads, method)
 }
 
 // Doubles the tile's width or its height, whichever saves more, for as long as that fits and helps.
@@ -92,8 +105,8 @@ fn grow(pass: Pass, start: Choice, room: Int) -> Choice {
   var best = start
   loop {
     now = best.tiling
-    wider = rate(pass, 2 * now.width, now.height, now.threads, now.is_streamed)
-    taller = rate(pass, now.width, 2 * now.height, now.threads, now.is_streamed)
+    wider = rate(pass, 2 * now.width, now.height, now.threads, now.method)
+    taller = rate(pass, now.width, 2 * now.height, now.threads, now.method)
     for choice in [wider, taller] {
       if choice.bytes <= room and choice.time < best.time { best = choice }
     }
@@ -103,7 +116,7 @@ fn grow(pass: Pass, start: Choice, room: Int) -> Choice {
 }
 
 // Leaves out any threads that would get no rows, and any part of the tile that's outside a band.
-fn rate(pass: Pass, width: Int, height: Int, threads: Side, is_streamed: Bool) -> Choice {
+fn rate(pass: Pass, width: Int, height: Int, threads: Side, method: Method) -> Choice {
   require width > 0, height > 0
   claim result.is_counted(pass) and result.tiling.threads <= threads
 
@@ -112,11 +125,11 @@ fn rate(pass: Pass, width: Int, height: Int, threads: Side, is_streamed: Bool) -
     width: min(width, pass.shape.width),
     height: min(height, band),
     threads: pass.shape.height.ceil_div(band),
-    is_streamed,
+    method,
   }
 
   thread_bytes = memory.thread_bytes(pass, tiling)
-  work = if is_streamed and pass.pipeline is some(pipeline) {
+  work = if method is not :buffered and pass.pipeline is some(pipeline) {
     spill = (F64(thread_bytes) / ring_cache_bytes - 1.0).clamp(0.0, 1.0) * uncached_ring_time
     stream_time(pipeline.stations, pass.shape.width, band, tiling, spill)
   } else {
@@ -127,7 +140,7 @@ fn rate(pass: Pass, width: Int, height: Int, threads: Side, is_streamed: Bool) -
   Choice {
     tiling,
     bytes: tiling.threads * thread_bytes,
-    time: work + fresh_byte_time * F64(thread_bytes),
+    time: work + scratch_byte_time * F64(thread_bytes),
   }
 }
 
@@ -158,7 +171,14 @@ fn stream_time(
     own_halo = station.links.first()?.footprint.halo else 0
     columns = total_length(reach, own_halo, band_width, tiling.width, shape.width) + 48.0 * across
     rows = total_length(reach, own_halo, band_height, tiling.height, shape.height) + 3.0 * down
-    row_cost = columns * (station.sample_time() + spill) + across * batch_time / 4.0
+    rereads = if station.work is :fetch(_) and tiling.method is :by_channel {
+      shape.channels - 1
+    } else {
+      0
+    }
+
+    row_cost = columns * (station.sample_time() + spill + F64(rereads) * reread_time)
+      + across * batch_time / 4.0
     time += rows * F64(shape.channels) * row_cost
     (scale, halo) = (max(scale, reach.scale), max(halo, reach.halo))
   }

@@ -117,7 +117,7 @@ simd fn narrow_down<lowered>(taps: Taps, source: Window, batch: Batch, edit line
   rows = source.offsets<10>(batch.y)
   centers = [rows[taps.radius], rows[taps.radius + 1], rows[taps.radius + 2], rows[taps.radius + 3]]
   for x in 0..batch.width by block_size {
-    batch.ahead.prefetch(0, x)
+    for row in 0..2 { batch.ahead.prefetch(row, x) }
     column = source.samples[x..]
     var pairs = [[[u8(0); 64]; 2]; 5]
     for i in 0..5 {
@@ -155,7 +155,7 @@ simd fn narrow_across<lowered>(
 ) {
   weights = taps.narrow_weights()
   mixer.fill(batch, edit out, x => {
-    batch.ahead.prefetch(1, x)
+    for row in 2..4 { batch.ahead.prefetch(row, x) }
     var results = [[u8(0); 64]; 4]
     for i in 0..batch_rows {
       near = line[i * pitch + x..][..72]
@@ -210,7 +210,7 @@ simd fn wide_down(taps: Taps, source: Window, batch: Batch, edit state: [u8], ed
   rows = source.offsets<4>(batch.y)
   for x in 0..batch.width by block_size {
     edit groups = state[4 * slots * x..][..slots * group_size]
-    batch.ahead.prefetch(0, x)
+    for row in 0..2 { batch.ahead.prefetch(row, x) }
     var sums = [[half; 4]; 4]
     add_group(edit sums, load_group(groups, newest), last, taps.radius % 2 == 1)
     store_group(edit groups, newest, zip_upward(load_rows(source.samples, rows, x)))
@@ -267,7 +267,7 @@ simd fn wide_across(
   (groups, last) = (taps.groups[..taps.groups.size - 1], taps.groups[taps.groups.size - 1])
   rows: [Offset; 4] = [0, pitch, 2 * pitch, 3 * pitch]
   mixer.fill(batch, edit out, x => {
-    batch.ahead.prefetch(1, x)
+    for row in 2..4 { batch.ahead.prefetch(row, x) }
     var sums = [[half; 4]; 4], results = [[u8(0); 64]; 4]
     add_group(edit sums, load_rows(line, rows, x + 4 * groups.size), last, taps.radius % 2 == 1)
     for g, places in groups {

@@ -8,7 +8,7 @@ import ./blocks {
   subtract, weigh_pairs, words_of,
 }
 import ./mix_rows { Mixer }
-import ./ring { Batch, Window, batch_rows }
+import ./ring { Batch, Lookahead, Window, batch_rows }
 
 // Up to this radius, twice what a square's sum can gain in a row fits in an i16 beside a remainder.
 pub const max_narrow_radius = 26
@@ -84,7 +84,7 @@ fn slide(
   for i in 0..batch_rows {
     (entering, leaving) = (slides.entering[i][..size], slides.leaving[i][..size])
     if radius <= max_narrow_radius {
-      total_changes(entering, leaving, edit line[2 * i * size..][..2 * size])
+      total_changes(entering, leaving, batch.ahead, i, edit line[2 * i * size..][..2 * size])
     } else {
       total_columns(entering, leaving, edit columns[..4 * size], edit sums[..size])
       box.write_differences(
@@ -117,12 +117,19 @@ fn start_remainders(radius: Radius, edit columns: [u8]) {
 // Writes running totals along the row of how much each column gains, doubled. The first half of
 // `totals` has the total before each even column, and the second half before each odd one. They
 // wrap, but the difference of two that are a square apart is exact.
-simd fn total_changes(entering: [u8], leaving: [u8], edit totals: [u8]) {
+simd fn total_changes(
+  entering: [u8],
+  leaving: [u8],
+  ahead: Lookahead,
+  row: Offset,
+  edit totals: [u8],
+) {
   require leaving.size == entering.size, totals.size == 2 * entering.size
 
   (both, first) = (alternating(2, 2), alternating(2, 0))
   var earlier = [[i16(0); 32]; 6]
   for x in 0..entering.size by block_size {
+    ahead.prefetch(row, x)
     (new, gone) = (load(entering, x), load(leaving, x))
     pairs = subtract(weigh_pairs(new, both), weigh_pairs(gone, both))
     evens = subtract(weigh_pairs(new, first), weigh_pairs(gone, first))

@@ -6,7 +6,7 @@ import ./blocks { Offset }
 import ./blur_rows
 import ./box_rows
 import ./mix_rows { Mixer }
-import ./pipeline { Link, Pipeline, Ring, Station }
+import ./pipeline { Capacity, Link, Pipeline, Ring, Station }
 import ./planes
 import ./ring { Batch, Lookahead, Window, batch_rows }
 import ./shrink_rows
@@ -19,30 +19,38 @@ data Progress { ring: Ring, region: Region, y: Int = 0, slot: Size = 0, due: Int
 const progress_bytes = 104
 
 // What a thread reuses for all of its tiles in one pass.
-pub type Scratch { samples: List<u8>, line: List<u8>, sums: List<u32>, progress: List<Progress> }
+pub type Scratch {
+  samples: List<u8>,
+  line: List<u8>,
+  sums: List<u32>,
+  progress: List<Progress>,
+  // The channels that are going through, a plane for each.
+  channels: Span,
+}
 
 // Counts what `Scratch.new` makes.
-pub fn scratch_bytes(pipeline: Pipeline, width: Side, height: Side) -> Size {
+pub fn scratch_bytes(pipeline: Pipeline, capacity: Capacity) -> Size {
   var size: Size = 0
-  pipeline.each_ring(width, height, (_, ring) => { size = ring.end })
-  lines = pipeline.line_sizes(width)
+  pipeline.each_ring(capacity, (_, ring) => { size = ring.end })
+  lines = pipeline.line_sizes(capacity.width)
   size + lines.bytes + 4 * lines.sums + progress_bytes * pipeline.stations.size
 }
 
-pub fn Scratch.new(pipeline: Pipeline, width: Side, height: Side) -> Scratch {
+pub fn Scratch.new(pipeline: Pipeline, capacity: Capacity) -> Scratch {
   var progress = List<Progress>(), size: Size = 0
   progress.reserve_exact(pipeline.stations.size)
-  pipeline.each_ring(width, height, (station, ring) => {
+  pipeline.each_ring(capacity, (station, ring) => {
     progress.push(Progress { ring, region: Region.whole(station.shape) })
     size = ring.end
   })
 
-  lines = pipeline.line_sizes(width)
+  lines = pipeline.line_sizes(capacity.width)
   Scratch {
     samples: List.filled(size, u8(0)),
     line: List.filled(lines.bytes, u8(0)),
     sums: List.filled(lines.sums, u32(0)),
     progress,
+    channels: Span { start: 0, end: capacity.planes },
   }
 }
 
@@ -53,9 +61,24 @@ fn Progress.is_done(self) -> Bool { @y >= @region.rows.end }
 // Where the next batch goes in the ring's first plane.
 fn Progress.batch_offset(self) -> Offset { @ring.first + @slot * @ring.pitch }
 
-// `out` starts at the tile's first pixel in the pass's picture. In each tick, the stations with the
-// most rows to make do one batch, and those after a shrink take their turns less often.
+// `out` starts at the tile's first pixel in the pass's picture.
 pub fn run_tile(
+  pipeline: Pipeline,
+  tile: Region,
+  pictures: Pictures,
+  edit scratch: Scratch,
+  edit out: [u8],
+) {
+  count = scratch.channels.size()
+  for channel in 0..pipeline.stations[0].shape.channels by count {
+    scratch.channels = Span { start: channel, end: channel + count }
+    sweep(pipeline, tile, pictures, edit scratch, edit out)
+  }
+}
+
+// In each tick, the stations with the most rows to make do one batch, and those after a shrink take
+// their turns less often.
+fn sweep(
   pipeline: Pipeline,
   tile: Region,
   pictures: Pictures,
@@ -96,8 +119,8 @@ pub fn run_tile(
       if progress.due > tick * station.reach.scale or progress.is_done() { continue }
       scratch.make_batch(pipeline, station, progress, pictures)
       if progress.is_wanted() {
-        if station.margin > 0 { repeat_edges(station, progress, edit scratch.samples) }
-        if index == stations.size - 1 { deliver(station, progress, scratch.samples, edit out) }
+        if station.margin > 0 { scratch.repeat_edges(station, progress) }
+        if index == stations.size - 1 { scratch.deliver(station, progress, edit out) }
       }
 
       scratch.progress[index].advance(ticks_per_batch)
@@ -121,9 +144,7 @@ fn Scratch.make_batch(
   pictures: Pictures,
 ) {
   (columns, ring, at) = (own.region.columns, own.ring, own.batch_offset())
-  if station.work is :fetch(place) {
-    return fetch(pictures.at(place), station, own, edit @samples[at..])
-  }
+  if station.work is :fetch(place) { return @fetch(pictures.at(place), station, own) }
 
   var batch = Batch {
     y: own.y,
@@ -134,21 +155,23 @@ fn Scratch.make_batch(
   }
 
   (first, last) = (station.links[0], station.links[station.links.size - 1])
+  count = @channels.size()
   @samples.edit_split(ring.start, (edit earlier, edit later) => {
-    for channel in 0..station.shape.channels {
+    for plane in 0..count {
       if station.share is some(share) {
-        batch.ahead = lookahead(pipeline, @progress[0], pictures, share, channel, batch.width)
+        batch.ahead =
+          lookahead(pipeline, @progress[0], pictures, share * count + plane, count, batch.width)
       }
 
-      source = @progress[first.index].window(earlier, channel, first, own)
+      source = @progress[first.index].window(earlier, plane, first, own)
       mixer = if station.mix.is_needed() and batch.is_wanted {
-        Mixer(station.mix, @progress[last.index].window(earlier, channel, last, own), own.y)
+        Mixer(station.mix, @progress[last.index].window(earlier, plane, last, own), own.y)
       } else {
         mix_rows.no_mixer
       }
 
-      later.edit_split(at - ring.start + channel * ring.plane_size(), (edit states, edit out) => {
-        edit state = states.chunk(channel, ring.state_size)
+      later.edit_split(at - ring.start + plane * ring.plane_size(), (edit states, edit out) => {
+        edit state = states.chunk(plane, ring.state_size)
         match station.work {
           :fetch(_) | :unchanged => mix_rows.mix_source(source, mixer, batch, edit out)
           :blur(taps) =>
@@ -175,29 +198,29 @@ fn Scratch.make_batch(
   })
 }
 
-// Divides the first station's next rows among the planes of the blurs that prefetch them.
+// Divides the first station's next rows into a part for each plane of each station that prefetches.
 fn lookahead(
   pipeline: Pipeline,
   first: Progress,
   pictures: Pictures,
-  share: Size,
-  channel: Int,
+  part: Size,
+  plane_count: Side,
   width: Side,
 ) -> Lookahead {
   (station, columns) = (pipeline.stations[0], first.region.columns)
   :fetch(place) = station.work else panic("the first station has nothing to read but a picture")
   if first.is_done() { return Lookahead {} }
-  size = columns.size().ceil_div(pipeline.shares)
+  size = (columns.size() * station.shape.channels).ceil_div(pipeline.shares * plane_count)
   row = View.whole(pictures.at(place), station.shape).starting_at(columns, max(first.y, 0))
   Lookahead {
-    samples: row[min((share * station.shape.channels + channel) * size, row.size)..],
+    samples: row[min(part * size, row.size)..],
     stride: station.shape.row_size(),
     pace: u16(min((256 * size).ceil_div(width), 1024)),
   }
 }
 
 // Returns a plane of this station's ring, for the next batch of one of its readers.
-fn Progress.window(self, samples: [u8], channel: Int, link: Link, reader: Progress) -> Window {
+fn Progress.window(self, samples: [u8], plane: Int, link: Link, reader: Progress) -> Window {
   (made, scale, halo) = (@region.rows, link.footprint.scale, link.footprint.halo)
   held = Span { start: max(made.start, @y - @ring.slots), end: min(made.end, @y) }
   oldest = (reader.y * scale + link.oldest).clamp(made.start, made.end - 1)
@@ -208,7 +231,7 @@ fn Progress.window(self, samples: [u8], channel: Int, link: Link, reader: Progre
   column = reader.region.columns.start * scale - halo
   Window {
     samples,
-    left: @ring.first + channel * @ring.plane_size() + column - @region.columns.start,
+    left: @ring.first + plane * @ring.plane_size() + column - @region.columns.start,
     pitch: @ring.pitch,
     slots: @ring.slots,
     rows: held,
@@ -221,39 +244,44 @@ fn Progress.batch_span(self) -> Span {
   Span { start: max(@y, @region.rows.start), end: min(@y + batch_rows, @region.rows.end) }
 }
 
-fn fetch(picture: [u8], station: Station, own: Progress, edit out: [u8]) {
-  whole = View.whole(picture, station.shape)
-  rows = own.batch_span()
+fn Scratch.fetch(edit self, picture: [u8], station: Station, own: Progress) {
+  (shape, rows) = (station.shape, own.batch_span())
   for y in rows.start..rows.end {
-    edit row = out[(y - own.y) * own.ring.pitch..]
-    pixels = whole.row(own.region.columns, y)
-    planes.split(pixels, station.shape.channels, edit row, own.ring.plane_size())
-  }
-}
-
-// Where a tile touches a side of the picture, fills the batch's margins with its nearest pixels.
-fn repeat_edges(station: Station, own: Progress, edit samples: [u8]) {
-  (columns, margin) = (own.region.columns, station.margin)
-  if columns.start > 0 and columns.end < station.shape.width { return }
-  at = own.batch_offset()
-  for channel in 0..station.shape.channels {
-    for i in 0..batch_rows {
-      start = at + channel * own.ring.plane_size() + i * own.ring.pitch
-      end = start + columns.size()
-      (leftmost, rightmost) = (samples[start], samples[end - 1])
-      samples[start - margin..start].fill(leftmost)
-      samples[end..end + margin].fill(rightmost)
+    edit row = @samples[own.batch_offset() + (y - own.y) * own.ring.pitch..]
+    pixels = View.whole(picture, shape).row(own.region.columns, y)
+    if @channels.size() == shape.channels {
+      planes.split(pixels, shape.channels, edit row, own.ring.plane_size())
+    } else {
+      planes.pick(pixels, shape.channels, @channels.start, edit row)
     }
   }
 }
 
-fn deliver(station: Station, own: Progress, samples: [u8], edit out: [u8]) {
+// Where a tile touches a side of the picture, fills the batch's margins with its nearest pixels.
+fn Scratch.repeat_edges(edit self, station: Station, own: Progress) {
+  (columns, margin) = (own.region.columns, station.margin)
+  if columns.start > 0 and columns.end < station.shape.width { return }
+  for plane in 0..@channels.size() {
+    for i in 0..batch_rows {
+      start = own.batch_offset() + plane * own.ring.plane_size() + i * own.ring.pitch
+      end = start + columns.size()
+      (leftmost, rightmost) = (@samples[start], @samples[end - 1])
+      if columns.start == 0 { @samples[start - margin..start].fill(leftmost) }
+      if columns.end == station.shape.width { @samples[end..end + margin].fill(rightmost) }
+    }
+  }
+}
+
+fn Scratch.deliver(self, station: Station, own: Progress, edit out: [u8]) {
   (shape, rows) = (station.shape, own.batch_span())
-  batch = samples[own.batch_offset()..]
   for y in rows.start..rows.end {
     start = (y - own.region.rows.start) * shape.row_size()
     edit pixels = out[start..start + own.region.columns.size() * shape.channels]
-    row = batch[(y - own.y) * own.ring.pitch..]
-    planes.join(row, own.ring.plane_size(), shape.channels, edit pixels)
+    row = @samples[own.batch_offset() + (y - own.y) * own.ring.pitch..]
+    if @channels.size() == shape.channels {
+      planes.join(row, own.ring.plane_size(), shape.channels, edit pixels)
+    } else {
+      planes.place(row, shape.channels, @channels.start, edit pixels)
+    }
   }
 }

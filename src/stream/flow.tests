@@ -26,9 +26,10 @@ fn only_pass(graph: Graph, output: Node) -> Pass {
   pass.passes_for(stages, List.filled(stages.size, false))[0]
 }
 
-fn streamed(graph: Graph, output: Node, inputs: [[u8]], width: Side, height: Side) -> List<u8> {
+fn streamed(graph: Graph, output: Node, inputs: [[u8]], capacity: Capacity) -> List<u8> {
+  (width, height) = (capacity.width, capacity.height)
   line = only_pass(graph, output).pipeline else panic("a test's pass can be streamed")
-  var scratch = Scratch(line, width, height)
+  var scratch = Scratch(line, capacity)
   scratch.samples.fill(0xa5)
   scratch.line.fill(0x5a)
   scratch.sums.fill(0xdead_beef)
@@ -50,13 +51,16 @@ fn streamed(graph: Graph, output: Node, inputs: [[u8]], width: Side, height: Sid
   out
 }
 
-// Streams the picture as one tile, and then in tiles of some other size.
+// Streams the picture as one tile, and then in tiles of some other size, perhaps by channel.
 fn expect_matches(graph: Graph, output: Node, inputs: [[u8]], expected: Picture, seed: u64) {
   (width, height) = (expected.width, expected.height)
-  expect streamed(graph, output, inputs, width, height) == expected.samples
+  expect streamed(graph, output, inputs, Capacity { width, height, planes: expected.channels })
+    == expected.samples
   var rng = random.new(seed)
+  count = if rng.below(2) == 0 { 1 } else { expected.channels }
   tile = (1 + width / 4 + rng.below(width), 1 + height / 4 + rng.below(height))
-  expect streamed(graph, output, inputs, tile.0, tile.1) == expected.samples
+  expect streamed(graph, output, inputs, Capacity { width: tile.0, height: tile.1, planes: count })
+    == expected.samples
 }
 
 test "streamed blends match the plain ones" (sample: Sample, percent: mixing.Percent) {
@@ -146,7 +150,7 @@ test "a square's sum can swing as fast as black and white allow" {
   source = Picture { width: 3, height: 170, channels: 1, samples }
   var graph = Graph.new()
   output = graph.box_blur(graph.input_for(source), radius)
-  expect streamed(graph, output, [source.samples], 3, 170)
+  expect streamed(graph, output, [source.samples], Capacity { width: 3, height: 170, planes: 1 })
     == buffered_box_blur(source, radius).samples
 }
 
@@ -163,6 +167,7 @@ test "a thread's scratch is as large as it's counted to be" (width: Width, heigh
   small = graph.shrink(graph.box_blur(graph.blur(graph.input(900, 700, 3), 2.0), 5), 5)
   output = graph.box_blur(small, 40)
   line = try only_pass(graph, output).pipeline
-  allocated = sim.bytes_allocated(() => { _ = Scratch(line, width, height) })
-  expect allocated == scratch_bytes(line, width, height)
+  capacity = Capacity { width, height, planes: each(1, 3) }
+  allocated = sim.bytes_allocated(() => { _ = Scratch(line, capacity) })
+  expect allocated == scratch_bytes(line, capacity)
 }

@@ -1,7 +1,7 @@
 // Lays a pass out for streaming. All of its steps go down a tile together, a batch of rows at a
 // time, so a tile can be as high as a thread's whole band and still stay in the cache.
 import ../box { Radius }
-import ../geometry { Position, Reach, Shape, Side }
+import ../geometry { Channels, Position, Reach, Shape, Side }
 import ../mixing { Percent }
 import ../pass { Place, Step }
 import ../shrink { Factor }
@@ -20,9 +20,9 @@ pub type Work = fetch(Place) | blur(Taps) | box_blur(Radius) | shrink(Factor) | 
 // Returns about how many nanoseconds each sample of the result takes, with 64-byte vectors.
 pub fn Station.sample_time(self) -> F64 {
   work_time = match @work {
-    :fetch(_) => 0.03
-    :blur(taps) => 0.02 + 0.013 * F64(taps.radius)
-    :box_blur(radius) => if radius <= box_rows.max_narrow_radius { 0.06 } else { 0.25 }
+    :fetch(_) => 0.035
+    :blur(taps) => 0.035 + 0.01 * F64(taps.radius)
+    :box_blur(radius) => if radius <= box_rows.max_narrow_radius { 0.08 } else { 0.25 }
     :shrink(factor) if factor <= 4 => 0.01 * F64(factor * factor)
     :shrink(factor) => 0.3 + 0.3 * F64(factor) + 0.05 * F64(factor * factor)
     :unchanged => 0.01
@@ -51,6 +51,15 @@ pub data Station {
 
 // The last station makes the pass's picture.
 pub data Pipeline { stations: List<Station>, shares: Size }
+
+// Says whether the work is done in loops over blocks that can also mix and prefetch.
+fn Station.has_fast_loops(self) -> Bool {
+  match @work {
+    :blur(_) => true
+    :box_blur(radius) => radius <= box_rows.max_narrow_radius
+    :fetch(_) | :shrink(_) | :unchanged => false
+  }
+}
 
 // Returns the row to start from, for a tile that needs this station's rows from `top`.
 pub fn Station.first_row(self, top: Position) -> Int {
@@ -91,11 +100,12 @@ pub fn Pipeline.of(steps: [Step]) -> Pipeline? {
 
   for index in 0..stations.size { keep_rows_for(index, edit stations) }
 
-  // The blurs that run as often as the first fetch does share the job of prefetching for it.
+  // The blurs and box blurs that run as often as the first fetch does share the job of prefetching
+  // for it.
   scale = stations.first()?.reach.scale
   var shares: Size = 0
   for edit station in stations {
-    if station.work is :blur(_) and station.reach.scale == scale {
+    if station.has_fast_loops() and station.reach.scale == scale {
       station.share = shares
       shares += 1
     }
@@ -145,13 +155,9 @@ fn is_read_once(steps: [Step], position: Size) -> Bool {
 fn absorb_blend(percent: Percent, sources: [Size], edit stations: [Station]) -> Bool {
   latest = stations.size - 1
   edit station = stations[latest]
-  can_mix = match station.work {
-    :blur(_) => true
-    :box_blur(radius) => radius <= box_rows.max_narrow_radius
-    :fetch(_) | :shrink(_) | :unchanged => false
-  }
-
-  if not can_mix or station.mix.is_needed() or sources.count(index => index == latest) != 1 {
+  if not station.has_fast_loops()
+      or station.mix.is_needed()
+      or sources.count(index => index == latest) != 1 {
     return false
   }
 
@@ -173,16 +179,20 @@ fn keep_rows_for(index: Size, edit stations: [Station]) {
   }
 }
 
-// Where a station's ring is among a thread's samples. It has a plane for each channel, which has
-// `slots` rows that are `pitch` apart. `first` is the first column of the first of those. Before
-// the rows, some filters have a state for each plane.
+// The largest tile that a thread streams, and how many of its channels go through at once. That's
+// either all of them or one.
+pub data Capacity { width: Side, height: Side, planes: Channels }
+
+// Where a station's ring is among a thread's samples. It has a plane for each channel that goes
+// through, which has `slots` rows that are `pitch` apart. `first` is the first column of the first
+// of those. Before the rows, some filters have a state for each plane.
 pub data Ring { start: Size, state_size: Size, first: Size, end: Size, pitch: Size, slots: Size }
 
 pub fn Ring.plane_size(self) -> Size { @slots * @pitch }
 
-fn Station.ring_at(self, start: Size, tile_width: Side, tile_height: Side) -> Ring {
-  width = @reach.extent(tile_width, @shape.width)
-  height = @reach.extent(tile_height, @shape.height)
+fn Station.ring_at(self, start: Size, capacity: Capacity) -> Ring {
+  width = @reach.extent(capacity.width, @shape.width)
+  height = @reach.extent(capacity.height, @shape.height)
   slots = min(@kept_rows, height + batch_rows).round_up(batch_rows)
 
   // A row's left margin is at the end of the row before it. An odd number of blocks keeps a column
@@ -195,22 +205,22 @@ fn Station.ring_at(self, start: Size, tile_width: Side, tile_height: Side) -> Ri
     :fetch(_) | :shrink(_) | :unchanged => 0
   }
 
-  first = start + @shape.channels * state_size + @margin.round_up(block_size)
+  first = start + capacity.planes * state_size + @margin.round_up(block_size)
   Ring {
     start,
     state_size,
     first,
-    end: first + @shape.channels * slots * pitch + overread,
+    end: first + capacity.planes * slots * pitch + overread,
     pitch,
     slots,
   }
 }
 
-// Calls `visit` with each station and its ring, for tiles of up to this size.
-pub fn Pipeline.each_ring(self, width: Side, height: Side, visit: fn(Station, Ring)) {
+// Calls `visit` with each station and its ring.
+pub fn Pipeline.each_ring(self, capacity: Capacity, visit: fn(Station, Ring)) {
   var start: Size = 0
   for station in @stations {
-    ring = station.ring_at(start, width, height)
+    ring = station.ring_at(start, capacity)
     visit(station, ring)
     start = ring.end
   }

@@ -72,3 +72,55 @@ simd fn join_pixels<channels>(planes: [u8], spacing: Offset, edit pixels: [u8]) 
     }
   }
 }
+
+// Copies out just one channel.
+pub fn pick(pixels: [u8], channels: Channels, channel: Size, edit plane: [u8]) {
+  match channels {
+    1 => pick_every<1>(pixels[channel..], edit plane)
+    2 => pick_every<2>(pixels[channel..], edit plane)
+    3 => pick_every<3>(pixels[channel..], edit plane)
+    else => pick_every<4>(pixels[channel..], edit plane)
+  }
+}
+
+// Writes just one channel, and leaves the others as they are.
+pub fn place(plane: [u8], channels: Channels, channel: Size, edit pixels: [u8]) {
+  match channels {
+    1 => place_every<1>(plane, edit pixels[channel..])
+    2 => place_every<2>(plane, edit pixels[channel..])
+    3 => place_every<3>(plane, edit pixels[channel..])
+    else => place_every<4>(plane, edit pixels[channel..])
+  }
+}
+
+// The samples may end partway through their last step, so that one is never part of a block.
+simd fn pick_every<step>(samples: [u8], edit plane: [u8]) {
+  whole = if samples.size / step < block_size { 0 } else { samples.size / step }
+  for start in 0..whole by block_size {
+    x = min(start, whole - block_size)
+    var mixed = [[u8(0); 64]; step], picked = [u8(0); 64]
+    for i in 0..step { mixed[i] = load(samples, x * step + i * 64) }
+    for k in 0..64 { picked[k] = mixed[k * step / 64][k * step % 64] }
+    store(edit plane, x, picked)
+  }
+
+  for x in whole..samples.size.ceil_div(step) { plane[x] = samples[x * step] }
+}
+
+simd fn place_every<step>(plane: [u8], edit samples: [u8]) {
+  whole = if samples.size / step < block_size { 0 } else { samples.size / step }
+  for start in 0..whole by block_size {
+    x = min(start, whole - block_size)
+    placed = load(plane, x)
+    for i in 0..step {
+      var mixed = load(samples, x * step + i * 64)
+      for k in 0..64 {
+        mixed[k] = if (i * 64 + k) % step == 0 { placed[(i * 64 + k) / step] } else { mixed[k] }
+      }
+
+      store(edit samples, x * step + i * 64, mixed)
+    }
+  }
+
+  for x in whole..samples.size.ceil_div(step) { samples[x * step] = plane[x] }
+}

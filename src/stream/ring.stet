@@ -52,9 +52,6 @@ pub inline fn Window.offsets<count>(self, y: Int) -> [Offset; count] {
 // columns it moves along them by `pace` 256ths of a sample.
 pub data Lookahead { samples: [u8] = [], stride: Offset = 0, pace: u16 = 0 }
 
-// Asks for the first two rows (0) or the last two (1).
-pub inline fn Lookahead.prefetch(self, pair: Offset, x: Position) {
-  at = (x * @pace) >> 8
-  @samples.prefetch(2 * pair * @stride + at)
-  @samples.prefetch((2 * pair + 1) * @stride + at)
+pub inline fn Lookahead.prefetch(self, row: Offset, x: Size) {
+  @samples.prefetch(row * @stride + ((x * @pace) >> 8))
 }
