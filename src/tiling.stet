@@ -14,7 +14,7 @@ const tile_time = 100.0
 // Each of a streamed tile's rings is in use all the time, beside the pictures that pass through.
 const ring_cache_bytes = 768.0 * 1024.0
 const uncached_ring_time = 0.005
-const batch_time = 60.0
+const batch_time = 120.0
 const reread_time = 0.03
 const tick_time = 2.0
 
@@ -23,6 +23,10 @@ const tick_time = 2.0
 // their cost, so that memory isn't spent on a gain that nobody would feel.
 const scratch_byte_time = 1.5
 pub const stored_byte_time = 0.4
+
+const buffered_only: [Method] = [:buffered]
+const methods_for_gray: [Method] = [:streamed, :buffered]
+const methods_for_color: [Method] = [:streamed, :by_channel, :buffered]
 
 pub data TileSize { width: Side, height: Side }
 
@@ -40,50 +44,68 @@ pub fn least_bytes(pass: Pass, fixed: TileSize?) -> Int {
   least
 }
 
+// The one that's usually quickest comes first.
 fn methods_for(pass: Pass) -> [Method] {
-  if pass.pipeline is none { return Method.all[..1] }
-  if pass.shape.channels == 1 { Method.all[..2] } else { Method.all }
+  if pass.pipeline is none { return buffered_only }
+  if pass.shape.channels == 1 { methods_for_gray } else { methods_for_color }
 }
 
-// Returns the quickest tiling that's found within `room` bytes, or none if none can fit.
+// Returns the quickest tiling that's found within `room` bytes, or none if none can fit. Where
+// memory is short, a few threads with large tiles can beat many with small ones.
 pub fn choose(pass: Pass, room: Int, max_threads: Side, fixed: TileSize?) -> Choice? {
   claim if result is some(choice) { choice.bytes <= room and choice.is_counted(pass) }
   claim if result is some(choice) { choice.tiling.threads <= max_threads }
 
   var best: Choice? = none
   for method in methods_for(pass) {
-    choice = choose_threads(pass, room, max_threads, fixed, method) else continue
-    if choice.time < (best?.time else F64.infinity()) { best = choice }
+    var threads: Int = min(max_threads, pass.shape.height)
+    while threads > 0 {
+      decreases threads
+
+      // No tile takes less work than a whole band in one, and fewer threads would each have more.
+      time_to_beat = best?.time else F64.infinity()
+      whole = fitted(pass, pass.shape.width, pass.shape.height, threads, method)
+      if best is not none and work_time(pass, whole, 0) >= time_to_beat { break }
+      if choose_tile(pass, room, threads, fixed, method) is some(choice) {
+        if choice.time < time_to_beat { best = choice }
+
+        // If the tile had room to double again, fewer threads would gain nothing.
+        if choice.bytes <= room / 2 { break }
+      }
+
+      threads = threads * 3 / 4
+    }
   }
 
   best
 }
 
-// Where memory is short, a few threads with large tiles can beat many with small ones.
-fn choose_threads(
-  pass: Pass,
-  room: Int,
-  max_threads: Side,
-  fixed: TileSize?,
-  method: Method,
-) -> Choice? {
+fn choose_tile(pass: Pass, room: Int, threads: Side, fixed: TileSize?, method: Method) -> Choice? {
   claim if result is some(choice) { choice.bytes <= room and choice.is_counted(pass) }
-  claim if result is some(choice) { choice.tiling.threads <= max_threads }
+  claim if result is some(choice) { choice.tiling.threads <= threads }
 
-  var best: Choice? = none, threads: Int = min(max_threads, pass.shape.height)
-  while threads > 0 {
-    decreases threads
+  start = smallest(pass, threads, fixed, method)
+  if start.bytes > room { return none }
+  if fixed is not none { return start }
+  if method is :buffered { return grow(pass, start, room) }
+  best_strips(pass, room, threads, method) else grow(pass, start, room)
+}
 
-    start = smallest(pass, threads, fixed, method)
-    if start.bytes <= room {
-      choice = if fixed is none { grow(pass, start, room) } else { start }
-      if choice.time < (best?.time else F64.infinity()) { best = choice }
+// A streamed tile's height costs next to no memory. So this cuts each band into more and more
+// strips of its full height, until they fit and have stopped getting quicker.
+fn best_strips(pass: Pass, room: Int, threads: Side, method: Method) -> Choice? {
+  claim if result is some(choice) { choice.bytes <= room and choice.is_counted(pass) }
+  claim if result is some(choice) { choice.tiling.threads <= threads }
 
-      // If the tile had room to double again, fewer threads would gain nothing.
-      if choice.bytes <= room / 2 { break }
-    }
+  var best: Choice? = none, count = 1
+  while count <= pass.shape.width {
+    decreases pass.shape.width - count
 
-    threads = threads * 3 / 4
+    choice = rate(pass, pass.shape.width.ceil_div(count), pass.shape.height, threads, method)
+    time_to_beat = best?.time else F64.infinity()
+    if choice.time > 1.02 * time_to_beat { break }
+    if choice.bytes <= room and choice.time < time_to_beat { best = choice }
+    count += 1 + count / 4
   }
 
   best
@@ -116,32 +138,42 @@ fn grow(pass: Pass, start: Choice, room: Int) -> Choice {
 }
 
 // Leaves out any threads that would get no rows, and any part of the tile that's outside a band.
-fn rate(pass: Pass, width: Int, height: Int, threads: Side, method: Method) -> Choice {
+fn fitted(pass: Pass, width: Int, height: Int, threads: Side, method: Method) -> Tiling {
   require width > 0, height > 0
-  claim result.is_counted(pass) and result.tiling.threads <= threads
+  claim result.threads <= threads
 
   band = memory.band_height(pass.shape.height, threads)
-  tiling = Tiling {
+  Tiling {
     width: min(width, pass.shape.width),
     height: min(height, band),
     threads: pass.shape.height.ceil_div(band),
     method,
   }
+}
 
+fn rate(pass: Pass, width: Int, height: Int, threads: Side, method: Method) -> Choice {
+  require width > 0, height > 0
+  claim result.is_counted(pass) and result.tiling.threads <= threads
+
+  tiling = fitted(pass, width, height, threads, method)
   thread_bytes = memory.thread_bytes(pass, tiling)
-  work = if method is not :buffered and pass.pipeline is some(pipeline) {
-    spill = (F64(thread_bytes) / ring_cache_bytes - 1.0).clamp(0.0, 1.0) * uncached_ring_time
-    stream_time(pipeline.stations, pass.shape.width, band, tiling, spill)
-  } else {
-    spill = (F64(thread_bytes) / cache_bytes - 1.0).clamp(0.0, 1.0) * uncached_sample_time
-    pass.steps.sum(step => band_time(step, pass.shape.width, band, tiling, spill))
-  }
-
   Choice {
     tiling,
     bytes: tiling.threads * thread_bytes,
-    time: work + scratch_byte_time * F64(thread_bytes),
+    time: work_time(pass, tiling, thread_bytes) + scratch_byte_time * F64(thread_bytes),
   }
+}
+
+// Estimates the time for one band, on a thread that has this much scratch.
+fn work_time(pass: Pass, tiling: Tiling, thread_bytes: Int) -> F64 {
+  band = memory.band_height(pass.shape.height, tiling.threads)
+  if tiling.method is not :buffered and pass.pipeline is some(pipeline) {
+    spill = (F64(thread_bytes) / ring_cache_bytes - 1.0).clamp(0.0, 1.0) * uncached_ring_time
+    return stream_time(pipeline.stations, pass.shape.width, band, tiling, spill)
+  }
+
+  spill = (F64(thread_bytes) / cache_bytes - 1.0).clamp(0.0, 1.0) * uncached_sample_time
+  pass.steps.sum(step => band_time(step, pass.shape.width, band, tiling, spill))
 }
 
 // Estimates one step's time on one band, counting what neighboring tiles both have to make.
