@@ -83,13 +83,14 @@ pub fn pick(pixels: [u8], channels: Channels, channel: Size, edit plane: [u8]) {
   }
 }
 
-// Writes just one channel, and leaves the others as they are.
+// Writes just one channel. They have to come in order, since the first one clears the others. That
+// spares it a read of fresh memory, which would cost each page a second fault.
 pub fn place(plane: [u8], channels: Channels, channel: Size, edit pixels: [u8]) {
   match channels {
-    1 => place_every<1>(plane, edit pixels[channel..])
-    2 => place_every<2>(plane, edit pixels[channel..])
-    3 => place_every<3>(plane, edit pixels[channel..])
-    else => place_every<4>(plane, edit pixels[channel..])
+    1 => place_every<1>(plane, channel == 0, edit pixels[channel..])
+    2 => place_every<2>(plane, channel == 0, edit pixels[channel..])
+    3 => place_every<3>(plane, channel == 0, edit pixels[channel..])
+    else => place_every<4>(plane, channel == 0, edit pixels[channel..])
   }
 }
 
@@ -107,13 +108,13 @@ simd fn pick_every<step>(samples: [u8], edit plane: [u8]) {
   for x in whole..samples.size.ceil_div(step) { plane[x] = samples[x * step] }
 }
 
-simd fn place_every<step>(plane: [u8], edit samples: [u8]) {
+simd fn place_every<step>(plane: [u8], is_first: Bool, edit samples: [u8]) {
   whole = if samples.size / step < block_size { 0 } else { samples.size / step }
   for start in 0..whole by block_size {
     x = min(start, whole - block_size)
     placed = load(plane, x)
     for i in 0..step {
-      var mixed = load(samples, x * step + i * 64)
+      var mixed = if is_first { [u8(0); 64] } else { load(samples, x * step + i * 64) }
       for k in 0..64 {
         mixed[k] = if (i * 64 + k) % step == 0 { placed[(i * 64 + k) / step] } else { mixed[k] }
       }

@@ -20,18 +20,19 @@ test "a row is split into its channels, and joined back" (
   expect joined == row.samples
 }
 
-test "one channel is picked from a row, and placed in another" (
+test "channels are picked from a row one at a time, and placed in another" (
   width: Width,
   channels: Channels,
   seed: u64,
 ) {
   row = plain.noise(width, 1, channels, seed)
+  var other = List.filled(row.samples.size, u8(77))
   for channel in 0..channels {
-    var plane = List.filled(width, u8(77)), other = List.filled(row.samples.size, u8(77))
+    var plane = List.filled(width, u8(77))
     pick(row.samples, channels, channel, edit plane)
     expect plane == List.filled_by(width, x => u8(row.at(x, 0, channel)))
     place(plane, channels, channel, edit other)
-    expect other
-      == List.filled_by(other.size, i => if i % channels == channel { row.samples[i] } else { 77 })
   }
+
+  expect other == row.samples
 }
