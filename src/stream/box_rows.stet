@@ -10,21 +10,29 @@ import ./blocks {
 import ./mix_rows { Mixer }
 import ./ring { Batch, Lookahead, Window, batch_rows }
 
+// Up to this radius, a square is summed in registers, and its whole sum fits in 15 bits.
+pub const max_small_radius = 3
+
 // Up to this radius, twice what a square's sum can gain in a row fits in an i16 beside a remainder.
 pub const max_narrow_radius = 26
 
-// Returns the room that a row's footprint takes, and one more column, in whole blocks.
+// Returns how much of a row is read, in whole blocks. That's at least its footprint and one column.
 fn padded(radius: Radius, width: Position) -> Offset {
+  if radius <= max_small_radius { return width.round_up(block_size) + block_size }
   (width + 2 * radius + 1).round_up(block_size)
 }
 
-// A plane's state is a row of zeros, and then three or four bytes for each column.
+// A plane's state is a row of zeros, and then up to four bytes for each column.
 pub fn state_size(radius: Radius, width: Position) -> Size {
   padded(radius, width) * if radius <= max_narrow_radius { 4 } else { 5 }
 }
 
 pub fn line_size(radius: Radius, width: Position) -> Size {
-  if radius <= max_narrow_radius { 2 * batch_rows * padded(radius, width) + block_size } else { 0 }
+  if max_small_radius < radius <= max_narrow_radius {
+    2 * batch_rows * padded(radius, width) + block_size
+  } else {
+    0
+  }
 }
 
 pub fn sums_size(radius: Radius, width: Position) -> Size {
@@ -52,7 +60,7 @@ pub fn blur(
       // A tile starts as if all above it were black, and the first square's rows then enter.
       zeros.fill(0)
       columns.fill(0)
-      if radius <= max_narrow_radius { start_remainders(radius, edit columns) }
+      if max_small_radius < radius <= max_narrow_radius { start_remainders(radius, edit columns) }
       for y in batch.y - radius - 1..batch.y + radius by batch_rows {
         var slides = Slides { entering: [zeros; 4], leaving: [zeros; 4] }
         for i in 0..min(batch_rows, batch.y + radius - y) { slides.entering[i] = source.row(y + i) }
@@ -80,6 +88,13 @@ fn slide(
   edit sums: [u32],
   edit out: [u8],
 ) {
+  match radius {
+    1 => return slide_small<1>(slides, mixer, batch, edit columns, edit out)
+    2 => return slide_small<2>(slides, mixer, batch, edit columns, edit out)
+    3 => return slide_small<3>(slides, mixer, batch, edit columns, edit out)
+    else => {}
+  }
+
   size = padded(radius, batch.width)
   for i in 0..batch_rows {
     (entering, leaving) = (slides.entering[i][..size], slides.leaving[i][..size])
@@ -99,6 +114,83 @@ fn slide(
   if radius <= max_narrow_radius {
     update_means(radius, line, mixer, batch, edit columns, edit out)
   }
+}
+
+// Returns what each pair of columns gains, and each even column, times `weight`.
+inline fn column_gains(entering: Block, leaving: Block, weight: i8) -> (Words, Words) {
+  (both, first) = (alternating(weight, weight), alternating(weight, 0))
+  (
+    subtract(weigh_pairs(entering, both), weigh_pairs(leaving, both)),
+    subtract(weigh_pairs(entering, first), weigh_pairs(leaving, first)),
+  )
+}
+
+// A small square is `radius` pairs of columns and one more, which is the last for an even square
+// and the first for an odd one. A block's last squares reach into the next, so the columns' sums
+// are moved down a block ahead.
+simd fn slide_small<radius>(
+  slides: Slides,
+  mixer: Mixer,
+  batch: Batch,
+  edit columns: [u8],
+  edit out: [u8],
+) {
+  count = (2 * radius + 1) * (2 * radius + 1)
+  shift = count.bit_width() - 1
+  multiplier = u16((1 << (16 + shift)).ceil_div(count))
+  var sums = move_down(slides, 0, edit columns)
+  mixer.fill(batch, edit out, x => {
+    next = move_down(slides, x + block_size, edit columns)
+    var results = [[u8(0); 64]; 4]
+    for i in 0..batch_rows {
+      batch.ahead.prefetch(i, x)
+      (pairs, evens) = (sums[i][0], sums[i][1])
+      var shared = add(pairs, [i16(count / 2); 32])
+      for distance in 1..radius { shared = add(shared, ahead_by(distance, pairs, next[i][0])) }
+      var means = [
+        add(shared, ahead_by(radius, evens, next[i][1])),
+        add(subtract(shared, evens), ahead_by(radius, pairs, next[i][0])),
+      ]
+
+      for parity in 0..2 {
+        for k in 0..32 {
+          high = u16((u32(u16.wrap(means[parity][k])) * u32(multiplier)) >> 16)
+          means[parity][k] = i16.wrap(high >> shift)
+        }
+      }
+
+      results[i] = interleaved(means[0], means[1])
+    }
+
+    sums = next
+    results
+  })
+}
+
+// A block's state is the sums of its pairs of columns, and then of just the even ones. This moves
+// them down, and returns them for each row.
+inline fn move_down(slides: Slides, x: Offset, edit columns: [u8]) -> [[Words; 2]; 4] {
+  edit state = columns[2 * x..2 * x + 2 * block_size]
+  var pairs = words_of(load(state, 0)), evens = words_of(load(state, 64))
+  var sums = [[[i16(0); 32]; 2]; 4]
+  for i in 0..batch_rows {
+    gains = column_gains(load(slides.entering[i], x), load(slides.leaving[i], x), 1)
+    (pairs, evens) = (add(pairs, gains.0), add(evens, gains.1))
+    sums[i] = [pairs, evens]
+  }
+
+  store(edit state, 0, bytes_of(pairs))
+  store(edit state, 64, bytes_of(evens))
+  sums
+}
+
+inline fn ahead_by(distance: Int, words: Words, next: Words) -> Words {
+  var lanes = [i16(0); 32]
+  for k in 0..32 {
+    lanes[k] = if k + distance < 32 { words[k + distance] } else { next[k + distance - 32] }
+  }
+
+  lanes
 }
 
 // A narrow square's sum is too large for 16 bits, so a column keeps its mean and the remainder of
@@ -126,13 +218,10 @@ simd fn total_changes(
 ) {
   require leaving.size == entering.size, totals.size == 2 * entering.size
 
-  (both, first) = (alternating(2, 2), alternating(2, 0))
   var earlier = [[i16(0); 32]; 6]
   for x in 0..entering.size by block_size {
     ahead.prefetch(row, x)
-    (new, gone) = (load(entering, x), load(leaving, x))
-    pairs = subtract(weigh_pairs(new, both), weigh_pairs(gone, both))
-    evens = subtract(weigh_pairs(new, first), weigh_pairs(gone, first))
+    (pairs, evens) = column_gains(load(entering, x), load(leaving, x), 2)
 
     // Each step doubles how many pairs a lane has the sum of.
     twos = add(pairs, back<1>(earlier[0], pairs))

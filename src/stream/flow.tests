@@ -115,7 +115,7 @@ test "shrinks by different factors keep in step" (seed: u64) {
 
 test "a streamed box blur matches the plain one" (sample: Sample, size: u8) {
   source = sample.picture()
-  radius = size % 6
+  radius = size % 8
   var graph = Graph.new()
   output = graph.box_blur(graph.input_for(source), radius)
   expect_matches(graph, output, [source.samples], plain.box_blur(source, radius), sample.seed)
@@ -145,7 +145,7 @@ test "a wide streamed box blur matches the buffered one" (sample: Sample, size: 
 }
 
 test "a square's sum can swing as fast as black and white allow" {
-  radius = each(1, 2, 3, 4, 25, 26, 27, box.max_radius)
+  radius = each(1, 2, 3, 4, 5, 6, 25, 26, 27, box.max_radius)
   samples = List.filled_by(3 * 170, i => if 2 <= i / 3 < 90 { u8(255) } else { 0 })
   source = Picture { width: 3, height: 170, channels: 1, samples }
   var graph = Graph.new()
