@@ -90,7 +90,7 @@ fn write_totals<channels>(columns: [u32], edit totals: [u32]) {
   }
 }
 
-pub simd fn write_differences(totals: [u32], edit squares: [u32]) {
+simd fn write_differences(totals: [u32], edit squares: [u32]) {
   require squares.size <= totals.size
 
   later = totals[totals.size - squares.size..]

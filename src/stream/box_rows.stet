@@ -36,7 +36,7 @@ pub fn line_size(radius: Radius, width: Position) -> Size {
 }
 
 pub fn sums_size(radius: Radius, width: Position) -> Size {
-  if radius <= max_narrow_radius { 0 } else { 2 * padded(radius, width) }
+  if radius <= max_narrow_radius { 0 } else { padded(radius, width) + block_size }
 }
 
 // The rows that enter and leave the square, for each of a batch's rows.
@@ -61,10 +61,15 @@ pub fn blur(
       zeros.fill(0)
       columns.fill(0)
       if max_small_radius < radius <= max_narrow_radius { start_remainders(radius, edit columns) }
-      for y in batch.y - radius - 1..batch.y + radius by batch_rows {
-        var slides = Slides { entering: [zeros; 4], leaving: [zeros; 4] }
-        for i in 0..min(batch_rows, batch.y + radius - y) { slides.entering[i] = source.row(y + i) }
-        slide(radius, slides, mixer, batch, edit columns, edit line, edit sums, edit out)
+      (top, bottom) = (batch.y - radius - 1, batch.y + radius)
+      if radius > max_narrow_radius {
+        for y in top..bottom { add_to_columns(source.row(y)[..size], edit columns) }
+      } else {
+        for y in top..bottom by batch_rows {
+          var slides = Slides { entering: [zeros; 4], leaving: [zeros; 4] }
+          for i in 0..min(batch_rows, bottom - y) { slides.entering[i] = source.row(y + i) }
+          slide(radius, slides, mixer, batch, edit columns, edit line, edit sums, edit out)
+        }
       }
     }
 
@@ -88,31 +93,26 @@ fn slide(
   edit sums: [u32],
   edit out: [u8],
 ) {
-  match radius {
-    1 => return slide_small<1>(slides, mixer, batch, edit columns, edit out)
-    2 => return slide_small<2>(slides, mixer, batch, edit columns, edit out)
-    3 => return slide_small<3>(slides, mixer, batch, edit columns, edit out)
-    else => {}
-  }
-
   size = padded(radius, batch.width)
-  for i in 0..batch_rows {
-    (entering, leaving) = (slides.entering[i][..size], slides.leaving[i][..size])
-    if radius <= max_narrow_radius {
-      total_changes(entering, leaving, batch.ahead, i, edit line[2 * i * size..][..2 * size])
-    } else {
-      total_columns(entering, leaving, edit columns[..4 * size], edit sums[..size])
-      box.write_differences(
-        sums[..size][..batch.width + 2 * radius + 1],
-        edit sums[size..][..batch.width],
-      )
-      edit row = out[i * batch.pitch..][..batch.width]
-      Divisor((2 * radius + 1).pow(2)).write_means(sums[size..size + batch.width], edit row)
-    }
-  }
+  match radius {
+    1 => slide_small<1>(slides, mixer, batch, edit columns, edit out)
+    2 => slide_small<2>(slides, mixer, batch, edit columns, edit out)
+    3 => slide_small<3>(slides, mixer, batch, edit columns, edit out)
+    _ if radius <= max_narrow_radius => {
+      for i in 0..batch_rows {
+        (entering, leaving) = (slides.entering[i][..size], slides.leaving[i][..size])
+        total_changes(entering, leaving, batch.ahead, i, edit line[2 * i * size..][..2 * size])
+      }
 
-  if radius <= max_narrow_radius {
-    update_means(radius, line, mixer, batch, edit columns, edit out)
+      update_means(radius, line, mixer, batch, edit columns, edit out)
+    }
+    else => {
+      for i in 0..batch_rows {
+        (entering, leaving) = (slides.entering[i][..size], slides.leaving[i][..size])
+        total_columns(entering, leaving, edit columns, edit sums[..size])
+        write_wide_means(radius, sums, batch.width, edit out[i * batch.pitch..])
+      }
+    }
   }
 }
 
@@ -324,5 +324,24 @@ simd fn total_columns(entering: [u8], leaving: [u8], edit columns: [u8], edit to
     edit part = totals[x..x + 16]
     for k in 0..16 { part[k] = steps[4][k] -% steps[0][k] }
     earlier = steps
+  }
+}
+
+simd fn add_to_columns(row: [u8], edit columns: [u8]) {
+  require columns.size == 4 * row.size
+
+  for x in 0..row.size {
+    columns.store_le32(4 * x, columns.load_le32(4 * x) +% u32(row[x]))
+  }
+}
+
+simd fn write_wide_means(radius: Radius, totals: [u32], width: Position, edit row: [u8]) {
+  side = 2 * radius + 1
+  divisor = Divisor(side * side)
+  for x in 0..width by block_size {
+    (before, after) = (totals[x..x + block_size], totals[x + side..x + side + block_size])
+    var means = [u8(0); 64]
+    for k in 0..64 { means[k] = divisor.mean(after[k] -% before[k]) }
+    store(edit row, x, means)
   }
 }

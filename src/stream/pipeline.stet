@@ -23,7 +23,7 @@ pub fn Station.sample_time(self) -> F64 {
     :fetch(_) => 0.035
     :blur(taps) => 0.035 + 0.01 * F64(taps.radius)
     :box_blur(radius) if radius <= box_rows.max_small_radius => 0.05
-    :box_blur(radius) => if radius <= box_rows.max_narrow_radius { 0.08 } else { 0.4 }
+    :box_blur(radius) => if radius <= box_rows.max_narrow_radius { 0.08 } else { 0.3 }
     :shrink(factor) if factor <= 4 => 0.01 * F64(factor * factor)
     :shrink(factor) => 0.3 + 0.3 * F64(factor) + 0.05 * F64(factor * factor)
     :unchanged => 0.01
