@@ -15,14 +15,14 @@ const tile_time = 100.0
 const ring_cache_bytes = 768.0 * 1024.0
 const uncached_ring_time = 0.005
 const batch_time = 120.0
-const reread_time = 0.03
+const reread_time = 0.04
 const tick_time = 2.0
 
 // Getting a byte of fresh memory, writing it and reading it back takes about half a nanosecond, or
-// a quarter of that for a whole picture, which gets huge pages. Both are charged at three times
+// a quarter of that for a whole picture, which gets huge pages. Both are charged at six times
 // their cost, so that memory isn't spent on a gain that nobody would feel.
-const scratch_byte_time = 1.5
-pub const stored_byte_time = 0.4
+const scratch_byte_time = 3.0
+pub const stored_byte_time = 0.75
 
 const buffered_only: [Method] = [:buffered]
 const methods_for_gray: [Method] = [:streamed, :buffered]

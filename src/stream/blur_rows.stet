@@ -33,18 +33,23 @@ pub data Taps {
 pub fn Taps.of(kernel: Kernel) -> Taps {
   radius = kernel.radius()
   is_center_lowered = kernel.weights[0] > 127 and radius <= max_narrow_radius
-  groups = List.filled_by(max((2 * radius + 4).ceil_div(4), 2), group => {
-    var places = [u32(0); 4]
-    for place in 0..4 {
-      for i in 0..4 {
-        distance = (4 * group + i - place - radius).abs()
-        lowering = if distance == 0 and is_center_lowered { 256 } else { 0 }
-        weight = i8(Int(kernel.weights.get(distance) else 0) - lowering)
-        places[place] |= u32(u8.wrap(weight)) << (8 * i)
-      }
-    }
+  count = max((2 * radius + 4).ceil_div(4), 2)
 
-    places
+  // The taps in order, after three zeros for the places that start later.
+  var taps = List.filled(4 * count + 3, u8(0))
+  for distance, weight in kernel.weights {
+    lowering = if distance == 0 and is_center_lowered { 256 } else { 0 }
+    tap = u8.wrap(i8(Int(weight) - lowering))
+    (taps[3 + radius - distance], taps[3 + radius + distance]) = (tap, tap)
+  }
+
+  groups = List.filled_by(count, g => {
+    [
+      taps.load_le32(4 * g + 3),
+      taps.load_le32(4 * g + 2),
+      taps.load_le32(4 * g + 1),
+      taps.load_le32(4 * g),
+    ]
   })
 
   Taps { radius, groups, is_center_lowered, turns: groups[..groups.size - 1].repeat(2) }
