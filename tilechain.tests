@@ -98,3 +98,10 @@ test "a refusal says what was needed and what was given" {
   expect "{Problem.wrong_input_size(1, size)}" == "input 1 has 4 samples, not 6"
   expect "{Problem.wrong_output_size(size)}" == "the output has 4 samples, not 6"
 }
+
+test "a plan is found even where the widest strips would take more bytes than an Int holds" {
+  var graph = Graph.new()
+  var node = graph.input(4_194_304, 4_194_304, 4)
+  for _ in 0..70 { node = graph.box_blur(node, 1023) }
+  expect Plan(graph, node, Int.max_value(), Int.max_value()) succeeds
+}

@@ -101,11 +101,16 @@ fn best_strips(pass: Pass, room: Int, threads: Side, method: Method) -> Choice? 
   while count <= pass.shape.width {
     decreases pass.shape.width - count
 
-    choice = rate(pass, pass.shape.width.ceil_div(count), pass.shape.height, threads, method)
+    tiling = fitted(pass, pass.shape.width.ceil_div(count), pass.shape.height, threads, method)
+    count += 1 + count / 4
+
+    // This divides, since the total for wide strips on very many threads may not fit in an Int.
+    thread_bytes = memory.thread_bytes(pass, tiling)
+    if thread_bytes > room.floor_div(tiling.threads) { continue }
+    choice = priced(pass, tiling, thread_bytes)
     time_to_beat = best?.time else F64.infinity()
     if choice.time > 1.02 * time_to_beat { break }
-    if choice.bytes <= room and choice.time < time_to_beat { best = choice }
-    count += 1 + count / 4
+    if choice.time < time_to_beat { best = choice }
   }
 
   best
@@ -156,7 +161,12 @@ fn rate(pass: Pass, width: Int, height: Int, threads: Side, method: Method) -> C
   claim result.is_counted(pass) and result.tiling.threads <= threads
 
   tiling = fitted(pass, width, height, threads, method)
-  thread_bytes = memory.thread_bytes(pass, tiling)
+  priced(pass, tiling, memory.thread_bytes(pass, tiling))
+}
+
+fn priced(pass: Pass, tiling: Tiling, thread_bytes: Int) -> Choice {
+  claim result.tiling == tiling and result.bytes == tiling.threads * thread_bytes
+
   Choice {
     tiling,
     bytes: tiling.threads * thread_bytes,

@@ -1,10 +1,13 @@
 // A streamed stage makes a few rows at a time, and keeps just those that its readers still need.
 // They're in a ring, where each new row takes the place of the oldest.
-import ../geometry { Position, Span }
+import ../geometry { Span }
 import ./blocks { Offset }
 
 // The filters share their work among this many rows, which they make at once.
 pub const batch_rows = 4
+
+// A footprint can be wider than the widest picture.
+pub type Width = Int where 0 <= it <= 2 * geometry.max_side
 
 // The rows that a filter is to make of one plane: those from y on, `pitch` apart. It writes whole
 // blocks, so what's beyond `width` in the last one means nothing. Nor do rows outside the picture.
@@ -13,7 +16,7 @@ pub const batch_rows = 4
 // that are wanted of it, to take in its source's.
 pub data Batch {
   y: Int,
-  width: Position,
+  width: Width,
   pitch: Offset,
   is_first: Bool,
   is_wanted: Bool = true,

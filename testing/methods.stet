@@ -1,0 +1,131 @@
+// Compares streamed tiles with buffered ones, on graphs whose filters are too wide for the plain
+// ones to check in good time. test/built.sh runs this as an optimized build, on real threads.
+// Given a number, it tries just that many random graphs.
+import random
+import /src/filter { Filter }
+import /src/gaussian { Kernel }
+import /src/geometry { Shape }
+import /src/graph { Stage }
+import /src/memory { Method, Tiling }
+import /src/order
+import /src/pass { Pass }
+import /src/runner { TiledPass }
+import ./plain { Picture }
+
+fn any_stage(stages: [Stage], edit rng: random.Rng) -> Stage {
+  back = if rng.below(4) == 0 { rng.below(stages.size) } else { 0 }
+  source = stages.size - 1 - back
+  shape = stages[source].shape
+  sigma = F64(rng.below([14, 40, 161][rng.below(3)])) / 10.0
+  kernel = Kernel.of(sigma) else panic("sigma is in range")
+  filter = match rng.below(8) {
+    0 | 1 => Filter.blur(kernel)
+    2 | 3 => :box_blur(rng.below([5, 30, 100][rng.below(3)]))
+    4 => :sharpen(kernel, rng.below([300, 25_501][rng.below(2)]))
+    5 => :shrink(1 + rng.below(6))
+    else => :blend(rng.below(101))
+  }
+
+  var sources: List<Size> = [source]
+  if filter is :blend(_) {
+    partners = List.filled_by(stages.size, i => i).filter(i => stages[i].shape == shape)
+    sources.insert(rng.below(2), partners[rng.below(partners.size)])
+  }
+
+  Stage { shape: filter.result_shape(shape), origin: :filtered(filter), sources }
+}
+
+fn output_of(only_pass: Pass, tiling: Tiling, samples: [u8]) -> List<u8> {
+  var output = List.filled(only_pass.shape.sample_count(), u8(77))
+  bytes = tiling.threads * memory.thread_bytes(only_pass, tiling)
+  runner.run([TiledPass { pass: only_pass, tiling }], bytes, [samples], edit output)
+  output
+}
+
+fn methods_agree(graph: [Stage], samples: [u8], tiling_for: fn(Shape) -> Tiling) -> Bool {
+  stages = order.stages_for(graph, graph.size - 1)
+  only_pass = pass.passes_for(stages, List.filled(stages.size, false))[0]
+  shape = only_pass.shape
+  expected =
+    output_of(only_pass, Tiling { width: shape.width, height: shape.height, threads: 1 }, samples)
+  [Method.streamed, :by_channel].all(method => {
+    output_of(only_pass, Tiling { ..tiling_for(shape), method }, samples) == expected
+  })
+}
+
+fn input_for(picture: Picture) -> Stage {
+  shape = Shape { width: picture.width, height: picture.height, channels: picture.channels }
+  Stage { shape, origin: :input(0), sources: [] }
+}
+
+fn any_graph_agrees(seed: u64) -> Bool {
+  var rng = random.new(seed)
+  photo = plain.noise(1 + rng.below(700), 1 + rng.below(400), 1 + rng.below(4), seed)
+  var graph: List<Stage> = [input_for(photo)]
+  for _ in 0..1 + rng.below(10) { graph.push(any_stage(graph, edit rng)) }
+  methods_agree(graph, photo.samples, shape => Tiling {
+    width: 1 + shape.width / 8 + rng.below(shape.width),
+    height: 1 + shape.height / 8 + rng.below(shape.height),
+    threads: 1 + rng.below(5),
+  })
+}
+
+// Tries each filter at the ends of its range, with the whole picture as one tile.
+fn extremes_agree(photo: Picture) -> Bool {
+  input = input_for(photo)
+  (narrow, wide) = (Kernel.of(0.5) else panic("in range"), Kernel.of(16.0) else panic("in range"))
+  filters: List<Filter> = [
+    :blur(narrow),
+    :sharpen(wide, 25_500),
+    :box_blur(1),
+    :box_blur(26),
+    :box_blur(1023),
+    :shrink(2),
+    :shrink(3),
+    :shrink(2048),
+  ]
+  filters.all(filter => {
+    stage = Stage {
+      shape: filter.result_shape(input.shape),
+      origin: :filtered(filter),
+      sources: [0],
+    }
+
+    methods_agree([input, stage], photo.samples, shape => Tiling {
+      width: shape.width,
+      height: shape.height,
+      threads: 1,
+    })
+  })
+}
+
+fn main() -> u8 {
+  count = Env.args().first()?.to_int() else 1000
+  for seed in 0..count {
+    if not any_graph_agrees(u64(seed)) {
+      Log.line("graph {seed} has wrong pixels")
+      return 1
+    }
+  }
+
+  if not Env.args().is_empty() { return 0 }
+  white = Picture {
+    width: 2100,
+    height: 2100,
+    channels: 1,
+    samples: List.filled(2100 * 2100, u8(255)),
+  }
+
+  for photo in [
+    white,
+    plain.noise(geometry.max_side, 1, 1, 1),
+    plain.noise(1, geometry.max_side, 1, 1),
+  ] {
+    if not extremes_agree(photo) {
+      Log.line("a picture of {photo.width}x{photo.height} has wrong pixels")
+      return 1
+    }
+  }
+
+  0
+}
