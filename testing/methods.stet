@@ -72,7 +72,7 @@ fn any_graph_agrees(seed: u64) -> Bool {
 
 // Tries each filter at the ends of its range, with the whole picture as one tile.
 fn extremes_agree(photo: Picture) -> Bool {
-  input = input_for(photo)
+  source = input_for(photo).shape
   (narrow, wide) = (Kernel.of(0.5) else panic("in range"), Kernel.of(16.0) else panic("in range"))
   filters: List<Filter> = [
     :blur(narrow),
@@ -85,13 +85,9 @@ fn extremes_agree(photo: Picture) -> Bool {
     :shrink(2048),
   ]
   filters.all(filter => {
-    stage = Stage {
-      shape: filter.result_shape(input.shape),
-      origin: :filtered(filter),
-      sources: [0],
-    }
+    stage = Stage { shape: filter.result_shape(source), origin: :filtered(filter), sources: [0] }
 
-    methods_agree([input, stage], photo.samples, shape => Tiling {
+    methods_agree([input_for(photo), stage], photo.samples, shape => Tiling {
       width: shape.width,
       height: shape.height,
       threads: 1,
