@@ -3,7 +3,7 @@
 ## Open questions about the spec
 - **What is a pixel?** The spec says only "integer". Here it's 1 to 4 channels of 8 bits each.
 - **Which filters, exactly?** The spec names kinds and gives no arithmetic. README.md defines a Gaussian blur, a box blur, an unsharp mask, a shrink by a whole factor and a weighted blend.
-- **What counts as scratch memory?** Here it's every buffer that a run makes: each thread's tile buffers and line buffers, and the stages that are stored whole. The caller's inputs and output don't count, and nor do the plan, the lists' headers or the threads' stacks.
+- **What counts as scratch memory?** Here it's every buffer that a run makes: each thread's tile buffers or rings of rows, its line buffers, its filters' running sums and its table of their progress, and the stages that are stored whole. The caller's inputs and output don't count, and nor do the plan, the lists' headers or the threads' stacks.
 
 ## Rules that must always hold
 1. Every pixel is what I'd get by running each filter over the whole picture in turn, whatever the tile size, the thread count or the stages that were stored.
@@ -15,7 +15,7 @@
 
 ## Other rules
 - Stages that the output doesn't depend on are never made, but all of the graph's inputs still have to be passed.
-- The planner chooses the order of the stages, to keep few buffers alive. The least limit is the least for that order.
+- The planner chooses the order of the stages, to keep few buffers alive. The least limit is the least for that order, with each pass made by the method that needs the least memory.
 - A stage is stored only if that's clearly faster or the chain needs it to fit, so a generous limit may go unused.
 - A fixed tile is cut to the picture and to a thread's band of rows. It applies to every pass, in the pixels of the picture that the pass makes.
 - A picture never gets more threads than it has rows.

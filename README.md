@@ -48,31 +48,48 @@ Blurs and sharpens repeat a picture's edge pixels beyond its edges. The Gaussian
 
 A call that's refused fails with a `Problem`, and changes nothing. A plan can be run any number of times.
 
-- **Scratch** is all the threads' tile and line buffers, plus the stages that are stored whole. Your inputs and output don't count, and nor do the plan, the lists' headers, the threads' stacks or memory that the allocator keeps after it's freed.
+- **Scratch** is all that the threads use for their tiles, plus the stages that are stored whole. Your inputs and output don't count, and nor do the plan, the lists' headers, the threads' stacks or memory that the allocator keeps after it's freed.
 - **`threads` is a maximum.** Each takes a band of rows. A plan uses fewer if larger tiles are a better use of the memory.
 - **`:does_not_fit(shortage)`** has `shortage.needed`, and any limit from that upward gets a plan. With up to 13 filters, every choice of stored stages is tried before a refusal. With more it's a local search, which may miss a leaner plan. A limit near the least one means tiny tiles, and a run that can be thousands of times slower.
 
+## How a tile is made
+The planner picks a method for each pass, and a printed plan names it unless it's buffered. The pixels are the same either way.
+
+- **Streamed** is the usual one (src/stream/). The tile is a tall strip, which is split into a plane for each channel and goes through all the filters a few rows at a time. Each filter keeps only a ring of the rows that its readers still need, so the work stays in the cache and a tile's height costs next to nothing.
+- **Streamed by channel** does that for one channel at a time, so that a strip can be wider in the same memory. It pays when the halos are wide.
+- **Buffered** has each filter make all of its part of the tile before the next one starts. It's several times slower, and is left for tiny tiles and for a pass that needs one stage at two scales.
+
 ## Speed
-bench/main.stet runs ten filters on an RGB picture. On a 4-core Xeon with AVX-512:
+These times are from a 4-core AMD EPYC with AVX-512 and VNNI. Without AVX-512 the batch below takes twice as long, and with neither it's an estimated six times. ARM wasn't measured.
 
-| Picture | As one chain, in 5.9 MB of scratch | The same on one thread | One filter at a time, with the same loops on 4 threads |
+bench/batch.stet plans and runs three chains of ten filters on three grainy pictures, on 4 threads, in limits of 64 MiB and 4 MiB. All 18 jobs take 0.7 s. The limit makes little difference, and no plan takes more than 7.6 MB of scratch.
+
+| Picture | Clean-up | Retouch, with wide halos | Overview |
 |-|-|-|-|
-| 12,000 × 8,400 (300 MB) | 0.47 s | 1.6 s | 0.58 s |
-| 40,000 × 37,000 (4.4 GB) | 6.7 s | 19 s | 13 s |
+| 12,000 × 8,400 RGB | 40 ms | 76 ms | 10 ms |
+| 9,000 × 6,000 RGBA | 29 ms | 57 ms | 8 ms |
+| 20,000 × 15,000 gray | 37 ms | 68 ms | 9 ms |
 
-Planning takes about a millisecond for ten filters, 0.1 s for a hundred and 20 s for a thousand.
+bench/main.stet compares the clean-up with running one filter at a time, on an RGB picture:
+
+| Picture | As one chain, in 8 MiB | The same on one thread | One filter at a time, with the same loops on 4 threads |
+|-|-|-|-|
+| 12,000 × 8,400 (300 MB) | 0.04 s | 0.15 s | 0.18 s |
+| 40,000 × 37,000 (4.4 GB) | 0.9 s | 2.9 s | 8.2 s |
+
+Planning takes about 0.2 ms for ten filters, 25 ms for a hundred and half a second for 300, and grows steeply from there.
 
 ## What's proved, and what isn't
 **Proved,** for calls that return:
 - A plan's `scratch_bytes` is within your limit. The planner's total covers every thread's buffers in every pass, together with its count of the stored stages, and no pass has more threads than you allowed.
-- One step backward through a filter gives a halo that covers the filter's footprint, and a stage with two readers gets a halo that covers both. Each tile buffer is large enough for its steps on any tile.
-- Working through a band's tiles allocates nothing.
-- The fast arithmetic for one sample of a blend or a sharpen, and for turning a sum into a mean, equals the definitions above.
+- One step backward through a filter gives a halo that covers the filter's footprint, and a stage with two readers gets a halo that covers both.
+- Working through a band's tiles allocates nothing, by any method.
+- For buffered tiles only: each tile buffer is large enough for its steps on any tile, and the fast arithmetic for one sample of a blend or a sharpen, and for turning a sum into a mean, equals the definitions above. For streamed tiles, which most plans use, both of these are only tested.
 - `run_into` fails exactly when a picture has the wrong size or the number of inputs is wrong, and then leaves the output alone. A refused call leaves a graph as it was.
 
-**Checked on every run,** with a panic if it's false: before each pass, the stored pictures and the buffers that are about to be made are within `scratch_bytes`. The columns and rows that a filter asks of a source are inside the part that was made.
+**Checked on every run,** with a panic if it's false: before each pass, the stored pictures and the buffers that are about to be made are within `scratch_bytes`. The columns and rows that a filter asks of a source are inside the part that was made, and in a streamed tile the rows are still in the source's ring.
 
 **Only tested:**
-- That the pixels equal the plain filters', on random graphs with random tiles, thread counts and stored stages. This is what covers the filters' loops, the walk backward through a whole graph and the reuse of buffers. test/built.sh does it with vector instructions and real threads.
+- That the pixels equal the plain filters', on random graphs with random tiles, methods, thread counts and stored stages. This is what covers the filters' loops, the streamed filters' arithmetic, the sizes of their rings, the walk backward through a whole graph and the reuse of buffers. test/built.sh does it with vector instructions and real threads. It also compares streamed tiles with buffered ones, on wide filters and on the whole batch.
 - That a run allocates what was planned, and that the stored stages are counted rightly.
 - That a chain which fits isn't refused, and that the limit in a refusal is enough.
