@@ -1,6 +1,10 @@
 // Chooses the order in which stages are made. A caller who makes fifty blurs and only then blends
 // them would otherwise need fifty buffers at once, where three will do.
-import ./graph { Stage }
+import ./graph { Graph, Node, Stage }
+
+pub fn stages_of(graph: Graph, output: Node) -> List<Stage> {
+  stages_for(graph.stages, graph.index_of(output))
+}
 
 // Returns just the stages that the output depends on, renumbered, with the output last. Each comes
 // as soon as its sources have, and the source that takes more buffers to make comes first.

@@ -3,7 +3,7 @@ import ./order
 
 // The numbers of the stored stages are their places in the order that they're made.
 fn passes_of(graph: Graph, output: Node, stored: [Int]) -> List<Pass> {
-  stages = order.stages_for(graph.stages, graph.index_of(output))
+  stages = order.stages_of(graph, output)
   passes_for(stages, List.filled_by(stages.size, index => stored.has(index)))
 }
 

@@ -45,7 +45,7 @@ pub fn Plan.new(
   }
 
   index = graph.index_of(output)
-  schedule = planner.schedule(order.stages_for(graph.stages, index), budget)
+  schedule = planner.schedule(order.stages_of(graph, output), budget)
   work = match graph.stages[index].origin {
     :input(number) => Work.copy_input(number)
     :filtered(_) => :passes(schedule.passes)

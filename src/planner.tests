@@ -38,7 +38,7 @@ test "a chain fits when that takes two stored stages, and neither helps alone" {
     graph.blend(graph.box_blur(branches[0], 100), graph.box_blur(branches[1], 100), 50),
     1,
   )
-  stages = order.stages_for(graph.stages, graph.index_of(output))
+  stages = order.stages_of(graph, output)
   expect schedule(stages, Budget { ..plenty, bytes: 300_000 }).passes.size >= 3
 }
 
@@ -53,7 +53,7 @@ fn needed_for(stages: [Stage], budget: Budget) -> Int {
 // A chain's pictures are small here, so that its halos can be as large as they are.
 fn any_stages(filters: Int, seed: u64) -> List<Stage> {
   chain = chains.any_chain(plain.noise(24, 18, 1, seed), filters, seed)
-  order.stages_for(chain.graph.stages, chain.graph.index_of(chain.output().node))
+  order.stages_of(chain.graph, chain.output().node)
 }
 
 test "a short chain is refused only if no choice of stored stages fits" (

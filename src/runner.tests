@@ -5,11 +5,12 @@ import ./memory { Method }
 import ./order
 import /testing/chains
 import /testing/plain
+import /testing/tilings
 
 type Small = Int where 1 <= it <= 40
 
 fn passes_of(graph: Graph, output: Node, is_stored: fn(Int) -> Bool) -> List<Pass> {
-  stages = order.stages_for(graph.stages, graph.index_of(output))
+  stages = order.stages_of(graph, output)
   pass.passes_for(stages, List.filled_by(stages.size, is_stored))
 }
 
@@ -52,6 +53,18 @@ test "any graph gives the plain pixels, with any tiles, threads and stored stage
 
     expect output_of(tiled, chain.input_samples()) == chain.output().picture.samples
   }
+}
+
+test "so does a graph of filters from all over their ranges" (
+  width: Small,
+  height: Small,
+  channels: Channels,
+  seed: u64,
+) {
+  var rng = random.new(seed)
+  photo = plain.noise(width, 1 + height / 2, channels, seed)
+  chain = chains.any_chain(photo, 1 + rng.below(5), seed, chains.every_path)
+  expect tilings.gives_plain_pixels(chain, tilings.any_passes(chain, edit rng))
 }
 
 test "every tile size and thread count gives the plain pixels on a small picture" {

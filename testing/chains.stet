@@ -17,34 +17,57 @@ pub fn Chain.add_input(edit self, take picture: Picture) {
   @made.push(Made { node: @graph.input(picture.width, picture.height, picture.channels), picture })
 }
 
+// A setting is drawn up to one of its ceilings.
+pub data Ceilings { sigma_tenths: [Int], radius: [Int], strength: [Int], factor: [Int] }
+
+pub const light = Ceilings { sigma_tenths: [24], radius: [3], strength: [599], factor: [3] }
+
+// The streamed filters take other paths between one of these and the next. The last is the limit.
+pub const every_path = Ceilings {
+  sigma_tenths: [4, 13, 40, 160],
+  radius: [3, 8, 26, 30, 100, 1023],
+  strength: [599, 12_699, 25_500],
+  factor: [4, 4, 4, 7, 7, 40, 2048],
+}
+
+fn up_to(ceilings: [Int], edit rng: random.Rng, least: Int = 0) -> Int {
+  ceiling = ceilings[rng.below(ceilings.size)]
+  least + rng.below(ceiling + 1 - least)
+}
+
 // Returns a graph of this many filters, with branches, dead ends and sometimes more inputs.
-pub fn any_chain(take first: Picture, filters: Int, seed: u64) -> Chain {
+pub fn any_chain(
+  take first: Picture,
+  filters: Int,
+  seed: u64,
+  ceilings: Ceilings = light,
+) -> Chain {
   var rng = random.new(seed), chain = Chain {}
   chain.add_input(first)
   for _ in 0..filters {
     back = if rng.below(4) == 0 { rng.below(chain.made.size) } else { 0 }
-    chain.add_any_filter(chain.made[chain.made.size - 1 - back], edit rng)
+    chain.add_any_filter(chain.made[chain.made.size - 1 - back], ceilings, edit rng)
   }
 
   chain
 }
 
-fn Chain.add_any_filter(edit self, source: Made, edit rng: random.Rng) {
+fn Chain.add_any_filter(edit self, source: Made, ceilings: Ceilings, edit rng: random.Rng) {
   (node, picture) = (source.node, source.picture)
-  sigma = F64(rng.below(25)) / 10.0
+  sigma = F64(up_to(ceilings.sigma_tenths, edit rng)) / 10.0
   weights = plain.gaussian_weights(sigma)
   (result, expected) = match rng.below(8) {
     0 | 1 => (@graph.blur(node, sigma), plain.blur(picture, weights))
     2 => {
-      radius = rng.below(4)
+      radius = up_to(ceilings.radius, edit rng)
       (@graph.box_blur(node, radius), plain.box_blur(picture, radius))
     }
     3 => {
-      percent = rng.below(600)
+      percent = up_to(ceilings.strength, edit rng)
       (@graph.sharpen(node, sigma, percent), plain.sharpen(picture, weights, percent))
     }
     4 => {
-      factor = 1 + rng.below(3)
+      factor = up_to(ceilings.factor, edit rng, least: 1)
       (@graph.shrink(node, factor), plain.shrink(picture, factor))
     }
     else => {

@@ -1,6 +1,6 @@
-// Compares streamed tiles with buffered ones, on graphs whose filters are too wide for the plain
-// ones to check in good time. test/built.sh runs this as an optimized build, on real threads.
-// Given a number, it tries just that many random graphs.
+// Compares every method with the plain filters, and streamed tiles with buffered ones on pictures
+// too large for those. test/built.sh runs this as an optimized build, on real threads. Given a
+// number, it tries just that many random graphs of each kind.
 import random
 import /src/filter { Filter }
 import /src/gaussian { Kernel }
@@ -10,7 +10,9 @@ import /src/memory { Method, Tiling }
 import /src/order
 import /src/pass { Pass }
 import /src/runner { TiledPass }
+import ./chains
 import ./plain { Picture }
+import ./tilings
 
 fn any_stage(stages: [Stage], edit rng: random.Rng) -> Stage {
   back = if rng.below(4) == 0 { rng.below(stages.size) } else { 0 }
@@ -70,6 +72,17 @@ fn any_graph_agrees(seed: u64) -> Bool {
   })
 }
 
+fn any_chain_is_plain(seed: u64) -> Bool {
+  var rng = random.new(seed)
+  photo = plain.noise(1 + rng.below(330), 1 + rng.below(130), 1 + rng.below(4), seed)
+  chain = chains.any_chain(photo, 1 + rng.below(8), seed, chains.every_path)
+  for _ in 0..4 {
+    if not tilings.gives_plain_pixels(chain, tilings.any_passes(chain, edit rng)) { return false }
+  }
+
+  true
+}
+
 // Tries each filter at the ends of its range, with the whole picture as one tile.
 fn extremes_agree(photo: Picture) -> Bool {
   source = input_for(photo).shape
@@ -98,7 +111,7 @@ fn extremes_agree(photo: Picture) -> Bool {
 fn main() -> u8 {
   count = Env.args().first()?.to_int() else 1000
   for seed in 0..count {
-    if not any_graph_agrees(u64(seed)) {
+    if not any_graph_agrees(u64(seed)) or not any_chain_is_plain(u64(seed)) {
       Log.line("graph {seed} has wrong pixels")
       return 1
     }

@@ -61,11 +61,20 @@ fn blur_along(picture: Picture, weights: [u16], step_x: Int, step_y: Int) -> Pic
   })
 }
 
+// A square's total is that of its columns' totals, which is quick enough for any radius.
 pub fn box_blur(picture: Picture, radius: Int) -> Picture {
-  Picture.of(picture.width, picture.height, picture.channels, (x, y, channel) => {
+  (width, channels) = (picture.width, picture.channels)
+  columns = List.filled_by(picture.samples.size, i => {
+    (x, y, channel) = (i / channels % width, i / channels / width, i % channels)
     var total = 0
-    for dy in -radius..=radius {
-      for dx in -radius..=radius { total += picture.at(x + dx, y + dy, channel) }
+    for dy in -radius..=radius { total += picture.at(x, y + dy, channel) }
+    total
+  })
+
+  Picture.of(width, picture.height, channels, (x, y, channel) => {
+    var total = 0
+    for dx in -radius..=radius {
+      total += columns[(y * width + (x + dx).clamp(0, width - 1)) * channels + channel]
     }
 
     rounded(total, (2 * radius + 1).pow(2))

@@ -22,7 +22,7 @@ fn Graph.input_for(edit self, picture: Picture) -> Node {
 }
 
 fn only_pass(graph: Graph, output: Node) -> Pass {
-  stages = order.stages_for(graph.stages, graph.index_of(output))
+  stages = order.stages_of(graph, output)
   pass.passes_for(stages, List.filled(stages.size, false))[0]
 }
 
