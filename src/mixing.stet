@@ -6,6 +6,20 @@ pub type Percent = Int where 0 <= it <= 100
 pub const max_strength = 25_500
 pub type Strength = Int where 0 <= it <= max_strength
 
+// README.md's definitions, which both the buffered and the streamed filters are proved to meet.
+pub spec fn exact_blend(first: Int, second: Int, percent: Int) -> Int {
+  claim if 0 <= percent <= 100 and first >= 0 and second >= 0 {
+    min(first, second) <= result <= max(first, second)
+  }
+
+  (first * (100 - percent) + second * percent + 50) / 100
+}
+
+pub spec fn exact_sharpen(original: Int, blurred: Int, strength: Int) -> Int {
+  push = ((original - blurred).abs() * strength + 50) / 100
+  if original > blurred { min(original + push, 255) } else { max(original - push, 0) }
+}
+
 pub simd fn blend_row(first: [u8], second: [u8], percent: Percent, edit row: [u8]) {
   require first.size == row.size, second.size == row.size
 
@@ -13,7 +27,7 @@ pub simd fn blend_row(first: [u8], second: [u8], percent: Percent, edit row: [u8
 }
 
 inline fn blended(first: u8, second: u8, percent: Percent) -> u8 {
-  claim Int(result) == (Int(first) * (100 - percent) + Int(second) * percent + 50) / 100
+  claim Int(result) == exact_blend(first, second, percent)
 
   // A blend never makes a spot that's brighter or darker than both of its pictures.
   claim min(first, second) <= result <= max(first, second)
@@ -29,9 +43,7 @@ pub simd fn sharpen_row(original: [u8], strength: Strength, edit row: [u8]) {
 }
 
 pub inline fn sharpened(original: u8, blurred: u8, strength: Strength) -> u8 {
-  spec push = ((Int(original) - Int(blurred)).abs() * strength + 50) / 100
-  claim Int(result)
-    == if original > blurred { min(original + push, 255) } else { max(original - push, 0) }
+  claim Int(result) == exact_sharpen(original, blurred, strength)
 
   // A flat area is left alone, and a highlight never wraps around to black, or a shadow to white.
   claim if original >= blurred { result >= original }

@@ -40,8 +40,17 @@ pub inline fn zip<unit, half>(first: Block, second: Block) -> Block {
   zipped
 }
 
+// Where sample k of two blocks is, once they're zipped into words.
+pub spec fn half_of(k: Int) -> Int { k % 16 / 8 }
+
+pub spec fn word_of(k: Int) -> Int { k / 16 * 8 + k % 8 }
+
 // Undoes the order of the two halves of a `zip`, and stops each word at 0 and 255.
 pub inline fn unzip_clipped(low: Words, high: Words) -> Block {
+  claim every k in 0..64 {
+    result[k] == [low, high][half_of(k)][word_of(k)].clamp(0, 255)
+  }
+
   var block = [u8(0); 64]
   for k in 0..64 {
     word = if k % 16 < 8 { low[k / 16 * 8 + k % 8] } else { high[k / 16 * 8 + k % 8] }
@@ -62,6 +71,11 @@ pub inline fn alternating(even: i8, odd: i8) -> Weights {
 
 // Returns the weighted sum of each pair of samples, which stops at the ends of an i16's range.
 pub inline fn weigh_pairs(block: Block, weights: Weights) -> Words {
+  claim every k in 0..32 {
+    spec sum = block[2 * k] * Int(weights[2 * k]) + block[2 * k + 1] * Int(weights[2 * k + 1])
+    result[k] == sum.clamp(-32_768, 32_767)
+  }
+
   var sums = [i16(0); 32]
   for k in 0..32 {
     sum = i32(block[2 * k]) * i32(weights[2 * k]) + i32(block[2 * k + 1]) * i32(weights[2 * k + 1])

@@ -1,9 +1,9 @@
 // Blends and sharpens, which mix a filter's result with another picture. They're done to each block
 // while it's still in a register, so that the unmixed result never goes to memory.
-import ../mixing { Percent, Strength }
+import ../mixing { Percent, Strength, exact_blend, exact_sharpen }
 import ./blocks {
-  Block, Offset, Weights, Words, alternating, block_size, load, load_rows, scaled, store,
-  unzip_clipped, weigh_pairs, zip,
+  Block, Offset, Words, alternating, block_size, half_of, load, load_rows, scaled, store,
+  unzip_clipped, weigh_pairs, word_of, zip,
 }
 import ./ring { Batch, Window, batch_rows }
 
@@ -12,12 +12,50 @@ import ./ring { Batch, Window, batch_rows }
 type Kind = keep | blend | round_blend | sharpen | harsh_sharpen
 
 // The weights are those of the other picture and of the result. The fraction is in 32,768ths.
-pub type Mix { kind: Kind, weights: (i8, i8) = (0, 0), fraction: i16 = 0, strength: Strength = 0 }
+pub type Mix {
+  kind: Kind,
+  weights: (i8, i8) = (0, 0),
+  fraction: i16 = 0,
+  percent: Percent = 0,
+  strength: Strength = 0,
+}
+  claim match @kind {
+    :keep | :harsh_sharpen => true
+    :blend => @weights.0 == 100 - @percent and @weights.1 == @percent
+    :round_blend => is_round(@weights.0, @weights.1, @fraction, @percent)
+    :sharpen => is_split(@weights.0, @weights.1, @fraction, @strength)
+  }
+
+spec fn is_round(first: Int, second: Int, fraction: Int, percent: Int) -> Bool {
+  (fraction == 8192 and first + second == 4 and percent == 25 * second)
+    or (fraction == 3277 and first + second == 10 and percent == 10 * second)
+}
+
+spec fn is_split(first: Int, second: Int, fraction: Int, strength: Int) -> Bool {
+  second == -(strength / 100)
+    and first == 1 - second
+    and fraction == strength % 100 * 32_768 / 100 + 1
+}
+
+// What a sample of the result has to become, beside that of the other picture.
+pub spec fn Mix.exact(self, other: u8, made: u8) -> Int {
+  match @kind {
+    :keep => made
+    :blend | :round_blend => exact_blend(other, made, @percent)
+    :sharpen | :harsh_sharpen => exact_sharpen(other, made, @strength)
+  }
+}
 
 pub const no_mix = Mix { kind: :keep }
 
 // The percent is the result's share.
 pub fn Mix.blend(percent: Percent) -> Mix {
+  claim every other: u8 {
+    every made: u8 {
+      result.exact(other, made) == exact_blend(other, made, percent)
+    }
+  }
+
   for parts in [4, 10] {
     if percent * parts % 100 != 0 { continue }
     share = percent * parts / 100
@@ -25,21 +63,29 @@ pub fn Mix.blend(percent: Percent) -> Mix {
       kind: :round_blend,
       weights: (i8(parts - share), i8(share)),
       fraction: i16(32_768.ceil_div(parts)),
+      percent,
     }
   }
 
-  Mix { kind: :blend, weights: (i8(100 - percent), i8(percent)) }
+  Mix { kind: :blend, weights: (i8(100 - percent), i8(percent)), percent }
 }
 
 // The other picture is the original, and the result is its blur. The fraction is a little too
 // large, so that a half rounds away from zero.
 pub fn Mix.sharpen(strength: Strength) -> Mix {
+  claim every other: u8 {
+    every made: u8 {
+      result.exact(other, made) == exact_sharpen(other, made, strength)
+    }
+  }
+
   whole = strength / 100
   if whole > 126 { return Mix { kind: :harsh_sharpen, strength } }
   Mix {
     kind: :sharpen,
     weights: (i8(1 + whole), i8(-whole)),
     fraction: i16(strength % 100 * 32_768 / 100 + 1),
+    strength,
   }
 }
 
@@ -57,8 +103,6 @@ pub fn Mixer.new(mix: Mix, other: Window, y: Int) -> Mixer {
 // Calls `make` with the column of each of a batch's blocks, and stores its four rows once they're
 // mixed.
 pub inline fn Mixer.fill(self, batch: Batch, edit out: [u8], make: fn(Offset) -> [Block; 4]) {
-  weights = alternating(@mix.weights.0, @mix.weights.1)
-  fraction = [@mix.fraction; 32]
   match @mix.kind {
     :keep => {
       for x in 0..batch.width by block_size {
@@ -66,21 +110,12 @@ pub inline fn Mixer.fill(self, batch: Batch, edit out: [u8], make: fn(Offset) ->
         for i in 0..batch_rows { store(edit out, i * batch.pitch + x, made[i]) }
       }
     }
-    :blend => @fill_by(batch, edit out, make, (other, made) => blended(other, made, weights))
-    :round_blend => @fill_by(
-      batch,
-      edit out,
-      make,
-      (other, made) => roundly_blended(other, made, weights, fraction),
-    )
-    :sharpen =>
-      @fill_by(batch, edit out, make, (other, made) => sharpened(other, made, weights, fraction))
-    :harsh_sharpen => @fill_by(
-      batch,
-      edit out,
-      make,
-      (other, made) => harshly_sharpened(other, made, @mix.strength),
-    )
+    :blend => @fill_by(batch, edit out, make, (other, made) => @mix.blended(other, made))
+    :round_blend =>
+      @fill_by(batch, edit out, make, (other, made) => @mix.roundly_blended(other, made))
+    :sharpen => @fill_by(batch, edit out, make, (other, made) => @mix.sharpened(other, made))
+    :harsh_sharpen =>
+      @fill_by(batch, edit out, make, (other, made) => @mix.harshly_sharpened(other, made))
   }
 }
 
@@ -105,47 +140,132 @@ pub simd fn mix_source(source: Window, mixer: Mixer, batch: Batch, edit out: [u8
   mixer.fill(batch, edit out, x => load_rows(source.samples, rows, x))
 }
 
-inline fn blended(other: Block, made: Block, shares: Weights) -> Block {
-  pairs = [zip<1, 0>(other, made), zip<1, 1>(other, made)]
+inline fn Mix.blended(self, other: Block, made: Block) -> Block {
+  proved require @kind is :blend
+  claim every k in 0..64 { result[k] == @exact(other[k], made[k]) }
+
+  sums = weigh_zipped(other, made, @weights.0, @weights.1)
   var means = [[i16(0); 32]; 2]
   for half in 0..2 {
-    sums = weigh_pairs(pairs[half], shares)
-    for k in 0..32 { means[half][k] = i16(mixing.hundredth(u16.wrap(sums[k]))) }
+    for k in 0..32 {
+      means[half][k] = i16(mixing.hundredth(u16.wrap(sums[half][k])))
+    }
+  }
+
+  prove every k in 0..64 { means[half_of(k)][word_of(k)] == @exact(other[k], made[k]) } by {
+    lanes_blend(self, other[k], made[k], sums[half_of(k)][word_of(k)])
   }
 
   unzip_clipped(means[0], means[1])
 }
 
-inline fn roundly_blended(other: Block, made: Block, shares: Weights, fraction: Words) -> Block {
-  pairs = [zip<1, 0>(other, made), zip<1, 1>(other, made)]
+inline fn Mix.roundly_blended(self, other: Block, made: Block) -> Block {
+  proved require @kind is :round_blend
+  claim every k in 0..64 { result[k] == @exact(other[k], made[k]) }
+
+  sums = weigh_zipped(other, made, @weights.0, @weights.1)
   var means = [[i16(0); 32]; 2]
   for half in 0..2 {
-    sums = weigh_pairs(pairs[half], shares)
-    for k in 0..32 { means[half][k] = scaled(sums[k], fraction[k]) }
+    for k in 0..32 { means[half][k] = scaled(sums[half][k], @fraction) }
+  }
+
+  prove every k in 0..64 { means[half_of(k)][word_of(k)] == @exact(other[k], made[k]) } by {
+    lanes_blend_roundly(self, other[k], made[k], sums[half_of(k)][word_of(k)])
   }
 
   unzip_clipped(means[0], means[1])
 }
 
-inline fn sharpened(original: Block, blurred: Block, whole: Weights, fraction: Words) -> Block {
-  pairs = [zip<1, 0>(original, blurred), zip<1, 1>(original, blurred)]
+inline fn Mix.sharpened(self, original: Block, blurred: Block) -> Block {
+  proved require @kind is :sharpen
+  claim every k in 0..64 { result[k] == @exact(original[k], blurred[k]) }
+
+  gaps = weigh_zipped(original, blurred, 1, -1)
+  pushed = weigh_zipped(original, blurred, @weights.0, @weights.1)
   var results = [[i16(0); 32]; 2]
   for half in 0..2 {
-    gaps = weigh_pairs(pairs[half], alternating(1, -1))
-    pushed = weigh_pairs(pairs[half], whole)
     for k in 0..32 {
-      results[half][k] = pushed[k].saturating_add(scaled(gaps[k], fraction[k]))
+      results[half][k] = pushed[half][k].saturating_add(scaled(gaps[half][k], @fraction))
     }
+  }
+
+  prove every k in 0..64 {
+    results[half_of(k)][word_of(k)].clamp(0, 255) == @exact(original[k], blurred[k])
+  } by {
+    lanes_sharpen(
+      self,
+      original[k],
+      blurred[k],
+      gaps[half_of(k)][word_of(k)],
+      pushed[half_of(k)][word_of(k)],
+    )
   }
 
   unzip_clipped(results[0], results[1])
 }
 
-inline fn harshly_sharpened(original: Block, blurred: Block, strength: Strength) -> Block {
+inline fn Mix.harshly_sharpened(self, original: Block, blurred: Block) -> Block {
+  proved require @kind is :harsh_sharpen
+  claim every k in 0..64 { result[k] == @exact(original[k], blurred[k]) }
+
   var block = [u8(0); 64]
   for k in 0..64 {
-    block[k] = mixing.sharpened(original[k], blurred[k], strength)
+    block[k] = mixing.sharpened(original[k], blurred[k], @strength)
   }
 
   block
+}
+
+// Returns the weighted sum of each sample and its partner, in the order that `unzip_clipped`
+// undoes.
+inline fn weigh_zipped(first: Block, second: Block, of_first: i8, of_second: i8) -> [Words; 2] {
+  claim every k in 0..64 {
+    result[half_of(k)][word_of(k)] == weighed(first[k], second[k], of_first, of_second)
+  }
+
+  weights = alternating(of_first, of_second)
+  [weigh_pairs(zip<1, 0>(first, second), weights), weigh_pairs(zip<1, 1>(first, second), weights)]
+}
+
+spec fn weighed(first: Int, second: Int, of_first: Int, of_second: Int) -> Int {
+  opaque
+  (first * of_first + second * of_second).clamp(-32_768, 32_767)
+}
+
+proof fn lanes_blend(mix: Mix, other: u8, made: u8, sum: i16) {
+  require mix.kind is :blend, sum == weighed(other, made, mix.weights.0, mix.weights.1)
+  claim mixing.hundredth(u16.wrap(sum)) == mix.exact(other, made)
+
+  prove 0 <= other * (100 - mix.percent) + made * mix.percent <= 25_500
+}
+
+proof fn lanes_blend_roundly(mix: Mix, other: u8, made: u8, sum: i16) {
+  require mix.kind is :round_blend, sum == weighed(other, made, mix.weights.0, mix.weights.1)
+  claim scaled(sum, mix.fraction) == mix.exact(other, made) by { cases mix.weights.1 }
+}
+
+proof fn lanes_sharpen(mix: Mix, original: u8, blurred: u8, gap: i16, pushed: i16) {
+  require mix.kind is :sharpen, gap == weighed(original, blurred, 1, -1)
+  require pushed == weighed(original, blurred, mix.weights.0, mix.weights.1)
+  claim pushed.saturating_add(scaled(gap, mix.fraction)).clamp(0, 255)
+    == mix.exact(original, blurred)
+
+  spec (whole, rest) = (mix.strength / 100, mix.strength % 100)
+  prove gap == original - blurred
+  prove -255 * 126 <= gap * whole <= 255 * 126
+  prove pushed == original + gap * whole
+  fraction_rounds(Int(gap).abs(), rest, mix.fraction)
+  prove scaled(gap, mix.fraction) == (Int(gap) * mix.fraction + 16_384).floor_div(32_768)
+  prove (Int(gap).abs() * mix.strength + 50) / 100
+    == Int(gap).abs() * whole + (Int(gap).abs() * rest + 50) / 100
+}
+
+// The fraction's excess is enough to round a half away from zero, and too little to do more.
+proof fn fraction_rounds(gap: Int, percent: Int, fraction: Int) {
+  require 0 <= gap <= 255, 0 <= percent < 100, fraction == percent * 32_768 / 100 + 1
+  claim (gap * fraction + 16_384) / 32_768 == (gap * percent + 50) / 100
+  claim (16_384 - gap * fraction).floor_div(32_768) == -((gap * percent + 50) / 100)
+
+  spec excess = 100 * fraction - 32_768 * percent
+  prove gap <= gap * excess <= 100 * gap
 }
