@@ -9,6 +9,13 @@ pub type Divisor { count: Count, multiplier: u32, shift: Int }
     256 * count * count <= 1 << shift,
     0 <= Int(multiplier) * count - (1 << shift) < count
 
+// README.md's definition: the nearest whole number, with a half going up.
+pub spec fn exact_mean(sum: Int, count: Int) -> Int {
+  require count > 0
+
+  (sum + count / 2) / count
+}
+
 pub fn Divisor.new(count: Count) -> Divisor {
   claim result.count == count
 
@@ -18,7 +25,7 @@ pub fn Divisor.new(count: Count) -> Divisor {
 
 // The sum has to be that of `count` samples. A half rounds upward.
 pub inline fn Divisor.mean(self, sum: u32) -> u8 {
-  claim if sum <= 255 * @count { Int(result) == (Int(sum) + @count / 2) / @count }
+  claim if sum <= 255 * @count { Int(result) == exact_mean(sum, @count) }
 
   proof if sum <= 255 * @count {
     multiplying_divides(Int(sum) + @count / 2, @count, Int(@multiplier), 1 << @shift)

@@ -1,7 +1,7 @@
 // The box blur of a batch of rows. As a square moves down, one row enters it and one leaves, so
 // each column keeps a running state, and the time doesn't depend on the radius.
 import ../box { Radius }
-import ../divisor { Divisor }
+import ../divisor { Divisor, exact_mean }
 import ../geometry { Position }
 import ./blocks {
   Block, Offset, Words, add, add_bytes, alternating, back, block_size, bytes_of, load, store,
@@ -136,8 +136,6 @@ simd fn slide_small<radius>(
   edit out: [u8],
 ) {
   count = (2 * radius + 1) * (2 * radius + 1)
-  shift = count.bit_width() - 1
-  multiplier = u16((1 << (16 + shift)).ceil_div(count))
   var sums = move_down(slides, 0, edit columns)
   mixer.fill(batch, edit out, x => {
     next = move_down(slides, x + block_size, edit columns)
@@ -147,24 +145,34 @@ simd fn slide_small<radius>(
       (pairs, evens) = (sums[i][0], sums[i][1])
       var shared = add(pairs, [i16(count / 2); 32])
       for distance in 1..radius { shared = add(shared, ahead_by(distance, pairs, next[i][0])) }
-      var means = [
-        add(shared, ahead_by(radius, evens, next[i][1])),
-        add(subtract(shared, evens), ahead_by(radius, pairs, next[i][0])),
-      ]
-
-      for parity in 0..2 {
-        for k in 0..32 {
-          high = u16((u32(u16.wrap(means[parity][k])) * u32(multiplier)) >> 16)
-          means[parity][k] = i16.wrap(high >> shift)
-        }
-      }
-
-      results[i] = interleaved(means[0], means[1])
+      even = add(shared, ahead_by(radius, evens, next[i][1]))
+      odd = add(subtract(shared, evens), ahead_by(radius, pairs, next[i][0]))
+      results[i] = interleaved(small_means<radius>(even), small_means<radius>(odd))
     }
 
     sums = next
     results
   })
+}
+
+// Each lane has a square's sum, and half of its count to round it.
+inline fn small_means<radius>(sums: Words) -> Words {
+  spec samples = (2 * radius + 1) * (2 * radius + 1)
+  claim every k in 0..32 {
+    spec sum = sums[k] - samples / 2
+    if 0 <= sum <= 255 * samples { result[k] == exact_mean(sum, samples) }
+  }
+
+  count = (2 * radius + 1) * (2 * radius + 1)
+  shift = count.bit_width() - 1
+  multiplier = u16((1 << (16 + shift)).ceil_div(count))
+  var means = [i16(0); 32]
+  for k in 0..32 {
+    high = u16((u32(u16.wrap(sums[k])) * u32(multiplier)) >> 16)
+    means[k] = i16.wrap(high >> shift)
+  }
+
+  means
 }
 
 // A block's state is the sums of its pairs of columns, and then of just the even ones. This moves
@@ -236,6 +244,62 @@ simd fn total_changes(
   }
 }
 
+// Divides by twice the count of a narrow square, in 16 bits.
+pub type NarrowDivisor { side: Int, value: i16, multiplier: i16, shift: Int } where 0 <= shift <= 11
+  claim 9 <= @side <= 53 and @side % 2 == 1 and @value == 2 * @side * @side
+  claim @shift == @value.bit_width() - 2
+  claim @multiplier == ((1 << (16 + @shift)) + @value / 2) / @value
+
+inline fn NarrowDivisor.new(radius: Radius) -> NarrowDivisor {
+  require max_small_radius < radius <= max_narrow_radius
+  claim result.side == 2 * radius + 1
+
+  side = 2 * radius + 1
+  value = i16(2 * side * side)
+  shift = value.bit_width() - 2
+  multiplier = i16(((1 << (16 + shift)) + Int(value) / 2) / Int(value))
+  NarrowDivisor { side, value, multiplier, shift }
+}
+
+// Says that a mean and a remainder stand for this sum of a square.
+pub spec fn NarrowDivisor.splits(self, sum: Int, mean: Int, remainder: Int) -> Bool {
+  0 <= remainder < @value and mean * @value + remainder == 2 * sum + @side * @side
+}
+
+// Adds twice what a square has gained to its remainder. Returns what its mean gains, and the new
+// remainder.
+inline fn NarrowDivisor.carry(self, remainder: i16, gain: i16) -> (i16, i16) {
+  claim if 0 <= remainder < @value
+      and remainder % 2 == 1
+      and gain % 2 == 0
+      and Int(gain).abs() <= 2 * 255 * @side {
+    0 <= result.1 < @value and Int(result.0) * @value + result.1 == Int(remainder) + gain
+  } by {
+    cases @side
+  }
+
+  sum = remainder +% gain
+  step = i16.wrap((i32(sum) * i32(@multiplier)) >> 16) >> @shift
+  (step, sum -% step *% @value)
+}
+
+// However far a square slides, a mean that's kept by `carry` is the exact one.
+pub proof fn carried_mean_is_exact(
+  divisor: NarrowDivisor,
+  sum: Int,
+  gain: Int,
+  mean: Int,
+  remainder: i16,
+) {
+  require divisor.splits(sum, mean, remainder), sum + gain >= 0, gain.abs() <= 255 * divisor.side
+
+  spec next = divisor.carry(remainder, i16(2 * gain))
+  claim divisor.splits(sum + gain, mean + next.0, next.1) by { cases divisor.side }
+  claim mean + next.0 == exact_mean(sum + gain, divisor.side * divisor.side) by {
+    cases divisor.side
+  }
+}
+
 simd fn update_means(
   radius: Radius,
   totals: [u8],
@@ -245,9 +309,7 @@ simd fn update_means(
   edit out: [u8],
 ) {
   size = padded(radius, batch.width)
-  divisor = i16(2 * (2 * radius + 1).pow(2))
-  shift = divisor.bit_width() - 2
-  multipliers = [i16(((1 << (16 + shift)) + Int(divisor) / 2) / Int(divisor)); 32]
+  divisor = NarrowDivisor(radius)
   mixer.fill(batch, edit out, x => {
     var results = [[u8(0); 64]; 4]
     edit state = columns[3 * x..3 * x + 3 * block_size]
@@ -262,10 +324,9 @@ simd fn update_means(
       var steps = [[i16(0); 32]; 2]
       for parity in 0..2 {
         for k in 0..32 {
-          sum = remainders[parity][k] +% gains[parity][k]
-          step = i16.wrap((i32(sum) * i32(multipliers[k])) >> 16) >> shift
+          (step, remainder) = divisor.carry(remainders[parity][k], gains[parity][k])
           steps[parity][k] = step
-          remainders[parity][k] = sum -% step *% divisor
+          remainders[parity][k] = remainder
         }
       }
 

@@ -1,9 +1,11 @@
 // The shrink of a batch of rows.
 import ../box
-import ../divisor { Divisor }
+import ../divisor { Divisor, exact_mean }
 import ../geometry { Position }
 import ../shrink { Factor }
-import ./blocks { add_quads, alternating, block_size, load, repeated, scaled, store, weigh_pairs }
+import ./blocks {
+  Block, Sums, add_quads, alternating, block_size, load, repeated, scaled, store, weigh_pairs,
+}
 import ./ring { Batch, Window, batch_rows }
 
 // Returns the room for the columns' sums and the squares' sums.
@@ -66,26 +68,35 @@ fn write_means(
 }
 
 simd fn halve(upper: [u8], lower: [u8], width: Position, edit row: [u8]) {
-  ones = alternating(1, 1)
   for x in 0..width by block_size {
-    var means = [[i16(0); 32]; 2]
-    for half in 0..2 {
-      above = weigh_pairs(load(upper, 2 * x + 64 * half), ones)
-      below = weigh_pairs(load(lower, 2 * x + 64 * half), ones)
-      for k in 0..32 { means[half][k] = (above[k] +% below[k] +% 2) >> 2 }
-    }
-
-    var block = [u8(0); 64]
-    for k in 0..64 { block[k] = u8.wrap(means[k / 32][k % 32]) }
-    store(edit row, x, block)
+    store(edit row, x, halved(upper[2 * x..][..128], lower[2 * x..][..128]))
   }
+}
+
+inline fn halved(upper: [u8], lower: [u8]) -> Block {
+  require upper.size == 128, lower.size == 128
+  claim every k in 0..64 {
+    result[k]
+      == exact_mean(Int(upper[2 * k]) + upper[2 * k + 1] + lower[2 * k] + lower[2 * k + 1], 4)
+  }
+
+  ones = alternating(1, 1)
+  var means = [[i16(0); 32]; 2]
+  for half in 0..2 {
+    above = weigh_pairs(load(upper, 64 * half), ones)
+    below = weigh_pairs(load(lower, 64 * half), ones)
+    for k in 0..32 { means[half][k] = (above[k] +% below[k] +% 2) >> 2 }
+  }
+
+  var block = [u8(0); 64]
+  for k in 0..64 { block[k] = u8.wrap(means[k / 32][k % 32]) }
+  block
 }
 
 // Gives each square a lane of four samples in each of its rows.
 simd fn shrink_small<factor>(source: Window, top: Int, width: Position, edit row: [u8]) {
   rows = source.offsets<factor>(top)
   ones = repeated(0x0101_0101 >> (8 * (4 - factor)))
-  fraction = i16(32_768.ceil_div(factor * factor))
   for x in 0..width by block_size {
     var sums = [[i32(0); 16]; 4]
     for i in 0..factor {
@@ -98,13 +109,23 @@ simd fn shrink_small<factor>(source: Window, top: Int, width: Position, edit row
       }
     }
 
-    var means = [[i16(0); 32]; 2], block = [u8(0); 64]
-    for half in 0..2 {
-      for k in 0..32 { means[half][k] = i16.wrap(sums[2 * half + k / 16][k % 16]) }
-      for k in 0..32 { means[half][k] = scaled(means[half][k], fraction) }
-    }
-
-    for k in 0..64 { block[k] = u8.wrap(means[k / 32][k % 32]) }
-    store(edit row, x, block)
+    store(edit row, x, small_means<factor>(sums))
   }
+}
+
+inline fn small_means<factor>(sums: [Sums; 4]) -> Block {
+  claim every k in 0..64 {
+    spec sum = sums[k / 16][k % 16]
+    if 0 <= sum <= 255 * factor * factor { result[k] == exact_mean(sum, factor * factor) }
+  }
+
+  fraction = i16(32_768.ceil_div(factor * factor))
+  var means = [[i16(0); 32]; 2], block = [u8(0); 64]
+  for half in 0..2 {
+    for k in 0..32 { means[half][k] = i16.wrap(sums[2 * half + k / 16][k % 16]) }
+    for k in 0..32 { means[half][k] = scaled(means[half][k], fraction) }
+  }
+
+  for k in 0..64 { block[k] = u8.wrap(means[k / 32][k % 32]) }
+  block
 }
