@@ -21,6 +21,10 @@ pub table Filter.title(self) -> Str {
   :blend(_)      => "blend"
 }
 
+pub spec fn Filter.source_count(self) -> Int {
+  if self is :blend(_) { 2 } else { 1 }
+}
+
 // Says which pixels of its sources the filter reads to make a part of its result.
 pub fn Filter.footprint(self) -> Reach {
   match self {

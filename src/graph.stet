@@ -12,6 +12,23 @@ import ./shrink { Factor }
 pub type Origin = input(Size) | filtered(Filter)
 pub data Stage { shape: Shape, origin: Origin, sources: List<Size> }
 
+// A stage comes after those that it reads, so there are no cycles, and their shapes suit its
+// filter.
+pub spec fn Stage.can_follow(self, stages: [Stage], count: Int) -> Bool {
+  match @origin {
+    :input(_) => @sources.size == 0
+    :filtered(filter) => @sources.size == filter.source_count() and every source in @sources {
+      source < count
+        and source < stages.size
+        and filter.result_shape(stages[source].shape) == @shape
+    }
+  }
+}
+
+pub spec fn is_well_formed(stages: [Stage]) -> Bool {
+  every index, stage in stages { stage.can_follow(stages, index) }
+}
+
 // Names a picture in the graph that returned it. The fingerprint is a hash of all the stages up to
 // this one, so another graph takes the node only if it means the same picture there.
 pub type Node { index: Size, fingerprint: u64, pub readonly shape: Shape }
@@ -23,11 +40,7 @@ pub type Graph {
 }
   claim @nodes.size == @stages.size
   claim every index, stage in @stages { @nodes[index].shape == stage.shape }
-
-  // A stage comes after those that it reads, so there are no cycles.
-  claim every index, stage in @stages {
-    every source in stage.sources { source < index }
-  }
+  claim is_well_formed(@stages)
 
 pub fn Graph.new() -> Graph { Graph { stages: [], inputs: [], nodes: [] } }
 
@@ -87,6 +100,8 @@ pub fn Graph.blend(edit self, first: Node, second: Node, percent: Int) -> Node f
 
 fn Graph.add(edit self, take filter: Filter, nodes: [Node]) -> Node fails Problem {
   require nodes.size > 0
+  proved require nodes.size == filter.source_count()
+  proved require every node in nodes { node.shape == nodes[0].shape }
 
   sources = nodes.map(node => @index_of(node))
   shape = filter.result_shape(nodes[0].shape)
@@ -94,7 +109,7 @@ fn Graph.add(edit self, take filter: Filter, nodes: [Node]) -> Node fails Proble
 }
 
 fn Graph.push(edit self, take stage: Stage) -> Node {
-  proved require every source in stage.sources { source < @stages.size }
+  proved require stage.can_follow(@stages, @stages.size)
 
   fingerprint = fnv.hash_64("{@nodes.last()?.fingerprint else 0} {stage}")
   node = Node { index: @stages.size, fingerprint, shape: stage.shape }

@@ -1,25 +1,50 @@
 // Chooses the order in which stages are made. A caller who makes fifty blurs and only then blends
 // them would otherwise need fifty buffers at once, where three will do.
-import ./graph { Graph, Node, Stage }
+import ./graph { Graph, Node, Stage, is_well_formed }
 
 pub fn stages_of(graph: Graph, output: Node) -> List<Stage> {
+  claim if succeeds {
+    is_well_formed(result) and result.last()?.shape == output.shape
+  }
+
   stages_for(graph.stages, graph.index_of(output))
 }
 
 // Returns just the stages that the output depends on, renumbered, with the output last. Each comes
 // as soon as its sources have, and the source that takes more buffers to make comes first.
-pub fn stages_for(stages: [Stage], output: Size) -> List<Stage> {
+fn stages_for(stages: [Stage], output: Size) -> List<Stage> {
   require output < stages.size
+  proved require is_well_formed(stages)
+  claim is_well_formed(result) and result.last()?.shape == stages[output].shape
+  claim terminates
 
   buffers = buffers_needed(stages)
-  var ordered = List<Stage>(), new_index = Map<Size, Size>(), path: List<Size> = [output]
+  var ordered = List<Stage>(), new_index = List<Size?>.filled(stages.size, none)
+  var path: List<Size> = [output]
   while path.last() is some(index) {
+    decreases (new_index.count(new => new is none), path.last() else 0)
+    invariant new_index.size == stages.size and is_well_formed(ordered)
+    invariant every step in path { step < stages.size and new_index[step] is none }
+    invariant every j in 0..path.size {
+      every i in 0..j { path[j] < path[i] }
+    }
+
+    invariant every i, new in new_index {
+      if new is some(at) { at < ordered.size and ordered[at].shape == stages[i].shape }
+    }
+
+    invariant if path.size > 0 {
+      path[0] == output
+    } else {
+      ordered.last()?.shape == stages[output].shape
+    }
+
     stage = stages[index]
-    waiting = stage.sources.filter(source => not new_index.has(source))
+    waiting = stage.sources.filter(source => new_index[source] is none)
     if waiting.max_by(source => buffers[source]) is some(source) {
       path.push(source)
     } else {
-      sources = stage.sources.map(source => new_index.get(source) else panic("none is waiting"))
+      sources = stage.sources.map(source => new_index[source] else panic("none is waiting"))
       new_index[index] = ordered.size
       ordered.push(Stage { ..stage, sources })
       _ = path.pop()

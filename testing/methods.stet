@@ -2,10 +2,8 @@
 // too large for those. test/built.sh runs this as an optimized build, on real threads. Given a
 // number, it tries just that many random graphs of each kind.
 import random
-import /src/filter { Filter }
-import /src/gaussian { Kernel }
 import /src/geometry { Shape }
-import /src/graph { Stage }
+import /src/graph { Graph, Node }
 import /src/memory { Method, Tiling }
 import /src/order
 import /src/pass { Pass }
@@ -14,27 +12,23 @@ import ./chains
 import ./plain { Picture }
 import ./tilings
 
-fn any_stage(stages: [Stage], edit rng: random.Rng) -> Stage {
-  back = if rng.below(4) == 0 { rng.below(stages.size) } else { 0 }
-  source = stages.size - 1 - back
-  shape = stages[source].shape
+fn any_node(edit graph: Graph, nodes: [Node], edit rng: random.Rng) -> Node {
+  back = if rng.below(4) == 0 { rng.below(nodes.size) } else { 0 }
+  source = nodes[nodes.size - 1 - back]
   sigma = F64(rng.below([14, 40, 161][rng.below(3)])) / 10.0
-  kernel = Kernel.of(sigma) else panic("sigma is in range")
-  filter = match rng.below(8) {
-    0 | 1 => Filter.blur(kernel)
-    2 | 3 => :box_blur(rng.below([5, 30, 100][rng.below(3)]))
-    4 => :sharpen(kernel, rng.below([300, 25_501][rng.below(2)]))
-    5 => :shrink(1 + rng.below(6))
-    else => :blend(rng.below(101))
+  match rng.below(8) {
+    0 | 1 => graph.blur(source, sigma)
+    2 | 3 => graph.box_blur(source, rng.below([5, 30, 100][rng.below(3)]))
+    4 => graph.sharpen(source, sigma, rng.below([300, 25_501][rng.below(2)]))
+    5 => graph.shrink(source, 1 + rng.below(6))
+    else => {
+      percent = rng.below(101)
+      partners = nodes.filter(node => node.shape == source.shape)
+      var pair: List<Node> = [source]
+      pair.insert(rng.below(2), partners[rng.below(partners.size)])
+      graph.blend(pair[0], pair[1], percent)
+    }
   }
-
-  var sources: List<Size> = [source]
-  if filter is :blend(_) {
-    partners = List.filled_by(stages.size, i => i).filter(i => stages[i].shape == shape)
-    sources.insert(rng.below(2), partners[rng.below(partners.size)])
-  }
-
-  Stage { shape: filter.result_shape(shape), origin: :filtered(filter), sources }
 }
 
 fn output_of(only_pass: Pass, tiling: Tiling, samples: [u8]) -> List<u8> {
@@ -44,8 +38,13 @@ fn output_of(only_pass: Pass, tiling: Tiling, samples: [u8]) -> List<u8> {
   output
 }
 
-fn methods_agree(graph: [Stage], samples: [u8], tiling_for: fn(Shape) -> Tiling) -> Bool {
-  stages = order.stages_for(graph, graph.size - 1)
+fn methods_agree(
+  graph: Graph,
+  output: Node,
+  samples: [u8],
+  tiling_for: fn(Shape) -> Tiling,
+) -> Bool {
+  stages = order.stages_of(graph, output)
   only_pass = pass.passes_for(stages, List.filled(stages.size, false))[0]
   shape = only_pass.shape
   expected =
@@ -55,17 +54,13 @@ fn methods_agree(graph: [Stage], samples: [u8], tiling_for: fn(Shape) -> Tiling)
   })
 }
 
-fn input_for(picture: Picture) -> Stage {
-  shape = Shape { width: picture.width, height: picture.height, channels: picture.channels }
-  Stage { shape, origin: :input(0), sources: [] }
-}
-
 fn any_graph_agrees(seed: u64) -> Bool {
   var rng = random.new(seed)
   photo = plain.noise(1 + rng.below(700), 1 + rng.below(400), 1 + rng.below(4), seed)
-  var graph: List<Stage> = [input_for(photo)]
-  for _ in 0..1 + rng.below(10) { graph.push(any_stage(graph, edit rng)) }
-  methods_agree(graph, photo.samples, shape => Tiling {
+  var graph = Graph.new()
+  var nodes: List<Node> = [graph.input(photo.width, photo.height, photo.channels)]
+  for _ in 0..1 + rng.below(10) { nodes.push(any_node(edit graph, nodes, edit rng)) }
+  methods_agree(graph, nodes[nodes.size - 1], photo.samples, shape => Tiling {
     width: 1 + shape.width / 8 + rng.below(shape.width),
     height: 1 + shape.height / 8 + rng.below(shape.height),
     threads: 1 + rng.below(5),
@@ -85,22 +80,20 @@ fn any_chain_is_plain(seed: u64) -> Bool {
 
 // Tries each filter at the ends of its range, with the whole picture as one tile.
 fn extremes_agree(photo: Picture) -> Bool {
-  source = input_for(photo).shape
-  (narrow, wide) = (Kernel.of(0.5) else panic("in range"), Kernel.of(16.0) else panic("in range"))
-  filters: List<Filter> = [
-    :blur(narrow),
-    :sharpen(wide, 25_500),
-    :box_blur(1),
-    :box_blur(26),
-    :box_blur(1023),
-    :shrink(2),
-    :shrink(3),
-    :shrink(2048),
+  var graph = Graph.new()
+  source = graph.input(photo.width, photo.height, photo.channels)
+  outputs = [
+    graph.blur(source, 0.5),
+    graph.sharpen(source, 16.0, 25_500),
+    graph.box_blur(source, 1),
+    graph.box_blur(source, 26),
+    graph.box_blur(source, 1023),
+    graph.shrink(source, 2),
+    graph.shrink(source, 3),
+    graph.shrink(source, 2048),
   ]
-  filters.all(filter => {
-    stage = Stage { shape: filter.result_shape(source), origin: :filtered(filter), sources: [0] }
-
-    methods_agree([input_for(photo), stage], photo.samples, shape => Tiling {
+  outputs.all(output => {
+    methods_agree(graph, output, photo.samples, shape => Tiling {
       width: shape.width,
       height: shape.height,
       threads: 1,
