@@ -39,6 +39,7 @@ pub fn Filter.result_shape(self, source: Shape) -> Shape {
   // This is what halo_covers_the_footprint asks of a filter.
   spec scale = @footprint().scale
   claim source.width <= result.width * scale and source.height <= result.height * scale
+  claim @footprint().connects(result, source)
 
   if self is :shrink(factor) { shrink.shrunk_shape(source, factor) } else { source }
 }
@@ -77,6 +78,10 @@ pub fn Filter.line_sizes(self, width: Position, source: Shape) -> LineSizes {
 
 // Makes one region of the filter's result. Each source has to hold that region's footprint.
 pub fn Filter.apply(self, sources: [View], layout: Layout, edit out: [u8], edit lines: Lines) {
+  proved require every view in sources {
+    view.region.covers(@footprint().region(layout.region, view.shape))
+  }
+
   source = sources[0]
   columns = layout.region.columns
   match self {

@@ -28,6 +28,15 @@ pub fn Span.covers(self, other: Span) -> Bool { @start <= other.start and other.
 
 pub data Region { columns: Span, rows: Span }
 
+pub fn Region.covers(self, other: Region) -> Bool {
+  @columns.covers(other.columns) and @rows.covers(other.rows)
+}
+
+// It has at least one pixel, and none outside the picture.
+pub spec fn Region.is_part_of(self, shape: Shape) -> Bool {
+  @columns.start < @columns.end <= shape.width and @rows.start < @rows.end <= shape.height
+}
+
 pub fn Region.whole(shape: Shape) -> Region {
   Region {
     columns: Span { start: 0, end: shape.width },
@@ -76,8 +85,21 @@ pub fn Reach.through(self, footprint: Reach) -> Reach {
 // Returns a reach that serves two readers of one picture. Their scales can differ only where
 // shrinks by different factors happened to round to one size, which takes a very small result.
 pub fn Reach.merged(self, other: Reach) -> Reach {
+  claim result.includes(self) and result.includes(other)
+
   if @scale != other.scale { return whole_picture }
   Reach { scale: @scale, halo: max(@halo, other.halo) }
+}
+
+pub spec fn Reach.includes(self, other: Reach) -> Bool {
+  @halo == max_side or (@scale == other.scale and @halo >= other.halo)
+}
+
+// Every tile of the later picture starts inside the earlier one, and so needs some of it.
+pub spec fn Reach.connects(self, later: Shape, earlier: Shape) -> Bool {
+  (later.width - 1) * @scale < earlier.width
+    and (later.height - 1) * @scale < earlier.height
+    and later.channels == earlier.channels
 }
 
 // All that a filter reads for its part of a tile is inside the part of its source that's made.
@@ -99,4 +121,49 @@ pub proof fn halo_covers_the_footprint(
 pub proof fn merged_halo_covers_both(first: Reach, second: Reach, tile: Span, side: Side) {
   claim first.merged(second).span(tile, side).covers(first.span(tile, side))
   claim first.merged(second).span(tile, side).covers(second.span(tile, side))
+}
+
+pub proof fn included_reach_is_covered(wider: Reach, reach: Reach, tile: Span, side: Side) {
+  require wider.includes(reach)
+  claim wider.span(tile, side).covers(reach.span(tile, side))
+}
+
+pub proof fn tile_needs_a_part(reach: Reach, tile: Region, later: Shape, earlier: Shape) {
+  require tile.is_part_of(later), reach.connects(later, earlier)
+  claim reach.region(tile, earlier).is_part_of(earlier)
+}
+
+pub proof fn connections_chain(
+  reach: Reach,
+  footprint: Reach,
+  last: Shape,
+  middle: Shape,
+  first: Shape,
+) {
+  require reach.connects(last, middle), footprint.connects(middle, first)
+  claim reach.through(footprint).connects(last, first)
+}
+
+// The same for a tile of the `last` picture, with a filter that makes `middle` from `first`.
+pub proof fn halo_covers_the_region(
+  reach: Reach,
+  footprint: Reach,
+  made: Reach,
+  tile: Region,
+  last: Shape,
+  middle: Shape,
+  first: Shape,
+) {
+  require tile.is_part_of(last),
+    reach.connects(last, middle),
+    made.includes(reach.through(footprint))
+  require first.width <= middle.width * footprint.scale,
+    first.height <= middle.height * footprint.scale
+  claim made.region(tile, first).covers(footprint.region(reach.region(tile, middle), first))
+
+  tile_needs_a_part(reach, tile, last, middle)
+  halo_covers_the_footprint(reach, footprint, tile.columns, middle.width, first.width)
+  halo_covers_the_footprint(reach, footprint, tile.rows, middle.height, first.height)
+  included_reach_is_covered(made, reach.through(footprint), tile.columns, first.width)
+  included_reach_is_covered(made, reach.through(footprint), tile.rows, first.height)
 }

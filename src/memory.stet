@@ -2,7 +2,7 @@
 // allocates by them.
 import ./filter { LineSizes, Lines }
 import ./geometry { Side }
-import ./pass { Pass }
+import ./pass { Pass, Step }
 import ./stream/flow
 import ./stream/pipeline { Capacity }
 
@@ -39,23 +39,29 @@ pub fn band_height(height: Side, threads: Side) -> Side {
 // The sizes of one thread's buffers.
 pub data ScratchSizes { buffers: List<Size>, lines: LineSizes }
 
+// The most samples that a step can have to make for one tile.
+pub spec fn part_size(step: Step, tiling: Tiling) -> Int {
+  width = step.reach.extent(tiling.width, step.shape.width)
+  width * step.reach.extent(tiling.height, step.shape.height) * step.shape.channels
+}
+
 // Makes each buffer large enough for every step that uses it, on any tile.
 pub fn ScratchSizes.of(pass: Pass, tiling: Tiling) -> ScratchSizes {
   claim result.buffers.size == pass.buffer_count
-  claim every step in pass.steps {
-    if step.buffer is some(number) {
-      spec width = step.reach.extent(tiling.width, step.shape.width)
-      spec height = step.reach.extent(tiling.height, step.shape.height)
-      number < result.buffers.size
-        and width * height * step.shape.channels <= result.buffers[number]
-    }
+  claim every at, number in pass.buffers {
+    part_size(pass.steps[at], tiling) <= result.buffers[number]
   }
 
   var buffers = List<Size>.filled(pass.buffer_count, 0), lines = LineSizes {}
-  for step in pass.steps {
+  for at, step in pass.steps {
+    invariant buffers.size == pass.buffer_count
+    invariant every done, number in pass.buffers {
+      if done < at { part_size(pass.steps[done], tiling) <= buffers[number] }
+    }
+
     width = step.reach.extent(tiling.width, step.shape.width)
     height = step.reach.extent(tiling.height, step.shape.height)
-    if step.buffer is some(number) {
+    if pass.buffers.get(at) is some(number) {
       buffers[number] = max(buffers[number], width * height * step.shape.channels)
     }
 

@@ -1,13 +1,13 @@
 // Divides a graph into passes. A pass makes one whole picture, a tile at a time, and recomputes for
 // each tile all the stages that lie between that picture and the inputs or the stored stages.
 import ./filter { Filter }
-import ./geometry { Reach, Shape }
-import ./graph { Stage }
+import ./geometry { Reach, Region, Shape }
+import ./graph { Stage, is_well_formed }
 import ./stream/pipeline { Pipeline }
 
-// Where a step finds a source: among the inputs, among the stored stages, or in a tile buffer that
-// holds this reach of it.
-pub type Place = input(Size) | stored(Size) | buffer(Size, Reach)
+// Where a step finds a source: among the inputs, among the stored stages, or as the result of the
+// pass's step with this number.
+pub type Place = input(Size) | stored(Size) | step(Size)
 pub data Source { shape: Shape, place: Place }
 
 // The whole pictures that a pass can read. Stored ones are found by their stage's number.
@@ -17,28 +17,99 @@ pub fn Pictures.at(self, place: Place) -> [u8] {
   match place {
     :input(number) => @inputs[number]
     :stored(stage) => @stored.get(stage) else panic("a stage is kept until its last reader")
-    :buffer(_, _) => panic("a buffer doesn't hold a whole picture")
+    :step(_) => panic("a step doesn't make a whole picture")
   }
 }
 
-// One filter's work for a tile. The last step of a pass has no buffer, and writes to the picture.
-pub data Step { filter: Filter, shape: Shape, reach: Reach, sources: List<Source>, buffer: Size? }
+// One filter's work for a tile.
+pub data Step { filter: Filter, shape: Shape, reach: Reach, sources: List<Source> }
 
-pub data Pass {
-  stage: Size,
-  shape: Shape,
-  steps: List<Step>,
-  buffer_count: Size,
+// What a tile needs of the step's sources.
+pub fn Step.source_reach(self) -> Reach { @reach.through(@filter.footprint()) }
+
+// Each source has the right shape, and one that's made for the tile is made earlier and with enough
+// of a halo.
+pub spec fn Step.is_served_by(self, steps: [Step], count: Int) -> Bool {
+  @sources.size == @filter.source_count() and every source in @sources {
+    @filter.result_shape(source.shape) == @shape
+      and if source.place is :step(at) {
+        at < count
+          and at < steps.size
+          and steps[at].shape == source.shape
+          and steps[at].reach.includes(@source_reach())
+      } else {
+        true
+      }
+  }
+}
+
+// The steps can make any tile of a picture that has this shape.
+pub spec fn can_make(steps: [Step], shape: Shape) -> Bool {
+  steps.size > 0
+    and steps[steps.size - 1].shape == shape
+    and steps[steps.size - 1].reach == geometry.same_pixels
+    and every at, step in steps {
+      step.is_served_by(steps, at) and step.reach.connects(shape, step.shape)
+    }
+}
+
+pub type Pass {
+  pub readonly stage: Size,
+  pub readonly shape: Shape,
+  pub readonly steps: List<Step>,
+  // The tile buffer of each step but the last, which writes to the picture.
+  pub readonly buffers: List<Size>,
+  pub readonly buffer_count: Size,
   // The same steps, laid out for streaming, if they can be.
-  pipeline: Pipeline?,
+  pub readonly pipeline: Pipeline?,
   // The stored stages that no later pass reads.
-  releases: List<Size> = [],
+  pub readonly releases: List<Size> = [],
+}
+  claim can_make(@steps, @shape)
+  claim @buffers.size == @steps.size - 1 and every number in @buffers { number < @buffer_count }
+  claim keeps_results(@steps, @buffers)
+
+// No step's result is overwritten until all of its readers have run.
+pub spec fn keeps_results(steps: [Step], buffers: [Size]) -> Bool {
+  every reader, step in steps {
+    every source in step.sources {
+      if source.place is :step(writer) {
+        every later in writer + 1..min(reader + 1, buffers.size) {
+          buffers[later] != buffers[writer]
+        }
+      }
+    }
+  }
+}
+
+// No seams: whatever the graph and the tile, all that a step reads of a source has been made.
+pub proof fn halos_cover_every_step(pass: Pass, at: Size, source: Source, tile: Region) {
+  require at < pass.steps.size, pass.steps[at].sources.has(source), tile.is_part_of(pass.shape)
+
+  spec step = pass.steps[at]
+  spec needed = step.filter.footprint().region(step.reach.region(tile, step.shape), source.shape)
+  claim if source.place is :step(writer) {
+    pass.steps[writer].reach.region(tile, source.shape).covers(needed)
+  }
+
+  if source.place is :step(writer) {
+    geometry.halo_covers_the_region(
+      step.reach,
+      step.filter.footprint(),
+      pass.steps[writer].reach,
+      tile,
+      pass.shape,
+      step.shape,
+      source.shape,
+    )
+  }
 }
 
 // Returns a pass for each stage that's stored, and then one for the last stage, which is the
 // output. There's none for an input.
 pub fn passes_for(stages: [Stage], is_stored: [Bool]) -> List<Pass> {
   require is_stored.size == stages.size
+  proved require is_well_formed(stages)
 
   var passes = List<Pass>(), is_read_later = List.filled(stages.size, false)
   for index, stage in reverse stages {
@@ -58,79 +129,233 @@ pub fn passes_for(stages: [Stage], is_stored: [Bool]) -> List<Pass> {
   passes
 }
 
-// A stage that a pass makes for each tile.
-data Member { index: Size, filter: Filter, reach: Reach }
-
-// Works backward from the target to find each stage's halo. A stage's readers all come after it,
-// so its reach is final by the time that it's visited.
-fn members_of(stages: [Stage], is_stored: [Bool], target: Size) -> List<Member> {
-  var members = List<Member>(), wanted = Map.of_pairs([(target, geometry.same_pixels)])
-  for index in reverse 0..target + 1 {
-    if wanted.is_empty() { break }
-    reach = wanted.swap_remove(index) else continue
-    :filtered(filter) = stages[index].origin else continue
-    members.push(Member { index, filter, reach })
-    needed = reach.through(filter.footprint())
-    for source in stages[index].sources {
-      if not is_stored[source] and stages[source].origin is :filtered(_) {
-        wanted[source] = (wanted.get(source) else needed).merged(needed)
-      }
-    }
-  }
-
-  members.reverse()
-  members
-}
-
-// Gives each step a buffer, and frees that for another as soon as its last reader has run.
 fn pass_for(stages: [Stage], is_stored: [Bool], target: Size) -> Pass {
-  members = members_of(stages, is_stored, target)
-  var last_reader = Map<Size, Size>()
-  for member in members {
-    for source in stages[member.index].sources { last_reader[source] = member.index }
-  }
+  proved require is_well_formed(stages), is_stored.size == stages.size
+  proved require target < stages.size and stages[target].origin is :filtered(_)
+  claim result.stage == target and result.shape == stages[target].shape
 
-  var steps = List<Step>(), held = Map<Size, Place>(), free = List<Size>(), buffer_count: Size = 0
-  for member in members {
-    stage = stages[member.index]
-    sources = stage.sources.map(source => {
-      place = match stages[source].origin {
-        :input(number) => Place.input(number)
-        :filtered(_) if is_stored[source] => :stored(source)
-        :filtered(_) => held.get(source) else panic("a source is held until its last reader")
-      }
-
-      Source { shape: stages[source].shape, place }
-    })
-
-    var buffer: Size? = none
-    if member.index != target {
-      number = free.pop() else buffer_count
-      buffer_count = max(buffer_count, number + 1)
-      held[member.index] = :buffer(number, member.reach)
-      buffer = number
-    }
-
-    // This comes after the step has its own buffer, since no filter can work in place.
-    for source in stage.sources {
-      if last_reader.get(source) != member.index { continue }
-      if held.swap_remove(source) is some(:buffer(number, _)) { free.push(number) }
-    }
-
-    steps.push(Step {
-      filter: member.filter,
-      shape: stage.shape,
-      reach: member.reach,
-      sources,
-      buffer,
-    })
-  }
-
+  steps = steps_for(stages, is_stored, target)
+  (buffers, buffer_count) = buffers_for(steps)
   Pass {
     stage: target,
     shape: stages[target].shape,
     pipeline: Pipeline.of(steps),
     steps,
+    buffers,
     buffer_count,
   }
+}
+
+fn is_recomputed(stages: [Stage], is_stored: [Bool], index: Size) -> Bool {
+  require index < stages.size, index < is_stored.size
+
+  not is_stored[index] and stages[index].origin is :filtered(_)
+}
+
+// Each source that's recomputed has a reach that includes all that this stage needs of it.
+spec fn has_halos(
+  stages: [Stage],
+  is_stored: [Bool],
+  reaches: Map<Size, Reach>,
+  index: Size,
+) -> Bool {
+  require is_well_formed(stages), is_stored.size == stages.size, index < stages.size
+
+  :filtered(filter) = stages[index].origin else return false
+  reach = reaches.get(index) else return false
+  every source in stages[index].sources {
+    if is_recomputed(stages, is_stored, source) {
+      reaches.get(source) is some(made) and made.includes(reach.through(filter.footprint()))
+    }
+  }
+}
+
+// Works backward from the target to find the reach of each stage that its pass makes. A stage's
+// readers all come after it, so its reach is final by the time that it's visited. Also returns the
+// earliest of those stages.
+fn reaches_for(stages: [Stage], is_stored: [Bool], target: Size) -> (Map<Size, Reach>, Size) {
+  proved require is_well_formed(stages), is_stored.size == stages.size
+  proved require target < stages.size and stages[target].origin is :filtered(_)
+  claim result.0.get(target) == geometry.same_pixels
+  claim every index, reach in result.0 {
+    result.1 <= index <= target
+      and has_halos(stages, is_stored, result.0, index)
+      and reach.connects(stages[target].shape, stages[index].shape)
+  }
+
+  spec shape = stages[target].shape
+  var reaches = Map.of_pairs([(target, geometry.same_pixels)]), earliest = target
+  for index in reverse 0..target + 1 {
+    invariant reaches.get(target) == geometry.same_pixels
+    invariant every other, reach in reaches {
+      earliest <= other <= target
+        and stages[other].origin is :filtered(_)
+        and reach.connects(shape, stages[other].shape)
+    }
+
+    invariant every other, _ in reaches {
+      if other >= index { has_halos(stages, is_stored, reaches, other) }
+    }
+
+    if index < earliest { break }
+    reach = reaches.get(index) else continue
+    :filtered(filter) = stages[index].origin else continue
+    needed = reach.through(filter.footprint())
+    for done, source in stages[index].sources {
+      invariant reaches.get(target) == geometry.same_pixels and reaches.get(index) == reach
+      invariant every other, made in reaches {
+        earliest <= other <= target
+          and stages[other].origin is :filtered(_)
+          and made.connects(shape, stages[other].shape)
+      }
+
+      invariant every other, _ in reaches {
+        if other > index { has_halos(stages, is_stored, reaches, other) }
+      }
+
+      invariant every other in stages[index].sources[..done] {
+        if is_recomputed(stages, is_stored, other) {
+          reaches.get(other) is some(made) and made.includes(needed)
+        }
+      }
+
+      if not is_recomputed(stages, is_stored, source) { continue }
+      proof geometry.connections_chain(
+        reach,
+        filter.footprint(),
+        shape,
+        stages[index].shape,
+        stages[source].shape,
+      )
+      reaches[source] = (reaches.get(source) else needed).merged(needed)
+      earliest = min(earliest, source)
+    }
+  }
+
+  (reaches, earliest)
+}
+
+fn steps_for(stages: [Stage], is_stored: [Bool], target: Size) -> List<Step> {
+  proved require is_well_formed(stages), is_stored.size == stages.size
+  proved require target < stages.size and stages[target].origin is :filtered(_)
+  claim can_make(result, stages[target].shape)
+
+  (reaches, earliest) = reaches_for(stages, is_stored, target)
+  var steps = List<Step>(), step_numbers = Map<Size, Size>()
+  for index in earliest..target + 1 {
+    invariant every at, step in steps {
+      step.is_served_by(steps, at) and step.reach.connects(stages[target].shape, step.shape)
+    }
+
+    invariant every other, reach in reaches {
+      if other < index {
+        step_numbers.get(other) is some(at)
+          and at < steps.size
+          and steps[at].reach == reach
+          and steps[at].shape == stages[other].shape
+      }
+    }
+
+    invariant if index > target { step_numbers.get(target) == steps.size - 1 }
+
+    reach = reaches.get(index) else continue
+    :filtered(filter) = stages[index].origin else continue
+    sources = stages[index].sources.map(source => {
+      place = match stages[source].origin {
+        :input(number) => Place.input(number)
+        :filtered(_) if is_stored[source] => :stored(source)
+        :filtered(_) => :step(step_numbers.get(source) else panic("a source is made first"))
+      }
+
+      Source { shape: stages[source].shape, place }
+    })
+
+    step_numbers[index] = steps.size
+    steps.push(Step { filter, shape: stages[index].shape, reach, sources })
+  }
+
+  steps
+}
+
+// Returns the number of each step's last reader.
+pub fn last_readers(steps: [Step]) -> List<Size> {
+  claim result.size == steps.size
+  claim every reader, step in steps {
+    every source in step.sources {
+      if source.place is :step(writer) { writer < steps.size and reader <= result[writer] }
+    }
+  }
+
+  var readers = List<Size>.filled(steps.size, 0)
+  for reader, step in steps {
+    for source in step.sources {
+      if source.place is :step(writer) { readers[writer] = max(readers[writer], reader) }
+    }
+  }
+
+  readers
+}
+
+// Gives each step but the last a buffer, and frees that for another as soon as its last reader has
+// run. Also returns how many buffers that takes.
+fn buffers_for(steps: [Step]) -> (List<Size>, Size) {
+  require steps.size > 0
+  claim result.0.size == steps.size - 1 and every number in result.0 { number < result.1 }
+  claim keeps_results(steps, result.0)
+
+  last_reader = last_readers(steps)
+  var buffers = List<Size>(), is_held = List<Bool>(), free = List<Size>(), count: Size = 0
+  for at in 0..steps.size - 1 {
+    invariant buffers.size == at and is_held.size == at and are_apart(buffers, is_held, free, count)
+    invariant every writer in 0..at {
+      if last_reader[writer] >= at { is_held[writer] }
+    }
+
+    invariant every later in 0..at {
+      every writer in 0..later {
+        if last_reader[writer] >= later { buffers[later] != buffers[writer] }
+      }
+    }
+
+    number = free.pop() else count
+    count = max(count, number + 1)
+    buffers.push(number)
+    is_held.push(true)
+
+    // This comes after the step has its own buffer, since no filter can work in place.
+    for source in steps[at].sources {
+      invariant is_held.size == at + 1 and are_apart(buffers, is_held, free, count)
+      invariant every writer in 0..at + 1 {
+        if last_reader[writer] > at { is_held[writer] }
+      }
+
+      if source.place is :step(writer) and last_reader[writer] == at and is_held[writer] {
+        is_held[writer] = false
+        free.push(buffers[writer])
+      }
+    }
+  }
+
+  (buffers, count)
+}
+
+// No buffer is held by two steps, or is both held and free, or is free twice.
+spec fn are_apart(buffers: [Size], is_held: [Bool], free: [Size], count: Int) -> Bool {
+  require is_held.size == buffers.size
+
+  (every number in buffers { number < count })
+    and (every number in free { number < count })
+    and (every j in 0..free.size {
+      every i in 0..j { free[i] != free[j] }
+    })
+    and (every j in 0..buffers.size {
+      every i in 0..j {
+        if is_held[i] { buffers[i] != buffers[j] }
+      }
+    })
+    and every i in 0..buffers.size {
+      if is_held[i] {
+        every number in free { number != buffers[i] }
+      }
+    }
 }

@@ -1,7 +1,7 @@
 // Decides which stages to store whole and which to recompute for each tile. Storing one costs its
 // memory and a trip through it, but the halos of the stages before it start again from nothing.
 import ./geometry { Side }
-import ./graph { Stage }
+import ./graph { Stage, is_well_formed }
 import ./memory
 import ./pass
 import ./problem { Problem }
@@ -19,6 +19,7 @@ pub data Schedule { passes: List<TiledPass>, bytes: Int, time: F64 }
 
 // The stages have to be in the order that they're made, with the output last.
 pub fn schedule(stages: [Stage], budget: Budget) -> Schedule fails Problem {
+  proved require is_well_formed(stages)
   claim if succeeds { 0 <= result.bytes <= budget.bytes }
 
   var is_stored = search(stages, stored => time_for(stages, stored, budget))
@@ -37,6 +38,7 @@ pub fn schedule(stages: [Stage], budget: Budget) -> Schedule fails Problem {
 
 // Returns none if a pass doesn't fit beside the stages that are stored while it runs.
 fn schedule_for(stages: [Stage], is_stored: [Bool], budget: Budget) -> Schedule? {
+  proved require is_well_formed(stages)
   claim if result is some(found) { 0 <= found.bytes <= budget.bytes }
   claim if result is some(found) {
     spec passes = pass.passes_for(stages, is_stored)
@@ -63,10 +65,14 @@ fn schedule_for(stages: [Stage], is_stored: [Bool], budget: Budget) -> Schedule?
 }
 
 fn time_for(stages: [Stage], is_stored: [Bool], budget: Budget) -> F64 {
+  proved require is_well_formed(stages)
+
   schedule_for(stages, is_stored, budget)?.time else F64.infinity()
 }
 
 fn least_bytes(stages: [Stage], is_stored: [Bool], tile: TileSize?) -> Int {
+  proved require is_well_formed(stages)
+
   passes = pass.passes_for(stages, is_stored)
   var peak = 0
   for i, stored in memory.stored_bytes(passes) {
@@ -79,6 +85,8 @@ fn least_bytes(stages: [Stage], is_stored: [Bool], tile: TileSize?) -> Int {
 // Finds the stored stages that need the least memory. This doesn't depend on the budget, so a
 // caller who comes back with the number in a refusal gets a plan.
 fn leanest(stages: [Stage], tile: TileSize?) -> List<Bool> {
+  proved require is_well_formed(stages)
+
   choices = storable(stages)
   if choices.size > max_exhaustive_stages {
     return search(stages, stored => F64(least_bytes(stages, stored, tile)))

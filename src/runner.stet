@@ -2,7 +2,7 @@
 import ./filter { Lines }
 import ./geometry { Region, Span }
 import ./memory { Scratch, ScratchSizes, Tiling }
-import ./pass { Pass, Pictures, Source, Step }
+import ./pass { Pass, Pictures, Source, halos_cover_every_step }
 import ./stream/flow
 import ./stream/pipeline { Pipeline }
 import ./view { Layout, View }
@@ -71,6 +71,7 @@ fn run_band(
   edit scratch: Scratch,
   edit band: [u8],
 ) {
+  proved require rows.end <= tiled.pass.shape.height
   claim never allocates
 
   each_tile(tiled, rows, (tile, corner) => {
@@ -95,44 +96,56 @@ inline fn each_tile(tiled: TiledPass, rows: Span, visit: fn(Region, Int)) {
 
 // `out` starts at the tile's first pixel in the pass's picture.
 fn run_tile(pass: Pass, tile: Region, pictures: Pictures, edit scratch: Scratch, edit out: [u8]) {
-  for step in pass.steps {
-    if step.buffer is some(number) {
-      // The buffer is taken out for the step, so that the others can be read while it's written.
-      var buffer = replace(edit scratch.buffers[number], [])
-      run_step(step, tile, pictures, scratch.buffers, edit buffer, edit scratch.lines)
-      scratch.buffers[number] = buffer
-    } else {
-      run_step(step, tile, pictures, scratch.buffers, edit out, edit scratch.lines)
-    }
+  proved require tile.is_part_of(pass.shape)
+
+  for at, number in pass.buffers {
+    // The buffer is taken out for the step, so that the others can be read while it's written.
+    var buffer = replace(edit scratch.buffers[number], [])
+    run_step(pass, at, tile, pictures, scratch.buffers, edit buffer, edit scratch.lines)
+    scratch.buffers[number] = buffer
   }
+
+  run_step(pass, pass.buffers.size, tile, pictures, scratch.buffers, edit out, edit scratch.lines)
 }
 
 fn run_step(
-  step: Step,
+  pass: Pass,
+  at: Size,
   tile: Region,
   pictures: Pictures,
   buffers: [List<u8>],
   edit out: [u8],
   edit lines: Lines,
 ) {
+  proved require at < pass.steps.size and tile.is_part_of(pass.shape)
+
+  step = pass.steps[at]
   region = step.reach.region(tile, step.shape)
   row_size = region.columns.size() * step.shape.channels
-  stride = if step.buffer is none { step.shape.row_size() } else { row_size }
+  stride = if at == pass.buffers.size { step.shape.row_size() } else { row_size }
 
   // For a filter with one source, these are the same.
-  first = view_of(step.sources[0], tile, pictures, buffers)
-  last = view_of(step.sources[step.sources.size - 1], tile, pictures, buffers)
+  first = view_of(pass, step.sources[0], tile, pictures, buffers)
+  last = view_of(pass, step.sources[step.sources.size - 1], tile, pictures, buffers)
+  proof halos_cover_every_step(pass, at, step.sources[0], tile)
+  proof halos_cover_every_step(pass, at, step.sources[step.sources.size - 1], tile)
   step.filter.apply([first, last], Layout { region, row_size, stride }, edit out, edit lines)
 }
 
-fn view_of(source: Source, tile: Region, pictures: Pictures, buffers: [List<u8>]) -> View {
+fn view_of(
+  pass: Pass,
+  source: Source,
+  tile: Region,
+  pictures: Pictures,
+  buffers: [List<u8>],
+) -> View {
   shape = source.shape
   match source.place {
     :input(_) | :stored(_) => View.whole(pictures.at(source.place), shape)
-    :buffer(number, reach) => View {
-      samples: buffers[number],
+    :step(at) => View {
+      samples: buffers[pass.buffers[at]],
       shape,
-      region: reach.region(tile, shape),
+      region: pass.steps[at].reach.region(tile, shape),
     }
   }
 }

@@ -74,15 +74,13 @@ pub fn Station.first_row(self, top: Position) -> Int {
 // Returns none if a stage is needed whole, or at two scales, since then it can't keep in step with
 // its readers.
 pub fn Pipeline.of(steps: [Step]) -> Pipeline? {
-  var stations = List<Station>(), writers = Map<Size, Size>(), fetches = Map<(Place, Side), Size>()
-  for position, step in steps {
-    needed = step.reach.through(step.filter.footprint())
+  var stations = List<Station>(), writers = List<Size>(), fetches = Map<(Place, Side), Size>()
+  last_reader = pass.last_readers(steps)
+  for at, step in steps {
+    needed = step.source_reach()
     if max(needed.scale, needed.halo) == geometry.max_side { return none }
     sources = step.sources.map(source => {
-      if source.place is :buffer(number, _) {
-        return writers.get(number) else panic("a buffer is written before it's read")
-      }
-
+      if source.place is :step(writer) { return writers[writer] }
       index = fetches.get_or_insert((source.place, needed.scale), stations.size)
       if index == stations.size {
         stations.push(Station { work: :fetch(source.place), shape: source.shape, reach: needed })
@@ -93,10 +91,11 @@ pub fn Pipeline.of(steps: [Step]) -> Pipeline? {
     })
 
     is_absorbed = step.filter is :blend(percent)
-      and is_read_once(steps, position)
+      and at > 0
+      and last_reader[at - 1] == at
       and absorb_blend(percent, sources, edit stations)
     if not is_absorbed { stations.push(station_for(step, sources)) }
-    if step.buffer is some(number) { writers[number] = stations.size - 1 }
+    writers.push(stations.size - 1)
   }
 
   for index in 0..stations.size { keep_rows_for(index, edit stations) }
@@ -136,20 +135,6 @@ fn station_for(step: Step, sources: [Size]) -> Station {
   var links: List<Link> = [Link { index: sources[0], footprint, oldest }]
   if mix.is_needed() { links.push(Link { index: sources[sources.size - 1] }) }
   Station { work, mix, shape: step.shape, reach: step.reach, links }
-}
-
-// Says whether no step after this one reads the result of the step before it.
-fn is_read_once(steps: [Step], position: Size) -> Bool {
-  number = steps.get(position - 1)?.buffer else return false
-  for step in steps[position + 1..] {
-    if step.sources.any(source => source.place is :buffer(held, _) and held == number) {
-      return false
-    }
-
-    if step.buffer == number { break }
-  }
-
-  true
 }
 
 // Has the latest station do a blend of its own result, if it can. Returns whether it does.
