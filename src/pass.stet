@@ -68,6 +68,7 @@ pub type Pass {
   claim can_make(@steps, @shape)
   claim @buffers.size == @steps.size - 1 and every number in @buffers { number < @buffer_count }
   claim keeps_results(@steps, @buffers)
+  claim if @pipeline is some(pipeline) { pipeline.shape() == @shape }
 
 // No step's result is overwritten until all of its readers have run.
 pub spec fn keeps_results(steps: [Step], buffers: [Size]) -> Bool {

@@ -31,6 +31,8 @@ pub data Taps {
 }
 
 pub fn Taps.of(kernel: Kernel) -> Taps {
+  claim result.radius == kernel.radius()
+
   radius = kernel.radius()
   is_center_lowered = kernel.weights[0] > 127 and radius <= max_narrow_radius
   count = max((2 * radius + 4).ceil_div(4), 2)

@@ -50,6 +50,7 @@ pub const no_mix = Mix { kind: :keep }
 
 // The percent is the result's share.
 pub fn Mix.blend(percent: Percent) -> Mix {
+  claim result.is_needed()
   claim every other: u8 {
     every made: u8 {
       result.exact(other, made) == exact_blend(other, made, percent)
