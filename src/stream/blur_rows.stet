@@ -23,12 +23,15 @@ const half: Sums = [128; 16]
 //
 // A weight has to fit in an i8. Only a narrow kernel's center can be too large. It's then lowered
 // by 256, which lowers a result by just the center sample, and that's added back.
-pub data Taps {
-  radius: Position,
+pub type Taps {
+  pub readonly radius: KernelRadius,
   groups: List<[u32; 4]>,
   is_center_lowered: Bool,
   turns: List<[u32; 4]>,
 }
+  claim @groups.size == max((2 * @radius + 7) / 4, 2) and @turns.size == 2 * (@groups.size - 1)
+
+pub type KernelRadius = Int where 0 <= it < 128
 
 pub fn Taps.of(kernel: Kernel) -> Taps {
   claim result.radius == kernel.radius()

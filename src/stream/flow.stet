@@ -26,31 +26,63 @@ pub type Scratch {
   progress: List<Progress>,
   // The channels that are going through, a plane for each.
   channels: Span,
+  capacity: ProofOnly<Capacity>,
 }
 
-// Counts what `Scratch.new` makes.
+pub spec fn Scratch.bytes(self) -> Int {
+  @samples.size + @line.size + 4 * @sums.size + progress_bytes * @progress.size
+}
+
+// Each station has a ring to itself, and the rings and lines are large enough for any tile.
+pub spec fn Scratch.suits(self, pipeline: Pipeline) -> Bool {
+  @progress.size == pipeline.stations.size
+    and have_rings(@progress, pipeline.stations, @capacity, @samples.size)
+    and pipeline.fits_lines(@capacity, pipeline.stations.size, @line.size, @sums.size)
+    and @channels.size() == @capacity.planes
+}
+
+spec fn have_rings(
+  progress: [Progress],
+  stations: [Station],
+  capacity: Capacity,
+  size: Int,
+) -> Bool {
+  progress.size <= stations.size and every index, own in progress {
+    own.ring.suits(stations[index], capacity)
+      and own.ring.end <= size
+      and every earlier in 0..index { progress[earlier].ring.end <= own.ring.start }
+  }
+}
+
 pub fn scratch_bytes(pipeline: Pipeline, capacity: Capacity) -> Size {
-  var size: Size = 0
-  pipeline.each_ring(capacity, (_, ring) => { size = ring.end })
-  lines = pipeline.line_sizes(capacity.width)
+  size = pipeline.stations.sum(station => Int(station.ring(capacity).end))
+  lines = pipeline.line_sizes(capacity)
   size + lines.bytes + 4 * lines.sums + progress_bytes * pipeline.stations.size
 }
 
 pub fn Scratch.new(pipeline: Pipeline, capacity: Capacity) -> Scratch {
+  claim result.suits(pipeline) and result.capacity == capacity
+  claim if scratch_bytes(pipeline, capacity) returns counted { result.bytes() == counted }
+
   var progress = List<Progress>(), size: Size = 0
   progress.reserve_exact(pipeline.stations.size)
-  pipeline.each_ring(capacity, (station, ring) => {
+  for index, station in pipeline.stations {
+    invariant progress.size == index and have_rings(progress, pipeline.stations, capacity, size)
+    invariant size == pipeline.stations[..index].sum(done => Int(done.ring(capacity).end))
+
+    ring = station.ring(capacity).moved(size)
     progress.push(Progress { ring, region: Region.whole(station.shape) })
     size = ring.end
-  })
+  }
 
-  lines = pipeline.line_sizes(capacity.width)
+  lines = pipeline.line_sizes(capacity)
   Scratch {
     samples: List.filled(size, u8(0)),
     line: List.filled(lines.bytes, u8(0)),
     sums: List.filled(lines.sums, u32(0)),
     progress,
     channels: Span { start: 0, end: capacity.planes },
+    capacity: proof_only(capacity),
   }
 }
 

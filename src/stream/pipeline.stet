@@ -9,11 +9,8 @@ import ./blocks { block_size }
 import ./blur_rows { Taps }
 import ./box_rows
 import ./mix_rows { Mix }
-import ./ring { batch_rows }
+import ./ring { batch_rows, overread }
 import ./shrink_rows
-
-// The filters read whole blocks, and so can go this far beyond the last row of a ring.
-const overread = 5 * block_size
 
 pub type Work = fetch(Place) | blur(Taps) | box_blur(Radius) | shrink(Factor) | unchanged
 
@@ -410,8 +407,54 @@ pub data Ring { start: Size, state_size: Size, first: Size, end: Size, pitch: Si
 
 pub fn Ring.plane_size(self) -> Size { @slots * @pitch }
 
-fn Station.ring_at(self, start: Size, capacity: Capacity) -> Ring {
-  width = @reach.extent(capacity.width, @shape.width)
+// The ring has room for all that the station makes and keeps for any tile, and its parts are apart.
+pub spec fn Ring.suits(self, station: Station, capacity: Capacity) -> Bool {
+  (width, margin) = (station.widest(capacity), station.margin)
+  height = station.reach.extent(capacity.height, station.shape.height)
+  @slots % batch_rows == 0
+    and @slots >= min(station.kept_rows, height + batch_rows)
+    and @pitch >= width.round_up(block_size) + margin
+    and @pitch >= width + 2 * margin
+    and @state_size >= station.state_size(width)
+    and @first >= @start + capacity.planes * @state_size + margin
+    and @end >= @first + capacity.planes * @slots * @pitch + overread
+}
+
+pub fn Station.widest(self, capacity: Capacity) -> Position {
+  @reach.extent(capacity.width, @shape.width)
+}
+
+// The next three are what the work needs for a row of this many samples.
+pub fn Station.state_size(self, width: Position) -> Size {
+  match @work {
+    :blur(taps) => taps.state_size(width)
+    :box_blur(radius) => box_rows.state_size(radius, width)
+    :fetch(_) | :shrink(_) | :unchanged => 0
+  }
+}
+
+pub fn Station.line_size(self, width: Position) -> Size {
+  match @work {
+    :blur(taps) => taps.line_size(width)
+    :box_blur(radius) => box_rows.line_size(radius, width)
+    :fetch(_) | :shrink(_) | :unchanged => 0
+  }
+}
+
+pub fn Station.sums_size(self, width: Position, stations: [Station]) -> Size {
+  match @work {
+    :box_blur(radius) => box_rows.sums_size(radius, width)
+    :shrink(factor) => shrink_rows.line_size(factor, width, stations[@links[0].index].shape.width)
+    :fetch(_) | :blur(_) | :unchanged => 0
+  }
+}
+
+// Lays out a ring that starts at 0.
+pub fn Station.ring(self, capacity: Capacity) -> Ring {
+  claim result.start == 0 and result.suits(self, capacity)
+  claim never panics
+
+  width = @widest(capacity)
   height = @reach.extent(capacity.height, @shape.height)
   slots = min(@kept_rows, height + batch_rows).round_up(batch_rows)
 
@@ -419,15 +462,10 @@ fn Station.ring_at(self, start: Size, capacity: Capacity) -> Ring {
   // from crowding into a few of the cache's sets.
   used = max(width.round_up(block_size), width + @margin) + @margin
   pitch = (used.ceil_div(block_size) | 1) * block_size
-  state_size = match @work {
-    :blur(taps) => taps.state_size(width)
-    :box_blur(radius) => box_rows.state_size(radius, width)
-    :fetch(_) | :shrink(_) | :unchanged => 0
-  }
-
-  first = start + capacity.planes * state_size + @margin.round_up(block_size)
+  state_size = @state_size(width)
+  first = capacity.planes * state_size + @margin.round_up(block_size)
   Ring {
-    start,
+    start: 0,
     state_size,
     first,
     end: first + capacity.planes * slots * pitch + overread,
@@ -436,35 +474,37 @@ fn Station.ring_at(self, start: Size, capacity: Capacity) -> Ring {
   }
 }
 
-// Calls `visit` with each station and its ring.
-pub fn Pipeline.each_ring(self, capacity: Capacity, visit: fn(Station, Ring)) {
-  var start: Size = 0
-  for station in @stations {
-    ring = station.ring_at(start, capacity)
-    visit(station, ring)
-    start = ring.end
-  }
+pub fn Ring.moved(self, distance: Size) -> Ring {
+  Ring { ..self, start: @start + distance, first: @first + distance, end: @end + distance }
 }
 
 // The working space that the stations share, for a batch that's half made.
 pub data LineSizes { bytes: Size = 0, sums: Size = 0 }
 
-pub fn Pipeline.line_sizes(self, tile_width: Side) -> LineSizes {
+pub spec fn Pipeline.fits_lines(
+  self,
+  capacity: Capacity,
+  count: Int,
+  bytes: Int,
+  sums: Int,
+) -> Bool {
+  every index, station in @stations {
+    width = station.widest(capacity)
+    index >= count
+      or (station.line_size(width) <= bytes and station.sums_size(width, @stations) <= sums)
+  }
+}
+
+pub fn Pipeline.line_sizes(self, capacity: Capacity) -> LineSizes {
+  claim @fits_lines(capacity, @stations.size, result.bytes, result.sums)
+
   var sizes = LineSizes {}
-  for station in @stations {
-    width = station.reach.extent(tile_width, station.shape.width)
-    match station.work {
-      :blur(taps) => sizes.bytes = max(sizes.bytes, taps.line_size(width))
-      :box_blur(radius) => {
-        sizes.bytes = max(sizes.bytes, box_rows.line_size(radius, width))
-        sizes.sums = max(sizes.sums, box_rows.sums_size(radius, width))
-      }
-      :shrink(factor) => {
-        source_width = @stations[station.links[0].index].shape.width
-        sizes.sums = max(sizes.sums, shrink_rows.line_size(factor, width, source_width))
-      }
-      :fetch(_) | :unchanged => {}
-    }
+  for index, station in @stations {
+    invariant @fits_lines(capacity, index, sizes.bytes, sizes.sums)
+
+    width = station.widest(capacity)
+    sizes.bytes = max(sizes.bytes, station.line_size(width))
+    sizes.sums = max(sizes.sums, station.sums_size(width, @stations))
   }
 
   sizes

@@ -1,10 +1,13 @@
 // A streamed stage makes a few rows at a time, and keeps just those that its readers still need.
 // They're in a ring, where each new row takes the place of the oldest.
 import ../geometry { Span }
-import ./blocks { Offset }
+import ./blocks { Offset, block_size }
 
 // The filters share their work among this many rows, which they make at once.
 pub const batch_rows = 4
+
+// The filters read whole blocks, and so can go this far beyond the last row of a ring.
+pub const overread = 5 * block_size
 
 // A footprint can be wider than the widest picture.
 pub type Width = Int where 0 <= it <= 2 * geometry.max_side
