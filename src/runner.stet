@@ -57,9 +57,13 @@ fn stream_band(
   edit scratch: flow.Scratch,
   edit band: [u8],
 ) {
+  proved require rows.end <= tiled.pass.shape.height and pipeline.shape() == tiled.pass.shape
+  proved require scratch.suits(pipeline) and scratch.capacity == tiled.tiling.capacity(tiled.pass)
   claim never allocates
 
   each_tile(tiled, rows, (tile, corner) => {
+    invariant scratch.suits(pipeline) and scratch.capacity == tiled.tiling.capacity(tiled.pass)
+
     flow.run_tile(pipeline, tile, pictures, edit scratch, edit band[corner..])
   })
 }

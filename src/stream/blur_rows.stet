@@ -89,6 +89,11 @@ pub fn blur(
   edit line: [u8],
   edit out: [u8],
 ) {
+  proved require source.has_rows(
+    if taps.is_wide() { batch.y + taps.radius } else { batch.y - taps.radius },
+    batch.y + batch_rows + taps.radius,
+  )
+
   // Going down starts at a whole block, since loads that cross one take twice as long.
   skipped = source.left % block_size
   aligned = Window { ..source, left: source.left - skipped }
@@ -123,8 +128,11 @@ inline fn Taps.narrow_weights(self) -> [[Weights; 2]; 2] {
 
 // Going down, batch.y is the first row of the first result's footprint.
 simd fn narrow_down<lowered>(taps: Taps, source: Window, batch: Batch, edit line: [u8]) {
+  proved require source.has_rows(batch.y, batch.y + batch_rows + 2 * taps.radius)
+
+  // Any rows beyond the footprint have weights of 0.
   weights = taps.narrow_weights()
-  rows = source.offsets<10>(batch.y)
+  rows = source.offsets<10>(batch.y, spare: 2 * (max_narrow_radius - taps.radius))
   centers = [rows[taps.radius], rows[taps.radius + 1], rows[taps.radius + 2], rows[taps.radius + 3]]
   for x in 0..batch.width by block_size {
     for row in 0..2 { batch.ahead.prefetch(row, x) }
@@ -199,6 +207,8 @@ inline fn zip_upward(rows: [Block; 4]) -> [Block; 4] {
 // Adds the rows from batch.y to the state, without making anything. A tile's first batch is one of
 // these, and fills the other slots with its top row, which is what's above the top of the picture.
 simd fn take_in(taps: Taps, source: Window, batch: Batch, edit state: [u8]) {
+  proved require source.has_rows(batch.y, batch.y + batch_rows)
+
   (slots, newest) = (taps.groups.size - 1, taps.newest_slot(batch.y))
   rows = source.offsets<4>(batch.y)
   for x in 0..batch.width by block_size {
@@ -214,6 +224,8 @@ simd fn take_in(taps: Taps, source: Window, batch: Batch, edit state: [u8]) {
 }
 
 simd fn wide_down(taps: Taps, source: Window, batch: Batch, edit state: [u8], edit line: [u8]) {
+  proved require source.has_rows(batch.y, batch.y + batch_rows)
+
   (slots, newest) = (taps.groups.size - 1, taps.newest_slot(batch.y))
   turn = taps.turns[slots - newest..][..slots]
   last = taps.groups[slots]

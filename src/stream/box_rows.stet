@@ -53,6 +53,7 @@ pub fn blur(
   edit out: [u8],
 ) {
   require radius > 0
+  proved require source.has_rows(batch.y - radius - 1, batch.y + batch_rows + radius)
 
   size = padded(radius, batch.width)
   state[..state_size(radius, batch.width)].edit_split(size, (edit zeros, edit columns) => {

@@ -2,21 +2,14 @@
 import ../geometry { Region, Side, Span }
 import ../pass { Pictures }
 import ../view { View }
-import ./blocks { Offset }
 import ./blur_rows
 import ./box_rows
 import ./mix_rows { Mixer }
-import ./pipeline { Capacity, Link, Pipeline, Ring, Station }
+import ./pipeline { Capacity, Pipeline, Station }
 import ./planes
-import ./ring { Batch, Lookahead, Window, batch_rows }
+import ./ring { Batch, Lookahead, batch_rows }
+import ./progress { Progress, Timing, progress_bytes }
 import ./shrink_rows
-
-// A station's progress down the tile. Its next batch starts at row y, goes in that slot of its
-// ring, and is made once the tile's ticks times the station's scale reach `due`.
-data Progress { ring: Ring, region: Region, y: Int = 0, slot: Size = 0, due: Int = 0 }
-
-// A Progress is 13 Ints.
-const progress_bytes = 104
 
 // What a thread reuses for all of its tiles in one pass.
 pub type Scratch {
@@ -26,7 +19,7 @@ pub type Scratch {
   progress: List<Progress>,
   // The channels that are going through, a plane for each.
   channels: Span,
-  capacity: ProofOnly<Capacity>,
+  pub readonly capacity: ProofOnly<Capacity>,
 }
 
 pub spec fn Scratch.bytes(self) -> Int {
@@ -86,13 +79,6 @@ pub fn Scratch.new(pipeline: Pipeline, capacity: Capacity) -> Scratch {
   }
 }
 
-fn Progress.is_wanted(self) -> Bool { @y + batch_rows > @region.rows.start }
-
-fn Progress.is_done(self) -> Bool { @y >= @region.rows.end }
-
-// Where the next batch goes in the ring's first plane.
-fn Progress.batch_offset(self) -> Offset { @ring.first + @slot * @ring.pitch }
-
 // `out` starts at the tile's first pixel in the pass's picture.
 pub fn run_tile(
   pipeline: Pipeline,
@@ -101,8 +87,14 @@ pub fn run_tile(
   edit scratch: Scratch,
   edit out: [u8],
 ) {
+  proved require scratch.suits(pipeline) and scratch.capacity.takes(tile, pipeline.shape())
+  claim scratch.suits(pipeline) and scratch.capacity == old scratch.capacity
+  claim terminates
+
   count = scratch.channels.size()
   for channel in 0..pipeline.stations[0].shape.channels by count {
+    invariant scratch.suits(pipeline) and scratch.capacity == old scratch.capacity
+
     scratch.channels = Span { start: channel, end: channel + count }
     sweep(pipeline, tile, pictures, edit scratch, edit out)
   }
@@ -117,64 +109,66 @@ fn sweep(
   edit scratch: Scratch,
   edit out: [u8],
 ) {
+  proved require scratch.suits(pipeline) and scratch.capacity.takes(tile, pipeline.shape())
+  claim scratch.suits(pipeline) and scratch.capacity == old scratch.capacity
+  claim terminates
+
   stations = pipeline.stations
-  var ticks_per_batch = 1
-  for station in stations { ticks_per_batch = max(ticks_per_batch, station.reach.scale) }
-
-  // In tick 0, each station has just made the rows above the tile and its own halo's worth more.
-  var tick = Int.max_value()
-  for index, station in stations {
-    region = station.reach.region(tile, station.shape)
-    origin = tile.rows.start * station.reach.scale + station.reach.halo
-    batches = (station.first_row(region.rows.start) - origin).floor_div(batch_rows)
-    due = (batches + 1) * ticks_per_batch
-    scratch.progress[index] = Progress {
-      ring: scratch.progress[index].ring,
-      region,
-      y: origin + batches * batch_rows,
-      due,
-    }
-
-    tick = min(tick, due.floor_div(station.reach.scale))
-    for link in station.links {
-      needed = link.footprint.region(region, stations[link.index].shape)
-      made = scratch.progress[link.index].region
-      if not made.columns.covers(needed.columns) or not made.rows.covers(needed.rows) {
-        panic("a filter would read pixels that aren't made")
-      }
-    }
-  }
-
+  timing = Timing.of(stations, tile)
+  var tick = timing.start(pipeline, edit scratch.progress)
   while not scratch.progress[stations.size - 1].is_done() {
+    decreases timing.last_tick() - tick
+    invariant scratch.suits(pipeline) and scratch.capacity == old scratch.capacity
+    invariant timing.have_reached(scratch.progress, stations, tick, 0)
+
+    proof progress.ends_in_time(pipeline, timing, scratch.progress[stations.size - 1], tick)
     for index, station in stations {
-      progress = scratch.progress[index]
-      if progress.due > tick * station.reach.scale or progress.is_done() { continue }
-      scratch.make_batch(pipeline, station, progress, pictures)
-      if progress.is_wanted() {
-        if station.margin > 0 { scratch.repeat_edges(station, progress) }
-        if index == stations.size - 1 { scratch.deliver(station, progress, edit out) }
+      invariant scratch.suits(pipeline) and scratch.capacity == old scratch.capacity
+      invariant timing.have_reached(scratch.progress, stations, tick, index)
+
+      own = scratch.progress[index]
+      if not own.is_due(station, tick) {
+        proof progress.waiting_keeps_time(timing, own, station, tick)
+        continue
       }
 
-      scratch.progress[index].advance(ticks_per_batch)
+      prove every link in station.links {
+        scratch.progress[link.index].is_ready_for(own, link)
+      } by {
+        progress.sources_are_ready(
+          pipeline,
+          timing,
+          scratch.capacity,
+          index,
+          link,
+          own,
+          scratch.progress[link.index],
+          tick,
+        )
+      }
+
+      scratch.make_batch(pipeline, index, pictures)
+      if own.is_wanted() {
+        if station.margin > 0 { scratch.repeat_edges(station, own) }
+        if index == stations.size - 1 { scratch.deliver(station, own, edit out) }
+      }
+
+      scratch.progress[index] = own.advanced(timing, proof_only(station), proof_only(tick))
     }
 
     tick += 1
   }
 }
 
-fn Progress.advance(edit self, ticks_per_batch: Int) {
-  @y += batch_rows
-  @slot = if @slot + batch_rows == @ring.slots { 0 } else { @slot + batch_rows }
-  @due += ticks_per_batch
-}
+fn Scratch.make_batch(edit self, pipeline: Pipeline, index: Size, pictures: Pictures) {
+  proved require @suits(pipeline) and index < @progress.size
+  proved require every link in pipeline.stations[index].links {
+    @progress[link.index].is_ready_for(@progress[index], link)
+  }
 
-fn Scratch.make_batch(
-  edit self,
-  pipeline: Pipeline,
-  station: Station,
-  own: Progress,
-  pictures: Pictures,
-) {
+  proved require @progress[index].is_started(pipeline.stations[index])
+
+  (station, own) = (pipeline.stations[index], @progress[index])
   (columns, ring, at) = (own.region.columns, own.ring, own.batch_offset())
   if station.work is :fetch(place) { return @fetch(pictures.at(place), station, own) }
 
@@ -249,31 +243,6 @@ fn lookahead(
     stride: station.shape.row_size(),
     pace: u16(min((256 * size).ceil_div(width), 1024)),
   }
-}
-
-// Returns a plane of this station's ring, for the next batch of one of its readers.
-fn Progress.window(self, samples: [u8], plane: Int, link: Link, reader: Progress) -> Window {
-  (made, scale, halo) = (@region.rows, link.footprint.scale, link.footprint.halo)
-  held = Span { start: max(made.start, @y - @ring.slots), end: min(made.end, @y) }
-  oldest = (reader.y * scale + link.oldest).clamp(made.start, made.end - 1)
-  if oldest < held.start or held.end < min((reader.y + batch_rows) * scale + halo, made.end) {
-    panic("a filter would read rows that aren't in its source's ring")
-  }
-
-  column = reader.region.columns.start * scale - halo
-  Window {
-    samples,
-    left: @ring.first + plane * @ring.plane_size() + column - @region.columns.start,
-    pitch: @ring.pitch,
-    slots: @ring.slots,
-    rows: held,
-    origin: @y - @slot,
-  }
-}
-
-// The rows of the next batch that are part of the tile.
-fn Progress.batch_span(self) -> Span {
-  Span { start: max(@y, @region.rows.start), end: min(@y + batch_rows, @region.rows.end) }
 }
 
 fn Scratch.fetch(edit self, picture: [u8], station: Station, own: Progress) {

@@ -98,6 +98,8 @@ pub data Mixer { mix: Mix, samples: [u8], rows: [Offset; 4] }
 pub const no_mixer = Mixer { mix: no_mix, samples: [], rows: [0; 4] }
 
 pub fn Mixer.new(mix: Mix, other: Window, y: Int) -> Mixer {
+  proved require other.has_rows(y, y + batch_rows)
+
   Mixer { mix, samples: other.samples, rows: other.offsets<4>(y) }
 }
 
@@ -137,6 +139,8 @@ inline fn Mixer.fill_by(
 
 // Mixes a source as it is.
 pub simd fn mix_source(source: Window, mixer: Mixer, batch: Batch, edit out: [u8]) {
+  proved require source.has_rows(batch.y, batch.y + batch_rows)
+
   rows = source.offsets<4>(batch.y)
   mixer.fill(batch, edit out, x => load_rows(source.samples, rows, x))
 }

@@ -22,6 +22,7 @@ fn window_of(picture: Picture) -> Window {
     slots: 4,
     rows: Span { start: 0, end: 4 },
     origin: 0,
+    made: proof_only(Span { start: 0, end: 4 }),
   }
 }
 

@@ -1,7 +1,7 @@
 // Lays a pass out for streaming. All of its steps go down a tile together, a batch of rows at a
 // time, so a tile can be as high as a thread's whole band and still stay in the cache.
 import ../box { Radius }
-import ../geometry { Channels, Position, Reach, Shape, Side }
+import ../geometry { Channels, Position, Reach, Region, Shape, Side }
 import ../mixing { Percent }
 import ../pass { Place, Source, Step, can_make }
 import ../shrink { Factor }
@@ -103,6 +103,31 @@ pub spec fn keep_enough(stations: [Station], count: Int) -> Bool {
 pub spec fn Station.keeps_for(self, reach: Reach, link: Link) -> Bool {
   @kept_rows >= @reach.halo - (reach.halo - batch_rows) * link.footprint.scale - link.oldest
     and @margin >= link.footprint.halo
+}
+
+// No seams: all that a station reads for a tile is inside the part that its source makes.
+pub proof fn halos_cover_every_link(pipeline: Pipeline, tile: Region, index: Size, link: Link) {
+  require index < pipeline.stations.size, pipeline.stations[index].links.has(link)
+  require tile.is_part_of(pipeline.shape())
+
+  spec (reader, maker) = (pipeline.stations[index], pipeline.stations[link.index])
+  spec (region, made) =
+    (reader.reach.region(tile, reader.shape), maker.reach.region(tile, maker.shape))
+  claim made.covers(link.footprint.region(region, maker.shape))
+  claim region.is_part_of(reader.shape) and made.is_part_of(maker.shape)
+
+  prove maker.serves(reader.reach, reader.shape, link.footprint)
+  geometry.tile_needs_a_part(reader.reach, tile, pipeline.shape(), reader.shape)
+  geometry.tile_needs_a_part(maker.reach, tile, pipeline.shape(), maker.shape)
+  geometry.halo_covers_the_region(
+    reader.reach,
+    link.footprint,
+    maker.reach,
+    tile,
+    pipeline.shape(),
+    reader.shape,
+    maker.shape,
+  )
 }
 
 pub fn Work.footprint(self) -> Reach {
@@ -399,6 +424,13 @@ fn share_prefetching(edit stations: [Station]) -> Size {
 // The largest tile that a thread streams, and how many of its channels go through at once. That's
 // either all of them or one.
 pub data Capacity { width: Side, height: Side, planes: Channels }
+
+pub spec fn Capacity.takes(self, tile: Region, shape: Shape) -> Bool {
+  tile.is_part_of(shape)
+    and tile.columns.size() <= @width
+    and tile.rows.size() <= @height
+    and (@planes == 1 or @planes == shape.channels)
+}
 
 // Where a station's ring is among a thread's samples. It has a plane for each channel that goes
 // through, which has `slots` rows that are `pitch` apart. `first` is the first column of the first

@@ -36,18 +36,43 @@ pub data Window {
   // The rows that the ring holds, and the latest row to belong in its first slot.
   rows: Span,
   origin: Int,
+  // All the rows that the source makes for this tile.
+  made: ProofOnly<Span>,
+}
+
+// Each row that the ring holds has a slot of its own.
+pub spec fn Window.is_sound(self) -> Bool {
+  @rows.start < @rows.end
+    and @made.covers(@rows)
+    and @origin - @slots <= @rows.start
+    and @rows.end <= @origin + @slots
+    and @rows.size() <= @slots
+}
+
+// The rows from `top` up to `bottom` have been made, and haven't been overwritten since. One that's
+// beyond all of the source's rows stands for the nearest of them.
+pub spec fn Window.has_rows(self, top: Int, bottom: Int) -> Bool {
+  @is_sound()
+    and @rows.start <= max(min(top, @made.end - 1), @made.start)
+    and max(min(bottom - 1, @made.end - 1), @made.start) < @rows.end
 }
 
 // Returns where a row starts in the samples. Rows beyond the picture repeat its first or last one.
-pub inline fn Window.offset(self, y: Int) -> Offset {
+inline fn Window.offset(self, y: Int) -> Offset {
   slot = y.clamp(@rows.start, @rows.end - 1) - @origin
   @left + (if slot < 0 { slot + @slots } else { slot }) * @pitch
 }
 
-pub inline fn Window.row(self, y: Int) -> [u8] { @samples[@offset(y)..] }
+pub inline fn Window.row(self, y: Int) -> [u8] {
+  proved require @has_rows(y, y + 1)
 
-// Returns the offsets of the rows from y on.
-pub inline fn Window.offsets<count>(self, y: Int) -> [Offset; count] {
+  @samples[@offset(y)..]
+}
+
+// Returns the offsets of the rows from y on. The last `spare` of them may be those of other rows.
+pub inline fn Window.offsets<count>(self, y: Int, spare: Int = 0) -> [Offset; count] {
+  proved require @has_rows(y, y + count - spare)
+
   var offsets = [Offset(0); count]
   for i in 0..count { offsets[i] = @offset(y + i) }
   offsets

@@ -22,6 +22,8 @@ pub fn reduce(
   edit line: [u32],
   edit out: [u8],
 ) {
+  proved require source.has_rows(batch.y * factor, (batch.y + batch_rows) * factor)
+
   full_width = min(source_width / factor, batch.width)
   for i in 0..batch_rows {
     top = (batch.y + i) * factor
@@ -59,6 +61,8 @@ fn write_means(
   edit line: [u32],
   edit means: [u8],
 ) {
+  proved require source.has_rows(top, top + height)
+
   split = means.size * width
   end = split + means.size
   line[..split].fill(0)
@@ -95,6 +99,8 @@ inline fn halved(upper: [u8], lower: [u8]) -> Block {
 
 // Gives each square a lane of four samples in each of its rows.
 simd fn shrink_small<factor>(source: Window, top: Int, width: Position, edit row: [u8]) {
+  proved require source.has_rows(top, top + factor)
+
   rows = source.offsets<factor>(top)
   ones = repeated(0x0101_0101 >> (8 * (4 - factor)))
   for x in 0..width by block_size {

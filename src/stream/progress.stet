@@ -1,0 +1,185 @@
+// Keeps a pipeline's stations in step as they go down a tile, so that the rows which one reads are
+// always in its source's ring.
+part proofs/progress
+
+import ../geometry { Region, Side, Span }
+import ./blocks { Offset }
+import ./pipeline { Capacity, Link, Pipeline, Ring, Station }
+import ./ring { Window, batch_rows }
+
+// A station's progress down the tile. Its next batch starts at row y, goes in that slot of its
+// ring, and is made once the tile's ticks times the station's scale reach `due`.
+pub data Progress { ring: Ring, region: Region, y: Int = 0, slot: Size = 0, due: Int = 0 }
+
+// A Progress is 13 Ints.
+pub const progress_bytes = 104
+
+pub fn Progress.is_wanted(self) -> Bool { @y + batch_rows > @region.rows.start }
+
+pub fn Progress.is_done(self) -> Bool { @y >= @region.rows.end }
+
+pub fn Progress.is_due(self, station: Station, tick: Int) -> Bool {
+  @due <= i128(tick) * station.reach.scale and not @is_done()
+}
+
+// Where the next batch goes in the ring's first plane.
+pub fn Progress.batch_offset(self) -> Offset { @ring.first + @slot * @ring.pitch }
+
+// The rows of the next batch that are part of the tile.
+pub fn Progress.batch_span(self) -> Span {
+  Span { start: max(@y, @region.rows.start), end: min(@y + batch_rows, @region.rows.end) }
+}
+
+// The next batch has a row that's needed, or comes after one, and fits in the ring.
+pub spec fn Progress.is_started(self, station: Station) -> Bool {
+  @y + batch_rows > station.first_row(@region.rows.start)
+    and @y < @region.rows.end + batch_rows
+    and @slot % batch_rows == 0
+    and @slot + batch_rows <= @ring.slots
+}
+
+// `ticks_per_batch` is for the last station. Those before a shrink take fewer.
+pub data Timing { tile: Region, ticks_per_batch: Side }
+
+pub fn Timing.of(stations: [Station], tile: Region) -> Timing {
+  claim result.tile == tile
+    and every station in stations { station.reach.scale <= result.ticks_per_batch }
+
+  var ticks_per_batch: Side = 1
+  for station in stations { ticks_per_batch = max(ticks_per_batch, station.reach.scale) }
+  Timing { tile, ticks_per_batch }
+}
+
+// In tick 0, each station has just made the rows above the tile and its own halo's worth more.
+fn Timing.origin(self, station: Station) -> Int {
+  @tile.rows.start * station.reach.scale + station.reach.halo
+}
+
+pub spec fn Timing.last_tick(self) -> Int { (geometry.max_side + 2) * @ticks_per_batch }
+
+// The station has made just those batches that were due by the end of this tick.
+pub spec fn Timing.has_reached(self, own: Progress, station: Station, tick: Int) -> Bool {
+  opaque
+
+  rows = own.y - @origin(station)
+  own.region == station.reach.region(@tile, station.shape)
+    and own.is_started(station)
+    and rows % batch_rows == 0
+    and own.due == (rows / batch_rows + 1) * @ticks_per_batch
+    and (own.is_done() or own.due > tick * station.reach.scale)
+    and (own.y <= station.first_row(own.region.rows.start)
+      or own.due - @ticks_per_batch <= tick * station.reach.scale)
+}
+
+// The first `count` stations have had their turns in this tick.
+pub spec fn Timing.have_reached(
+  self,
+  all: [Progress],
+  stations: [Station],
+  tick: Int,
+  count: Int,
+) -> Bool {
+  all.size == stations.size and every index, own in all {
+    @has_reached(own, stations[index], if index < count { tick } else { tick - 1 })
+  }
+}
+
+// Puts each station at the top of the tile, and returns the first tick.
+pub fn Timing.start(self, pipeline: Pipeline, edit all: [Progress]) -> Int {
+  proved require all.size == pipeline.stations.size and @tile.is_part_of(pipeline.shape())
+  proved require every own in all { own.ring.slots >= batch_rows }
+  claim @have_reached(all, pipeline.stations, result, 0)
+  claim every index, own in all { own.ring == (old all)[index].ring }
+
+  var tick = 0
+  for index, station in pipeline.stations {
+    invariant every i, own in all { own.ring == (old all)[i].ring }
+    invariant every i in 0..index {
+      @is_at_top(all[i], pipeline.stations[i])
+        and all[i].due > (tick - 1) * pipeline.stations[i].reach.scale
+    }
+
+    all[index] = @at_top(station, all[index].ring)
+    tick = min(tick, all[index].due.floor_div(station.reach.scale))
+  }
+
+  tick
+}
+
+spec fn Timing.is_at_top(self, own: Progress, station: Station) -> Bool {
+  rows = own.y - @origin(station)
+  own.region == station.reach.region(@tile, station.shape)
+    and own.is_started(station)
+    and rows % batch_rows == 0
+    and own.due == (rows / batch_rows + 1) * @ticks_per_batch
+    and own.y <= station.first_row(own.region.rows.start)
+}
+
+fn Timing.at_top(self, station: Station, ring: Ring) -> Progress {
+  proved require ring.slots >= batch_rows
+  claim result.ring == ring and @is_at_top(result, station)
+
+  region = station.reach.region(@tile, station.shape)
+  origin = @origin(station)
+  batches = (station.first_row(region.rows.start) - origin).floor_div(batch_rows)
+  Progress { ring, region, y: origin + batches * batch_rows, due: (batches + 1) * @ticks_per_batch }
+}
+
+pub fn Progress.advanced(
+  self,
+  timing: Timing,
+  station: ProofOnly<Station>,
+  tick: ProofOnly<Int>,
+) -> Progress {
+  proved require timing.has_reached(self, station, tick - 1) and @is_due(station, tick)
+  proved require station.reach.scale <= timing.ticks_per_batch and @ring.slots % batch_rows == 0
+  claim timing.has_reached(result, station, tick) and result.ring == @ring
+
+  Progress {
+    ..self,
+    y: @y + batch_rows,
+    slot: if @slot + batch_rows == @ring.slots { 0 } else { @slot + batch_rows },
+    due: @due + timing.ticks_per_batch,
+  }
+}
+
+// This row is in the ring, or if it's beyond the tile's rows, the nearest one is.
+spec fn Progress.holds(self, y: Int) -> Bool {
+  nearest = max(min(y, @region.rows.end - 1), @region.rows.start)
+  @y - @ring.slots <= nearest < @y
+}
+
+// This station has made all that the reader's next batch reads of it, and still has it. A batch
+// that isn't wanted reads only for a wide blur's state.
+pub spec fn Progress.is_ready_for(self, reader: Progress, link: Link) -> Bool {
+  (scale, halo) = (link.footprint.scale, link.footprint.halo)
+  is_read = reader.is_wanted() or halo > 0
+  @slot < @ring.slots
+    and @region.rows.size() > 0
+    and if is_read {
+      @holds(reader.y * scale + link.oldest) and @holds((reader.y + batch_rows) * scale + halo - 1)
+    } else {
+      true
+    }
+}
+
+// Returns a plane of this station's ring, for the next batch of one of its readers.
+pub fn Progress.window(self, samples: [u8], plane: Int, link: Link, reader: Progress) -> Window {
+  proved require @is_ready_for(reader, link) and (reader.is_wanted() or link.footprint.halo > 0)
+  claim result.has_rows(
+    reader.y * link.footprint.scale + link.oldest,
+    (reader.y + batch_rows) * link.footprint.scale + link.footprint.halo,
+  )
+
+  made = @region.rows
+  column = reader.region.columns.start * link.footprint.scale - link.footprint.halo
+  Window {
+    samples,
+    left: @ring.first + plane * @ring.plane_size() + column - @region.columns.start,
+    pitch: @ring.pitch,
+    slots: @ring.slots,
+    rows: Span { start: max(made.start, @y - @ring.slots), end: min(made.end, @y) },
+    origin: @y - @slot,
+    made: proof_only(made),
+  }
+}
