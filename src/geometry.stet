@@ -32,6 +32,11 @@ pub fn Region.covers(self, other: Region) -> Bool {
   @columns.covers(other.columns) and @rows.covers(other.rows)
 }
 
+// How far it is from the region's first sample to just past its last, in a picture of this shape.
+pub spec fn Region.stretch(self, shape: Shape) -> Int {
+  (@rows.size() - 1) * shape.row_size() + @columns.size() * shape.channels
+}
+
 // It has at least one pixel, and none outside the picture.
 pub spec fn Region.is_part_of(self, shape: Shape) -> Bool {
   @columns.start < @columns.end <= shape.width and @rows.start < @rows.end <= shape.height

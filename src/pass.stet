@@ -4,6 +4,7 @@ import ./filter { Filter }
 import ./geometry { Reach, Region, Shape }
 import ./graph { Stage, is_well_formed }
 import ./stream/pipeline { Pipeline }
+import ./view { View }
 
 // Where a step finds a source: among the inputs, among the stored stages, or as the result of the
 // pass's step with this number.
@@ -13,12 +14,17 @@ pub data Source { shape: Shape, place: Place }
 // The whole pictures that a pass can read. Stored ones are found by their stage's number.
 pub data Pictures { inputs: [[u8]], stored: read Map<Size, List<u8>> }
 
-pub fn Pictures.at(self, place: Place) -> [u8] {
-  match place {
+pub fn Pictures.view(self, place: Place, shape: Shape) -> View {
+  claim result.shape == shape and result.region == Region.whole(shape) and result.is_sound()
+
+  samples = match place {
     :input(number) => @inputs[number]
     :stored(stage) => @stored.get(stage) else panic("a stage is kept until its last reader")
     :step(_) => panic("a step doesn't make a whole picture")
   }
+
+  if samples.size != shape.sample_count() { panic("a picture has the size that was planned") }
+  View.whole(samples, shape)
 }
 
 // One filter's work for a tile.

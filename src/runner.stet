@@ -1,6 +1,6 @@
 // Runs passes on threads.
 import ./filter { Lines }
-import ./geometry { Region, Span }
+import ./geometry { Region, Shape, Side, Span }
 import ./memory { Scratch, ScratchSizes, Tiling }
 import ./pass { Pass, Pictures, Source, halos_cover_every_step }
 import ./stream/flow
@@ -36,9 +36,9 @@ fn run_pass(tiled: TiledPass, pictures: Pictures, edit picture: [u8]) {
   require picture.size == tiled.pass.shape.sample_count()
 
   row_size = tiled.pass.shape.row_size()
-  band_size = memory.band_height(tiled.pass.shape.height, tiled.tiling.threads) * row_size
-  picture.parallel_chunks(band_size, (start, edit band) => {
-    rows = Span { start: start / row_size, end: (start + band.size) / row_size }
+  band_height = memory.band_height(tiled.pass.shape.height, tiled.tiling.threads)
+  picture.parallel_chunks(band_height * row_size, (start, edit band) => {
+    rows = rows_of_band(tiled.pass.shape, band_height, start, band.size)
     if tiled.tiling.method is not :buffered and tiled.pass.pipeline is some(pipeline) {
       var scratch = flow.Scratch(pipeline, tiled.tiling.capacity(tiled.pass))
       stream_band(tiled, pipeline, rows, pictures, edit scratch, edit band)
@@ -47,6 +47,21 @@ fn run_pass(tiled: TiledPass, pictures: Pictures, edit picture: [u8]) {
       run_band(tiled, rows, pictures, edit scratch, edit band)
     }
   })
+}
+
+// Returns the rows that these samples of the picture are in.
+fn rows_of_band(shape: Shape, band_height: Side, start: Size, size: Size) -> Span {
+  spec band_size = band_height * shape.row_size()
+  proved require start < shape.sample_count() and start % band_size == 0
+  proved require size == min(band_size, shape.sample_count() - start)
+  claim size == result.size() * shape.row_size() and result.end <= shape.height
+
+  row_size = shape.row_size()
+  spec top = start / band_size * band_height
+  spec bottom = min(top + band_height, shape.height)
+  prove start == top * row_size and start / row_size == top
+  prove start + size == bottom * row_size and (start + size) / row_size == bottom
+  Span { start: start / row_size, end: (start + size) / row_size }
 }
 
 fn stream_band(
@@ -58,7 +73,9 @@ fn stream_band(
   edit band: [u8],
 ) {
   proved require rows.end <= tiled.pass.shape.height and pipeline.shape() == tiled.pass.shape
+  proved require band.size == rows.size() * tiled.pass.shape.row_size()
   proved require scratch.suits(pipeline) and scratch.capacity == tiled.tiling.capacity(tiled.pass)
+  claim never panics except [Pictures.view]
   claim never allocates
 
   each_tile(tiled, rows, (tile, corner) => {
@@ -145,7 +162,7 @@ fn view_of(
 ) -> View {
   shape = source.shape
   match source.place {
-    :input(_) | :stored(_) => View.whole(pictures.at(source.place), shape)
+    :input(_) | :stored(_) => pictures.view(source.place, shape)
     :step(at) => View {
       samples: buffers[pass.buffers[at]],
       shape,

@@ -8,6 +8,8 @@ pub fn View.whole(samples: [u8], shape: Shape) -> View {
   View { samples, shape, region: Region.whole(shape) }
 }
 
+pub spec fn View.is_sound(self) -> Bool { @samples.size >= @region.rows.size() * @stride() }
+
 // The distance in samples from one row to the next.
 pub inline fn View.stride(self) -> Size { @region.columns.size() * @shape.channels }
 
@@ -15,6 +17,7 @@ pub inline fn View.stride(self) -> Size { @region.columns.size() * @shape.channe
 // than read some other pixel.
 pub inline fn View.starting_at(self, columns: Span, y: Int) -> [u8] {
   require @region.columns.covers(columns), @region.rows.start <= y < @region.rows.end
+  claim if @is_sound() { result.size >= columns.size() * @shape.channels }
 
   left = (columns.start - @region.columns.start) * @shape.channels
   @samples[(y - @region.rows.start) * @stride() + left..]

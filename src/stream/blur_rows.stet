@@ -10,7 +10,7 @@ import ./blocks {
   repeated, store, zip,
 }
 import ./mix_rows { Mixer }
-import ./ring { Batch, Window, batch_rows }
+import ./ring { Batch, Window, batch_rows, overread }
 
 // Up to this radius, a result's taps fit in two groups with a place to spare.
 const max_narrow_radius = 3
@@ -77,6 +77,8 @@ pub fn Taps.state_size(self, width: Position) -> Size {
 pub fn Taps.line_size(self, width: Position) -> Size { batch_rows * @line_pitch(width) }
 
 fn Taps.line_pitch(self, width: Position) -> Offset {
+  claim result >= width + 4 * @groups.size + 2 * block_size
+
   (((width + 4 * @groups.size).ceil_div(block_size) + 2) | 1) * block_size
 }
 
@@ -93,6 +95,11 @@ pub fn blur(
     if taps.is_wide() { batch.y + taps.radius } else { batch.y - taps.radius },
     batch.y + batch_rows + taps.radius,
   )
+  proved require batch.fits(out.size) and mixer.has_room(batch.width)
+  proved require source.room() >= batch.width + 2 * taps.radius + overread
+  proved require state.size >= taps.state_size(batch.width)
+    and line.size >= taps.line_size(batch.width)
+  claim never panics
 
   // Going down starts at a whole block, since loads that cross one take twice as long.
   skipped = source.left % block_size
@@ -129,6 +136,11 @@ inline fn Taps.narrow_weights(self) -> [[Weights; 2]; 2] {
 // Going down, batch.y is the first row of the first result's footprint.
 simd fn narrow_down<lowered>(taps: Taps, source: Window, batch: Batch, edit line: [u8]) {
   proved require source.has_rows(batch.y, batch.y + batch_rows + 2 * taps.radius)
+  proved require not taps.is_wide()
+  proved require batch.y.abs() <= 3 * geometry.max_side
+    and source.room() >= batch.width + block_size
+  proved require batch.width + block_size <= batch.pitch and line.size >= batch_rows * batch.pitch
+  claim never panics
 
   // Any rows beyond the footprint have weights of 0.
   weights = taps.narrow_weights()
@@ -171,6 +183,11 @@ simd fn narrow_across<lowered>(
   batch: Batch,
   edit out: [u8],
 ) {
+  proved require batch.fits(out.size) and mixer.has_room(batch.width)
+  proved require not taps.is_wide()
+  proved require line.size >= 3 * pitch + batch.width + 4 * taps.groups.size + block_size
+  claim never panics
+
   weights = taps.narrow_weights()
   mixer.fill(batch, edit out, x => {
     for row in 2..4 { batch.ahead.prefetch(row, x) }
@@ -208,10 +225,16 @@ inline fn zip_upward(rows: [Block; 4]) -> [Block; 4] {
 // these, and fills the other slots with its top row, which is what's above the top of the picture.
 simd fn take_in(taps: Taps, source: Window, batch: Batch, edit state: [u8]) {
   proved require source.has_rows(batch.y, batch.y + batch_rows)
+  proved require batch.y.abs() <= 3 * geometry.max_side
+    and source.room() >= batch.width + block_size
+  proved require taps.is_wide()
+    and state.size >= batch.width.round_up(block_size) * 4 * (taps.groups.size - 1)
+  claim never panics
 
   (slots, newest) = (taps.groups.size - 1, taps.newest_slot(batch.y))
   rows = source.offsets<4>(batch.y)
   for x in 0..batch.width by block_size {
+    prove (x + block_size) * slots <= batch.width.round_up(block_size) * slots
     edit groups = state[4 * slots * x..][..slots * group_size]
     fresh = load_rows(source.samples, rows, x)
     if batch.is_first {
@@ -225,12 +248,19 @@ simd fn take_in(taps: Taps, source: Window, batch: Batch, edit state: [u8]) {
 
 simd fn wide_down(taps: Taps, source: Window, batch: Batch, edit state: [u8], edit line: [u8]) {
   proved require source.has_rows(batch.y, batch.y + batch_rows)
+  proved require batch.y.abs() <= 3 * geometry.max_side
+    and source.room() >= batch.width + block_size
+  proved require taps.is_wide()
+    and state.size >= batch.width.round_up(block_size) * 4 * (taps.groups.size - 1)
+  proved require batch.width + block_size <= batch.pitch and line.size >= batch_rows * batch.pitch
+  claim never panics
 
   (slots, newest) = (taps.groups.size - 1, taps.newest_slot(batch.y))
   turn = taps.turns[slots - newest..][..slots]
   last = taps.groups[slots]
   rows = source.offsets<4>(batch.y)
   for x in 0..batch.width by block_size {
+    prove (x + block_size) * slots <= batch.width.round_up(block_size) * slots
     edit groups = state[4 * slots * x..][..slots * group_size]
     for row in 0..2 { batch.ahead.prefetch(row, x) }
     var sums = [[half; 4]; 4]
@@ -286,6 +316,10 @@ simd fn wide_across(
   batch: Batch,
   edit out: [u8],
 ) {
+  proved require batch.fits(out.size) and mixer.has_room(batch.width)
+  proved require line.size >= 3 * pitch + batch.width + 4 * taps.groups.size + block_size
+  claim never panics
+
   (groups, last) = (taps.groups[..taps.groups.size - 1], taps.groups[taps.groups.size - 1])
   rows: [Offset; 4] = [0, pitch, 2 * pitch, 3 * pitch]
   mixer.fill(batch, edit out, x => {

@@ -8,7 +8,7 @@ import ./blocks {
   subtract, weigh_pairs, words_of,
 }
 import ./mix_rows { Mixer }
-import ./ring { Batch, Lookahead, Window, batch_rows }
+import ./ring { Batch, Lookahead, Window, batch_rows, overread }
 
 // Up to this radius, a square is summed in registers, and its whole sum fits in 15 bits.
 pub const max_small_radius = 3
@@ -42,6 +42,10 @@ pub fn sums_size(radius: Radius, width: Position) -> Size {
 // The rows that enter and leave the square, for each of a batch's rows.
 data Slides { entering: [[u8]; 4], leaving: [[u8]; 4] }
 
+spec fn Slides.have_room(self, size: Int) -> Bool {
+  every i in 0..batch_rows { @entering[i].size >= size and @leaving[i].size >= size }
+}
+
 pub fn blur(
   radius: Radius,
   source: Window,
@@ -54,6 +58,12 @@ pub fn blur(
 ) {
   require radius > 0
   proved require source.has_rows(batch.y - radius - 1, batch.y + batch_rows + radius)
+  proved require batch.fits(out.size) and mixer.has_room(batch.width)
+  proved require source.room() >= batch.width + 2 * radius + overread
+  proved require state.size >= state_size(radius, batch.width)
+  proved require line.size >= line_size(radius, batch.width)
+    and sums.size >= sums_size(radius, batch.width)
+  claim never panics
 
   size = padded(radius, batch.width)
   state[..state_size(radius, batch.width)].edit_split(size, (edit zeros, edit columns) => {
@@ -94,6 +104,13 @@ fn slide(
   edit sums: [u32],
   edit out: [u8],
 ) {
+  proved require batch.fits(out.size) and mixer.has_room(batch.width)
+  proved require radius > 0 and slides.have_room(padded(radius, batch.width))
+  proved require columns.size == state_size(radius, batch.width) - padded(radius, batch.width)
+  proved require line.size >= line_size(radius, batch.width)
+    and sums.size >= sums_size(radius, batch.width)
+  claim never panics
+
   size = padded(radius, batch.width)
   match radius {
     1 => slide_small<1>(slides, mixer, batch, edit columns, edit out)
@@ -136,6 +153,11 @@ simd fn slide_small<radius>(
   edit columns: [u8],
   edit out: [u8],
 ) {
+  proved require batch.fits(out.size) and mixer.has_room(batch.width)
+  proved require slides.have_room(batch.width.round_up(block_size) + block_size)
+  proved require columns.size >= 2 * (batch.width.round_up(block_size) + block_size)
+  claim never panics
+
   count = (2 * radius + 1) * (2 * radius + 1)
   var sums = move_down(slides, 0, edit columns)
   mixer.fill(batch, edit out, x => {
@@ -208,6 +230,9 @@ inline fn ahead_by(distance: Int, words: Words, next: Words) -> Words {
 //
 // For each block, the state has the even columns' remainders, the odd columns' and then the means.
 fn start_remainders(radius: Radius, edit columns: [u8]) {
+  proved require radius <= max_narrow_radius and columns.size % (3 * block_size) == 0
+  claim never panics
+
   start = bytes_of([i16((2 * radius + 1).pow(2)); 32])
   for at in 0..columns.size by 3 * block_size {
     store(edit columns, at, start)
@@ -226,6 +251,10 @@ simd fn total_changes(
   edit totals: [u8],
 ) {
   require leaving.size == entering.size, totals.size == 2 * entering.size
+  proved require row < batch_rows
+    and entering.size % block_size == 0
+    and entering.size <= 2 * geometry.max_side
+  claim never panics
 
   var earlier = [[i16(0); 32]; 6]
   for x in 0..entering.size by block_size {
@@ -309,6 +338,12 @@ simd fn update_means(
   edit columns: [u8],
   edit out: [u8],
 ) {
+  proved require batch.fits(out.size) and mixer.has_room(batch.width)
+  proved require max_small_radius < radius <= max_narrow_radius
+  proved require totals.size >= line_size(radius, batch.width)
+    and columns.size >= 3 * padded(radius, batch.width)
+  claim never panics
+
   size = padded(radius, batch.width)
   divisor = NarrowDivisor(radius)
   mixer.fill(batch, edit out, x => {
@@ -358,6 +393,8 @@ inline fn interleaved(even: Words, odd: Words) -> Block {
 simd fn total_columns(entering: [u8], leaving: [u8], edit columns: [u8], edit totals: [u32]) {
   require leaving.size == entering.size, totals.size == entering.size
   require columns.size == 4 * entering.size
+  proved require entering.size % 16 == 0
+  claim never panics
 
   var earlier = [[u32(0); 16]; 5]
   for x in 0..entering.size by 16 {
@@ -398,6 +435,10 @@ simd fn add_to_columns(row: [u8], edit columns: [u8]) {
 }
 
 simd fn write_wide_means(radius: Radius, totals: [u32], width: Position, edit row: [u8]) {
+  proved require totals.size >= width + 2 * radius + block_size
+    and row.size >= width.round_up(block_size)
+  claim never panics
+
   side = 2 * radius + 1
   divisor = Divisor(side * side)
   for x in 0..width by block_size {

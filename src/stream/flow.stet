@@ -1,5 +1,5 @@
 // Streams one tile through a pipeline.
-import ../geometry { Region, Side, Span }
+import ../geometry { Channels, Position, Region, Side, Span }
 import ../pass { Pictures }
 import ../view { View }
 import ./blur_rows
@@ -7,7 +7,7 @@ import ./box_rows
 import ./mix_rows { Mixer }
 import ./pipeline { Capacity, Pipeline, Station }
 import ./planes
-import ./ring { Batch, Lookahead, batch_rows }
+import ./ring { Batch, Lookahead, Window, batch_rows, overread }
 import ./progress { Progress, Timing, progress_bytes }
 import ./shrink_rows
 
@@ -88,8 +88,10 @@ pub fn run_tile(
   edit out: [u8],
 ) {
   proved require scratch.suits(pipeline) and scratch.capacity.takes(tile, pipeline.shape())
+  proved require out.size >= tile.stretch(pipeline.shape())
   claim scratch.suits(pipeline) and scratch.capacity == old scratch.capacity
   claim terminates
+  claim never panics except [Pictures.view]
 
   count = scratch.channels.size()
   for channel in 0..pipeline.stations[0].shape.channels by count {
@@ -110,19 +112,24 @@ fn sweep(
   edit out: [u8],
 ) {
   proved require scratch.suits(pipeline) and scratch.capacity.takes(tile, pipeline.shape())
+  proved require out.size >= tile.stretch(pipeline.shape())
+  proved require scratch.channels.end <= pipeline.shape().channels
   claim scratch.suits(pipeline) and scratch.capacity == old scratch.capacity
   claim terminates
+  claim never panics except [Pictures.view]
 
   stations = pipeline.stations
   timing = Timing.of(stations, tile)
   var tick = timing.start(pipeline, edit scratch.progress)
   while not scratch.progress[stations.size - 1].is_done() {
     decreases timing.last_tick() - tick
+    invariant scratch.channels == old scratch.channels
     invariant scratch.suits(pipeline) and scratch.capacity == old scratch.capacity
     invariant timing.have_reached(scratch.progress, stations, tick, 0)
 
     proof progress.ends_in_time(pipeline, timing, scratch.progress[stations.size - 1], tick)
     for index, station in stations {
+      invariant scratch.channels == old scratch.channels
       invariant scratch.suits(pipeline) and scratch.capacity == old scratch.capacity
       invariant timing.have_reached(scratch.progress, stations, tick, index)
 
@@ -132,21 +139,9 @@ fn sweep(
         continue
       }
 
-      prove every link in station.links {
-        scratch.progress[link.index].is_ready_for(own, link)
-      } by {
-        progress.sources_are_ready(
-          pipeline,
-          timing,
-          scratch.capacity,
-          index,
-          link,
-          own,
-          scratch.progress[link.index],
-          tick,
-        )
-      }
-
+      proof progress.due_batch_is_ready(
+        pipeline, timing, scratch.capacity, scratch.progress, index, tick,
+      )
       scratch.make_batch(pipeline, index, pictures)
       if own.is_wanted() {
         if station.margin > 0 { scratch.repeat_edges(station, own) }
@@ -160,17 +155,25 @@ fn sweep(
   }
 }
 
-fn Scratch.make_batch(edit self, pipeline: Pipeline, index: Size, pictures: Pictures) {
-  proved require @suits(pipeline) and index < @progress.size
-  proved require every link in pipeline.stations[index].links {
-    @progress[link.index].is_ready_for(@progress[index], link)
-  }
+// The station's ring is among the samples, and the channels that are going through are its own.
+spec fn Scratch.has_ring(self, station: Station, own: Progress) -> Bool {
+  own.is_placed(station, @capacity)
+    and not own.is_done()
+    and own.ring.end <= @samples.size
+    and @channels.size() == @capacity.planes
+    and @channels.end <= station.shape.channels
+}
 
-  proved require @progress[index].is_started(pipeline.stations[index])
+fn Scratch.make_batch(edit self, pipeline: Pipeline, index: Size, pictures: Pictures) {
+  proved require @suits(pipeline) and @channels.end <= pipeline.shape().channels
+  proved require progress.can_make_batch(@progress, pipeline.stations, @capacity, index)
+  claim never panics except [Pictures.view]
 
   (station, own) = (pipeline.stations[index], @progress[index])
-  (columns, ring, at) = (own.region.columns, own.ring, own.batch_offset())
-  if station.work is :fetch(place) { return @fetch(pictures.at(place), station, own) }
+  (columns, ring) = (own.region.columns, own.ring)
+  if station.work is :fetch(place) {
+    return @fetch(pictures.view(place, station.shape), station, own)
+  }
 
   var batch = Batch {
     y: own.y,
@@ -181,47 +184,98 @@ fn Scratch.make_batch(edit self, pipeline: Pipeline, index: Size, pictures: Pict
   }
 
   (first, last) = (station.links[0], station.links[station.links.size - 1])
+  (from, other) = (@progress[first.index], @progress[last.index])
+  source_width = from.region.columns.end - columns.start * first.footprint.scale
   count = @channels.size()
+  proof progress.needs_grow_with_width(station, batch.width, station.widest(@capacity))
+  prove from.ring.end <= ring.start and other.ring.end <= ring.start
+  prove has_lines(station, batch.width, source_width, @line.size, @sums.size)
+  prove ring.state_size >= station.state_size(batch.width) and batch.fits(batch_rows * ring.pitch)
   @samples.edit_split(ring.start, (edit earlier, edit later) => {
     for plane in 0..count {
+      invariant batch.y == own.y
+        and batch.width == columns.size()
+        and batch.pitch == ring.pitch
+        and batch.is_wanted == own.is_wanted()
+
       if station.share is some(share) {
         batch.ahead =
           lookahead(pipeline, @progress[0], pictures, share * count + plane, count, batch.width)
       }
 
-      source = @progress[first.index].window(earlier, plane, first, own)
+      source = from.window(earlier, plane, first, own)
       mixer = if station.mix.is_needed() and batch.is_wanted {
-        Mixer(station.mix, @progress[last.index].window(earlier, plane, last, own), own.y)
+        Mixer(station.mix, other.window(earlier, plane, last, own), own.y)
       } else {
         mix_rows.no_mixer
       }
 
-      later.edit_split(at - ring.start + plane * ring.plane_size(), (edit states, edit out) => {
+      // A filter gets just its own state and the batch's own rows, so it can't spoil any others.
+      prove (plane + 1) * ring.state_size <= count * ring.state_size
+      later.edit_split(own.row_offset(plane, 0) - ring.start, (edit states, edit rows) => {
         edit state = states.chunk(plane, ring.state_size)
-        match station.work {
-          :fetch(_) | :unchanged => mix_rows.mix_source(source, mixer, batch, edit out)
-          :blur(taps) =>
-            blur_rows.blur(taps, source, mixer, batch, edit state, edit @line, edit out)
-          :box_blur(radius) => {
-            box_rows.blur(
-              radius,
-              source,
-              mixer,
-              batch,
-              edit state,
-              edit @line,
-              edit @sums,
-              edit out,
-            )
-          }
-          :shrink(factor) => {
-            source_width = @progress[first.index].region.columns.end - columns.start * factor
-            shrink_rows.reduce(factor, source, source_width, batch, edit @sums, edit out)
-          }
-        }
+        edit out = rows[..batch_rows * ring.pitch]
+        make_plane(
+          station,
+          source,
+          source_width,
+          mixer,
+          batch,
+          edit state,
+          edit @line,
+          edit @sums,
+          edit out,
+        )
       })
     }
   })
+}
+
+spec fn has_lines(
+  station: Station,
+  width: Position,
+  source_width: Position,
+  bytes: Int,
+  sums: Int,
+) -> Bool {
+  bytes >= station.line_size(width) and match station.work {
+    :box_blur(radius) => sums >= box_rows.sums_size(radius, width)
+    :shrink(factor) => sums >= shrink_rows.line_size(factor, width, source_width)
+    :fetch(_) | :blur(_) | :unchanged => true
+  }
+}
+
+inline fn make_plane(
+  station: Station,
+  source: Window,
+  source_width: Position,
+  mixer: Mixer,
+  batch: Batch,
+  edit state: [u8],
+  edit line: [u8],
+  edit sums: [u32],
+  edit out: [u8],
+) {
+  spec footprint = station.work.footprint()
+  proved require station.has_its_links() and batch.fits(out.size) and mixer.has_room(batch.width)
+  proved require source.has_rows(
+    batch.y * footprint.scale + station.work.oldest_row(),
+    (batch.y + batch_rows) * footprint.scale + footprint.halo,
+  )
+  proved require (batch.width - 1) * footprint.scale < source_width
+  proved require source.room()
+    >= min(batch.width * footprint.scale, source_width) + 2 * footprint.halo + overread
+  proved require state.size >= station.state_size(batch.width)
+    and has_lines(station, batch.width, source_width, line.size, sums.size)
+  claim never panics
+
+  match station.work {
+    :fetch(_) | :unchanged => mix_rows.mix_source(source, mixer, batch, edit out)
+    :blur(taps) => blur_rows.blur(taps, source, mixer, batch, edit state, edit line, edit out)
+    :box_blur(radius) =>
+      box_rows.blur(radius, source, mixer, batch, edit state, edit line, edit sums, edit out)
+    :shrink(factor) => shrink_rows.reduce(factor, source, source_width, batch, edit sums, edit out)
+  }
 }
 
 // Divides the first station's next rows into a part for each plane of each station that prefetches.
@@ -229,15 +283,19 @@ fn lookahead(
   pipeline: Pipeline,
   first: Progress,
   pictures: Pictures,
-  part: Size,
-  plane_count: Side,
+  part: Int,
+  plane_count: Channels,
   width: Side,
 ) -> Lookahead {
+  proved require first.region.is_part_of(pipeline.stations[0].shape)
+    and 0 <= part < pipeline.shares * plane_count
+  claim never panics except [Pictures.view]
+
   (station, columns) = (pipeline.stations[0], first.region.columns)
   :fetch(place) = station.work else panic("the first station has nothing to read but a picture")
   if first.is_done() { return Lookahead {} }
   size = (columns.size() * station.shape.channels).ceil_div(pipeline.shares * plane_count)
-  row = View.whole(pictures.at(place), station.shape).starting_at(columns, max(first.y, 0))
+  row = pictures.view(place, station.shape).starting_at(columns, max(first.y, 0))
   Lookahead {
     samples: row[min(part * size, row.size)..],
     stride: station.shape.row_size(),
@@ -245,11 +303,17 @@ fn lookahead(
   }
 }
 
-fn Scratch.fetch(edit self, picture: [u8], station: Station, own: Progress) {
+fn Scratch.fetch(edit self, picture: View, station: Station, own: Progress) {
+  proved require @has_ring(station, own) and own.is_wanted()
+  proved require picture.is_sound()
+    and picture.shape == station.shape
+    and picture.region == Region.whole(station.shape)
+  claim never panics
+
   (shape, rows) = (station.shape, own.batch_span())
   for y in rows.start..rows.end {
-    edit row = @samples[own.batch_offset() + (y - own.y) * own.ring.pitch..]
-    pixels = View.whole(picture, shape).row(own.region.columns, y)
+    edit row = @samples[own.row_offset(0, y - own.y)..]
+    pixels = picture.row(own.region.columns, y)
     if @channels.size() == shape.channels {
       planes.split(pixels, shape.channels, edit row, own.ring.plane_size())
     } else {
@@ -260,11 +324,14 @@ fn Scratch.fetch(edit self, picture: [u8], station: Station, own: Progress) {
 
 // Where a tile touches a side of the picture, fills the batch's margins with its nearest pixels.
 fn Scratch.repeat_edges(edit self, station: Station, own: Progress) {
+  proved require @has_ring(station, own)
+  claim never panics
+
   (columns, margin) = (own.region.columns, station.margin)
   if columns.start > 0 and columns.end < station.shape.width { return }
   for plane in 0..@channels.size() {
     for i in 0..batch_rows {
-      start = own.batch_offset() + plane * own.ring.plane_size() + i * own.ring.pitch
+      start = own.row_offset(plane, i)
       end = start + columns.size()
       (leftmost, rightmost) = (@samples[start], @samples[end - 1])
       if columns.start == 0 { @samples[start - margin..start].fill(leftmost) }
@@ -274,11 +341,16 @@ fn Scratch.repeat_edges(edit self, station: Station, own: Progress) {
 }
 
 fn Scratch.deliver(self, station: Station, own: Progress, edit out: [u8]) {
+  proved require @has_ring(station, own)
+    and own.is_wanted()
+    and out.size >= own.region.stretch(station.shape)
+  claim never panics
+
   (shape, rows) = (station.shape, own.batch_span())
   for y in rows.start..rows.end {
     start = (y - own.region.rows.start) * shape.row_size()
     edit pixels = out[start..start + own.region.columns.size() * shape.channels]
-    row = @samples[own.batch_offset() + (y - own.y) * own.ring.pitch..]
+    row = @samples[own.row_offset(0, y - own.y)..]
     if @channels.size() == shape.channels {
       planes.join(row, own.ring.plane_size(), shape.channels, edit pixels)
     } else {

@@ -1,5 +1,6 @@
 // Blends and sharpens, which mix a filter's result with another picture. They're done to each block
 // while it's still in a register, so that the unmixed result never goes to memory.
+import ../geometry
 import ../mixing { Percent, Strength, exact_blend, exact_sharpen }
 import ./blocks {
   Block, Offset, Words, alternating, block_size, half_of, load, load_rows, scaled, store,
@@ -95,10 +96,19 @@ pub fn Mix.is_needed(self) -> Bool { @kind != :keep }
 // A mix, and the other picture's rows for one batch.
 pub data Mixer { mix: Mix, samples: [u8], rows: [Offset; 4] }
 
+pub spec fn Mixer.has_room(self, width: Int) -> Bool {
+  not @mix.is_needed() or every row in @rows { row + width.round_up(block_size) <= @samples.size }
+}
+
 pub const no_mixer = Mixer { mix: no_mix, samples: [], rows: [0; 4] }
 
 pub fn Mixer.new(mix: Mix, other: Window, y: Int) -> Mixer {
   proved require other.has_rows(y, y + batch_rows)
+  proved require y.abs() <= 2 * geometry.max_side and other.room() >= 0
+  claim never panics
+  claim every width in 0..=geometry.max_side {
+    if other.room() >= width + block_size { result.has_room(width) }
+  }
 
   Mixer { mix, samples: other.samples, rows: other.offsets<4>(y) }
 }
@@ -109,6 +119,7 @@ pub inline fn Mixer.fill(self, batch: Batch, edit out: [u8], make: fn(Offset) ->
   match @mix.kind {
     :keep => {
       for x in 0..batch.width by block_size {
+        prove x + block_size <= batch.width.round_up(block_size)
         made = make(x)
         for i in 0..batch_rows { store(edit out, i * batch.pitch + x, made[i]) }
       }
@@ -130,6 +141,7 @@ inline fn Mixer.fill_by(
   mix: fn(Block, Block) -> Block,
 ) {
   for x in 0..batch.width by block_size {
+    prove x + block_size <= batch.width.round_up(block_size)
     made = make(x)
     for i in 0..batch_rows {
       store(edit out, i * batch.pitch + x, mix(load(@samples, @rows[i] + x), made[i]))
@@ -140,6 +152,9 @@ inline fn Mixer.fill_by(
 // Mixes a source as it is.
 pub simd fn mix_source(source: Window, mixer: Mixer, batch: Batch, edit out: [u8]) {
   proved require source.has_rows(batch.y, batch.y + batch_rows)
+  proved require batch.fits(out.size) and mixer.has_room(batch.width)
+  proved require source.room() >= batch.width + block_size
+  claim never panics
 
   rows = source.offsets<4>(batch.y)
   mixer.fill(batch, edit out, x => load_rows(source.samples, rows, x))

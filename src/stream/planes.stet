@@ -5,6 +5,10 @@ import ./blocks { Offset, block_size, load, store }
 
 // Each channel's samples go `spacing` after those of the one before.
 pub fn split(pixels: [u8], channels: Channels, edit planes: [u8], spacing: Offset) {
+  proved require pixels.size % channels == 0
+    and planes.size >= (channels - 1) * spacing + pixels.size / channels
+  claim never panics
+
   match channels {
     1 => split_pixels<1>(pixels, edit planes, spacing)
     2 => split_pixels<2>(pixels, edit planes, spacing)
@@ -14,6 +18,10 @@ pub fn split(pixels: [u8], channels: Channels, edit planes: [u8], spacing: Offse
 }
 
 pub fn join(planes: [u8], spacing: Offset, channels: Channels, edit pixels: [u8]) {
+  proved require pixels.size % channels == 0
+    and planes.size >= (channels - 1) * spacing + pixels.size / channels
+  claim never panics
+
   match channels {
     1 => join_pixels<1>(planes, spacing, edit pixels)
     2 => join_pixels<2>(planes, spacing, edit pixels)
@@ -24,6 +32,10 @@ pub fn join(planes: [u8], spacing: Offset, channels: Channels, edit pixels: [u8]
 
 // Here and below, if a row isn't a whole number of blocks, its last one overlaps the one before.
 simd fn split_pixels<channels>(pixels: [u8], edit planes: [u8], spacing: Offset) {
+  proved require pixels.size % channels == 0
+    and planes.size >= (channels - 1) * spacing + pixels.size / channels
+  claim never panics
+
   width = pixels.size / channels
   if width < block_size {
     for c in 0..channels {
@@ -49,6 +61,10 @@ simd fn split_pixels<channels>(pixels: [u8], edit planes: [u8], spacing: Offset)
 }
 
 simd fn join_pixels<channels>(planes: [u8], spacing: Offset, edit pixels: [u8]) {
+  proved require pixels.size % channels == 0
+    and planes.size >= (channels - 1) * spacing + pixels.size / channels
+  claim never panics
+
   width = pixels.size / channels
   if width < block_size {
     for c in 0..channels {
@@ -75,6 +91,11 @@ simd fn join_pixels<channels>(planes: [u8], spacing: Offset, edit pixels: [u8]) 
 
 // Copies out just one channel.
 pub fn pick(pixels: [u8], channels: Channels, channel: Size, edit plane: [u8]) {
+  proved require channel < channels <= pixels.size
+    and pixels.size % channels == 0
+    and plane.size >= pixels.size / channels
+  claim never panics
+
   match channels {
     1 => pick_every<1>(pixels[channel..], edit plane)
     2 => pick_every<2>(pixels[channel..], edit plane)
@@ -86,6 +107,11 @@ pub fn pick(pixels: [u8], channels: Channels, channel: Size, edit plane: [u8]) {
 // Writes just one channel. They have to come in order, since the first one clears the others. That
 // spares it a read of fresh memory, which would cost each page a second fault.
 pub fn place(plane: [u8], channels: Channels, channel: Size, edit pixels: [u8]) {
+  proved require channel < channels <= pixels.size
+    and pixels.size % channels == 0
+    and plane.size >= pixels.size / channels
+  claim never panics
+
   match channels {
     1 => place_every<1>(plane, channel == 0, edit pixels[channel..])
     2 => place_every<2>(plane, channel == 0, edit pixels[channel..])
@@ -96,6 +122,9 @@ pub fn place(plane: [u8], channels: Channels, channel: Size, edit pixels: [u8]) 
 
 // The samples may end partway through their last step, so that one is never part of a block.
 simd fn pick_every<step>(samples: [u8], edit plane: [u8]) {
+  proved require plane.size >= samples.size.ceil_div(step)
+  claim never panics
+
   whole = if samples.size / step < block_size { 0 } else { samples.size / step }
   for start in 0..whole by block_size {
     x = min(start, whole - block_size)
@@ -109,6 +138,9 @@ simd fn pick_every<step>(samples: [u8], edit plane: [u8]) {
 }
 
 simd fn place_every<step>(plane: [u8], is_first: Bool, edit samples: [u8]) {
+  proved require plane.size >= samples.size.ceil_div(step)
+  claim never panics
+
   whole = if samples.size / step < block_size { 0 } else { samples.size / step }
   for start in 0..whole by block_size {
     x = min(start, whole - block_size)

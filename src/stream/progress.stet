@@ -2,10 +2,11 @@
 // always in its source's ring.
 part proofs/progress
 
-import ../geometry { Region, Side, Span }
+import ../geometry { Position, Region, Shape, Side, Span }
 import ./blocks { Offset }
+import ./box_rows
 import ./pipeline { Capacity, Link, Pipeline, Ring, Station }
-import ./ring { Window, batch_rows }
+import ./ring { Window, batch_rows, overread }
 
 // A station's progress down the tile. Its next batch starts at row y, goes in that slot of its
 // ring, and is made once the tile's ticks times the station's scale reach `due`.
@@ -22,8 +23,24 @@ pub fn Progress.is_due(self, station: Station, tick: Int) -> Bool {
   @due <= i128(tick) * station.reach.scale and not @is_done()
 }
 
-// Where the next batch goes in the ring's first plane.
-pub fn Progress.batch_offset(self) -> Offset { @ring.first + @slot * @ring.pitch }
+// Where row i of the next batch goes.
+pub fn Progress.row_offset(self, plane: Int, i: Int) -> Offset {
+  proved require @has_plane(plane) and 0 <= i < batch_rows and @slot + batch_rows <= @ring.slots
+  claim result >= @ring.first
+  claim result + (batch_rows - i) * @ring.pitch
+    <= @ring.first + (plane + 1) * @ring.slots * @ring.pitch
+  claim never panics
+
+  prove 0 <= (@slot + i) * @ring.pitch <= @ring.slots * @ring.pitch
+  prove 0
+    <= plane * (@ring.slots * @ring.pitch)
+    <= @ring.end - @ring.first - @ring.slots * @ring.pitch
+  @ring.first + plane * @ring.plane_size() + (@slot + i) * @ring.pitch
+}
+
+pub spec fn Progress.has_plane(self, plane: Int) -> Bool {
+  plane >= 0 and @ring.first + (plane + 1) * @ring.slots * @ring.pitch + overread <= @ring.end
+}
 
 // The rows of the next batch that are part of the tile.
 pub fn Progress.batch_span(self) -> Span {
@@ -36,6 +53,15 @@ pub spec fn Progress.is_started(self, station: Station) -> Bool {
     and @y < @region.rows.end + batch_rows
     and @slot % batch_rows == 0
     and @slot + batch_rows <= @ring.slots
+}
+
+// The station's part of the tile fits in its ring.
+pub spec fn Progress.is_placed(self, station: Station, capacity: Capacity) -> Bool {
+  @ring.suits(station, capacity)
+    and @is_started(station)
+    and @region.is_part_of(station.shape)
+    and @region.columns.size() <= station.widest(capacity)
+    and every plane in 0..capacity.planes { @has_plane(plane) }
 }
 
 // `ticks_per_batch` is for the last station. Those before a shrink take fewer.
@@ -88,6 +114,7 @@ pub spec fn Timing.have_reached(
 pub fn Timing.start(self, pipeline: Pipeline, edit all: [Progress]) -> Int {
   proved require all.size == pipeline.stations.size and @tile.is_part_of(pipeline.shape())
   proved require every own in all { own.ring.slots >= batch_rows }
+  claim never panics
   claim @have_reached(all, pipeline.stations, result, 0)
   claim every index, own in all { own.ring == (old all)[index].ring }
 
@@ -117,6 +144,9 @@ spec fn Timing.is_at_top(self, own: Progress, station: Station) -> Bool {
 
 fn Timing.at_top(self, station: Station, ring: Ring) -> Progress {
   proved require ring.slots >= batch_rows
+  proved require @tile.rows.start * station.reach.scale <= geometry.max_side
+  claim result.due.abs() <= 1 << 48
+  claim never panics
   claim result.ring == ring and @is_at_top(result, station)
 
   region = station.reach.region(@tile, station.shape)
@@ -133,6 +163,8 @@ pub fn Progress.advanced(
 ) -> Progress {
   proved require timing.has_reached(self, station, tick - 1) and @is_due(station, tick)
   proved require station.reach.scale <= timing.ticks_per_batch and @ring.slots % batch_rows == 0
+  proved require timing.tile.rows.start * station.reach.scale <= geometry.max_side
+  claim never panics
   claim timing.has_reached(result, station, tick) and result.ring == @ring
 
   Progress {
@@ -154,7 +186,8 @@ spec fn Progress.holds(self, y: Int) -> Bool {
 pub spec fn Progress.is_ready_for(self, reader: Progress, link: Link) -> Bool {
   (scale, halo) = (link.footprint.scale, link.footprint.halo)
   is_read = reader.is_wanted() or halo > 0
-  @slot < @ring.slots
+  @y.abs() <= 2 * geometry.max_side
+    and @slot < @ring.slots
     and @region.rows.size() > 0
     and if is_read {
       @holds(reader.y * scale + link.oldest) and @holds((reader.y + batch_rows) * scale + halo - 1)
@@ -163,9 +196,46 @@ pub spec fn Progress.is_ready_for(self, reader: Progress, link: Link) -> Bool {
     }
 }
 
+// How many of this station's columns a reader takes in, with those in the margins.
+pub spec fn Progress.width_for(self, reader: Progress, link: Link) -> Int {
+  (columns, scale) = (reader.region.columns, link.footprint.scale)
+  min(columns.size() * scale, @region.columns.end - columns.start * scale) + 2 * link.footprint.halo
+}
+
+// Those columns are all in one of the ring's rows or its margins.
+pub spec fn Progress.has_columns_for(self, reader: Progress, link: Link) -> Bool {
+  (columns, scale) = (reader.region.columns, link.footprint.scale)
+  left = columns.start * scale - link.footprint.halo - @region.columns.start
+  @ring.first + left >= @ring.start
+    and left + @width_for(reader, link) <= @ring.pitch
+    and (columns.end - 1) * scale < @region.columns.end
+    and columns.size() > 0
+}
+
+// All that the station's next batch reads is there, and there's room for what it makes.
+pub spec fn can_make_batch(
+  all: [Progress],
+  stations: [Station],
+  capacity: Capacity,
+  index: Size,
+) -> Bool {
+  all.size == stations.size
+    and index < all.size
+    and not all[index].is_done()
+    and (every i, own in all { own.is_placed(stations[i], capacity) })
+    and every link in stations[index].links {
+      link.index < index
+        and all[link.index].is_ready_for(all[index], link)
+        and all[link.index].has_columns_for(all[index], link)
+    }
+}
+
 // Returns a plane of this station's ring, for the next batch of one of its readers.
 pub fn Progress.window(self, samples: [u8], plane: Int, link: Link, reader: Progress) -> Window {
   proved require @is_ready_for(reader, link) and (reader.is_wanted() or link.footprint.halo > 0)
+  proved require @has_columns_for(reader, link) and @has_plane(plane) and samples.size >= @ring.end
+  claim result.room() >= @width_for(reader, link) + overread
+  claim never panics
   claim result.has_rows(
     reader.y * link.footprint.scale + link.oldest,
     (reader.y + batch_rows) * link.footprint.scale + link.footprint.halo,

@@ -26,6 +26,14 @@ pub data Batch {
   ahead: Lookahead = Lookahead {},
 }
 
+// The batch's rows fit in this many samples, in whole blocks.
+pub spec fn Batch.fits(self, size: Int) -> Bool {
+  @y.abs() <= 2 * geometry.max_side
+    and 1 <= @width <= geometry.max_side
+    and @width.round_up(block_size) <= @pitch
+    and batch_rows * @pitch <= size
+}
+
 // One plane of a source's ring, as its reader sees it.
 pub data Window {
   samples: [u8],
@@ -49,6 +57,9 @@ pub spec fn Window.is_sound(self) -> Bool {
     and @rows.size() <= @slots
 }
 
+// How many samples can be read from the start of any row.
+pub spec fn Window.room(self) -> Int { @samples.size - @left - (@slots - 1) * @pitch }
+
 // The rows from `top` up to `bottom` have been made, and haven't been overwritten since. One that's
 // beyond all of the source's rows stands for the nearest of them.
 pub spec fn Window.has_rows(self, top: Int, bottom: Int) -> Bool {
@@ -59,12 +70,16 @@ pub spec fn Window.has_rows(self, top: Int, bottom: Int) -> Bool {
 
 // Returns where a row starts in the samples. Rows beyond the picture repeat its first or last one.
 inline fn Window.offset(self, y: Int) -> Offset {
+  proved require @is_sound()
+  claim result + @room() <= @samples.size
+
   slot = y.clamp(@rows.start, @rows.end - 1) - @origin
   @left + (if slot < 0 { slot + @slots } else { slot }) * @pitch
 }
 
 pub inline fn Window.row(self, y: Int) -> [u8] {
   proved require @has_rows(y, y + 1)
+  claim result.size >= @room()
 
   @samples[@offset(y)..]
 }
@@ -72,6 +87,7 @@ pub inline fn Window.row(self, y: Int) -> [u8] {
 // Returns the offsets of the rows from y on. The last `spare` of them may be those of other rows.
 pub inline fn Window.offsets<count>(self, y: Int, spare: Int = 0) -> [Offset; count] {
   proved require @has_rows(y, y + count - spare)
+  claim every offset in result { offset + @room() <= @samples.size }
 
   var offsets = [Offset(0); count]
   for i in 0..count { offsets[i] = @offset(y + i) }

@@ -6,7 +6,7 @@ import ../shrink { Factor }
 import ./blocks {
   Block, Sums, add_quads, alternating, block_size, load, repeated, scaled, store, weigh_pairs,
 }
-import ./ring { Batch, Window, batch_rows }
+import ./ring { Batch, Window, batch_rows, overread }
 
 // Returns the room for the columns' sums and the squares' sums.
 pub fn line_size(factor: Factor, width: Position, source_width: Position) -> Size {
@@ -23,6 +23,10 @@ pub fn reduce(
   edit out: [u8],
 ) {
   proved require source.has_rows(batch.y * factor, (batch.y + batch_rows) * factor)
+  proved require batch.fits(out.size) and (batch.width - 1) * factor < source_width
+  proved require source.room() >= min(batch.width * factor, source_width) + overread
+  proved require line.size >= line_size(factor, batch.width, source_width)
+  claim never panics
 
   full_width = min(source_width / factor, batch.width)
   for i in 0..batch_rows {
@@ -62,6 +66,9 @@ fn write_means(
   edit means: [u8],
 ) {
   proved require source.has_rows(top, top + height)
+  proved require 0 <= top <= geometry.max_side and source.room() >= means.size * width
+  proved require line.size >= means.size * width + means.size
+  claim never panics
 
   split = means.size * width
   end = split + means.size
@@ -72,6 +79,10 @@ fn write_means(
 }
 
 simd fn halve(upper: [u8], lower: [u8], width: Position, edit row: [u8]) {
+  proved require min(upper.size, lower.size) >= 2 * width + overread
+    and row.size >= width.round_up(block_size)
+  claim never panics
+
   for x in 0..width by block_size {
     store(edit row, x, halved(upper[2 * x..][..128], lower[2 * x..][..128]))
   }
@@ -100,6 +111,9 @@ inline fn halved(upper: [u8], lower: [u8]) -> Block {
 // Gives each square a lane of four samples in each of its rows.
 simd fn shrink_small<factor>(source: Window, top: Int, width: Position, edit row: [u8]) {
   proved require source.has_rows(top, top + factor)
+  proved require 0 <= top <= geometry.max_side and source.room() >= factor * width + overread
+  proved require row.size >= width.round_up(block_size)
+  claim never panics
 
   rows = source.offsets<factor>(top)
   ones = repeated(0x0101_0101 >> (8 * (4 - factor)))

@@ -15,7 +15,7 @@ pub proof fn ends_in_time(line: Pipeline, timing: Timing, last: Progress, tick: 
 
 // When a station's batch is due, each of its sources has just made the last rows that it reads, and
 // its ring still has the first.
-pub proof fn sources_are_ready(
+proof fn rows_are_ready(
   line: Pipeline,
   timing: Timing,
   capacity: Capacity,
@@ -84,4 +84,99 @@ proof fn batches_keep_step(
   prove (batches + 1) * factor * period
     <= tick * scale * factor
     < ((batches + 1) * factor + 1) * period
+}
+
+pub proof fn due_batch_is_ready(
+  line: Pipeline,
+  timing: Timing,
+  capacity: Capacity,
+  all: [Progress],
+  index: Size,
+  tick: Int,
+) {
+  require index < all.size, timing.have_reached(all, line.stations, tick, index)
+  require capacity.takes(timing.tile, line.shape())
+  require every station in line.stations { station.reach.scale <= timing.ticks_per_batch }
+  require every i, own in all { own.ring.suits(line.stations[i], capacity) }
+  require all[index].due <= tick * line.stations[index].reach.scale, not all[index].is_done()
+  claim can_make_batch(all, line.stations, capacity, index)
+  claim timing.tile.rows.start * line.stations[index].reach.scale <= geometry.max_side
+  claim if index == all.size - 1 { all[index].region == timing.tile }
+
+  prove every i, own in all {
+    own.is_placed(line.stations[i], capacity)
+      and own.region == line.stations[i].reach.region(timing.tile, line.stations[i].shape)
+  } by {
+    part_is_placed(
+      timing,
+      capacity,
+      line.shape(),
+      own,
+      line.stations[i],
+      if i < index { tick } else { tick - 1 },
+    )
+  }
+
+  prove every link in line.stations[index].links {
+    link.index < index
+      and all[link.index].is_ready_for(all[index], link)
+      and all[link.index].has_columns_for(all[index], link)
+  } by {
+    rows_are_ready(line, timing, capacity, index, link, all[index], all[link.index], tick)
+    pipeline.halos_cover_every_link(line, timing.tile, index, link)
+    columns_are_ready(
+      line.stations[index],
+      line.stations[link.index],
+      link,
+      capacity,
+      all[index],
+      all[link.index],
+    )
+  }
+
+  prove line.stations[index].reach.connects(line.shape(), line.stations[index].shape)
+}
+
+proof fn part_is_placed(
+  timing: Timing,
+  capacity: Capacity,
+  shape: Shape,
+  own: Progress,
+  station: Station,
+  tick: Int,
+) {
+  require timing.has_reached(own, station, tick), own.ring.suits(station, capacity)
+  require capacity.takes(timing.tile, shape), station.reach.connects(shape, station.shape)
+  claim own.is_placed(station, capacity)
+    and own.region == station.reach.region(timing.tile, station.shape)
+
+  geometry.tile_needs_a_part(station.reach, timing.tile, shape, station.shape)
+}
+
+proof fn columns_are_ready(
+  reader: Station,
+  maker: Station,
+  link: Link,
+  capacity: Capacity,
+  own: Progress,
+  source: Progress,
+) {
+  require own.is_placed(reader, capacity), source.is_placed(maker, capacity)
+  require maker.serves(reader.reach, reader.shape, link.footprint),
+    maker.keeps_for(reader.reach, link)
+  require source.region.covers(link.footprint.region(own.region, maker.shape))
+  claim source.has_columns_for(own, link)
+
+  spec (columns, scale) = (own.region.columns, link.footprint.scale)
+  prove columns.start * scale <= (columns.end - 1) * scale < maker.shape.width
+}
+
+// Room for the widest tile is room for any.
+pub proof fn needs_grow_with_width(station: Station, width: Position, widest: Position) {
+  require width <= widest
+  claim station.state_size(width) <= station.state_size(widest)
+  claim station.line_size(width) <= station.line_size(widest)
+  claim if station.work is :box_blur(radius) {
+    box_rows.sums_size(radius, width) <= box_rows.sums_size(radius, widest)
+  }
 }
