@@ -80,11 +80,16 @@ pub fn ScratchSizes.bytes(self) -> Int { @buffers.sum() + 2 * @lines.narrow + 4 
 // What a thread reuses for all of its tiles in one pass.
 pub data Scratch { buffers: List<List<u8>>, lines: Lines }
 
+pub spec fn Scratch.bytes(self) -> Int {
+  @buffers.sum(buffer => Int(buffer.size)) + 2 * @lines.narrow.size + 4 * @lines.wide.size
+}
+
 pub fn Scratch.new(sizes: ScratchSizes) -> Scratch {
   claim result.buffers.size == sizes.buffers.size
   claim every i, buffer in result.buffers { buffer.size == sizes.buffers[i] }
   claim result.lines.narrow.size == sizes.lines.narrow
     and result.lines.wide.size == sizes.lines.wide
+  claim if sizes.bytes() returns counted { result.bytes() == counted }
 
   Scratch {
     buffers: sizes.buffers.map(size => List.filled(size, u8(0))),
@@ -92,21 +97,60 @@ pub fn Scratch.new(sizes: ScratchSizes) -> Scratch {
   }
 }
 
+// The last pass makes the output, which is the caller's. The others each store a stage.
+pub fn stored_size(passes: [Pass], i: Size) -> Size {
+  require i < passes.size
+
+  if i == passes.size - 1 { 0 } else { passes[i].shape.sample_count() }
+}
+
+// No stored stage has a number as high as this.
+pub fn stage_count(passes: [Pass]) -> Size { passes.last()?.stage else 0 }
+
+// How many bytes of a stage are stored once `count` passes have run.
+pub spec fn kept_size(passes: [Pass], count: Int, stage: Int) -> Int {
+  if count <= 0 or count > passes.size { return 0 }
+  latest = passes[count - 1]
+  if latest.releases.any(released => released == stage) { return 0 }
+  if latest.stage == stage {
+    latest.shape.sample_count()
+  } else {
+    kept_size(passes, count - 1, stage)
+  }
+}
+
+pub spec fn kept_bytes(passes: [Pass], count: Int) -> Int {
+  range_list(0, stage_count(passes)).sum(stage => kept_size(passes, count, stage))
+}
+
 // Returns how many bytes of stored stages are held during each pass, counting the one that it's
-// making. The last pass makes the output, which is the caller's.
+// making.
 pub fn stored_bytes(passes: [Pass]) -> List<Int> {
   claim result.size == passes.size
+  claim every i, bytes in result { bytes == kept_bytes(passes, i) + stored_size(passes, i) }
 
-  var totals = List<Int>(), sizes = Map<Size, Size>(), held = 0
+  var totals = List<Int>(), sizes = List<Size>.filled(stage_count(passes), 0), held = 0
   for i, pass in passes {
-    if i < passes.size - 1 {
-      sizes[pass.stage] = pass.shape.sample_count()
-      held += pass.shape.sample_count()
+    invariant totals.size == i and sizes.size == stage_count(passes) and held == sizes.sum()
+    invariant every done, bytes in totals {
+      bytes == kept_bytes(passes, done) + stored_size(passes, done)
     }
 
-    totals.push(held)
-    for stage in pass.releases {
-      held -= sizes.get(stage) else panic("a stage is stored before it's released")
+    invariant every stage, size in sizes { size == kept_size(passes, i, stage) }
+
+    prove held == kept_bytes(passes, i)
+    totals.push(held + stored_size(passes, i))
+    if i == passes.size - 1 { break }
+    held += pass.shape.sample_count() - replace(edit sizes[pass.stage], pass.shape.sample_count())
+    spec made = sizes
+    for done, stage in pass.releases {
+      invariant sizes.size == made.size and held == sizes.sum()
+      invariant every other, size in sizes {
+        size
+          == if pass.releases[..done].any(released => released == other) { 0 } else { made[other] }
+      }
+
+      held -= replace(edit sizes[stage], 0)
     }
   }
 

@@ -12,18 +12,18 @@ pub type Place = input(Size) | stored(Size) | step(Size)
 pub data Source { shape: Shape, place: Place }
 
 // The whole pictures that a pass can read. Stored ones are found by their stage's number.
-pub data Pictures { inputs: [[u8]], stored: read Map<Size, List<u8>> }
+pub data Pictures { inputs: [[u8]], stored: [List<u8>] }
 
 pub fn Pictures.view(self, place: Place, shape: Shape) -> View {
   claim result.shape == shape and result.region == Region.whole(shape) and result.is_sound()
 
   samples = match place {
     :input(number) => @inputs[number]
-    :stored(stage) => @stored.get(stage) else panic("a stage is kept until its last reader")
+    :stored(stage) => @stored[stage]
     :step(_) => panic("a step doesn't make a whole picture")
   }
 
-  if samples.size != shape.sample_count() { panic("a picture has the size that was planned") }
+  if samples.size != shape.sample_count() { panic("a picture is kept until its last reader") }
   View.whole(samples, shape)
 }
 

@@ -4,11 +4,11 @@ import ./graph { Graph, Node }
 import ./order
 import ./planner { Budget }
 import ./problem { Problem, WrongSize }
-import ./runner { TiledPass }
+import ./runner { Schedule }
 import ./tiling { TileSize }
 
 // If the output is itself an input, there's nothing to do but copy it.
-type Work = passes(List<TiledPass>) | copy_input(Size)
+type Work = passes(Schedule) | copy_input(Size)
 
 // A plan holds no pixels, and can be run any number of times.
 pub type Plan {
@@ -18,6 +18,7 @@ pub type Plan {
   // The most scratch that a run holds at once, over all of its threads.
   pub readonly scratch_bytes: Int,
 }
+  claim if @work is :passes(schedule) { schedule.bytes == @scratch_bytes }
 
 // Plans how to make `output` within scratch_limit bytes, on at most this many threads. The planner
 // chooses the tile's width and height, unless `tile` gives them.
@@ -46,12 +47,13 @@ pub fn Plan.new(
 
   index = graph.index_of(output)
   schedule = planner.schedule(order.stages_of(graph, output), budget)
+  scratch_bytes = schedule.bytes
   work = match graph.stages[index].origin {
     :input(number) => Work.copy_input(number)
-    :filtered(_) => :passes(schedule.passes)
+    :filtered(_) => :passes(schedule)
   }
 
-  Plan { inputs: graph.inputs, work, shape: output.shape, scratch_bytes: schedule.bytes }
+  Plan { inputs: graph.inputs, work, shape: output.shape, scratch_bytes }
 }
 
 // Returns the output's samples. It takes those of each of the graph's inputs, in order.
@@ -73,7 +75,7 @@ pub fn Plan.run_into(self, inputs: [[u8]], edit output: [u8]) fails Problem {
   }
 
   match @work {
-    :passes(passes) => runner.run(passes, @scratch_bytes, inputs, edit output)
+    :passes(schedule) => schedule.run(inputs, edit output)
     :copy_input(number) => output.copy_from(inputs[number])
   }
 }
@@ -102,10 +104,10 @@ fn Plan.check(self, inputs: [[u8]]) fails Problem {
 Plan is Shown {
   fn text(self) -> Text {
     var text = "{@scratch_bytes} bytes of scratch"
-    :passes(passes) = @work else return text
-    for i, tiled in passes {
-      (pass, tiling) = (tiled.pass, tiled.tiling)
-      text.add("\n{if i == passes.size - 1 { "output" } else { "store" }} {pass.shape}")
+    :passes(schedule) = @work else return text
+    for i, pass in schedule.passes {
+      tiling = schedule.tilings[i]
+      text.add("\n{if i == schedule.passes.size - 1 { "output" } else { "store" }} {pass.shape}")
       text.add(
         " in {tiling.width}x{tiling.height} tiles on {tiling.threads.with_noun("thread", "threads")}"
       )

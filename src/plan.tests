@@ -13,10 +13,11 @@ test "a run allocates what its plan says, however many tiles there are" {
   allocated = sim.bytes_allocated(() => plan.run_into([samples[..]], edit result))
 
   // That counts what was freed too, so it's the total over all the passes.
-  :passes(passes) = plan.work else panic("the output is filtered")
-  var planned = passes[..passes.size - 1].sum(tiled => Int(tiled.pass.shape.sample_count()))
-  for tiled in passes {
-    planned += tiled.tiling.threads * memory.thread_bytes(tiled.pass, tiled.tiling)
+  :passes(schedule) = plan.work else panic("the output is filtered")
+  passes = schedule.passes
+  var planned = passes[..passes.size - 1].sum(pass => Int(pass.shape.sample_count()))
+  for i, tiling in schedule.tilings {
+    planned += tiling.threads * memory.thread_bytes(passes[i], tiling)
   }
 
   if passes.size == 1 { expect planned == plan.scratch_bytes }

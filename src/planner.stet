@@ -2,10 +2,10 @@
 // memory and a trip through it, but the halos of the stages before it start again from nothing.
 import ./geometry { Side }
 import ./graph { Stage, is_well_formed }
-import ./memory
-import ./pass
+import ./memory { Tiling }
+import ./pass { Pass }
 import ./problem { Problem }
-import ./runner { TiledPass }
+import ./runner { Schedule }
 import ./tiling { TileSize }
 
 // With up to this many stages between the inputs and the output, every choice of stored stages is
@@ -14,16 +14,16 @@ const max_exhaustive_stages = 12
 
 pub data Budget { bytes: Int, threads: Side, tile: TileSize? }
 
-// `bytes` is the most scratch that's held during any pass.
-pub data Schedule { passes: List<TiledPass>, bytes: Int, time: F64 }
-
 // The stages have to be in the order that they're made, with the output last.
 pub fn schedule(stages: [Stage], budget: Budget) -> Schedule fails Problem {
   proved require is_well_formed(stages)
   claim if succeeds { 0 <= result.bytes <= budget.bytes }
+  claim if succeeds {
+    every chosen in result.tilings { chosen.threads <= budget.threads }
+  }
 
   var is_stored = search(stages, stored => time_for(stages, stored, budget))
-  if schedule_for(stages, is_stored, budget) is none {
+  if draft_for(stages, is_stored, budget) is none {
     is_stored = leanest(stages, budget.tile)
     needed = least_bytes(stages, is_stored, budget.tile)
     if needed > budget.bytes {
@@ -33,41 +33,45 @@ pub fn schedule(stages: [Stage], budget: Budget) -> Schedule fails Problem {
     _ = improve(stages, edit is_stored, stored => time_for(stages, stored, budget))
   }
 
-  schedule_for(stages, is_stored, budget) else panic("a search never leaves a choice that fits")
+  draft =
+    draft_for(stages, is_stored, budget) else panic("a search never leaves a choice that fits")
+  Schedule(draft.passes, draft.tilings)
 }
 
+data Draft { passes: List<Pass>, tilings: List<Tiling>, time: F64 }
+
 // Returns none if a pass doesn't fit beside the stages that are stored while it runs.
-fn schedule_for(stages: [Stage], is_stored: [Bool], budget: Budget) -> Schedule? {
+fn draft_for(stages: [Stage], is_stored: [Bool], budget: Budget) -> Draft? {
   proved require is_well_formed(stages)
-  claim if result is some(found) { 0 <= found.bytes <= budget.bytes }
-  claim if result is some(found) {
-    spec passes = pass.passes_for(stages, is_stored)
-    spec stored_bytes = memory.stored_bytes(passes)
-    found.passes.size == passes.size and every i, tiled in found.passes {
-      spec buffers = tiled.tiling.threads * memory.thread_bytes(tiled.pass, tiled.tiling)
-      stored_bytes[i] + buffers <= found.bytes and tiled.tiling.threads <= budget.threads
-    }
+  claim if result is some(draft) {
+    budget.bytes >= 0
+      and draft.tilings.size == draft.passes.size
+      and every i, chosen in draft.tilings {
+        runner.fits(draft.passes, i, chosen, budget.bytes) and chosen.threads <= budget.threads
+      }
   }
 
   if budget.bytes < 0 { return none }
   passes = pass.passes_for(stages, is_stored)
-  stored_bytes = memory.stored_bytes(passes)
-  var tiled = List<TiledPass>(), bytes = 0, time = 0.0
-  for i, pass in passes {
-    choice = try tiling.choose(pass, budget.bytes - stored_bytes[i], budget.threads, budget.tile)
-    tiled.push(TiledPass { pass, tiling: choice.tiling })
-    bytes = max(bytes, stored_bytes[i] + choice.bytes)
+  var tilings = List<Tiling>(), time = 0.0
+  for i, stored in memory.stored_bytes(passes) {
+    invariant tilings.size == i and every done, chosen in tilings {
+      runner.fits(passes, done, chosen, budget.bytes) and chosen.threads <= budget.threads
+    }
+
+    choice = try tiling.choose(passes[i], budget.bytes - stored, budget.threads, budget.tile)
+    tilings.push(choice.tiling)
     time += choice.time
-      + tiling.stored_byte_time * F64(pass.shape.sample_count()) / F64(choice.tiling.threads)
+      + tiling.stored_byte_time * F64(passes[i].shape.sample_count()) / F64(choice.tiling.threads)
   }
 
-  Schedule { passes: tiled, bytes, time }
+  Draft { passes, tilings, time }
 }
 
 fn time_for(stages: [Stage], is_stored: [Bool], budget: Budget) -> F64 {
   proved require is_well_formed(stages)
 
-  schedule_for(stages, is_stored, budget)?.time else F64.infinity()
+  draft_for(stages, is_stored, budget)?.time else F64.infinity()
 }
 
 fn least_bytes(stages: [Stage], is_stored: [Bool], tile: TileSize?) -> Int {

@@ -27,7 +27,7 @@ test "a chain fits by storing a small stage when recomputing it wouldn't" {
   _ = graph.box_blur(graph.shrink(graph.blur(graph.input(8000, 6000, 3), 2.0), 32), 100)
   expect least_bytes(graph.stages, [false; 4], none) > 1_000_000
   found = schedule(graph.stages, Budget { ..plenty, bytes: 1_000_000 })
-  expect found.passes.map(tiled => Int(tiled.pass.stage)) == [2, 3]
+  expect found.passes.map(pass => Int(pass.stage)) == [2, 3]
 }
 
 test "a chain fits when that takes two stored stages, and neither helps alone" {
@@ -67,7 +67,7 @@ test "a short chain is refused only if no choice of stored stages fits" (
   expect schedule(stages, Budget { ..budget, bytes: needed }).bytes == needed
   tight = Budget { ..budget, bytes: needed - 1 }
   expect schedule(stages, tight) fails :does_not_fit(_)
-  expect schedule_for(stages, flips[..stages.size], tight) is none
+  expect draft_for(stages, flips[..stages.size], tight) is none
 }
 
 test "any limit from the one in a refusal upward gets a plan" (seed: u64, spare: u16) {

@@ -1,4 +1,5 @@
 // Runs passes on threads.
+import ./facts { holds }
 import ./filter { Lines }
 import ./geometry { Region, Shape, Side, Span }
 import ./memory { Scratch, ScratchSizes, Tiling }
@@ -7,46 +8,139 @@ import ./stream/flow
 import ./stream/pipeline { Pipeline }
 import ./view { Layout, View }
 
-pub data TiledPass { pass: Pass, tiling: Tiling }
+// The passes to run, each with its tiling. `bytes` is the most scratch that's held during any.
+pub type Schedule {
+  pub readonly passes: List<Pass>,
+  pub readonly tilings: List<Tiling>,
+  pub readonly bytes: Int,
+}
+  claim @tilings.size == @passes.size and @bytes >= 0
+  claim every i in 0..@passes.size { fits(@passes, i, @tilings[i], @bytes) }
 
-// Before each pass, this checks what it's about to hold against what the planner counted.
-pub fn run(passes: [TiledPass], scratch_bytes: Int, inputs: [[u8]], edit output: [u8]) {
-  var stored = Map<Size, List<u8>>()
-  for i, tiled in passes {
-    is_last = i == passes.size - 1
-    picture_size = if is_last { 0 } else { tiled.pass.shape.sample_count() }
-    var held = picture_size + tiled.tiling.threads * memory.thread_bytes(tiled.pass, tiled.tiling)
-    for _, picture in stored { held += picture.size }
-    if held > scratch_bytes { panic("a pass would take more memory than was planned") }
+// The stored stages and all of the threads' buffers fit in this many bytes during pass i.
+pub spec fn fits(passes: [Pass], i: Size, tiling: Tiling, bytes: Int) -> Bool {
+  i < passes.size
+    and memory.thread_bytes(passes[i], tiling) returns _
+    and memory.kept_bytes(passes, i)
+        + memory.stored_size(passes, i)
+        + tiling.threads * memory.thread_bytes(passes[i], tiling)
+      <= bytes
+}
 
-    if is_last {
-      run_pass(tiled, Pictures { inputs, stored }, edit output)
-    } else {
-      var picture = List.filled(picture_size, u8(0))
-      run_pass(tiled, Pictures { inputs, stored }, edit picture)
-      stored[tiled.pass.stage] = picture
+pub fn Schedule.new(take passes: List<Pass>, take tilings: List<Tiling>) -> Schedule {
+  require tilings.size == passes.size
+  claim result.passes == passes and result.tilings == tilings
+
+  // Nothing more is asked for than some pass takes.
+  claim result.bytes == 0
+    or any i in 0..passes.size { not fits(passes, i, tilings[i], result.bytes - 1) }
+
+  var bytes = 0
+  for i, stored in memory.stored_bytes(passes) {
+    invariant bytes >= 0 and every done in 0..i { fits(passes, done, tilings[done], bytes) }
+    invariant bytes == 0 or any done in 0..i { not fits(passes, done, tilings[done], bytes - 1) }
+
+    bytes = max(bytes, stored + tilings[i].threads * memory.thread_bytes(passes[i], tilings[i]))
+  }
+
+  Schedule { passes, tilings, bytes }
+}
+
+pub fn Schedule.run(self, inputs: [[u8]], edit output: [u8]) {
+  var stored = List<List<u8>>.filled(memory.stage_count(@passes), [])
+  for i, pass in @passes {
+    invariant stored.size == memory.stage_count(@passes)
+    invariant every stage, picture in stored { picture.size == memory.kept_size(@passes, i, stage) }
+
+    // This is what's really left of the plan's bytes, beside the pictures that are stored.
+    spec room = @bytes - stored.sum(picture => Int(picture.size))
+    prove room == @bytes - memory.kept_bytes(@passes, i)
+    prove fits(@passes, i, @tilings[i], @bytes)
+    if i == @passes.size - 1 {
+      return run_pass(
+        pass,
+        @tilings[i],
+        Pictures { inputs, stored },
+        proof_only(Room { bytes: room }),
+        edit output,
+      )
     }
 
-    for stage in tiled.pass.releases { _ = stored.swap_remove(stage) }
+    var picture = List.filled(pass.shape.sample_count(), u8(0))
+    run_pass(
+      pass,
+      @tilings[i],
+      Pictures { inputs, stored },
+      proof_only(Room { bytes: room - picture.size }),
+      edit picture,
+    )
+    stored[pass.stage] = picture
+    spec made = stored
+    for done, stage in pass.releases {
+      invariant stored.size == made.size
+      invariant every other, kept in stored {
+        kept.size
+          == if pass.releases[..done].any(released => released == other) {
+            0
+          } else {
+            made[other].size
+          }
+      }
+
+      stored[stage] = []
+    }
   }
 }
 
-// There are never more bands than threads, since each band has its own scratch.
-fn run_pass(tiled: TiledPass, pictures: Pictures, edit picture: [u8]) {
-  require picture.size == tiled.pass.shape.sample_count()
+spec data Room { bytes: Int }
 
-  row_size = tiled.pass.shape.row_size()
-  band_height = memory.band_height(tiled.pass.shape.height, tiled.tiling.threads)
-  picture.parallel_chunks(band_height * row_size, (start, edit band) => {
-    rows = rows_of_band(tiled.pass.shape, band_height, start, band.size)
-    if tiled.tiling.method is not :buffered and tiled.pass.pipeline is some(pipeline) {
-      var scratch = flow.Scratch(pipeline, tiled.tiling.capacity(tiled.pass))
-      stream_band(tiled, pipeline, rows, pictures, edit scratch, edit band)
-    } else {
-      var scratch = Scratch(ScratchSizes.of(tiled.pass, tiled.tiling))
-      run_band(tiled, rows, pictures, edit scratch, edit band)
-    }
+spec fn Room.has_buffers_for(self, pass: Pass, tiling: Tiling) -> Bool {
+  memory.thread_bytes(pass, tiling) returns _
+    and tiling.threads * memory.thread_bytes(pass, tiling) <= @bytes
+}
+
+fn run_pass(
+  pass: Pass,
+  tiling: Tiling,
+  pictures: Pictures,
+  room: ProofOnly<Room>,
+  edit picture: [u8],
+) {
+  require picture.size == pass.shape.sample_count()
+  proved require room.has_buffers_for(pass, tiling)
+
+  band_height = memory.band_height(pass.shape.height, tiling.threads)
+  band_size = band_height * pass.shape.row_size()
+
+  // There are never more bands than threads, and each one's scratch is within its share of the
+  // room.
+  holds(proof_only(picture.size <= tiling.threads * band_size))
+  picture.parallel_chunks(band_size, (start, edit band) => {
+    rows = rows_of_band(pass.shape, band_height, start, band.size)
+    make_band(pass, tiling, rows, pictures, room, edit band)
   })
+}
+
+fn make_band(
+  pass: Pass,
+  tiling: Tiling,
+  rows: Span,
+  pictures: Pictures,
+  room: ProofOnly<Room>,
+  edit band: [u8],
+) {
+  proved require rows.end <= pass.shape.height and band.size == rows.size() * pass.shape.row_size()
+  proved require room.has_buffers_for(pass, tiling)
+
+  if tiling.method is not :buffered and pass.pipeline is some(pipeline) {
+    var scratch = flow.Scratch(pipeline, tiling.capacity(pass))
+    holds(proof_only(tiling.threads * scratch.bytes() <= room.bytes))
+    stream_band(pass, tiling, pipeline, rows, pictures, edit scratch, edit band)
+  } else {
+    var scratch = Scratch(ScratchSizes.of(pass, tiling))
+    holds(proof_only(tiling.threads * scratch.bytes() <= room.bytes))
+    run_band(pass, tiling, rows, pictures, edit scratch, edit band)
+  }
 }
 
 // Returns the rows that these samples of the picture are in.
@@ -65,44 +159,45 @@ fn rows_of_band(shape: Shape, band_height: Side, start: Size, size: Size) -> Spa
 }
 
 fn stream_band(
-  tiled: TiledPass,
+  pass: Pass,
+  tiling: Tiling,
   pipeline: Pipeline,
   rows: Span,
   pictures: Pictures,
   edit scratch: flow.Scratch,
   edit band: [u8],
 ) {
-  proved require rows.end <= tiled.pass.shape.height and pipeline.shape() == tiled.pass.shape
-  proved require band.size == rows.size() * tiled.pass.shape.row_size()
-  proved require scratch.suits(pipeline) and scratch.capacity == tiled.tiling.capacity(tiled.pass)
+  proved require rows.end <= pass.shape.height and pipeline.shape() == pass.shape
+  proved require band.size == rows.size() * pass.shape.row_size()
+  proved require scratch.suits(pipeline) and scratch.capacity == tiling.capacity(pass)
   claim never panics except [Pictures.view]
   claim never allocates
 
-  each_tile(tiled, rows, (tile, corner) => {
-    invariant scratch.suits(pipeline) and scratch.capacity == tiled.tiling.capacity(tiled.pass)
+  each_tile(pass.shape, tiling, rows, (tile, corner) => {
+    invariant scratch.suits(pipeline) and scratch.capacity == tiling.capacity(pass)
 
     flow.run_tile(pipeline, tile, pictures, edit scratch, edit band[corner..])
   })
 }
 
 fn run_band(
-  tiled: TiledPass,
+  pass: Pass,
+  tiling: Tiling,
   rows: Span,
   pictures: Pictures,
   edit scratch: Scratch,
   edit band: [u8],
 ) {
-  proved require rows.end <= tiled.pass.shape.height
+  proved require rows.end <= pass.shape.height
   claim never allocates
 
-  each_tile(tiled, rows, (tile, corner) => {
-    run_tile(tiled.pass, tile, pictures, edit scratch, edit band[corner..])
+  each_tile(pass.shape, tiling, rows, (tile, corner) => {
+    run_tile(pass, tile, pictures, edit scratch, edit band[corner..])
   })
 }
 
 // Calls `visit` with each tile of a band, and the place of its first pixel in that band.
-inline fn each_tile(tiled: TiledPass, rows: Span, visit: fn(Region, Int)) {
-  (shape, tiling) = (tiled.pass.shape, tiled.tiling)
+inline fn each_tile(shape: Shape, tiling: Tiling, rows: Span, visit: fn(Region, Int)) {
   for y in rows.start..rows.end by tiling.height {
     for x in 0..shape.width by tiling.width {
       tile = Region {

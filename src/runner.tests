@@ -1,4 +1,5 @@
 import random
+import sim
 import ./geometry { Channels }
 import ./graph { Graph, Node }
 import ./memory { Method }
@@ -14,19 +15,9 @@ fn passes_of(graph: Graph, output: Node, is_stored: fn(Int) -> Bool) -> List<Pas
   pass.passes_for(stages, List.filled_by(stages.size, is_stored))
 }
 
-fn peak_bytes(passes: [TiledPass]) -> Int {
-  var peak = 0
-  for i, stored in memory.stored_bytes(passes.map(tiled => tiled.pass)) {
-    bytes = memory.thread_bytes(passes[i].pass, passes[i].tiling)
-    peak = max(peak, stored + passes[i].tiling.threads * bytes)
-  }
-
-  peak
-}
-
-fn output_of(passes: [TiledPass], inputs: [[u8]]) -> List<u8> {
-  var output = List.filled(passes[passes.size - 1].pass.shape.sample_count(), u8(77))
-  run(passes, peak_bytes(passes), inputs, edit output)
+fn output_of(passes: List<Pass>, chosen: List<Tiling>, inputs: [[u8]]) -> List<u8> {
+  var output = List.filled(passes[passes.size - 1].shape.sample_count(), u8(77))
+  Schedule(passes, chosen).run(inputs, edit output)
   output
 }
 
@@ -40,18 +31,14 @@ test "any graph gives the plain pixels, with any tiles, threads and stored stage
   chain = chains.any_chain(plain.noise(width, height, channels, seed), 1 + rng.below(10), seed)
   for stored_in_four in [0, 1, 2, 4] {
     passes = passes_of(chain.graph, chain.output().node, _ => rng.below(4) < stored_in_four)
-    tiled = passes.map(pass => {
-      tiling = Tiling {
-        width: 1 + rng.below(24),
-        height: 1 + rng.below(24),
-        threads: 1 + rng.below(6),
-        method: Method.all[rng.below(3)],
-      }
-
-      TiledPass { pass, tiling }
+    any_tilings = passes.map(_ => Tiling {
+      width: 1 + rng.below(24),
+      height: 1 + rng.below(24),
+      threads: 1 + rng.below(6),
+      method: Method.all[rng.below(3)],
     })
 
-    expect output_of(tiled, chain.input_samples()) == chain.output().picture.samples
+    expect output_of(passes, any_tilings, chain.input_samples()) == chain.output().picture.samples
   }
 }
 
@@ -64,7 +51,7 @@ test "so does a graph of filters from all over their ranges" (
   var rng = random.new(seed)
   photo = plain.noise(width, 1 + height / 2, channels, seed)
   chain = chains.any_chain(photo, 1 + rng.below(5), seed, chains.every_path)
-  expect tilings.gives_plain_pixels(chain, tilings.any_passes(chain, edit rng))
+  expect tilings.gives_plain_pixels(chain, tilings.any_schedule(chain, edit rng))
 }
 
 test "every tile size and thread count gives the plain pixels on a small picture" {
@@ -86,7 +73,7 @@ test "every tile size and thread count gives the plain pixels on a small picture
     method: each(Method.all),
   }
 
-  expect output_of([TiledPass { pass, tiling }], [photo.samples[..]]) == expected.samples
+  expect output_of([pass], [tiling], [photo.samples[..]]) == expected.samples
 }
 
 test "one stage can be read at two scales" {
@@ -99,5 +86,56 @@ test "one stage can be read at two scales" {
   output = graph.blend(graph.shrink(soft_node, 4), graph.shrink(soft_node, 5), 50)
   pass = passes_of(graph, output, _ => false)[0]
   tiling = Tiling { width: each(1..5), height: each(1..5), threads: 2 }
-  expect output_of([TiledPass { pass, tiling }], [photo.samples[..]]) == expected.samples
+  expect output_of([pass], [tiling], [photo.samples[..]]) == expected.samples
+}
+
+fn any_chain(seed: u64) -> chains.Chain {
+  photo = plain.noise(5 + Int(seed % 31), 5 + Int(seed % 13), 1 + Int(seed % 4), seed)
+  chains.any_chain(
+    photo,
+    1 + Int(seed % 9),
+    seed,
+    if seed % 2 == 0 { chains.light } else { chains.every_path },
+  )
+}
+
+// The runtime counts the bytes here, so this doesn't rest on the package's own arithmetic.
+test "any schedule allocates just what's counted, beside its lists' headers" (seed: u64) {
+  var rng = random.new(seed)
+  chain = any_chain(seed)
+  schedule = tilings.any_schedule(chain, edit rng)
+  (passes, inputs) = (schedule.passes, chain.input_samples())
+  var counted = passes[..passes.size - 1].sum(pass => Int(pass.shape.sample_count()))
+  var lists = memory.stage_count(passes)
+  for i, tiling in schedule.tilings {
+    pass = passes[i]
+    bands = pass.shape.height.ceil_div(pass.shape.height.ceil_div(tiling.threads))
+    counted += bands * memory.thread_bytes(pass, tiling)
+    if tiling.method is :buffered or pass.pipeline is none {
+      lists += bands * 2 * pass.buffer_count
+    }
+  }
+
+  var output = copy chain.output().picture.samples
+  allocated = sim.bytes_allocated(() => schedule.run(inputs, edit output))
+  expect counted <= allocated <= counted + 24 * lists
+}
+
+test "a stored stage is counted from the pass that makes it to the last that reads it" (seed: u64) {
+  var rng = random.new(seed)
+  passes = tilings.any_schedule(any_chain(seed), edit rng).passes
+  expected = List.filled_by(passes.size, now => {
+    var bytes = 0
+    for maker in passes[..min(now + 1, passes.size - 1)] {
+      is_read = passes[now..].any(pass => {
+        pass.steps.any(step => step.sources.any(source => source.place == :stored(maker.stage)))
+      })
+
+      if is_read or maker.stage == passes[now].stage { bytes += maker.shape.sample_count() }
+    }
+
+    bytes
+  })
+
+  expect memory.stored_bytes(passes) == expected
 }

@@ -34,7 +34,8 @@ pub data TileSize { width: Side, height: Side }
 pub data Choice { tiling: Tiling, bytes: Int, time: F64 }
 
 pub spec fn Choice.is_counted(self, pass: Pass) -> Bool {
-  @bytes == @tiling.threads * memory.thread_bytes(pass, @tiling)
+  memory.thread_bytes(pass, @tiling) returns _
+    and @bytes == @tiling.threads * memory.thread_bytes(pass, @tiling)
 }
 
 // Returns the fewest bytes that the pass can run in, which takes one thread and the smallest tile.

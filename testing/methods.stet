@@ -7,7 +7,7 @@ import /src/graph { Graph, Node }
 import /src/memory { Method, Tiling }
 import /src/order
 import /src/pass { Pass }
-import /src/runner { TiledPass }
+import /src/runner { Schedule }
 import ./chains
 import ./plain { Picture }
 import ./tilings
@@ -33,8 +33,7 @@ fn any_node(edit graph: Graph, nodes: [Node], edit rng: random.Rng) -> Node {
 
 fn output_of(only_pass: Pass, tiling: Tiling, samples: [u8]) -> List<u8> {
   var output = List.filled(only_pass.shape.sample_count(), u8(77))
-  bytes = tiling.threads * memory.thread_bytes(only_pass, tiling)
-  runner.run([TiledPass { pass: only_pass, tiling }], bytes, [samples], edit output)
+  Schedule([only_pass], [tiling]).run([samples], edit output)
   output
 }
 
@@ -72,7 +71,7 @@ fn any_chain_is_plain(seed: u64) -> Bool {
   photo = plain.noise(1 + rng.below(330), 1 + rng.below(130), 1 + rng.below(4), seed)
   chain = chains.any_chain(photo, 1 + rng.below(8), seed, chains.every_path)
   for _ in 0..4 {
-    if not tilings.gives_plain_pixels(chain, tilings.any_passes(chain, edit rng)) { return false }
+    if not tilings.gives_plain_pixels(chain, tilings.any_schedule(chain, edit rng)) { return false }
   }
 
   true

@@ -33,7 +33,6 @@ fn streamed(graph: Graph, output: Node, inputs: [[u8]], capacity: Capacity) -> L
   scratch.samples.fill(0xa5)
   scratch.line.fill(0x5a)
   scratch.sums.fill(0xdead_beef)
-  stored = Map<Size, List<u8>>()
   shape = output.shape
   var out = List.filled(shape.sample_count(), u8(77))
   for y in 0..shape.height by height {
@@ -44,7 +43,7 @@ fn streamed(graph: Graph, output: Node, inputs: [[u8]], capacity: Capacity) -> L
       }
 
       corner = y * shape.row_size() + x * shape.channels
-      run_tile(line, tile, Pictures { inputs, stored }, edit scratch, edit out[corner..])
+      run_tile(line, tile, Pictures { inputs, stored: [] }, edit scratch, edit out[corner..])
     }
   }
 
