@@ -33,6 +33,8 @@ pub fn Plan.new(
     result.scratch_bytes <= scratch_limit and result.shape == output.shape
   }
 
+  claim terminates
+
   if threads < 1 { fail :no_threads }
   if tile is some((width, height)) and (width < 1 or height < 1) { fail :empty_tile }
 
@@ -54,6 +56,33 @@ pub fn Plan.new(
   }
 
   Plan { inputs: graph.inputs, work, shape: output.shape, scratch_bytes }
+}
+
+// Once a chain has been refused, it gets a plan exactly when it's allowed what the refusal asked
+// for.
+pub proof fn needed_is_the_least_limit(
+  graph: Graph,
+  output: Node,
+  tile: (Int, Int)?,
+  limit: Int,
+  threads: Int,
+  new_limit: Int,
+  new_threads: Int,
+) {
+  require new_threads >= 1
+  claim if Plan.new(graph, output, limit, threads, tile) fails :does_not_fit(shortage) {
+    shortage.needed > limit
+  }
+
+  claim if Plan.new(graph, output, limit, threads, tile) fails :does_not_fit(shortage) {
+    if Plan.new(graph, output, new_limit, new_threads, tile) returns _ {
+      new_limit >= shortage.needed
+    }
+  }
+
+  claim if Plan.new(graph, output, limit, threads, tile) fails :does_not_fit(shortage) {
+    if Plan.new(graph, output, new_limit, new_threads, tile) fails _ { new_limit < shortage.needed }
+  }
 }
 
 // Returns the output's samples. It takes those of each of the graph's inputs, in order.

@@ -1,5 +1,6 @@
 // Decides which stages to store whole and which to recompute for each tile. Storing one costs its
 // memory and a trip through it, but the halos of the stages before it start again from nothing.
+import ./facts { holds }
 import ./geometry { Side }
 import ./graph { Stage, is_well_formed }
 import ./memory { Tiling }
@@ -14,6 +15,9 @@ const max_exhaustive_stages = 12
 
 pub data Budget { bytes: Int, threads: Side, tile: TileSize? }
 
+// What a search makes as small as it can.
+type Goal = quickest(Budget) | leanest(TileSize?)
+
 // The stages have to be in the order that they're made, with the output last.
 pub fn schedule(stages: [Stage], budget: Budget) -> Schedule fails Problem {
   proved require is_well_formed(stages)
@@ -22,20 +26,64 @@ pub fn schedule(stages: [Stage], budget: Budget) -> Schedule fails Problem {
     every chosen in result.tilings { chosen.threads <= budget.threads }
   }
 
-  var is_stored = search(stages, stored => time_for(stages, stored, budget))
-  if draft_for(stages, is_stored, budget) is none {
+  claim if least_limit(stages, budget.tile) returns least { succeeds == (budget.bytes >= least) }
+  claim if fails {
+    fails :does_not_fit(shortage)
+      and shortage.needed == least_limit(stages, budget.tile)
+      and shortage.allowed == budget.bytes
+  }
+
+  claim terminates
+
+  var is_stored = search(stages, :quickest(budget))
+  if draft_for(stages, is_stored, budget) is not none {
+    proof if least_limit(stages, budget.tile) returns _ {
+      found_plans_are_within_the_limit(stages, budget, is_stored)
+    }
+  } else {
     is_stored = leanest(stages, budget.tile)
     needed = least_bytes(stages, is_stored, budget.tile)
     if needed > budget.bytes {
       fail :does_not_fit(problem.Shortage { needed, allowed: budget.bytes })
     }
 
-    _ = improve(stages, edit is_stored, stored => time_for(stages, stored, budget))
+    _ = improve(stages, edit is_stored, :quickest(budget))
   }
 
-  draft =
-    draft_for(stages, is_stored, budget) else panic("a search never leaves a choice that fits")
+  found = draft_for(stages, is_stored, budget)
+  holds(proof_only(found is not none))
+  draft = found else panic("a search never leaves a choice that fits")
   Schedule(draft.passes, draft.tilings)
+}
+
+spec fn is_fit(stages: [Stage], is_stored: [Bool], budget: Budget) -> Bool {
+  require is_well_formed(stages)
+
+  draft_for(stages, is_stored, budget) returns _
+    and draft_for(stages, is_stored, budget) is not none
+}
+
+proof fn found_plans_are_within_the_limit(stages: [Stage], budget: Budget, found: [Bool]) {
+  require is_well_formed(stages), openings(stages) returns _, is_fit(stages, found, budget)
+  require any opening in openings(stages) {
+    cost(stages, opening, :quickest(budget)) returns _
+      and (opening == found or cost(stages, opening, :quickest(budget)) < unfit)
+  }
+
+  claim if least_limit(stages, budget.tile) returns least { least <= budget.bytes }
+
+  prove any opening in openings(stages) { is_fit(stages, opening, budget) }
+}
+
+// The least limit that gets a plan. It doesn't depend on the number of threads.
+pub fn least_limit(stages: [Stage], tile: TileSize?) -> Int {
+  proved require is_well_formed(stages)
+  claim openings(stages) returns _
+  claim every opening in openings(stages) {
+    least_bytes(stages, opening, tile) returns _ and result <= least_bytes(stages, opening, tile)
+  }
+
+  least_bytes(stages, leanest(stages, tile), tile)
 }
 
 data Draft { passes: List<Pass>, tilings: List<Tiling>, time: F64 }
@@ -51,10 +99,20 @@ fn draft_for(stages: [Stage], is_stored: [Bool], budget: Budget) -> Draft? {
       }
   }
 
+  claim if least_bytes(stages, is_stored, budget.tile) returns least {
+    (result is not none) == (least <= budget.bytes)
+  }
+
   if budget.bytes < 0 { return none }
   passes = pass.passes_for(stages, is_stored)
   var tilings = List<Tiling>(), time = 0.0
   for i, stored in memory.stored_bytes(passes) {
+    invariant every done in 0..i {
+      if tiling.least_bytes(passes[done], budget.tile) returns _ {
+        least_during(passes, done, budget.tile) <= budget.bytes
+      }
+    }
+
     invariant tilings.size == i and every done, chosen in tilings {
       runner.fits(passes, done, chosen, budget.bytes) and chosen.threads <= budget.threads
     }
@@ -68,33 +126,122 @@ fn draft_for(stages: [Stage], is_stored: [Bool], budget: Budget) -> Draft? {
   Draft { passes, tilings, time }
 }
 
-fn time_for(stages: [Stage], is_stored: [Bool], budget: Budget) -> F64 {
+// The cost of a choice that doesn't fit.
+const unfit = u64.max_value()
+
+fn cost(stages: [Stage], is_stored: [Bool], goal: Goal) -> u64 {
   proved require is_well_formed(stages)
 
-  draft_for(stages, is_stored, budget)?.time else F64.infinity()
+  match goal {
+    :quickest(budget) => draft_for(stages, is_stored, budget)?.time.ordered_bits() else unfit
+    :leanest(tile) => u64(least_bytes(stages, is_stored, tile))
+  }
+}
+
+spec fn least_during(passes: [Pass], i: Size, tile: TileSize?) -> Int {
+  require i < passes.size
+
+  memory.kept_bytes(passes, i) + memory.stored_size(passes, i) + tiling.least_bytes(passes[i], tile)
 }
 
 fn least_bytes(stages: [Stage], is_stored: [Bool], tile: TileSize?) -> Int {
   proved require is_well_formed(stages)
+  spec all = pass.passes_for(stages, is_stored)
+  claim result >= 0 and every i in 0..all.size {
+    tiling.least_bytes(all[i], tile) returns _ and least_during(all, i, tile) <= result
+  }
+
+  claim result == 0 or any i in 0..all.size { least_during(all, i, tile) == result }
 
   passes = pass.passes_for(stages, is_stored)
   var peak = 0
   for i, stored in memory.stored_bytes(passes) {
+    invariant peak >= 0 and every done in 0..i {
+      tiling.least_bytes(passes[done], tile) returns _ and least_during(passes, done, tile) <= peak
+    }
+
+    invariant peak == 0 or any done in 0..i { least_during(passes, done, tile) == peak }
+
     peak = max(peak, stored + tiling.least_bytes(passes[i], tile))
   }
 
   peak
 }
 
+// A search for a quick plan finds one only if one of these fits. They store either nothing or
+// everything, apart from at most one stage.
+fn openings(stages: [Stage]) -> List<List<Bool>> {
+  claim every is_all: Bool { has_neighbors(result, List.filled(stages.size, is_all)) }
+
+  with_neighbors(List.filled(stages.size, false)) + with_neighbors(List.filled(stages.size, true))
+}
+
+spec fn has_neighbors(choices: [List<Bool>], start: [Bool]) -> Bool {
+  (any choice in choices { choice == start }) and every index in 0..start.size {
+    any choice in choices { choice == flipped(start, index) }
+  }
+}
+
+fn with_neighbors(start: [Bool]) -> List<List<Bool>> {
+  claim has_neighbors(result, start)
+
+  var choices = List<List<Bool>>()
+  for index in 0..start.size {
+    invariant choices.size == index
+      and every done in 0..index { choices[done] == flipped(start, done) }
+
+    var choice = copy start
+    choice[index] = not choice[index]
+    choices.push(choice)
+  }
+
+  choices.push(copy start)
+  prove every index in 0..start.size { choices[index] == flipped(start, index) }
+  prove choices[start.size] == start
+  choices
+}
+
+spec fn flipped(is_stored: [Bool], index: Int) -> [Bool] {
+  require 0 <= index < is_stored.size
+
+  is_stored.with_item_at(index, not is_stored[index])
+}
+
 // Finds the stored stages that need the least memory. This doesn't depend on the budget, so a
-// caller who comes back with the number in a refusal gets a plan.
+// caller who comes back with the number in a refusal gets a plan. It also tries all the openings,
+// so no smaller limit can get one.
 fn leanest(stages: [Stage], tile: TileSize?) -> List<Bool> {
   proved require is_well_formed(stages)
+  claim openings(stages) returns _
+  claim every opening in openings(stages) {
+    least_bytes(stages, opening, tile) returns _
+      and least_bytes(stages, result, tile) <= least_bytes(stages, opening, tile)
+  }
 
   choices = storable(stages)
-  if choices.size > max_exhaustive_stages {
-    return search(stages, stored => F64(least_bytes(stages, stored, tile)))
+  var best = if choices.size > max_exhaustive_stages {
+    search(stages, :leanest(tile))
+  } else {
+    leanest_subset(stages, choices, tile)
   }
+
+  var least = least_bytes(stages, best, tile)
+  for done, opening in openings(stages) {
+    invariant least == least_bytes(stages, best, tile)
+    invariant every tried in openings(stages)[..done] {
+      least_bytes(stages, tried, tile) returns _ and least <= least_bytes(stages, tried, tile)
+    }
+
+    bytes = least_bytes(stages, opening, tile)
+    if bytes < least { (best, least) = (opening, bytes) }
+  }
+
+  _ = improve(stages, edit best, :leanest(tile))
+  best
+}
+
+fn leanest_subset(stages: [Stage], choices: [Int], tile: TileSize?) -> List<Bool> {
+  proved require is_well_formed(stages)
 
   subsets = List.filled_by(1 << choices.size, bits => {
     var is_stored = List.filled(stages.size, false)
@@ -106,26 +253,62 @@ fn leanest(stages: [Stage], tile: TileSize?) -> List<Bool> {
 }
 
 // Works inward from storing nothing and from storing everything, and returns the cheaper result.
-fn search(stages: [Stage], cost: fn([Bool]) -> F64) -> List<Bool> {
+fn search(stages: [Stage], goal: Goal) -> List<Bool> {
+  proved require is_well_formed(stages)
+  claim cost(stages, result, goal) returns _
+  claim any opening in openings(stages) {
+    cost(stages, opening, goal) returns _
+      and (opening == result or cost(stages, opening, goal) < unfit)
+  }
+
   var from_none = List.filled(stages.size, false), from_all = List.filled(stages.size, true)
-  none_cost = improve(stages, edit from_none, cost)
-  all_cost = improve(stages, edit from_all, cost)
+  none_cost = improve(stages, edit from_none, goal)
+  all_cost = improve(stages, edit from_all, goal)
   if none_cost <= all_cost { from_none } else { from_all }
 }
 
 // Changes its mind about one stage at a time until no such change helps, and returns the cost.
-fn improve(stages: [Stage], edit is_stored: [Bool], cost: fn([Bool]) -> F64) -> F64 {
+fn improve(stages: [Stage], edit is_stored: [Bool], goal: Goal) -> u64 {
+  proved require is_well_formed(stages)
+  spec start = old is_stored
+  claim result == cost(stages, is_stored, goal) and result <= cost(stages, start, goal)
+  claim is_stored == start or (result < unfit and has_fit_neighbor(stages, start, goal))
+  claim terminates
+
   choices = storable(stages)
-  var best = cost(is_stored)
+  var best = cost(stages, is_stored, goal)
   loop {
+    decreases best
+    invariant best == cost(stages, is_stored, goal) and best <= cost(stages, start, goal)
+    invariant is_stored == start or (best < unfit and has_fit_neighbor(stages, start, goal))
+
     before = best
     for index in choices {
+      invariant best == cost(stages, is_stored, goal) and best <= before
+      invariant is_stored == start or (best < unfit and has_fit_neighbor(stages, start, goal))
+
+      spec untouched = is_stored
       is_stored[index] = not is_stored[index]
-      tried = cost(is_stored)
-      if tried < best { best = tried } else { is_stored[index] = not is_stored[index] }
+      prove is_stored == flipped(untouched, index)
+      tried = cost(stages, is_stored, goal)
+      if tried < best {
+        best = tried
+      } else {
+        is_stored[index] = not is_stored[index]
+        prove is_stored == untouched
+      }
     }
 
     if best == before { return best }
+  }
+}
+
+spec fn has_fit_neighbor(stages: [Stage], start: [Bool], goal: Goal) -> Bool {
+  require is_well_formed(stages)
+
+  any index in 0..start.size {
+    cost(stages, flipped(start, index), goal) returns _
+      and cost(stages, flipped(start, index), goal) < unfit
   }
 }
 

@@ -75,3 +75,23 @@ test "any limit from the one in a refusal upward gets a plan" (seed: u64, spare:
   bytes = needed_for(stages, plenty) + spare
   expect schedule(stages, Budget { ..plenty, bytes }).bytes <= bytes
 }
+
+test "no limit below the one in a refusal gets a plan, even for a long chain" (seed: u64) {
+  chain = chains.any_chain(plain.noise(9, 7, 1, seed), 40, seed, chains.every_path)
+  stages = order.stages_of(chain.graph, chain.output().node)
+  bytes = needed_for(stages, plenty)
+  expect schedule(stages, Budget { ..plenty, bytes }).bytes <= bytes
+  expect schedule(stages, Budget { ..plenty, bytes: bytes - 1 }) fails :does_not_fit(_)
+}
+
+test "a refusal counts a plan that only the search for a quick one would come across" {
+  var graph = Graph.new()
+  var node = graph.input(4000, 4000, 1)
+  for setting in [30, -2, 100, 10, 100, -2, -3, 3, 1, 1, 10, 30, 3, 100] {
+    node = if setting < 0 { graph.shrink(node, -setting) } else { graph.box_blur(node, setting) }
+  }
+
+  bytes = needed_for(graph.stages, plenty)
+  expect bytes <= 1_123_180
+  expect schedule(graph.stages, Budget { ..plenty, bytes: bytes - 1 }) fails :does_not_fit(_)
+}

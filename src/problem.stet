@@ -16,7 +16,7 @@ pub table Setting | least: Int | most: Int {
   blend_percent   | 0          | 100
 }
 
-// `needed` is the least limit that a plan was found for.
+// `needed` is the least limit for which the planner finds a plan.
 pub data Shortage { needed: Int, allowed: Int }
 
 pub data WrongSize { expected: Int, given: Int }

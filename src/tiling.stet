@@ -40,9 +40,17 @@ pub spec fn Choice.is_counted(self, pass: Pass) -> Bool {
 
 // Returns the fewest bytes that the pass can run in, which takes one thread and the smallest tile.
 pub fn least_bytes(pass: Pass, fixed: TileSize?) -> Int {
-  var least = Int.max_value()
-  for method in methods_for(pass) { least = min(least, smallest(pass, 1, fixed, method).bytes) }
+  claim every method in methods_for(pass) { result <= least_by(pass, fixed, method) }
+  claim any method in methods_for(pass) { result == least_by(pass, fixed, method) }
+
+  methods = methods_for(pass)
+  var least = least_by(pass, fixed, methods[0])
+  for method in methods[1..] { least = min(least, least_by(pass, fixed, method)) }
   least
+}
+
+fn least_by(pass: Pass, fixed: TileSize?, method: Method) -> Int {
+  memory.thread_bytes(pass, smallest(pass, 1, fixed, method))
 }
 
 // The one that's usually quickest comes first.
@@ -56,19 +64,26 @@ fn methods_for(pass: Pass) -> [Method] {
 pub fn choose(pass: Pass, room: Int, max_threads: Side, fixed: TileSize?) -> Choice? {
   claim if result is some(choice) { choice.bytes <= room and choice.is_counted(pass) }
   claim if result is some(choice) { choice.tiling.threads <= max_threads }
+  claim if least_bytes(pass, fixed) returns least { (result is not none) == (least <= room) }
+  claim terminates
 
   var best: Choice? = none
-  for method in methods_for(pass) {
+  for done, method in methods_for(pass) {
+    invariant (best is not none)
+      == any tried in methods_for(pass)[..done] { least_by(pass, fixed, tried) <= room }
+
+    if least_by(pass, fixed, method) > room { continue }
     var threads: Int = min(max_threads, pass.shape.height)
     while threads > 0 {
       decreases threads
+      invariant threads > 0 or best is not none
 
       // No tile takes less work than a whole band in one, and fewer threads would each have more.
       time_to_beat = best?.time else F64.infinity()
       whole = fitted(pass, pass.shape.width, pass.shape.height, threads, method)
       if best is not none and work_time(pass, whole, 0) >= time_to_beat { break }
       if choose_tile(pass, room, threads, fixed, method) is some(choice) {
-        if choice.time < time_to_beat { best = choice }
+        if best is none or choice.time < time_to_beat { best = choice }
 
         // If the tile had room to double again, fewer threads would gain nothing.
         if choice.bytes <= room / 2 { break }
@@ -84,8 +99,9 @@ pub fn choose(pass: Pass, room: Int, max_threads: Side, fixed: TileSize?) -> Cho
 fn choose_tile(pass: Pass, room: Int, threads: Side, fixed: TileSize?, method: Method) -> Choice? {
   claim if result is some(choice) { choice.bytes <= room and choice.is_counted(pass) }
   claim if result is some(choice) { choice.tiling.threads <= threads }
+  claim if threads == 1 and least_by(pass, fixed, method) <= room { result is not none }
 
-  start = smallest(pass, threads, fixed, method)
+  start = rate(pass, smallest(pass, threads, fixed, method))
   if start.bytes > room { return none }
   if fixed is not none { return start }
   if method is :buffered { return grow(pass, start, room) }
@@ -117,24 +133,27 @@ fn best_strips(pass: Pass, room: Int, threads: Side, method: Method) -> Choice? 
   best
 }
 
-fn smallest(pass: Pass, threads: Side, fixed: TileSize?, method: Method) -> Choice {
-  claim result.is_counted(pass) and result.tiling.threads <= threads
+fn smallest(pass: Pass, threads: Side, fixed: TileSize?, method: Method) -> Tiling {
+  claim result.threads <= threads and is_fitted(pass, result)
 
   tile = fixed else TileSize { width: 1, height: 1 }
-  rate(pass, tile.width, tile.height, threads, method)
+  fitted(pass, tile.width, tile.height, threads, method)
 }
 
 // Doubles the tile's width or its height, whichever saves more, for as long as that fits and helps.
 fn grow(pass: Pass, start: Choice, room: Int) -> Choice {
-  proved require start.bytes <= room and start.is_counted(pass)
+  proved require start.bytes <= room and start.is_counted(pass) and is_fitted(pass, start.tiling)
   claim result.bytes <= room and result.is_counted(pass)
   claim result.tiling.threads <= start.tiling.threads
 
   var best = start
   loop {
+    decreases (best.tiling.threads, 2 * geometry.max_side - best.tiling.width - best.tiling.height)
+    invariant is_fitted(pass, best.tiling)
+
     now = best.tiling
-    wider = rate(pass, 2 * now.width, now.height, now.threads, now.method)
-    taller = rate(pass, now.width, 2 * now.height, now.threads, now.method)
+    wider = rate(pass, fitted(pass, 2 * now.width, now.height, now.threads, now.method))
+    taller = rate(pass, fitted(pass, now.width, 2 * now.height, now.threads, now.method))
     for choice in [wider, taller] {
       if choice.bytes <= room and choice.time < best.time { best = choice }
     }
@@ -143,10 +162,15 @@ fn grow(pass: Pass, start: Choice, room: Int) -> Choice {
   }
 }
 
+spec fn is_fitted(pass: Pass, tiling: Tiling) -> Bool {
+  tiling.width <= pass.shape.width
+    and tiling.height <= memory.band_height(pass.shape.height, tiling.threads)
+}
+
 // Leaves out any threads that would get no rows, and any part of the tile that's outside a band.
 fn fitted(pass: Pass, width: Int, height: Int, threads: Side, method: Method) -> Tiling {
   require width > 0, height > 0
-  claim result.threads <= threads
+  claim result.threads <= threads and is_fitted(pass, result)
 
   band = memory.band_height(pass.shape.height, threads)
   Tiling {
@@ -157,11 +181,9 @@ fn fitted(pass: Pass, width: Int, height: Int, threads: Side, method: Method) ->
   }
 }
 
-fn rate(pass: Pass, width: Int, height: Int, threads: Side, method: Method) -> Choice {
-  require width > 0, height > 0
-  claim result.is_counted(pass) and result.tiling.threads <= threads
+fn rate(pass: Pass, tiling: Tiling) -> Choice {
+  claim result.is_counted(pass) and result.tiling == tiling
 
-  tiling = fitted(pass, width, height, threads, method)
   priced(pass, tiling, memory.thread_bytes(pass, tiling))
 }
 

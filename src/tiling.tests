@@ -41,3 +41,10 @@ test "a tiling is found exactly when the least one fits" (
   expect (choice is not none) == (spare >= 0)
   if choice is some(found) { expect found.tiling.threads <= threads }
 }
+
+test "more threads never take less memory than one" (threads: Side, fixed: TileSize?, radius: u8) {
+  pass = blurs(3, radius)
+  for method in Method.all {
+    expect rate(pass, smallest(pass, threads, fixed, method)).bytes >= least_by(pass, fixed, method)
+  }
+}
