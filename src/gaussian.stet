@@ -15,6 +15,8 @@ pub data Kernel { weights: List<u16> }
 // Rounds the area under each tail of the bell, rather than each weight, so that the errors of
 // neighboring weights cancel and the total is exact.
 pub fn Kernel.of(sigma: F64) -> Kernel? {
+  claim (result is not none) == (0.0 <= sigma <= 16.0)
+
   if not 0.0 <= sigma <= F64(max_sigma) { return none }
 
   // Beyond nine sigmas, the bell is too low to change a sum of floats.

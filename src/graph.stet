@@ -44,9 +44,29 @@ pub type Graph {
 
 pub fn Graph.new() -> Graph { Graph { stages: [], inputs: [], nodes: [] } }
 
+pub spec fn Graph.knows(self, node: Node) -> Bool { @nodes.get(node.index) == node }
+
+// The node names one new stage, which reads these sources, and the earlier ones are as they were.
+pub spec fn Graph.has_added(self, before: Graph, node: Node, sources: [Node]) -> Bool {
+  count = before.stages.size
+  @nodes == before.nodes + [node]
+    and node.index == count
+    and @stages.size == count + 1
+    and @stages[..count] == before.stages
+    and @stages[count].sources == sources.map(source => source.index)
+}
+
 // Declares a picture that's supplied when a plan is run. Inputs are passed in the order that they
 // were declared.
 pub fn Graph.input(edit self, width: Int, height: Int, channels: Int) -> Node fails Problem {
+  claim succeeds == (1 <= width <= 4_194_304 and 1 <= height <= 4_194_304 and 1 <= channels <= 4)
+  claim if succeeds {
+    @has_added(old self, result, [])
+      and result.shape.width == width
+      and result.shape.height == height
+      and result.shape.channels == channels
+  }
+
   claim if fails { identical(self, old self) }
 
   shape = Shape {
@@ -61,6 +81,8 @@ pub fn Graph.input(edit self, width: Int, height: Int, channels: Int) -> Node fa
 
 // A Gaussian blur, with a standard deviation of sigma pixels.
 pub fn Graph.blur(edit self, source: Node, sigma: F64) -> Node fails Problem {
+  claim succeeds == ((old self).knows(source) and 0.0 <= sigma <= 16.0)
+  claim if succeeds { @has_added(old self, result, [source]) }
   claim if fails { identical(self, old self) }
 
   @add(:blur(Kernel.of(sigma) else fail :out_of_range(:sigma)), [source])
@@ -68,6 +90,8 @@ pub fn Graph.blur(edit self, source: Node, sigma: F64) -> Node fails Problem {
 
 // Makes each pixel the mean of the square that reaches `radius` pixels to each side of it.
 pub fn Graph.box_blur(edit self, source: Node, radius: Int) -> Node fails Problem {
+  claim succeeds == ((old self).knows(source) and 0 <= radius <= 1023)
+  claim if succeeds { @has_added(old self, result, [source]) }
   claim if fails { identical(self, old self) }
 
   @add(:box_blur(Radius.of(radius) else fail :out_of_range(:radius)), [source])
@@ -75,6 +99,8 @@ pub fn Graph.box_blur(edit self, source: Node, radius: Int) -> Node fails Proble
 
 // An unsharp mask, which adds this percent of each pixel's difference from its Gaussian blur.
 pub fn Graph.sharpen(edit self, source: Node, sigma: F64, percent: Int) -> Node fails Problem {
+  claim succeeds == ((old self).knows(source) and 0.0 <= sigma <= 16.0 and 0 <= percent <= 25_500)
+  claim if succeeds { @has_added(old self, result, [source]) }
   claim if fails { identical(self, old self) }
 
   kernel = Kernel.of(sigma) else fail :out_of_range(:sigma)
@@ -84,6 +110,8 @@ pub fn Graph.sharpen(edit self, source: Node, sigma: F64, percent: Int) -> Node 
 
 // Divides the width and the height by the factor, rounding up. Each pixel is the mean of a block.
 pub fn Graph.shrink(edit self, source: Node, factor: Int) -> Node fails Problem {
+  claim succeeds == ((old self).knows(source) and 1 <= factor <= 2048)
+  claim if succeeds { @has_added(old self, result, [source]) }
   claim if fails { identical(self, old self) }
 
   @add(:shrink(Factor.of(factor) else fail :out_of_range(:factor)), [source])
@@ -91,6 +119,12 @@ pub fn Graph.shrink(edit self, source: Node, factor: Int) -> Node fails Problem 
 
 // Mixes two pictures of one shape. A percent of 0 gives the first, and 100 gives the second.
 pub fn Graph.blend(edit self, first: Node, second: Node, percent: Int) -> Node fails Problem {
+  claim succeeds
+    == ((old self).knows(first)
+      and (old self).knows(second)
+      and first.shape == second.shape
+      and 0 <= percent <= 100)
+  claim if succeeds { @has_added(old self, result, [first, second]) }
   claim if fails { identical(self, old self) }
   claim if succeeds { first.shape == second.shape }
 
