@@ -16,6 +16,11 @@ pub fn line_size(radius: Radius, width: Int, channels: Channels) -> Int {
 }
 
 pub fn blur(radius: Radius, source: View, layout: Layout, edit out: [u8], edit line: [u32]) {
+  proved require source.serves(footprint(radius), layout.region)
+    and layout.fits(source.shape.channels, out.size)
+  proved require line.size >= line_size(radius, layout.region.columns.size(), source.shape.channels)
+  claim never panics
+
   channels = source.shape.channels
   columns = layout.region.columns
   inside = footprint(radius).span(columns, source.shape.width)
@@ -63,6 +68,9 @@ fn write_row(
   edit line: [u32],
   edit row: [u8],
 ) {
+  proved require row.size <= columns.size and line.size >= columns.size + channels + row.size
+  claim never panics
+
   split = columns.size + channels
   match channels {
     1 => write_totals<1>(columns, edit line[..split])

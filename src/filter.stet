@@ -60,6 +60,12 @@ pub fn Filter.sample_time(self) -> F64 {
 pub data Lines { narrow: List<u16>, wide: List<u32> }
 pub data LineSizes { narrow: Size = 0, wide: Size = 0 }
 
+pub spec fn LineSizes.covers(self, other: LineSizes) -> Bool {
+  @narrow >= other.narrow and @wide >= other.wide
+}
+
+pub spec fn Lines.sizes(self) -> LineSizes { LineSizes { narrow: @narrow.size, wide: @wide.size } }
+
 pub fn Lines.new(sizes: LineSizes) -> Lines {
   Lines { narrow: List.filled(sizes.narrow, u16(0)), wide: List.filled(sizes.wide, u32(0)) }
 }
@@ -78,9 +84,13 @@ pub fn Filter.line_sizes(self, width: Position, source: Shape) -> LineSizes {
 
 // Makes one region of the filter's result. Each source has to hold that region's footprint.
 pub fn Filter.apply(self, sources: [View], layout: Layout, edit out: [u8], edit lines: Lines) {
-  proved require every view in sources {
-    view.region.covers(@footprint().region(layout.region, view.shape))
+  proved require sources.size >= @source_count() and every view in sources {
+    view.serves(@footprint(), layout.region) and view.shape.channels == sources[0].shape.channels
   }
+
+  proved require layout.fits(sources[0].shape.channels, out.size)
+  proved require lines.sizes().covers(@line_sizes(layout.region.columns.size(), sources[0].shape))
+  claim never panics
 
   source = sources[0]
   columns = layout.region.columns

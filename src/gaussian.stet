@@ -57,6 +57,11 @@ pub fn blur_row(
   edit row: [u8],
   edit line: [u16],
 ) {
+  proved require source.serves_row(kernel.footprint(), columns, y)
+  proved require row.size == columns.size() * source.shape.channels
+  proved require line.size >= kernel.line_size(columns.size(), source.shape.channels)
+  claim never panics
+
   radius = kernel.radius()
   channels = source.shape.channels
   inside = kernel.footprint().span(columns, source.shape.width)
@@ -65,6 +70,8 @@ pub fn blur_row(
   // Rows beyond the picture repeat its first or last one.
   top = max(y - radius, 0)
   bottom = min(y + radius, source.shape.height - 1)
+  prove bottom < source.region.rows.end
+  prove (bottom - top) * source.stride() <= (source.region.rows.end - 1 - top) * source.stride()
   rows = Rows {
     samples: source.starting_at(inside, top),
     stride: source.stride(),
@@ -84,6 +91,12 @@ data Rows { samples: [u8], stride: Size, center: Size, last: Size }
 // These two work on as many samples at once as they can. If a row isn't a whole number of blocks,
 // its last block overlaps the one before it.
 fn blur_down(weights: [u16], rows: Rows, edit line: [u16]) {
+  proved require weights.size > 0
+    and line.size > 0
+    and rows.center <= rows.last
+    and rows.last + line.size <= rows.samples.size
+  claim never panics
+
   if line.size >= 128 {
     down_in_blocks<128>(weights, rows, edit line)
   } else if line.size >= 16 {
@@ -94,6 +107,11 @@ fn blur_down(weights: [u16], rows: Rows, edit line: [u16]) {
 }
 
 fn blur_across(weights: [u16], line: [u16], channels: Channels, edit row: [u8]) {
+  proved require weights.size > 0
+    and row.size > 0
+    and line.size >= row.size + 2 * (weights.size - 1) * channels
+  claim never panics
+
   if row.size >= 128 {
     across_in_blocks<128>(weights, line, channels, edit row)
   } else if row.size >= 16 {
@@ -107,6 +125,11 @@ fn blur_across(weights: [u16], line: [u16], channels: Channels, edit row: [u8]) 
 // fits in a u16. The wrapping operators only spare each lane a check.
 simd fn down_in_blocks<lanes>(weights: [u16], rows: Rows, edit line: [u16]) {
   require line.size >= lanes
+  proved require weights.size > 0
+    and line.size > 0
+    and rows.center <= rows.last
+    and rows.last + line.size <= rows.samples.size
+  claim never panics
 
   for start in 0..line.size by lanes {
     x = min(start, line.size - lanes)
@@ -131,6 +154,10 @@ simd fn down_in_blocks<lanes>(weights: [u16], rows: Rows, edit line: [u16]) {
 
 simd fn across_in_blocks<lanes>(weights: [u16], line: [u16], channels: Channels, edit row: [u8]) {
   require row.size >= lanes
+  proved require weights.size > 0
+    and row.size > 0
+    and line.size >= row.size + 2 * (weights.size - 1) * channels
+  claim never panics
 
   for start in 0..row.size by lanes {
     x = min(start, row.size - lanes)

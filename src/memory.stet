@@ -1,7 +1,7 @@
 // How much scratch memory a pass takes. The planner counts with these functions, and a run
 // allocates by them.
 import ./filter { LineSizes, Lines }
-import ./geometry { Side }
+import ./geometry { Region, Shape, Side }
 import ./pass { Pass, Step }
 import ./stream/flow
 import ./stream/pipeline { Capacity }
@@ -16,6 +16,10 @@ pub type Method = buffered | streamed | by_channel
 
 // A pass's picture is cut into a band of rows for each thread, and each band into tiles.
 pub data Tiling { width: Side, height: Side, threads: Side, method: Method = :buffered }
+
+pub spec fn Tiling.takes(self, tile: Region, shape: Shape) -> Bool {
+  tile.is_part_of(shape) and tile.columns.size() <= @width and tile.rows.size() <= @height
+}
 
 pub fn Tiling.capacity(self, pass: Pass) -> Capacity {
   planes = if @method is :by_channel { 1 } else { pass.shape.channels }
@@ -45,8 +49,15 @@ pub spec fn part_size(step: Step, tiling: Tiling) -> Int {
   width * step.reach.extent(tiling.height, step.shape.height) * step.shape.channels
 }
 
+pub spec fn line_sizes(step: Step, tiling: Tiling) -> LineSizes {
+  require step.sources.size > 0
+
+  step.filter.line_sizes(step.reach.extent(tiling.width, step.shape.width), step.sources[0].shape)
+}
+
 // Makes each buffer large enough for every step that uses it, on any tile.
 pub fn ScratchSizes.of(pass: Pass, tiling: Tiling) -> ScratchSizes {
+  claim every step in pass.steps { result.lines.covers(line_sizes(step, tiling)) }
   claim result.buffers.size == pass.buffer_count
   claim every at, number in pass.buffers {
     part_size(pass.steps[at], tiling) <= result.buffers[number]
@@ -55,6 +66,7 @@ pub fn ScratchSizes.of(pass: Pass, tiling: Tiling) -> ScratchSizes {
   var buffers = List<Size>.filled(pass.buffer_count, 0), lines = LineSizes {}
   for at, step in pass.steps {
     invariant buffers.size == pass.buffer_count
+    invariant every done in 0..at { lines.covers(line_sizes(pass.steps[done], tiling)) }
     invariant every done, number in pass.buffers {
       if done < at { part_size(pass.steps[done], tiling) <= buffers[number] }
     }
@@ -79,6 +91,15 @@ pub fn ScratchSizes.bytes(self) -> Int { @buffers.sum() + 2 * @lines.narrow + 4 
 
 // What a thread reuses for all of its tiles in one pass.
 pub data Scratch { buffers: List<List<u8>>, lines: Lines }
+
+// The buffers and the lines are large enough for every step, on any tile.
+pub spec fn Scratch.suits(self, pass: Pass, tiling: Tiling) -> Bool {
+  @buffers.size == pass.buffer_count
+    and (every at, number in pass.buffers {
+      part_size(pass.steps[at], tiling) <= @buffers[number].size
+    })
+    and every step in pass.steps { @lines.sizes().covers(line_sizes(step, tiling)) }
+}
 
 pub spec fn Scratch.bytes(self) -> Int {
   @buffers.sum(buffer => Int(buffer.size)) + 2 * @lines.narrow.size + 4 * @lines.wide.size

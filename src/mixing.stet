@@ -22,6 +22,7 @@ pub spec fn exact_sharpen(original: Int, blurred: Int, strength: Int) -> Int {
 
 pub simd fn blend_row(first: [u8], second: [u8], percent: Percent, edit row: [u8]) {
   require first.size == row.size, second.size == row.size
+  claim never panics
 
   for i in 0..row.size { row[i] = blended(first[i], second[i], percent) }
 }
@@ -38,6 +39,7 @@ inline fn blended(first: u8, second: u8, percent: Percent) -> u8 {
 // The row starts as the blurred original, and ends as the sharpened one.
 pub simd fn sharpen_row(original: [u8], strength: Strength, edit row: [u8]) {
   require original.size == row.size
+  claim never panics
 
   for i in 0..row.size { row[i] = sharpened(original[i], row[i], strength) }
 }

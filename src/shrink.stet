@@ -31,12 +31,18 @@ pub fn shrink_row(
   edit row: [u8],
   edit line: [u32],
 ) {
+  proved require source.serves_row(footprint(factor), columns, y)
+  proved require row.size == columns.size() * source.shape.channels
+  proved require line.size >= line_size(factor, columns.size(), source.shape)
+  claim never panics
+
   channels = source.shape.channels
   needed =
     footprint(factor).region(Region { columns, rows: Span { start: y, end: y + 1 } }, source.shape)
   full_blocks = needed.columns.size() / factor
   full = Span { ..needed.columns, end: needed.columns.start + full_blocks * factor }
   rest = Span { ..needed.columns, start: full.end }
+  prove columns.size() == full_blocks + min(rest.size(), 1) and rest.size() < factor
   split = full_blocks * channels
   if factor == 2 {
     // If the picture has only one row left, taking it twice gives the same means.
@@ -53,6 +59,7 @@ pub fn shrink_row(
   }
 
   if rest.size() > 0 {
+    prove row.size - split == channels
     write_block_means(
       source,
       Region { ..needed, columns: rest },
@@ -71,6 +78,13 @@ fn write_block_means(
   edit means: [u8],
   edit line: [u32],
 ) {
+  proved require source.is_sound()
+    and source.region.covers(region)
+    and 1 <= region.rows.size() <= max_factor
+  proved require means.size * width == region.columns.size() * source.shape.channels
+  proved require line.size >= means.size * width + means.size
+  claim never panics
+
   split = region.columns.size() * source.shape.channels
   end = split + means.size
   line[..split].fill(0)
@@ -90,6 +104,9 @@ fn write_block_means(
 
 // A block's sum is at most 2,048 * 2,048 * 255, so it never wraps.
 pub simd fn add_across<channels>(columns: [u32], width: Factor, edit blocks: [u32]) {
+  proved require columns.size == blocks.size * width
+  claim never panics
+
   for x in 0..blocks.size / channels {
     block = columns.chunk(x, width * channels)
     var sums = [u32(0); channels]
@@ -103,6 +120,9 @@ pub simd fn add_across<channels>(columns: [u32], width: Factor, edit blocks: [u3
 
 // Halving is the commonest shrink, and has the most work for each pixel that's read.
 fn halve(upper: [u8], lower: [u8], channels: Channels, edit row: [u8]) {
+  proved require upper.size == 2 * row.size and lower.size == upper.size
+  claim never panics
+
   match channels {
     1 => halve_pixels<1>(upper, lower, edit row)
     2 => halve_pixels<2>(upper, lower, edit row)

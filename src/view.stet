@@ -1,5 +1,5 @@
 // The parts of pictures that a filter reads and writes.
-import ./geometry { Region, Shape, Span }
+import ./geometry { Reach, Region, Shape, Span }
 
 // A region of a picture that has this shape. The samples hold just that region, with no gaps.
 pub data View { samples: [u8], shape: Shape, region: Region }
@@ -10,6 +10,21 @@ pub fn View.whole(samples: [u8], shape: Shape) -> View {
 
 pub spec fn View.is_sound(self) -> Bool { @samples.size >= @region.rows.size() * @stride() }
 
+// The view has all that a filter with this footprint reads, to make this part of its result.
+pub spec fn View.serves(self, footprint: Reach, part: Region) -> Bool {
+  @is_sound()
+    and @region.covers(footprint.region(part, @shape))
+    and part.columns.size() > 0
+    and (part.columns.end - 1) * footprint.scale < @shape.width
+    and part.rows.size() > 0
+    and (part.rows.end - 1) * footprint.scale < @shape.height
+}
+
+pub spec fn View.serves_row(self, footprint: Reach, columns: Span, y: Int) -> Bool {
+  0 <= y < geometry.max_side
+    and @serves(footprint, Region { columns, rows: Span { start: y, end: y + 1 } })
+}
+
 // The distance in samples from one row to the next.
 pub inline fn View.stride(self) -> Size { @region.columns.size() * @shape.channels }
 
@@ -17,19 +32,35 @@ pub inline fn View.stride(self) -> Size { @region.columns.size() * @shape.channe
 // than read some other pixel.
 pub inline fn View.starting_at(self, columns: Span, y: Int) -> [u8] {
   require @region.columns.covers(columns), @region.rows.start <= y < @region.rows.end
-  claim if @is_sound() { result.size >= columns.size() * @shape.channels }
+  proved require @is_sound()
+  claim result.size >= (@region.rows.end - 1 - y) * @stride() + columns.size() * @shape.channels
+  claim never panics
 
+  prove 0 <= (y - @region.rows.start) * @stride() <= (@region.rows.size() - 1) * @stride()
+  prove (columns.start - @region.columns.start) * @shape.channels <= @stride()
+  prove (y - @region.rows.start) * @stride() + @stride() <= @samples.size
   left = (columns.start - @region.columns.start) * @shape.channels
   @samples[(y - @region.rows.start) * @stride() + left..]
 }
 
 pub inline fn View.row(self, columns: Span, y: Int) -> [u8] {
+  proved require @is_sound()
+    and @region.columns.covers(columns)
+    and @region.rows.start <= y < @region.rows.end
+  claim result.size == columns.size() * @shape.channels
+  claim never panics
+
   @starting_at(columns, y)[..columns.size() * @shape.channels]
 }
 
 // Says where a filter's result goes: the region's first pixel is at the start of the samples that
 // are passed with it, and its rows are stride samples apart.
 pub data Layout { region: Region, row_size: Size, stride: Size }
+
+pub spec fn Layout.fits(self, channels: Int, size: Int) -> Bool {
+  @row_size == @region.columns.size() * channels
+    and (@region.rows.size() - 1) * @stride + @row_size <= size
+}
 
 // Calls fill with the number and the samples of each of the region's rows, from the top.
 pub inline fn Layout.each_row(self, edit samples: [u8], fill: fn(Int, edit [u8])) {
