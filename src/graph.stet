@@ -25,8 +25,19 @@ pub spec fn Stage.can_follow(self, stages: [Stage], count: Int) -> Bool {
   }
 }
 
+pub spec fn Stage.is_like(self, other: Stage) -> Bool {
+  @shape == other.shape and @origin == other.origin
+}
+
 pub spec fn is_well_formed(stages: [Stage]) -> Bool {
   every index, stage in stages { stage.can_follow(stages, index) }
+}
+
+// Each stage that's an input has the shape of the input with its number.
+pub spec fn takes_inputs(stages: [Stage], inputs: [Shape]) -> Bool {
+  every stage in stages {
+    if stage.origin is :input(number) { number < inputs.size and inputs[number] == stage.shape }
+  }
 }
 
 // Names a picture in the graph that returned it. The fingerprint is a hash of all the stages up to
@@ -40,7 +51,7 @@ pub type Graph {
 }
   claim @nodes.size == @stages.size
   claim every index, stage in @stages { @nodes[index].shape == stage.shape }
-  claim is_well_formed(@stages)
+  claim is_well_formed(@stages) and takes_inputs(@stages, @inputs)
 
 pub fn Graph.new() -> Graph { Graph { stages: [], inputs: [], nodes: [] } }
 
@@ -143,7 +154,7 @@ fn Graph.add(edit self, take filter: Filter, nodes: [Node]) -> Node fails Proble
 }
 
 fn Graph.push(edit self, take stage: Stage) -> Node {
-  proved require stage.can_follow(@stages, @stages.size)
+  proved require stage.can_follow(@stages, @stages.size) and takes_inputs([stage], @inputs)
 
   fingerprint = fnv.hash_64("{@nodes.last()?.fingerprint else 0} {stage}")
   node = Node { index: @stages.size, fingerprint, shape: stage.shape }

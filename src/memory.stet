@@ -2,7 +2,8 @@
 // allocates by them.
 import ./filter { LineSizes, Lines }
 import ./geometry { Region, Shape, Side }
-import ./pass { Pass, Step }
+import ./graph { Stage, takes_inputs }
+import ./pass { Pass, Source, Step, are_passes_for, has_pass, release_safely }
 import ./stream/flow
 import ./stream/pipeline { Capacity }
 
@@ -176,4 +177,65 @@ pub fn stored_bytes(passes: [Pass]) -> List<Int> {
   }
 
   totals
+}
+
+// Every whole picture that a pass reads is one of these inputs, or is still stored when it runs.
+pub spec fn are_fed(passes: [Pass], inputs: [Shape]) -> Bool {
+  every i, pass in passes {
+    (i == passes.size - 1 or pass.stage < stage_count(passes))
+      and (every stage in pass.releases { stage < stage_count(passes) })
+      and every step in pass.steps {
+        every source in step.sources { is_at_hand(passes, i, inputs, source) }
+      }
+  }
+}
+
+pub spec fn is_at_hand(passes: [Pass], i: Int, inputs: [Shape], source: Source) -> Bool {
+  match source.place {
+    :input(number) => number < inputs.size and inputs[number] == source.shape
+    :stored(stage) =>
+      stage < stage_count(passes) and kept_size(passes, i, stage) == source.shape.sample_count()
+    :step(_) => true
+  }
+}
+
+pub proof fn passes_are_fed(passes: [Pass], stages: [Stage], is_stored: [Bool], inputs: [Shape]) {
+  require are_passes_for(passes, stages, is_stored, stages.size),
+    release_safely(passes),
+    takes_inputs(stages, inputs)
+  claim are_fed(passes, inputs)
+  claim if stages.last()?.origin is some(:filtered(_)) {
+    passes.size > 0 and passes[passes.size - 1].shape == stages[stages.size - 1].shape
+  }
+
+  prove if stages.last()?.origin is some(:filtered(_)) {
+    has_pass(stages, is_stored, stages.size - 1)
+  }
+
+  prove every i, pass in passes {
+    every step in pass.steps {
+      every source in step.sources { is_at_hand(passes, i, inputs, source) }
+    }
+  } by {
+    prove source.is_among(stages, is_stored, pass.stage)
+    if source.place is :stored(stage) {
+      prove pass.reads(stage)
+      if passes.find_where(maker => maker.stage == stage) is some(made) {
+        stays_stored(passes, made, i, i)
+      }
+    }
+  }
+}
+
+proof fn stays_stored(passes: [Pass], made: Int, reader: Int, count: Int) {
+  require 0 <= made < count <= reader < passes.size,
+    release_safely(passes),
+    passes[reader].reads(passes[made].stage)
+  require every j in 0..passes.size {
+    every i in 0..j { passes[i].stage < passes[j].stage }
+  }
+
+  claim kept_size(passes, count, passes[made].stage) == passes[made].shape.sample_count()
+
+  if count > made + 1 { stays_stored(passes, made, reader, count - 1) }
 }

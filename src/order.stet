@@ -1,29 +1,30 @@
 // Chooses the order in which stages are made. A caller who makes fifty blurs and only then blends
 // them would otherwise need fifty buffers at once, where three will do.
-import ./graph { Graph, Node, Stage, is_well_formed }
-
-pub fn stages_of(graph: Graph, output: Node) -> List<Stage> {
-  claim if succeeds {
-    is_well_formed(result) and result.last()?.shape == output.shape
-  }
-
-  stages_for(graph.stages, graph.index_of(output))
-}
+import ./graph { Graph, Node, Stage, is_well_formed, takes_inputs }
 
 // Returns just the stages that the output depends on, renumbered, with the output last. Each comes
 // as soon as its sources have, and the source that takes more buffers to make comes first.
-fn stages_for(stages: [Stage], output: Size) -> List<Stage> {
-  require output < stages.size
-  proved require is_well_formed(stages)
-  claim is_well_formed(result) and result.last()?.shape == stages[output].shape
+pub fn stages_of(graph: Graph, node: Node) -> List<Stage> {
+  claim if graph.knows(node) { succeeds } else { fails :unknown_node }
+  claim if succeeds {
+    is_well_formed(result) and takes_inputs(result, graph.inputs)
+  }
+
+  claim if succeeds {
+    result.size > 0 and result[result.size - 1].is_like(graph.stages[graph.index_of(node)])
+  }
+
   claim terminates
 
+  (stages, output) = (graph.stages, graph.index_of(node))
   buffers = buffers_needed(stages)
   var ordered = List<Stage>(), new_index = List<Size?>.filled(stages.size, none)
   var path: List<Size> = [output]
   while path.last() is some(index) {
     decreases (new_index.count(new => new is none), path.last() else 0)
-    invariant new_index.size == stages.size and is_well_formed(ordered)
+    invariant new_index.size == stages.size
+      and is_well_formed(ordered)
+      and takes_inputs(ordered, graph.inputs)
     invariant every step in path { step < stages.size and new_index[step] is none }
     invariant every j in 0..path.size {
       every i in 0..j { path[j] < path[i] }
@@ -36,7 +37,7 @@ fn stages_for(stages: [Stage], output: Size) -> List<Stage> {
     invariant if path.size > 0 {
       path[0] == output
     } else {
-      ordered.last()?.shape == stages[output].shape
+      ordered.size > 0 and ordered[ordered.size - 1].is_like(stages[output])
     }
 
     stage = stages[index]

@@ -14,17 +14,30 @@ pub data Source { shape: Shape, place: Place }
 // The whole pictures that a pass can read. Stored ones are found by their stage's number.
 pub data Pictures { inputs: [[u8]], stored: [List<u8>] }
 
-pub fn Pictures.view(self, place: Place, shape: Shape) -> View {
-  claim result.shape == shape and result.region == Region.whole(shape) and result.is_sound()
+pub spec fn Pictures.has(self, place: Place, shape: Shape) -> Bool {
+  match place {
+    :input(number) => number < @inputs.size and @inputs[number].size == shape.sample_count()
+    :stored(stage) => stage < @stored.size and @stored[stage].size == shape.sample_count()
+    :step(_) => false
+  }
+}
 
-  samples = match place {
-    :input(number) => @inputs[number]
-    :stored(stage) => @stored[stage]
+pub spec fn Pictures.feed(self, steps: [Step]) -> Bool {
+  every step in steps {
+    every source in step.sources { source.place is :step(_) or @has(source.place, source.shape) }
+  }
+}
+
+pub fn Pictures.view(self, place: Place, shape: Shape) -> View {
+  proved require @has(place, shape)
+  claim result.shape == shape and result.region == Region.whole(shape) and result.is_sound()
+  claim never panics
+
+  match place {
+    :input(number) => View.whole(@inputs[number], shape)
+    :stored(stage) => View.whole(@stored[stage], shape)
     :step(_) => panic("a step doesn't make a whole picture")
   }
-
-  if samples.size != shape.sample_count() { panic("a picture is kept until its last reader") }
-  View.whole(samples, shape)
 }
 
 // One filter's work for a tile.
@@ -74,7 +87,9 @@ pub type Pass {
   claim can_make(@steps, @shape)
   claim @buffers.size == @steps.size - 1 and every number in @buffers { number < @buffer_count }
   claim keeps_results(@steps, @buffers)
-  claim if @pipeline is some(pipeline) { pipeline.shape() == @shape }
+  claim if @pipeline is some(pipeline) {
+    pipeline.shape() == @shape and pipeline.fetches_for(@steps)
+  }
 
 // No step's result is overwritten until all of its readers have run.
 pub spec fn keeps_results(steps: [Step], buffers: [Size]) -> Bool {
@@ -112,34 +127,161 @@ pub proof fn halos_cover_every_step(pass: Pass, at: Size, source: Source, tile: 
   }
 }
 
-// Returns a pass for each stage that's stored, and then one for the last stage, which is the
-// output. There's none for an input.
+// The source is one of the graph's inputs, or a stage before the target that's stored.
+pub spec fn Source.is_among(self, stages: [Stage], is_stored: [Bool], target: Int) -> Bool {
+  match @place {
+    :input(number) => any stage in stages {
+      stage.origin == :input(number) and stage.shape == @shape
+    }
+    :stored(index) => index < target
+      and index < stages.size
+      and has_pass(stages, is_stored, index)
+      and stages[index].shape == @shape
+    :step(_) => true
+  }
+}
+
+pub spec fn have_sources(steps: [Step], stages: [Stage], is_stored: [Bool], target: Int) -> Bool {
+  every step in steps {
+    every source in step.sources { source.is_among(stages, is_stored, target) }
+  }
+}
+
+pub spec fn Pass.reads(self, stage: Size) -> Bool {
+  any step in @steps {
+    any source in step.sources { source.place == :stored(stage) }
+  }
+}
+
+// There's a pass for each of the first `count` stages that need one, and they're in order.
+pub spec fn are_passes_for(passes: [Pass], stages: [Stage], is_stored: [Bool], count: Int) -> Bool {
+  count <= stages.size
+    and (every pass in passes {
+      pass.stage < count
+        and pass.shape == stages[pass.stage].shape
+        and have_sources(pass.steps, stages, is_stored, pass.stage)
+    })
+    and (every j in 0..passes.size {
+      every i in 0..j { passes[i].stage < passes[j].stage }
+    })
+    and every index in 0..count {
+      if has_pass(stages, is_stored, index) {
+        any pass in passes { pass.stage == index }
+      }
+    }
+}
+
+// A pass releases only earlier stages that no later pass reads.
+pub spec fn release_safely(passes: [Pass]) -> Bool {
+  every i, pass in passes {
+    every stage in pass.releases {
+      stage < pass.stage and every later in i + 1..passes.size { not passes[later].reads(stage) }
+    }
+  }
+}
+
+// Each stage that's stored has a pass, and so does the last, which is the output. An input has
+// none.
+pub fn has_pass(stages: [Stage], is_stored: [Bool], index: Size) -> Bool {
+  stages.get(index)?.origin is some(:filtered(_))
+    and (is_stored.get(index) == true or index == stages.size - 1)
+}
+
 pub fn passes_for(stages: [Stage], is_stored: [Bool]) -> List<Pass> {
   require is_stored.size == stages.size
   proved require is_well_formed(stages)
+  claim are_passes_for(result, stages, is_stored, stages.size) and release_safely(result)
 
-  var passes = List<Pass>(), is_read_later = List.filled(stages.size, false)
-  for index, stage in reverse stages {
-    if stage.origin is :input(_) or not (is_stored[index] or index == stages.size - 1) { continue }
-    var pass = pass_for(stages, is_stored, index)
-    for source in pass.steps.flat_map(step => step.sources) {
-      if source.place is :stored(stored) and not is_read_later[stored] {
-        is_read_later[stored] = true
-        pass.releases.push(stored)
+  var passes = List<Pass>()
+  for index in 0..stages.size {
+    invariant are_passes_for(passes, stages, is_stored, index)
+      and every pass in passes { pass.releases.size == 0 }
+
+    if has_pass(stages, is_stored, index) { passes.push(pass_for(stages, is_stored, index)) }
+  }
+
+  spec unreleased = passes
+  var is_read_later = List.filled(stages.size, false)
+  for i in reverse 0..passes.size {
+    invariant passes.size == unreleased.size
+      and is_read_later.size == stages.size
+      and release_safely(passes)
+    invariant every j, pass in passes {
+      pass.stage == unreleased[j].stage
+        and pass.shape == unreleased[j].shape
+        and pass.steps == unreleased[j].steps
+    }
+
+    invariant every later in i..passes.size {
+      every stage in 0..stages.size {
+        if passes[later].reads(stage) { is_read_later[stage] }
       }
     }
 
-    passes.push(pass)
+    passes[i].releases = last_reads(passes[i], edit is_read_later)
   }
 
-  passes.reverse()
+  prove every j, pass in unreleased { passes[j].stage == pass.stage }
   passes
+}
+
+// Returns the stored stages that the pass reads and no later one does, and marks them as read.
+fn last_reads(pass: Pass, edit is_read: [Bool]) -> List<Size> {
+  claim every stage in result {
+    stage < is_read.size and pass.reads(stage) and not (old is_read)[stage]
+  }
+
+  claim every stage in 0..is_read.size {
+    if (old is_read)[stage] or pass.reads(stage) { is_read[stage] }
+  }
+
+  var stages = List<Size>()
+  for at, step in pass.steps {
+    invariant every stage in stages {
+      stage < is_read.size and pass.reads(stage) and not (old is_read)[stage]
+    }
+
+    invariant every stage in 0..is_read.size {
+      if (old is_read)[stage] { is_read[stage] }
+    }
+
+    invariant every done in 0..at { are_marked(pass.steps[done].sources, is_read) }
+
+    for count, source in step.sources {
+      invariant every stage in stages {
+        stage < is_read.size and pass.reads(stage) and not (old is_read)[stage]
+      }
+
+      invariant every stage in 0..is_read.size {
+        if (old is_read)[stage] { is_read[stage] }
+      }
+
+      invariant every done in 0..at { are_marked(pass.steps[done].sources, is_read) }
+      invariant are_marked(step.sources[..count], is_read)
+
+      if source.place is :stored(stage) and not is_read[stage] {
+        is_read[stage] = true
+        stages.push(stage)
+      }
+    }
+  }
+
+  stages
+}
+
+spec fn are_marked(sources: [Source], is_read: [Bool]) -> Bool {
+  every source in sources {
+    if source.place is :stored(stage) { stage < is_read.size and is_read[stage] }
+  }
 }
 
 fn pass_for(stages: [Stage], is_stored: [Bool], target: Size) -> Pass {
   proved require is_well_formed(stages), is_stored.size == stages.size
   proved require target < stages.size and stages[target].origin is :filtered(_)
-  claim result.stage == target and result.shape == stages[target].shape
+  claim result.stage == target
+    and result.shape == stages[target].shape
+    and result.releases.size == 0
+  claim have_sources(result.steps, stages, is_stored, target)
 
   steps = steps_for(stages, is_stored, target)
   (buffers, buffer_count) = buffers_for(steps)
@@ -245,7 +387,7 @@ fn reaches_for(stages: [Stage], is_stored: [Bool], target: Size) -> (Map<Size, R
 fn steps_for(stages: [Stage], is_stored: [Bool], target: Size) -> List<Step> {
   proved require is_well_formed(stages), is_stored.size == stages.size
   proved require target < stages.size and stages[target].origin is :filtered(_)
-  claim can_make(result, stages[target].shape)
+  claim can_make(result, stages[target].shape) and have_sources(result, stages, is_stored, target)
 
   (reaches, earliest) = reaches_for(stages, is_stored, target)
   var steps = List<Step>(), step_numbers = Map<Size, Size>()
@@ -263,6 +405,7 @@ fn steps_for(stages: [Stage], is_stored: [Bool], target: Size) -> List<Step> {
       }
     }
 
+    invariant have_sources(steps, stages, is_stored, target)
     invariant if index > target { step_numbers.get(target) == steps.size - 1 }
 
     reach = reaches.get(index) else continue

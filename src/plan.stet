@@ -18,7 +18,12 @@ pub type Plan {
   // The most scratch that a run holds at once, over all of its threads.
   pub readonly scratch_bytes: Int,
 }
-  claim if @work is :passes(schedule) { schedule.bytes == @scratch_bytes }
+  claim match @work {
+    :passes(schedule) => schedule.bytes == @scratch_bytes
+      and schedule.inputs == @inputs
+      and schedule.passes.last()?.shape == @shape
+    :copy_input(number) => @inputs.get(number) == @shape
+  }
 
 // Plans how to make `output` within scratch_limit bytes, on at most this many threads. The planner
 // chooses the tile's width and height, unless `tile` gives them.
@@ -48,7 +53,7 @@ pub fn Plan.new(
   }
 
   index = graph.index_of(output)
-  schedule = planner.schedule(order.stages_of(graph, output), budget)
+  schedule = planner.schedule(graph.inputs, order.stages_of(graph, output), budget)
   scratch_bytes = schedule.bytes
   work = match graph.stages[index].origin {
     :input(number) => Work.copy_input(number)
@@ -87,6 +92,11 @@ pub proof fn needed_is_the_least_limit(
 
 // Returns the output's samples. It takes those of each of the graph's inputs, in order.
 pub fn Plan.run(self, inputs: [[u8]]) -> List<u8> fails Problem {
+  claim succeeds == @accepts(inputs)
+  claim if succeeds { result.size == @shape.sample_count() }
+  claim never panics
+  claim terminates
+
   @check(inputs)
   var output = List.filled(@shape.sample_count(), u8(0))
   @run_into(inputs, edit output)
@@ -97,6 +107,8 @@ pub fn Plan.run(self, inputs: [[u8]]) -> List<u8> fails Problem {
 pub fn Plan.run_into(self, inputs: [[u8]], edit output: [u8]) fails Problem {
   claim succeeds == (@accepts(inputs) and output.size == @shape.sample_count())
   claim if fails { output == old output }
+  claim never panics
+  claim terminates
 
   @check(inputs)
   if output.size != @shape.sample_count() {

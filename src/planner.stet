@@ -1,8 +1,8 @@
 // Decides which stages to store whole and which to recompute for each tile. Storing one costs its
 // memory and a trip through it, but the halos of the stages before it start again from nothing.
 import ./facts { holds }
-import ./geometry { Side }
-import ./graph { Stage, is_well_formed }
+import ./geometry { Shape, Side }
+import ./graph { Stage, is_well_formed, takes_inputs }
 import ./memory { Tiling }
 import ./pass { Pass }
 import ./problem { Problem }
@@ -19,8 +19,13 @@ pub data Budget { bytes: Int, threads: Side, tile: TileSize? }
 type Goal = quickest(Budget) | leanest(TileSize?)
 
 // The stages have to be in the order that they're made, with the output last.
-pub fn schedule(stages: [Stage], budget: Budget) -> Schedule fails Problem {
-  proved require is_well_formed(stages)
+pub fn schedule(inputs: [Shape], stages: [Stage], budget: Budget) -> Schedule fails Problem {
+  proved require is_well_formed(stages) and takes_inputs(stages, inputs)
+  claim if succeeds { result.inputs == inputs }
+  claim if succeeds and stages.last()?.origin is some(:filtered(_)) {
+    result.passes.last()?.shape == stages.last()?.shape
+  }
+
   claim if succeeds { 0 <= result.bytes <= budget.bytes }
   claim if succeeds {
     every chosen in result.tilings { chosen.threads <= budget.threads }
@@ -53,7 +58,8 @@ pub fn schedule(stages: [Stage], budget: Budget) -> Schedule fails Problem {
   found = draft_for(stages, is_stored, budget)
   holds(proof_only(found is not none))
   draft = found else panic("a search never leaves a choice that fits")
-  Schedule(draft.passes, draft.tilings)
+  proof memory.passes_are_fed(draft.passes, stages, is_stored, inputs)
+  Schedule(copy inputs, draft.passes, draft.tilings)
 }
 
 spec fn is_fit(stages: [Stage], is_stored: [Bool], budget: Budget) -> Bool {
@@ -91,6 +97,11 @@ data Draft { passes: List<Pass>, tilings: List<Tiling>, time: F64 }
 // Returns none if a pass doesn't fit beside the stages that are stored while it runs.
 fn draft_for(stages: [Stage], is_stored: [Bool], budget: Budget) -> Draft? {
   proved require is_well_formed(stages)
+  claim if result is some(draft) {
+    pass.are_passes_for(draft.passes, stages, is_stored, stages.size)
+      and pass.release_safely(draft.passes)
+  }
+
   claim if result is some(draft) {
     budget.bytes >= 0
       and draft.tilings.size == draft.passes.size

@@ -5,6 +5,18 @@ import /testing/plain
 
 const plenty = Budget { bytes: 1 << 40, threads: 4, tile: none }
 
+fn schedule_of(stages: [Stage], budget: Budget) -> Schedule {
+  var inputs = List<Shape>()
+  for stage in stages {
+    if stage.origin is :input(number) {
+      inputs.grow_to(max(inputs.size, number + 1), stage.shape)
+      inputs[number] = stage.shape
+    }
+  }
+
+  schedule(inputs, stages, budget)
+}
+
 fn blurs(count: Int, radius: Int) -> List<Stage> {
   var graph = Graph.new()
   var node = graph.input(8000, 6000, 3)
@@ -13,20 +25,20 @@ fn blurs(count: Int, radius: Int) -> List<Stage> {
 }
 
 test "ten light filters are recomputed in one pass" {
-  found = schedule(blurs(10, 2), plenty)
+  found = schedule_of(blurs(10, 2), plenty)
   expect found.passes.size == 1 and found.bytes < 8_000_000
 }
 
 test "wide blurs are stored if there's room, and recomputed if there isn't" {
-  expect schedule(blurs(4, 400), plenty).passes.size > 1
-  expect schedule(blurs(4, 400), Budget { ..plenty, bytes: 100_000_000 }).passes.size == 1
+  expect schedule_of(blurs(4, 400), plenty).passes.size > 1
+  expect schedule_of(blurs(4, 400), Budget { ..plenty, bytes: 100_000_000 }).passes.size == 1
 }
 
 test "a chain fits by storing a small stage when recomputing it wouldn't" {
   var graph = Graph.new()
   _ = graph.box_blur(graph.shrink(graph.blur(graph.input(8000, 6000, 3), 2.0), 32), 100)
   expect least_bytes(graph.stages, [false; 4], none) > 1_000_000
-  found = schedule(graph.stages, Budget { ..plenty, bytes: 1_000_000 })
+  found = schedule_of(graph.stages, Budget { ..plenty, bytes: 1_000_000 })
   expect found.passes.map(pass => Int(pass.stage)) == [2, 3]
 }
 
@@ -39,11 +51,11 @@ test "a chain fits when that takes two stored stages, and neither helps alone" {
     1,
   )
   stages = order.stages_of(graph, output)
-  expect schedule(stages, Budget { ..plenty, bytes: 300_000 }).passes.size >= 3
+  expect schedule_of(stages, Budget { ..plenty, bytes: 300_000 }).passes.size >= 3
 }
 
 fn needed_for(stages: [Stage], budget: Budget) -> Int {
-  _ = schedule(stages, Budget { ..budget, bytes: -1 }) catch :does_not_fit(shortage) {
+  _ = schedule_of(stages, Budget { ..budget, bytes: -1 }) catch :does_not_fit(shortage) {
     return shortage.needed
   }
 
@@ -64,24 +76,24 @@ test "a short chain is refused only if no choice of stored stages fits" (
   stages = any_stages(7, seed)
   budget = Budget { ..plenty, tile }
   needed = needed_for(stages, budget)
-  expect schedule(stages, Budget { ..budget, bytes: needed }).bytes == needed
+  expect schedule_of(stages, Budget { ..budget, bytes: needed }).bytes == needed
   tight = Budget { ..budget, bytes: needed - 1 }
-  expect schedule(stages, tight) fails :does_not_fit(_)
+  expect schedule_of(stages, tight) fails :does_not_fit(_)
   expect draft_for(stages, flips[..stages.size], tight) is none
 }
 
 test "any limit from the one in a refusal upward gets a plan" (seed: u64, spare: u16) {
   stages = any_stages(Int(seed % 30), seed)
   bytes = needed_for(stages, plenty) + spare
-  expect schedule(stages, Budget { ..plenty, bytes }).bytes <= bytes
+  expect schedule_of(stages, Budget { ..plenty, bytes }).bytes <= bytes
 }
 
 test "no limit below the one in a refusal gets a plan, even for a long chain" (seed: u64) {
   chain = chains.any_chain(plain.noise(9, 7, 1, seed), 40, seed, chains.every_path)
   stages = order.stages_of(chain.graph, chain.output().node)
   bytes = needed_for(stages, plenty)
-  expect schedule(stages, Budget { ..plenty, bytes }).bytes <= bytes
-  expect schedule(stages, Budget { ..plenty, bytes: bytes - 1 }) fails :does_not_fit(_)
+  expect schedule_of(stages, Budget { ..plenty, bytes }).bytes <= bytes
+  expect schedule_of(stages, Budget { ..plenty, bytes: bytes - 1 }) fails :does_not_fit(_)
 }
 
 test "a refusal counts a plan that only the search for a quick one would come across" {
@@ -93,5 +105,5 @@ test "a refusal counts a plan that only the search for a quick one would come ac
 
   bytes = needed_for(graph.stages, plenty)
   expect bytes <= 1_123_180
-  expect schedule(graph.stages, Budget { ..plenty, bytes: bytes - 1 }) fails :does_not_fit(_)
+  expect schedule_of(graph.stages, Budget { ..plenty, bytes: bytes - 1 }) fails :does_not_fit(_)
 }

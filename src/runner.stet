@@ -10,11 +10,13 @@ import ./view { Layout, View }
 
 // The passes to run, each with its tiling. `bytes` is the most scratch that's held during any.
 pub type Schedule {
+  pub readonly inputs: List<Shape>,
   pub readonly passes: List<Pass>,
   pub readonly tilings: List<Tiling>,
   pub readonly bytes: Int,
 }
   claim @tilings.size == @passes.size and @bytes >= 0
+  claim memory.are_fed(@passes, @inputs)
   claim every i in 0..@passes.size { fits(@passes, i, @tilings[i], @bytes) }
 
 // The stored stages and all of the threads' buffers fit in this many bytes during pass i.
@@ -27,9 +29,14 @@ pub spec fn fits(passes: [Pass], i: Size, tiling: Tiling, bytes: Int) -> Bool {
       <= bytes
 }
 
-pub fn Schedule.new(take passes: List<Pass>, take tilings: List<Tiling>) -> Schedule {
+pub fn Schedule.new(
+  take inputs: List<Shape>,
+  take passes: List<Pass>,
+  take tilings: List<Tiling>,
+) -> Schedule {
   require tilings.size == passes.size
-  claim result.passes == passes and result.tilings == tilings
+  proved require memory.are_fed(passes, inputs)
+  claim result.inputs == inputs and result.passes == passes and result.tilings == tilings
 
   // Nothing more is asked for than some pass takes.
   claim result.bytes == 0
@@ -43,10 +50,28 @@ pub fn Schedule.new(take passes: List<Pass>, take tilings: List<Tiling>) -> Sche
     bytes = max(bytes, stored + tilings[i].threads * memory.thread_bytes(passes[i], tilings[i]))
   }
 
-  Schedule { passes, tilings, bytes }
+  Schedule { inputs, passes, tilings, bytes }
+}
+
+pub fn Schedule.takes(self, inputs: [[u8]]) -> Bool {
+  claim result
+    == (inputs.size == @inputs.size
+      and every i, shape in @inputs { inputs[i].size == shape.sample_count() })
+
+  if inputs.size != @inputs.size { return false }
+  for i, shape in @inputs {
+    if inputs[i].size != shape.sample_count() { return false }
+  }
+
+  true
 }
 
 pub fn Schedule.run(self, inputs: [[u8]], edit output: [u8]) {
+  require @passes.last()?.shape.sample_count() == output.size
+  require @takes(inputs)
+  claim never panics
+  claim terminates
+
   var stored = List<List<u8>>.filled(memory.stage_count(@passes), [])
   for i, pass in @passes {
     invariant stored.size == memory.stage_count(@passes)
@@ -55,6 +80,7 @@ pub fn Schedule.run(self, inputs: [[u8]], edit output: [u8]) {
     // This is what's really left of the plan's bytes, beside the pictures that are stored.
     spec room = @bytes - stored.sum(picture => Int(picture.size))
     prove room == @bytes - memory.kept_bytes(@passes, i)
+    prove (Pictures { inputs, stored }).feed(pass.steps)
     prove fits(@passes, i, @tilings[i], @bytes)
     if i == @passes.size - 1 {
       return run_pass(
@@ -107,6 +133,7 @@ fn run_pass(
   edit picture: [u8],
 ) {
   require picture.size == pass.shape.sample_count()
+  proved require pictures.feed(pass.steps)
   proved require room.has_buffers_for(pass, tiling)
 
   band_height = memory.band_height(pass.shape.height, tiling.threads)
@@ -129,6 +156,7 @@ fn make_band(
   room: ProofOnly<Room>,
   edit band: [u8],
 ) {
+  proved require pictures.feed(pass.steps)
   proved require rows.end <= pass.shape.height and band.size == rows.size() * pass.shape.row_size()
   proved require room.has_buffers_for(pass, tiling)
 
@@ -167,10 +195,11 @@ fn stream_band(
   edit scratch: flow.Scratch,
   edit band: [u8],
 ) {
+  proved require flow.is_fed(pipeline, pictures)
   proved require rows.end <= pass.shape.height and pipeline.shape() == pass.shape
   proved require band.size == rows.size() * pass.shape.row_size()
   proved require scratch.suits(pipeline) and scratch.capacity == tiling.capacity(pass)
-  claim never panics except [Pictures.view]
+  claim never panics
   claim never allocates
 
   each_tile(pass.shape, tiling, rows, (tile, corner) => {
@@ -188,9 +217,10 @@ fn run_band(
   edit scratch: Scratch,
   edit band: [u8],
 ) {
+  proved require pictures.feed(pass.steps)
   proved require rows.end <= pass.shape.height and band.size == rows.size() * pass.shape.row_size()
   proved require scratch.suits(pass, tiling)
-  claim never panics except [Pictures.view]
+  claim never panics
   claim never allocates
 
   each_tile(pass.shape, tiling, rows, (tile, corner) => {
@@ -223,10 +253,11 @@ fn run_tile(
   edit scratch: Scratch,
   edit out: [u8],
 ) {
+  proved require pictures.feed(pass.steps)
   proved require scratch.suits(pass, tiling) and tiling.takes(tile, pass.shape)
   proved require out.size >= tile.stretch(pass.shape)
   claim scratch.suits(pass, tiling)
-  claim never panics except [Pictures.view]
+  claim never panics
 
   for at, number in pass.buffers {
     invariant scratch.suits(pass, tiling)
@@ -292,6 +323,7 @@ fn run_step(
   edit out: [u8],
   edit lines: Lines,
 ) {
+  proved require pictures.feed(pass.steps)
   proved require at < pass.steps.size and tile.is_part_of(pass.shape)
   proved require every source in pass.steps[at].sources { is_held(pass, source, tile, buffers) }
   proved require out.size
@@ -302,7 +334,7 @@ fn run_step(
     }
 
   proved require lines.sizes().covers(lines_for(pass.steps[at], tile))
-  claim never panics except [Pictures.view]
+  claim never panics
 
   step = pass.steps[at]
   region = step.reach.region(tile, step.shape)
@@ -331,12 +363,13 @@ fn view_of(
   pictures: Pictures,
   buffers: [List<u8>],
 ) -> View {
+  proved require pictures.feed(pass.steps)
   proved require reader < pass.steps.size and pass.steps[reader].sources.has(source)
   proved require tile.is_part_of(pass.shape) and is_held(pass, source, tile, buffers)
   spec step = pass.steps[reader]
   claim result.serves(step.filter.footprint(), step.reach.region(tile, step.shape))
   claim result.shape == source.shape and source.shape.channels == step.shape.channels
-  claim never panics except [Pictures.view]
+  claim never panics
 
   shape = source.shape
   proof halos_cover_every_step(pass, reader, source, tile)

@@ -15,9 +15,9 @@ fn passes_of(graph: Graph, output: Node, is_stored: fn(Int) -> Bool) -> List<Pas
   pass.passes_for(stages, List.filled_by(stages.size, is_stored))
 }
 
-fn output_of(passes: List<Pass>, chosen: List<Tiling>, inputs: [[u8]]) -> List<u8> {
+fn output_of(graph: Graph, passes: List<Pass>, chosen: List<Tiling>, inputs: [[u8]]) -> List<u8> {
   var output = List.filled(passes[passes.size - 1].shape.sample_count(), u8(77))
-  Schedule(passes, chosen).run(inputs, edit output)
+  Schedule(graph.inputs, passes, chosen).run(inputs, edit output)
   output
 }
 
@@ -38,7 +38,8 @@ test "any graph gives the plain pixels, with any tiles, threads and stored stage
       method: Method.all[rng.below(3)],
     })
 
-    expect output_of(passes, any_tilings, chain.input_samples()) == chain.output().picture.samples
+    expect output_of(chain.graph, passes, any_tilings, chain.input_samples())
+      == chain.output().picture.samples
   }
 }
 
@@ -73,7 +74,7 @@ test "every tile size and thread count gives the plain pixels on a small picture
     method: each(Method.all),
   }
 
-  expect output_of([pass], [tiling], [photo.samples[..]]) == expected.samples
+  expect output_of(graph, [pass], [tiling], [photo.samples[..]]) == expected.samples
 }
 
 test "one stage can be read at two scales" {
@@ -86,7 +87,7 @@ test "one stage can be read at two scales" {
   output = graph.blend(graph.shrink(soft_node, 4), graph.shrink(soft_node, 5), 50)
   pass = passes_of(graph, output, _ => false)[0]
   tiling = Tiling { width: each(1..5), height: each(1..5), threads: 2 }
-  expect output_of([pass], [tiling], [photo.samples[..]]) == expected.samples
+  expect output_of(graph, [pass], [tiling], [photo.samples[..]]) == expected.samples
 }
 
 fn any_chain(seed: u64) -> chains.Chain {

@@ -2,12 +2,10 @@
 // too large for those. test/built.sh runs this as an optimized build, on real threads. Given a
 // number, it tries just that many random graphs of each kind.
 import random
+import /src/by_hand
 import /src/geometry { Shape }
 import /src/graph { Graph, Node }
 import /src/memory { Method, Tiling }
-import /src/order
-import /src/pass { Pass }
-import /src/runner { Schedule }
 import ./chains
 import ./plain { Picture }
 import ./tilings
@@ -31,10 +29,10 @@ fn any_node(edit graph: Graph, nodes: [Node], edit rng: random.Rng) -> Node {
   }
 }
 
-fn output_of(only_pass: Pass, tiling: Tiling, samples: [u8]) -> List<u8> {
-  var output = List.filled(only_pass.shape.sample_count(), u8(77))
-  Schedule([only_pass], [tiling]).run([samples], edit output)
-  output
+fn output_of(graph: Graph, output: Node, tiling: Tiling, samples: [u8]) -> List<u8> {
+  var pixels = List.filled(output.shape.sample_count(), u8(77))
+  by_hand.schedule(graph, output, _ => false, _ => tiling).run([samples], edit pixels)
+  pixels
 }
 
 fn methods_agree(
@@ -43,13 +41,15 @@ fn methods_agree(
   samples: [u8],
   tiling_for: fn(Shape) -> Tiling,
 ) -> Bool {
-  stages = order.stages_of(graph, output)
-  only_pass = pass.passes_for(stages, List.filled(stages.size, false))[0]
-  shape = only_pass.shape
-  expected =
-    output_of(only_pass, Tiling { width: shape.width, height: shape.height, threads: 1 }, samples)
+  shape = output.shape
+  expected = output_of(
+    graph,
+    output,
+    Tiling { width: shape.width, height: shape.height, threads: 1 },
+    samples,
+  )
   [Method.streamed, :by_channel].all(method => {
-    output_of(only_pass, Tiling { ..tiling_for(shape), method }, samples) == expected
+    output_of(graph, output, Tiling { ..tiling_for(shape), method }, samples) == expected
   })
 }
 

@@ -48,14 +48,18 @@ spec fn have_rings(
 }
 
 pub fn scratch_bytes(pipeline: Pipeline, capacity: Capacity) -> Size {
+  claim result >= pipeline.stations.sum(station => Int(station.ring(capacity).end))
+
   size = pipeline.stations.sum(station => Int(station.ring(capacity).end))
   lines = pipeline.line_sizes(capacity)
   size + lines.bytes + 4 * lines.sums + progress_bytes * pipeline.stations.size
 }
 
 pub fn Scratch.new(pipeline: Pipeline, capacity: Capacity) -> Scratch {
+  proved require scratch_bytes(pipeline, capacity) returns _
+  claim never panics
   claim result.suits(pipeline) and result.capacity == capacity
-  claim if scratch_bytes(pipeline, capacity) returns counted { result.bytes() == counted }
+  claim result.bytes() == scratch_bytes(pipeline, capacity)
 
   var progress = List<Progress>(), size: Size = 0
   progress.reserve_exact(pipeline.stations.size)
@@ -63,6 +67,7 @@ pub fn Scratch.new(pipeline: Pipeline, capacity: Capacity) -> Scratch {
     invariant progress.size == index and have_rings(progress, pipeline.stations, capacity, size)
     invariant size == pipeline.stations[..index].sum(done => Int(done.ring(capacity).end))
 
+    prove size + station.ring(capacity).end <= scratch_bytes(pipeline, capacity)
     ring = station.ring(capacity).moved(size)
     progress.push(Progress { ring, region: Region.whole(station.shape) })
     size = ring.end
@@ -79,6 +84,12 @@ pub fn Scratch.new(pipeline: Pipeline, capacity: Capacity) -> Scratch {
   }
 }
 
+pub spec fn is_fed(pipeline: Pipeline, pictures: Pictures) -> Bool {
+  every station in pipeline.stations {
+    if station.work is :fetch(place) { pictures.has(place, station.shape) }
+  }
+}
+
 // `out` starts at the tile's first pixel in the pass's picture.
 pub fn run_tile(
   pipeline: Pipeline,
@@ -87,11 +98,12 @@ pub fn run_tile(
   edit scratch: Scratch,
   edit out: [u8],
 ) {
+  proved require is_fed(pipeline, pictures)
   proved require scratch.suits(pipeline) and scratch.capacity.takes(tile, pipeline.shape())
   proved require out.size >= tile.stretch(pipeline.shape())
   claim scratch.suits(pipeline) and scratch.capacity == old scratch.capacity
   claim terminates
-  claim never panics except [Pictures.view]
+  claim never panics
 
   count = scratch.channels.size()
   for channel in 0..pipeline.stations[0].shape.channels by count {
@@ -111,12 +123,13 @@ fn sweep(
   edit scratch: Scratch,
   edit out: [u8],
 ) {
+  proved require is_fed(pipeline, pictures)
   proved require scratch.suits(pipeline) and scratch.capacity.takes(tile, pipeline.shape())
   proved require out.size >= tile.stretch(pipeline.shape())
   proved require scratch.channels.end <= pipeline.shape().channels
   claim scratch.suits(pipeline) and scratch.capacity == old scratch.capacity
   claim terminates
-  claim never panics except [Pictures.view]
+  claim never panics
 
   stations = pipeline.stations
   timing = Timing.of(stations, tile)
@@ -165,9 +178,10 @@ spec fn Scratch.has_ring(self, station: Station, own: Progress) -> Bool {
 }
 
 fn Scratch.make_batch(edit self, pipeline: Pipeline, index: Size, pictures: Pictures) {
+  proved require is_fed(pipeline, pictures)
   proved require @suits(pipeline) and @channels.end <= pipeline.shape().channels
   proved require progress.can_make_batch(@progress, pipeline.stations, @capacity, index)
-  claim never panics except [Pictures.view]
+  claim never panics
 
   (station, own) = (pipeline.stations[index], @progress[index])
   (columns, ring) = (own.region.columns, own.ring)
@@ -287,9 +301,10 @@ fn lookahead(
   plane_count: Channels,
   width: Side,
 ) -> Lookahead {
+  proved require is_fed(pipeline, pictures)
   proved require first.region.is_part_of(pipeline.stations[0].shape)
     and 0 <= part < pipeline.shares * plane_count
-  claim never panics except [Pictures.view]
+  claim never panics
 
   (station, columns) = (pipeline.stations[0], first.region.columns)
   :fetch(place) = station.work else panic("the first station has nothing to read but a picture")

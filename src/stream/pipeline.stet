@@ -60,6 +60,18 @@ pub type Pipeline { pub readonly stations: List<Station>, pub readonly shares: S
 
 pub spec fn Pipeline.shape(self) -> Shape { @stations[@stations.size - 1].shape }
 
+pub spec fn Pipeline.fetches_for(self, steps: [Step]) -> Bool { fetch_for(@stations, steps) }
+
+// The stations fetch only whole pictures that the steps read.
+pub spec fn fetch_for(stations: [Station], steps: [Step]) -> Bool {
+  every station in stations {
+    if station.work is :fetch(place) {
+      not place is :step(_)
+        and any step in steps { step.sources.has(Source { shape: station.shape, place }) }
+    }
+  }
+}
+
 // The stations can make any tile of a picture that has this shape.
 pub spec fn are_linked(stations: [Station], shape: Shape) -> Bool {
   every index, station in stations {
@@ -172,7 +184,9 @@ pub fn Station.first_row(self, top: Position) -> Int {
 pub fn Pipeline.of(steps: [Step]) -> Pipeline? {
   proved require steps.size > 0 and can_make(steps, steps[steps.size - 1].shape)
   claim (result is not none) == steps.all(can_stream)
-  claim if result is some(pipeline) { pipeline.shape() == steps[steps.size - 1].shape }
+  claim if result is some(pipeline) {
+    pipeline.shape() == steps[steps.size - 1].shape and pipeline.fetches_for(steps)
+  }
 
   if not steps.all(can_stream) { return none }
   var stations = stations_for(steps)
@@ -195,11 +209,12 @@ fn stations_for(steps: [Step]) -> List<Station> {
   claim result.size > 0
     and are_linked(result, shape)
     and result[result.size - 1].makes(steps[steps.size - 1])
+  claim fetch_for(result, steps)
 
   last_reader = pass.last_readers(steps)
   var stations = List<Station>(), writers = List<Size>()
   for at, step in steps {
-    invariant are_linked(stations, shape) and writers.size == at
+    invariant are_linked(stations, shape) and writers.size == at and fetch_for(stations, steps)
     invariant every made, index in writers {
       index < stations.size and stations[index].makes(steps[made])
     }
@@ -280,6 +295,11 @@ fn source_for(
 
   claim are_linked(stations, shape) and result < stations.size and stations[result].feeds(step)
   claim only_fetches_grow(old stations, stations)
+  claim every added in (old stations).size..stations.size {
+    stations[added].work == :fetch(source.place)
+      and stations[added].shape == source.shape
+      and not source.place is :step(_)
+  }
 
   if source.place is :step(at) { return writers[at] }
   needed = step.source_reach()
@@ -483,7 +503,7 @@ pub fn Station.sums_size(self, width: Position, stations: [Station]) -> Size {
 
 // Lays out a ring that starts at 0.
 pub fn Station.ring(self, capacity: Capacity) -> Ring {
-  claim result.start == 0 and result.suits(self, capacity)
+  claim result.start == 0 and result.first <= result.end and result.suits(self, capacity)
   claim never panics
 
   width = @widest(capacity)

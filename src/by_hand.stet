@@ -1,0 +1,22 @@
+// Makes a schedule without the planner, for the programs in testing/.
+import ./geometry { Shape }
+import ./graph { Graph, Node }
+import ./memory { Tiling }
+import ./order
+import ./pass
+import ./runner { Schedule }
+
+// Stages are numbered in the order that they're made. `tiling_for` gets the shape of each pass.
+pub fn schedule(
+  graph: Graph,
+  output: Node,
+  is_stored: fn(Int) -> Bool,
+  tiling_for: fn(Shape) -> Tiling,
+) -> Schedule {
+  stages = order.stages_of(graph, output)
+  stored = List.filled_by(stages.size, is_stored)
+  passes = pass.passes_for(stages, stored)
+  tilings = passes.map(pass => tiling_for(pass.shape))
+  proof memory.passes_are_fed(passes, stages, stored, graph.inputs)
+  Schedule(graph.inputs, passes, tilings)
+}
