@@ -1,3 +1,4 @@
+import random
 import ./testing/chains
 import ./testing/plain
 
@@ -104,4 +105,40 @@ test "a plan is found even where the widest strips would take more bytes than an
   var node = graph.input(4_194_304, 4_194_304, 4)
   for _ in 0..70 { node = graph.box_blur(node, 1023) }
   expect Plan(graph, node, Int.max_value(), Int.max_value()) succeeds
+}
+
+test "so it is where a fixed tile would, on every thread" {
+  var graph = Graph.new()
+  var node = graph.input(4_194_304, 4_194_304, 4)
+  for _ in 0..70 { node = graph.box_blur(node, 1023) }
+  expect Plan(graph, node, Int.max_value(), Int.max_value(), (4_194_304, 1)) succeeds
+}
+
+fn any_of(choices: [Int], edit rng: random.Rng) -> Int { choices[rng.below(choices.size)] }
+
+test "any chain on a giant picture is refused with a limit that gets it a plan" (seed: u64) {
+  var rng = random.new(seed), graph = Graph.new()
+  sides = [1, 2, 63, 4097, 4_194_303, 4_194_304]
+  var node = graph.input(any_of(sides, edit rng), any_of(sides, edit rng), 1 + rng.below(4))
+  for _ in 0..1 + rng.below(7) {
+    node = match rng.below(4) {
+      0 => graph.sharpen(node, F64(rng.below(17)), 25_500)
+      1 => graph.box_blur(node, any_of([0, 3, 26, 1023], edit rng))
+      2 => graph.shrink(node, any_of([1, 2, 3, 2047, 2048], edit rng))
+      else => graph.blend(node, graph.box_blur(node, 1023), 50)
+    }
+  }
+
+  tile = if rng.below(2) == 0 {
+    some((any_of(sides, edit rng), any_of(sides, edit rng)))
+  } else {
+    none
+  }
+
+  threads = any_of(sides, edit rng)
+  needed = least_limit(graph, node, tile)
+  expect Plan(graph, node, needed - 1, threads, tile) fails :does_not_fit(_)
+  for limit in [needed, 3 * needed, Int.max_value()] {
+    expect Plan(graph, node, limit, threads, tile).scratch_bytes <= limit
+  }
 }

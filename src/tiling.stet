@@ -101,8 +101,7 @@ fn choose_tile(pass: Pass, room: Int, threads: Side, fixed: TileSize?, method: M
   claim if result is some(choice) { choice.tiling.threads <= threads }
   claim if threads == 1 and least_by(pass, fixed, method) <= room { result is not none }
 
-  start = rate(pass, smallest(pass, threads, fixed, method))
-  if start.bytes > room { return none }
+  start = try rate(pass, smallest(pass, threads, fixed, method), room)
   if fixed is not none { return start }
   if method is :buffered { return grow(pass, start, room) }
   best_strips(pass, room, threads, method) else grow(pass, start, room)
@@ -120,11 +119,7 @@ fn best_strips(pass: Pass, room: Int, threads: Side, method: Method) -> Choice? 
 
     tiling = fitted(pass, pass.shape.width.ceil_div(count), pass.shape.height, threads, method)
     count += 1 + count / 4
-
-    // This divides, since the total for wide strips on very many threads may not fit in an Int.
-    thread_bytes = memory.thread_bytes(pass, tiling)
-    if thread_bytes > room.floor_div(tiling.threads) { continue }
-    choice = priced(pass, tiling, thread_bytes)
+    choice = rate(pass, tiling, room) else continue
     time_to_beat = best?.time else F64.infinity()
     if choice.time > 1.02 * time_to_beat { break }
     if choice.time < time_to_beat { best = choice }
@@ -152,10 +147,9 @@ fn grow(pass: Pass, start: Choice, room: Int) -> Choice {
     invariant is_fitted(pass, best.tiling)
 
     now = best.tiling
-    wider = rate(pass, fitted(pass, 2 * now.width, now.height, now.threads, now.method))
-    taller = rate(pass, fitted(pass, now.width, 2 * now.height, now.threads, now.method))
-    for choice in [wider, taller] {
-      if choice.bytes <= room and choice.time < best.time { best = choice }
+    for (width, height) in [(2 * now.width, Int(now.height)), (Int(now.width), 2 * now.height)] {
+      choice = rate(pass, fitted(pass, width, height, now.threads, now.method), room) else continue
+      if choice.time < best.time { best = choice }
     }
 
     if best.tiling == now { return best }
@@ -181,15 +175,16 @@ fn fitted(pass: Pass, width: Int, height: Int, threads: Side, method: Method) ->
   }
 }
 
-fn rate(pass: Pass, tiling: Tiling) -> Choice {
-  claim result.is_counted(pass) and result.tiling == tiling
+// Returns none if the tiling doesn't fit.
+fn rate(pass: Pass, tiling: Tiling, room: Int) -> Choice? {
+  claim (result is not none) == (tiling.threads * memory.thread_bytes(pass, tiling) <= room)
+  claim if result is some(choice) {
+    choice.is_counted(pass) and choice.tiling == tiling and choice.bytes <= room
+  }
 
-  priced(pass, tiling, memory.thread_bytes(pass, tiling))
-}
-
-fn priced(pass: Pass, tiling: Tiling, thread_bytes: Int) -> Choice {
-  claim result.tiling == tiling and result.bytes == tiling.threads * thread_bytes
-
+  // This divides, since the total for large tiles on very many threads may not fit in an Int.
+  thread_bytes = memory.thread_bytes(pass, tiling)
+  if thread_bytes > room.floor_div(tiling.threads) { return none }
   Choice {
     tiling,
     bytes: tiling.threads * thread_bytes,

@@ -45,6 +45,7 @@ test "a tiling is found exactly when the least one fits" (
 test "more threads never take less memory than one" (threads: Side, fixed: TileSize?, radius: u8) {
   pass = blurs(3, radius)
   for method in Method.all {
-    expect rate(pass, smallest(pass, threads, fixed, method)).bytes >= least_by(pass, fixed, method)
+    expect rate(pass, smallest(pass, threads, fixed, method), least_by(pass, fixed, method) - 1)
+      is none
   }
 }
