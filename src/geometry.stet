@@ -166,7 +166,7 @@ pub proof fn halo_covers_the_region(
     first.height <= middle.height * footprint.scale
   claim made.region(tile, first).covers(footprint.region(reach.region(tile, middle), first))
 
-  tile_needs_a_part(reach, tile, last, middle)
+  // The two axes are alike.
   halo_covers_the_footprint(reach, footprint, tile.columns, middle.width, first.width)
   halo_covers_the_footprint(reach, footprint, tile.rows, middle.height, first.height)
   included_reach_is_covered(made, reach.through(footprint), tile.columns, first.width)

@@ -66,8 +66,6 @@ pub fn ScratchSizes.of(pass: Pass, tiling: Tiling) -> ScratchSizes {
 
   var buffers = List<Size>.filled(pass.buffer_count, 0), lines = LineSizes {}
   for at, step in pass.steps {
-    invariant buffers.size == pass.buffer_count
-    invariant every done in 0..at { lines.covers(line_sizes(pass.steps[done], tiling)) }
     invariant every done, number in pass.buffers {
       if done < at { part_size(pass.steps[done], tiling) <= buffers[number] }
     }
@@ -154,9 +152,6 @@ pub fn stored_bytes(passes: [Pass]) -> List<Int> {
   var totals = List<Int>(), sizes = List<Size>.filled(stage_count(passes), 0), held = 0
   for i, pass in passes {
     invariant totals.size == i and sizes.size == stage_count(passes) and held == sizes.sum()
-    invariant every done, bytes in totals {
-      bytes == kept_bytes(passes, done) + stored_size(passes, done)
-    }
 
     invariant every stage, size in sizes { size == kept_size(passes, i, stage) }
 
@@ -208,10 +203,6 @@ pub proof fn passes_are_fed(passes: [Pass], stages: [Stage], is_stored: [Bool], 
     passes.size > 0 and passes[passes.size - 1].shape == stages[stages.size - 1].shape
   }
 
-  prove if stages.last()?.origin is some(:filtered(_)) {
-    has_pass(stages, is_stored, stages.size - 1)
-  }
-
   prove every i, pass in passes {
     every step in pass.steps {
       every source in step.sources { is_at_hand(passes, i, inputs, source) }
@@ -219,7 +210,6 @@ pub proof fn passes_are_fed(passes: [Pass], stages: [Stage], is_stored: [Bool], 
   } by {
     prove source.is_among(stages, is_stored, pass.stage)
     if source.place is :stored(stage) {
-      prove pass.reads(stage)
       if passes.find_where(maker => maker.stage == stage) is some(made) {
         stays_stored(passes, made, i, i)
       }

@@ -22,9 +22,6 @@ pub fn stages_of(graph: Graph, node: Node) -> List<Stage> {
   var path: List<Size> = [output]
   while path.last() is some(index) {
     decreases (new_index.count(new => new is none), path.last() else 0)
-    invariant new_index.size == stages.size
-      and is_well_formed(ordered)
-      and takes_inputs(ordered, graph.inputs)
     invariant every step in path { step < stages.size and new_index[step] is none }
     invariant every j in 0..path.size {
       every i in 0..j { path[j] < path[i] }

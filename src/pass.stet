@@ -200,18 +200,8 @@ pub fn passes_for(stages: [Stage], is_stored: [Bool]) -> List<Pass> {
     if has_pass(stages, is_stored, index) { passes.push(pass_for(stages, is_stored, index)) }
   }
 
-  spec unreleased = passes
   var is_read_later = List.filled(stages.size, false)
   for i in reverse 0..passes.size {
-    invariant passes.size == unreleased.size
-      and is_read_later.size == stages.size
-      and release_safely(passes)
-    invariant every j, pass in passes {
-      pass.stage == unreleased[j].stage
-        and pass.shape == unreleased[j].shape
-        and pass.steps == unreleased[j].steps
-    }
-
     invariant every later in i..passes.size {
       every stage in 0..stages.size {
         if passes[later].reads(stage) { is_read_later[stage] }
@@ -221,7 +211,6 @@ pub fn passes_for(stages: [Stage], is_stored: [Bool]) -> List<Pass> {
     passes[i].releases = last_reads(passes[i], edit is_read_later)
   }
 
-  prove every j, pass in unreleased { passes[j].stage == pass.stage }
   passes
 }
 
@@ -237,16 +226,6 @@ fn last_reads(pass: Pass, edit is_read: [Bool]) -> List<Size> {
 
   var stages = List<Size>()
   for at, step in pass.steps {
-    invariant every stage in stages {
-      stage < is_read.size and pass.reads(stage) and not (old is_read)[stage]
-    }
-
-    invariant every stage in 0..is_read.size {
-      if (old is_read)[stage] { is_read[stage] }
-    }
-
-    invariant every done in 0..at { are_marked(pass.steps[done].sources, is_read) }
-
     for count, source in step.sources {
       invariant every stage in stages {
         stage < is_read.size and pass.reads(stage) and not (old is_read)[stage]
@@ -461,12 +440,6 @@ fn buffers_for(steps: [Step]) -> (List<Size>, Size) {
       if last_reader[writer] >= at { is_held[writer] }
     }
 
-    invariant every later in 0..at {
-      every writer in 0..later {
-        if last_reader[writer] >= later { buffers[later] != buffers[writer] }
-      }
-    }
-
     number = free.pop() else count
     count = max(count, number + 1)
     buffers.push(number)
@@ -474,11 +447,6 @@ fn buffers_for(steps: [Step]) -> (List<Size>, Size) {
 
     // This comes after the step has its own buffer, since no filter can work in place.
     for source in steps[at].sources {
-      invariant is_held.size == at + 1 and are_apart(buffers, is_held, free, count)
-      invariant every writer in 0..at + 1 {
-        if last_reader[writer] > at { is_held[writer] }
-      }
-
       if source.place is :step(writer) and last_reader[writer] == at and is_held[writer] {
         is_held[writer] = false
         free.push(buffers[writer])

@@ -41,11 +41,7 @@ pub fn schedule(inputs: [Shape], stages: [Stage], budget: Budget) -> Schedule fa
   claim terminates
 
   var is_stored = search(stages, :quickest(budget))
-  if draft_for(stages, is_stored, budget) is not none {
-    proof if least_limit(stages, budget.tile) returns _ {
-      found_plans_are_within_the_limit(stages, budget, is_stored)
-    }
-  } else {
+  if draft_for(stages, is_stored, budget) is none {
     is_stored = leanest(stages, budget.tile)
     needed = least_bytes(stages, is_stored, budget.tile)
     if needed > budget.bytes {
@@ -60,25 +56,6 @@ pub fn schedule(inputs: [Shape], stages: [Stage], budget: Budget) -> Schedule fa
   draft = found else panic("a search never leaves a choice that fits")
   proof memory.passes_are_fed(draft.passes, stages, is_stored, inputs)
   Schedule(copy inputs, draft.passes, draft.tilings)
-}
-
-spec fn is_fit(stages: [Stage], is_stored: [Bool], budget: Budget) -> Bool {
-  require is_well_formed(stages)
-
-  draft_for(stages, is_stored, budget) returns _
-    and draft_for(stages, is_stored, budget) is not none
-}
-
-proof fn found_plans_are_within_the_limit(stages: [Stage], budget: Budget, found: [Bool]) {
-  require is_well_formed(stages), openings(stages) returns _, is_fit(stages, found, budget)
-  require any opening in openings(stages) {
-    cost(stages, opening, :quickest(budget)) returns _
-      and (opening == found or cost(stages, opening, :quickest(budget)) < unfit)
-  }
-
-  claim if least_limit(stages, budget.tile) returns least { least <= budget.bytes }
-
-  prove any opening in openings(stages) { is_fit(stages, opening, budget) }
 }
 
 // The least limit that gets a plan. It doesn't depend on the number of threads.
@@ -124,10 +101,6 @@ fn draft_for(stages: [Stage], is_stored: [Bool], budget: Budget) -> Draft? {
       }
     }
 
-    invariant tilings.size == i and every done, chosen in tilings {
-      runner.fits(passes, done, chosen, budget.bytes) and chosen.threads <= budget.threads
-    }
-
     choice = try tiling.choose(passes[i], budget.bytes - stored, budget.threads, budget.tile)
     tilings.push(choice.tiling)
     time += choice.time
@@ -171,8 +144,6 @@ fn least_bytes(stages: [Stage], is_stored: [Bool], tile: TileSize?) -> Int {
       tiling.least_bytes(passes[done], tile) returns _ and least_during(passes, done, tile) <= peak
     }
 
-    invariant peak == 0 or any done in 0..i { least_during(passes, done, tile) == peak }
-
     peak = max(peak, stored + tiling.least_bytes(passes[i], tile))
   }
 
@@ -198,17 +169,12 @@ fn with_neighbors(start: [Bool]) -> List<List<Bool>> {
 
   var choices = List<List<Bool>>()
   for index in 0..start.size {
-    invariant choices.size == index
-      and every done in 0..index { choices[done] == flipped(start, done) }
-
     var choice = copy start
     choice[index] = not choice[index]
     choices.push(choice)
   }
 
   choices.push(copy start)
-  prove every index in 0..start.size { choices[index] == flipped(start, index) }
-  prove choices[start.size] == start
   choices
 }
 
@@ -237,11 +203,8 @@ fn leanest(stages: [Stage], tile: TileSize?) -> List<Bool> {
   }
 
   var least = least_bytes(stages, best, tile)
-  for done, opening in openings(stages) {
+  for opening in openings(stages) {
     invariant least == least_bytes(stages, best, tile)
-    invariant every tried in openings(stages)[..done] {
-      least_bytes(stages, tried, tile) returns _ and least <= least_bytes(stages, tried, tile)
-    }
 
     bytes = least_bytes(stages, opening, tile)
     if bytes < least { (best, least) = (opening, bytes) }

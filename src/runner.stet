@@ -203,8 +203,6 @@ fn stream_band(
   claim never allocates
 
   each_tile(pass.shape, tiling, rows, (tile, corner) => {
-    invariant scratch.suits(pipeline) and scratch.capacity == tiling.capacity(pass)
-
     flow.run_tile(pipeline, tile, pictures, edit scratch, edit band[corner..])
   })
 }
@@ -224,8 +222,6 @@ fn run_band(
   claim never allocates
 
   each_tile(pass.shape, tiling, rows, (tile, corner) => {
-    invariant scratch.suits(pass, tiling)
-
     run_tile(pass, tiling, tile, pictures, edit scratch, edit band[corner..])
   })
 }

@@ -42,7 +42,6 @@ pub fn shrink_row(
   full_blocks = needed.columns.size() / factor
   full = Span { ..needed.columns, end: needed.columns.start + full_blocks * factor }
   rest = Span { ..needed.columns, start: full.end }
-  prove columns.size() == full_blocks + min(rest.size(), 1) and rest.size() < factor
   split = full_blocks * channels
   if factor == 2 {
     // If the picture has only one row left, taking it twice gives the same means.

@@ -36,6 +36,7 @@ pub inline fn View.starting_at(self, columns: Span, y: Int) -> [u8] {
   claim result.size >= (@region.rows.end - 1 - y) * @stride() + columns.size() * @shape.channels
   claim never panics
 
+  // The row is inside the view, and the column inside the row.
   prove 0 <= (y - @region.rows.start) * @stride() <= (@region.rows.size() - 1) * @stride()
   prove (columns.start - @region.columns.start) * @shape.channels <= @stride()
   prove (y - @region.rows.start) * @stride() + @stride() <= @samples.size

@@ -304,8 +304,6 @@ inline fn NarrowDivisor.carry(self, remainder: i16, gain: i16) -> (i16, i16) {
       and gain % 2 == 0
       and Int(gain).abs() <= 2 * 255 * @side {
     0 <= result.1 < @value and Int(result.0) * @value + result.1 == Int(remainder) + gain
-  } by {
-    cases @side
   }
 
   sum = remainder +% gain
@@ -324,10 +322,8 @@ pub proof fn carried_mean_is_exact(
   require divisor.splits(sum, mean, remainder), sum + gain >= 0, gain.abs() <= 255 * divisor.side
 
   spec next = divisor.carry(remainder, i16(2 * gain))
-  claim divisor.splits(sum + gain, mean + next.0, next.1) by { cases divisor.side }
-  claim mean + next.0 == exact_mean(sum + gain, divisor.side * divisor.side) by {
-    cases divisor.side
-  }
+  claim divisor.splits(sum + gain, mean + next.0, next.1)
+  claim mean + next.0 == exact_mean(sum + gain, divisor.side * divisor.side)
 }
 
 simd fn update_means(

@@ -107,8 +107,6 @@ pub fn run_tile(
 
   count = scratch.channels.size()
   for channel in 0..pipeline.stations[0].shape.channels by count {
-    invariant scratch.suits(pipeline) and scratch.capacity == old scratch.capacity
-
     scratch.channels = Span { start: channel, end: channel + count }
     sweep(pipeline, tile, pictures, edit scratch, edit out)
   }
@@ -136,13 +134,11 @@ fn sweep(
   var tick = timing.start(pipeline, edit scratch.progress)
   while not scratch.progress[stations.size - 1].is_done() {
     decreases timing.last_tick() - tick
-    invariant scratch.channels == old scratch.channels
     invariant scratch.suits(pipeline) and scratch.capacity == old scratch.capacity
     invariant timing.have_reached(scratch.progress, stations, tick, 0)
 
     proof progress.ends_in_time(pipeline, timing, scratch.progress[stations.size - 1], tick)
     for index, station in stations {
-      invariant scratch.channels == old scratch.channels
       invariant scratch.suits(pipeline) and scratch.capacity == old scratch.capacity
       invariant timing.have_reached(scratch.progress, stations, tick, index)
 

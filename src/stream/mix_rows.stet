@@ -255,13 +255,11 @@ spec fn weighed(first: Int, second: Int, of_first: Int, of_second: Int) -> Int {
 proof fn lanes_blend(mix: Mix, other: u8, made: u8, sum: i16) {
   require mix.kind is :blend, sum == weighed(other, made, mix.weights.0, mix.weights.1)
   claim mixing.hundredth(u16.wrap(sum)) == mix.exact(other, made)
-
-  prove 0 <= other * (100 - mix.percent) + made * mix.percent <= 25_500
 }
 
 proof fn lanes_blend_roundly(mix: Mix, other: u8, made: u8, sum: i16) {
   require mix.kind is :round_blend, sum == weighed(other, made, mix.weights.0, mix.weights.1)
-  claim scaled(sum, mix.fraction) == mix.exact(other, made) by { cases mix.weights.1 }
+  claim scaled(sum, mix.fraction) == mix.exact(other, made)
 }
 
 proof fn lanes_sharpen(mix: Mix, original: u8, blurred: u8, gap: i16, pushed: i16) {
@@ -270,14 +268,7 @@ proof fn lanes_sharpen(mix: Mix, original: u8, blurred: u8, gap: i16, pushed: i1
   claim pushed.saturating_add(scaled(gap, mix.fraction)).clamp(0, 255)
     == mix.exact(original, blurred)
 
-  spec (whole, rest) = (mix.strength / 100, mix.strength % 100)
-  prove gap == original - blurred
-  prove -255 * 126 <= gap * whole <= 255 * 126
-  prove pushed == original + gap * whole
-  fraction_rounds(Int(gap).abs(), rest, mix.fraction)
-  prove scaled(gap, mix.fraction) == (Int(gap) * mix.fraction + 16_384).floor_div(32_768)
-  prove (Int(gap).abs() * mix.strength + 50) / 100
-    == Int(gap).abs() * whole + (Int(gap).abs() * rest + 50) / 100
+  fraction_rounds(Int(gap).abs(), mix.strength % 100, mix.fraction)
 }
 
 // The fraction's excess is enough to round a half away from zero, and too little to do more.
@@ -285,7 +276,4 @@ proof fn fraction_rounds(gap: Int, percent: Int, fraction: Int) {
   require 0 <= gap <= 255, 0 <= percent < 100, fraction == percent * 32_768 / 100 + 1
   claim (gap * fraction + 16_384) / 32_768 == (gap * percent + 50) / 100
   claim (16_384 - gap * fraction).floor_div(32_768) == -((gap * percent + 50) / 100)
-
-  spec excess = 100 * fraction - 32_768 * percent
-  prove gap <= gap * excess <= 100 * gap
 }

@@ -128,9 +128,7 @@ pub proof fn halos_cover_every_link(pipeline: Pipeline, tile: Region, index: Siz
   claim made.covers(link.footprint.region(region, maker.shape))
   claim region.is_part_of(reader.shape) and made.is_part_of(maker.shape)
 
-  prove maker.serves(reader.reach, reader.shape, link.footprint)
   geometry.tile_needs_a_part(reader.reach, tile, pipeline.shape(), reader.shape)
-  geometry.tile_needs_a_part(maker.reach, tile, pipeline.shape(), maker.shape)
   geometry.halo_covers_the_region(
     reader.reach,
     link.footprint,
@@ -272,9 +270,6 @@ proof fn sources_fit(steps: [Step], at: Size, source: Source) {
     step.shape,
     source.shape,
   )
-  prove if source.place is :step(writer) {
-    can_stream(steps[writer]) and steps[writer].reach.halo < geometry.max_side
-  }
 }
 
 // Returns the station that a step gets this source from. A whole picture is fetched once for all of
@@ -399,8 +394,6 @@ fn keep_rows(edit stations: [Station]) {
   claim have_same_links(stations, old stations) and keep_enough(stations, stations.size)
 
   for index in 0..stations.size {
-    invariant have_same_links(stations, old stations) and keep_enough(stations, index)
-
     batch_start = stations[index].reach.halo - batch_rows
     for done, link in copy stations[index].links {
       invariant have_same_links(stations, old stations) and keep_enough(stations, index)

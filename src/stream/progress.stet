@@ -31,6 +31,7 @@ pub fn Progress.row_offset(self, plane: Int, i: Int) -> Offset {
     <= @ring.first + (plane + 1) * @ring.slots * @ring.pitch
   claim never panics
 
+  // The row is inside its plane, and the plane inside the ring.
   prove 0 <= (@slot + i) * @ring.pitch <= @ring.slots * @ring.pitch
   prove 0
     <= plane * (@ring.slots * @ring.pitch)
@@ -120,7 +121,6 @@ pub fn Timing.start(self, pipeline: Pipeline, edit all: [Progress]) -> Int {
 
   var tick = 0
   for index, station in pipeline.stations {
-    invariant every i, own in all { own.ring == (old all)[i].ring }
     invariant every i in 0..index {
       @is_at_top(all[i], pipeline.stations[i])
         and all[i].due > (tick - 1) * pipeline.stations[i].reach.scale

@@ -80,10 +80,6 @@ proof fn batches_keep_step(
   claim if source_batches * period <= tick * scale * factor {
     source_batches <= (batches + 1) * factor
   }
-
-  prove (batches + 1) * factor * period
-    <= tick * scale * factor
-    < ((batches + 1) * factor + 1) * period
 }
 
 pub proof fn due_batch_is_ready(
@@ -133,8 +129,6 @@ pub proof fn due_batch_is_ready(
       all[link.index],
     )
   }
-
-  prove line.stations[index].reach.connects(line.shape(), line.stations[index].shape)
 }
 
 proof fn part_is_placed(
@@ -149,8 +143,6 @@ proof fn part_is_placed(
   require capacity.takes(timing.tile, shape), station.reach.connects(shape, station.shape)
   claim own.is_placed(station, capacity)
     and own.region == station.reach.region(timing.tile, station.shape)
-
-  geometry.tile_needs_a_part(station.reach, timing.tile, shape, station.shape)
 }
 
 proof fn columns_are_ready(
@@ -166,9 +158,6 @@ proof fn columns_are_ready(
     maker.keeps_for(reader.reach, link)
   require source.region.covers(link.footprint.region(own.region, maker.shape))
   claim source.has_columns_for(own, link)
-
-  spec (columns, scale) = (own.region.columns, link.footprint.scale)
-  prove columns.start * scale <= (columns.end - 1) * scale < maker.shape.width
 }
 
 // Room for the widest tile is room for any.
