@@ -1,5 +1,7 @@
 // Divides a graph into passes. A pass makes one whole picture, a tile at a time, and recomputes for
 // each tile all the stages that lie between that picture and the inputs or the stored stages.
+part buffers, halos
+
 import ./filter { Filter }
 import ./geometry { Reach, Region, Shape }
 import ./graph { Stage, is_well_formed }
@@ -272,208 +274,4 @@ fn pass_for(stages: [Stage], is_stored: [Bool], target: Size) -> Pass {
     buffers,
     buffer_count,
   }
-}
-
-fn is_recomputed(stages: [Stage], is_stored: [Bool], index: Size) -> Bool {
-  require index < stages.size, index < is_stored.size
-
-  not is_stored[index] and stages[index].origin is :filtered(_)
-}
-
-// Each source that's recomputed has a reach that includes all that this stage needs of it.
-spec fn has_halos(
-  stages: [Stage],
-  is_stored: [Bool],
-  reaches: Map<Size, Reach>,
-  index: Size,
-) -> Bool {
-  require is_well_formed(stages), is_stored.size == stages.size, index < stages.size
-
-  :filtered(filter) = stages[index].origin else return false
-  reach = reaches.get(index) else return false
-  every source in stages[index].sources {
-    if is_recomputed(stages, is_stored, source) {
-      reaches.get(source) is some(made) and made.includes(reach.through(filter.footprint()))
-    }
-  }
-}
-
-// Works backward from the target to find the reach of each stage that its pass makes. A stage's
-// readers all come after it, so its reach is final by the time that it's visited. Also returns the
-// earliest of those stages.
-fn reaches_for(stages: [Stage], is_stored: [Bool], target: Size) -> (Map<Size, Reach>, Size) {
-  proved require is_well_formed(stages), is_stored.size == stages.size
-  proved require target < stages.size and stages[target].origin is :filtered(_)
-  claim result.0.get(target) == geometry.same_pixels
-  claim every index, reach in result.0 {
-    result.1 <= index <= target
-      and has_halos(stages, is_stored, result.0, index)
-      and reach.connects(stages[target].shape, stages[index].shape)
-  }
-
-  spec shape = stages[target].shape
-  var reaches = Map.of_pairs([(target, geometry.same_pixels)]), earliest = target
-  for index in reverse 0..target + 1 {
-    invariant reaches.get(target) == geometry.same_pixels
-    invariant every other, reach in reaches {
-      earliest <= other <= target
-        and stages[other].origin is :filtered(_)
-        and reach.connects(shape, stages[other].shape)
-    }
-
-    invariant every other, _ in reaches {
-      if other >= index { has_halos(stages, is_stored, reaches, other) }
-    }
-
-    if index < earliest { break }
-    reach = reaches.get(index) else continue
-    :filtered(filter) = stages[index].origin else continue
-    needed = reach.through(filter.footprint())
-    for done, source in stages[index].sources {
-      invariant reaches.get(target) == geometry.same_pixels and reaches.get(index) == reach
-      invariant every other, made in reaches {
-        earliest <= other <= target
-          and stages[other].origin is :filtered(_)
-          and made.connects(shape, stages[other].shape)
-      }
-
-      invariant every other, _ in reaches {
-        if other > index { has_halos(stages, is_stored, reaches, other) }
-      }
-
-      invariant every other in stages[index].sources[..done] {
-        if is_recomputed(stages, is_stored, other) {
-          reaches.get(other) is some(made) and made.includes(needed)
-        }
-      }
-
-      if not is_recomputed(stages, is_stored, source) { continue }
-      proof geometry.connections_chain(
-        reach,
-        filter.footprint(),
-        shape,
-        stages[index].shape,
-        stages[source].shape,
-      )
-      reaches[source] = (reaches.get(source) else needed).merged(needed)
-      earliest = min(earliest, source)
-    }
-  }
-
-  (reaches, earliest)
-}
-
-fn steps_for(stages: [Stage], is_stored: [Bool], target: Size) -> List<Step> {
-  proved require is_well_formed(stages), is_stored.size == stages.size
-  proved require target < stages.size and stages[target].origin is :filtered(_)
-  claim can_make(result, stages[target].shape) and have_sources(result, stages, is_stored, target)
-
-  (reaches, earliest) = reaches_for(stages, is_stored, target)
-  var steps = List<Step>(), step_numbers = Map<Size, Size>()
-  for index in earliest..target + 1 {
-    invariant every at, step in steps {
-      step.is_served_by(steps, at) and step.reach.connects(stages[target].shape, step.shape)
-    }
-
-    invariant every other, reach in reaches {
-      if other < index {
-        step_numbers.get(other) is some(at)
-          and at < steps.size
-          and steps[at].reach == reach
-          and steps[at].shape == stages[other].shape
-      }
-    }
-
-    invariant have_sources(steps, stages, is_stored, target)
-    invariant if index > target { step_numbers.get(target) == steps.size - 1 }
-
-    reach = reaches.get(index) else continue
-    :filtered(filter) = stages[index].origin else continue
-    sources = stages[index].sources.map(source => {
-      place = match stages[source].origin {
-        :input(number) => Place.input(number)
-        :filtered(_) if is_stored[source] => :stored(source)
-        :filtered(_) => :step(step_numbers.get(source) else panic("a source is made first"))
-      }
-
-      Source { shape: stages[source].shape, place }
-    })
-
-    step_numbers[index] = steps.size
-    steps.push(Step { filter, shape: stages[index].shape, reach, sources })
-  }
-
-  steps
-}
-
-// Returns the number of each step's last reader.
-pub fn last_readers(steps: [Step]) -> List<Size> {
-  claim result.size == steps.size
-  claim every reader, step in steps {
-    every source in step.sources {
-      if source.place is :step(writer) { writer < steps.size and reader <= result[writer] }
-    }
-  }
-
-  var readers = List<Size>.filled(steps.size, 0)
-  for reader, step in steps {
-    for source in step.sources {
-      if source.place is :step(writer) { readers[writer] = max(readers[writer], reader) }
-    }
-  }
-
-  readers
-}
-
-// Gives each step but the last a buffer, and frees that for another as soon as its last reader has
-// run. Also returns how many buffers that takes.
-fn buffers_for(steps: [Step]) -> (List<Size>, Size) {
-  require steps.size > 0
-  claim result.0.size == steps.size - 1 and every number in result.0 { number < result.1 }
-  claim keeps_results(steps, result.0)
-
-  last_reader = last_readers(steps)
-  var buffers = List<Size>(), is_held = List<Bool>(), free = List<Size>(), count: Size = 0
-  for at in 0..steps.size - 1 {
-    invariant buffers.size == at and is_held.size == at and are_apart(buffers, is_held, free, count)
-    invariant every writer in 0..at {
-      if last_reader[writer] >= at { is_held[writer] }
-    }
-
-    number = free.pop() else count
-    count = max(count, number + 1)
-    buffers.push(number)
-    is_held.push(true)
-
-    // This comes after the step has its own buffer, since no filter can work in place.
-    for source in steps[at].sources {
-      if source.place is :step(writer) and last_reader[writer] == at and is_held[writer] {
-        is_held[writer] = false
-        free.push(buffers[writer])
-      }
-    }
-  }
-
-  (buffers, count)
-}
-
-// No buffer is held by two steps, or is both held and free, or is free twice.
-spec fn are_apart(buffers: [Size], is_held: [Bool], free: [Size], count: Int) -> Bool {
-  require is_held.size == buffers.size
-
-  (every number in buffers { number < count })
-    and (every number in free { number < count })
-    and (every j in 0..free.size {
-      every i in 0..j { free[i] != free[j] }
-    })
-    and (every j in 0..buffers.size {
-      every i in 0..j {
-        if is_held[i] { buffers[i] != buffers[j] }
-      }
-    })
-    and every i in 0..buffers.size {
-      if is_held[i] {
-        every number in free { number != buffers[i] }
-      }
-    }
 }

@@ -1,4 +1,6 @@
 // Runs passes on threads.
+part buffered
+
 import ./facts { holds }
 import ./filter { LineSizes, Lines }
 import ./geometry { Region, Shape, Side, Span }
@@ -236,147 +238,6 @@ inline fn each_tile(shape: Shape, tiling: Tiling, rows: Span, visit: fn(Region, 
       }
 
       visit(tile, (y - rows.start) * shape.row_size() + x * shape.channels)
-    }
-  }
-}
-
-// `out` starts at the tile's first pixel in the pass's picture.
-fn run_tile(
-  pass: Pass,
-  tiling: Tiling,
-  tile: Region,
-  pictures: Pictures,
-  edit scratch: Scratch,
-  edit out: [u8],
-) {
-  proved require pictures.feed(pass.steps)
-  proved require scratch.suits(pass, tiling) and tiling.takes(tile, pass.shape)
-  proved require out.size >= tile.stretch(pass.shape)
-  claim scratch.suits(pass, tiling)
-  claim never panics
-
-  for at, number in pass.buffers {
-    invariant scratch.suits(pass, tiling)
-
-    proof parts_fit(pass, tiling, tile)
-
-    // The buffer is taken out for the step, so that the others can be read while it's written.
-    var buffer = replace(edit scratch.buffers[number], [])
-    run_step(pass, at, tile, pictures, scratch.buffers, edit buffer, edit scratch.lines)
-    scratch.buffers[number] = buffer
-  }
-
-  proof parts_fit(pass, tiling, tile)
-  run_step(pass, pass.buffers.size, tile, pictures, scratch.buffers, edit out, edit scratch.lines)
-}
-
-// How many samples the step makes for this tile, and the lines that it needs to.
-spec fn samples_for(step: Step, tile: Region) -> Int {
-  opaque
-
-  region = step.reach.region(tile, step.shape)
-  region.rows.size() * (region.columns.size() * step.shape.channels)
-}
-
-spec fn lines_for(step: Step, tile: Region) -> LineSizes {
-  require step.sources.size > 0
-
-  step.filter.line_sizes(step.reach.region(tile, step.shape).columns.size(), step.sources[0].shape)
-}
-
-proof fn parts_fit(pass: Pass, tiling: Tiling, tile: Region) {
-  require tiling.takes(tile, pass.shape)
-  claim every step in pass.steps {
-    samples_for(step, tile) <= memory.part_size(step, tiling)
-      and memory.line_sizes(step, tiling).covers(lines_for(step, tile))
-  } by {
-    part_fits(step, tiling, tile)
-  }
-}
-
-proof fn part_fits(step: Step, tiling: Tiling, tile: Region) {
-  require tile.columns.size() <= tiling.width,
-    tile.rows.size() <= tiling.height,
-    step.sources.size > 0
-  claim samples_for(step, tile) <= memory.part_size(step, tiling)
-  claim memory.line_sizes(step, tiling).covers(lines_for(step, tile))
-
-  spec region = step.reach.region(tile, step.shape)
-  spec (width, height) = (
-    step.reach.extent(tiling.width, step.shape.width),
-    step.reach.extent(tiling.height, step.shape.height),
-  )
-  prove region.columns.size() <= width and region.rows.size() <= height
-  prove region.columns.size() * region.rows.size() <= width * height
-}
-
-fn run_step(
-  pass: Pass,
-  at: Size,
-  tile: Region,
-  pictures: Pictures,
-  buffers: [List<u8>],
-  edit out: [u8],
-  edit lines: Lines,
-) {
-  proved require pictures.feed(pass.steps)
-  proved require at < pass.steps.size and tile.is_part_of(pass.shape)
-  proved require every source in pass.steps[at].sources { is_held(pass, source, tile, buffers) }
-  proved require out.size
-    >= if at == pass.buffers.size {
-      tile.stretch(pass.shape)
-    } else {
-      samples_for(pass.steps[at], tile)
-    }
-
-  proved require lines.sizes().covers(lines_for(pass.steps[at], tile))
-  claim never panics
-
-  step = pass.steps[at]
-  region = step.reach.region(tile, step.shape)
-  row_size = region.columns.size() * step.shape.channels
-  stride = if at == pass.buffers.size { step.shape.row_size() } else { row_size }
-  prove if at == pass.buffers.size { region == tile }
-
-  // For a filter with one source, these are the same.
-  first = view_of(pass, at, step.sources[0], tile, pictures, buffers)
-  last = view_of(pass, at, step.sources[step.sources.size - 1], tile, pictures, buffers)
-  step.filter.apply([first, last], Layout { region, row_size, stride }, edit out, edit lines)
-}
-
-spec fn is_held(pass: Pass, source: Source, tile: Region, buffers: [List<u8>]) -> Bool {
-  :step(writer) = source.place else return true
-  writer < pass.buffers.size
-    and pass.buffers[writer] < buffers.size
-    and buffers[pass.buffers[writer]].size >= samples_for(pass.steps[writer], tile)
-}
-
-fn view_of(
-  pass: Pass,
-  reader: Size,
-  source: Source,
-  tile: Region,
-  pictures: Pictures,
-  buffers: [List<u8>],
-) -> View {
-  proved require pictures.feed(pass.steps)
-  proved require reader < pass.steps.size and pass.steps[reader].sources.has(source)
-  proved require tile.is_part_of(pass.shape) and is_held(pass, source, tile, buffers)
-  spec step = pass.steps[reader]
-  claim result.serves(step.filter.footprint(), step.reach.region(tile, step.shape))
-  claim result.shape == source.shape and source.shape.channels == step.shape.channels
-  claim never panics
-
-  shape = source.shape
-  proof halos_cover_every_step(pass, reader, source, tile)
-  proof geometry.tile_needs_a_part(step.reach, tile, pass.shape, step.shape)
-  prove step.filter.footprint().connects(step.shape, shape)
-  match source.place {
-    :input(_) | :stored(_) => pictures.view(source.place, shape)
-    :step(at) => View {
-      samples: buffers[pass.buffers[at]],
-      shape,
-      region: pass.steps[at].reach.region(tile, shape),
     }
   }
 }

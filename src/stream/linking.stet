@@ -1,0 +1,259 @@
+// Turns a pass's steps into stations, and links each to its sources.
+part of pipeline
+
+// Returns none if a stage is needed whole, or at two scales, since then it can't keep in step with
+// its readers.
+pub fn Pipeline.of(steps: [Step]) -> Pipeline? {
+  proved require steps.size > 0 and can_make(steps, steps[steps.size - 1].shape)
+  claim (result is not none) == steps.all(can_stream)
+  claim if result is some(pipeline) {
+    pipeline.shape() == steps[steps.size - 1].shape and pipeline.fetches_for(steps)
+  }
+
+  if not steps.all(can_stream) { return none }
+  var stations = stations_for(steps)
+  spec linked = stations
+  keep_rows(edit stations)
+  shares = share_prefetching(edit stations)
+  prove have_same_links(stations, linked)
+  Pipeline { stations, shares }
+}
+
+fn can_stream(step: Step) -> Bool {
+  max(step.source_reach().scale, step.source_reach().halo) < geometry.max_side
+}
+
+fn stations_for(steps: [Step]) -> List<Station> {
+  spec shape = steps[steps.size - 1].shape
+  proved require steps.size > 0
+    and can_make(steps, steps[steps.size - 1].shape)
+    and steps.all(can_stream)
+  claim result.size > 0
+    and are_linked(result, shape)
+    and result[result.size - 1].makes(steps[steps.size - 1])
+  claim fetch_for(result, steps)
+
+  last_reader = pass.last_readers(steps)
+  var stations = List<Station>(), writers = List<Size>()
+  for at, step in steps {
+    invariant are_linked(stations, shape) and writers.size == at and fetch_for(stations, steps)
+    invariant every made, index in writers {
+      index < stations.size and stations[index].makes(steps[made])
+    }
+
+    invariant if at > 0 { writers[at - 1] == stations.size - 1 }
+
+    proof sources_fit(steps, at, step.sources[0])
+    proof sources_fit(steps, at, step.sources[step.sources.size - 1])
+
+    // For a filter with one source, these are the same.
+    first = source_for(step, step.sources[0], writers, proof_only(shape), edit stations)
+    last = source_for(
+      step,
+      step.sources[step.sources.size - 1],
+      writers,
+      proof_only(shape),
+      edit stations,
+    )
+    is_absorbed = step.filter is :blend(percent)
+      and at > 0
+      and last_reader[at - 1] == at
+      and absorb_blend(step, percent, first, last, proof_only(shape), edit stations)
+    if not is_absorbed { stations.push(station_for(step, first, last)) }
+    writers.push(stations.size - 1)
+  }
+
+  stations
+}
+
+spec fn Station.makes(self, step: Step) -> Bool {
+  @reach == step.reach and @shape == step.shape and not @work is :fetch(_)
+}
+
+spec fn Station.feeds(self, step: Step) -> Bool {
+  @serves(step.reach, step.shape, step.filter.footprint())
+}
+
+// A station that makes a source, or fetches all that's needed of it, can feed the step.
+proof fn sources_fit(steps: [Step], at: Size, source: Source) {
+  require at < steps.size, can_make(steps, steps[steps.size - 1].shape), steps.all(can_stream)
+  require steps[at].sources.has(source)
+
+  spec step = steps[at]
+  claim step.source_reach().connects(steps[steps.size - 1].shape, source.shape)
+  claim if source.place is :step(writer) {
+    every station: Station {
+      if station.makes(steps[writer]) { station.feeds(step) }
+    }
+  }
+
+  geometry.connections_chain(
+    step.reach,
+    step.filter.footprint(),
+    steps[steps.size - 1].shape,
+    step.shape,
+    source.shape,
+  )
+}
+
+// Returns the station that a step gets this source from. A whole picture is fetched once for all of
+// the steps that need it at one scale.
+fn source_for(
+  step: Step,
+  source: Source,
+  writers: [Size],
+  shape: ProofOnly<Shape>,
+  edit stations: List<Station>,
+) -> Size {
+  proved require are_linked(stations, shape) and can_stream(step)
+  proved require step.filter.result_shape(source.shape) == step.shape
+    and step.source_reach().connects(shape, source.shape)
+  proved require if source.place is :step(at) {
+    at < writers.size and writers[at] < stations.size and stations[writers[at]].feeds(step)
+  }
+
+  claim are_linked(stations, shape) and result < stations.size and stations[result].feeds(step)
+  claim only_fetches_grow(old stations, stations)
+  claim every added in (old stations).size..stations.size {
+    stations[added].work == :fetch(source.place)
+      and stations[added].shape == source.shape
+      and not source.place is :step(_)
+  }
+
+  if source.place is :step(at) { return writers[at] }
+  needed = step.source_reach()
+  found = stations.find_where(station => {
+    station.work is :fetch(place)
+      and Source { shape: station.shape, place } == source
+      and station.reach.scale == needed.scale
+  })
+
+  if found is some(index) {
+    stations[index].reach.halo = max(stations[index].reach.halo, needed.halo)
+    return index
+  }
+
+  stations.push(Station { work: :fetch(source.place), shape: source.shape, reach: needed })
+  stations.size - 1
+}
+
+spec fn only_fetches_grow(before: [Station], after: [Station]) -> Bool {
+  before.size <= after.size and every index, station in before {
+    grown = after[index]
+    grown.work == station.work
+      and grown.shape == station.shape
+      and grown.reach.scale == station.reach.scale
+      and grown.reach.halo >= station.reach.halo
+      and (station.work is :fetch(_) or grown.reach == station.reach)
+  }
+}
+
+fn station_for(step: Step, first: Size, last: Size) -> Station {
+  claim result.makes(step) and result.has_its_links()
+  claim result.links[0].index == first and result.links[0].footprint == step.filter.footprint()
+  claim if result.links.size > 1 {
+    result.links[1].index == last and step.filter.footprint().scale == 1
+  }
+
+  (work, mix) = match step.filter {
+    :blur(kernel) => (Work.blur(Taps.of(kernel)), mix_rows.no_mix)
+    :sharpen(kernel, strength) => (Work.blur(Taps.of(kernel)), Mix.sharpen(strength))
+    :box_blur(0) | :shrink(1) => (Work.unchanged, mix_rows.no_mix)
+    :box_blur(radius) => (Work.box_blur(radius), mix_rows.no_mix)
+    :shrink(factor) => (Work.shrink(factor), mix_rows.no_mix)
+    :blend(percent) => (Work.unchanged, Mix.blend(100 - percent))
+  }
+
+  var links: List<Link> = [
+    Link { index: first, footprint: work.footprint(), oldest: work.oldest_row() },
+  ]
+  if mix.is_needed() { links.push(Link { index: last }) }
+  Station { work, mix, shape: step.shape, reach: step.reach, links }
+}
+
+// Has the latest station do a blend of its own result, if it can. Returns whether it does.
+fn absorb_blend(
+  step: Step,
+  percent: Percent,
+  first: Size,
+  second: Size,
+  shape: ProofOnly<Shape>,
+  edit stations: [Station],
+) -> Bool {
+  proved require step.filter is :blend(_) and are_linked(stations, shape)
+  proved require first < stations.size and stations[first].feeds(step)
+  proved require second < stations.size and stations[second].feeds(step)
+  claim are_linked(stations, shape) and only_fetches_grow(old stations, stations)
+  claim if result { stations[stations.size - 1].makes(step) }
+
+  latest = stations.size - 1
+  edit station = stations[latest]
+  is_second = second == latest
+  if not station.has_fast_loops()
+      or station.mix.is_needed()
+      or station.reach != step.reach
+      or (first == latest) == is_second {
+    return false
+  }
+
+  station.mix = Mix.blend(if is_second { percent } else { 100 - percent })
+  station.links.push(Link { index: if is_second { first } else { second } })
+  true
+}
+
+spec fn have_same_links(after: [Station], before: [Station]) -> Bool {
+  after.size == before.size and every index, station in after {
+    other = before[index]
+    station.work == other.work
+      and station.mix == other.mix
+      and station.shape == other.shape
+      and station.reach == other.reach
+      and station.links == other.links
+  }
+}
+
+// Each station runs ahead of the pass's picture by its halo. So a source has to keep the rows from
+// the first that a reader's batch needs up to its own newest.
+fn keep_rows(edit stations: [Station]) {
+  claim have_same_links(stations, old stations) and keep_enough(stations, stations.size)
+
+  for index in 0..stations.size {
+    batch_start = stations[index].reach.halo - batch_rows
+    for done, link in copy stations[index].links {
+      invariant have_same_links(stations, old stations) and keep_enough(stations, index)
+      invariant every other in stations[index].links[..done] {
+        other.index < stations.size
+          and stations[other.index].keeps_for(stations[index].reach, other)
+      }
+
+      edit source = stations[link.index]
+      oldest = batch_start * link.footprint.scale + link.oldest
+      source.kept_rows = max(source.kept_rows, source.reach.halo - oldest)
+      source.margin = max(source.margin, link.footprint.halo)
+    }
+  }
+}
+
+// The blurs and box blurs that run as often as the first fetch does share the job of prefetching
+// for it. Returns how many do.
+fn share_prefetching(edit stations: [Station]) -> Size {
+  claim every index, station in stations {
+    station == Station { ..(old stations)[index], share: station.share }
+  }
+
+  claim every station in stations {
+    if station.share is some(share) { share < result }
+  }
+
+  scale = stations.first()?.reach.scale
+  var shares: Size = 0
+  for edit station in stations {
+    station.share = none
+    if station.has_fast_loops() and station.reach.scale == scale {
+      station.share = shares
+      shares += 1
+    }
+  }
+
+  shares
+}
