@@ -23,10 +23,18 @@ pub fn Progress.is_due(self, station: Station, tick: Int) -> Bool {
   @due <= i128(tick) * station.reach.scale and not @is_done()
 }
 
+// A row stays in this slot of the ring from when it's made until it's overwritten.
+pub spec fn Progress.slot_of(self, y: Int) -> Int {
+  require @ring.slots > 0
+
+  (y - @y + @slot).floor_mod(@ring.slots)
+}
+
 // Where row i of the next batch goes.
 pub fn Progress.row_offset(self, plane: Int, i: Int) -> Offset {
   proved require @has_plane(plane) and 0 <= i < batch_rows and @slot + batch_rows <= @ring.slots
   claim result >= @ring.first
+  claim result == @ring.first + (plane * @ring.slots + @slot_of(@y + i)) * @ring.pitch
   claim result + (batch_rows - i) * @ring.pitch
     <= @ring.first + (plane + 1) * @ring.slots * @ring.pitch
   claim never panics
@@ -166,6 +174,7 @@ pub fn Progress.advanced(
   proved require timing.tile.rows.start * station.reach.scale <= geometry.max_side
   claim never panics
   claim timing.has_reached(result, station, tick) and result.ring == @ring
+  claim result.y == @y + batch_rows and every y: Int { result.slot_of(y) == @slot_of(y) }
 
   Progress {
     ..self,
@@ -234,6 +243,7 @@ pub spec fn can_make_batch(
 pub fn Progress.window(self, samples: [u8], plane: Int, link: Link, reader: Progress) -> Window {
   proved require @is_ready_for(reader, link) and (reader.is_wanted() or link.footprint.halo > 0)
   proved require @has_columns_for(reader, link) and @has_plane(plane) and samples.size >= @ring.end
+  claim every y: Int { result.slot_of(y) == @slot_of(y) }
   claim result.room() >= @width_for(reader, link) + overread
   claim never panics
   claim result.has_rows(

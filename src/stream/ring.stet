@@ -57,6 +57,12 @@ pub spec fn Window.is_sound(self) -> Bool {
     and @rows.size() <= @slots
 }
 
+pub spec fn Window.slot_of(self, y: Int) -> Int {
+  require @slots > 0
+
+  (y - @origin).floor_mod(@slots)
+}
+
 // How many samples can be read from the start of any row.
 pub spec fn Window.room(self) -> Int { @samples.size - @left - (@slots - 1) * @pitch }
 
@@ -71,6 +77,7 @@ pub spec fn Window.has_rows(self, top: Int, bottom: Int) -> Bool {
 // Returns where a row starts in the samples. Rows beyond the picture repeat its first or last one.
 inline fn Window.offset(self, y: Int) -> Offset {
   proved require @is_sound()
+  claim if @rows.start <= y < @rows.end { result == @left + @slot_of(y) * @pitch }
   claim result + @room() <= @samples.size
 
   slot = y.clamp(@rows.start, @rows.end - 1) - @origin
