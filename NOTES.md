@@ -9,9 +9,10 @@
 1. Every pixel is what I'd get by running each filter over the whole picture in turn, whatever the tile size, the thread count or the stages that were stored.
 2. No seams: a tile's halo has every pixel that its filters read.
 3. A plan never needs more scratch memory than I allowed, and a run never holds more than its plan says.
-4. A chain that can't be fitted is refused before any work starts, and I'm told a limit that is enough.
+4. A chain that can't be fitted is refused before any work starts, and I'm told a limit that is enough. No smaller one gets a plan.
 5. A bad size, setting or input is refused with a reason, and changes nothing.
 6. Scratch buffers are reused: working on a tile allocates nothing.
+7. Once I have a plan, running it never stops partway.
 
 ## Other rules
 - Stages that the output doesn't depend on are never made, but all of the graph's inputs still have to be passed.

@@ -50,7 +50,7 @@ A call that's refused fails with a `Problem`, and changes nothing. A plan can be
 
 - **Scratch** is all that the threads use for their tiles, plus the stages that are stored whole. Your inputs and output don't count, and nor do the plan, the lists' headers, the threads' stacks or memory that the allocator keeps after it's freed.
 - **`threads` is a maximum.** Each takes a band of rows. A plan uses fewer if larger tiles are a better use of the memory.
-- **`:does_not_fit(shortage)`** has `shortage.needed`, and any limit from that upward gets a plan. With up to 13 filters, every choice of stored stages is tried before a refusal. With more it's a local search, which may miss a leaner plan. A limit near the least one means tiny tiles, and a run that can be thousands of times slower.
+- **`:does_not_fit(shortage)`** has `shortage.needed`, the least limit that gets a plan, on any number of threads. With up to 13 filters, every choice of stored stages is tried before a refusal. With more it's a local search, which may miss a leaner plan, so a limit can be refused though it's as large as another plan's `scratch_bytes`. A limit near the least one means tiny tiles, and a run that can be thousands of times slower.
 
 ## How a tile is made
 The planner picks a method for each pass, and a printed plan names it unless it's buffered. The pixels are the same either way.
@@ -80,16 +80,30 @@ bench/main.stet compares the clean-up with running one filter at a time, on an R
 Planning takes about 0.2 ms for ten filters, 25 ms for a hundred and half a second for 300, and grows steeply from there.
 
 ## What's proved, and what isn't
-**Proved,** for calls that return:
-- A plan's `scratch_bytes` is within your limit. The planner's total covers every thread's buffers in every pass, together with its count of the stored stages, and no pass has more threads than you allowed.
-- One step backward through a filter gives a halo that covers the filter's footprint, and a stage with two readers gets a halo that covers both.
-- Working through a band's tiles allocates nothing, by any method.
-- For buffered tiles only: each tile buffer is large enough for its steps on any tile, and the fast arithmetic for one sample of a blend or a sharpen, and for turning a sum into a mean, equals the definitions above. For streamed tiles, which most plans use, both of these are only tested.
-- `run_into` fails exactly when a picture has the wrong size or the number of inputs is wrong, and then leaves the output alone. A refused call leaves a graph as it was.
+**Proved about a run,** for every graph, tile size, thread count and method:
+- It never panics, and it always ends. Running out of memory is outside the proof.
+- `run` and `run_into` fail exactly when a picture has the wrong size or the number of inputs is wrong, and `run_into` then leaves the output alone.
+- During each pass, the stored pictures and every thread's buffers, rings and lines add up to no more than `scratch_bytes`. That's about the lengths of the lists that the run makes. How many bytes the runtime takes for those is only tested.
+- Working through a band's tiles allocates nothing.
+- All through the graph, a tile's halo covers the footprint of each filter that reads it. A stored stage is kept until its last reader has run, and so is a tile buffer.
+- Each buffer, ring and line is large enough for any tile, and no two rings overlap.
+- When a streamed filter asks for a row of its footprint, that row has been made and is still in its source's ring, in the slot that it was written to. The filters also load whole blocks, and a narrow blur spare rows, beyond the footprint. That those don't affect a result is only tested.
 
-**Checked on every run,** with a panic if it's false: before each pass, the stored pictures and the buffers that are about to be made are within `scratch_bytes`. The columns and rows that a filter asks of a source are inside the part that was made, and in a streamed tile the rows are still in the source's ring.
+**Proved about the arithmetic,** buffered and streamed:
+- Given its two samples, each sample of a blend or a sharpen equals the definition above.
+- Given its sum, each mean of a box blur or a shrink is rounded as defined. A streamed box blur with a radius of 4 to 26 keeps no sum, and there each update of its mean and remainder is exact. A buffered shrink by 2 has its own formula, which is only tested.
+- The proofs stop at those steps. Finding the samples and adding up the sums is only tested, and so is all of a Gaussian blur.
+
+**Proved about graphs and planning:**
+- A graph accepts a call exactly when its sizes and settings are in the ranges above and its nodes are the graph's own, as told by a hash. A refused call leaves it as it was.
+- A plan's `scratch_bytes` is within your limit, and no pass has more threads than you allowed.
+- Once a chain has been refused, it gets a plan exactly when the limit is at least the refusal's `needed`, if the tile is the same.
+- Planning always ends. It isn't proved never to panic, and these claims are about the calls that return.
 
 **Only tested:**
-- That the pixels equal the plain filters', on random graphs with random tiles, methods, thread counts and stored stages. This is what covers the filters' loops, the streamed filters' arithmetic, the sizes of their rings, the walk backward through a whole graph and the reuse of buffers. test/built.sh does it with vector instructions and real threads. It also compares streamed tiles with buffered ones, on wide filters and on the whole batch.
-- That a run allocates what was planned, and that the stored stages are counted rightly.
-- That a chain which fits isn't refused, and that the limit in a refusal is enough.
+- That the pixels equal the plain filters', on random graphs with settings from all over their ranges, and with random tiles, methods, thread counts and stored stages. This is what covers the filters' loops, the Gaussian's weights, and that each filter is given the right pictures in the right order. test/built.sh does it with vector instructions and real threads. It also compares streamed tiles with buffered ones, on large pictures and on the whole batch.
+- That the runtime allocates just what's counted, on random graphs, and that a stored stage is counted for no longer than it's needed.
+- That with up to 13 filters, no choice of stored stages fits in less than `needed`.
+- That planning doesn't panic, up to the largest pictures, settings and thread counts.
+
+No rule rests on a check at run time. The code still has guards on indexes and sums, and those in a run are proved never to fail.
