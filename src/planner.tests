@@ -1,3 +1,4 @@
+import random
 import ./graph { Graph }
 import ./order
 import /testing/chains
@@ -106,4 +107,35 @@ test "a refusal counts a plan that only the search for a quick one would come ac
   bytes = needed_for(graph.stages, plenty)
   expect bytes <= 1_123_180
   expect schedule_of(graph.stages, Budget { ..plenty, bytes: bytes - 1 }) fails :does_not_fit(_)
+}
+
+// Tries storing each stage from `index` on, and not storing it.
+fn least_of_all(stages: [Stage], edit is_stored: [Bool], index: Size) -> Int {
+  if index == stages.size - 1 { return least_bytes(stages, is_stored, none) }
+  var least = Int.max_value()
+  for choice in [false, true] {
+    is_stored[index] = choice
+    least = min(least, least_of_all(stages, edit is_stored, index + 1))
+  }
+
+  least
+}
+
+// With wide halos and steep shrinks, any of the stages can be worth storing.
+test "a short chain needs no more than its leanest choice of stored stages" (seed: u64) {
+  var rng = random.new(seed), graph = Graph.new()
+  var node = graph.input(4000, 4000, 1)
+  for _ in 0..1 + rng.below(8) {
+    node = if rng.below(3) == 0 {
+      graph.shrink(node, 2 + rng.below(12))
+    } else {
+      graph.box_blur(node, [1, 10, 100][rng.below(3)])
+    }
+  }
+
+  stages = graph.stages
+  var is_stored = List.filled(stages.size, false)
+  least = least_of_all(stages, edit is_stored, 1)
+  expect needed_for(stages, plenty) == least
+  expect least_bytes(stages, leanest_subset(stages, storable(stages), none), none) == least
 }
