@@ -1,4 +1,5 @@
-import ./graph { Graph }
+import ./geometry { Shape }
+import ./graph { Graph, Node }
 
 // One pass of this many box blurs, on a picture that's 8,000 pixels wide.
 fn blurs(count: Int, radius: Int, height: Int = 6000) -> Pass {
@@ -48,4 +49,22 @@ test "more threads never take less memory than one" (threads: Side, fixed: TileS
     expect rate(pass, smallest(pass, threads, fixed, method), least_by(pass, fixed, method) - 1)
       is none
   }
+}
+
+// Each of `count` blurs is read twice: by the next one, which leads to a halo of up to four million
+// rows, and by a blend that needs none. To stream that, each ring would hold all of those rows.
+fn ladder(shape: Shape, count: Int, radius: Int) -> Pass {
+  var graph = Graph.new()
+  var rungs: List<Node> = [graph.input(shape.width, shape.height, shape.channels)]
+  for i in 0..count { rungs.push(graph.box_blur(rungs[i], 1)) }
+  var mixed = rungs[count]
+  for i in reverse 0..count { mixed = graph.blend(mixed, rungs[i], 50) }
+  haze = graph.box_blur(graph.box_blur(graph.shrink(rungs[count], 2048), radius), radius)
+  _ = graph.blend(haze, graph.shrink(mixed, 2048), 50)
+  pass.passes_for(graph.stages, List.filled(graph.stages.size, false))[0]
+}
+
+test "a pass gets a tiling even if its rings would be longer than any list" {
+  pass = ladder(Shape { width: 4_194_304, height: 4_194_304, channels: 4 }, 1200, 1000)
+  expect choose(pass, Int.max_value(), 4, none) is not none
 }
