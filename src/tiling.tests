@@ -1,3 +1,4 @@
+import random
 import ./geometry { Shape }
 import ./graph { Graph, Node }
 
@@ -67,4 +68,25 @@ fn ladder(shape: Shape, count: Int, radius: Int) -> Pass {
 test "a pass gets a tiling even if its rings would be longer than any list" {
   pass = ladder(Shape { width: 4_194_304, height: 4_194_304, channels: 4 }, 1200, 1000)
   expect choose(pass, Int.max_value(), 4, none) is not none
+}
+
+test "however many giant pictures a pass holds at once, it gets a tiling from its least bytes up" (
+  seed: u64,
+  threads: Side,
+  fixed: TileSize?,
+) {
+  var rng = random.new(seed)
+  sides = [4_194_304, 4_194_304, 4_194_303, 1 + rng.below(4_194_304)]
+  shape = Shape {
+    width: sides[rng.below(4)],
+    height: sides[rng.below(4)],
+    channels: 1 + rng.below(4),
+  }
+
+  pass = ladder(shape, 1 + rng.below(2500), 1023 - rng.below(400))
+  least = least_bytes(pass, fixed)
+  expect choose(pass, least - 1, threads, fixed) is none
+  for room in [least, Int.max_value()] {
+    expect (try choose(pass, room, threads, fixed)).bytes <= room
+  }
 }

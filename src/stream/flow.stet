@@ -49,6 +49,7 @@ spec fn have_rings(
 
 pub fn scratch_bytes(pipeline: Pipeline, capacity: Capacity) -> Size {
   claim result >= pipeline.stations.sum(station => Int(station.ring(capacity).end))
+  claim never panics
 
   size = pipeline.stations.sum(station => Int(station.ring(capacity).end))
   lines = pipeline.line_sizes(capacity)
