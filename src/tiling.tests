@@ -70,6 +70,11 @@ test "a pass gets a tiling even if its rings would be longer than any list" {
   expect choose(pass, Int.max_value(), 4, none) is not none
 }
 
+test "the same pass is streamed on a picture of a terabyte" {
+  expect ladder(Shape { width: 1 << 19, height: 1 << 19, channels: 4 }, 1200, 1000).pipeline
+    is not none
+}
+
 test "however many giant pictures a pass holds at once, it gets a tiling from its least bytes up" (
   seed: u64,
   threads: Side,

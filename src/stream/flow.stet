@@ -5,7 +5,7 @@ import ../view { View }
 import ./blur_rows
 import ./box_rows
 import ./mix_rows { Mixer }
-import ./pipeline { Capacity, Pipeline, Station }
+import ./pipeline { Capacity, Pipeline, Station, rings_fit }
 import ./planes
 import ./ring { Batch, Lookahead, Window, batch_rows, overread }
 import ./progress { Progress, Timing, progress_bytes }
@@ -51,6 +51,7 @@ pub fn scratch_bytes(pipeline: Pipeline, capacity: Capacity) -> Size {
   claim result >= pipeline.stations.sum(station => Int(station.ring(capacity).end))
   claim never panics
 
+  proof rings_fit(pipeline, capacity)
   size = pipeline.stations.sum(station => Int(station.ring(capacity).end))
   lines = pipeline.line_sizes(capacity)
   size + lines.bytes + 4 * lines.sums + progress_bytes * pipeline.stations.size

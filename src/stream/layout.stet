@@ -86,6 +86,41 @@ pub fn Station.ring(self, capacity: Capacity) -> Ring {
   }
 }
 
+// A thread's rings are in one list. This is a quarter of the longest, to leave room for the lines.
+pub const max_ring_bytes = 1 << 54
+
+const largest_capacity = Capacity {
+  width: geometry.max_side,
+  height: geometry.max_side,
+  planes: geometry.max_channels,
+}
+
+// The most that the rings can take, whatever the tile.
+pub fn most_ring_bytes(stations: [Station]) -> i128 {
+  stations.sum(station => i128(station.ring(largest_capacity).end))
+}
+
+pub proof fn rings_fit(pipeline: Pipeline, capacity: Capacity) {
+  claim pipeline.stations.sum(station => Int(station.ring(capacity).end)) <= max_ring_bytes
+
+  prove every station in pipeline.stations {
+    station.ring(capacity).end <= station.ring(largest_capacity).end
+  } by {
+    ring_grows(station, capacity)
+  }
+}
+
+proof fn ring_grows(station: Station, capacity: Capacity) {
+  claim station.ring(capacity).end <= station.ring(largest_capacity).end
+
+  spec (small, large) = (station.ring(capacity), station.ring(largest_capacity))
+  prove station.widest(capacity) <= station.widest(largest_capacity)
+  prove small.state_size <= large.state_size
+  prove small.slots <= large.slots
+  prove small.pitch <= large.pitch
+  prove small.slots * small.pitch <= large.slots * large.pitch
+}
+
 pub fn Ring.moved(self, distance: Size) -> Ring {
   Ring { ..self, start: @start + distance, first: @first + distance, end: @end + distance }
 }
@@ -109,10 +144,12 @@ pub spec fn Pipeline.fits_lines(
 
 pub fn Pipeline.line_sizes(self, capacity: Capacity) -> LineSizes {
   claim @fits_lines(capacity, @stations.size, result.bytes, result.sums)
+  claim max(result.bytes, result.sums) <= 1 << 32
 
   var sizes = LineSizes {}
   for index, station in @stations {
     invariant @fits_lines(capacity, index, sizes.bytes, sizes.sums)
+    invariant max(sizes.bytes, sizes.sums) <= 1 << 32
 
     width = station.widest(capacity)
     sizes.bytes = max(sizes.bytes, station.line_size(width))

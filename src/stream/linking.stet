@@ -2,10 +2,10 @@
 part of pipeline
 
 // Returns none if a stage is needed whole, or at two scales, since then it can't keep in step with
-// its readers.
+// its readers. So it does if the rings could be too long for a list, which takes petabytes.
 pub fn Pipeline.of(steps: [Step]) -> Pipeline? {
   proved require steps.size > 0 and can_make(steps, steps[steps.size - 1].shape)
-  claim (result is not none) == steps.all(can_stream)
+  claim if result is not none { steps.all(can_stream) }
   claim if result is some(pipeline) {
     pipeline.shape() == steps[steps.size - 1].shape and pipeline.fetches_for(steps)
   }
@@ -15,6 +15,7 @@ pub fn Pipeline.of(steps: [Step]) -> Pipeline? {
   spec linked = stations
   keep_rows(edit stations)
   shares = share_prefetching(edit stations)
+  if most_ring_bytes(stations) > max_ring_bytes { return none }
   prove have_same_links(stations, linked)
   Pipeline { stations, shares }
 }

@@ -56,6 +56,7 @@ pub type Pipeline { pub readonly stations: List<Station>, pub readonly shares: S
   claim @stations.size > 0 and are_linked(@stations, @stations[@stations.size - 1].shape)
   claim @stations[@stations.size - 1].reach == geometry.same_pixels
   claim keep_enough(@stations, @stations.size)
+  claim most_ring_bytes(@stations) <= max_ring_bytes
   claim every station in @stations {
     if station.share is some(share) { share < @shares }
   }
