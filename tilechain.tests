@@ -142,3 +142,20 @@ test "any chain on a giant picture is refused with a limit that gets it a plan" 
     expect Plan(graph, node, limit, threads, tile).scratch_bytes <= limit
   }
 }
+
+// A setting is a box blur's radius, or if it's negative, a shrink's factor.
+fn blurs_and_shrinks(edit graph: Graph, settings: [Int]) -> Node {
+  var node = graph.input(4000, 4000, 1)
+  for setting in settings {
+    node = if setting < 0 { graph.shrink(node, -setting) } else { graph.box_blur(node, setting) }
+  }
+
+  node
+}
+
+test "a chain of 14 filters isn't refused the bytes that its own plan takes" {
+  var graph = Graph.new()
+  output = blurs_and_shrinks(edit graph, [100, 3, 3, -4, -4, 1, 10, 100, 100, -3, 3, 100, -4, 30])
+  plan = Plan(graph, output, least_limit(graph, output, none), 1)
+  expect Plan(graph, output, plan.scratch_bytes, 1) succeeds
+}
