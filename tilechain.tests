@@ -159,3 +159,14 @@ test "a chain of 14 filters isn't refused the bytes that its own plan takes" {
   plan = Plan(graph, output, least_limit(graph, output, none), 1)
   expect Plan(graph, output, plan.scratch_bytes, 1) succeeds
 }
+
+test "no chain without branches is refused the bytes that one of its plans takes" (seed: u64) {
+  var rng = random.new(seed), graph = Graph.new()
+  settings =
+    List.filled_by(14 + rng.below(12), _ => any_of([1, 3, 10, 30, 100, 100, -2, -3, -4], edit rng))
+  output = blurs_and_shrinks(edit graph, settings)
+  needed = least_limit(graph, output, none)
+  for limit in [needed, 2 * needed] {
+    expect Plan(graph, output, Plan(graph, output, limit, 1).scratch_bytes, 1) succeeds
+  }
+}

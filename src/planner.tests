@@ -139,3 +139,39 @@ test "a short chain needs no more than its leanest choice of stored stages" (see
   expect needed_for(stages, plenty) == least
   expect least_bytes(stages, leanest_subset(stages, storable(stages), none), none) == least
 }
+
+// Each layer is a blur, a shrink and another blur of one photo, and is blended into those before
+// it.
+fn layers(count: Int, edit rng: random.Rng) -> List<Stage> {
+  var graph = Graph.new()
+  photo = graph.input(8000, 6000, 3)
+  factor = 4 << rng.below(4)
+  made = List.filled_by(count, _ => {
+    small = graph.shrink(graph.box_blur(photo, [1, 10, 40, 100][rng.below(4)]), factor)
+    graph.box_blur(small, [1, 10, 40, 100][rng.below(4)])
+  })
+
+  var mixed = made[0]
+  for layer in made[1..] { mixed = graph.blend(mixed, layer, 50) }
+  order.stages_of(graph, mixed)
+}
+
+// Tries each choice for the stages from `index` on. One that's larger than the limit can't be
+// stored.
+fn any_choice_fits(stages: [Stage], edit is_stored: [Bool], index: Size, limit: Int) -> Bool {
+  if index == stages.size - 1 { return least_bytes(stages, is_stored, none) <= limit }
+  for choice in [false, true] {
+    if choice and stages[index].shape.sample_count() > limit { continue }
+    is_stored[index] = choice
+    if any_choice_fits(stages, edit is_stored, index + 1, limit) { return true }
+  }
+
+  false
+}
+
+test "15 filters with branches are refused only if no choice of stored stages fits" (seed: u64) {
+  var rng = random.new(seed)
+  stages = layers(4, edit rng)
+  var is_stored = List.filled(stages.size, false)
+  expect not any_choice_fits(stages, edit is_stored, 1, needed_for(stages, plenty) - 1)
+}
