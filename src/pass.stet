@@ -256,7 +256,7 @@ spec fn are_marked(sources: [Source], is_read: [Bool]) -> Bool {
   }
 }
 
-fn pass_for(stages: [Stage], is_stored: [Bool], target: Size) -> Pass {
+pub fn pass_for(stages: [Stage], is_stored: [Bool], target: Size) -> Pass {
   proved require is_well_formed(stages), is_stored.size == stages.size
   proved require target < stages.size and stages[target].origin is :filtered(_)
   claim result.stage == target

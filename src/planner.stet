@@ -3,15 +3,12 @@
 import ./facts { holds }
 import ./geometry { Shape, Side }
 import ./graph { Stage, is_well_formed, takes_inputs }
+import ./lean
 import ./memory { Tiling }
 import ./pass { Pass }
 import ./problem { Problem }
 import ./runner { Schedule }
 import ./tiling { TileSize }
-
-// With up to this many stages between the inputs and the output, every choice of stored stages is
-// tried before a chain is refused. Each one more would double the time that takes.
-const max_exhaustive_stages = 12
 
 pub data Budget { bytes: Int, threads: Side, tile: TileSize? }
 
@@ -195,13 +192,7 @@ fn leanest(stages: [Stage], tile: TileSize?) -> List<Bool> {
       and least_bytes(stages, result, tile) <= least_bytes(stages, opening, tile)
   }
 
-  choices = storable(stages)
-  var best = if choices.size > max_exhaustive_stages {
-    search(stages, :leanest(tile))
-  } else {
-    leanest_subset(stages, choices, tile)
-  }
-
+  var best = search(stages, :leanest(tile))
   var least = least_bytes(stages, best, tile)
   for opening in openings(stages) {
     invariant least == least_bytes(stages, best, tile)
@@ -211,19 +202,11 @@ fn leanest(stages: [Stage], tile: TileSize?) -> List<Bool> {
   }
 
   _ = improve(stages, edit best, :leanest(tile))
-  best
-}
 
-fn leanest_subset(stages: [Stage], choices: [Int], tile: TileSize?) -> List<Bool> {
-  proved require is_well_formed(stages)
-
-  subsets = List.filled_by(1 << choices.size, bits => {
-    var is_stored = List.filled(stages.size, false)
-    for bit, index in choices { is_stored[index] = (bits >> bit) & 1 == 1 }
-    is_stored
-  })
-
-  subsets.min_by(stored => least_bytes(stages, stored, tile)) else panic("there's the empty subset")
+  // Changing one stage at a time can get stuck, but it leaves the full search far less to try.
+  least = least_bytes(stages, best, tile)
+  leaner = lean.stored_stages(stages, tile, to_beat: least) else return best
+  if least_bytes(stages, leaner, tile) < least { leaner } else { best }
 }
 
 // Works inward from storing nothing and from storing everything, and returns the cheaper result.

@@ -137,7 +137,7 @@ test "a short chain needs no more than its leanest choice of stored stages" (see
   var is_stored = List.filled(stages.size, false)
   least = least_of_all(stages, edit is_stored, 1)
   expect needed_for(stages, plenty) == least
-  expect least_bytes(stages, leanest_subset(stages, storable(stages), none), none) == least
+  expect_lean_search_finds(stages, least)
 }
 
 // Each layer is a blur, a shrink and another blur of one photo, and is blended into those before
@@ -154,6 +154,32 @@ fn layers(count: Int, edit rng: random.Rng) -> List<Stage> {
   var mixed = made[0]
   for layer in made[1..] { mixed = graph.blend(mixed, layer, 50) }
   order.stages_of(graph, mixed)
+}
+
+// The planner tries other searches first, which would hide most of this one's mistakes.
+fn expect_lean_search_finds(stages: [Stage], least: Int) {
+  for to_beat in [Int.max_value(), least + 1] {
+    found = lean.stored_stages(stages, none, to_beat)
+    expect found.map(is_stored => least_bytes(stages, is_stored, none)) == least
+  }
+
+  expect lean.stored_stages(stages, none, least) is none
+}
+
+test "the lean search finds the leanest choice in a graph with branches" (seed: u64) {
+  var rng = random.new(seed)
+  chain = chains.any_chain(plain.noise(9, 7, 1, seed), 8, seed, chains.every_path)
+  for stages in [layers(2, edit rng), order.stages_of(chain.graph, chain.output().node)] {
+    var is_stored = List.filled(stages.size, false)
+    expect_lean_search_finds(stages, least_of_all(stages, edit is_stored, 1))
+  }
+}
+
+test "the lean search still finds a choice where it has to drop some" {
+  var rng = random.new(1)
+  stages = layers(25, edit rng)
+  to_beat = least_bytes(stages, List.filled(stages.size, true), none)
+  expect least_bytes(stages, try lean.stored_stages(stages, none, to_beat), none) < to_beat
 }
 
 // Tries each choice for the stages from `index` on. One that's larger than the limit can't be
