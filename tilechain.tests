@@ -65,9 +65,21 @@ test "pictures of the wrong size are refused, and the output is left alone" {
   output = graph.blend(graph.input(2, 1, 1), graph.input(2, 1, 1), 50)
   plan = Plan(graph, output, 0, 1)
   var result: List<u8> = [7, 7]
-  expect plan.run_into([[1, 2]], edit result) fails :wrong_input_count(_)
-  expect plan.run_into([[1, 2], [3]], edit result) fails :wrong_input_size(1, _)
-  expect plan.run_into([[1, 2], [3, 4]], edit result[..1]) fails :wrong_output_size(_)
+  expect plan.run_into([[1, 2]], edit result) fails :wrong_input_count(WrongSize {
+    expected: 2,
+    given: 1,
+  })
+
+  expect plan.run_into([[1, 2], [3]], edit result) fails :wrong_input_size(1, WrongSize {
+    expected: 2,
+    given: 1,
+  })
+
+  expect plan.run_into([[1, 2], [3, 4]], edit result[..1]) fails :wrong_output_size(WrongSize {
+    expected: 2,
+    given: 1,
+  })
+
   expect result == [7, 7]
   expect plan.run([[1, 2], [3, 4]]) == [2, 3] and plan.run([[9, 9], [1, 1]]) == [5, 5]
 }

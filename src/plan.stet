@@ -38,6 +38,16 @@ pub fn Plan.new(
     result.scratch_bytes <= scratch_limit and result.shape == output.shape
   }
 
+  claim if succeeds { result.inputs == graph.inputs and result.keeps_to(threads) }
+
+  // A call with nothing wrong in it can be refused only for its limit.
+  spec is_tile_empty = tile is some((width, height)) and min(width, height) < 1
+  claim if threads < 1 or is_tile_empty or not graph.knows(output) {
+    fails
+  } else {
+    succeeds or (fails :does_not_fit(shortage) and shortage.allowed == scratch_limit)
+  }
+
   claim terminates
 
   if threads < 1 { fail :no_threads }
@@ -61,6 +71,11 @@ pub fn Plan.new(
   }
 
   Plan { inputs: graph.inputs, work, shape: output.shape, scratch_bytes }
+}
+
+spec fn Plan.keeps_to(self, threads: Int) -> Bool {
+  :passes(schedule) = @work else return true
+  every chosen in schedule.tilings { chosen.threads <= threads }
 }
 
 // Once a chain has been refused, it gets a plan exactly when it's allowed what the refusal asked

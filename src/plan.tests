@@ -23,3 +23,21 @@ test "a run allocates what its plan says, however many tiles there are" {
   if passes.size == 1 { expect planned == plan.scratch_bytes }
   expect planned <= allocated <= planned + 1000  // The extra is for the lists' headers.
 }
+
+type Length = Int where 1 <= it <= 300
+
+test "every pass gets the caller's tile, cut only to its picture and its band" (
+  width: Length,
+  height: Length,
+  threads: Length,
+) {
+  var graph = Graph.new()
+  output = graph.box_blur(graph.shrink(graph.box_blur(graph.input(200, 150, 1), 9), 2), 30)
+  plan = Plan(graph, output, 1 << 40, threads, (width, height))
+  :passes(schedule) = plan.work else panic("the output is filtered")
+  for i, tiling in schedule.tilings {
+    shape = schedule.passes[i].shape
+    expect tiling.width == min(width, shape.width)
+    expect tiling.height == min(height, shape.height.ceil_div(tiling.threads))
+  }
+}
