@@ -67,6 +67,19 @@ pub spec fn Graph.has_added(self, before: Graph, node: Node, sources: [Node]) ->
     and @stages[count].sources == sources.map(source => source.index)
 }
 
+// The new stage is this filter of these sources, and the inputs are as they were.
+spec fn Graph.has_filtered(
+  self,
+  before: Graph,
+  node: Node,
+  filter: Filter,
+  sources: [Node],
+) -> Bool {
+  @has_added(before, node, sources)
+    and @stages[node.index].origin == :filtered(filter)
+    and @inputs == before.inputs
+}
+
 // Declares a picture that's supplied when a plan is run. Inputs are passed in the order that they
 // were declared.
 pub fn Graph.input(edit self, width: Int, height: Int, channels: Int) -> Node fails Problem {
@@ -76,6 +89,8 @@ pub fn Graph.input(edit self, width: Int, height: Int, channels: Int) -> Node fa
       and result.shape.width == width
       and result.shape.height == height
       and result.shape.channels == channels
+      and @stages[result.index].origin == :input((old self).inputs.size)
+      and @inputs == (old self).inputs + [result.shape]
   }
 
   claim if fails { identical(self, old self) }
@@ -93,7 +108,10 @@ pub fn Graph.input(edit self, width: Int, height: Int, channels: Int) -> Node fa
 // A Gaussian blur, with a standard deviation of sigma pixels.
 pub fn Graph.blur(edit self, source: Node, sigma: F64) -> Node fails Problem {
   claim succeeds == ((old self).knows(source) and 0.0 <= sigma <= 16.0)
-  claim if succeeds { @has_added(old self, result, [source]) }
+  claim if succeeds {
+    Kernel.of(sigma) is some(kernel) and @has_filtered(old self, result, :blur(kernel), [source])
+  }
+
   claim if fails { identical(self, old self) }
 
   @add(:blur(Kernel.of(sigma) else fail :out_of_range(:sigma)), [source])
@@ -102,7 +120,7 @@ pub fn Graph.blur(edit self, source: Node, sigma: F64) -> Node fails Problem {
 // Makes each pixel the mean of the square that reaches `radius` pixels to each side of it.
 pub fn Graph.box_blur(edit self, source: Node, radius: Int) -> Node fails Problem {
   claim succeeds == ((old self).knows(source) and 0 <= radius <= 1023)
-  claim if succeeds { @has_added(old self, result, [source]) }
+  claim if succeeds { @has_filtered(old self, result, :box_blur(radius), [source]) }
   claim if fails { identical(self, old self) }
 
   @add(:box_blur(Radius.of(radius) else fail :out_of_range(:radius)), [source])
@@ -111,7 +129,11 @@ pub fn Graph.box_blur(edit self, source: Node, radius: Int) -> Node fails Proble
 // An unsharp mask, which adds this percent of each pixel's difference from its Gaussian blur.
 pub fn Graph.sharpen(edit self, source: Node, sigma: F64, percent: Int) -> Node fails Problem {
   claim succeeds == ((old self).knows(source) and 0.0 <= sigma <= 16.0 and 0 <= percent <= 25_500)
-  claim if succeeds { @has_added(old self, result, [source]) }
+  claim if succeeds {
+    Kernel.of(sigma) is some(bell)
+      and @has_filtered(old self, result, :sharpen(bell, percent), [source])
+  }
+
   claim if fails { identical(self, old self) }
 
   kernel = Kernel.of(sigma) else fail :out_of_range(:sigma)
@@ -122,7 +144,7 @@ pub fn Graph.sharpen(edit self, source: Node, sigma: F64, percent: Int) -> Node 
 // Divides the width and the height by the factor, rounding up. Each pixel is the mean of a block.
 pub fn Graph.shrink(edit self, source: Node, factor: Int) -> Node fails Problem {
   claim succeeds == ((old self).knows(source) and 1 <= factor <= 2048)
-  claim if succeeds { @has_added(old self, result, [source]) }
+  claim if succeeds { @has_filtered(old self, result, :shrink(factor), [source]) }
   claim if fails { identical(self, old self) }
 
   @add(:shrink(Factor.of(factor) else fail :out_of_range(:factor)), [source])
@@ -135,7 +157,10 @@ pub fn Graph.blend(edit self, first: Node, second: Node, percent: Int) -> Node f
       and (old self).knows(second)
       and first.shape == second.shape
       and 0 <= percent <= 100)
-  claim if succeeds { @has_added(old self, result, [first, second]) }
+  claim if succeeds {
+    @has_filtered(old self, result, :blend(percent), [first, second])
+  }
+
   claim if fails { identical(self, old self) }
   claim if succeeds { first.shape == second.shape }
 
