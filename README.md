@@ -25,14 +25,14 @@ fn main() {
 demo/main.stet draws a picture, filters it and saves demo.ppm. Build it with `stet build demo/main.stet -o tmp/demo`, and run `tmp/demo`.
 
 ## Pictures and filters
-A picture is bytes, row by row from the top with no gaps, and with each pixel's 1 to 4 channels side by side. Its width and height can each be up to 4,194,304. Each channel is filtered by itself, so premultiply alpha first. Every result is rounded to the nearest integer, with halves going up.
+A picture is bytes, row by row from the top with no gaps, and with each pixel's 1 to 4 channels side by side. Its width and height can each be up to 4,194,304. Each channel is filtered by itself, so premultiply alpha first. All rounding is to the nearest integer, with halves going up.
 
 | Call on a Graph | Each sample of the result |
 |-|-|
 | `input(width, height, channels)` | Is supplied when the plan is run. |
 | `blur(source, sigma)` | Is a Gaussian blur down the columns, rounded, and then along the rows. Sigma is from 0 to 16. For a wider one, chain three box blurs. |
 | `box_blur(source, radius)` | Is the mean of the square of side 2 × radius + 1 around it. The radius is from 0 to 1,023. |
-| `sharpen(source, sigma, percent)` | Moves away from its Gaussian blur by that percent of their distance, rounded, and stops at 0 and 255. The percent is from 0 to 25,500. |
+| `sharpen(source, sigma, percent)` | Moves away from its Gaussian blur by that percent of their distance, and stops at 0 and 255. It's the move that's rounded, so half a step darkens as much as it brightens. The percent is from 0 to 25,500. |
 | `shrink(source, factor)` | Is the mean of a factor × factor block. Sizes round up, and a block that's cut short is the mean of the pixels that it has. The factor is from 1 to 2,048. |
 | `blend(first, second, percent)` | Is that percent of the second picture and the rest of the first. Both have to have the same shape. |
 

@@ -81,6 +81,17 @@ test "a sharpen steepens an edge, and clips at white" {
   expect_every_part_matches(:sharpen(kernel_for(0.5), 100), [source], expected, 1)
 }
 
+// The blur is 2 from each of the middle samples, and 25% of 2 is half a step.
+test "a sharpen's half steps round away from the blur, in both directions" {
+  source = gray(4, [100, 100, 119, 119])
+  expect_every_part_matches(
+    :sharpen(kernel_for(0.5), 25),
+    [source],
+    gray(4, [100, 99, 120, 119]),
+    1,
+  )
+}
+
 test "any part of a sharpen matches the plain one" (sample: Sample, strength: Strength) {
   source = sample.picture()
   kernel = kernel_for(F64(sample.seed % 30) / 10.0)
