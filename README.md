@@ -48,9 +48,9 @@ Blurs and sharpens repeat a picture's edge pixels beyond its edges. The Gaussian
 
 A call that's refused fails with a `Problem`, and changes nothing. A plan can be run any number of times.
 
-- **Scratch** is all that the threads use for their tiles, plus the stages that are stored whole. Your inputs and output don't count, and nor do the plan, the lists' headers, the threads' stacks or memory that the allocator keeps after it's freed.
-- **`threads` is a maximum.** Each takes a band of rows. A plan uses fewer if larger tiles are a better use of the memory.
-- **`:does_not_fit(shortage)`** has `shortage.needed`, the least limit that gets a plan, on any number of threads. With up to 13 filters, every choice of stored stages is tried before a refusal. With more it's a local search, which may miss a leaner plan, so a limit can be refused though it's as large as another plan's `scratch_bytes`. A limit near the least one means tiny tiles, and a run that can be thousands of times slower.
+- **Scratch** is all that the threads use for their tiles, plus the stages that are stored whole. Your inputs and output don't count, and nor do the plan, the lists' headers, the threads' stacks or memory that the allocator keeps after it's freed. So the process can grow by a few MB more than `scratch_bytes`.
+- **`threads` is a maximum.** Each takes a band of rows. A plan uses fewer if larger tiles are a better use of the memory. Pass no more than you have cores, since the planner counts on each: on 4 cores, a plan for 1,000 threads ran 6 times slower than one for 4.
+- **`:does_not_fit(shortage)`** has `shortage.needed`, the least limit that gets a plan, on any number of threads. No choice of stored stages needs less, for up to 100 filters without branches or 13 in any graph. In a larger graph the search may have to drop some choices and miss a leaner plan, so a limit can be refused though it's as large as another plan's `scratch_bytes`. A limit near the least one means tiny tiles, and a run that can be thousands of times slower.
 
 ## How a tile is made
 The planner picks a method for each pass, and a printed plan names it unless it's buffered. The pixels are the same either way.
@@ -77,7 +77,7 @@ bench/main.stet compares the clean-up with running one filter at a time, on an R
 | 12,000 × 8,400 (300 MB) | 0.04 s | 0.15 s | 0.18 s |
 | 40,000 × 37,000 (4.4 GB) | 0.9 s | 2.9 s | 8.2 s |
 
-Planning takes about 0.2 ms for ten filters, 25 ms for a hundred and half a second for 300, and grows steeply from there.
+Planning takes about 0.2 ms for ten filters, 25 ms for a hundred, half a second for 300 and 5 s for 1,000. Many long branches are worse: refusing 400 such filters took 2 s, and 2,400 took 13 minutes.
 
 ## What's proved, and what isn't
 **Proved about a run,** for every graph, tile size, thread count and method:
@@ -95,15 +95,17 @@ Planning takes about 0.2 ms for ten filters, 25 ms for a hundred and half a seco
 - The proofs stop at those steps. Finding the samples and adding up the sums is only tested, and so is all of a Gaussian blur.
 
 **Proved about graphs and planning:**
-- A graph accepts a call exactly when its sizes and settings are in the ranges above and its nodes are the graph's own, as told by a hash. A refused call leaves it as it was.
+- A graph accepts a call exactly when its sizes and settings are in the ranges above and its nodes are the graph's own, as told by a hash. A refused call leaves it as it was, and one that's accepted adds just the input or the filter that you asked for.
+- `Plan` refuses a node from another graph, an empty tile or fewer than one thread. Any other call is refused only for its limit.
 - A plan's `scratch_bytes` is within your limit, and no pass has more threads than you allowed.
 - Once a chain has been refused, it gets a plan exactly when the limit is at least the refusal's `needed`, if the tile is the same.
-- Planning always ends. It isn't proved never to panic, and these claims are about the calls that return.
+- Planning always ends. Counting a streamed pass's bytes never panics. The rest of planning and of building a graph isn't proved never to panic, and these claims are about the calls that return.
 
 **Only tested:**
 - That the pixels equal the plain filters', on random graphs with settings from all over their ranges, and with random tiles, methods, thread counts and stored stages. This is what covers the filters' loops, the Gaussian's weights, and that each filter is given the right pictures in the right order. test/built.sh does it with vector instructions and real threads. It also compares streamed tiles with buffered ones, on large pictures and on the whole batch.
 - That the runtime allocates just what's counted, on random graphs, and that a stored stage is counted for no longer than it's needed.
-- That with up to 13 filters, no choice of stored stages fits in less than `needed`.
-- That planning doesn't panic, up to the largest pictures, settings and thread counts.
+- That no choice of stored stages fits in less than `needed`, against every choice for up to 15 filters, and against the planner's own plans for up to 25. The proof only shows that the planner keeps to the number that it gave.
+- That each pass gets the tile that you fixed.
+- That planning doesn't panic, up to the largest pictures, settings and thread counts. Its other totals are Ints, which a graph would overflow by holding 131,072 of the largest pictures at once.
 
 No rule rests on a check at run time. The code still has guards on indexes and sums, and those in a run are proved never to fail.

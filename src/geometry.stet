@@ -88,7 +88,7 @@ pub fn Reach.through(self, footprint: Reach) -> Reach {
 }
 
 // Returns a reach that serves two readers of one picture. Their scales can differ only where
-// shrinks by different factors happened to round to one size, which takes a very small result.
+// shrinks by different factors happened to round to one size, as 100 and 101 do for 10,000 pixels.
 pub fn Reach.merged(self, other: Reach) -> Reach {
   claim result.includes(self) and result.includes(other)
 
