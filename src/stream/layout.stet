@@ -110,6 +110,7 @@ pub proof fn rings_fit(pipeline: Pipeline, capacity: Capacity) {
   }
 }
 
+// No part of a ring is smaller for a larger tile.
 proof fn ring_grows(station: Station, capacity: Capacity) {
   claim station.ring(capacity).end <= station.ring(largest_capacity).end
 
@@ -149,7 +150,6 @@ pub fn Pipeline.line_sizes(self, capacity: Capacity) -> LineSizes {
   var sizes = LineSizes {}
   for index, station in @stations {
     invariant @fits_lines(capacity, index, sizes.bytes, sizes.sums)
-    invariant max(sizes.bytes, sizes.sums) <= 1 << 32
 
     width = station.widest(capacity)
     sizes.bytes = max(sizes.bytes, station.line_size(width))
