@@ -16,8 +16,13 @@ cp test/batch.sums "$folder"
 
 cd "$folder"
 ./threads
-./methods
-./methods-narrow 1000
+
+# These two are the slowest, so they run side by side.
+./methods-narrow 1000 &
+narrow=$!
+./methods || { wait "$narrow"; exit 1; }
+wait "$narrow"
+
 ./bench 12001 8401
 ./batch 1 > sums
 diff batch.sums sums
