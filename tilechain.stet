@@ -13,10 +13,12 @@ import ./src/geometry
 import ./src/graph
 import ./src/plan
 import ./src/problem
+import ./src/rectangle
 
 pub type Graph = graph.Graph
 pub type Node = graph.Node
 pub type Plan = plan.Plan
+pub type Rectangle = rectangle.Rectangle
 pub type Shape = geometry.Shape
 pub type Side = geometry.Side
 pub type Channels = geometry.Channels

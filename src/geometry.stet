@@ -26,6 +26,10 @@ pub fn Span.size(self) -> Position { @end - @start }
 
 pub fn Span.covers(self, other: Span) -> Bool { @start <= other.start and other.end <= @end }
 
+pub fn Span.joined(self, other: Span) -> Span {
+  Span { start: min(@start, other.start), end: max(@end, other.end) }
+}
+
 pub data Region { columns: Span, rows: Span }
 
 pub fn Region.covers(self, other: Region) -> Bool {

@@ -1,9 +1,11 @@
 // A plan ties a graph's schedule to the pictures that it takes and makes.
-import ./geometry { Shape }
-import ./graph { Graph, Node }
+import ./geometry { Region, Shape }
+import ./graph { Graph, Node, Stage }
+import ./needs
 import ./order
 import ./planner { Budget }
 import ./problem { Problem, WrongSize }
+import ./rectangle { Rectangle }
 import ./runner { Schedule }
 import ./tiling { TileSize }
 
@@ -13,6 +15,7 @@ type Work = passes(Schedule) | copy_input(Size)
 // A plan holds no pixels, and can be run any number of times.
 pub type Plan {
   inputs: List<Shape>,
+  stages: List<Stage>,
   work: Work,
   pub readonly shape: Shape,
   // The most scratch that a run holds at once, over all of its threads.
@@ -63,14 +66,15 @@ pub fn Plan.new(
   }
 
   index = graph.index_of(output)
-  schedule = planner.schedule(graph.inputs, order.stages_of(graph, output), budget)
+  stages = order.stages_of(graph, output)
+  schedule = planner.schedule(graph.inputs, stages, budget)
   scratch_bytes = schedule.bytes
   work = match graph.stages[index].origin {
     :input(number) => Work.copy_input(number)
     :filtered(_) => :passes(schedule)
   }
 
-  Plan { inputs: graph.inputs, work, shape: output.shape, scratch_bytes }
+  Plan { inputs: graph.inputs, stages, work, shape: output.shape, scratch_bytes }
 }
 
 spec fn Plan.keeps_to(self, threads: Int) -> Bool {
@@ -154,6 +158,19 @@ fn Plan.check(self, inputs: [[u8]]) fails Problem {
       fail :wrong_input_size(i, WrongSize { expected: shape.sample_count(), given: inputs[i].size })
     }
   }
+}
+
+// Returns the rectangle of each input that a region of the output needs, or none for an input that
+// the output doesn't depend on.
+pub fn Plan.needs(self, region: Rectangle) -> List<Rectangle?> fails Problem {
+  needed = @stage_needs(region)
+  needs.of_inputs(@stages, needed, @inputs.size).map(need => need.map(Rectangle.of))
+}
+
+fn Plan.stage_needs(self, region: Rectangle) -> List<Region> fails Problem {
+  if region.width < 1 or region.height < 1 { fail :empty_region }
+  if not region.is_inside(@shape) { fail :region_outside(@shape) }
+  needs.of_stages(@stages, region.region())
 }
 
 // Prints each pass, and under it each filter with the halo that's made around a tile.

@@ -31,6 +31,8 @@ pub type Problem =
   | wrong_input_count(WrongSize)
   | wrong_input_size(Int, WrongSize)
   | wrong_output_size(WrongSize)
+  | empty_region
+  | region_outside(Shape)
 
 Problem is Shown {
   fn text(self) -> Text {
@@ -46,6 +48,8 @@ Problem is Shown {
       :wrong_input_count(count) => "the plan takes {count.expected} inputs, not {count.given}"
       :wrong_input_size(i, size) => "input {i} has {size.given} samples, not {size.expected}"
       :wrong_output_size(size) => "the output has {size.given} samples, not {size.expected}"
+      :empty_region => "a region has to be at least one pixel wide and high"
+      :region_outside(output) => "the region isn't inside the {output} output"
     }
   }
 }

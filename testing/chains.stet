@@ -3,7 +3,14 @@ import random
 import /src/graph { Graph, Node }
 import ./plain { Picture }
 
-pub data Made { node: Node, picture: Picture }
+// A pixel is made from a block of each source that's `factor` wide, and `halo` more around that.
+pub data Made {
+  node: Node,
+  picture: Picture,
+  sources: List<Node> = [],
+  factor: Int = 1,
+  halo: Int = 0,
+}
 
 // The output is the last picture that was made.
 pub data Chain { graph: Graph = Graph.new(), inputs: List<List<u8>> = [], made: List<Made> = [] }
@@ -56,13 +63,18 @@ fn Chain.add_any_filter(edit self, source: Made, ceilings: Ceilings, edit rng: r
   (node, picture) = (source.node, source.picture)
   sigma = F64(up_to(ceilings.sigma_tenths, edit rng)) / 10.0
   weights = plain.gaussian_weights(sigma)
+  var sources: List<Node> = [node], factor = 1, halo = 0
   (result, expected) = match rng.below(8) {
-    0 | 1 => (@graph.blur(node, sigma), plain.blur(picture, weights))
+    0 | 1 => {
+      halo = farthest(weights)
+      (@graph.blur(node, sigma), plain.blur(picture, weights))
+    }
     2 => {
-      radius = up_to(ceilings.radius, edit rng)
-      (@graph.box_blur(node, radius), plain.box_blur(picture, radius))
+      halo = up_to(ceilings.radius, edit rng)
+      (@graph.box_blur(node, halo), plain.box_blur(picture, halo))
     }
     3 => {
+      halo = farthest(weights)
       percent = up_to(ceilings.strength, edit rng)
       (@graph.sharpen(node, sigma, percent), plain.sharpen(picture, weights, percent))
     }
@@ -79,10 +91,15 @@ fn Chain.add_any_filter(edit self, source: Made, ceilings: Ceilings, edit rng: r
 
       partners = @made.filter(made => made.node.shape == node.shape)
       other = partners[rng.below(partners.size)]
+      sources.push(other.node)
       percent = rng.below(101)
       (@graph.blend(node, other.node, percent), plain.blend(picture, other.picture, percent))
     }
   }
 
-  @made.push(Made { node: result, picture: expected })
+  @made.push(Made { node: result, picture: expected, sources, factor, halo })
+}
+
+fn farthest(weights: [u16]) -> Int {
+  weights.find_last_where(weight => weight > 0) else panic("the weights add up to 256")
 }

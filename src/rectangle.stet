@@ -1,0 +1,38 @@
+// The parts of pictures that a caller names. They can hold any numbers, until a plan checks them.
+import ./geometry { Region, Shape, Span }
+
+// It's in its own picture's pixels, counted from 0.
+pub data Rectangle { left: Int, top: Int, width: Int, height: Int }
+
+Rectangle is Shown {
+  fn text(self) -> Text { "({@left}, {@top}, {@width}, {@height})" }
+}
+
+pub fn Rectangle.new(left: Int, top: Int, width: Int, height: Int) -> Rectangle {
+  Rectangle { left, top, width, height }
+}
+
+internal fn Rectangle.of(region: Region) -> Rectangle {
+  Rectangle(region.columns.start, region.rows.start, region.columns.size(), region.rows.size())
+}
+
+internal fn Rectangle.is_inside(self, shape: Shape) -> Bool {
+  claim result
+    == (0 <= @left <= @left + @width <= shape.width and 0 <= @top <= @top + @height <= shape.height)
+
+  // This subtracts, since a caller's numbers may be too large to add.
+  @left >= 0
+    and @top >= 0
+    and 0 <= @width <= shape.width - @left
+    and 0 <= @height <= shape.height - @top
+}
+
+internal fn Rectangle.region(self) -> Region {
+  require 0 <= @left <= @left + @width <= geometry.max_side
+  require 0 <= @top <= @top + @height <= geometry.max_side
+
+  Region {
+    columns: Span { start: @left, end: @left + @width },
+    rows: Span { start: @top, end: @top + @height },
+  }
+}

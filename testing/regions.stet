@@ -1,0 +1,48 @@
+// What a region needs, in README.md's words. Tests compare the package with this, so it mustn't
+// call the package's geometry.
+import random
+import /src/rectangle { Rectangle }
+import ./chains { Chain }
+import ./plain { Picture }
+
+pub fn plain_needs(chain: Chain, region: Rectangle) -> List<Rectangle?> {
+  var needs = List<Rectangle?>.filled(chain.made.size, none), inputs = List<Rectangle?>()
+  needs[needs.size - 1] = region
+  for index, made in reverse chain.made {
+    if made.sources.is_empty() { inputs.insert(0, needs[index]) }
+    need = needs[index] else continue
+    factor = made.factor
+    scaled =
+      Rectangle(need.left * factor, need.top * factor, need.width * factor, need.height * factor)
+    for node in made.sources {
+      source = chain.made.find_where(other => other.node == node) else panic("it's in the chain")
+      wanted = grown(scaled, made.halo, chain.made[source].picture)
+      needs[source] = around(needs[source] else wanted, wanted)
+    }
+  }
+
+  inputs
+}
+
+// Grows it on every side, and cuts it to the picture.
+fn grown(inner: Rectangle, distance: Int, picture: Picture) -> Rectangle {
+  (left, top) = (max(inner.left - distance, 0), max(inner.top - distance, 0))
+  right = min(inner.left + inner.width + distance, picture.width)
+  bottom = min(inner.top + inner.height + distance, picture.height)
+  Rectangle(left, top, right - left, bottom - top)
+}
+
+fn around(first: Rectangle, second: Rectangle) -> Rectangle {
+  (left, top) = (min(first.left, second.left), min(first.top, second.top))
+  right = max(first.left + first.width, second.left + second.width)
+  bottom = max(first.top + first.height, second.top + second.height)
+  Rectangle(left, top, right - left, bottom - top)
+}
+
+// Returns a rectangle of the picture, of up to this size.
+pub fn any_rectangle(picture: Picture, largest: (Int, Int), edit rng: random.Rng) -> Rectangle {
+  width = min(1 + rng.below(2 * largest.0), min(largest.0, picture.width))
+  height = min(1 + rng.below(2 * largest.1), min(largest.1, picture.height))
+  left = rng.below(picture.width - width + 1)
+  Rectangle(left, rng.below(picture.height - height + 1), width, height)
+}
