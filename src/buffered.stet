@@ -1,18 +1,19 @@
 // Makes a tile one step at a time, in buffers.
 part of runner
 
-// `out` starts at the tile's first pixel in the pass's picture.
+// `out` starts at the tile's first pixel, in a picture that has the shape `target`.
 fn run_tile(
   pass: Pass,
   tiling: Tiling,
   tile: Region,
   pictures: Pictures,
+  target: Shape,
   edit scratch: Scratch,
   edit out: [u8],
 ) {
   proved require pictures.feed(pass.steps)
   proved require scratch.suits(pass, tiling) and tiling.takes(tile, pass.shape)
-  proved require out.size >= tile.stretch(pass.shape)
+  proved require out.size >= tile.stretch(target)
   claim scratch.suits(pass, tiling)
   claim never panics
 
@@ -23,12 +24,21 @@ fn run_tile(
 
     // The buffer is taken out for the step, so that the others can be read while it's written.
     var buffer = replace(edit scratch.buffers[number], [])
-    run_step(pass, at, tile, pictures, scratch.buffers, edit buffer, edit scratch.lines)
+    run_step(pass, at, tile, pictures, scratch.buffers, target, edit buffer, edit scratch.lines)
     scratch.buffers[number] = buffer
   }
 
   proof parts_fit(pass, tiling, tile)
-  run_step(pass, pass.buffers.size, tile, pictures, scratch.buffers, edit out, edit scratch.lines)
+  run_step(
+    pass,
+    pass.buffers.size,
+    tile,
+    pictures,
+    scratch.buffers,
+    target,
+    edit out,
+    edit scratch.lines,
+  )
 }
 
 // How many samples the step makes for this tile, and the lines that it needs to.
@@ -77,6 +87,7 @@ fn run_step(
   tile: Region,
   pictures: Pictures,
   buffers: [List<u8>],
+  target: Shape,
   edit out: [u8],
   edit lines: Lines,
 ) {
@@ -85,7 +96,7 @@ fn run_step(
   proved require every source in pass.steps[at].sources { is_held(pass, source, tile, buffers) }
   proved require out.size
     >= if at == pass.buffers.size {
-      tile.stretch(pass.shape)
+      tile.stretch(target)
     } else {
       samples_for(pass.steps[at], tile)
     }
@@ -94,9 +105,9 @@ fn run_step(
   claim never panics
 
   step = pass.steps[at]
-  region = step.reach.region(tile, step.shape)
+  region = step.region(tile, pictures.job)
   row_size = region.columns.size() * step.shape.channels
-  stride = if at == pass.buffers.size { step.shape.row_size() } else { row_size }
+  stride = if at == pass.buffers.size { target.row_size() } else { row_size }
   prove if at == pass.buffers.size { region == tile }
 
   // For a filter with one source, these are the same.
@@ -137,7 +148,7 @@ fn view_of(
     :step(at) => View {
       samples: buffers[pass.buffers[at]],
       shape,
-      region: pass.steps[at].reach.region(tile, shape),
+      region: pass.steps[at].region(tile, pictures.job),
     }
   }
 }

@@ -1,9 +1,11 @@
 // Makes a schedule without the planner, for the programs in testing/.
-import ./geometry { Shape }
+import ./geometry { Region, Shape }
 import ./graph { Graph, Node }
 import ./memory { Tiling }
+import ./needs
 import ./order
 import ./pass
+import ./rectangle { Rectangle }
 import ./runner { Schedule }
 
 // Stages are numbered in the order that they're made. `tiling_for` gets the shape of each pass.
@@ -19,4 +21,8 @@ pub fn schedule(
   tilings = passes.map(pass => tiling_for(pass.shape))
   proof memory.passes_are_fed(passes, stages, stored, graph.inputs)
   Schedule(graph.inputs, passes, tilings)
+}
+
+pub fn needs_of(graph: Graph, output: Node, region: Rectangle) -> List<Region> {
+  needs.of_stages(order.stages_of(graph, output), region.region())
 }

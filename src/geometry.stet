@@ -26,6 +26,10 @@ pub fn Span.size(self) -> Position { @end - @start }
 
 pub fn Span.covers(self, other: Span) -> Bool { @start <= other.start and other.end <= @end }
 
+pub fn Span.moved(self, distance: Position) -> Span {
+  Span { start: @start + distance, end: @end + distance }
+}
+
 pub fn Span.joined(self, other: Span) -> Span {
   Span { start: min(@start, other.start), end: max(@end, other.end) }
 }
@@ -53,12 +57,21 @@ pub fn Region.whole(shape: Shape) -> Region {
   }
 }
 
+// Returns the shape of a picture that holds just this region.
+internal fn Shape.cropped(self, region: Region) -> Shape {
+  require region.columns.size() > 0, region.rows.size() > 0
+
+  Shape { width: region.columns.size(), height: region.rows.size(), channels: @channels }
+}
+
 // Says which part of an earlier picture is needed to make a part of a later one. It's the same
 // along both axes: positions are multiplied by scale, and then halo more are added at each end.
 pub data Reach { scale: Side, halo: Position }
 
 pub const same_pixels = Reach { scale: 1, halo: 0 }
 const whole_picture = Reach { scale: 1, halo: max_side }
+
+pub fn Reach.is_whole(self) -> Bool { @halo == max_side }
 
 // Returns what a tile needs of an earlier picture that's `side` pixels long on this axis.
 pub fn Reach.span(self, tile: Span, side: Side) -> Span {
@@ -101,7 +114,7 @@ pub fn Reach.merged(self, other: Reach) -> Reach {
 }
 
 pub spec fn Reach.includes(self, other: Reach) -> Bool {
-  @halo == max_side or (@scale == other.scale and @halo >= other.halo)
+  @is_whole() or (@scale == other.scale and @halo >= other.halo)
 }
 
 // Every tile of the later picture starts inside the earlier one, and so needs some of it.

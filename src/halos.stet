@@ -127,7 +127,7 @@ fn steps_for(stages: [Stage], is_stored: [Bool], target: Size) -> List<Step> {
     })
 
     step_numbers[index] = steps.size
-    steps.push(Step { filter, shape: stages[index].shape, reach, sources })
+    steps.push(Step { stage: index, filter, shape: stages[index].shape, reach, sources })
   }
 
   steps

@@ -1,10 +1,11 @@
-// Divides a graph into passes. A pass makes one whole picture, a tile at a time, and recomputes for
-// each tile all the stages that lie between that picture and the inputs or the stored stages.
+// Divides a graph into passes. A pass makes all that's needed of one picture, a tile at a time, and
+// recomputes for each tile the stages between that picture and the inputs or the stored stages.
 part buffers, halos
 
 import ./filter { Filter }
 import ./geometry { Reach, Region, Shape }
 import ./graph { Stage, is_well_formed }
+import ./job { Job }
 import ./stream/pipeline { Pipeline }
 import ./view { View }
 
@@ -13,13 +14,15 @@ import ./view { View }
 pub type Place = input(Size) | stored(Size) | step(Size)
 pub data Source { shape: Shape, place: Place }
 
-// The whole pictures that a pass can read. Stored ones are found by their stage's number.
-pub data Pictures { inputs: [[u8]], stored: [List<u8>] }
+// The pictures that a pass can read. Stored ones are found by their stage's number.
+pub data Pictures { job: Job, stored: [List<u8>] }
 
 pub spec fn Pictures.has(self, place: Place, shape: Shape) -> Bool {
   match place {
-    :input(number) => number < @inputs.size and @inputs[number].size == shape.sample_count()
-    :stored(stage) => stage < @stored.size and @stored[stage].size == shape.sample_count()
+    :input(number) => @job.has_input(number, shape)
+    :stored(stage) => stage < @stored.size
+      and @job.has_need(stage, shape)
+      and @stored[stage].size == shape.cropped(@job.need(stage, shape)).sample_count()
     :step(_) => false
   }
 }
@@ -32,18 +35,24 @@ pub spec fn Pictures.feed(self, steps: [Step]) -> Bool {
 
 pub fn Pictures.view(self, place: Place, shape: Shape) -> View {
   proved require @has(place, shape)
-  claim result.shape == shape and result.region == Region.whole(shape) and result.is_sound()
+  claim result.shape == shape and result.is_sound()
   claim never panics
 
   match place {
-    :input(number) => View.whole(@inputs[number], shape)
-    :stored(stage) => View.whole(@stored[stage], shape)
+    :input(number) => @job.input(number, shape)
+    :stored(stage) => View { samples: @stored[stage], shape, region: @job.need(stage, shape) }
     :step(_) => panic("a step doesn't make a whole picture")
   }
 }
 
 // One filter's work for a tile.
-pub data Step { filter: Filter, shape: Shape, reach: Reach, sources: List<Source> }
+pub data Step { stage: Size, filter: Filter, shape: Shape, reach: Reach, sources: List<Source> }
+
+// Returns what the step makes for a tile. If its reach is whole, as where it's read at two scales,
+// that's all that the job needs of it.
+pub fn Step.region(self, tile: Region, job: Job) -> Region {
+  if @reach.is_whole() { job.need(@stage, @shape) } else { @reach.region(tile, @shape) }
+}
 
 // What a tile needs of the step's sources.
 pub fn Step.source_reach(self) -> Reach { @reach.through(@filter.footprint()) }
@@ -92,6 +101,11 @@ pub type Pass {
   claim if @pipeline is some(pipeline) {
     pipeline.shape() == @shape and pipeline.fetches_for(@steps)
   }
+
+// What the pass makes for a job, and the shape of the picture that holds that.
+pub fn Pass.need(self, job: Job) -> Region { job.need(@stage, @shape) }
+
+pub fn Pass.target(self, job: Job) -> Shape { @shape.cropped(@need(job)) }
 
 // No step's result is overwritten until all of its readers have run.
 pub spec fn keeps_results(steps: [Step], buffers: [Size]) -> Bool {

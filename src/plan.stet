@@ -135,7 +135,7 @@ pub fn Plan.run_into(self, inputs: [[u8]], edit output: [u8]) fails Problem {
   }
 
   match @work {
-    :passes(schedule) => schedule.run(inputs, edit output)
+    :passes(schedule) => schedule.run(:whole(inputs), edit output)
     :copy_input(number) => output.copy_from(inputs[number])
   }
 }

@@ -8,6 +8,14 @@ Rectangle is Shown {
   fn text(self) -> Text { "({@left}, {@top}, {@width}, {@height})" }
 }
 
+// A rectangle of an input, and its samples, which are laid out as a picture of that size.
+pub data Part { rectangle: Rectangle, samples: [u8] }
+
+internal spec fn Part.is_part_of(self, shape: Shape) -> Bool {
+  @rectangle.is_inside(shape)
+    and @samples.size == @rectangle.width * @rectangle.height * shape.channels
+}
+
 pub fn Rectangle.new(left: Int, top: Int, width: Int, height: Int) -> Rectangle {
   Rectangle { left, top, width, height }
 }

@@ -4,6 +4,7 @@ part buffered
 import ./facts { holds }
 import ./filter { LineSizes, Lines }
 import ./geometry { Region, Shape, Side, Span }
+import ./job { Job }
 import ./memory { Scratch, ScratchSizes, Tiling }
 import ./pass { Pass, Pictures, Source, Step, halos_cover_every_step }
 import ./stream/flow
@@ -55,22 +56,8 @@ pub fn Schedule.new(
   Schedule { inputs, passes, tilings, bytes }
 }
 
-pub fn Schedule.takes(self, inputs: [[u8]]) -> Bool {
-  claim result
-    == (inputs.size == @inputs.size
-      and every i, shape in @inputs { inputs[i].size == shape.sample_count() })
-
-  if inputs.size != @inputs.size { return false }
-  for i, shape in @inputs {
-    if inputs[i].size != shape.sample_count() { return false }
-  }
-
-  true
-}
-
-pub fn Schedule.run(self, inputs: [[u8]], edit output: [u8]) {
-  require @passes.last()?.shape.sample_count() == output.size
-  require @takes(inputs)
+// The output, like each stored picture, holds just what the job needs of its stage.
+pub fn Schedule.run(self, job: Job, edit output: [u8]) {
   claim never panics
   claim terminates
 
@@ -82,23 +69,23 @@ pub fn Schedule.run(self, inputs: [[u8]], edit output: [u8]) {
     // This is what's really left of the plan's bytes, beside the pictures that are stored.
     spec room = @bytes - stored.sum(picture => Int(picture.size))
     prove room == @bytes - memory.kept_bytes(@passes, i)
-    prove (Pictures { inputs, stored }).feed(pass.steps)
+    prove (Pictures { job, stored }).feed(pass.steps)
     prove fits(@passes, i, @tilings[i], @bytes)
     if i == @passes.size - 1 {
       return run_pass(
         pass,
         @tilings[i],
-        Pictures { inputs, stored },
+        Pictures { job, stored },
         proof_only(Room { bytes: room }),
         edit output,
       )
     }
 
-    var picture = List.filled(pass.shape.sample_count(), u8(0))
+    var picture = List.filled(pass.target(job).sample_count(), u8(0))
     run_pass(
       pass,
       @tilings[i],
-      Pictures { inputs, stored },
+      Pictures { job, stored },
       proof_only(Room { bytes: room - picture.size }),
       edit picture,
     )
@@ -134,42 +121,44 @@ fn run_pass(
   room: ProofOnly<Room>,
   edit picture: [u8],
 ) {
-  require picture.size == pass.shape.sample_count()
+  require picture.size == pass.target(pictures.job).sample_count()
   proved require pictures.feed(pass.steps)
   proved require room.has_buffers_for(pass, tiling)
 
-  band_height = memory.band_height(pass.shape.height, tiling.threads)
-  band_size = band_height * pass.shape.row_size()
+  (need, target) = (pass.need(pictures.job), pass.target(pictures.job))
+  band_height = memory.band_height(target.height, tiling.threads)
+  band_size = band_height * target.row_size()
 
   // There are never more bands than threads, and each one's scratch is within its share of the
   // room.
   holds(proof_only(picture.size <= tiling.threads * band_size))
   picture.parallel_chunks(band_size, (start, edit band) => {
-    rows = rows_of_band(pass.shape, band_height, start, band.size)
-    make_band(pass, tiling, rows, pictures, room, edit band)
+    rows = rows_of_band(target, band_height, start, band.size).moved(need.rows.start)
+    make_band(pass, tiling, Region { ..need, rows }, pictures, room, edit band)
   })
 }
 
 fn make_band(
   pass: Pass,
   tiling: Tiling,
-  rows: Span,
+  area: Region,
   pictures: Pictures,
   room: ProofOnly<Room>,
   edit band: [u8],
 ) {
   proved require pictures.feed(pass.steps)
-  proved require rows.end <= pass.shape.height and band.size == rows.size() * pass.shape.row_size()
+  proved require area.is_part_of(pass.shape)
+    and band.size == pass.shape.cropped(area).sample_count()
   proved require room.has_buffers_for(pass, tiling)
 
   if tiling.method is not :buffered and pass.pipeline is some(pipeline) {
     var scratch = flow.Scratch(pipeline, tiling.capacity(pass))
     holds(proof_only(tiling.threads * scratch.bytes() <= room.bytes))
-    stream_band(pass, tiling, pipeline, rows, pictures, edit scratch, edit band)
+    stream_band(pass, tiling, pipeline, area, pictures, edit scratch, edit band)
   } else {
     var scratch = Scratch(ScratchSizes.of(pass, tiling))
     holds(proof_only(tiling.threads * scratch.bytes() <= room.bytes))
-    run_band(pass, tiling, rows, pictures, edit scratch, edit band)
+    run_band(pass, tiling, area, pictures, edit scratch, edit band)
   }
 }
 
@@ -192,52 +181,56 @@ fn stream_band(
   pass: Pass,
   tiling: Tiling,
   pipeline: Pipeline,
-  rows: Span,
+  area: Region,
   pictures: Pictures,
   edit scratch: flow.Scratch,
   edit band: [u8],
 ) {
   proved require flow.is_fed(pipeline, pictures)
-  proved require rows.end <= pass.shape.height and pipeline.shape() == pass.shape
-  proved require band.size == rows.size() * pass.shape.row_size()
+  proved require area.is_part_of(pass.shape) and pipeline.shape() == pass.shape
+  proved require band.size == pass.shape.cropped(area).sample_count()
   proved require scratch.suits(pipeline) and scratch.capacity == tiling.capacity(pass)
   claim never panics
   claim never allocates
 
-  each_tile(pass.shape, tiling, rows, (tile, corner) => {
-    flow.run_tile(pipeline, tile, pictures, edit scratch, edit band[corner..])
+  target = pass.shape.cropped(area)
+  each_tile(area, target, tiling, (tile, corner) => {
+    flow.run_tile(pipeline, tile, pictures, target, edit scratch, edit band[corner..])
   })
 }
 
 fn run_band(
   pass: Pass,
   tiling: Tiling,
-  rows: Span,
+  area: Region,
   pictures: Pictures,
   edit scratch: Scratch,
   edit band: [u8],
 ) {
   proved require pictures.feed(pass.steps)
-  proved require rows.end <= pass.shape.height and band.size == rows.size() * pass.shape.row_size()
+  proved require area.is_part_of(pass.shape)
+    and band.size == pass.shape.cropped(area).sample_count()
   proved require scratch.suits(pass, tiling)
   claim never panics
   claim never allocates
 
-  each_tile(pass.shape, tiling, rows, (tile, corner) => {
-    run_tile(pass, tiling, tile, pictures, edit scratch, edit band[corner..])
+  target = pass.shape.cropped(area)
+  each_tile(area, target, tiling, (tile, corner) => {
+    run_tile(pass, tiling, tile, pictures, target, edit scratch, edit band[corner..])
   })
 }
 
 // Calls `visit` with each tile of a band, and the place of its first pixel in that band.
-inline fn each_tile(shape: Shape, tiling: Tiling, rows: Span, visit: fn(Region, Int)) {
+inline fn each_tile(area: Region, band: Shape, tiling: Tiling, visit: fn(Region, Int)) {
+  (columns, rows) = (area.columns, area.rows)
   for y in rows.start..rows.end by tiling.height {
-    for x in 0..shape.width by tiling.width {
+    for x in columns.start..columns.end by tiling.width {
       tile = Region {
-        columns: Span { start: x, end: min(x + tiling.width, shape.width) },
+        columns: Span { start: x, end: min(x + tiling.width, columns.end) },
         rows: Span { start: y, end: min(y + tiling.height, rows.end) },
       }
 
-      visit(tile, (y - rows.start) * shape.row_size() + x * shape.channels)
+      visit(tile, (y - rows.start) * band.row_size() + (x - columns.start) * band.channels)
     }
   }
 }

@@ -17,7 +17,7 @@ fn passes_of(graph: Graph, output: Node, is_stored: fn(Int) -> Bool) -> List<Pas
 
 fn output_of(graph: Graph, passes: List<Pass>, chosen: List<Tiling>, inputs: [[u8]]) -> List<u8> {
   var output = List.filled(passes[passes.size - 1].shape.sample_count(), u8(77))
-  Schedule(graph.inputs, passes, chosen).run(inputs, edit output)
+  Schedule(graph.inputs, passes, chosen).run(:whole(inputs), edit output)
   output
 }
 
@@ -53,6 +53,27 @@ test "so does a graph of filters from all over their ranges" (
   photo = plain.noise(width, 1 + height / 2, channels, seed)
   chain = chains.any_chain(photo, 1 + rng.below(5), seed, chains.every_path)
   expect tilings.gives_plain_pixels(chain, tilings.any_schedule(chain, edit rng))
+}
+
+test "any region has the plain pixels, from any parts, with any tiles, threads and stored stages" (
+  size: (Small, Small, Channels),
+  seed: u64,
+) {
+  var rng = random.new(seed)
+  ceilings = if seed % 4 == 0 { chains.every_path } else { chains.light }
+  chain =
+    chains.any_chain(plain.noise(size.0, size.1, size.2, seed), 1 + rng.below(6), seed, ceilings)
+  for _ in 0..4 {
+    expect tilings.gives_any_region(chain, tilings.any_schedule(chain, edit rng), edit rng)
+  }
+}
+
+test "so it has where a stage is read at two scales" (seed: u64) {
+  var rng = random.new(seed)
+  chain = chains.two_scale_chain(seed)
+  for _ in 0..4 {
+    expect tilings.gives_any_region(chain, tilings.any_schedule(chain, edit rng), edit rng)
+  }
 }
 
 test "every tile size and thread count gives the plain pixels on a small picture" {
@@ -118,7 +139,7 @@ test "any schedule allocates just what's counted, beside its lists' headers" (se
   }
 
   var output = copy chain.output().picture.samples
-  allocated = sim.bytes_allocated(() => schedule.run(inputs, edit output))
+  allocated = sim.bytes_allocated(() => schedule.run(:whole(inputs), edit output))
   expect counted <= allocated <= counted + 24 * lists
 }
 

@@ -59,6 +59,38 @@ pub fn any_chain(
   chain
 }
 
+// Returns a graph that blends two shrinks of one stage, by factors that happen to give one size.
+pub fn two_scale_chain(seed: u64) -> Chain {
+  var rng = random.new(seed), chain = Chain {}
+  factor = 4 + rng.below(5)
+  sides = List.filled_by(2, _ => factor * (2 + rng.below(factor - 2)) - rng.below(2))
+  chain.add_input(plain.noise(sides[0], sides[1], 1 + rng.below(2), seed))
+  chain.add_unshrinking(1 + rng.below(2), edit rng)
+  source = copy chain.output()
+  branches = [factor, factor + 1].map(own => {
+    node = chain.graph.shrink(source.node, own)
+    picture = plain.shrink(source.picture, own)
+    chain.made.push(Made { node, picture, sources: [source.node], factor: own })
+    chain.add_unshrinking(rng.below(2), edit rng)
+    copy chain.output()
+  })
+
+  (first, second) = (branches[0], branches[1])
+  chain.made.push(Made {
+    node: chain.graph.blend(first.node, second.node, 40),
+    picture: plain.blend(first.picture, second.picture, 40),
+    sources: [first.node, second.node],
+  })
+
+  chain.add_unshrinking(rng.below(2), edit rng)
+  chain
+}
+
+fn Chain.add_unshrinking(edit self, filters: Int, edit rng: random.Rng) {
+  ceilings = Ceilings { sigma_tenths: [6], radius: [1], strength: [599], factor: [1] }
+  for _ in 0..filters { @add_any_filter(@output(), ceilings, edit rng) }
+}
+
 fn Chain.add_any_filter(edit self, source: Made, ceilings: Ceilings, edit rng: random.Rng) {
   (node, picture) = (source.node, source.picture)
   sigma = F64(up_to(ceilings.sigma_tenths, edit rng)) / 10.0

@@ -1,7 +1,7 @@
-// What a region needs, in README.md's words. Tests compare the package with this, so it mustn't
-// call the package's geometry.
+// What a region needs, in README.md's words, and parts to make it from. Tests compare the package
+// with this, so it mustn't call the package's geometry.
 import random
-import /src/rectangle { Rectangle }
+import /src/rectangle { Part, Rectangle }
 import ./chains { Chain }
 import ./plain { Picture }
 
@@ -45,4 +45,46 @@ pub fn any_rectangle(picture: Picture, largest: (Int, Int), edit rng: random.Rng
   height = min(1 + rng.below(2 * largest.1), min(largest.1, picture.height))
   left = rng.below(picture.width - width + 1)
   Rectangle(left, rng.below(picture.height - height + 1), width, height)
+}
+
+pub fn any_size(picture: Picture, edit rng: random.Rng) -> (Int, Int) {
+  width = 1 + rng.below(picture.width)
+  (width, 1 + rng.below(picture.height))
+}
+
+// A part that owns its samples.
+pub data Cutting { rectangle: Rectangle, samples: List<u8> }
+
+pub fn parts(cuttings: [Cutting]) -> List<Part> {
+  cuttings.map(cutting => Part { rectangle: cutting.rectangle, samples: cutting.samples })
+}
+
+pub fn cut(picture: Picture, area: Rectangle) -> Cutting { spoiled(picture, area, area) }
+
+// Each sample outside `kept` is made as wrong as it can be, to show if it's read.
+fn spoiled(picture: Picture, area: Rectangle, kept: Rectangle) -> Cutting {
+  var samples = List<u8>()
+  for y in area.top..area.top + area.height {
+    for x in area.left..area.left + area.width {
+      is_kept = 0 <= x - kept.left < kept.width and 0 <= y - kept.top < kept.height
+      for channel in 0..picture.channels {
+        sample = u8(picture.at(x, y, channel))
+        samples.push(if is_kept { sample } else if sample < 128 { 255 } else { 0 })
+      }
+    }
+  }
+
+  Cutting { rectangle: area, samples }
+}
+
+// Half of them are just what's needed. An input that isn't needed gets nonsense.
+pub fn any_cuttings(chain: Chain, region: Rectangle, edit rng: random.Rng) -> List<Cutting> {
+  inputs = chain.made.filter(made => made.sources.is_empty())
+  needs = plain_needs(chain, region)
+  List.filled_by(inputs.size, i => {
+    need = needs[i] else return Cutting { rectangle: Rectangle(-5, 1 << 50, 9, -9), samples: [1] }
+    picture = inputs[i].picture
+    more = if rng.below(2) == 0 { need } else { any_rectangle(picture, (40, 40), edit rng) }
+    spoiled(picture, around(need, more), need)
+  })
 }

@@ -1,5 +1,5 @@
 // Streams one tile through a pipeline.
-import ../geometry { Channels, Position, Region, Side, Span }
+import ../geometry { Channels, Position, Region, Shape, Side, Span }
 import ../pass { Pictures }
 import ../view { View }
 import ./blur_rows
@@ -92,17 +92,18 @@ pub spec fn is_fed(pipeline: Pipeline, pictures: Pictures) -> Bool {
   }
 }
 
-// `out` starts at the tile's first pixel in the pass's picture.
+// `out` starts at the tile's first pixel, in a picture that has the shape `target`.
 pub fn run_tile(
   pipeline: Pipeline,
   tile: Region,
   pictures: Pictures,
+  target: Shape,
   edit scratch: Scratch,
   edit out: [u8],
 ) {
   proved require is_fed(pipeline, pictures)
   proved require scratch.suits(pipeline) and scratch.capacity.takes(tile, pipeline.shape())
-  proved require out.size >= tile.stretch(pipeline.shape())
+  proved require out.size >= tile.stretch(target) and target.channels == pipeline.shape().channels
   claim scratch.suits(pipeline) and scratch.capacity == old scratch.capacity
   claim terminates
   claim never panics
@@ -110,7 +111,7 @@ pub fn run_tile(
   count = scratch.channels.size()
   for channel in 0..pipeline.stations[0].shape.channels by count {
     scratch.channels = Span { start: channel, end: channel + count }
-    sweep(pipeline, tile, pictures, edit scratch, edit out)
+    sweep(pipeline, tile, pictures, target, edit scratch, edit out)
   }
 }
 
@@ -120,12 +121,13 @@ fn sweep(
   pipeline: Pipeline,
   tile: Region,
   pictures: Pictures,
+  target: Shape,
   edit scratch: Scratch,
   edit out: [u8],
 ) {
   proved require is_fed(pipeline, pictures)
   proved require scratch.suits(pipeline) and scratch.capacity.takes(tile, pipeline.shape())
-  proved require out.size >= tile.stretch(pipeline.shape())
+  proved require out.size >= tile.stretch(target) and target.channels == pipeline.shape().channels
   proved require scratch.channels.end <= pipeline.shape().channels
   claim scratch.suits(pipeline) and scratch.capacity == old scratch.capacity
   claim terminates
@@ -156,7 +158,7 @@ fn sweep(
       scratch.make_batch(pipeline, index, pictures)
       if own.is_wanted() {
         if station.margin > 0 { scratch.repeat_edges(station, own) }
-        if index == stations.size - 1 { scratch.deliver(station, own, edit out) }
+        if index == stations.size - 1 { scratch.deliver(station, own, target, edit out) }
       }
 
       scratch.progress[index] = own.advanced(timing, proof_only(station), proof_only(tick))
@@ -308,10 +310,11 @@ fn lookahead(
   :fetch(place) = station.work else panic("the first station has nothing to read but a picture")
   if first.is_done() { return Lookahead {} }
   size = (columns.size() * station.shape.channels).ceil_div(pipeline.shares * plane_count)
-  row = pictures.view(place, station.shape).starting_at(columns, max(first.y, 0))
+  picture = pictures.view(place, station.shape)
+  row = picture.starting_at(columns, max(first.y, first.region.rows.start))
   Lookahead {
     samples: row[min(part * size, row.size)..],
-    stride: station.shape.row_size(),
+    stride: picture.stride(),
     pace: u16(min((256 * size).ceil_div(width), 1024)),
   }
 }
@@ -320,7 +323,7 @@ fn Scratch.fetch(edit self, picture: View, station: Station, own: Progress) {
   proved require @has_ring(station, own) and own.is_wanted()
   proved require picture.is_sound()
     and picture.shape == station.shape
-    and picture.region == Region.whole(station.shape)
+    and picture.region.covers(own.region)
   claim never panics
 
   (shape, rows) = (station.shape, own.batch_span())
@@ -353,15 +356,16 @@ fn Scratch.repeat_edges(edit self, station: Station, own: Progress) {
   }
 }
 
-fn Scratch.deliver(self, station: Station, own: Progress, edit out: [u8]) {
+fn Scratch.deliver(self, station: Station, own: Progress, target: Shape, edit out: [u8]) {
   proved require @has_ring(station, own)
     and own.is_wanted()
-    and out.size >= own.region.stretch(station.shape)
+    and out.size >= own.region.stretch(target)
+    and target.channels == station.shape.channels
   claim never panics
 
   (shape, rows) = (station.shape, own.batch_span())
   for y in rows.start..rows.end {
-    start = (y - own.region.rows.start) * shape.row_size()
+    start = (y - own.region.rows.start) * target.row_size()
     edit pixels = out[start..start + own.region.columns.size() * shape.channels]
     row = @samples[own.row_offset(0, y - own.y)..]
     if @channels.size() == shape.channels {

@@ -33,7 +33,7 @@ fn streamed(graph: Graph, output: Node, inputs: [[u8]], capacity: Capacity) -> L
   scratch.samples.fill(0xa5)
   scratch.line.fill(0x5a)
   scratch.sums.fill(0xdead_beef)
-  shape = output.shape
+  (shape, pictures) = (output.shape, Pictures { job: :whole(inputs), stored: [] })
   var out = List.filled(shape.sample_count(), u8(77))
   for y in 0..shape.height by height {
     for x in 0..shape.width by width {
@@ -43,7 +43,7 @@ fn streamed(graph: Graph, output: Node, inputs: [[u8]], capacity: Capacity) -> L
       }
 
       corner = y * shape.row_size() + x * shape.channels
-      run_tile(line, tile, Pictures { inputs, stored: [] }, edit scratch, edit out[corner..])
+      run_tile(line, tile, pictures, shape, edit scratch, edit out[corner..])
     }
   }
 
