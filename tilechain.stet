@@ -19,6 +19,7 @@ pub type Graph = graph.Graph
 pub type Node = graph.Node
 pub type Plan = plan.Plan
 pub type Rectangle = rectangle.Rectangle
+pub type Part = rectangle.Part
 pub type Shape = geometry.Shape
 pub type Side = geometry.Side
 pub type Channels = geometry.Channels

@@ -1,11 +1,12 @@
 // A plan ties a graph's schedule to the pictures that it takes and makes.
 import ./geometry { Region, Shape }
 import ./graph { Graph, Node, Stage }
+import ./job { Job }
 import ./needs
 import ./order
 import ./planner { Budget }
 import ./problem { Problem, WrongSize }
-import ./rectangle { Rectangle }
+import ./rectangle { Part, Rectangle }
 import ./runner { Schedule }
 import ./tiling { TileSize }
 
@@ -134,10 +135,7 @@ pub fn Plan.run_into(self, inputs: [[u8]], edit output: [u8]) fails Problem {
     fail :wrong_output_size(WrongSize { expected: @shape.sample_count(), given: output.size })
   }
 
-  match @work {
-    :passes(schedule) => schedule.run(:whole(inputs), edit output)
-    :copy_input(number) => output.copy_from(inputs[number])
-  }
+  @make(Region.whole(@shape), :whole(inputs), edit output)
 }
 
 spec fn Plan.accepts(self, inputs: [[u8]]) -> Bool {
@@ -167,10 +165,59 @@ pub fn Plan.needs(self, region: Rectangle) -> List<Rectangle?> fails Problem {
   needs.of_inputs(@stages, needed, @inputs.size).map(need => need.map(Rectangle.of))
 }
 
+// Returns the samples of a region of the output. It takes a part of each of the graph's inputs, in
+// order, which has to cover what `needs` gives. The part of an input that needs none is ignored.
+pub fn Plan.run_region(self, region: Rectangle, parts: [Part]) -> List<u8> fails Problem {
+  needed = @stage_needs(region)
+  @check_parts(parts, needed)
+  var output = List.filled(region.sample_count(@shape), u8(0))
+  @make(region.region(), :region(parts, needed), edit output)
+  output
+}
+
+// The same, but it overwrites a picture of the region's size that the caller already has.
+pub fn Plan.run_region_into(self, region: Rectangle, parts: [Part], edit output: [u8])
+    fails Problem {
+  needed = @stage_needs(region)
+  @check_parts(parts, needed)
+  expected = region.sample_count(@shape)
+  if output.size != expected {
+    fail :wrong_output_size(WrongSize { expected, given: output.size })
+  }
+
+  @make(region.region(), :region(parts, needed), edit output)
+}
+
+fn Plan.make(self, region: Region, job: Job, edit output: [u8]) {
+  match @work {
+    :passes(schedule) => schedule.run(job, edit output)
+    :copy_input(number) => job.input(number, @shape).copy_to(region, edit output)
+  }
+}
+
 fn Plan.stage_needs(self, region: Rectangle) -> List<Region> fails Problem {
   if region.width < 1 or region.height < 1 { fail :empty_region }
   if not region.is_inside(@shape) { fail :region_outside(@shape) }
   needs.of_stages(@stages, region.region())
+}
+
+fn Plan.check_parts(self, parts: [Part], needed: [Region]) fails Problem {
+  if parts.size != @inputs.size {
+    fail :wrong_input_count(WrongSize { expected: @inputs.size, given: parts.size })
+  }
+
+  for i, need in needs.of_inputs(@stages, needed, @inputs.size) {
+    if need is some(region) { check_part(parts[i], i, @inputs[i], region) }
+  }
+}
+
+fn check_part(part: Part, number: Size, input: Shape, need: Region) fails Problem {
+  if not part.rectangle.is_inside(input) { fail :part_outside(number, input) }
+  if not part.rectangle.region().covers(need) { fail :part_too_small(number, Rectangle.of(need)) }
+  expected = part.rectangle.sample_count(input)
+  if part.samples.size != expected {
+    fail :wrong_input_size(number, WrongSize { expected, given: part.samples.size })
+  }
 }
 
 // Prints each pass, and under it each filter with the halo that's made around a tile.

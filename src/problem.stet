@@ -3,6 +3,7 @@ import ./box
 import ./gaussian
 import ./geometry { Shape }
 import ./mixing
+import ./rectangle { Rectangle }
 import ./shrink
 
 pub table Setting | least: Int | most: Int {
@@ -33,6 +34,8 @@ pub type Problem =
   | wrong_output_size(WrongSize)
   | empty_region
   | region_outside(Shape)
+  | part_outside(Int, Shape)
+  | part_too_small(Int, Rectangle)
 
 Problem is Shown {
   fn text(self) -> Text {
@@ -50,6 +53,8 @@ Problem is Shown {
       :wrong_output_size(size) => "the output has {size.given} samples, not {size.expected}"
       :empty_region => "a region has to be at least one pixel wide and high"
       :region_outside(output) => "the region isn't inside the {output} output"
+      :part_outside(i, input) => "the part of input {i} isn't inside its {input} picture"
+      :part_too_small(i, needed) => "the part of input {i} doesn't cover {needed}, which is needed"
     }
   }
 }

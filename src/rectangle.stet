@@ -44,3 +44,9 @@ internal fn Rectangle.region(self) -> Region {
     rows: Span { start: @top, end: @top + @height },
   }
 }
+
+internal fn Rectangle.sample_count(self, shape: Shape) -> Size {
+  require @is_inside(shape)
+
+  @width * @height * shape.channels
+}

@@ -54,6 +54,14 @@ pub inline fn View.row(self, columns: Span, y: Int) -> [u8] {
   @starting_at(columns, y)[..columns.size() * @shape.channels]
 }
 
+// Copies a region into a picture of its own size.
+pub fn View.copy_to(self, region: Region, edit out: [u8]) {
+  if region == @region { return out.copy_from(@samples[..out.size]) }
+  row_size = region.columns.size() * @shape.channels
+  layout = Layout { region, row_size, stride: row_size }
+  layout.each_row(edit out, (y, edit row) => row.copy_from(@row(region.columns, y)))
+}
+
 // Says where a filter's result goes: the region's first pixel is at the start of the samples that
 // are passed with it, and its rows are stride samples apart.
 pub data Layout { region: Region, row_size: Size, stride: Size }

@@ -1,11 +1,19 @@
 import random
-import tilechain { Graph, Node, Plan, Problem, Rectangle, Shape }
+import tilechain { Graph, Node, Part, Plan, Problem, Rectangle, Shape, WrongSize }
 import /testing/chains
 import /testing/plain
 import /testing/regions
 
 type Small = Int where 1 <= it <= 40
 const plenty = 1 << 40
+
+const row: [u8] = [0, 90, 30, 60, 240, 0, 120, 255]
+const row_shape = Shape { width: 8, height: 1, channels: 1 }
+
+// A part of a gray picture that's one row high.
+fn part_of(samples: [u8], left: Int, width: Int) -> Part {
+  Part { rectangle: Rectangle(left, 0, width, 1), samples: samples[left..left + width] }
+}
 
 fn blurred_row() -> Plan {
   var graph = Graph.new()
@@ -20,12 +28,27 @@ test "a blur's region needs its radius more, up to the picture's edges" {
   expect plan.needs(Rectangle(7, 0, 1, 1)) == [Rectangle(6, 0, 2, 1)]
 }
 
+test "a region is made from any part that covers what it needs" {
+  plan = blurred_row()
+  for part in [part_of(row, 2, 4), part_of(row, 1, 6), part_of(row, 0, 8)] {
+    expect plan.run_region(Rectangle(3, 0, 2, 1), [part]) == [110, 100]
+  }
+
+  expect plan.run_region(Rectangle(0, 0, 2, 1), [part_of(row, 0, 3)]) == [30, 40]
+  var output: List<u8> = [7]
+  plan.run_region_into(Rectangle(7, 0, 1, 1), [part_of(row, 6, 2)], edit output)
+  expect output == [210]
+}
+
 test "a shrink's blocks start where they do in the whole picture" {
   var graph = Graph.new()
   output = graph.shrink(graph.box_blur(graph.input(8, 1, 1), 1), 3)
   plan = Plan(graph, output, plenty, 1)
   expect plan.needs(Rectangle(1, 0, 1, 1)) == [Rectangle(2, 0, 5, 1)]
   expect plan.needs(Rectangle(2, 0, 1, 1)) == [Rectangle(5, 0, 3, 1)]
+  expect plan.run_region(Rectangle(1, 0, 1, 1), [part_of(row, 2, 5)]) == [110]
+  expect plan.run_region(Rectangle(2, 0, 1, 1), [part_of(row, 5, 3)]) == [168]
+  expect plan.run([row]) == [43, 110, 168]
 }
 
 test "a picture that's read at two scales is needed only as far as those reach" {
@@ -35,6 +58,9 @@ test "a picture that's read at two scales is needed only as far as those reach" 
   plan = Plan(graph, output, plenty, 1)
   expect plan.needs(Rectangle(1, 0, 1, 1)) == [Rectangle(4, 0, 6, 1)]
   expect plan.needs(Rectangle(2, 0, 1, 1)) == [Rectangle(8, 0, 4, 1)]
+  samples = List.filled_by(12, x => u8(10 * x))
+  expect plan.run_region(Rectangle(1, 0, 1, 1), [part_of(samples, 4, 6)]) == [63]
+  expect plan.run_region(Rectangle(2, 0, 1, 1), [part_of(samples, 8, 4)]) == [100]
 }
 
 test "a blend needs both pictures even at 0 percent, and an unused input isn't needed" {
@@ -46,6 +72,27 @@ test "a blend needs both pictures even at 0 percent, and an unused input isn't n
   (middle, corner) = (Rectangle(100, 50, 64, 32), Rectangle(300, 0, 34, 20))
   expect plan.needs(middle) == [Rectangle(285, 135, 222, 126), Rectangle(281, 131, 230, 134), none]
   expect plan.needs(corner) == [Rectangle(885, 0, 115, 75), Rectangle(881, 0, 119, 79), none]
+
+  (first, second) = (plain.noise(1000, 800, 3, 1), plain.noise(1000, 800, 3, 2))
+  samples = plan.run([first.samples, second.samples, first.samples])
+  whole = plain.Picture { width: 334, height: 267, channels: 3, samples }
+  nothing = regions.Cutting { rectangle: Rectangle(0, 0, 0, 0), samples: [] }
+  for region in [middle, corner] {
+    needs = plan.needs(region)
+    cuttings = [regions.cut(first, try needs[0]), regions.cut(second, try needs[1]), nothing]
+    expect plan.run_region(region, regions.parts(cuttings)) == regions.cut(whole, region).samples
+  }
+}
+
+test "a region of an output that's an input is copied from its part" {
+  var graph = Graph.new()
+  _ = graph.input(1, 1, 1)
+  output = graph.input(9, 9, 1)
+  plan = Plan(graph, output, 0, 1)
+  part = Part { rectangle: Rectangle(2, 5, 4, 2), samples: row }
+  expect plan.needs(Rectangle(3, 5, 2, 2)) == [none, Rectangle(3, 5, 2, 2)]
+  expect plan.run_region(Rectangle(3, 5, 2, 2), [part, part]) == [90, 30, 0, 120]
+  expect plan.run_region(part.rectangle, [part, part]) == row
 }
 
 test "any region of any graph needs what working backward gives" (size: (Small, Small), seed: u64) {
@@ -59,11 +106,28 @@ test "any region of any graph needs what working backward gives" (size: (Small, 
   }
 }
 
+// Both ways of running have to give the same refusal, before that of the output's size.
+fn refusal(plan: Plan, region: Rectangle, parts: [Part]) -> Problem? {
+  var output: List<u8> = [7, 7, 7]
+  _ = plan.run_region(region, parts) catch problem {
+    for size in [2, 3] {
+      var other: Problem? = none
+      plan.run_region_into(region, parts, edit output[..size]) catch e { other = e }
+      expect other == problem and output == [7, 7, 7]
+    }
+
+    return problem
+  }
+
+  none
+}
+
 test "a region that's empty or outside the output is refused" {
   plan = blurred_row()
   (least, most) = (Int.min_value(), Int.max_value())
   for region in [Rectangle(3, 0, 0, 1), Rectangle(9, 0, 1, -1), Rectangle(least, 0, least, 1)] {
     expect plan.needs(region) fails :empty_region
+    expect refusal(plan, region, []) == :empty_region
   }
 
   for region in [
@@ -74,12 +138,59 @@ test "a region that's empty or outside the output is refused" {
     Rectangle(most, 0, most, 1),
     Rectangle(0, least, 1, most),
   ] {
-    expect plan.needs(region) fails :region_outside(Shape { width: 8, height: 1, channels: 1 })
+    expect plan.needs(region) fails :region_outside(_)
+    expect refusal(plan, region, []) == :region_outside(row_shape)
   }
+}
+
+test "parts are refused for their number, their place, what they cover and then their samples" {
+  (plan, region) = (blurred_row(), Rectangle(3, 0, 2, 1))
+  right = part_of(row, 2, 4)
+  expect refusal(plan, region, []) == :wrong_input_count(WrongSize { expected: 1, given: 0 })
+  expect refusal(plan, region, [right, right])
+    == :wrong_input_count(WrongSize { expected: 1, given: 2 })
+  most = Int.max_value()
+  for rectangle in [Rectangle(2, 0, 7, 1), Rectangle(6, 0, -4, 1), Rectangle(2, most, most, most)] {
+    expect refusal(plan, region, [Part { rectangle, samples: row[..7] }])
+      == :part_outside(0, row_shape)
+  }
+
+  for rectangle in [Rectangle(3, 0, 3, 1), Rectangle(2, 0, 3, 1), Rectangle(2, 0, 4, 0)] {
+    for samples in [row[..3], row[..5]] {
+      expect refusal(plan, region, [Part { rectangle, samples }])
+        == :part_too_small(0, Rectangle(2, 0, 4, 1))
+    }
+  }
+
+  expect refusal(plan, region, [Part { ..right, samples: row[..5] }])
+    == :wrong_input_size(0, WrongSize { expected: 4, given: 5 })
+  var output: List<u8> = [7, 7, 7]
+  expect plan.run_region_into(region, [right], edit output) fails :wrong_output_size(WrongSize {
+    expected: 2,
+    given: 3,
+  })
+
+  expect output == [7, 7, 7]
+}
+
+test "each input is checked in full before the next, in the order that they were declared" {
+  var graph = Graph.new()
+  inputs = List.filled_by(3, _ => graph.input(8, 1, 1))
+  output = graph.blend(inputs[2], inputs[1], 50)
+  (plan, region) = (Plan(graph, output, plenty, 1), Rectangle(3, 0, 2, 1))
+  outside = Part { rectangle: Rectangle(-1, 0, 9, 1), samples: [] }
+  short = Part { rectangle: region, samples: [] }
+  expect refusal(plan, region, [outside, short, outside])
+    == :wrong_input_size(1, WrongSize { expected: 2, given: 0 })
+  expect refusal(plan, region, [outside, part_of(row, 3, 2), outside])
+    == :part_outside(2, row_shape)
 }
 
 test "a region's refusal says what's wrong" {
   shape = Shape { width: 8, height: 1, channels: 3 }
   expect "{Problem.empty_region}" == "a region has to be at least one pixel wide and high"
   expect "{Problem.region_outside(shape)}" == "the region isn't inside the 8x1x3 output"
+  expect "{Problem.part_outside(2, shape)}" == "the part of input 2 isn't inside its 8x1x3 picture"
+  expect "{Problem.part_too_small(1, Rectangle(2, 0, 4, 1))}"
+    == "the part of input 1 doesn't cover (2, 0, 4, 1), which is needed"
 }
