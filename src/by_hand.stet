@@ -7,18 +7,21 @@ import ./order
 import ./pass
 import ./rectangle { Rectangle }
 import ./runner { Schedule }
+import ./spread
 
-// Stages are numbered in the order that they're made. `tiling_for` gets the shape of each pass.
+// Stages are numbered in the order that they're made. `tiling_for` gets the largest shape that each
+// pass has to make, for regions of up to `largest`.
 pub fn schedule(
   graph: Graph,
   output: Node,
+  largest: Shape,
   is_stored: fn(Int) -> Bool,
   tiling_for: fn(Shape) -> Tiling,
 ) -> Schedule {
-  stages = order.stages_of(graph, output)
+  stages = spread.narrowed(order.stages_of(graph, output), largest)
   stored = List.filled_by(stages.size, is_stored)
   passes = pass.passes_for(stages, stored)
-  tilings = passes.map(pass => tiling_for(pass.shape))
+  tilings = passes.map(pass => tiling_for(pass.largest))
   proof memory.passes_are_fed(passes, stages, stored, graph.inputs)
   Schedule(graph.inputs, passes, tilings)
 }

@@ -10,7 +10,9 @@ import ./shrink { Factor }
 
 // A stage is a picture. It's either the input with this number, or a filter's result.
 pub type Origin = input(Size) | filtered(Filter)
-pub data Stage { shape: Shape, origin: Origin, sources: List<Size> }
+
+// `largest` is the most of it that a run can need. That's all of it, until a plan narrows it.
+pub data Stage { shape: Shape, largest: Shape, origin: Origin, sources: List<Size> }
 
 // A stage comes after those that it reads, so there are no cycles, and their shapes suit its
 // filter.
@@ -102,7 +104,7 @@ pub fn Graph.input(edit self, width: Int, height: Int, channels: Int) -> Node fa
   }
 
   @inputs.push(shape)
-  @push(Stage { shape, origin: :input(@inputs.size - 1), sources: [] })
+  @push(Stage { shape, largest: shape, origin: :input(@inputs.size - 1), sources: [] })
 }
 
 // A Gaussian blur, with a standard deviation of sigma pixels.
@@ -175,7 +177,7 @@ fn Graph.add(edit self, take filter: Filter, nodes: [Node]) -> Node fails Proble
 
   sources = nodes.map(node => @index_of(node))
   shape = filter.result_shape(nodes[0].shape)
-  @push(Stage { shape, origin: :filtered(filter), sources })
+  @push(Stage { shape, largest: shape, origin: :filtered(filter), sources })
 }
 
 fn Graph.push(edit self, take stage: Stage) -> Node {

@@ -127,7 +127,8 @@ fn steps_for(stages: [Stage], is_stored: [Bool], target: Size) -> List<Step> {
     })
 
     step_numbers[index] = steps.size
-    steps.push(Step { stage: index, filter, shape: stages[index].shape, reach, sources })
+    (shape, largest) = (stages[index].shape, stages[index].largest)
+    steps.push(Step { stage: index, filter, shape, largest, reach, sources })
   }
 
   steps

@@ -28,9 +28,9 @@ pub fn stored_stages(stages: [Stage], tile: TileSize?, to_beat: Int) -> List<Boo
   for index, stage in stages {
     if stage.origin is :input(_) { continue }
     is_output = index == stages.size - 1
-    size = if is_output { 0 } else { stage.shape.sample_count() }
+    size = if is_output { 0 } else { stage.largest.sample_count() }
     for held, choice in copy choices {
-      stored_bytes = size + held.sum(kept => Int(stages[kept].shape.sample_count()))
+      stored_bytes = size + held.sum(kept => Int(stages[kept].largest.sample_count()))
       if stored_bytes >= to_beat { continue }
       tile_bytes = tiling.least_bytes(pass.pass_for(stages, marked(stages, held), index), tile)
       peak = max(choice.peak, stored_bytes + tile_bytes)

@@ -46,14 +46,14 @@ pub data ScratchSizes { buffers: List<Size>, lines: LineSizes }
 
 // The most samples that a step can have to make for one tile.
 pub spec fn part_size(step: Step, tiling: Tiling) -> Int {
-  width = step.reach.extent(tiling.width, step.shape.width)
-  width * step.reach.extent(tiling.height, step.shape.height) * step.shape.channels
+  width = step.reach.extent(tiling.width, step.largest.width)
+  width * step.reach.extent(tiling.height, step.largest.height) * step.shape.channels
 }
 
 pub spec fn line_sizes(step: Step, tiling: Tiling) -> LineSizes {
   require step.sources.size > 0
 
-  step.filter.line_sizes(step.reach.extent(tiling.width, step.shape.width), step.sources[0].shape)
+  step.filter.line_sizes(step.reach.extent(tiling.width, step.largest.width), step.sources[0].shape)
 }
 
 // Makes each buffer large enough for every step that uses it, on any tile.
@@ -70,8 +70,8 @@ pub fn ScratchSizes.of(pass: Pass, tiling: Tiling) -> ScratchSizes {
       if done < at { part_size(pass.steps[done], tiling) <= buffers[number] }
     }
 
-    width = step.reach.extent(tiling.width, step.shape.width)
-    height = step.reach.extent(tiling.height, step.shape.height)
+    width = step.reach.extent(tiling.width, step.largest.width)
+    height = step.reach.extent(tiling.height, step.largest.height)
     if pass.buffers.get(at) is some(number) {
       buffers[number] = max(buffers[number], width * height * step.shape.channels)
     }
@@ -121,7 +121,7 @@ pub fn Scratch.new(sizes: ScratchSizes) -> Scratch {
 pub fn stored_size(passes: [Pass], i: Size) -> Size {
   require i < passes.size
 
-  if i == passes.size - 1 { 0 } else { passes[i].shape.sample_count() }
+  if i == passes.size - 1 { 0 } else { passes[i].largest.sample_count() }
 }
 
 // No stored stage has a number as high as this.
@@ -133,7 +133,7 @@ pub spec fn kept_size(passes: [Pass], count: Int, stage: Int) -> Int {
   latest = passes[count - 1]
   if latest.releases.any(released => released == stage) { return 0 }
   if latest.stage == stage {
-    latest.shape.sample_count()
+    latest.largest.sample_count()
   } else {
     kept_size(passes, count - 1, stage)
   }
@@ -158,7 +158,8 @@ pub fn stored_bytes(passes: [Pass]) -> List<Int> {
     prove held == kept_bytes(passes, i)
     totals.push(held + stored_size(passes, i))
     if i == passes.size - 1 { break }
-    held += pass.shape.sample_count() - replace(edit sizes[pass.stage], pass.shape.sample_count())
+    held += pass.largest.sample_count()
+      - replace(edit sizes[pass.stage], pass.largest.sample_count())
     spec made = sizes
     for done, stage in pass.releases {
       invariant sizes.size == made.size and held == sizes.sum()

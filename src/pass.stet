@@ -46,7 +46,14 @@ pub fn Pictures.view(self, place: Place, shape: Shape) -> View {
 }
 
 // One filter's work for a tile.
-pub data Step { stage: Size, filter: Filter, shape: Shape, reach: Reach, sources: List<Source> }
+pub data Step {
+  stage: Size,
+  filter: Filter,
+  shape: Shape,
+  largest: Shape,
+  reach: Reach,
+  sources: List<Source>,
+}
 
 // Returns what the step makes for a tile. If its reach is whole, as where it's read at two scales,
 // that's all that the job needs of it.
@@ -86,6 +93,8 @@ pub spec fn can_make(steps: [Step], shape: Shape) -> Bool {
 pub type Pass {
   pub readonly stage: Size,
   pub readonly shape: Shape,
+  // The most of its picture that a run can need.
+  pub readonly largest: Shape,
   pub readonly steps: List<Step>,
   // The tile buffer of each step but the last, which writes to the picture.
   pub readonly buffers: List<Size>,
@@ -283,6 +292,7 @@ pub fn pass_for(stages: [Stage], is_stored: [Bool], target: Size) -> Pass {
   Pass {
     stage: target,
     shape: stages[target].shape,
+    largest: stages[target].largest,
     pipeline: Pipeline.of(steps),
     steps,
     buffers,

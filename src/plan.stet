@@ -8,6 +8,7 @@ import ./planner { Budget }
 import ./problem { Problem, WrongSize }
 import ./rectangle { Part, Rectangle }
 import ./runner { Schedule }
+import ./spread
 import ./tiling { TileSize }
 
 // If the output is itself an input, there's nothing to do but copy it.
@@ -19,6 +20,8 @@ pub type Plan {
   stages: List<Stage>,
   work: Work,
   pub readonly shape: Shape,
+  // No region can be wider or taller than this.
+  pub readonly largest_region: Shape,
   // The most scratch that a run holds at once, over all of its threads.
   pub readonly scratch_bytes: Int,
 }
@@ -30,13 +33,15 @@ pub type Plan {
   }
 
 // Plans how to make `output` within scratch_limit bytes, on at most this many threads. The planner
-// chooses the tile's width and height, unless `tile` gives them.
+// chooses the tile's width and height, unless `tile` gives them. Given the width and height of
+// the `largest_region`, the plan makes just regions up to that size, and may need less scratch.
 pub fn Plan.new(
   graph: Graph,
   output: Node,
   scratch_limit: Int,
   threads: Int,
   tile: (Int, Int)? = none,
+  largest_region: (Int, Int)? = none,
 ) -> Plan fails Problem {
   claim if succeeds {
     result.scratch_bytes <= scratch_limit and result.shape == output.shape
@@ -46,7 +51,8 @@ pub fn Plan.new(
 
   // A call with nothing wrong in it can be refused only for its limit.
   spec is_tile_empty = tile is some((width, height)) and min(width, height) < 1
-  claim if threads < 1 or is_tile_empty or not graph.knows(output) {
+  spec is_region_empty = largest_region is some((width, height)) and min(width, height) < 1
+  claim if threads < 1 or is_tile_empty or is_region_empty or not graph.knows(output) {
     fails
   } else {
     succeeds or (fails :does_not_fit(shortage) and shortage.allowed == scratch_limit)
@@ -56,6 +62,7 @@ pub fn Plan.new(
 
   if threads < 1 { fail :no_threads }
   if tile is some((width, height)) and (width < 1 or height < 1) { fail :empty_tile }
+  largest = cut_to(output.shape, largest_region)
 
   // No picture has room for a larger tile, or rows for more threads.
   budget = Budget {
@@ -67,7 +74,7 @@ pub fn Plan.new(
   }
 
   index = graph.index_of(output)
-  stages = order.stages_of(graph, output)
+  stages = spread.narrowed(order.stages_of(graph, output), largest)
   schedule = planner.schedule(graph.inputs, stages, budget)
   scratch_bytes = schedule.bytes
   work = match graph.stages[index].origin {
@@ -75,7 +82,20 @@ pub fn Plan.new(
     :filtered(_) => :passes(schedule)
   }
 
-  Plan { inputs: graph.inputs, stages, work, shape: output.shape, scratch_bytes }
+  Plan {
+    inputs: graph.inputs,
+    stages,
+    work,
+    shape: output.shape,
+    largest_region: largest,
+    scratch_bytes,
+  }
+}
+
+fn cut_to(output: Shape, size: (Int, Int)?) -> Shape fails Problem {
+  (width, height) = size else return output
+  if width < 1 or height < 1 { fail :empty_region }
+  Shape { ..output, width: min(width, output.width), height: min(height, output.height) }
 }
 
 spec fn Plan.keeps_to(self, threads: Int) -> Bool {
@@ -89,24 +109,27 @@ pub proof fn needed_is_the_least_limit(
   graph: Graph,
   output: Node,
   tile: (Int, Int)?,
+  largest: (Int, Int)?,
   limit: Int,
   threads: Int,
   new_limit: Int,
   new_threads: Int,
 ) {
   require new_threads >= 1
-  claim if Plan.new(graph, output, limit, threads, tile) fails :does_not_fit(shortage) {
+  claim if Plan.new(graph, output, limit, threads, tile, largest) fails :does_not_fit(shortage) {
     shortage.needed > limit
   }
 
-  claim if Plan.new(graph, output, limit, threads, tile) fails :does_not_fit(shortage) {
-    if Plan.new(graph, output, new_limit, new_threads, tile) returns _ {
+  claim if Plan.new(graph, output, limit, threads, tile, largest) fails :does_not_fit(shortage) {
+    if Plan.new(graph, output, new_limit, new_threads, tile, largest) returns _ {
       new_limit >= shortage.needed
     }
   }
 
-  claim if Plan.new(graph, output, limit, threads, tile) fails :does_not_fit(shortage) {
-    if Plan.new(graph, output, new_limit, new_threads, tile) fails _ { new_limit < shortage.needed }
+  claim if Plan.new(graph, output, limit, threads, tile, largest) fails :does_not_fit(shortage) {
+    if Plan.new(graph, output, new_limit, new_threads, tile, largest) fails _ {
+      new_limit < shortage.needed
+    }
   }
 }
 
@@ -139,7 +162,7 @@ pub fn Plan.run_into(self, inputs: [[u8]], edit output: [u8]) fails Problem {
 }
 
 spec fn Plan.accepts(self, inputs: [[u8]]) -> Bool {
-  inputs.size == @inputs.size and every i, shape in @inputs {
+  @largest_region == @shape and inputs.size == @inputs.size and every i, shape in @inputs {
     inputs[i].size == shape.width * shape.height * shape.channels
   }
 }
@@ -147,6 +170,7 @@ spec fn Plan.accepts(self, inputs: [[u8]]) -> Bool {
 fn Plan.check(self, inputs: [[u8]]) fails Problem {
   claim succeeds == @accepts(inputs)
 
+  if @largest_region != @shape { fail :region_too_large(@largest_region) }
   if inputs.size != @inputs.size {
     fail :wrong_input_count(WrongSize { expected: @inputs.size, given: inputs.size })
   }
@@ -198,6 +222,10 @@ fn Plan.make(self, region: Region, job: Job, edit output: [u8]) {
 fn Plan.stage_needs(self, region: Rectangle) -> List<Region> fails Problem {
   if region.width < 1 or region.height < 1 { fail :empty_region }
   if not region.is_inside(@shape) { fail :region_outside(@shape) }
+  if region.width > @largest_region.width or region.height > @largest_region.height {
+    fail :region_too_large(@largest_region)
+  }
+
   needs.of_stages(@stages, region.region())
 }
 
@@ -228,6 +256,10 @@ Plan is Shown {
     for i, pass in schedule.passes {
       tiling = schedule.tilings[i]
       text.add("\n{if i == schedule.passes.size - 1 { "output" } else { "store" }} {pass.shape}")
+      if pass.largest != pass.shape {
+        text.add(", up to {pass.largest.width}x{pass.largest.height},")
+      }
+
       text.add(
         " in {tiling.width}x{tiling.height} tiles on {tiling.threads.with_noun("thread", "threads")}"
       )

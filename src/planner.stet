@@ -1,4 +1,4 @@
-// Decides which stages to store whole and which to recompute for each tile. Storing one costs its
+// Decides which stages to store and which to recompute for each tile. Storing one costs its
 // memory and a trip through it, but the halos of the stages before it start again from nothing.
 import ./facts { holds }
 import ./geometry { Shape, Side }
@@ -101,7 +101,7 @@ fn draft_for(stages: [Stage], is_stored: [Bool], budget: Budget) -> Draft? {
     choice = try tiling.choose(passes[i], budget.bytes - stored, budget.threads, budget.tile)
     tilings.push(choice.tiling)
     time += choice.time
-      + tiling.stored_byte_time * F64(passes[i].shape.sample_count()) / F64(choice.tiling.threads)
+      + tiling.stored_byte_time * F64(passes[i].largest.sample_count()) / F64(choice.tiling.threads)
   }
 
   Draft { passes, tilings, time }

@@ -34,6 +34,7 @@ pub type Problem =
   | wrong_output_size(WrongSize)
   | empty_region
   | region_outside(Shape)
+  | region_too_large(Shape)
   | part_outside(Int, Shape)
   | part_too_small(Int, Rectangle)
 
@@ -53,6 +54,8 @@ Problem is Shown {
       :wrong_output_size(size) => "the output has {size.given} samples, not {size.expected}"
       :empty_region => "a region has to be at least one pixel wide and high"
       :region_outside(output) => "the region isn't inside the {output} output"
+      :region_too_large(largest) =>
+        "the plan is for regions of up to {largest.width}x{largest.height}"
       :part_outside(i, input) => "the part of input {i} isn't inside its {input} picture"
       :part_too_small(i, needed) => "the part of input {i} doesn't cover {needed}, which is needed"
     }

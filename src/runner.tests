@@ -63,17 +63,13 @@ test "any region has the plain pixels, from any parts, with any tiles, threads a
   ceilings = if seed % 4 == 0 { chains.every_path } else { chains.light }
   chain =
     chains.any_chain(plain.noise(size.0, size.1, size.2, seed), 1 + rng.below(6), seed, ceilings)
-  for _ in 0..4 {
-    expect tilings.gives_any_region(chain, tilings.any_schedule(chain, edit rng), edit rng)
-  }
+  expect tilings.gives_any_regions(chain, edit rng)
 }
 
 test "so it has where a stage is read at two scales" (seed: u64) {
   var rng = random.new(seed)
   chain = chains.two_scale_chain(seed)
-  for _ in 0..4 {
-    expect tilings.gives_any_region(chain, tilings.any_schedule(chain, edit rng), edit rng)
-  }
+  expect tilings.gives_any_regions(chain, edit rng)
 }
 
 test "every tile size and thread count gives the plain pixels on a small picture" {

@@ -73,14 +73,14 @@ pub fn choose(pass: Pass, room: Int, max_threads: Side, fixed: TileSize?) -> Cho
       == any tried in methods_for(pass)[..done] { least_by(pass, fixed, tried) <= room }
 
     if least_by(pass, fixed, method) > room { continue }
-    var threads: Int = min(max_threads, pass.shape.height)
+    var threads: Int = min(max_threads, pass.largest.height)
     while threads > 0 {
       decreases threads
       invariant threads > 0 or best is not none
 
       // No tile takes less work than a whole band in one, and fewer threads would each have more.
       time_to_beat = best?.time else F64.infinity()
-      whole = fitted(pass, pass.shape.width, pass.shape.height, threads, method)
+      whole = fitted(pass, pass.largest.width, pass.largest.height, threads, method)
       if best is not none and work_time(pass, whole, 0) >= time_to_beat { break }
       if choose_tile(pass, room, threads, fixed, method) is some(choice) {
         if best is none or choice.time < time_to_beat { best = choice }
@@ -114,10 +114,10 @@ fn best_strips(pass: Pass, room: Int, threads: Side, method: Method) -> Choice? 
   claim if result is some(choice) { choice.tiling.threads <= threads }
 
   var best: Choice? = none, count = 1
-  while count <= pass.shape.width {
-    decreases pass.shape.width - count
+  while count <= pass.largest.width {
+    decreases pass.largest.width - count
 
-    tiling = fitted(pass, pass.shape.width.ceil_div(count), pass.shape.height, threads, method)
+    tiling = fitted(pass, pass.largest.width.ceil_div(count), pass.largest.height, threads, method)
     count += 1 + count / 4
     choice = rate(pass, tiling, room) else continue
     time_to_beat = best?.time else F64.infinity()
@@ -157,8 +157,8 @@ fn grow(pass: Pass, start: Choice, room: Int) -> Choice {
 }
 
 spec fn is_fitted(pass: Pass, tiling: Tiling) -> Bool {
-  tiling.width <= pass.shape.width
-    and tiling.height <= memory.band_height(pass.shape.height, tiling.threads)
+  tiling.width <= pass.largest.width
+    and tiling.height <= memory.band_height(pass.largest.height, tiling.threads)
 }
 
 // Leaves out any threads that would get no rows, and any part of the tile that's outside a band.
@@ -166,11 +166,11 @@ fn fitted(pass: Pass, width: Int, height: Int, threads: Side, method: Method) ->
   require width > 0, height > 0
   claim result.threads <= threads and is_fitted(pass, result)
 
-  band = memory.band_height(pass.shape.height, threads)
+  band = memory.band_height(pass.largest.height, threads)
   Tiling {
-    width: min(width, pass.shape.width),
+    width: min(width, pass.largest.width),
     height: min(height, band),
-    threads: pass.shape.height.ceil_div(band),
+    threads: pass.largest.height.ceil_div(band),
     method,
   }
 }
@@ -194,22 +194,22 @@ fn rate(pass: Pass, tiling: Tiling, room: Int) -> Choice? {
 
 // Estimates the time for one band, on a thread that has this much scratch.
 fn work_time(pass: Pass, tiling: Tiling, thread_bytes: Int) -> F64 {
-  band = memory.band_height(pass.shape.height, tiling.threads)
+  band = memory.band_height(pass.largest.height, tiling.threads)
   if tiling.method is not :buffered and pass.pipeline is some(pipeline) {
     spill = (F64(thread_bytes) / ring_cache_bytes - 1.0).clamp(0.0, 1.0) * uncached_ring_time
-    return stream_time(pipeline.stations, pass.shape.width, band, tiling, spill)
+    return stream_time(pipeline.stations, pass.largest.width, band, tiling, spill)
   }
 
   spill = (F64(thread_bytes) / cache_bytes - 1.0).clamp(0.0, 1.0) * uncached_sample_time
-  pass.steps.sum(step => band_time(step, pass.shape.width, band, tiling, spill))
+  pass.steps.sum(step => band_time(step, pass.largest.width, band, tiling, spill))
 }
 
 // Estimates one step's time on one band, counting what neighboring tiles both have to make.
 fn band_time(step: Step, band_width: Side, band_height: Side, tiling: Tiling, spill: F64) -> F64 {
   (across, down) = (band_width.ceil_div(tiling.width), band_height.ceil_div(tiling.height))
   own_halo = step.filter.footprint().halo
-  columns = total_length(step.reach, own_halo, band_width, tiling.width, step.shape.width)
-  rows = total_length(step.reach, own_halo, band_height, tiling.height, step.shape.height)
+  columns = total_length(step.reach, own_halo, band_width, tiling.width, step.largest.width)
+  rows = total_length(step.reach, own_halo, band_height, tiling.height, step.largest.height)
   samples = columns * rows * F64(step.shape.channels)
   samples * (step.filter.sample_time() + spill)
     + F64(across) * (rows * row_time + F64(down) * tile_time)

@@ -31,7 +31,9 @@ fn any_node(edit graph: Graph, nodes: [Node], edit rng: random.Rng) -> Node {
 
 fn output_of(graph: Graph, output: Node, tiling: Tiling, samples: [u8]) -> List<u8> {
   var pixels = List.filled(output.shape.sample_count(), u8(77))
-  by_hand.schedule(graph, output, _ => false, _ => tiling).run(:whole([samples]), edit pixels)
+  by_hand
+    .schedule(graph, output, output.shape, _ => false, _ => tiling)
+    .run(:whole([samples]), edit pixels)
   pixels
 }
 
@@ -71,12 +73,11 @@ fn any_chain_is_plain(seed: u64) -> Bool {
   photo = plain.noise(1 + rng.below(330), 1 + rng.below(130), 1 + rng.below(4), seed)
   chain = chains.any_chain(photo, 1 + rng.below(8), seed, chains.every_path)
   for _ in 0..4 {
-    schedule = tilings.any_schedule(chain, edit rng)
-    if not tilings.gives_plain_pixels(chain, schedule) { return false }
-    if not tilings.gives_any_region(chain, schedule, edit rng) { return false }
+    if not tilings.gives_plain_pixels(chain, tilings.any_schedule(chain, edit rng)) { return false }
   }
 
-  true
+  tilings.gives_any_regions(chain, edit rng)
+    and tilings.gives_any_regions(chains.two_scale_chain(seed), edit rng)
 }
 
 // Tries each filter at the ends of its range, with the whole picture as one tile.

@@ -18,7 +18,7 @@ fn part_of(samples: [u8], left: Int, width: Int) -> Part {
 fn blurred_row() -> Plan {
   var graph = Graph.new()
   output = graph.box_blur(graph.input(8, 1, 1), 1)
-  Plan(graph, output, plenty, 1)
+  Plan(graph, output, plenty, 1, largest_region: (2, 1))
 }
 
 test "a blur's region needs its radius more, up to the picture's edges" {
@@ -106,6 +106,97 @@ test "any region of any graph needs what working backward gives" (size: (Small, 
   }
 }
 
+fn glow(edit graph: Graph, width: Int, height: Int) -> Node {
+  photo = graph.input(width, height, 3)
+  haze = graph.box_blur(graph.box_blur(graph.box_blur(photo, 20), 20), 20)
+  graph.sharpen(graph.shrink(graph.blend(photo, haze, 25), 2), 1.0, 80)
+}
+
+test "a region of the largest picture is made in a small limit, from a small part" {
+  var graph = Graph.new()
+  output = glow(edit graph, 4_194_304, 4_194_304)
+  plan = Plan(graph, output, 1 << 20, 4, largest_region: (256, 256))
+  (region, need) = each(
+    (Rectangle(2_000_000, 1_500_000, 256, 256), Rectangle(3_999_934, 2_999_934, 644, 644)),
+    (Rectangle(2_096_896, 2_096_896, 256, 256), Rectangle(4_193_726, 4_193_726, 578, 578)),
+  )
+  expect plan.needs(region) == [need]
+  samples = List.filled(need.width * need.height * 3, u8(200))
+  expect plan.run_region(region, [Part { rectangle: need, samples }])
+    == List.filled(196_608, u8(200))
+}
+
+test "strips in any order join up to the whole output" {
+  var graph = Graph.new()
+  (output, photo, threads) = (glow(edit graph, 1001, 777), plain.noise(1001, 777, 3, 1), each(1, 4))
+  plan = Plan(graph, output, plenty, threads, largest_region: (9999, 100))
+  var joined = List.filled(501 * 389 * 3, u8(0))
+  for (top, height) in [(200, 100), (0, 100), (300, 89), (100, 100)] {
+    strip = Rectangle(0, top, 501, height)
+    cuttings = [regions.cut(photo, try plan.needs(strip)[0])]
+    edit rows = joined[top * 501 * 3..(top + height) * 501 * 3]
+    plan.run_region_into(strip, regions.parts(cuttings), edit rows)
+  }
+
+  expect joined == Plan(graph, output, plenty, threads).run([photo.samples])
+}
+
+fn least_limit(graph: Graph, output: Node, largest_region: (Int, Int)?) -> Int {
+  _ = Plan(graph, output, -1, 1, none, largest_region) catch :does_not_fit(shortage) {
+    return shortage.needed
+  }
+
+  panic("nothing fits in less than no memory")
+}
+
+test "a plan for regions gives the plain pixels anywhere, from its least limit up" (
+  size: (Small, Small),
+  seed: u64,
+  spare: u16,
+  threads: Small,
+) {
+  var rng = random.new(seed)
+  photo = plain.noise(size.0, size.1, 1 + rng.below(4), seed)
+  for chain in [chains.any_chain(photo, rng.below(9), seed), chains.two_scale_chain(seed)] {
+    (node, whole) = (chain.output().node, chain.output().picture)
+    largest = regions.any_size(whole, edit rng)
+    least = least_limit(chain.graph, node, largest)
+    expect Plan(chain.graph, node, least - 1, threads, none, largest) fails :does_not_fit(_)
+    plan = Plan(chain.graph, node, least + spare, threads, none, largest)
+    expect plan.scratch_bytes <= least + spare
+    for _ in 0..3 {
+      region = regions.any_rectangle(whole, largest, edit rng)
+      expect plan.needs(region) == regions.plain_needs(chain, region)
+      cuttings = regions.any_cuttings(chain, region, edit rng)
+      expect plan.run_region(region, regions.parts(cuttings)) == regions.cut(whole, region).samples
+    }
+  }
+}
+
+// Both shrinks give 1,954 pixels, and near the far end their blocks hardly overlap.
+fn giant_at_two_scales(edit graph: Graph) -> Node {
+  soft = graph.box_blur(graph.input(3_999_800, 3_999_800, 1), 1)
+  graph.blend(graph.shrink(soft, 2047), graph.shrink(soft, 2048), 50)
+}
+
+test "a giant stage that's read at two scales needs room for just its worst region" {
+  var graph = Graph.new()
+  output = giant_at_two_scales(edit graph)
+  expect Plan(graph, output, Int.max_value(), 1, largest_region: (1, 1)).scratch_bytes < 4010 * 4010
+
+  // The least is for storing a shrink, so that each pass has one scale, and needs one block.
+  expect 2048 * 2048 < least_limit(graph, output, (1, 1)) < 2060 * 2060
+}
+
+test "a plan prints how much of each stage it keeps" {
+  var graph = Graph.new()
+  small = graph.shrink(graph.box_blur(graph.input(64_000, 64_000, 1), 1), 32)
+  output = graph.box_blur(small, 20)
+  plan = Plan(graph, output, least_limit(graph, output, (10, 5)), 1, largest_region: (10, 5))
+  expect "{plan}".contains("store 2000x2000x1, up to 50x45, in ")
+  expect "{plan}".contains("output 2000x2000x1, up to 10x5, in ")
+}
+
 // Both ways of running have to give the same refusal, before that of the output's size.
 fn refusal(plan: Plan, region: Rectangle, parts: [Part]) -> Problem? {
   var output: List<u8> = [7, 7, 7]
@@ -141,6 +232,30 @@ test "a region that's empty or outside the output is refused" {
     expect plan.needs(region) fails :region_outside(_)
     expect refusal(plan, region, []) == :region_outside(row_shape)
   }
+}
+
+test "so is one that's larger than planned, and so is a whole run" {
+  (plan, region) = (blurred_row(), Rectangle(0, 0, 3, 1))
+  expect plan.needs(region) fails :region_too_large(_)
+  expect refusal(plan, region, []) == :region_too_large(Shape { ..row_shape, width: 2 })
+  expect plan.run([row]) fails :region_too_large(_)
+  expect plan.run([]) fails :region_too_large(_)
+  var output = copy row
+  expect plan.run_into([row], edit output) fails :region_too_large(_)
+  expect output == row
+}
+
+test "the largest region is cut to the output, and refused if it's empty" {
+  var graph = Graph.new()
+  input = graph.input(2, 4, 1)
+  output = [input, graph.box_blur(input, 0)][each(0, 1)]
+  expect Plan(graph, output, plenty, 1, largest_region: each((0, 1), (1, -1))) fails :empty_region
+  most = Int.max_value()
+  expect Plan(graph, output, plenty, 1, largest_region: (most, most)).run([row]) == row
+  plan = Plan(graph, output, plenty, 1, largest_region: (most, 3))
+  expect plan.largest_region == Shape { width: 2, height: 3, channels: 1 }
+  expect plan.needs(Rectangle(0, 0, 1, 4)) fails :region_too_large(_)
+  expect plan.run([row]) fails :region_too_large(_)
 }
 
 test "parts are refused for their number, their place, what they cover and then their samples" {
@@ -190,6 +305,7 @@ test "a region's refusal says what's wrong" {
   shape = Shape { width: 8, height: 1, channels: 3 }
   expect "{Problem.empty_region}" == "a region has to be at least one pixel wide and high"
   expect "{Problem.region_outside(shape)}" == "the region isn't inside the 8x1x3 output"
+  expect "{Problem.region_too_large(shape)}" == "the plan is for regions of up to 8x1"
   expect "{Problem.part_outside(2, shape)}" == "the part of input 2 isn't inside its 8x1x3 picture"
   expect "{Problem.part_too_small(1, Rectangle(2, 0, 4, 1))}"
     == "the part of input 1 doesn't cover (2, 0, 4, 1), which is needed"
