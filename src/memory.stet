@@ -3,6 +3,7 @@
 import ./filter { LineSizes, Lines }
 import ./geometry { Region, Shape, Side }
 import ./graph { Stage, takes_inputs }
+import ./job { Job }
 import ./pass { Pass, Source, Step, are_passes_for, has_pass, release_safely }
 import ./stream/flow
 import ./stream/pipeline { Capacity }
@@ -20,6 +21,11 @@ pub data Tiling { width: Side, height: Side, threads: Side, method: Method = :bu
 
 pub spec fn Tiling.takes(self, tile: Region, shape: Shape) -> Bool {
   tile.is_part_of(shape) and tile.columns.size() <= @width and tile.rows.size() <= @height
+}
+
+// A region may be smaller than the tile that was planned.
+pub fn Tiling.cut_to(self, area: Shape) -> Tiling {
+  Tiling { ..self, width: min(@width, area.width), height: min(@height, area.height) }
 }
 
 pub fn Tiling.capacity(self, pass: Pass) -> Capacity {
@@ -44,6 +50,15 @@ pub fn band_height(height: Side, threads: Side) -> Side {
 // The sizes of one thread's buffers.
 pub data ScratchSizes { buffers: List<Size>, lines: LineSizes }
 
+// The most of its stage that a step makes in this job, or if there's none, in any job.
+pub fn most_of(step: Step, job: Job?) -> Shape {
+  if job is some(known) {
+    step.shape.cropped(known.need(step.stage, step.shape))
+  } else {
+    step.largest
+  }
+}
+
 // The most samples that a step can have to make for one tile.
 pub spec fn part_size(step: Step, tiling: Tiling) -> Int {
   width = step.reach.extent(tiling.width, step.largest.width)
@@ -57,7 +72,7 @@ pub spec fn line_sizes(step: Step, tiling: Tiling) -> LineSizes {
 }
 
 // Makes each buffer large enough for every step that uses it, on any tile.
-pub fn ScratchSizes.of(pass: Pass, tiling: Tiling) -> ScratchSizes {
+pub fn ScratchSizes.of(pass: Pass, tiling: Tiling, job: Job? = none) -> ScratchSizes {
   claim every step in pass.steps { result.lines.covers(line_sizes(step, tiling)) }
   claim result.buffers.size == pass.buffer_count
   claim every at, number in pass.buffers {
@@ -70,8 +85,9 @@ pub fn ScratchSizes.of(pass: Pass, tiling: Tiling) -> ScratchSizes {
       if done < at { part_size(pass.steps[done], tiling) <= buffers[number] }
     }
 
-    width = step.reach.extent(tiling.width, step.largest.width)
-    height = step.reach.extent(tiling.height, step.largest.height)
+    most = most_of(step, job)
+    width = step.reach.extent(tiling.width, most.width)
+    height = step.reach.extent(tiling.height, most.height)
     if pass.buffers.get(at) is some(number) {
       buffers[number] = max(buffers[number], width * height * step.shape.channels)
     }

@@ -41,3 +41,18 @@ test "every pass gets the caller's tile, cut only to its picture and its band" (
     expect tiling.height == min(height, shape.height.ceil_div(tiling.threads))
   }
 }
+
+test "a small region takes little memory, even on a plan that could hold a giant picture" {
+  var graph = Graph.new()
+  soft = graph.box_blur(graph.input(10_000, 10_000, 1), 1)
+  output = graph.blend(graph.shrink(soft, 100), graph.shrink(soft, each(100, 101)), 50)
+  plan = Plan(graph, output, 1 << 40, 1, each(none, (100, 100)))
+  region = Rectangle(50, 50, 1, 1)
+  need = try plan.needs(region)[0]
+  samples = List.filled(need.width * need.height, u8(9))
+  allocated = sim.bytes_allocated(() => {
+    expect plan.run_region(region, [Part { rectangle: need, samples }]) == [9]
+  })
+
+  expect allocated < 4 * samples.size
+}

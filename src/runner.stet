@@ -134,7 +134,7 @@ fn run_pass(
   holds(proof_only(picture.size <= tiling.threads * band_size))
   picture.parallel_chunks(band_size, (start, edit band) => {
     rows = rows_of_band(target, band_height, start, band.size).moved(need.rows.start)
-    make_band(pass, tiling, Region { ..need, rows }, pictures, room, edit band)
+    make_band(pass, tiling.cut_to(target), Region { ..need, rows }, pictures, room, edit band)
   })
 }
 
@@ -156,7 +156,7 @@ fn make_band(
     holds(proof_only(tiling.threads * scratch.bytes() <= room.bytes))
     stream_band(pass, tiling, pipeline, area, pictures, edit scratch, edit band)
   } else {
-    var scratch = Scratch(ScratchSizes.of(pass, tiling))
+    var scratch = Scratch(ScratchSizes.of(pass, tiling, pictures.job))
     holds(proof_only(tiling.threads * scratch.bytes() <= room.bytes))
     run_band(pass, tiling, area, pictures, edit scratch, edit band)
   }

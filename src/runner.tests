@@ -1,11 +1,13 @@
 import random
 import sim
+import ./by_hand
 import ./geometry { Channels }
 import ./graph { Graph, Node }
 import ./memory { Method }
 import ./order
 import /testing/chains
 import /testing/plain
+import /testing/regions
 import /testing/tilings
 
 type Small = Int where 1 <= it <= 40
@@ -137,6 +139,29 @@ test "any schedule allocates just what's counted, beside its lists' headers" (se
   var output = copy chain.output().picture.samples
   allocated = sim.bytes_allocated(() => schedule.run(:whole(inputs), edit output))
   expect counted <= allocated <= counted + 24 * lists
+}
+
+test "a region stores just what it needs, and its threads take no more than is counted" (
+  seed: u64,
+) {
+  var rng = random.new(seed)
+  for chain in [any_chain(seed), chains.two_scale_chain(seed)] {
+    (schedule, region) = tilings.any_region_schedule(chain, edit rng)
+    (passes, needs) = (schedule.passes, by_hand.needs_of(chain.graph, chain.output().node, region))
+    sizes = passes.map(pass => Int(pass.shape.cropped(needs[pass.stage]).sample_count()))
+    stored = sizes[..passes.size - 1].sum()
+    var counted = stored, lists = memory.stage_count(passes)
+    for i, tiling in schedule.tilings {
+      counted += tiling.threads * memory.thread_bytes(passes[i], tiling)
+      lists += tiling.threads * 2 * passes[i].buffer_count
+    }
+
+    cuttings = regions.any_cuttings(chain, region, edit rng)
+    parts = regions.parts(cuttings)
+    var output = List.filled(sizes[passes.size - 1], u8(0))
+    allocated = sim.bytes_allocated(() => schedule.run(:region(parts, needs), edit output))
+    expect stored <= allocated <= counted + 24 * lists
+  }
 }
 
 test "a stored stage is counted from the pass that makes it to the last that reads it" (seed: u64) {
