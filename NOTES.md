@@ -1,7 +1,7 @@
 # Notes
 
 ## Open questions about the spec
-None.
+- **Is "at most twice as long" in strips of 1,024 rows meant for any halo?** Here it holds until a chain's halos add up to about 150 of the output's rows, on 4 threads. Each strip and each thread's band makes its halo again, so three box blurs take 2.1 times as long at radius 100, and up to 3.8 times at 300. Giving threads columns and not rows was tried. It reached 1.7 and 2.6 times at best, for a whole strip more of scratch, and was left out. Meeting it for every halo would take a run that keeps rows from one strip for the next.
 
 ## Rules that must always hold
 1. Every pixel is what I'd get by running each filter over the whole picture in turn, whatever the tile size, the thread count or the stages that were stored.

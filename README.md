@@ -1,5 +1,5 @@
 # tilechain
-Runs a whole chain of image filters tile by tile across threads, within a limit on scratch memory. You describe a graph of blurs, sharpens, shrinks and blends. The planner works backward to find the halo that each tile needs, and decides which stages to recompute for each tile and which to store whole. The pixels are exactly those of running each filter over the whole picture in turn.
+Runs a whole chain of image filters tile by tile across threads, within a limit on scratch memory. You describe a graph of blurs, sharpens, shrinks and blends. The planner works backward to find the halo that each tile needs, and decides which stages to recompute for each tile and which to store whole. The pixels are exactly those of running each filter over the whole picture in turn. A plan can also make [just a region](#regions), so a picture needn't fit in memory.
 
 Add it with `stet add PATH/TO/THIS/FOLDER local/tilechain`, and then:
 
@@ -48,9 +48,59 @@ Blurs and sharpens repeat a picture's edge pixels beyond its edges. The Gaussian
 
 A call that's refused fails with a `Problem`, and changes nothing. A plan can be run any number of times.
 
-- **Scratch** is all that the threads use for their tiles, plus the stages that are stored whole. Your inputs and output don't count, and nor do the plan, the lists' headers, the threads' stacks or memory that the allocator keeps after it's freed. So the process can grow by a few MB more than `scratch_bytes`.
+- **Scratch** is all that the threads use for their tiles, plus the stages that are stored. Your inputs and output don't count, and nor do the plan, the lists' headers, a region's rectangle for each stage, the threads' stacks or memory that the allocator keeps after it's freed. So the process can grow by a few MB more than `scratch_bytes`.
 - **`threads` is a maximum.** Each takes a band of rows. A plan uses fewer if larger tiles are a better use of the memory. Pass no more than you have cores, since the planner counts on each: on 4 cores, a plan for 1,000 threads ran 6 times slower than one for 4.
 - **`:does_not_fit(shortage)`** has `shortage.needed`, the least limit that gets a plan, on any number of threads. No choice of stored stages needs less, for up to 100 filters without branches or 13 in any graph. In a larger graph the search may have to drop some choices and miss a leaner plan, so a limit can be refused though it's as large as another plan's `scratch_bytes`. A limit near the least one means tiny tiles, and a run that can be thousands of times slower.
+
+## Regions
+A plan can make one region of the output from parts of the inputs, to preview a corner or to work through a picture that's larger than memory:
+
+```stet
+import local/tilechain { Graph, Part, Plan, Rectangle }
+
+// This stands in for reading a rectangle of a file.
+fn read_part(area: Rectangle, edit samples: List<u8>) {
+  samples.clear()
+  for y in area.top..area.top + area.height { samples.grow_by(area.width * 3, u8(y / 145)) }
+}
+
+fn main() {
+  var graph = Graph.new()
+  photo = graph.input(width: 40_000, height: 37_000, channels: 3)
+  soft = graph.blend(photo, graph.blur(photo, sigma: 2.0), percent: 50)
+  output = graph.shrink(soft, factor: 2)
+  (width, height) = (output.shape.width, output.shape.height)
+  plan = Plan(graph, output, scratch_limit: 4 << 20, threads: 4, largest_region: (width, 1024))
+
+  var samples = List<u8>()
+  for top in 0..height by 1024 {
+    strip = Rectangle(0, top, width, min(1024, height - top))
+    needed = plan.needs(strip)[0] else panic("the output depends on the photo")
+    read_part(needed, edit samples)
+    pixels = plan.run_region(strip, [Part { rectangle: needed, samples }])
+    Console.print("{strip} needs {needed}, and starts with {pixels[0]}")
+  }
+}
+```
+
+That's demo/strips.stet. It takes 0.5 s, in a process of 312 MB, nearly all of which is one strip's input and output. A whole run needs 5.5 GB.
+
+A `Rectangle(left, top, width, height)` is in its own picture's pixels, counted from 0. A region is a rectangle of the output, and its pixels are exactly those of the whole output there.
+
+| Call | What it does |
+|-|-|
+| `Plan(…, largest_region: (width, height))` | Plans for any region up to that size, anywhere. Each side is cut to the output's, as `plan.largest_region` shows, and the default is the whole output. The scratch and a refusal's `needed` cover the worst place, and a stored stage is kept only as far as the region needs it. |
+| `plan.needs(region)` | Returns the rectangle that the region needs of each input, or none for one that the output doesn't depend on. It touches no pixel. |
+| `plan.run_region(region, parts)` | Returns the region's samples. It takes a `Part` for every input, in order: any rectangle inside the input that covers what's needed, and its samples, laid out as a picture. The part of an input that needs none is ignored. |
+| `plan.run_region_into(region, parts, edit output)` | Writes them into a picture of the region's size that you already have. |
+
+Working backward from the region, a blur or a sharpen grows the rectangle on every side by the distance of its farthest weight that isn't zero, and a box blur by its radius. A shrink multiplies it by its factor, and a blend needs it of both pictures, whatever the percent. At each stage it's cut to the picture, and a stage with several readers needs the smallest rectangle that holds all their needs.
+
+The first of these refusals that applies is given:
+1. `:empty_region`, `:region_outside(output_shape)` or `:region_too_large(largest_region)`, which `needs` gives too. `Plan` gives the first for a largest region below 1, and a whole run gives the last on a plan for less.
+2. `:wrong_input_count(count)`, for the number of parts.
+3. Input by input, `:part_outside(input, shape)`, `:part_too_small(input, needed)` or `:wrong_input_size(input, size)`.
+4. `:wrong_output_size(size)`.
 
 ## How a tile is made
 The planner picks a method for each pass, and a printed plan names it unless it's buffered. The pixels are the same either way.
@@ -76,6 +126,8 @@ bench/main.stet compares the clean-up with running one filter at a time, on an R
 |-|-|-|-|
 | 12,000 × 8,400 (300 MB) | 0.04 s | 0.15 s | 0.18 s |
 | 40,000 × 37,000 (4.4 GB) | 0.9 s | 2.9 s | 8.2 s |
+
+bench/strips.stet makes the batch in full-width strips of 1,024 rows, on plans for that size. Each job takes 1.0 to 1.2 times as long as its whole run. But every strip, and each thread's band of it, makes its own halo again. So on a 16,000 × 16,000 RGB picture with no shrink, three box blurs take 1.6 times as long in such strips at radius 20, 2.1 times at radius 100 and up to 3.8 times at radius 300. **If the halos add up to more than about 150 of the output's rows, use taller strips.**
 
 Planning takes about 0.2 ms for ten filters, 25 ms for a hundred, half a second for 300 and 5 s for 1,000. Many long branches are worse: refusing 400 such filters took 2 s, and 2,400 took 13 minutes.
 
