@@ -2,12 +2,10 @@
 import ./geometry { Region, Shape }
 import ./graph { Graph, Node }
 import ./memory { Tiling }
-import ./needs
-import ./order
 import ./pass
 import ./rectangle { Rectangle }
 import ./runner { Schedule }
-import ./spread
+import ./scope { Scope }
 
 // Stages are numbered in the order that they're made. `tiling_for` gets the largest shape that each
 // pass has to make, for regions of up to `largest`.
@@ -18,7 +16,7 @@ pub fn schedule(
   is_stored: fn(Int) -> Bool,
   tiling_for: fn(Shape) -> Tiling,
 ) -> Schedule {
-  stages = spread.narrowed(order.stages_of(graph, output), largest)
+  stages = Scope(graph, output, largest).stages
   stored = List.filled_by(stages.size, is_stored)
   passes = pass.passes_for(stages, stored)
   tilings = passes.map(pass => tiling_for(pass.largest))
@@ -27,5 +25,5 @@ pub fn schedule(
 }
 
 pub fn needs_of(graph: Graph, output: Node, region: Rectangle) -> List<Region> {
-  needs.of_stages(order.stages_of(graph, output), region.region())
+  Scope(graph, output, output.shape).needs(region.region())
 }

@@ -50,6 +50,10 @@ pub spec fn Region.is_part_of(self, shape: Shape) -> Bool {
   @columns.start < @columns.end <= shape.width and @rows.start < @rows.end <= shape.height
 }
 
+pub spec fn Region.fits_in(self, shape: Shape) -> Bool {
+  @columns.size() <= shape.width and @rows.size() <= shape.height
+}
+
 pub fn Region.whole(shape: Shape) -> Region {
   Region {
     columns: Span { start: 0, end: shape.width },
@@ -188,4 +192,46 @@ pub proof fn halo_covers_the_region(
   halo_covers_the_footprint(reach, footprint, tile.rows, middle.height, first.height)
   included_reach_is_covered(made, reach.through(footprint), tile.columns, first.width)
   included_reach_is_covered(made, reach.through(footprint), tile.rows, first.height)
+}
+
+// The other way around: a halo has nothing that the filter doesn't read for what's needed of it.
+pub proof fn halo_stays_in_the_need(
+  reach: Reach,
+  footprint: Reach,
+  tile: Region,
+  need: Region,
+  last: Shape,
+  middle: Shape,
+  first: Shape,
+) {
+  require tile.is_part_of(last), reach.connects(last, middle), footprint.connects(middle, first)
+  require first.width <= middle.width * footprint.scale,
+    first.height <= middle.height * footprint.scale
+  require need.covers(reach.region(tile, middle))
+  claim footprint.region(need, first).covers(reach.through(footprint).region(tile, first))
+
+  halo_is_all_read(reach, footprint, tile.columns, middle.width, first.width)
+  halo_is_all_read(reach, footprint, tile.rows, middle.height, first.height)
+  more_needs_more(footprint, need, reach.region(tile, middle), first)
+}
+
+proof fn halo_is_all_read(
+  reach: Reach,
+  footprint: Reach,
+  tile: Span,
+  side: Side,
+  source_side: Side,
+) {
+  require tile.size() > 0, tile.start * reach.scale < side
+  require (side - 1) * footprint.scale < source_side <= side * footprint.scale
+
+  spec made = reach.through(footprint).span(tile, source_side)
+  claim footprint.span(reach.span(tile, side), source_side).covers(made)
+
+  prove tile.start * (reach.scale * footprint.scale) < source_side
+}
+
+pub proof fn more_needs_more(reach: Reach, larger: Region, smaller: Region, shape: Shape) {
+  require larger.covers(smaller)
+  claim reach.region(larger, shape).covers(reach.region(smaller, shape))
 }

@@ -35,6 +35,19 @@ pub spec fn is_well_formed(stages: [Stage]) -> Bool {
   every index, stage in stages { stage.can_follow(stages, index) }
 }
 
+// Each stage but the last has a reader.
+pub spec fn are_all_read(stages: [Stage]) -> Bool {
+  stages.size > 0 and every index in 0..stages.size - 1 { is_read(stages, index) }
+}
+
+pub spec fn is_read(stages: [Stage], index: Int) -> Bool {
+  any reader in index + 1..stages.size { reader >= 0 and stages[reader].reads(index) }
+}
+
+pub spec fn Stage.reads(self, index: Int) -> Bool {
+  any source in @sources { source == index }
+}
+
 // Each stage that's an input has the shape of the input with its number.
 pub spec fn takes_inputs(stages: [Stage], inputs: [Shape]) -> Bool {
   every stage in stages {
@@ -53,6 +66,7 @@ pub type Graph {
 }
   claim @nodes.size == @stages.size
   claim every index, stage in @stages { @nodes[index].shape == stage.shape }
+  claim every stage in @stages { stage.largest == stage.shape }
   claim is_well_formed(@stages) and takes_inputs(@stages, @inputs)
 
 pub fn Graph.new() -> Graph { Graph { stages: [], inputs: [], nodes: [] } }

@@ -1,6 +1,6 @@
 // Chooses the order in which stages are made. A caller who makes fifty blurs and only then blends
 // them would otherwise need fifty buffers at once, where three will do.
-import ./graph { Graph, Node, Stage, is_well_formed, takes_inputs }
+import ./graph { Graph, Node, Stage, are_all_read, is_read, is_well_formed, takes_inputs }
 
 // Returns just the stages that the output depends on, renumbered, with the output last. Each comes
 // as soon as its sources have, and the source that takes more buffers to make comes first.
@@ -12,6 +12,10 @@ pub fn stages_of(graph: Graph, node: Node) -> List<Stage> {
 
   claim if succeeds {
     result.size > 0 and result[result.size - 1].is_like(graph.stages[graph.index_of(node)])
+  }
+
+  claim if succeeds {
+    are_all_read(result) and every stage in result { stage.largest == stage.shape }
   }
 
   claim terminates
@@ -27,8 +31,18 @@ pub fn stages_of(graph: Graph, node: Node) -> List<Stage> {
       every i in 0..j { path[j] < path[i] }
     }
 
+    invariant every j in 1..path.size { stages[path[j - 1]].reads(path[j]) }
     invariant every i, new in new_index {
       if new is some(at) { at < ordered.size and ordered[at].shape == stages[i].shape }
+    }
+
+    invariant every made in ordered { made.largest == made.shape }
+
+    // A stage that has no reader yet is waited for by one on the path.
+    invariant every at in 0..ordered.size {
+      is_read(ordered, at)
+        or (path.size == 0 and at == ordered.size - 1)
+        or any step in path { waits_for(stages[step], new_index, at) }
     }
 
     invariant if path.size > 0 {
@@ -50,6 +64,12 @@ pub fn stages_of(graph: Graph, node: Node) -> List<Stage> {
   }
 
   ordered
+}
+
+spec fn waits_for(stage: Stage, new_index: [Size?], at: Int) -> Bool {
+  any source in stage.sources {
+    source < new_index.size and new_index[source] is some(new) and new == at
+  }
 }
 
 // Estimates how many results have to be kept at once to make each stage, as a compiler does for an

@@ -1,14 +1,13 @@
 // A plan ties a graph's schedule to the pictures that it takes and makes.
 import ./geometry { Region, Shape }
-import ./graph { Graph, Node, Stage }
+import ./graph { Graph, Node }
 import ./job { Job }
 import ./needs
-import ./order
 import ./planner { Budget }
 import ./problem { Problem, WrongSize }
 import ./rectangle { Part, Rectangle }
 import ./runner { Schedule }
-import ./spread
+import ./scope { Scope }
 import ./tiling { TileSize }
 
 // If the output is itself an input, there's nothing to do but copy it.
@@ -17,7 +16,7 @@ type Work = passes(Schedule) | copy_input(Size)
 // A plan holds no pixels, and can be run any number of times.
 pub type Plan {
   inputs: List<Shape>,
-  stages: List<Stage>,
+  scope: Scope,
   work: Work,
   pub readonly shape: Shape,
   // No region can be wider or taller than this.
@@ -74,8 +73,8 @@ pub fn Plan.new(
   }
 
   index = graph.index_of(output)
-  stages = spread.narrowed(order.stages_of(graph, output), largest)
-  schedule = planner.schedule(graph.inputs, stages, budget)
+  scope = Scope(graph, output, largest)
+  schedule = planner.schedule(graph.inputs, scope.stages, budget)
   scratch_bytes = schedule.bytes
   work = match graph.stages[index].origin {
     :input(number) => Work.copy_input(number)
@@ -84,7 +83,7 @@ pub fn Plan.new(
 
   Plan {
     inputs: graph.inputs,
-    stages,
+    scope,
     work,
     shape: output.shape,
     largest_region: largest,
@@ -186,7 +185,7 @@ fn Plan.check(self, inputs: [[u8]]) fails Problem {
 // the output doesn't depend on.
 pub fn Plan.needs(self, region: Rectangle) -> List<Rectangle?> fails Problem {
   needed = @stage_needs(region)
-  needs.of_inputs(@stages, needed, @inputs.size).map(need => need.map(Rectangle.of))
+  needs.of_inputs(@scope.stages, needed, @inputs.size).map(need => need.map(Rectangle.of))
 }
 
 // Returns the samples of a region of the output. It takes a part of each of the graph's inputs, in
@@ -226,7 +225,7 @@ fn Plan.stage_needs(self, region: Rectangle) -> List<Region> fails Problem {
     fail :region_too_large(@largest_region)
   }
 
-  needs.of_stages(@stages, region.region())
+  @scope.needs(region.region())
 }
 
 fn Plan.check_parts(self, parts: [Part], needed: [Region]) fails Problem {
@@ -234,7 +233,7 @@ fn Plan.check_parts(self, parts: [Part], needed: [Region]) fails Problem {
     fail :wrong_input_count(WrongSize { expected: @inputs.size, given: parts.size })
   }
 
-  for i, need in needs.of_inputs(@stages, needed, @inputs.size) {
+  for i, need in needs.of_inputs(@scope.stages, needed, @inputs.size) {
     if need is some(region) { check_part(parts[i], i, @inputs[i], region) }
   }
 }

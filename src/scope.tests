@@ -1,6 +1,4 @@
 import random
-import ./needs
-import ./order
 import ./rectangle { Rectangle }
 import /testing/chains { Chain }
 import /testing/plain
@@ -30,12 +28,12 @@ test "each stage has room for the worst place, and for less than two output pixe
     chains.two_scale_chain(seed),
     chains.any_chain(plain.noise(30, 19, 1, seed), 6, seed),
   ] {
-    stages = order.stages_of(chain.graph, chain.output().node)
     output = chain.output().node.shape
     (width, height) = regions.any_size(chain.output().picture, edit rng)
     largest = Shape { ..output, width, height }
-    (worst, spreads) = (worst_needs(stages, largest), spreads_of(stages))
-    for i, stage in narrowed(stages, largest) {
+    narrowed = Scope(chain.graph, chain.output().node, largest)
+    (worst, spreads) = (worst_needs(narrowed.stages, largest), narrowed.spreads)
+    for i, stage in narrowed.stages {
       expect 0 <= stage.largest.width - worst[i].0 < 2 * spreads[i].most_scale
       expect 0 <= stage.largest.height - worst[i].1 < 2 * spreads[i].most_scale
     }

@@ -1,0 +1,162 @@
+// Why no region needs more of a stage than its spread allows.
+part of scope
+
+spec fn Spread.includes(self, other: Spread) -> Bool {
+  @least_scale <= other.least_scale and @most_scale >= other.most_scale and @halo >= other.halo
+}
+
+// Each stage's spread includes what comes to it through each of its readers.
+spec fn are_spreads(spreads: [Spread], stages: [Stage]) -> Bool {
+  spreads.size == stages.size and spreads.last() == same_pixels and every index, stage in stages {
+    if stage.origin is :filtered(filter) {
+      every source in stage.sources {
+        source < index and spreads[source].includes(spreads[index].through(filter.footprint()))
+      }
+    }
+  }
+}
+
+// The same, for the first `count` sources of one stage.
+spec fn is_passed_on(spreads: [Spread?], stage: Stage, index: Int, count: Int) -> Bool {
+  require 0 <= index < spreads.size
+
+  own = spreads[index] else return false
+  :filtered(filter) = stage.origin else return true
+  every i, source in stage.sources {
+    i >= count
+      or (source < index
+        and spreads[source] is some(spread)
+        and spread.includes(own.through(filter.footprint())))
+  }
+}
+
+spec fn differ_in_largest(after: [Stage], before: [Stage]) -> Bool {
+  after.size == before.size and every index, stage in after {
+    stage.is_like(before[index]) and stage.sources == before[index].sources
+  }
+}
+
+proof fn narrowing_keeps_the_graph(
+  after: [Stage],
+  before: [Stage],
+  spreads: [Spread],
+  inputs: [Shape],
+) {
+  require differ_in_largest(after, before), is_well_formed(before), are_all_read(before)
+  require are_spreads(spreads, before), takes_inputs(before, inputs)
+  claim is_well_formed(after) and are_all_read(after)
+  claim are_spreads(spreads, after) and takes_inputs(after, inputs)
+}
+
+spec fn Spread.bounds_span(self, span: Span, need: Span) -> Bool {
+  @halo == max_side
+    or (need.start >= span.start * @least_scale - @halo
+      and need.end <= span.end * @most_scale + @halo)
+}
+
+spec fn Spread.bounds(self, region: Region, need: Region) -> Bool {
+  @bounds_span(region.columns, need.columns) and @bounds_span(region.rows, need.rows)
+}
+
+proof fn bound_passes_on(
+  own: Spread,
+  footprint: Reach,
+  source: Spread,
+  span: Span,
+  need: Span,
+  side: Side,
+) {
+  require span.size() > 0, need.start * footprint.scale < side
+  require own.bounds_span(span, need), source.includes(own.through(footprint))
+  claim source.bounds_span(span, footprint.span(need, side))
+
+  prove own.through(footprint).bounds_span(span, footprint.span(need, side))
+}
+
+proof fn reading_is_bounded(
+  stages: [Stage],
+  spreads: [Spread],
+  region: Region,
+  reader: Int,
+  need: Region,
+  index: Int,
+) {
+  require is_well_formed(stages), are_spreads(spreads, stages), 0 <= index < reader < stages.size
+  require stages[reader].reads(index), region.columns.size() > 0, region.rows.size() > 0
+  require need.is_part_of(stages[reader].shape), spreads[reader].bounds(region, need)
+  claim spreads[index].bounds(region, read_by(stages[reader], need, stages[index]))
+
+  spec shape = stages[index].shape
+  if stages[reader].origin is :filtered(filter) {
+    prove filter.footprint().connects(stages[reader].shape, shape)
+    bound_passes_on(
+      spreads[reader],
+      filter.footprint(),
+      spreads[index],
+      region.columns,
+      need.columns,
+      shape.width,
+    )
+    bound_passes_on(
+      spreads[reader],
+      filter.footprint(),
+      spreads[index],
+      region.rows,
+      need.rows,
+      shape.height,
+    )
+  }
+}
+
+// Each edge of a need comes from a reader, whose own need is already known to be bounded.
+proof fn needs_are_bounded(stages: [Stage], spreads: [Spread], needed: [Region], first: Int) {
+  require is_well_formed(stages), are_spreads(spreads, stages), 0 <= first < stages.size
+  require are_enough(needed, stages), are_least(needed, stages)
+  decreases stages.size - first
+
+  spec region = needed[stages.size - 1]
+  claim every index in first..stages.size { spreads[index].bounds(region, needed[index]) }
+
+  if first < stages.size - 1 {
+    needs_are_bounded(stages, spreads, needed, first + 1)
+    prove every reader in first + 1..stages.size {
+      if stages[reader].reads(first) {
+        spreads[first].bounds(region, read_by(stages[reader], needed[reader], stages[first]))
+      }
+    } by {
+      reading_is_bounded(stages, spreads, region, reader, needed[reader], first)
+    }
+
+    prove every edge in 0..4 {
+      spreads[first].bounds_edge(region, edge, edge_of(needed[first], edge))
+    }
+
+    prove spreads[first].bounds_edge(region, 0, edge_of(needed[first], 0))
+    prove spreads[first].bounds_edge(region, 1, edge_of(needed[first], 1))
+    prove spreads[first].bounds_edge(region, 2, edge_of(needed[first], 2))
+    prove spreads[first].bounds_edge(region, 3, edge_of(needed[first], 3))
+    prove spreads[first].bounds(region, needed[first])
+  }
+}
+
+spec fn Spread.bounds_edge(self, region: Region, edge: Int, position: Int) -> Bool {
+  @halo == max_side
+    or if edge == 0 or edge == 2 {
+      position >= edge_of(region, edge) * @least_scale - @halo
+    } else {
+      position <= edge_of(region, edge) * @most_scale + @halo
+    }
+}
+
+proof fn bounded_need_fits(
+  spread: Spread,
+  region: Region,
+  need: Region,
+  largest: Shape,
+  output: Shape,
+  shape: Shape,
+) {
+  require region.is_part_of(output), region.fits_in(largest)
+  require need.is_part_of(shape), spread.bounds(region, need)
+  claim need.fits_in(spread.largest(largest, output, shape))
+}

@@ -1,0 +1,146 @@
+// Bounds how much of each stage a region can need, wherever in the output it is.
+part proofs/scope
+
+import ./geometry { Position, Reach, Region, Shape, Side, Span, max_side }
+import ./graph { Graph, Node, Stage, are_all_read, is_well_formed, takes_inputs }
+import ./needs { are_enough, are_least, edge_of, read_by }
+import ./order
+import ./problem { Problem }
+
+// It's like a Reach from the output, but the paths to a stage can have different scales. A region's
+// start is multiplied by the least of them, and its end by the most.
+data Spread { least_scale: Side, most_scale: Side, halo: Position } where least_scale <= most_scale
+
+const same_pixels = Spread { least_scale: 1, most_scale: 1, halo: 0 }
+
+fn Spread.through(self, footprint: Reach) -> Spread {
+  Spread {
+    least_scale: min(@least_scale * footprint.scale, max_side),
+    most_scale: min(@most_scale * footprint.scale, max_side),
+    halo: min(@halo * footprint.scale + footprint.halo, max_side),
+  }
+}
+
+fn Spread.merged(self, other: Spread) -> Spread {
+  Spread {
+    least_scale: min(@least_scale, other.least_scale),
+    most_scale: max(@most_scale, other.most_scale),
+    halo: max(@halo, other.halo),
+  }
+}
+
+// Returns the longest span that a region of this length can need. Two scales drift apart, so the
+// worst place is at the output's far end.
+fn Spread.extent(self, length: Side, output_side: Side, side: Side) -> Side {
+  drift = output_side * (@most_scale - @least_scale)
+  min(length * @least_scale + drift + 2 * @halo, side)
+}
+
+fn Spread.largest(self, region: Shape, output: Shape, shape: Shape) -> Shape {
+  Shape {
+    ..shape,
+    width: @extent(region.width, output.width, shape.width),
+    height: @extent(region.height, output.height, shape.height),
+  }
+}
+
+// The stages that an output depends on, each narrowed for regions up to the size of `largest`.
+pub type Scope {
+  pub readonly stages: List<Stage>,
+  pub readonly largest: Shape,
+  spreads: List<Spread>,
+}
+  claim is_well_formed(@stages) and are_all_read(@stages) and are_spreads(@spreads, @stages)
+  claim every index, stage in @stages {
+    stage.largest
+      == if @largest == @stages[@stages.size - 1].shape {
+        stage.shape
+      } else {
+        @spreads[index].largest(@largest, @stages[@stages.size - 1].shape, stage.shape)
+      }
+  }
+
+pub spec fn Scope.output(self) -> Stage { @stages[@stages.size - 1] }
+
+pub fn Scope.new(graph: Graph, output: Node, largest: Shape) -> Scope fails Problem {
+  claim if graph.knows(output) { succeeds } else { fails :unknown_node }
+  claim if succeeds {
+    result.largest == largest
+      and takes_inputs(result.stages, graph.inputs)
+      and result.output().is_like(graph.stages[graph.index_of(output)])
+  }
+
+  claim terminates
+
+  var stages = order.stages_of(graph, output)
+  spec whole = stages
+  spreads = spreads_of(stages)
+  if largest != output.shape {
+    for index, spread in spreads {
+      invariant differ_in_largest(stages, whole)
+      invariant every i in 0..index {
+        stages[i].largest == spreads[i].largest(largest, output.shape, whole[i].shape)
+      }
+
+      stages[index].largest = spread.largest(largest, output.shape, stages[index].shape)
+    }
+  }
+
+  proof narrowing_keeps_the_graph(stages, whole, spreads, graph.inputs)
+  Scope { stages, largest, spreads }
+}
+
+// Returns what a region needs of each stage.
+pub fn Scope.needs(self, region: Region) -> List<Region> {
+  proved require region.is_part_of(@output().shape), region.fits_in(@largest)
+  claim are_enough(result, @stages)
+    and are_least(result, @stages)
+    and result[result.size - 1] == region
+  claim every index, stage in @stages { result[index].fits_in(stage.largest) }
+  claim never panics
+
+  needed = needs.of_stages(@stages, region)
+  proof needs_are_bounded(@stages, @spreads, needed, 0)
+  prove every index, stage in @stages { needed[index].fits_in(stage.largest) } by {
+    bounded_need_fits(
+      @spreads[index],
+      region,
+      needed[index],
+      @largest,
+      @output().shape,
+      stage.shape,
+    )
+  }
+
+  needed
+}
+
+fn spreads_of(stages: [Stage]) -> List<Spread> {
+  proved require is_well_formed(stages) and are_all_read(stages)
+  claim are_spreads(result, stages)
+
+  var spreads = List<Spread?>.filled(stages.size, none)
+  spreads[stages.size - 1] = same_pixels
+  for index, stage in reverse stages {
+    invariant spreads.size == stages.size and spreads[stages.size - 1] == same_pixels
+    invariant every i in index..stages.size {
+      is_passed_on(spreads, stages[i], i, stages[i].sources.size)
+    }
+
+    spread = spreads[index] else panic("a stage's readers come after it")
+    :filtered(filter) = stage.origin else continue
+    needed = spread.through(filter.footprint())
+    for done, source in stage.sources {
+      invariant spreads.size == stages.size and spreads[stages.size - 1] == same_pixels
+      invariant every i in index + 1..stages.size {
+        is_passed_on(spreads, stages[i], i, stages[i].sources.size)
+      }
+
+      invariant spreads[index] == spread and is_passed_on(spreads, stage, index, done)
+
+      spreads[source] = (spreads[source] else needed).merged(needed)
+    }
+  }
+
+  spreads.map(spread => spread else panic("each stage has been visited"))
+}
