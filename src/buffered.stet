@@ -11,16 +11,16 @@ fn run_tile(
   edit scratch: Scratch,
   edit out: [u8],
 ) {
-  proved require pictures.feed(pass.steps)
-  proved require scratch.suits(pass, tiling) and tiling.takes(tile, pass.shape)
-  proved require out.size >= tile.stretch(target)
-  claim scratch.suits(pass, tiling)
+  proved require pictures.feed(pass.steps) and pass.has_tile(tile, pictures.job)
+  proved require scratch.suits(pass, tiling, pictures.job) and tiling.takes(tile, pass.shape)
+  proved require out.size >= tile.stretch(target) and target.channels == pass.shape.channels
+  claim scratch.suits(pass, tiling, pictures.job)
   claim never panics
 
   for at, number in pass.buffers {
-    invariant scratch.suits(pass, tiling)
+    invariant scratch.suits(pass, tiling, pictures.job)
 
-    proof parts_fit(pass, tiling, tile)
+    proof parts_fit(pass, tiling, tile, pictures.job)
 
     // The buffer is taken out for the step, so that the others can be read while it's written.
     var buffer = replace(edit scratch.buffers[number], [])
@@ -28,7 +28,7 @@ fn run_tile(
     scratch.buffers[number] = buffer
   }
 
-  proof parts_fit(pass, tiling, tile)
+  proof parts_fit(pass, tiling, tile, pictures.job)
   run_step(
     pass,
     pass.buffers.size,
@@ -42,41 +42,44 @@ fn run_tile(
 }
 
 // How many samples the step makes for this tile, and the lines that it needs to.
-spec fn samples_for(step: Step, tile: Region) -> Int {
+spec fn samples_for(step: Step, tile: Region, job: Job) -> Int {
   opaque
 
-  region = step.reach.region(tile, step.shape)
+  require job.has_need(step.stage, step.shape)
+
+  region = step.region(tile, job)
   region.rows.size() * (region.columns.size() * step.shape.channels)
 }
 
-spec fn lines_for(step: Step, tile: Region) -> LineSizes {
-  require step.sources.size > 0
+spec fn lines_for(step: Step, tile: Region, job: Job) -> LineSizes {
+  require step.sources.size > 0, job.has_need(step.stage, step.shape)
 
-  step.filter.line_sizes(step.reach.region(tile, step.shape).columns.size(), step.sources[0].shape)
+  step.filter.line_sizes(step.region(tile, job).columns.size(), step.sources[0].shape)
 }
 
-proof fn parts_fit(pass: Pass, tiling: Tiling, tile: Region) {
-  require tiling.takes(tile, pass.shape)
-  claim every step in pass.steps {
-    samples_for(step, tile) <= memory.part_size(step, tiling)
-      and memory.line_sizes(step, tiling).covers(lines_for(step, tile))
+proof fn parts_fit(pass: Pass, tiling: Tiling, tile: Region, job: Job) {
+  require tiling.takes(tile, pass.shape), pass.has_tile(tile, job)
+  claim every at, step in pass.steps {
+    samples_for(step, tile, job) <= memory.part_size(step, tiling, job)
+      and memory.line_sizes(step, tiling, job).covers(lines_for(step, tile, job))
   } by {
-    part_fits(step, tiling, tile)
+    step_stays_in_its_need(pass, job, tile, at)
+    part_fits(step, tiling, tile, job)
   }
 }
 
-proof fn part_fits(step: Step, tiling: Tiling, tile: Region) {
+proof fn part_fits(step: Step, tiling: Tiling, tile: Region, job: Job) {
   require tile.columns.size() <= tiling.width,
     tile.rows.size() <= tiling.height,
     step.sources.size > 0
-  claim samples_for(step, tile) <= memory.part_size(step, tiling)
-  claim memory.line_sizes(step, tiling).covers(lines_for(step, tile))
+  require job.has_need(step.stage, step.shape),
+    job.need(step.stage, step.shape).covers(step.region(tile, job))
+  claim samples_for(step, tile, job) <= memory.part_size(step, tiling, job)
+  claim memory.line_sizes(step, tiling, job).covers(lines_for(step, tile, job))
 
-  spec region = step.reach.region(tile, step.shape)
-  spec (width, height) = (
-    step.reach.extent(tiling.width, step.shape.width),
-    step.reach.extent(tiling.height, step.shape.height),
-  )
+  spec (region, most) = (step.region(tile, job), memory.most_of(step, job))
+  spec (width, height) =
+    (step.reach.extent(tiling.width, most.width), step.reach.extent(tiling.height, most.height))
   prove region.columns.size() <= width and region.rows.size() <= height
   prove region.columns.size() * region.rows.size() <= width * height
 }
@@ -91,17 +94,20 @@ fn run_step(
   edit out: [u8],
   edit lines: Lines,
 ) {
-  proved require pictures.feed(pass.steps)
-  proved require at < pass.steps.size and tile.is_part_of(pass.shape)
-  proved require every source in pass.steps[at].sources { is_held(pass, source, tile, buffers) }
+  proved require pictures.feed(pass.steps) and pass.has_tile(tile, pictures.job)
+  proved require at < pass.steps.size and target.channels == pass.shape.channels
+  proved require every source in pass.steps[at].sources {
+    is_held(pass, source, tile, pictures.job, buffers)
+  }
+
   proved require out.size
     >= if at == pass.buffers.size {
       tile.stretch(target)
     } else {
-      samples_for(pass.steps[at], tile)
+      samples_for(pass.steps[at], tile, pictures.job)
     }
 
-  proved require lines.sizes().covers(lines_for(pass.steps[at], tile))
+  proved require lines.sizes().covers(lines_for(pass.steps[at], tile, pictures.job))
   claim never panics
 
   step = pass.steps[at]
@@ -116,11 +122,13 @@ fn run_step(
   step.filter.apply([first, last], Layout { region, row_size, stride }, edit out, edit lines)
 }
 
-spec fn is_held(pass: Pass, source: Source, tile: Region, buffers: [List<u8>]) -> Bool {
+spec fn is_held(pass: Pass, source: Source, tile: Region, job: Job, buffers: [List<u8>]) -> Bool {
+  require can_do(pass.steps, job)
+
   :step(writer) = source.place else return true
   writer < pass.buffers.size
     and pass.buffers[writer] < buffers.size
-    and buffers[pass.buffers[writer]].size >= samples_for(pass.steps[writer], tile)
+    and buffers[pass.buffers[writer]].size >= samples_for(pass.steps[writer], tile, job)
 }
 
 fn view_of(
@@ -131,20 +139,20 @@ fn view_of(
   pictures: Pictures,
   buffers: [List<u8>],
 ) -> View {
-  proved require pictures.feed(pass.steps)
+  proved require pictures.feed(pass.steps) and pass.has_tile(tile, pictures.job)
   proved require reader < pass.steps.size and pass.steps[reader].sources.has(source)
-  proved require tile.is_part_of(pass.shape) and is_held(pass, source, tile, buffers)
+  proved require is_held(pass, source, tile, pictures.job, buffers)
   spec step = pass.steps[reader]
-  claim result.serves(step.filter.footprint(), step.reach.region(tile, step.shape))
+  claim result.serves(step.filter.footprint(), step.region(tile, pictures.job))
   claim result.shape == source.shape and source.shape.channels == step.shape.channels
   claim never panics
 
   shape = source.shape
-  proof halos_cover_every_step(pass, reader, source, tile)
-  proof geometry.tile_needs_a_part(step.reach, tile, pass.shape, step.shape)
+  proof sources_cover_every_step(pass, pictures, tile, reader, source)
+  spec needed = step.filter.footprint().region(step.region(tile, pictures.job), shape)
   prove step.filter.footprint().connects(step.shape, shape)
   match source.place {
-    :input(_) | :stored(_) => pictures.view(source.place, shape)
+    :input(_) | :stored(_) => pictures.view(source.place, shape, proof_only(needed))
     :step(at) => View {
       samples: buffers[pass.buffers[at]],
       shape,

@@ -1,29 +1,29 @@
-// Makes a schedule without the planner, for the programs in testing/.
-import ./geometry { Region, Shape }
+// Makes a plan without the planner, for the programs in testing/.
+import ./geometry { Shape }
 import ./graph { Graph, Node }
 import ./memory { Tiling }
 import ./pass
-import ./rectangle { Rectangle }
+import ./plan { Plan }
 import ./runner { Schedule }
 import ./scope { Scope }
 
+pub data Handmade { plan: Plan, schedule: Schedule }
+
 // Stages are numbered in the order that they're made. `tiling_for` gets the largest shape that each
 // pass has to make, for regions of up to `largest`.
-pub fn schedule(
+pub fn Handmade.new(
   graph: Graph,
   output: Node,
   largest: Shape,
   is_stored: fn(Int) -> Bool,
   tiling_for: fn(Shape) -> Tiling,
-) -> Schedule {
-  stages = Scope(graph, output, largest).stages
+) -> Handmade {
+  scope = Scope(graph, output, largest)
+  stages = scope.stages
   stored = List.filled_by(stages.size, is_stored)
   passes = pass.passes_for(stages, stored)
   tilings = passes.map(pass => tiling_for(pass.largest))
   proof memory.passes_are_fed(passes, stages, stored, graph.inputs)
-  Schedule(graph.inputs, passes, tilings)
-}
-
-pub fn needs_of(graph: Graph, output: Node, region: Rectangle) -> List<Region> {
-  Scope(graph, output, output.shape).needs(region.region())
+  schedule = Schedule(graph.inputs, passes, tilings)
+  Handmade { plan: Plan.of(scope, schedule), schedule }
 }

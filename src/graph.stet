@@ -17,7 +17,7 @@ pub data Stage { shape: Shape, largest: Shape, origin: Origin, sources: List<Siz
 // A stage comes after those that it reads, so there are no cycles, and their shapes suit its
 // filter.
 pub spec fn Stage.can_follow(self, stages: [Stage], count: Int) -> Bool {
-  match @origin {
+  @largest.channels == @shape.channels and match @origin {
     :input(_) => @sources.size == 0
     :filtered(filter) => @sources.size == filter.source_count() and every source in @sources {
       source < count
@@ -196,6 +196,7 @@ fn Graph.add(edit self, take filter: Filter, nodes: [Node]) -> Node fails Proble
 
 fn Graph.push(edit self, take stage: Stage) -> Node {
   proved require stage.can_follow(@stages, @stages.size) and takes_inputs([stage], @inputs)
+  proved require stage.largest == stage.shape
 
   fingerprint = fnv.hash_64("{@nodes.last()?.fingerprint else 0} {stage}")
   node = Node { index: @stages.size, fingerprint, shape: stage.shape }

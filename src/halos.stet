@@ -25,6 +25,41 @@ spec fn has_halos(
   }
 }
 
+// Each reach but the target's is whole, or is just what a reader from `first` on needs.
+spec fn are_tight(
+  stages: [Stage],
+  is_stored: [Bool],
+  reaches: Map<Size, Reach>,
+  first: Int,
+  target: Size,
+) -> Bool {
+  require is_stored.size == stages.size, first >= 0
+
+  every index, reach in reaches {
+    index == target
+      or reach.is_whole()
+      or (index < stages.size
+        and is_recomputed(stages, is_stored, index)
+        and any reader in first..stages.size {
+          sets_reach_of(stages, reaches, reader, index, reach)
+        })
+  }
+}
+
+spec fn sets_reach_of(
+  stages: [Stage],
+  reaches: Map<Size, Reach>,
+  reader: Size,
+  index: Size,
+  reach: Reach,
+) -> Bool {
+  reader < stages.size
+    and stages[reader].reads(index)
+    and stages[reader].origin is :filtered(filter)
+    and reaches.get(reader) is some(own)
+    and own.through(filter.footprint()) == reach
+}
+
 // Works backward from the target to find the reach of each stage that its pass makes. A stage's
 // readers all come after it, so its reach is final by the time that it's visited. Also returns the
 // earliest of those stages.
@@ -37,6 +72,8 @@ fn reaches_for(stages: [Stage], is_stored: [Bool], target: Size) -> (Map<Size, R
       and has_halos(stages, is_stored, result.0, index)
       and reach.connects(stages[target].shape, stages[index].shape)
   }
+
+  claim are_tight(stages, is_stored, result.0, 0, target)
 
   spec shape = stages[target].shape
   var reaches = Map.of_pairs([(target, geometry.same_pixels)]), earliest = target
@@ -51,6 +88,8 @@ fn reaches_for(stages: [Stage], is_stored: [Bool], target: Size) -> (Map<Size, R
     invariant every other, _ in reaches {
       if other >= index { has_halos(stages, is_stored, reaches, other) }
     }
+
+    invariant are_tight(stages, is_stored, reaches, index, target)
 
     if index < earliest { break }
     reach = reaches.get(index) else continue
@@ -74,6 +113,8 @@ fn reaches_for(stages: [Stage], is_stored: [Bool], target: Size) -> (Map<Size, R
         }
       }
 
+      invariant are_tight(stages, is_stored, reaches, index, target)
+
       if not is_recomputed(stages, is_stored, source) { continue }
       proof geometry.connections_chain(
         reach,
@@ -94,6 +135,8 @@ fn steps_for(stages: [Stage], is_stored: [Bool], target: Size) -> List<Step> {
   proved require is_well_formed(stages), is_stored.size == stages.size
   proved require target < stages.size and stages[target].origin is :filtered(_)
   claim can_make(result, stages[target].shape) and have_sources(result, stages, is_stored, target)
+  claim are_from(result, stages) and result[result.size - 1].stage == target
+  claim have_tight_halos(result)
 
   (reaches, earliest) = reaches_for(stages, is_stored, target)
   var steps = List<Step>(), step_numbers = Map<Size, Size>()
@@ -106,12 +149,20 @@ fn steps_for(stages: [Stage], is_stored: [Bool], target: Size) -> List<Step> {
       if other < index {
         step_numbers.get(other) is some(at)
           and at < steps.size
+          and steps[at].stage == other
           and steps[at].reach == reach
           and steps[at].shape == stages[other].shape
       }
     }
 
-    invariant have_sources(steps, stages, is_stored, target)
+    invariant every at, step in steps {
+      step.stage < index
+        and reaches.get(step.stage) == step.reach
+        and step_numbers.get(step.stage) == at
+    }
+
+    invariant every step in steps { reads_its_steps(step, stages, is_stored, step_numbers) }
+    invariant have_sources(steps, stages, is_stored, target) and are_from(steps, stages)
     invariant if index > target { step_numbers.get(target) == steps.size - 1 }
 
     reach = reaches.get(index) else continue
@@ -131,5 +182,59 @@ fn steps_for(stages: [Stage], is_stored: [Bool], target: Size) -> List<Step> {
     steps.push(Step { stage: index, filter, shape, largest, reach, sources })
   }
 
+  proof steps_are_tight(steps, stages, is_stored, reaches, step_numbers, target)
   steps
+}
+
+// The stage that set a reach has a step, which reads the step that has that reach.
+proof fn steps_are_tight(
+  steps: [Step],
+  stages: [Stage],
+  is_stored: [Bool],
+  reaches: Map<Size, Reach>,
+  numbers: Map<Size, Size>,
+  target: Size,
+) {
+  require is_stored.size == stages.size, are_tight(stages, is_stored, reaches, 0, target)
+  require are_from(steps, stages), numbers.get(target) is some(last) and last == steps.size - 1
+  require every stage, _ in reaches {
+    numbers.get(stage) is some(at) and at < steps.size and steps[at].stage == stage
+  }
+
+  require every at, step in steps {
+    reaches.get(step.stage) == step.reach and numbers.get(step.stage) is some(own) and own == at
+  }
+
+  require every step in steps { reads_its_steps(step, stages, is_stored, numbers) }
+  claim have_tight_halos(steps)
+
+  prove every at in 0..steps.size - 1 {
+    steps[at].reach.is_whole() or any reader in steps { reader.sets_reach(at, steps[at].reach) }
+  } by {
+    spec (stage, reach) = (steps[at].stage, steps[at].reach)
+    prove stage != target and reaches.get(stage) == reach
+    prove every reader in 0..stages.size {
+      if sets_reach_of(stages, reaches, reader, stage, reach)
+          and is_recomputed(stages, is_stored, stage) {
+        numbers.get(reader) is some(number)
+          and number < steps.size
+          and steps[number].sets_reach(at, reach)
+      }
+    }
+  }
+}
+
+spec fn reads_its_steps(
+  step: Step,
+  stages: [Stage],
+  is_stored: [Bool],
+  numbers: Map<Size, Size>,
+) -> Bool {
+  require is_stored.size == stages.size
+
+  step.stage < stages.size and every source in stages[step.stage].sources {
+    if source < stages.size and is_recomputed(stages, is_stored, source) {
+      numbers.get(source) is some(at) and step.reads(at)
+    }
+  }
 }

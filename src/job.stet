@@ -1,5 +1,6 @@
 // What one run is given, and how much of each stage it makes.
 import ./geometry { Region, Shape }
+import ./graph { Stage }
 import ./rectangle { Part }
 import ./view { View }
 
@@ -12,24 +13,64 @@ pub spec fn Job.has_need(self, stage: Size, shape: Shape) -> Bool {
 }
 
 pub fn Job.need(self, stage: Size, shape: Shape) -> Region {
+  proved require @has_need(stage, shape)
+  claim result.is_part_of(shape)
+  claim never panics
+
   match self {
     :whole(_) => Region.whole(shape)
     :region(_, needs) => needs[stage]
   }
 }
 
-pub spec fn Job.has_input(self, number: Size, shape: Shape) -> Bool {
+pub spec fn Job.needs_all_of(self, stage: Size, shape: Shape, part: Region) -> Bool {
+  @has_need(stage, shape) and @need(stage, shape).covers(part)
+}
+
+pub spec fn Job.is_size_of(self, stage: Size, shape: Shape, size: Int) -> Bool {
+  opaque
+
+  @has_need(stage, shape) and size == shape.cropped(@need(stage, shape)).sample_count()
+}
+
+// The job was given at least this part of an input.
+pub spec fn Job.has_input(self, number: Size, shape: Shape, part: Region) -> Bool {
   match self {
-    :whole(inputs) => number < inputs.size and inputs[number].size == shape.sample_count()
-    :region(parts, _) => number < parts.size and parts[number].is_part_of(shape)
+    :whole(inputs) => number < inputs.size
+      and inputs[number].size == shape.sample_count()
+      and Region.whole(shape).covers(part)
+    :region(parts, _) => number < parts.size and parts[number].serves(shape, part)
   }
 }
 
-pub fn Job.input(self, number: Size, shape: Shape) -> View {
+pub fn Job.input(self, number: Size, shape: Shape, part: ProofOnly<Region>) -> View {
+  proved require @has_input(number, shape, part)
+  claim result.shape == shape and result.region.covers(part) and result.is_sound()
+  claim never panics
+
   match self {
     :whole(inputs) => View.whole(inputs[number], shape)
     :region(parts, _) => {
       View { samples: parts[number].samples, shape, region: parts[number].rectangle.region() }
     }
+  }
+}
+
+// The job needs no more of any stage than was planned, and has or needs all that goes into that.
+pub spec fn Job.suits(self, stages: [Stage]) -> Bool {
+  every index, stage in stages {
+    @has_need(index, stage.shape)
+      and @need(index, stage.shape).fits_in(stage.largest)
+      and match stage.origin {
+        :input(number) => @has_input(number, stage.shape, @need(index, stage.shape))
+        :filtered(filter) => every source in stage.sources {
+          source < index
+            and @needs_all_of(
+              source,
+              stages[source].shape,
+              filter.footprint().region(@need(index, stage.shape), stages[source].shape),
+            )
+        }
+      }
   }
 }

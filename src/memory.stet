@@ -4,7 +4,7 @@ import ./filter { LineSizes, Lines }
 import ./geometry { Region, Shape, Side }
 import ./graph { Stage, takes_inputs }
 import ./job { Job }
-import ./pass { Pass, Source, Step, are_passes_for, has_pass, release_safely }
+import ./pass { Pass, Source, Step, are_passes_for, can_do, has_pass, release_safely }
 import ./stream/flow
 import ./stream/pipeline { Capacity }
 
@@ -50,8 +50,14 @@ pub fn band_height(height: Side, threads: Side) -> Side {
 // The sizes of one thread's buffers.
 pub data ScratchSizes { buffers: List<Size>, lines: LineSizes }
 
+pub spec fn knows(job: Job?, step: Step) -> Bool {
+  if job is some(known) { known.has_need(step.stage, step.shape) } else { true }
+}
+
 // The most of its stage that a step makes in this job, or if there's none, in any job.
 pub fn most_of(step: Step, job: Job?) -> Shape {
+  proved require knows(job, step)
+
   if job is some(known) {
     step.shape.cropped(known.need(step.stage, step.shape))
   } else {
@@ -60,30 +66,38 @@ pub fn most_of(step: Step, job: Job?) -> Shape {
 }
 
 // The most samples that a step can have to make for one tile.
-pub spec fn part_size(step: Step, tiling: Tiling) -> Int {
-  width = step.reach.extent(tiling.width, step.largest.width)
-  width * step.reach.extent(tiling.height, step.largest.height) * step.shape.channels
+pub spec fn part_size(step: Step, tiling: Tiling, job: Job?) -> Int {
+  require knows(job, step)
+
+  width = step.reach.extent(tiling.width, most_of(step, job).width)
+  width * step.reach.extent(tiling.height, most_of(step, job).height) * step.shape.channels
 }
 
-pub spec fn line_sizes(step: Step, tiling: Tiling) -> LineSizes {
-  require step.sources.size > 0
+pub spec fn line_sizes(step: Step, tiling: Tiling, job: Job?) -> LineSizes {
+  require step.sources.size > 0, knows(job, step)
 
-  step.filter.line_sizes(step.reach.extent(tiling.width, step.largest.width), step.sources[0].shape)
+  width = step.reach.extent(tiling.width, most_of(step, job).width)
+  step.filter.line_sizes(width, step.sources[0].shape)
 }
 
 // Makes each buffer large enough for every step that uses it, on any tile.
 pub fn ScratchSizes.of(pass: Pass, tiling: Tiling, job: Job? = none) -> ScratchSizes {
-  claim every step in pass.steps { result.lines.covers(line_sizes(step, tiling)) }
+  proved require every step in pass.steps { knows(job, step) }
+  claim every step in pass.steps { result.lines.covers(line_sizes(step, tiling, job)) }
   claim result.buffers.size == pass.buffer_count
   claim every at, number in pass.buffers {
-    part_size(pass.steps[at], tiling) <= result.buffers[number]
+    part_size(pass.steps[at], tiling, job) <= result.buffers[number]
   }
+
+  claim result.is_least(pass, tiling, job)
 
   var buffers = List<Size>.filled(pass.buffer_count, 0), lines = LineSizes {}
   for at, step in pass.steps {
     invariant every done, number in pass.buffers {
-      if done < at { part_size(pass.steps[done], tiling) <= buffers[number] }
+      if done < at { part_size(pass.steps[done], tiling, job) <= buffers[number] }
     }
+
+    invariant (ScratchSizes { buffers, lines }).is_least(pass, tiling, job)
 
     most = most_of(step, job)
     width = step.reach.extent(tiling.width, most.width)
@@ -102,18 +116,65 @@ pub fn ScratchSizes.of(pass: Pass, tiling: Tiling, job: Job? = none) -> ScratchS
   ScratchSizes { buffers, lines }
 }
 
+// Each size is just what one of the steps needs.
+pub spec fn ScratchSizes.is_least(self, pass: Pass, tiling: Tiling, job: Job?) -> Bool {
+  require every step in pass.steps { knows(job, step) }
+
+  (every number, size in @buffers {
+    size == 0 or any at, used in pass.buffers {
+      used == number and size == part_size(pass.steps[at], tiling, job)
+    }
+  })
+    and (@lines.narrow == 0
+      or any step in pass.steps { @lines.narrow == line_sizes(step, tiling, job).narrow })
+    and (@lines.wide == 0
+      or any step in pass.steps { @lines.wide == line_sizes(step, tiling, job).wide })
+}
+
+// No job takes more buffers than were counted for the worst.
+pub proof fn jobs_take_no_more(pass: Pass, planned: Tiling, tiling: Tiling, job: Job) {
+  require can_do(pass.steps, job), tiling.width <= planned.width, tiling.height <= planned.height
+  require ScratchSizes.of(pass, planned).bytes() returns _
+
+  spec (small, large) = (ScratchSizes.of(pass, tiling, job), ScratchSizes.of(pass, planned))
+  claim small.buffers.sum() + 2 * small.lines.narrow + 4 * small.lines.wide <= large.bytes()
+
+  prove every step in pass.steps {
+    part_size(step, tiling, job) <= part_size(step, planned, none)
+      and line_sizes(step, planned, none).covers(line_sizes(step, tiling, job))
+  } by {
+    step_takes_no_more(step, planned, tiling, job)
+  }
+
+  prove every number, size in small.buffers { size <= large.buffers[number] }
+  prove small.buffers.sum() <= large.buffers.sum()
+}
+
+proof fn step_takes_no_more(step: Step, planned: Tiling, tiling: Tiling, job: Job) {
+  require tiling.width <= planned.width, tiling.height <= planned.height, step.sources.size > 0
+  require knows(job, step), job.need(step.stage, step.shape).fits_in(step.largest)
+  claim part_size(step, tiling, job) <= part_size(step, planned, none)
+  claim line_sizes(step, planned, none).covers(line_sizes(step, tiling, job))
+
+  spec (reach, most) = (step.reach, most_of(step, job))
+  prove reach.extent(tiling.width, most.width) <= reach.extent(planned.width, step.largest.width)
+  prove reach.extent(tiling.height, most.height)
+    <= reach.extent(planned.height, step.largest.height)
+}
+
 pub fn ScratchSizes.bytes(self) -> Int { @buffers.sum() + 2 * @lines.narrow + 4 * @lines.wide }
 
 // What a thread reuses for all of its tiles in one pass.
 pub data Scratch { buffers: List<List<u8>>, lines: Lines }
 
 // The buffers and the lines are large enough for every step, on any tile.
-pub spec fn Scratch.suits(self, pass: Pass, tiling: Tiling) -> Bool {
-  @buffers.size == pass.buffer_count
+pub spec fn Scratch.suits(self, pass: Pass, tiling: Tiling, job: Job) -> Bool {
+  can_do(pass.steps, job)
+    and @buffers.size == pass.buffer_count
     and (every at, number in pass.buffers {
-      part_size(pass.steps[at], tiling) <= @buffers[number].size
+      part_size(pass.steps[at], tiling, job) <= @buffers[number].size
     })
-    and every step in pass.steps { @lines.sizes().covers(line_sizes(step, tiling)) }
+    and every step in pass.steps { @lines.sizes().covers(line_sizes(step, tiling, job)) }
 }
 
 pub spec fn Scratch.bytes(self) -> Int {
@@ -125,7 +186,7 @@ pub fn Scratch.new(sizes: ScratchSizes) -> Scratch {
   claim every i, buffer in result.buffers { buffer.size == sizes.buffers[i] }
   claim result.lines.narrow.size == sizes.lines.narrow
     and result.lines.wide.size == sizes.lines.wide
-  claim if sizes.bytes() returns counted { result.bytes() == counted }
+  claim result.bytes() == sizes.buffers.sum() + 2 * sizes.lines.narrow + 4 * sizes.lines.wide
 
   Scratch {
     buffers: sizes.buffers.map(size => List.filled(size, u8(0))),
@@ -143,7 +204,7 @@ pub fn stored_size(passes: [Pass], i: Size) -> Size {
 // No stored stage has a number as high as this.
 pub fn stage_count(passes: [Pass]) -> Size { passes.last()?.stage else 0 }
 
-// How many bytes of a stage are stored once `count` passes have run.
+// The most bytes of a stage that are stored once `count` passes have run.
 pub spec fn kept_size(passes: [Pass], count: Int, stage: Int) -> Int {
   if count <= 0 or count > passes.size { return 0 }
   latest = passes[count - 1]
@@ -152,6 +213,18 @@ pub spec fn kept_size(passes: [Pass], count: Int, stage: Int) -> Int {
     latest.largest.sample_count()
   } else {
     kept_size(passes, count - 1, stage)
+  }
+}
+
+// Whether the stage is stored by then, and from a picture of this shape.
+pub spec fn is_kept(passes: [Pass], count: Int, stage: Int, shape: Shape) -> Bool {
+  if count <= 0 or count > passes.size { return false }
+  latest = passes[count - 1]
+  if latest.releases.any(released => released == stage) { return false }
+  if latest.stage == stage {
+    latest.shape == shape
+  } else {
+    is_kept(passes, count - 1, stage, shape)
   }
 }
 
@@ -191,7 +264,7 @@ pub fn stored_bytes(passes: [Pass]) -> List<Int> {
   totals
 }
 
-// Every whole picture that a pass reads is one of these inputs, or is still stored when it runs.
+// Every picture that a pass reads is one of these inputs, or is still stored when it runs.
 pub spec fn are_fed(passes: [Pass], inputs: [Shape]) -> Bool {
   every i, pass in passes {
     (i == passes.size - 1 or pass.stage < stage_count(passes))
@@ -205,8 +278,7 @@ pub spec fn are_fed(passes: [Pass], inputs: [Shape]) -> Bool {
 pub spec fn is_at_hand(passes: [Pass], i: Int, inputs: [Shape], source: Source) -> Bool {
   match source.place {
     :input(number) => number < inputs.size and inputs[number] == source.shape
-    :stored(stage) =>
-      stage < stage_count(passes) and kept_size(passes, i, stage) == source.shape.sample_count()
+    :stored(stage) => stage < stage_count(passes) and is_kept(passes, i, stage, source.shape)
     :step(_) => true
   }
 }
@@ -217,7 +289,9 @@ pub proof fn passes_are_fed(passes: [Pass], stages: [Stage], is_stored: [Bool], 
     takes_inputs(stages, inputs)
   claim are_fed(passes, inputs)
   claim if stages.last()?.origin is some(:filtered(_)) {
-    passes.size > 0 and passes[passes.size - 1].shape == stages[stages.size - 1].shape
+    passes.size > 0
+      and passes[passes.size - 1].shape == stages[stages.size - 1].shape
+      and passes[passes.size - 1].stage == stages.size - 1
   }
 
   prove every i, pass in passes {
@@ -242,7 +316,7 @@ proof fn stays_stored(passes: [Pass], made: Int, reader: Int, count: Int) {
     every i in 0..j { passes[i].stage < passes[j].stage }
   }
 
-  claim kept_size(passes, count, passes[made].stage) == passes[made].shape.sample_count()
+  claim is_kept(passes, count, passes[made].stage, passes[made].shape)
 
   if count > made + 1 { stays_stored(passes, made, reader, count - 1) }
 }

@@ -32,6 +32,7 @@ pub spec fn are_least(needs: [Region], stages: [Stage]) -> Bool {
   }
 }
 
+// The edges are numbered left, right, top and bottom.
 pub spec fn edge_of(region: Region, edge: Int) -> Int {
   match edge {
     0 => region.columns.start
@@ -41,7 +42,8 @@ pub spec fn edge_of(region: Region, edge: Int) -> Int {
   }
 }
 
-// The same two, partway through. These are for one stage, and its readers from `first` on.
+// The same two for one stage, partway through: for `count` of its sources, and for its readers from
+// `first` on.
 spec fn is_enough(needs: [Region?], stages: [Stage], index: Int, count: Int) -> Bool {
   require needs.size == stages.size, 0 <= index < stages.size
 
@@ -122,8 +124,12 @@ pub fn of_inputs(stages: [Stage], needs: [Region], input_count: Size) -> List<Re
   }
 
   claim every number, need in result {
-    if need is not none {
-      any stage in stages { stage.origin == :input(number) }
+    if need is some(held) {
+      every edge in 0..4 {
+        any index, stage in stages {
+          stage.origin == :input(number) and edge_of(held, edge) == edge_of(needs[index], edge)
+        }
+      }
     }
   }
 

@@ -1,6 +1,6 @@
 // Divides a graph into passes. A pass makes all that's needed of one picture, a tile at a time, and
 // recomputes for each tile the stages between that picture and the inputs or the stored stages.
-part buffers, halos
+part buffers, halos, proofs/pass
 
 import ./filter { Filter }
 import ./geometry { Reach, Region, Shape }
@@ -17,31 +17,38 @@ pub data Source { shape: Shape, place: Place }
 // The pictures that a pass can read. Stored ones are found by their stage's number.
 pub data Pictures { job: Job, stored: [List<u8>] }
 
-pub spec fn Pictures.has(self, place: Place, shape: Shape) -> Bool {
+// At least this part of the picture is there.
+pub spec fn Pictures.has(self, place: Place, shape: Shape, part: Region) -> Bool {
+  opaque
+
   match place {
-    :input(number) => @job.has_input(number, shape)
-    :stored(stage) => stage < @stored.size
-      and @job.has_need(stage, shape)
-      and @stored[stage].size == shape.cropped(@job.need(stage, shape)).sample_count()
+    :input(number) => @job.has_input(number, shape, part)
+    :stored(stage) => @has_stored(stage, shape) and @job.needs_all_of(stage, shape, part)
     :step(_) => false
   }
 }
 
+pub spec fn Pictures.has_stored(self, stage: Size, shape: Shape) -> Bool {
+  stage < @stored.size and @job.is_size_of(stage, shape, @stored[stage].size)
+}
+
 pub spec fn Pictures.feed(self, steps: [Step]) -> Bool {
-  every step in steps {
-    every source in step.sources { source.place is :step(_) or @has(source.place, source.shape) }
+  can_do(steps, @job) and every step in steps {
+    every source in step.sources {
+      if source.place is :stored(stage) { @has_stored(stage, source.shape) }
+    }
   }
 }
 
-pub fn Pictures.view(self, place: Place, shape: Shape) -> View {
-  proved require @has(place, shape)
-  claim result.shape == shape and result.is_sound()
+pub fn Pictures.view(self, place: Place, shape: Shape, part: ProofOnly<Region>) -> View {
+  proved require @has(place, shape, part)
+  claim result.shape == shape and result.region.covers(part) and result.is_sound()
   claim never panics
 
   match place {
-    :input(number) => @job.input(number, shape)
+    :input(number) => @job.input(number, shape, part)
     :stored(stage) => View { samples: @stored[stage], shape, region: @job.need(stage, shape) }
-    :step(_) => panic("a step doesn't make a whole picture")
+    :step(_) => panic("a step's result is in a tile buffer")
   }
 }
 
@@ -58,6 +65,8 @@ pub data Step {
 // Returns what the step makes for a tile. If its reach is whole, as where it's read at two scales,
 // that's all that the job needs of it.
 pub fn Step.region(self, tile: Region, job: Job) -> Region {
+  proved require job.has_need(@stage, @shape)
+
   if @reach.is_whole() { job.need(@stage, @shape) } else { @reach.region(tile, @shape) }
 }
 
@@ -104,17 +113,30 @@ pub type Pass {
   // The stored stages that no later pass reads.
   pub readonly releases: List<Size> = [],
 }
-  claim can_make(@steps, @shape)
+  claim can_make(@steps, @shape) and have_tight_halos(@steps)
+  claim @steps[@steps.size - 1].stage == @stage and @steps[@steps.size - 1].largest == @largest
   claim @buffers.size == @steps.size - 1 and every number in @buffers { number < @buffer_count }
+  claim @largest.channels == @shape.channels
   claim keeps_results(@steps, @buffers)
   claim if @pipeline is some(pipeline) {
     pipeline.shape() == @shape and pipeline.fetches_for(@steps)
   }
 
 // What the pass makes for a job, and the shape of the picture that holds that.
-pub fn Pass.need(self, job: Job) -> Region { job.need(@stage, @shape) }
+pub fn Pass.need(self, job: Job) -> Region {
+  proved require can_do(@steps, job)
+  claim result.is_part_of(@shape) and result.fits_in(@largest)
 
-pub fn Pass.target(self, job: Job) -> Shape { @shape.cropped(@need(job)) }
+  job.need(@stage, @shape)
+}
+
+pub fn Pass.target(self, job: Job) -> Shape {
+  proved require can_do(@steps, job)
+  claim result.sample_count() <= @largest.sample_count()
+  claim job.is_size_of(@stage, @shape, result.sample_count())
+
+  @shape.cropped(@need(job))
+}
 
 // No step's result is overwritten until all of its readers have run.
 pub spec fn keeps_results(steps: [Step], buffers: [Size]) -> Bool {
@@ -185,6 +207,7 @@ pub spec fn are_passes_for(passes: [Pass], stages: [Stage], is_stored: [Bool], c
       pass.stage < count
         and pass.shape == stages[pass.stage].shape
         and have_sources(pass.steps, stages, is_stored, pass.stage)
+        and are_from(pass.steps, stages)
     })
     and (every j in 0..passes.size {
       every i in 0..j { passes[i].stage < passes[j].stage }
@@ -285,7 +308,7 @@ pub fn pass_for(stages: [Stage], is_stored: [Bool], target: Size) -> Pass {
   claim result.stage == target
     and result.shape == stages[target].shape
     and result.releases.size == 0
-  claim have_sources(result.steps, stages, is_stored, target)
+  claim have_sources(result.steps, stages, is_stored, target) and are_from(result.steps, stages)
 
   steps = steps_for(stages, is_stored, target)
   (buffers, buffer_count) = buffers_for(steps)

@@ -1,8 +1,9 @@
 // A plan ties a graph's schedule to the pictures that it takes and makes.
 import ./geometry { Region, Shape }
-import ./graph { Graph, Node }
+import ./graph { Graph, Node, takes_inputs }
 import ./job { Job }
 import ./needs
+import ./pass
 import ./planner { Budget }
 import ./problem { Problem, WrongSize }
 import ./rectangle { Part, Rectangle }
@@ -28,8 +29,13 @@ pub type Plan {
     :passes(schedule) => schedule.bytes == @scratch_bytes
       and schedule.inputs == @inputs
       and schedule.passes.last()?.shape == @shape
-    :copy_input(number) => @inputs.get(number) == @shape
+      and @scope.output().origin is :filtered(_)
+      and schedule.is_for(@scope.stages)
+    :copy_input(number) =>
+      @inputs.get(number) == @shape and @scope.output().origin == :input(number)
   }
+  claim takes_inputs(@scope.stages, @inputs)
+  claim @scope.output().shape == @shape and @scope.largest == @largest_region
 
 // Plans how to make `output` within scratch_limit bytes, on at most this many threads. The planner
 // chooses the tile's width and height, unless `tile` gives them. Given the width and height of
@@ -47,6 +53,13 @@ pub fn Plan.new(
   }
 
   claim if succeeds { result.inputs == graph.inputs and result.keeps_to(threads) }
+
+  claim if succeeds {
+    (width, height) = largest_region else (output.shape.width, output.shape.height)
+    result.largest_region.width == min(width, output.shape.width)
+      and result.largest_region.height == min(height, output.shape.height)
+      and result.largest_region.channels == output.shape.channels
+  }
 
   // A call with nothing wrong in it can be refused only for its limit.
   spec is_tile_empty = tile is some((width, height)) and min(width, height) < 1
@@ -72,23 +85,23 @@ pub fn Plan.new(
     }),
   }
 
-  index = graph.index_of(output)
   scope = Scope(graph, output, largest)
   schedule = planner.schedule(graph.inputs, scope.stages, budget)
-  scratch_bytes = schedule.bytes
-  work = match graph.stages[index].origin {
+  Plan.of(scope, schedule)
+}
+
+internal fn Plan.of(take scope: Scope, take schedule: Schedule) -> Plan {
+  proved require takes_inputs(scope.stages, schedule.inputs) and schedule.is_for(scope.stages)
+
+  (inputs, scratch_bytes) = (schedule.inputs, schedule.bytes)
+  output = scope.stages[scope.stages.size - 1]
+  (shape, largest_region) = (output.shape, scope.largest)
+  work = match output.origin {
     :input(number) => Work.copy_input(number)
     :filtered(_) => :passes(schedule)
   }
 
-  Plan {
-    inputs: graph.inputs,
-    scope,
-    work,
-    shape: output.shape,
-    largest_region: largest,
-    scratch_bytes,
-  }
+  Plan { inputs, scope, work, shape, largest_region, scratch_bytes }
 }
 
 fn cut_to(output: Shape, size: (Int, Int)?) -> Shape fails Problem {
@@ -184,6 +197,11 @@ fn Plan.check(self, inputs: [[u8]]) fails Problem {
 // Returns the rectangle of each input that a region of the output needs, or none for an input that
 // the output doesn't depend on.
 pub fn Plan.needs(self, region: Rectangle) -> List<Rectangle?> fails Problem {
+  claim succeeds == @can_make(region)
+  claim if succeeds { result.size == @inputs.size }
+  claim never panics
+  claim terminates
+
   needed = @stage_needs(region)
   needs.of_inputs(@scope.stages, needed, @inputs.size).map(need => need.map(Rectangle.of))
 }
@@ -191,6 +209,15 @@ pub fn Plan.needs(self, region: Rectangle) -> List<Rectangle?> fails Problem {
 // Returns the samples of a region of the output. It takes a part of each of the graph's inputs, in
 // order, which has to cover what `needs` gives. The part of an input that needs none is ignored.
 pub fn Plan.run_region(self, region: Rectangle, parts: [Part]) -> List<u8> fails Problem {
+  claim succeeds == @accepts_parts(region, parts)
+  claim if @needs(region) returns asked { succeeds == cover(parts, @inputs, asked) }
+  claim if succeeds {
+    result.size == region.width * region.height * @shape.channels
+  }
+
+  claim never panics
+  claim terminates
+
   needed = @stage_needs(region)
   @check_parts(parts, needed)
   var output = List.filled(region.sample_count(@shape), u8(0))
@@ -201,6 +228,13 @@ pub fn Plan.run_region(self, region: Rectangle, parts: [Part]) -> List<u8> fails
 // The same, but it overwrites a picture of the region's size that the caller already has.
 pub fn Plan.run_region_into(self, region: Rectangle, parts: [Part], edit output: [u8])
     fails Problem {
+  claim succeeds
+    == (@accepts_parts(region, parts)
+      and output.size == region.width * region.height * @shape.channels)
+  claim if fails { output == old output }
+  claim never panics
+  claim terminates
+
   needed = @stage_needs(region)
   @check_parts(parts, needed)
   expected = region.sample_count(@shape)
@@ -212,13 +246,57 @@ pub fn Plan.run_region_into(self, region: Rectangle, parts: [Part], edit output:
 }
 
 fn Plan.make(self, region: Region, job: Job, edit output: [u8]) {
+  proved require job.suits(@scope.stages) and job.need(@scope.stages.size - 1, @shape) == region
+  proved require output.size == @shape.cropped(region).sample_count()
+  claim never panics
+  claim terminates
+
   match @work {
-    :passes(schedule) => schedule.run(job, edit output)
-    :copy_input(number) => job.input(number, @shape).copy_to(region, edit output)
+    :passes(schedule) => {
+      prove every made in schedule.passes { pass.can_do(made.steps, job) } by {
+        pass.suitable_job_can_be_done(made.steps, @scope.stages, job)
+      }
+
+      prove schedule.passes[schedule.passes.size - 1].need(job) == region
+      schedule.run(job, edit output)
+    }
+    :copy_input(number) =>
+      job.input(number, @shape, proof_only(region)).copy_to(region, edit output)
   }
 }
 
+spec fn Plan.can_make(self, region: Rectangle) -> Bool {
+  1 <= region.width <= @largest_region.width
+    and 1 <= region.height <= @largest_region.height
+    and 0 <= region.left <= @shape.width - region.width
+    and 0 <= region.top <= @shape.height - region.height
+}
+
+spec fn Plan.accepts_parts(self, region: Rectangle, parts: [Part]) -> Bool {
+  @can_make(region) and @are_served(parts, @scope.needs(region.region()))
+}
+
+// The same, by the rectangles that a caller is told.
+spec fn cover(parts: [Part], inputs: [Shape], asked: [Rectangle?]) -> Bool {
+  parts.size == inputs.size and every i, input in inputs {
+    if asked.get(i) is some(some(need)) {
+      need.is_inside(input) and parts[i].serves(input, need.region())
+    }
+  }
+}
+
+spec fn Plan.are_served(self, parts: [Part], needed: [Region]) -> Bool {
+  require needed.size == @scope.stages.size
+
+  parts.size == @inputs.size
+    and every i, need in needs.of_inputs(@scope.stages, needed, @inputs.size) {
+      if need is some(region) { parts[i].serves(@inputs[i], region) }
+    }
+}
+
 fn Plan.stage_needs(self, region: Rectangle) -> List<Region> fails Problem {
+  claim succeeds == @can_make(region)
+
   if region.width < 1 or region.height < 1 { fail :empty_region }
   if not region.is_inside(@shape) { fail :region_outside(@shape) }
   if region.width > @largest_region.width or region.height > @largest_region.height {
@@ -229,6 +307,9 @@ fn Plan.stage_needs(self, region: Rectangle) -> List<Region> fails Problem {
 }
 
 fn Plan.check_parts(self, parts: [Part], needed: [Region]) fails Problem {
+  proved require needed.size == @scope.stages.size
+  claim succeeds == @are_served(parts, needed)
+
   if parts.size != @inputs.size {
     fail :wrong_input_count(WrongSize { expected: @inputs.size, given: parts.size })
   }
@@ -239,6 +320,8 @@ fn Plan.check_parts(self, parts: [Part], needed: [Region]) fails Problem {
 }
 
 fn check_part(part: Part, number: Size, input: Shape, need: Region) fails Problem {
+  claim succeeds == part.serves(input, need)
+
   if not part.rectangle.is_inside(input) { fail :part_outside(number, input) }
   if not part.rectangle.region().covers(need) { fail :part_too_small(number, Rectangle.of(need)) }
   expected = part.rectangle.sample_count(input)

@@ -18,11 +18,7 @@ type Goal = quickest(Budget) | leanest(TileSize?)
 // The stages have to be in the order that they're made, with the output last.
 pub fn schedule(inputs: [Shape], stages: [Stage], budget: Budget) -> Schedule fails Problem {
   proved require is_well_formed(stages) and takes_inputs(stages, inputs)
-  claim if succeeds { result.inputs == inputs }
-  claim if succeeds and stages.last()?.origin is some(:filtered(_)) {
-    result.passes.last()?.shape == stages.last()?.shape
-  }
-
+  claim if succeeds { result.inputs == inputs and result.is_for(stages) }
   claim if succeeds { 0 <= result.bytes <= budget.bytes }
   claim if succeeds {
     every chosen in result.tilings { chosen.threads <= budget.threads }

@@ -11,9 +11,14 @@ Rectangle is Shown {
 // A rectangle of an input, and its samples, which are laid out as a picture of that size.
 pub data Part { rectangle: Rectangle, samples: [u8] }
 
-internal spec fn Part.is_part_of(self, shape: Shape) -> Bool {
-  @rectangle.is_inside(shape)
-    and @samples.size == @rectangle.width * @rectangle.height * shape.channels
+// It's inside an input of this shape, covers what's needed of that, and has the right samples.
+internal spec fn Part.serves(self, shape: Shape, need: Region) -> Bool {
+  Rectangle { left, top, width, height } = @rectangle
+  0 <= left <= need.columns.start
+    and need.columns.end <= left + width <= shape.width
+    and 0 <= top <= need.rows.start
+    and need.rows.end <= top + height <= shape.height
+    and @samples.size == width * height * shape.channels
 }
 
 pub fn Rectangle.new(left: Int, top: Int, width: Int, height: Int) -> Rectangle {

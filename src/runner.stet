@@ -4,9 +4,13 @@ part buffered
 import ./facts { holds }
 import ./filter { LineSizes, Lines }
 import ./geometry { Region, Shape, Side, Span }
+import ./graph { Stage }
 import ./job { Job }
 import ./memory { Scratch, ScratchSizes, Tiling }
-import ./pass { Pass, Pictures, Source, Step, halos_cover_every_step }
+import ./pass {
+  Pass, Pictures, Source, Step, are_from, can_do, pictures_cover_every_fetch,
+  sources_cover_every_step, step_stays_in_its_need,
+}
 import ./stream/flow
 import ./stream/pipeline { Pipeline }
 import ./view { Layout, View }
@@ -30,6 +34,16 @@ pub spec fn fits(passes: [Pass], i: Size, tiling: Tiling, bytes: Int) -> Bool {
         + memory.stored_size(passes, i)
         + tiling.threads * memory.thread_bytes(passes[i], tiling)
       <= bytes
+}
+
+// Its passes make these stages, and the last one makes the output, unless that's an input.
+pub spec fn Schedule.is_for(self, stages: [Stage]) -> Bool {
+  (every pass in @passes { are_from(pass.steps, stages) })
+    and if stages.last()?.origin is some(:filtered(_)) {
+      @passes.last()?.shape == stages.last()?.shape and @passes.last()?.stage == stages.size - 1
+    } else {
+      true
+    }
 }
 
 pub fn Schedule.new(
@@ -58,17 +72,25 @@ pub fn Schedule.new(
 
 // The output, like each stored picture, holds just what the job needs of its stage.
 pub fn Schedule.run(self, job: Job, edit output: [u8]) {
+  proved require every pass in @passes { can_do(pass.steps, job) }
+  proved require @passes.size > 0
+    and @passes[@passes.size - 1].target(job).sample_count() == output.size
   claim never panics
   claim terminates
 
   var stored = List<List<u8>>.filled(memory.stage_count(@passes), [])
   for i, pass in @passes {
     invariant stored.size == memory.stage_count(@passes)
-    invariant every stage, picture in stored { picture.size == memory.kept_size(@passes, i, stage) }
+    invariant every stage, picture in stored { picture.size <= memory.kept_size(@passes, i, stage) }
+    invariant every stage, picture in stored {
+      every shape: Shape {
+        if memory.is_kept(@passes, i, stage, shape) { job.is_size_of(stage, shape, picture.size) }
+      }
+    }
 
     // This is what's really left of the plan's bytes, beside the pictures that are stored.
     spec room = @bytes - stored.sum(picture => Int(picture.size))
-    prove room == @bytes - memory.kept_bytes(@passes, i)
+    prove room >= @bytes - memory.kept_bytes(@passes, i)
     prove (Pictures { job, stored }).feed(pass.steps)
     prove fits(@passes, i, @tilings[i], @bytes)
     if i == @passes.size - 1 {
@@ -121,8 +143,8 @@ fn run_pass(
   room: ProofOnly<Room>,
   edit picture: [u8],
 ) {
-  require picture.size == pass.target(pictures.job).sample_count()
   proved require pictures.feed(pass.steps)
+  proved require picture.size == pass.target(pictures.job).sample_count()
   proved require room.has_buffers_for(pass, tiling)
 
   (need, target) = (pass.need(pictures.job), pass.target(pictures.job))
@@ -134,28 +156,30 @@ fn run_pass(
   holds(proof_only(picture.size <= tiling.threads * band_size))
   picture.parallel_chunks(band_size, (start, edit band) => {
     rows = rows_of_band(target, band_height, start, band.size).moved(need.rows.start)
-    make_band(pass, tiling.cut_to(target), Region { ..need, rows }, pictures, room, edit band)
+    make_band(pass, tiling, Region { ..need, rows }, pictures, room, edit band)
   })
 }
 
 fn make_band(
   pass: Pass,
-  tiling: Tiling,
+  planned: Tiling,
   area: Region,
   pictures: Pictures,
   room: ProofOnly<Room>,
   edit band: [u8],
 ) {
   proved require pictures.feed(pass.steps)
-  proved require area.is_part_of(pass.shape)
+  proved require pass.has_tile(area, pictures.job)
     and band.size == pass.shape.cropped(area).sample_count()
-  proved require room.has_buffers_for(pass, tiling)
+  proved require room.has_buffers_for(pass, planned)
 
+  tiling = planned.cut_to(pass.target(pictures.job))
   if tiling.method is not :buffered and pass.pipeline is some(pipeline) {
     var scratch = flow.Scratch(pipeline, tiling.capacity(pass))
     holds(proof_only(tiling.threads * scratch.bytes() <= room.bytes))
     stream_band(pass, tiling, pipeline, area, pictures, edit scratch, edit band)
   } else {
+    proof memory.jobs_take_no_more(pass, planned, tiling, pictures.job)
     var scratch = Scratch(ScratchSizes.of(pass, tiling, pictures.job))
     holds(proof_only(tiling.threads * scratch.bytes() <= room.bytes))
     run_band(pass, tiling, area, pictures, edit scratch, edit band)
@@ -186,8 +210,8 @@ fn stream_band(
   edit scratch: flow.Scratch,
   edit band: [u8],
 ) {
-  proved require flow.is_fed(pipeline, pictures)
-  proved require area.is_part_of(pass.shape) and pipeline.shape() == pass.shape
+  proved require pictures.feed(pass.steps) and identical(pass.pipeline, some(pipeline))
+  proved require pass.has_tile(area, pictures.job) and pipeline.shape() == pass.shape
   proved require band.size == pass.shape.cropped(area).sample_count()
   proved require scratch.suits(pipeline) and scratch.capacity == tiling.capacity(pass)
   claim never panics
@@ -195,6 +219,7 @@ fn stream_band(
 
   target = pass.shape.cropped(area)
   each_tile(area, target, tiling, (tile, corner) => {
+    proof pictures_cover_every_fetch(pass, pictures, tile)
     flow.run_tile(pipeline, tile, pictures, target, edit scratch, edit band[corner..])
   })
 }
@@ -208,9 +233,9 @@ fn run_band(
   edit band: [u8],
 ) {
   proved require pictures.feed(pass.steps)
-  proved require area.is_part_of(pass.shape)
+  proved require pass.has_tile(area, pictures.job)
     and band.size == pass.shape.cropped(area).sample_count()
-  proved require scratch.suits(pass, tiling)
+  proved require scratch.suits(pass, tiling, pictures.job)
   claim never panics
   claim never allocates
 

@@ -1,10 +1,10 @@
 import random
 import sim
-import ./by_hand
 import ./geometry { Channels }
 import ./graph { Graph, Node }
 import ./memory { Method }
 import ./order
+import ./scope { Scope }
 import /testing/chains
 import /testing/plain
 import /testing/regions
@@ -54,7 +54,7 @@ test "so does a graph of filters from all over their ranges" (
   var rng = random.new(seed)
   photo = plain.noise(width, 1 + height / 2, channels, seed)
   chain = chains.any_chain(photo, 1 + rng.below(5), seed, chains.every_path)
-  expect tilings.gives_plain_pixels(chain, tilings.any_schedule(chain, edit rng))
+  expect tilings.gives_plain_pixels(chain, tilings.any_plan(chain, edit rng).plan)
 }
 
 test "any region has the plain pixels, from any parts, with any tiles, threads and stored stages" (
@@ -123,7 +123,7 @@ fn any_chain(seed: u64) -> chains.Chain {
 test "any schedule allocates just what's counted, beside its lists' headers" (seed: u64) {
   var rng = random.new(seed)
   chain = any_chain(seed)
-  schedule = tilings.any_schedule(chain, edit rng)
+  schedule = tilings.any_plan(chain, edit rng).schedule
   (passes, inputs) = (schedule.passes, chain.input_samples())
   var counted = passes[..passes.size - 1].sum(pass => Int(pass.shape.sample_count()))
   var lists = memory.stage_count(passes)
@@ -146,8 +146,9 @@ test "a region stores just what it needs, and its threads take no more than is c
 ) {
   var rng = random.new(seed)
   for chain in [any_chain(seed), chains.two_scale_chain(seed)] {
-    (schedule, region) = tilings.any_region_schedule(chain, edit rng)
-    (passes, needs) = (schedule.passes, by_hand.needs_of(chain.graph, chain.output().node, region))
+    (made, region) = tilings.any_region_plan(chain, edit rng)
+    (schedule, node) = (made.schedule, chain.output().node)
+    (passes, needs) = (schedule.passes, Scope(chain.graph, node, node.shape).needs(region.region()))
     sizes = passes.map(pass => Int(pass.shape.cropped(needs[pass.stage]).sample_count()))
     stored = sizes[..passes.size - 1].sum()
     var counted = stored, lists = memory.stage_count(passes)
@@ -166,7 +167,7 @@ test "a region stores just what it needs, and its threads take no more than is c
 
 test "a stored stage is counted from the pass that makes it to the last that reads it" (seed: u64) {
   var rng = random.new(seed)
-  passes = tilings.any_schedule(any_chain(seed), edit rng).passes
+  passes = tilings.any_plan(any_chain(seed), edit rng).schedule.passes
   expected = List.filled_by(passes.size, now => {
     var bytes = 0
     for maker in passes[..min(now + 1, passes.size - 1)] {

@@ -56,6 +56,10 @@ pub inline fn View.row(self, columns: Span, y: Int) -> [u8] {
 
 // Copies a region into a picture of its own size.
 pub fn View.copy_to(self, region: Region, edit out: [u8]) {
+  proved require @is_sound() and @region.covers(region)
+  proved require out.size == region.rows.size() * (region.columns.size() * @shape.channels)
+  claim never panics
+
   if region == @region { return out.copy_from(@samples[..out.size]) }
   row_size = region.columns.size() * @shape.channels
   layout = Layout { region, row_size, stride: row_size }

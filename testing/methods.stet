@@ -2,7 +2,7 @@
 // too large for those. test/built.sh runs this as an optimized build, on real threads. Given a
 // number, it tries just that many random graphs of each kind.
 import random
-import /src/by_hand
+import /src/by_hand { Handmade }
 import /src/geometry { Shape }
 import /src/graph { Graph, Node }
 import /src/memory { Method, Tiling }
@@ -31,9 +31,8 @@ fn any_node(edit graph: Graph, nodes: [Node], edit rng: random.Rng) -> Node {
 
 fn output_of(graph: Graph, output: Node, tiling: Tiling, samples: [u8]) -> List<u8> {
   var pixels = List.filled(output.shape.sample_count(), u8(77))
-  by_hand
-    .schedule(graph, output, output.shape, _ => false, _ => tiling)
-    .run(:whole([samples]), edit pixels)
+  made = Handmade(graph, output, output.shape, _ => false, _ => tiling)
+  made.plan.run_into([samples], edit pixels)
   pixels
 }
 
@@ -73,7 +72,9 @@ fn any_chain_is_plain(seed: u64) -> Bool {
   photo = plain.noise(1 + rng.below(330), 1 + rng.below(130), 1 + rng.below(4), seed)
   chain = chains.any_chain(photo, 1 + rng.below(8), seed, chains.every_path)
   for _ in 0..4 {
-    if not tilings.gives_plain_pixels(chain, tilings.any_schedule(chain, edit rng)) { return false }
+    if not tilings.gives_plain_pixels(chain, tilings.any_plan(chain, edit rng).plan) {
+      return false
+    }
   }
 
   tilings.gives_any_regions(chain, edit rng)

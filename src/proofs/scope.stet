@@ -32,7 +32,9 @@ spec fn is_passed_on(spreads: [Spread?], stage: Stage, index: Int, count: Int) -
 
 spec fn differ_in_largest(after: [Stage], before: [Stage]) -> Bool {
   after.size == before.size and every index, stage in after {
-    stage.is_like(before[index]) and stage.sources == before[index].sources
+    stage.is_like(before[index])
+      and stage.largest.channels == stage.shape.channels
+      and stage.sources == before[index].sources
   }
 }
 

@@ -5,7 +5,7 @@ import ../view { View }
 import ./blur_rows
 import ./box_rows
 import ./mix_rows { Mixer }
-import ./pipeline { Capacity, Pipeline, Station, rings_fit }
+import ./pipeline { Capacity, Pipeline, Station, lines_grow, rings_grow, rings_fit }
 import ./planes
 import ./ring { Batch, Lookahead, Window, batch_rows, overread }
 import ./progress { Progress, Timing, progress_bytes }
@@ -58,18 +58,29 @@ pub fn scratch_bytes(pipeline: Pipeline, capacity: Capacity) -> Size {
 }
 
 pub fn Scratch.new(pipeline: Pipeline, capacity: Capacity) -> Scratch {
-  proved require scratch_bytes(pipeline, capacity) returns _
   claim never panics
   claim result.suits(pipeline) and result.capacity == capacity
   claim result.bytes() == scratch_bytes(pipeline, capacity)
 
+  // That's no more than was counted for a larger tile.
+  claim every planned: Capacity {
+    if planned.includes(capacity) and scratch_bytes(pipeline, planned) returns counted {
+      result.bytes() <= counted
+    }
+  } by {
+    rings_grow(pipeline, capacity, planned)
+    lines_grow(pipeline, capacity, planned)
+  }
+
+  proof rings_fit(pipeline, capacity)
   var progress = List<Progress>(), size: Size = 0
   progress.reserve_exact(pipeline.stations.size)
   for index, station in pipeline.stations {
     invariant progress.size == index and have_rings(progress, pipeline.stations, capacity, size)
     invariant size == pipeline.stations[..index].sum(done => Int(done.ring(capacity).end))
 
-    prove size + station.ring(capacity).end <= scratch_bytes(pipeline, capacity)
+    prove size + station.ring(capacity).end
+      <= pipeline.stations.sum(other => Int(other.ring(capacity).end))
     ring = station.ring(capacity).moved(size)
     progress.push(Progress { ring, region: Region.whole(station.shape) })
     size = ring.end
@@ -86,10 +97,15 @@ pub fn Scratch.new(pipeline: Pipeline, capacity: Capacity) -> Scratch {
   }
 }
 
-pub spec fn is_fed(pipeline: Pipeline, pictures: Pictures) -> Bool {
+pub spec fn is_fed(pipeline: Pipeline, pictures: Pictures, tile: Region) -> Bool {
   every station in pipeline.stations {
-    if station.work is :fetch(place) { pictures.has(place, station.shape) }
+    can_fetch(station, station.reach.region(tile, station.shape), pictures)
   }
+}
+
+spec fn can_fetch(station: Station, part: Region, pictures: Pictures) -> Bool {
+  :fetch(place) = station.work else return true
+  pictures.has(place, station.shape, part)
 }
 
 // `out` starts at the tile's first pixel, in a picture that has the shape `target`.
@@ -101,7 +117,7 @@ pub fn run_tile(
   edit scratch: Scratch,
   edit out: [u8],
 ) {
-  proved require is_fed(pipeline, pictures)
+  proved require is_fed(pipeline, pictures, tile)
   proved require scratch.suits(pipeline) and scratch.capacity.takes(tile, pipeline.shape())
   proved require out.size >= tile.stretch(target) and target.channels == pipeline.shape().channels
   claim scratch.suits(pipeline) and scratch.capacity == old scratch.capacity
@@ -125,7 +141,7 @@ fn sweep(
   edit scratch: Scratch,
   edit out: [u8],
 ) {
-  proved require is_fed(pipeline, pictures)
+  proved require is_fed(pipeline, pictures, tile)
   proved require scratch.suits(pipeline) and scratch.capacity.takes(tile, pipeline.shape())
   proved require out.size >= tile.stretch(target) and target.channels == pipeline.shape().channels
   proved require scratch.channels.end <= pipeline.shape().channels
@@ -178,15 +194,16 @@ spec fn Scratch.has_ring(self, station: Station, own: Progress) -> Bool {
 }
 
 fn Scratch.make_batch(edit self, pipeline: Pipeline, index: Size, pictures: Pictures) {
-  proved require is_fed(pipeline, pictures)
   proved require @suits(pipeline) and @channels.end <= pipeline.shape().channels
   proved require progress.can_make_batch(@progress, pipeline.stations, @capacity, index)
+  proved require can_fetch(pipeline.stations[0], @progress[0].region, pictures)
+  proved require can_fetch(pipeline.stations[index], @progress[index].region, pictures)
   claim never panics
 
   (station, own) = (pipeline.stations[index], @progress[index])
   (columns, ring) = (own.region.columns, own.ring)
   if station.work is :fetch(place) {
-    return @fetch(pictures.view(place, station.shape), station, own)
+    return @fetch(pictures.view(place, station.shape, proof_only(own.region)), station, own)
   }
 
   var batch = Batch {
@@ -301,7 +318,7 @@ fn lookahead(
   plane_count: Channels,
   width: Side,
 ) -> Lookahead {
-  proved require is_fed(pipeline, pictures)
+  proved require can_fetch(pipeline.stations[0], first.region, pictures)
   proved require first.region.is_part_of(pipeline.stations[0].shape)
     and 0 <= part < pipeline.shares * plane_count
   claim never panics
@@ -310,7 +327,7 @@ fn lookahead(
   :fetch(place) = station.work else panic("the first station has nothing to read but a picture")
   if first.is_done() { return Lookahead {} }
   size = (columns.size() * station.shape.channels).ceil_div(pipeline.shares * plane_count)
-  picture = pictures.view(place, station.shape)
+  picture = pictures.view(place, station.shape, proof_only(first.region))
   row = picture.starting_at(columns, max(first.y, first.region.rows.start))
   Lookahead {
     samples: row[min(part * size, row.size)..],

@@ -12,6 +12,10 @@ pub spec fn Capacity.takes(self, tile: Region, shape: Shape) -> Bool {
     and (@planes == 1 or @planes == shape.channels)
 }
 
+pub spec fn Capacity.includes(self, other: Capacity) -> Bool {
+  @width >= other.width and @height >= other.height and @planes >= other.planes
+}
+
 // Where a station's ring is among a thread's samples. It has a plane for each channel that goes
 // through, which has `slots` rows that are `pitch` apart. `first` is the first column of the first
 // of those. Before the rows, some filters have a state for each plane.
@@ -103,23 +107,31 @@ pub fn most_ring_bytes(stations: [Station]) -> i128 {
 pub proof fn rings_fit(pipeline: Pipeline, capacity: Capacity) {
   claim pipeline.stations.sum(station => Int(station.ring(capacity).end)) <= max_ring_bytes
 
-  prove every station in pipeline.stations {
-    station.ring(capacity).end <= station.ring(largest_capacity).end
+  rings_grow(pipeline, capacity, largest_capacity)
+}
+
+pub proof fn rings_grow(pipeline: Pipeline, capacity: Capacity, larger: Capacity) {
+  require larger.includes(capacity)
+  claim every station in pipeline.stations {
+    station.ring(capacity).end <= station.ring(larger).end
   } by {
-    ring_grows(station, capacity)
+    ring_grows(station, capacity, larger)
   }
 }
 
 // No part of a ring is smaller for a larger tile.
-proof fn ring_grows(station: Station, capacity: Capacity) {
-  claim station.ring(capacity).end <= station.ring(largest_capacity).end
+proof fn ring_grows(station: Station, capacity: Capacity, larger: Capacity) {
+  require larger.includes(capacity)
+  claim station.ring(capacity).end <= station.ring(larger).end
 
-  spec (small, large) = (station.ring(capacity), station.ring(largest_capacity))
-  prove station.widest(capacity) <= station.widest(largest_capacity)
+  spec (small, large) = (station.ring(capacity), station.ring(larger))
+  prove station.widest(capacity) <= station.widest(larger)
   prove small.state_size <= large.state_size
   prove small.slots <= large.slots
   prove small.pitch <= large.pitch
   prove small.slots * small.pitch <= large.slots * large.pitch
+  prove capacity.planes * small.state_size <= larger.planes * large.state_size
+  prove capacity.planes * (small.slots * small.pitch) <= larger.planes * (large.slots * large.pitch)
 }
 
 pub fn Ring.moved(self, distance: Size) -> Ring {
@@ -146,10 +158,12 @@ pub spec fn Pipeline.fits_lines(
 pub fn Pipeline.line_sizes(self, capacity: Capacity) -> LineSizes {
   claim @fits_lines(capacity, @stations.size, result.bytes, result.sums)
   claim max(result.bytes, result.sums) <= 1 << 32
+  claim @uses_all_of(capacity, result)
 
   var sizes = LineSizes {}
   for index, station in @stations {
     invariant @fits_lines(capacity, index, sizes.bytes, sizes.sums)
+      and @uses_all_of(capacity, sizes)
 
     width = station.widest(capacity)
     sizes.bytes = max(sizes.bytes, station.line_size(width))
@@ -157,4 +171,26 @@ pub fn Pipeline.line_sizes(self, capacity: Capacity) -> LineSizes {
   }
 
   sizes
+}
+
+pub spec fn Pipeline.uses_all_of(self, capacity: Capacity, sizes: LineSizes) -> Bool {
+  (sizes.bytes == 0
+      or any station in @stations { station.line_size(station.widest(capacity)) == sizes.bytes })
+    and (sizes.sums == 0 or any station in @stations {
+      station.sums_size(station.widest(capacity), @stations) == sizes.sums
+    })
+}
+
+pub proof fn lines_grow(pipeline: Pipeline, capacity: Capacity, larger: Capacity) {
+  require larger.includes(capacity)
+  claim pipeline.line_sizes(capacity).bytes <= pipeline.line_sizes(larger).bytes
+  claim pipeline.line_sizes(capacity).sums <= pipeline.line_sizes(larger).sums
+
+  prove every station in pipeline.stations {
+    station.line_size(station.widest(capacity)) <= station.line_size(station.widest(larger))
+      and station.sums_size(station.widest(capacity), pipeline.stations)
+        <= station.sums_size(station.widest(larger), pipeline.stations)
+  } by {
+    prove station.widest(capacity) <= station.widest(larger)
+  }
 }

@@ -97,7 +97,7 @@ proof fn sources_fit(steps: [Step], at: Size, source: Source) {
   )
 }
 
-// Returns the station that a step gets this source from. A whole picture is fetched once for all of
+// Returns the station that a step gets this source from. A picture is fetched once for all of
 // the steps that need it at one scale.
 fn source_for(
   step: Step,
@@ -115,10 +115,12 @@ fn source_for(
 
   claim are_linked(stations, shape) and result < stations.size and stations[result].feeds(step)
   claim only_fetches_grow(old stations, stations)
-  claim every added in (old stations).size..stations.size {
-    stations[added].work == :fetch(source.place)
-      and stations[added].shape == source.shape
-      and not source.place is :step(_)
+  claim every index, station in stations {
+    (index < (old stations).size and station.reach == (old stations)[index].reach)
+      or (station.work == :fetch(source.place)
+        and station.shape == source.shape
+        and station.reach == step.source_reach()
+        and not source.place is :step(_))
   }
 
   if source.place is :step(at) { return writers[at] }
@@ -185,6 +187,8 @@ fn absorb_blend(
   proved require first < stations.size and stations[first].feeds(step)
   proved require second < stations.size and stations[second].feeds(step)
   claim are_linked(stations, shape) and only_fetches_grow(old stations, stations)
+  claim stations.size == (old stations).size
+    and every index, station in stations { station.reach == (old stations)[index].reach }
   claim if result { stations[stations.size - 1].makes(step) }
 
   latest = stations.size - 1

@@ -36,7 +36,7 @@ pub data Link { index: Size, footprint: Reach = geometry.same_pixels, oldest: In
 
 pub type RowCount = Size where it >= batch_rows
 
-// One or two steps of the pass, or the copying in of a whole picture that it reads.
+// One or two steps of the pass, or the copying in of a picture that it reads.
 pub data Station {
   work: Work,
   mix: Mix = mix_rows.no_mix,
@@ -65,12 +65,14 @@ pub spec fn Pipeline.shape(self) -> Shape { @stations[@stations.size - 1].shape 
 
 pub spec fn Pipeline.fetches_for(self, steps: [Step]) -> Bool { fetch_for(@stations, steps) }
 
-// The stations fetch only whole pictures that the steps read.
+// The stations fetch only pictures that the steps read, and only as far as one of those does.
 pub spec fn fetch_for(stations: [Station], steps: [Step]) -> Bool {
   every station in stations {
     if station.work is :fetch(place) {
-      not place is :step(_)
-        and any step in steps { step.sources.has(Source { shape: station.shape, place }) }
+      not place is :step(_) and not station.reach.is_whole() and any step in steps {
+        step.sources.has(Source { shape: station.shape, place })
+          and step.source_reach() == station.reach
+      }
     }
   }
 }
