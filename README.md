@@ -132,12 +132,14 @@ bench/strips.stet makes the batch in full-width strips of 1,024 rows, on plans f
 Planning takes about 0.2 ms for ten filters, 25 ms for a hundred, half a second for 300 and 5 s for 1,000. Many long branches are worse: refusing 400 such filters took 2 s, and 2,400 took 13 minutes.
 
 ## What's proved, and what isn't
-**Proved about a run,** for every graph, tile size, thread count and method:
+***Proved about a run,** of the whole output or a region, for every graph, tile size, thread count and method:
 - It never panics, and it always ends. Running out of memory is outside the proof.
-- `run` and `run_into` fail exactly when a picture has the wrong size or the number of inputs is wrong, and `run_into` then leaves the output alone.
+- `run` and `run_into` fail exactly when the plan is for less than the whole output, a picture has the wrong size or the number of inputs is wrong, and `run_into` then leaves the output alone.
+- `needs`, `run_region` and `run_region_into` fail exactly when one of their refusals above applies, and the last then leaves the output alone. So parts that cover what `needs` gave are always accepted. Which refusal you get is only tested.
+- At each stage and input, a region's rectangle is the smallest that holds its readers' footprints. Wherever the region is, that's no larger than the plan allowed for.
 - During each pass, the stored pictures and every thread's buffers, rings and lines add up to no more than `scratch_bytes`. That's about the lengths of the lists that the run makes. How many bytes the runtime takes for those is only tested.
 - Working through a band's tiles allocates nothing.
-- All through the graph, a tile's halo covers the footprint of each filter that reads it. A stored stage is kept until its last reader has run, and so is a tile buffer.
+- All through the graph, a tile's halo covers the footprint of each filter that reads it, and so do the parts and the stored stages. A stored stage is kept until its last reader has run, and so is a tile buffer.
 - Each buffer, ring and line is large enough for any tile, and no two rings overlap.
 - When a streamed filter asks for a row of its footprint, that row has been made and is still in its source's ring, in the slot that it was written to. The filters also load whole blocks, and a narrow blur spare rows, beyond the footprint. That those don't affect a result is only tested.
 
@@ -148,14 +150,16 @@ Planning takes about 0.2 ms for ten filters, 25 ms for a hundred, half a second 
 
 **Proved about graphs and planning:**
 - A graph accepts a call exactly when its sizes and settings are in the ranges above and its nodes are the graph's own, as told by a hash. A refused call leaves it as it was, and one that's accepted adds just the input or the filter that you asked for.
-- `Plan` refuses a node from another graph, an empty tile or fewer than one thread. Any other call is refused only for its limit.
+- `Plan` refuses a node from another graph, an empty tile or largest region, or fewer than one thread. Any other call is refused only for its limit.
 - A plan's `scratch_bytes` is within your limit, and no pass has more threads than you allowed.
-- Once a chain has been refused, it gets a plan exactly when the limit is at least the refusal's `needed`, if the tile is the same.
+- Once a chain has been refused, it gets a plan exactly when the limit is at least the refusal's `needed`, if the tile and the largest region are the same.
 - Planning always ends. Counting a streamed pass's bytes never panics. The rest of planning and of building a graph isn't proved never to panic, and these claims are about the calls that return.
 
 **Only tested:**
 - That the pixels equal the plain filters', on random graphs with settings from all over their ranges, and with random tiles, methods, thread counts and stored stages. This is what covers the filters' loops, the Gaussian's weights, and that each filter is given the right pictures in the right order. test/built.sh does it with vector instructions and real threads. It also compares streamed tiles with buffered ones, on large pictures and on the whole batch.
-- That the runtime allocates just what's counted, on random graphs, and that a stored stage is counted for no longer than it's needed.
+- That a region's pixels equal the whole output's, and that nothing outside the needed rectangles affects them. That's tested in the same ways, from random parts whose other samples are spoiled. `needs` is compared with testing/regions.stet, which is what covers the size of each footprint.
+- That a small region allocates little on a plan for a large picture. Times are only measured, and no test holds them to a limit.
+- That the runtime allocates just what's counted, or for a region no more, on random graphs, and that a stored stage is counted for no longer than it's needed.
 - That no choice of stored stages fits in less than `needed`, against every choice for up to 15 filters, and against the planner's own plans for up to 25. The proof only shows that the planner keeps to the number that it gave.
 - That each pass gets the tile that you fixed.
 - That planning doesn't panic, up to the largest pictures, settings and thread counts. Its other totals are Ints, which a graph would overflow by holding 131,072 of the largest pictures at once.

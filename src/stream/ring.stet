@@ -101,7 +101,7 @@ pub inline fn Window.offsets<count>(self, y: Int, spare: Int = 0) -> [Offset; co
   offsets
 }
 
-// A part of the rows that the next batch will fetch from a whole picture. A blur asks for them a
+// A part of the rows that the next batch will fetch from a picture. A blur asks for them a
 // little at a time as it goes, so that they come from memory while it works. For each of its
 // columns it moves along them by `pace` 256ths of a sample.
 pub data Lookahead { samples: [u8] = [], stride: Offset = 0, pace: u16 = 0 }
