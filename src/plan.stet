@@ -188,6 +188,8 @@ fn Plan.check(self, inputs: [[u8]]) fails Problem {
   }
 
   for i, shape in @inputs {
+    invariant every done in 0..i { inputs[done].size == @inputs[done].sample_count() }
+
     if inputs[i].size != shape.sample_count() {
       fail :wrong_input_size(i, WrongSize { expected: shape.sample_count(), given: inputs[i].size })
     }
