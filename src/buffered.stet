@@ -81,7 +81,6 @@ proof fn part_fits(step: Step, tiling: Tiling, tile: Region, job: Job) {
   spec (width, height) =
     (step.reach.extent(tiling.width, most.width), step.reach.extent(tiling.height, most.height))
   prove region.columns.size() <= width and region.rows.size() <= height
-  prove region.columns.size() * region.rows.size() <= width * height
 }
 
 fn run_step(

@@ -207,21 +207,6 @@ proof fn steps_are_tight(
 
   require every step in steps { reads_its_steps(step, stages, is_stored, numbers) }
   claim have_tight_halos(steps)
-
-  prove every at in 0..steps.size - 1 {
-    steps[at].reach.is_whole() or any reader in steps { reader.sets_reach(at, steps[at].reach) }
-  } by {
-    spec (stage, reach) = (steps[at].stage, steps[at].reach)
-    prove stage != target and reaches.get(stage) == reach
-    prove every reader in 0..stages.size {
-      if sets_reach_of(stages, reaches, reader, stage, reach)
-          and is_recomputed(stages, is_stored, stage) {
-        numbers.get(reader) is some(number)
-          and number < steps.size
-          and steps[number].sets_reach(at, reach)
-      }
-    }
-  }
 }
 
 spec fn reads_its_steps(

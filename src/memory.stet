@@ -97,8 +97,6 @@ pub fn ScratchSizes.of(pass: Pass, tiling: Tiling, job: Job? = none) -> ScratchS
       if done < at { part_size(pass.steps[done], tiling, job) <= buffers[number] }
     }
 
-    invariant (ScratchSizes { buffers, lines }).is_least(pass, tiling, job)
-
     most = most_of(step, job)
     width = step.reach.extent(tiling.width, most.width)
     height = step.reach.extent(tiling.height, most.height)
@@ -147,7 +145,6 @@ pub proof fn jobs_take_no_more(pass: Pass, planned: Tiling, tiling: Tiling, job:
   }
 
   prove every number, size in small.buffers { size <= large.buffers[number] }
-  prove small.buffers.sum() <= large.buffers.sum()
 }
 
 proof fn step_takes_no_more(step: Step, planned: Tiling, tiling: Tiling, job: Job) {

@@ -80,9 +80,6 @@ pub fn of_stages(stages: [Stage], region: Region) -> List<Region> {
   needs[stages.size - 1] = region
   for index, stage in reverse stages {
     invariant needs.size == stages.size and needs[stages.size - 1] == region
-    invariant every i, held in needs {
-      if held is some(part) { part.is_part_of(stages[i].shape) }
-    }
 
     invariant every i in index..stages.size { is_enough(needs, stages, i, stages[i].sources.size) }
     invariant every i in 0..stages.size - 1 { is_least(needs, stages, i, index) }

@@ -36,8 +36,6 @@ pub fn stages_of(graph: Graph, node: Node) -> List<Stage> {
       if new is some(at) { at < ordered.size and ordered[at].shape == stages[i].shape }
     }
 
-    invariant every made in ordered { made.largest == made.shape }
-
     // A stage that has no reader yet is waited for by one on the path.
     invariant every at in 0..ordered.size {
       is_read(ordered, at)

@@ -274,7 +274,7 @@ fn last_reads(pass: Pass, edit is_read: [Bool]) -> List<Size> {
 
   var stages = List<Size>()
   for at, step in pass.steps {
-    for count, source in step.sources {
+    for source in step.sources {
       invariant every stage in stages {
         stage < is_read.size and pass.reads(stage) and not (old is_read)[stage]
       }
@@ -284,7 +284,6 @@ fn last_reads(pass: Pass, edit is_read: [Bool]) -> List<Size> {
       }
 
       invariant every done in 0..at { are_marked(pass.steps[done].sources, is_read) }
-      invariant are_marked(step.sources[..count], is_read)
 
       if source.place is :stored(stage) and not is_read[stage] {
         is_read[stage] = true

@@ -62,7 +62,6 @@ pub fn Schedule.new(
   var bytes = 0
   for i, stored in memory.stored_bytes(passes) {
     invariant bytes >= 0 and every done in 0..i { fits(passes, done, tilings[done], bytes) }
-    invariant bytes == 0 or any done in 0..i { not fits(passes, done, tilings[done], bytes - 1) }
 
     bytes = max(bytes, stored + tilings[i].threads * memory.thread_bytes(passes[i], tilings[i]))
   }
@@ -92,7 +91,6 @@ pub fn Schedule.run(self, job: Job, edit output: [u8]) {
     spec room = @bytes - stored.sum(picture => Int(picture.size))
     prove room >= @bytes - memory.kept_bytes(@passes, i)
     prove (Pictures { job, stored }).feed(pass.steps)
-    prove fits(@passes, i, @tilings[i], @bytes)
     if i == @passes.size - 1 {
       return run_pass(
         pass,
@@ -114,7 +112,6 @@ pub fn Schedule.run(self, job: Job, edit output: [u8]) {
     stored[pass.stage] = picture
     spec made = stored
     for done, stage in pass.releases {
-      invariant stored.size == made.size
       invariant every other, kept in stored {
         kept.size
           == if pass.releases[..done].any(released => released == other) {

@@ -122,7 +122,6 @@ fn spreads_of(stages: [Stage]) -> List<Spread> {
   var spreads = List<Spread?>.filled(stages.size, none)
   spreads[stages.size - 1] = same_pixels
   for index, stage in reverse stages {
-    invariant spreads.size == stages.size and spreads[stages.size - 1] == same_pixels
     invariant every i in index..stages.size {
       is_passed_on(spreads, stages[i], i, stages[i].sources.size)
     }

@@ -126,7 +126,6 @@ pub proof fn sources_cover_every_step(
     pictures.has(source.place, source.shape, needed)
   }
 
-  geometry.tile_needs_a_part(step.reach, tile, pass.shape, step.shape)
   halos_cover_every_step(pass, at, source, tile)
   step_stays_in_its_need(pass, job, tile, at)
   geometry.more_needs_more(

@@ -90,7 +90,6 @@ proof fn reading_is_bounded(
 
   spec shape = stages[index].shape
   if stages[reader].origin is :filtered(filter) {
-    prove filter.footprint().connects(stages[reader].shape, shape)
     bound_passes_on(
       spreads[reader],
       filter.footprint(),
@@ -132,12 +131,6 @@ proof fn needs_are_bounded(stages: [Stage], spreads: [Spread], needed: [Region],
     prove every edge in 0..4 {
       spreads[first].bounds_edge(region, edge, edge_of(needed[first], edge))
     }
-
-    prove spreads[first].bounds_edge(region, 0, edge_of(needed[first], 0))
-    prove spreads[first].bounds_edge(region, 1, edge_of(needed[first], 1))
-    prove spreads[first].bounds_edge(region, 2, edge_of(needed[first], 2))
-    prove spreads[first].bounds_edge(region, 3, edge_of(needed[first], 3))
-    prove spreads[first].bounds(region, needed[first])
   }
 }
 

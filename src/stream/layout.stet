@@ -161,10 +161,7 @@ pub fn Pipeline.line_sizes(self, capacity: Capacity) -> LineSizes {
   claim @uses_all_of(capacity, result)
 
   var sizes = LineSizes {}
-  for index, station in @stations {
-    invariant @fits_lines(capacity, index, sizes.bytes, sizes.sums)
-      and @uses_all_of(capacity, sizes)
-
+  for station in @stations {
     width = station.widest(capacity)
     sizes.bytes = max(sizes.bytes, station.line_size(width))
     sizes.sums = max(sizes.sums, station.sums_size(width, @stations))
@@ -190,7 +187,5 @@ pub proof fn lines_grow(pipeline: Pipeline, capacity: Capacity, larger: Capacity
     station.line_size(station.widest(capacity)) <= station.line_size(station.widest(larger))
       and station.sums_size(station.widest(capacity), pipeline.stations)
         <= station.sums_size(station.widest(larger), pipeline.stations)
-  } by {
-    prove station.widest(capacity) <= station.widest(larger)
   }
 }
