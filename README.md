@@ -135,7 +135,7 @@ Planning takes about 0.2 ms for ten filters, 25 ms for a hundred, half a second 
 ***Proved about a run,** of the whole output or a region, for every graph, tile size, thread count and method:
 - It never panics, and it always ends. Running out of memory is outside the proof.
 - `run` and `run_into` fail exactly when the plan is for less than the whole output, a picture has the wrong size or the number of inputs is wrong, and `run_into` then leaves the output alone.
-- `needs`, `run_region` and `run_region_into` fail exactly when one of their refusals above applies, and the last then leaves the output alone. So parts that cover what `needs` gave are always accepted. Which refusal you get is only tested.
+- `needs`, `run_region` and `run_region_into` fail exactly when one of their refusals above applies, and the last then leaves the output alone. A part never has to cover more than `needs` gave. Which refusal you get is only tested.
 - At each stage and input, a region's rectangle is the smallest that holds its readers' footprints. Wherever the region is, that's no larger than the plan allowed for.
 - During each pass, the stored pictures and every thread's buffers, rings and lines add up to no more than `scratch_bytes`. That's about the lengths of the lists that the run makes. How many bytes the runtime takes for those is only tested.
 - Working through a band's tiles allocates nothing.
