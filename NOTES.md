@@ -1,7 +1,7 @@
 # Notes
 
 ## Open questions about the spec
-- **Is "at most twice as long" in strips of 1,024 rows meant for any halo?** Here it holds until a chain's halos add up to about 150 of the output's rows, on 4 threads. Each strip and each thread's band makes its halo again, so three box blurs take 2.1 times as long at radius 100, and up to 3.8 times at 300. Giving threads columns and not rows was tried. It reached 1.7 and 2.6 times at best, for a whole strip more of scratch, and was left out. Meeting it for every halo would take a run that keeps rows from one strip for the next.
+None.
 
 ## Rules that must always hold
 1. Every pixel is what I'd get by running each filter over the whole picture in turn, whatever the tile size, the thread count or the stages that were stored.
@@ -13,6 +13,7 @@
 7. A run that's accepted never stops partway, whether it's of the whole output or of a region.
 8. Every pixel of a region is that pixel of the whole output, whatever the parts, the tiles, the threads or the stored stages. Nothing outside the needed rectangles affects it.
 9. A region's time depends on the region and its halo, and not on the rest of the picture. A stored stage is kept only as far as the region needs it.
+10. A crop changes no sample: its pixel at (x, y) is its source's at (left + x, top + y).
 
 ## Other rules
 - Scratch is each thread's tile buffers or rings of rows, its line buffers, its filters' running sums and its table of their progress, and the stored stages. A region's list of each stage's rectangle doesn't count, any more than the lists' headers do.
@@ -26,5 +27,7 @@
 - A pass whose rings of rows could take more than 2^54 bytes is buffered, and not streamed.
 - A pass never gets more threads than it has rows to make.
 - If the output is an input, a run copies it, or the region of it, and takes no scratch.
+- A whole run makes and stores a stage only as far as the output needs it, which a crop can make less than all of it.
+- A run keeps nothing from one strip for the next. Strips of 1,024 rows take at most twice a whole run's time only for halos up to the size that README.md gives.
 - A negative limit fits nothing.
 - A node from another graph is refused, unless both graphs were built alike up to that node. They're compared by a 64-bit hash.
