@@ -4,12 +4,14 @@ import ./graph { Stage }
 import ./rectangle { Part }
 import ./view { View }
 
-// A run has either all of each input, or a part of each and what its region needs of each stage.
-pub type Job = whole([[u8]]) | region([Part], [Region])
+// A run has either all of each input, or a part of each.
+pub type Inputs = whole([[u8]]) | parts([Part])
+
+// `needs` is what the run's region needs of each stage.
+pub data Job { inputs: Inputs, needs: [Region] }
 
 pub spec fn Job.has_need(self, stage: Size, shape: Shape) -> Bool {
-  :region(_, needs) = self else return true
-  stage < needs.size and needs[stage].is_part_of(shape)
+  stage < @needs.size and @needs[stage].is_part_of(shape)
 }
 
 pub fn Job.need(self, stage: Size, shape: Shape) -> Region {
@@ -17,10 +19,7 @@ pub fn Job.need(self, stage: Size, shape: Shape) -> Region {
   claim result.is_part_of(shape)
   claim never panics
 
-  match self {
-    :whole(_) => Region.whole(shape)
-    :region(_, needs) => needs[stage]
-  }
+  @needs[stage]
 }
 
 pub spec fn Job.needs_all_of(self, stage: Size, shape: Shape, part: Region) -> Bool {
@@ -35,11 +34,11 @@ pub spec fn Job.is_size_of(self, stage: Size, shape: Shape, size: Int) -> Bool {
 
 // The job was given at least this part of an input.
 pub spec fn Job.has_input(self, number: Size, shape: Shape, part: Region) -> Bool {
-  match self {
+  match @inputs {
     :whole(inputs) => number < inputs.size
       and inputs[number].size == shape.sample_count()
       and Region.whole(shape).covers(part)
-    :region(parts, _) => number < parts.size and parts[number].serves(shape, part)
+    :parts(parts) => number < parts.size and parts[number].serves(shape, part)
   }
 }
 
@@ -48,9 +47,9 @@ pub fn Job.input(self, number: Size, shape: Shape, part: ProofOnly<Region>) -> V
   claim result.shape == shape and result.region.covers(part) and result.is_sound()
   claim never panics
 
-  match self {
+  match @inputs {
     :whole(inputs) => View.whole(inputs[number], shape)
-    :region(parts, _) => {
+    :parts(parts) => {
       View { samples: parts[number].samples, shape, region: parts[number].rectangle.region() }
     }
   }

@@ -170,7 +170,11 @@ pub fn Plan.run_into(self, inputs: [[u8]], edit output: [u8]) fails Problem {
     fail :wrong_output_size(WrongSize { expected: @shape.sample_count(), given: output.size })
   }
 
-  @make(Region.whole(@shape), :whole(inputs), edit output)
+  @make(
+    Region.whole(@shape),
+    Job { inputs: :whole(inputs), needs: @scope.whole_needs },
+    edit output,
+  )
 }
 
 spec fn Plan.accepts(self, inputs: [[u8]]) -> Bool {
@@ -223,7 +227,7 @@ pub fn Plan.run_region(self, region: Rectangle, parts: [Part]) -> List<u8> fails
   needed = @stage_needs(region)
   @check_parts(parts, needed)
   var output = List.filled(region.sample_count(@shape), u8(0))
-  @make(region.region(), :region(parts, needed), edit output)
+  @make(region.region(), Job { inputs: :parts(parts), needs: needed }, edit output)
   output
 }
 
@@ -244,7 +248,7 @@ pub fn Plan.run_region_into(self, region: Rectangle, parts: [Part], edit output:
     fail :wrong_output_size(WrongSize { expected, given: output.size })
   }
 
-  @make(region.region(), :region(parts, needed), edit output)
+  @make(region.region(), Job { inputs: :parts(parts), needs: needed }, edit output)
 }
 
 fn Plan.make(self, region: Region, job: Job, edit output: [u8]) {

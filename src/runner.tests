@@ -17,9 +17,20 @@ fn passes_of(graph: Graph, output: Node, is_stored: fn(Int) -> Bool) -> List<Pas
   pass.passes_for(stages, List.filled_by(stages.size, is_stored))
 }
 
-fn output_of(graph: Graph, passes: List<Pass>, chosen: List<Tiling>, inputs: [[u8]]) -> List<u8> {
-  var output = List.filled(passes[passes.size - 1].shape.sample_count(), u8(77))
-  Schedule(graph.inputs, passes, chosen).run(:whole(inputs), edit output)
+fn whole_needs(graph: Graph, output: Node) -> List<Region> {
+  Scope(graph, output, output.shape).whole_needs
+}
+
+fn output_of(
+  graph: Graph,
+  node: Node,
+  passes: List<Pass>,
+  chosen: List<Tiling>,
+  inputs: [[u8]],
+) -> List<u8> {
+  var output = List.filled(node.shape.sample_count(), u8(77))
+  needs = whole_needs(graph, node)
+  Schedule(graph.inputs, passes, chosen).run(Job { inputs: :whole(inputs), needs }, edit output)
   output
 }
 
@@ -40,7 +51,7 @@ test "any graph gives the plain pixels, with any tiles, threads and stored stage
       method: Method.all[rng.below(3)],
     })
 
-    expect output_of(chain.graph, passes, any_tilings, chain.input_samples())
+    expect output_of(chain.graph, chain.output().node, passes, any_tilings, chain.input_samples())
       == chain.output().picture.samples
   }
 }
@@ -93,7 +104,7 @@ test "every tile size and thread count gives the plain pixels on a small picture
     method: each(Method.all),
   }
 
-  expect output_of(graph, [pass], [tiling], [photo.samples[..]]) == expected.samples
+  expect output_of(graph, output, [pass], [tiling], [photo.samples[..]]) == expected.samples
 }
 
 test "one stage can be read at two scales" {
@@ -106,7 +117,7 @@ test "one stage can be read at two scales" {
   output = graph.blend(graph.shrink(soft_node, 4), graph.shrink(soft_node, 5), 50)
   pass = passes_of(graph, output, _ => false)[0]
   tiling = Tiling { width: each(1..5), height: each(1..5), threads: 2 }
-  expect output_of(graph, [pass], [tiling], [photo.samples[..]]) == expected.samples
+  expect output_of(graph, output, [pass], [tiling], [photo.samples[..]]) == expected.samples
 }
 
 fn any_chain(seed: u64) -> chains.Chain {
@@ -137,7 +148,9 @@ test "any schedule allocates just what's counted, beside its lists' headers" (se
   }
 
   var output = copy chain.output().picture.samples
-  allocated = sim.bytes_allocated(() => schedule.run(:whole(inputs), edit output))
+  needs = whole_needs(chain.graph, chain.output().node)
+  job = Job { inputs: :whole(inputs), needs }
+  allocated = sim.bytes_allocated(() => schedule.run(job, edit output))
   expect counted <= allocated <= counted + 24 * lists
 }
 
@@ -160,7 +173,8 @@ test "a region stores just what it needs, and its threads take no more than is c
     cuttings = regions.any_cuttings(chain, region, edit rng)
     parts = regions.parts(cuttings)
     var output = List.filled(sizes[passes.size - 1], u8(0))
-    allocated = sim.bytes_allocated(() => schedule.run(:region(parts, needs), edit output))
+    job = Job { inputs: :parts(parts), needs }
+    allocated = sim.bytes_allocated(() => schedule.run(job, edit output))
     expect stored <= allocated <= counted + 24 * lists
   }
 }

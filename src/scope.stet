@@ -36,6 +36,7 @@ fn Spread.extent(self, length: Side, output_side: Side, side: Side) -> Side {
   min(length * @least_scale + drift + 2 * @halo, side)
 }
 
+// `shape` is that of all that the whole output needs of the stage.
 fn Spread.largest(self, region: Shape, output: Shape, shape: Shape) -> Shape {
   Shape {
     ..shape,
@@ -48,16 +49,16 @@ fn Spread.largest(self, region: Shape, output: Shape, shape: Shape) -> Shape {
 pub type Scope {
   pub readonly stages: List<Stage>,
   pub readonly largest: Shape,
+  // What the whole output needs of each stage. No region needs more.
+  pub readonly whole_needs: List<Region>,
   spreads: List<Spread>,
 }
   claim is_well_formed(@stages) and are_all_read(@stages) and are_spreads(@spreads, @stages)
+  claim are_enough(@whole_needs, @stages)
+  claim @whole_needs[@stages.size - 1] == Region.whole(@stages[@stages.size - 1].shape)
   claim every index, stage in @stages {
-    stage.largest
-      == if @largest == @stages[@stages.size - 1].shape {
-        stage.shape
-      } else {
-        @spreads[index].largest(@largest, @stages[@stages.size - 1].shape, stage.shape)
-      }
+    most = stage.shape.cropped(@whole_needs[index])
+    stage.largest == @spreads[index].largest(@largest, @stages[@stages.size - 1].shape, most)
   }
 
 pub spec fn Scope.output(self) -> Stage { @stages[@stages.size - 1] }
@@ -75,19 +76,20 @@ pub fn Scope.new(graph: Graph, output: Node, largest: Shape) -> Scope fails Prob
   var stages = order.stages_of(graph, output)
   spec whole = stages
   spreads = spreads_of(stages)
-  if largest != output.shape {
-    for index, spread in spreads {
-      invariant differ_in_largest(stages, whole)
-      invariant every i in 0..index {
-        stages[i].largest == spreads[i].largest(largest, output.shape, whole[i].shape)
-      }
-
-      stages[index].largest = spread.largest(largest, output.shape, stages[index].shape)
+  whole_needs = needs.of_stages(stages, Region.whole(output.shape))
+  for index, spread in spreads {
+    invariant differ_in_largest(stages, whole)
+    invariant every i in 0..index {
+      stages[i].largest
+        == spreads[i].largest(largest, output.shape, whole[i].shape.cropped(whole_needs[i]))
     }
+
+    most = stages[index].shape.cropped(whole_needs[index])
+    stages[index].largest = spread.largest(largest, output.shape, most)
   }
 
   proof narrowing_keeps_the_graph(stages, whole, spreads, graph.inputs)
-  Scope { stages, largest, spreads }
+  Scope { stages, largest, whole_needs, spreads }
 }
 
 // Returns what a region needs of each stage.

@@ -3,8 +3,10 @@ import sim
 import ../box
 import ../geometry { Channels, Shape }
 import ../graph { Graph, Node }
+import ../job { Job }
 import ../order
 import ../pass { Pass }
+import ../scope { Scope }
 import ../view { Layout }
 import /testing/chains
 import /testing/plain { Picture }
@@ -33,7 +35,9 @@ fn streamed(graph: Graph, output: Node, inputs: [[u8]], capacity: Capacity) -> L
   scratch.samples.fill(0xa5)
   scratch.line.fill(0x5a)
   scratch.sums.fill(0xdead_beef)
-  (shape, pictures) = (output.shape, Pictures { job: :whole(inputs), stored: [] })
+  shape = output.shape
+  needs = Scope(graph, output, shape).whole_needs
+  pictures = Pictures { job: Job { inputs: :whole(inputs), needs }, stored: [] }
   var out = List.filled(shape.sample_count(), u8(77))
   for y in 0..shape.height by height {
     for x in 0..shape.width by width {
