@@ -34,10 +34,18 @@ pub fn Span.joined(self, other: Span) -> Span {
   Span { start: min(@start, other.start), end: max(@end, other.end) }
 }
 
+pub fn Span.cut_to(self, bounds: Span) -> Span {
+  Span { start: @start.clamp(bounds.start, bounds.end), end: @end.clamp(bounds.start, bounds.end) }
+}
+
 pub data Region { columns: Span, rows: Span }
 
 pub fn Region.covers(self, other: Region) -> Bool {
   @columns.covers(other.columns) and @rows.covers(other.rows)
+}
+
+pub fn Region.cut_to(self, bounds: Region) -> Region {
+  Region { columns: @columns.cut_to(bounds.columns), rows: @rows.cut_to(bounds.rows) }
 }
 
 // How far it is from the region's first sample to just past its last, in a picture of this shape.

@@ -24,3 +24,10 @@ test "any number of shrinks can follow each other" {
   for _ in 0..100 { reach = reach.through(halve) }
   expect reach.span(Span { start: 0, end: 1 }, max_side).size() == max_side
 }
+
+test "a span that's cut to another keeps just what they share" {
+  bounds = Span { start: 5, end: 9 }
+  expect Span { start: 2, end: 7 }.cut_to(bounds) == Span { start: 5, end: 7 }
+  expect Span { start: 6, end: 20 }.cut_to(bounds) == Span { start: 6, end: 9 }
+  expect Span { start: 0, end: 3 }.cut_to(bounds).size() == 0
+}

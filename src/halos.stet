@@ -174,7 +174,7 @@ fn steps_for(stages: [Stage], is_stored: [Bool], target: Size) -> List<Step> {
         :filtered(_) => :step(step_numbers.get(source) else panic("a source is made first"))
       }
 
-      Source { shape: stages[source].shape, place }
+      Source { stage: source, shape: stages[source].shape, place }
     })
 
     step_numbers[index] = steps.size

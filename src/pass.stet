@@ -12,7 +12,7 @@ import ./view { View }
 // Where a step finds a source: among the inputs, among the stored stages, or as the result of the
 // pass's step with this number.
 pub type Place = input(Size) | stored(Size) | step(Size)
-pub data Source { shape: Shape, place: Place }
+pub data Source { stage: Size, shape: Shape, place: Place }
 
 // The pictures that a pass can read. Stored ones are found by their stage's number.
 pub data Pictures { job: Job, stored: [List<u8>] }
@@ -62,12 +62,12 @@ pub data Step {
   sources: List<Source>,
 }
 
-// Returns what the step makes for a tile. If its reach is whole, as where it's read at two scales,
-// that's all that the job needs of it.
+// Returns what the step makes for a tile. A reach can take in more than the job needs, as where
+// it's whole, and the job's inputs may not cover that.
 pub fn Step.region(self, tile: Region, job: Job) -> Region {
   proved require job.has_need(@stage, @shape)
 
-  if @reach.is_whole() { job.need(@stage, @shape) } else { @reach.region(tile, @shape) }
+  @reach.region(tile, @shape).cut_to(job.need(@stage, @shape))
 }
 
 // What a tile needs of the step's sources.

@@ -101,7 +101,11 @@ pub proof fn step_stays_in_its_need(pass: Pass, job: Job, tile: Region, at: Int)
   if at < pass.steps.size - 1 and not step.reach.is_whole() {
     if pass.steps.find_where(other => other.sets_reach(at, step.reach)) is some(reader) {
       step_stays_in_its_need(pass, job, tile, reader)
-      need_passes_on(pass, job, tile, reader, Source { shape: step.shape, place: :step(at) })
+      need_passes_on(pass, job, tile, reader, Source {
+        stage: step.stage,
+        shape: step.shape,
+        place: :step(at),
+      })
     }
   }
 }

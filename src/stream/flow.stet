@@ -150,7 +150,7 @@ fn sweep(
   claim never panics
 
   stations = pipeline.stations
-  timing = Timing.of(stations, tile)
+  timing = Timing.of(stations, tile, pictures.job)
   var tick = timing.start(pipeline, edit scratch.progress)
   while not scratch.progress[stations.size - 1].is_done() {
     decreases timing.last_tick() - tick

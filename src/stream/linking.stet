@@ -127,7 +127,7 @@ fn source_for(
   needed = step.source_reach()
   found = stations.find_where(station => {
     station.work is :fetch(place)
-      and Source { shape: station.shape, place } == source
+      and station.source(place) == source
       and station.reach.scale == needed.scale
   })
 
@@ -136,7 +136,13 @@ fn source_for(
     return index
   }
 
-  stations.push(Station { work: :fetch(source.place), shape: source.shape, reach: needed })
+  stations.push(Station {
+    work: :fetch(source.place),
+    stage: source.stage,
+    shape: source.shape,
+    reach: needed,
+  })
+
   stations.size - 1
 }
 
@@ -171,7 +177,7 @@ fn station_for(step: Step, first: Size, last: Size) -> Station {
     Link { index: first, footprint: work.footprint(), oldest: work.oldest_row() },
   ]
   if mix.is_needed() { links.push(Link { index: last }) }
-  Station { work, mix, shape: step.shape, reach: step.reach, links }
+  Station { work, mix, stage: step.stage, shape: step.shape, reach: step.reach, links }
 }
 
 // Has the latest station do a blend of its own result, if it can. Returns whether it does.
@@ -201,6 +207,7 @@ fn absorb_blend(
     return false
   }
 
+  station.stage = step.stage
   station.mix = Mix.blend(if is_second { percent } else { 100 - percent })
   station.links.push(Link { index: if is_second { first } else { second } })
   true

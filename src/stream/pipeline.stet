@@ -4,6 +4,7 @@ part layout, linking
 
 import ../box { Radius }
 import ../geometry { Channels, Position, Reach, Region, Shape, Side }
+import ../job { Job }
 import ../mixing { Percent }
 import ../pass { Place, Source, Step, can_make }
 import ../shrink { Factor }
@@ -40,6 +41,8 @@ pub type RowCount = Size where it >= batch_rows
 pub data Station {
   work: Work,
   mix: Mix = mix_rows.no_mix,
+  // The stage that it makes or fetches.
+  stage: Size,
   shape: Shape,
   reach: Reach,
   // The work's source, and then the picture that its result is mixed with.
@@ -50,6 +53,15 @@ pub data Station {
   // Which share of the first station's next rows it prefetches, if any.
   share: Size? = none,
 }
+
+// Returns what the station makes for a tile, as Step.region does.
+pub fn Station.region(self, tile: Region, job: Job) -> Region {
+  proved require job.has_need(@stage, @shape)
+
+  @reach.region(tile, @shape).cut_to(job.need(@stage, @shape))
+}
+
+fn Station.source(self, place: Place) -> Source { Source { stage: @stage, shape: @shape, place } }
 
 // The last station makes the pass's picture.
 pub type Pipeline { pub readonly stations: List<Station>, pub readonly shares: Size }
@@ -70,8 +82,7 @@ pub spec fn fetch_for(stations: [Station], steps: [Step]) -> Bool {
   every station in stations {
     if station.work is :fetch(place) {
       not place is :step(_) and not station.reach.is_whole() and any step in steps {
-        step.sources.has(Source { shape: station.shape, place })
-          and step.source_reach() == station.reach
+        step.sources.has(station.source(place)) and step.source_reach() == station.reach
       }
     }
   }

@@ -3,6 +3,7 @@
 part proofs/progress
 
 import ../geometry { Position, Region, Shape, Side, Span }
+import ../job { Job }
 import ./blocks { Offset }
 import ./box_rows
 import ./pipeline { Capacity, Link, Pipeline, Ring, Station }
@@ -74,15 +75,15 @@ pub spec fn Progress.is_placed(self, station: Station, capacity: Capacity) -> Bo
 }
 
 // `ticks_per_batch` is for the last station. Those before a shrink take fewer.
-pub data Timing { tile: Region, ticks_per_batch: Side }
+pub data Timing { tile: Region, job: Job, ticks_per_batch: Side }
 
-pub fn Timing.of(stations: [Station], tile: Region) -> Timing {
+pub fn Timing.of(stations: [Station], tile: Region, job: Job) -> Timing {
   claim result.tile == tile
     and every station in stations { station.reach.scale <= result.ticks_per_batch }
 
   var ticks_per_batch: Side = 1
   for station in stations { ticks_per_batch = max(ticks_per_batch, station.reach.scale) }
-  Timing { tile, ticks_per_batch }
+  Timing { tile, job, ticks_per_batch }
 }
 
 // In tick 0, each station has just made the rows above the tile and its own halo's worth more.
@@ -97,7 +98,7 @@ pub spec fn Timing.has_reached(self, own: Progress, station: Station, tick: Int)
   opaque
 
   rows = own.y - @origin(station)
-  own.region == station.reach.region(@tile, station.shape)
+  own.region == station.region(@tile, @job)
     and own.is_started(station)
     and rows % batch_rows == 0
     and own.due == (rows / batch_rows + 1) * @ticks_per_batch
@@ -143,7 +144,7 @@ pub fn Timing.start(self, pipeline: Pipeline, edit all: [Progress]) -> Int {
 
 spec fn Timing.is_at_top(self, own: Progress, station: Station) -> Bool {
   rows = own.y - @origin(station)
-  own.region == station.reach.region(@tile, station.shape)
+  own.region == station.region(@tile, @job)
     and own.is_started(station)
     and rows % batch_rows == 0
     and own.due == (rows / batch_rows + 1) * @ticks_per_batch
@@ -157,7 +158,7 @@ fn Timing.at_top(self, station: Station, ring: Ring) -> Progress {
   claim never panics
   claim result.ring == ring and @is_at_top(result, station)
 
-  region = station.reach.region(@tile, station.shape)
+  region = station.region(@tile, @job)
   origin = @origin(station)
   batches = (station.first_row(region.rows.start) - origin).floor_div(batch_rows)
   Progress { ring, region, y: origin + batches * batch_rows, due: (batches + 1) * @ticks_per_batch }
