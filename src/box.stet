@@ -23,7 +23,7 @@ pub fn blur(radius: Radius, source: View, layout: Layout, edit out: [u8], edit l
 
   channels = source.shape.channels
   columns = layout.region.columns
-  inside = footprint(radius).span(columns, source.shape.width)
+  inside = footprint(radius).span(:across, columns, source.shape.width)
   before = inside.start - (columns.start - radius)
   (inside_start, inside_end) = (before * channels, (before + inside.size()) * channels)
   padded_size = (columns.size() + 2 * radius) * channels

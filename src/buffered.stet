@@ -78,8 +78,10 @@ proof fn part_fits(step: Step, tiling: Tiling, tile: Region, job: Job) {
   claim memory.line_sizes(step, tiling, job).covers(lines_for(step, tile, job))
 
   spec (region, most) = (step.region(tile, job), memory.most_of(step, job))
-  spec (width, height) =
-    (step.reach.extent(tiling.width, most.width), step.reach.extent(tiling.height, most.height))
+  spec (width, height) = (
+    step.reach.extent(:across, tiling.width, most.width),
+    step.reach.extent(:down, tiling.height, most.height),
+  )
   prove region.columns.size() <= width and region.rows.size() <= height
 }
 

@@ -64,7 +64,7 @@ pub fn blur_row(
 
   radius = kernel.radius()
   channels = source.shape.channels
-  inside = kernel.footprint().span(columns, source.shape.width)
+  inside = kernel.footprint().span(:across, columns, source.shape.width)
   before = inside.start - (columns.start - radius)
 
   // Rows beyond the picture repeat its first or last one.

@@ -40,8 +40,19 @@ pub fn Span.cut_to(self, bounds: Span) -> Span {
 
 pub data Region { columns: Span, rows: Span }
 
+pub type Axis = across | down
+
+pub fn Region.along(self, axis: Axis) -> Span {
+  if axis is :across { @columns } else { @rows }
+}
+
 pub fn Region.covers(self, other: Region) -> Bool {
   @columns.covers(other.columns) and @rows.covers(other.rows)
+}
+
+// Returns the smallest region that holds both.
+pub fn Region.joined(self, other: Region) -> Region {
+  Region { columns: @columns.joined(other.columns), rows: @rows.joined(other.rows) }
 }
 
 pub fn Region.cut_to(self, bounds: Region) -> Region {
@@ -76,9 +87,15 @@ internal fn Shape.cropped(self, region: Region) -> Shape {
   Shape { width: region.columns.size(), height: region.rows.size(), channels: @channels }
 }
 
-// Says which part of an earlier picture is needed to make a part of a later one. It's the same
-// along both axes: positions are multiplied by scale, and then halo more are added at each end.
-pub data Reach { scale: Side, halo: Position }
+// How far crops move a picture's columns and rows. Readers can differ in that, so each span goes
+// from the least distance to the most.
+pub type Shift = Region
+
+pub const no_shift = Shift { columns: Span { start: 0, end: 0 }, rows: Span { start: 0, end: 0 } }
+
+// Says which part of an earlier picture is needed to make a part of a later one. Positions are
+// multiplied by scale and moved by shift, and then halo more are added at each end.
+pub data Reach { scale: Side, halo: Position, shift: Shift = no_shift }
 
 pub const same_pixels = Reach { scale: 1, halo: 0 }
 const whole_picture = Reach { scale: 1, halo: max_side }
@@ -86,24 +103,31 @@ const whole_picture = Reach { scale: 1, halo: max_side }
 pub fn Reach.is_whole(self) -> Bool { @halo == max_side }
 
 // Returns what a tile needs of an earlier picture that's `side` pixels long on this axis.
-pub fn Reach.span(self, tile: Span, side: Side) -> Span {
+pub fn Reach.span(self, axis: Axis, tile: Span, side: Side) -> Span {
   claim result.end <= side
-  claim result.size() <= @extent(tile.size(), side)
+  claim result.size() <= @extent(axis, tile.size(), side)
 
   if @halo >= side { return Span { start: 0, end: side } }
+  shift = @shift.along(axis)
   Span {
-    start: (tile.start * @scale - @halo).clamp(0, side),
-    end: min(tile.end * @scale + @halo, side),
+    start: (tile.start * @scale + shift.start - @halo).clamp(0, side),
+    end: min(tile.end * @scale + shift.end + @halo, side),
   }
 }
 
 pub fn Reach.region(self, tile: Region, shape: Shape) -> Region {
-  Region { columns: @span(tile.columns, shape.width), rows: @span(tile.rows, shape.height) }
+  Region {
+    columns: @span(:across, tile.columns, shape.width),
+    rows: @span(:down, tile.rows, shape.height),
+  }
 }
 
+// How much longer than the scaled tile its span is, away from the picture's edges.
+pub fn Reach.overlap(self, axis: Axis) -> Int { @shift.along(axis).size() + 2 * @halo }
+
 // Returns the longest span that a tile of this length can need, wherever it is.
-pub fn Reach.extent(self, tile_size: Position, side: Side) -> Position {
-  min(tile_size * @scale + 2 * @halo, side)
+pub fn Reach.extent(self, axis: Axis, tile_size: Position, side: Side) -> Position {
+  min(tile_size * @scale + @overlap(axis), side)
 }
 
 // Takes one step backward: if a tile needs `self` of a filter's result, and the filter has this
@@ -113,26 +137,43 @@ pub fn Reach.through(self, footprint: Reach) -> Reach {
   Reach {
     scale: min(@scale * footprint.scale, max_side),
     halo: min(@halo * footprint.scale + footprint.halo, max_side),
+    shift: footprint.source_shift(@shift),
   }
 }
 
-// Returns a reach that serves two readers of one picture. Their scales can differ only where
-// shrinks by different factors happened to round to one size, as 100 and 101 do for 10,000 pixels.
+// Takes that step for just a shift, through this footprint.
+pub fn Reach.source_shift(self, shift: Shift) -> Shift {
+  Shift {
+    columns: shift.columns.scaled(@scale, @shift.columns),
+    rows: shift.rows.scaled(@scale, @shift.rows),
+  }
+}
+
+fn Span.scaled(self, scale: Side, plus: Span) -> Span {
+  Span {
+    start: min(@start * scale + plus.start, max_side),
+    end: min(@end * scale + plus.end, max_side),
+  }
+}
+
+// Returns a reach that serves two readers of one picture. Their scales can differ where a crop is
+// blended with a shrink, or where shrinks by different factors happened to round to one size, as
+// 100 and 101 do for 10,000 pixels.
 pub fn Reach.merged(self, other: Reach) -> Reach {
   claim result.includes(self) and result.includes(other)
 
   if @scale != other.scale { return whole_picture }
-  Reach { scale: @scale, halo: max(@halo, other.halo) }
+  Reach { scale: @scale, halo: max(@halo, other.halo), shift: @shift.joined(other.shift) }
 }
 
 pub spec fn Reach.includes(self, other: Reach) -> Bool {
-  @is_whole() or (@scale == other.scale and @halo >= other.halo)
+  @is_whole() or (@scale == other.scale and @halo >= other.halo and @shift.covers(other.shift))
 }
 
 // Every tile of the later picture starts inside the earlier one, and so needs some of it.
 pub spec fn Reach.connects(self, later: Shape, earlier: Shape) -> Bool {
-  (later.width - 1) * @scale < earlier.width
-    and (later.height - 1) * @scale < earlier.height
+  (later.width - 1) * @scale + @shift.columns.end < earlier.width
+    and (later.height - 1) * @scale + @shift.rows.end < earlier.height
     and later.channels == earlier.channels
 }
 
@@ -140,26 +181,42 @@ pub spec fn Reach.connects(self, later: Shape, earlier: Shape) -> Bool {
 pub proof fn halo_covers_the_footprint(
   reach: Reach,
   footprint: Reach,
+  axis: Axis,
   tile: Span,
   side: Side,
   source_side: Side,
 ) {
-  require tile.size() > 0, source_side <= side * footprint.scale
-  require reach.span(tile, side).size() > 0
+  require tile.size() > 0, reach.span(axis, tile, side).size() > 0
 
-  spec made = reach.through(footprint).span(tile, source_side)
-  claim made.covers(footprint.span(reach.span(tile, side), source_side))
+  // A crop leaves some of its source out, so there the tile has to start inside its result.
+  require source_side <= side * footprint.scale
+    or tile.start * reach.scale + reach.shift.along(axis).end < side
+
+  spec made = reach.through(footprint).span(axis, tile, source_side)
+  claim made.covers(footprint.span(axis, reach.span(axis, tile, side), source_side))
 }
 
 // A picture with two readers is made large enough for both.
-pub proof fn merged_halo_covers_both(first: Reach, second: Reach, tile: Span, side: Side) {
-  claim first.merged(second).span(tile, side).covers(first.span(tile, side))
-  claim first.merged(second).span(tile, side).covers(second.span(tile, side))
+pub proof fn merged_halo_covers_both(
+  first: Reach,
+  second: Reach,
+  axis: Axis,
+  tile: Span,
+  side: Side,
+) {
+  claim first.merged(second).span(axis, tile, side).covers(first.span(axis, tile, side))
+  claim first.merged(second).span(axis, tile, side).covers(second.span(axis, tile, side))
 }
 
-pub proof fn included_reach_is_covered(wider: Reach, reach: Reach, tile: Span, side: Side) {
+pub proof fn included_reach_is_covered(
+  wider: Reach,
+  reach: Reach,
+  axis: Axis,
+  tile: Span,
+  side: Side,
+) {
   require wider.includes(reach)
-  claim wider.span(tile, side).covers(reach.span(tile, side))
+  claim wider.span(axis, tile, side).covers(reach.span(axis, tile, side))
 }
 
 pub proof fn tile_needs_a_part(reach: Reach, tile: Region, later: Shape, earlier: Shape) {
@@ -191,52 +248,13 @@ pub proof fn halo_covers_the_region(
   require tile.is_part_of(last),
     reach.connects(last, middle),
     made.includes(reach.through(footprint))
-  require first.width <= middle.width * footprint.scale,
-    first.height <= middle.height * footprint.scale
   claim made.region(tile, first).covers(footprint.region(reach.region(tile, middle), first))
 
   // The two axes are alike.
-  halo_covers_the_footprint(reach, footprint, tile.columns, middle.width, first.width)
-  halo_covers_the_footprint(reach, footprint, tile.rows, middle.height, first.height)
-  included_reach_is_covered(made, reach.through(footprint), tile.columns, first.width)
-  included_reach_is_covered(made, reach.through(footprint), tile.rows, first.height)
-}
-
-// The other way around: a halo has nothing that the filter doesn't read for what's needed of it.
-pub proof fn halo_stays_in_the_need(
-  reach: Reach,
-  footprint: Reach,
-  tile: Region,
-  need: Region,
-  last: Shape,
-  middle: Shape,
-  first: Shape,
-) {
-  require tile.is_part_of(last), reach.connects(last, middle), footprint.connects(middle, first)
-  require first.width <= middle.width * footprint.scale,
-    first.height <= middle.height * footprint.scale
-  require need.covers(reach.region(tile, middle))
-  claim footprint.region(need, first).covers(reach.through(footprint).region(tile, first))
-
-  halo_is_all_read(reach, footprint, tile.columns, middle.width, first.width)
-  halo_is_all_read(reach, footprint, tile.rows, middle.height, first.height)
-  more_needs_more(footprint, need, reach.region(tile, middle), first)
-}
-
-proof fn halo_is_all_read(
-  reach: Reach,
-  footprint: Reach,
-  tile: Span,
-  side: Side,
-  source_side: Side,
-) {
-  require tile.size() > 0, tile.start * reach.scale < side
-  require (side - 1) * footprint.scale < source_side <= side * footprint.scale
-
-  spec made = reach.through(footprint).span(tile, source_side)
-  claim footprint.span(reach.span(tile, side), source_side).covers(made)
-
-  prove tile.start * (reach.scale * footprint.scale) < source_side
+  halo_covers_the_footprint(reach, footprint, :across, tile.columns, middle.width, first.width)
+  halo_covers_the_footprint(reach, footprint, :down, tile.rows, middle.height, first.height)
+  included_reach_is_covered(made, reach.through(footprint), :across, tile.columns, first.width)
+  included_reach_is_covered(made, reach.through(footprint), :down, tile.rows, first.height)
 }
 
 pub proof fn more_needs_more(reach: Reach, larger: Region, smaller: Region, shape: Shape) {

@@ -69,14 +69,14 @@ pub fn most_of(step: Step, job: Job?) -> Shape {
 pub spec fn part_size(step: Step, tiling: Tiling, job: Job?) -> Int {
   require knows(job, step)
 
-  width = step.reach.extent(tiling.width, most_of(step, job).width)
-  width * step.reach.extent(tiling.height, most_of(step, job).height) * step.shape.channels
+  width = step.reach.extent(:across, tiling.width, most_of(step, job).width)
+  width * step.reach.extent(:down, tiling.height, most_of(step, job).height) * step.shape.channels
 }
 
 pub spec fn line_sizes(step: Step, tiling: Tiling, job: Job?) -> LineSizes {
   require step.sources.size > 0, knows(job, step)
 
-  width = step.reach.extent(tiling.width, most_of(step, job).width)
+  width = step.reach.extent(:across, tiling.width, most_of(step, job).width)
   step.filter.line_sizes(width, step.sources[0].shape)
 }
 
@@ -98,8 +98,8 @@ pub fn ScratchSizes.of(pass: Pass, tiling: Tiling, job: Job? = none) -> ScratchS
     }
 
     most = most_of(step, job)
-    width = step.reach.extent(tiling.width, most.width)
-    height = step.reach.extent(tiling.height, most.height)
+    width = step.reach.extent(:across, tiling.width, most.width)
+    height = step.reach.extent(:down, tiling.height, most.height)
     if pass.buffers.get(at) is some(number) {
       buffers[number] = max(buffers[number], width * height * step.shape.channels)
     }
@@ -154,9 +154,10 @@ proof fn step_takes_no_more(step: Step, planned: Tiling, tiling: Tiling, job: Jo
   claim line_sizes(step, planned, none).covers(line_sizes(step, tiling, job))
 
   spec (reach, most) = (step.reach, most_of(step, job))
-  prove reach.extent(tiling.width, most.width) <= reach.extent(planned.width, step.largest.width)
-  prove reach.extent(tiling.height, most.height)
-    <= reach.extent(planned.height, step.largest.height)
+  prove reach.extent(:across, tiling.width, most.width)
+    <= reach.extent(:across, planned.width, step.largest.width)
+  prove reach.extent(:down, tiling.height, most.height)
+    <= reach.extent(:down, planned.height, step.largest.height)
 }
 
 pub fn ScratchSizes.bytes(self) -> Int { @buffers.sum() + 2 * @lines.narrow + 4 * @lines.wide }

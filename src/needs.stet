@@ -140,8 +140,4 @@ pub fn of_inputs(stages: [Stage], needs: [Region], input_count: Size) -> List<Re
   inputs
 }
 
-// Returns the smallest region that holds both.
-fn joined(so_far: Region?, more: Region) -> Region {
-  region = so_far else return more
-  Region { columns: region.columns.joined(more.columns), rows: region.rows.joined(more.rows) }
-}
+fn joined(so_far: Region?, more: Region) -> Region { (so_far else more).joined(more) }

@@ -1,7 +1,7 @@
 // Bounds how much of each stage a region can need, wherever in the output it is.
 part proofs/scope
 
-import ./geometry { Position, Reach, Region, Shape, Side, Span, max_side }
+import ./geometry { Axis, Position, Reach, Region, Shape, Shift, Side, Span, max_side }
 import ./graph { Graph, Node, Stage, are_all_read, is_well_formed, takes_inputs }
 import ./needs { are_enough, are_least, edge_of, read_by }
 import ./order
@@ -9,15 +9,17 @@ import ./problem { Problem }
 
 // It's like a Reach from the output, but the paths to a stage can have different scales. A region's
 // start is multiplied by the least of them, and its end by the most.
-data Spread { least_scale: Side, most_scale: Side, halo: Position } where least_scale <= most_scale
+data Spread { least_scale: Side, most_scale: Side, halo: Position, shift: Shift }
+  where least_scale <= most_scale
 
-const same_pixels = Spread { least_scale: 1, most_scale: 1, halo: 0 }
+const same_pixels = Spread { least_scale: 1, most_scale: 1, halo: 0, shift: geometry.no_shift }
 
 fn Spread.through(self, footprint: Reach) -> Spread {
   Spread {
     least_scale: min(@least_scale * footprint.scale, max_side),
     most_scale: min(@most_scale * footprint.scale, max_side),
     halo: min(@halo * footprint.scale + footprint.halo, max_side),
+    shift: footprint.source_shift(@shift),
   }
 }
 
@@ -26,22 +28,23 @@ fn Spread.merged(self, other: Spread) -> Spread {
     least_scale: min(@least_scale, other.least_scale),
     most_scale: max(@most_scale, other.most_scale),
     halo: max(@halo, other.halo),
+    shift: @shift.joined(other.shift),
   }
 }
 
 // Returns the longest span that a region of this length can need. Two scales drift apart, so the
 // worst place is at the output's far end.
-fn Spread.extent(self, length: Side, output_side: Side, side: Side) -> Side {
+fn Spread.extent(self, axis: Axis, length: Side, output_side: Side, side: Side) -> Side {
   drift = output_side * (@most_scale - @least_scale)
-  min(length * @least_scale + drift + 2 * @halo, side)
+  min(length * @least_scale + drift + @shift.along(axis).size() + 2 * @halo, side)
 }
 
 // `shape` is that of all that the whole output needs of the stage.
 fn Spread.largest(self, region: Shape, output: Shape, shape: Shape) -> Shape {
   Shape {
     ..shape,
-    width: @extent(region.width, output.width, shape.width),
-    height: @extent(region.height, output.height, shape.height),
+    width: @extent(:across, region.width, output.width, shape.width),
+    height: @extent(:down, region.height, output.height, shape.height),
   }
 }
 

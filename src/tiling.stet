@@ -1,6 +1,6 @@
 // Chooses a pass's tile size and thread count. The times here are rough guesses in nanoseconds.
 // They steer only how fast a plan is, and never its pixels or whether it fits.
-import ./geometry { Reach, Side }
+import ./geometry { Axis, Reach, Side }
 import ./memory { Method, Tiling }
 import ./pass { Pass, Step }
 import ./stream/pipeline { Station }
@@ -208,8 +208,9 @@ fn work_time(pass: Pass, tiling: Tiling, thread_bytes: Int) -> F64 {
 fn band_time(step: Step, band_width: Side, band_height: Side, tiling: Tiling, spill: F64) -> F64 {
   (across, down) = (band_width.ceil_div(tiling.width), band_height.ceil_div(tiling.height))
   own_halo = step.filter.footprint().halo
-  columns = total_length(step.reach, own_halo, band_width, tiling.width, step.largest.width)
-  rows = total_length(step.reach, own_halo, band_height, tiling.height, step.largest.height)
+  columns =
+    total_length(step.reach, :across, own_halo, band_width, tiling.width, step.largest.width)
+  rows = total_length(step.reach, :down, own_halo, band_height, tiling.height, step.largest.height)
   samples = columns * rows * F64(step.shape.channels)
   samples * (step.filter.sample_time() + spill)
     + F64(across) * (rows * row_time + F64(down) * tile_time)
@@ -225,12 +226,14 @@ fn stream_time(
 ) -> F64 {
   (across, down) =
     (F64(band_width.ceil_div(tiling.width)), F64(band_height.ceil_div(tiling.height)))
-  var time = 0.0, scale = 1, halo = 0
+  var time = 0.0, scale = 1, overlap = 0
   for station in stations {
     (reach, shape) = (station.reach, station.shape)
     own_halo = station.links.first()?.footprint.halo else 0
-    columns = total_length(reach, own_halo, band_width, tiling.width, shape.width) + 48.0 * across
-    rows = total_length(reach, own_halo, band_height, tiling.height, shape.height) + 3.0 * down
+    columns =
+      total_length(reach, :across, own_halo, band_width, tiling.width, shape.width) + 48.0 * across
+    rows =
+      total_length(reach, :down, own_halo, band_height, tiling.height, shape.height) + 3.0 * down
     rereads = if station.work is :fetch(_) and tiling.method is :by_channel {
       shape.channels - 1
     } else {
@@ -240,17 +243,24 @@ fn stream_time(
     row_cost = columns * (station.sample_time() + spill + F64(rereads) * reread_time)
       + across * batch_time / 4.0
     time += rows * F64(shape.channels) * row_cost
-    (scale, halo) = (max(scale, reach.scale), max(halo, reach.halo))
+    (scale, overlap) = (max(scale, reach.scale), max(overlap, reach.overlap(:down)))
   }
 
-  ticks = down * F64(tiling.height * scale + 2 * halo) / 4.0
+  ticks = down * F64(tiling.height * scale + overlap) / 4.0
   time + across * ticks * F64(stations.size) * tick_time
 }
 
 // Adds up a stage's lengths along one axis, over all the tiles of a band. A filter also does part
 // of its work on its own halo, which counts for half.
-fn total_length(reach: Reach, own_halo: Int, band: Side, tile: Side, side: Side) -> F64 {
+fn total_length(
+  reach: Reach,
+  axis: Axis,
+  own_halo: Int,
+  band: Side,
+  tile: Side,
+  side: Side,
+) -> F64 {
   tiles = band.ceil_div(tile)
-  unclipped = band * reach.scale + 2 * reach.halo * tiles
-  F64(min(unclipped, reach.extent(tile, side) * tiles) + own_halo * tiles)
+  unclipped = band * reach.scale + reach.overlap(axis) * tiles
+  F64(min(unclipped, reach.extent(axis, tile, side) * tiles) + own_halo * tiles)
 }

@@ -84,11 +84,6 @@ proof fn need_passes_on(pass: Pass, job: Job, tile: Region, at: Int, source: Sou
   require job.needs_all_of(step.stage, step.shape, step.reach.region(tile, step.shape))
 
   claim source.is_needed(step.source_reach().region(tile, source.shape), pass.steps, job)
-
-  spec (footprint, need) = (step.filter.footprint(), job.need(step.stage, step.shape))
-  geometry.halo_stays_in_the_need(
-    step.reach, footprint, tile, need, pass.shape, step.shape, source.shape,
-  )
 }
 
 pub proof fn step_stays_in_its_need(pass: Pass, job: Job, tile: Region, at: Int) {

@@ -2,7 +2,10 @@
 part of scope
 
 spec fn Spread.includes(self, other: Spread) -> Bool {
-  @least_scale <= other.least_scale and @most_scale >= other.most_scale and @halo >= other.halo
+  @least_scale <= other.least_scale
+    and @most_scale >= other.most_scale
+    and @halo >= other.halo
+    and @shift.covers(other.shift)
 }
 
 // Each stage's spread includes what comes to it through each of its readers.
@@ -50,29 +53,31 @@ proof fn narrowing_keeps_the_graph(
   claim are_spreads(spreads, after) and takes_inputs(after, inputs)
 }
 
-spec fn Spread.bounds_span(self, span: Span, need: Span) -> Bool {
+spec fn Spread.bounds_span(self, axis: Axis, span: Span, need: Span) -> Bool {
   @halo == max_side
-    or (need.start >= span.start * @least_scale - @halo
-      and need.end <= span.end * @most_scale + @halo)
+    or (need.start >= span.start * @least_scale + @shift.along(axis).start - @halo
+      and need.end <= span.end * @most_scale + @shift.along(axis).end + @halo)
 }
 
 spec fn Spread.bounds(self, region: Region, need: Region) -> Bool {
-  @bounds_span(region.columns, need.columns) and @bounds_span(region.rows, need.rows)
+  @bounds_span(:across, region.columns, need.columns)
+    and @bounds_span(:down, region.rows, need.rows)
 }
 
 proof fn bound_passes_on(
   own: Spread,
   footprint: Reach,
   source: Spread,
+  axis: Axis,
   span: Span,
   need: Span,
   side: Side,
 ) {
-  require span.size() > 0, need.start * footprint.scale < side
-  require own.bounds_span(span, need), source.includes(own.through(footprint))
-  claim source.bounds_span(span, footprint.span(need, side))
+  require span.size() > 0, need.start * footprint.scale + footprint.shift.along(axis).end < side
+  require own.bounds_span(axis, span, need), source.includes(own.through(footprint))
+  claim source.bounds_span(axis, span, footprint.span(axis, need, side))
 
-  prove own.through(footprint).bounds_span(span, footprint.span(need, side))
+  prove own.through(footprint).bounds_span(axis, span, footprint.span(axis, need, side))
 }
 
 proof fn reading_is_bounded(
@@ -94,6 +99,7 @@ proof fn reading_is_bounded(
       spreads[reader],
       filter.footprint(),
       spreads[index],
+      :across,
       region.columns,
       need.columns,
       shape.width,
@@ -102,6 +108,7 @@ proof fn reading_is_bounded(
       spreads[reader],
       filter.footprint(),
       spreads[index],
+      :down,
       region.rows,
       need.rows,
       shape.height,
@@ -135,11 +142,12 @@ proof fn needs_are_bounded(stages: [Stage], spreads: [Spread], needed: [Region],
 }
 
 spec fn Spread.bounds_edge(self, region: Region, edge: Int, position: Int) -> Bool {
+  shift = edge_of(@shift, edge)
   @halo == max_side
     or if edge == 0 or edge == 2 {
-      position >= edge_of(region, edge) * @least_scale - @halo
+      position >= edge_of(region, edge) * @least_scale + shift - @halo
     } else {
-      position <= edge_of(region, edge) * @most_scale + @halo
+      position <= edge_of(region, edge) * @most_scale + shift + @halo
     }
 }
 

@@ -26,7 +26,7 @@ pub fn Ring.plane_size(self) -> Size { @slots * @pitch }
 // The ring has room for all that the station makes and keeps for any tile, and its parts are apart.
 pub spec fn Ring.suits(self, station: Station, capacity: Capacity) -> Bool {
   (width, margin) = (station.widest(capacity), station.margin)
-  height = station.reach.extent(capacity.height, station.shape.height)
+  height = station.reach.extent(:down, capacity.height, station.shape.height)
   @slots % batch_rows == 0
     and @slots >= min(station.kept_rows, height + batch_rows)
     and @pitch >= width.round_up(block_size) + margin
@@ -37,7 +37,7 @@ pub spec fn Ring.suits(self, station: Station, capacity: Capacity) -> Bool {
 }
 
 pub fn Station.widest(self, capacity: Capacity) -> Position {
-  @reach.extent(capacity.width, @shape.width)
+  @reach.extent(:across, capacity.width, @shape.width)
 }
 
 // The next three are what the work needs for a row of this many samples.
@@ -71,7 +71,7 @@ pub fn Station.ring(self, capacity: Capacity) -> Ring {
   claim never panics
 
   width = @widest(capacity)
-  height = @reach.extent(capacity.height, @shape.height)
+  height = @reach.extent(:down, capacity.height, @shape.height)
   slots = min(@kept_rows, height + batch_rows).round_up(batch_rows)
 
   // A row's left margin is at the end of the row before it. An odd number of blocks keeps a column
