@@ -1,5 +1,6 @@
 // What the rest of the package needs to know about each kind of filter.
 import ./box { Radius }
+import ./crop { Crop }
 import ./gaussian { Kernel }
 import ./geometry { Position, Reach, Shape }
 import ./mixing { Percent, Strength }
@@ -12,6 +13,7 @@ pub type Filter =
   | sharpen(Kernel, Strength)
   | shrink(Factor)
   | blend(Percent)
+  | crop(Crop)
 
 pub table Filter.title(self) -> Str {
   :blur(_)       => "blur"
@@ -19,6 +21,7 @@ pub table Filter.title(self) -> Str {
   :sharpen(_, _) => "sharpen"
   :shrink(_)     => "shrink"
   :blend(_)      => "blend"
+  :crop(_)       => "crop"
 }
 
 pub spec fn Filter.source_count(self) -> Int {
@@ -32,16 +35,31 @@ pub fn Filter.footprint(self) -> Reach {
     :box_blur(radius) => box.footprint(radius)
     :shrink(factor) => shrink.footprint(factor)
     :blend(_) => geometry.same_pixels
+    :crop(area) => area.footprint()
   }
 }
 
-pub fn Filter.result_shape(self, source: Shape) -> Shape {
-  // This is what halo_covers_the_footprint asks of a filter.
-  spec scale = @footprint().scale
-  claim source.width <= result.width * scale and source.height <= result.height * scale
-  claim @footprint().connects(result, source)
+// Only a crop is limited in the pictures that it can read.
+pub spec fn Filter.takes(self, source: Shape) -> Bool {
+  if self is :crop(area) { area.is_inside(source) } else { true }
+}
 
-  if self is :shrink(factor) { shrink.shrunk_shape(source, factor) } else { source }
+pub spec fn Filter.makes(self, shape: Shape, source: Shape) -> Bool {
+  @takes(source) and @result_shape(source) == shape
+}
+
+pub fn Filter.result_shape(self, source: Shape) -> Shape {
+  // Only a crop leaves any of its source out.
+  spec scale = @footprint().scale
+  claim self is :crop(_)
+    or (source.width <= result.width * scale and source.height <= result.height * scale)
+  claim if @takes(source) { @footprint().connects(result, source) }
+
+  match self {
+    :shrink(factor) => shrink.shrunk_shape(source, factor)
+    :crop(area) => Shape { ..source, width: area.width, height: area.height }
+    else => source
+  }
 }
 
 // Returns about how many nanoseconds each sample of the result takes, with 32-byte vectors.
@@ -53,6 +71,7 @@ pub fn Filter.sample_time(self) -> F64 {
     :shrink(2) => 0.2
     :shrink(factor) => 0.3 + 0.4 * F64(factor) + 0.1 * F64(factor * factor)
     :blend(_) => 0.15
+    :crop(_) => 0.05
   }
 }
 
@@ -78,7 +97,7 @@ pub fn Filter.line_sizes(self, width: Position, source: Shape) -> LineSizes {
     }
     :box_blur(radius) => LineSizes { wide: box.line_size(radius, width, source.channels) }
     :shrink(factor) => LineSizes { wide: shrink.line_size(factor, width, source) }
-    :blend(_) => LineSizes {}
+    :blend(_) | :crop(_) => LineSizes {}
   }
 }
 
@@ -109,5 +128,7 @@ pub fn Filter.apply(self, sources: [View], layout: Layout, edit out: [u8], edit 
     :blend(percent) => layout.each_row(edit out, (y, edit row) => {
       mixing.blend_row(source.row(columns, y), sources[1].row(columns, y), percent, edit row)
     })
+    :crop(area) =>
+      layout.each_row(edit out, (y, edit row) => { area.copy_row(source, columns, y, edit row) })
   }
 }

@@ -1,11 +1,13 @@
 // A caller's description of the work. Building one touches no pixels.
 import fnv
 import ./box { Radius }
+import ./crop { Crop }
 import ./filter { Filter }
 import ./gaussian { Kernel }
 import ./geometry { Channels, Shape, Side }
 import ./mixing { Percent, Strength }
 import ./problem { Problem }
+import ./rectangle { Rectangle }
 import ./shrink { Factor }
 
 // A stage is a picture. It's either the input with this number, or a filter's result.
@@ -20,9 +22,7 @@ pub spec fn Stage.can_follow(self, stages: [Stage], count: Int) -> Bool {
   @largest.channels == @shape.channels and match @origin {
     :input(_) => @sources.size == 0
     :filtered(filter) => @sources.size == filter.source_count() and every source in @sources {
-      source < count
-        and source < stages.size
-        and filter.result_shape(stages[source].shape) == @shape
+      source < count and source < stages.size and filter.makes(@shape, stages[source].shape)
     }
   }
 }
@@ -184,9 +184,41 @@ pub fn Graph.blend(edit self, first: Node, second: Node, percent: Int) -> Node f
   @add(:blend(Percent.of(percent) else fail :out_of_range(:blend_percent)), [first, second])
 }
 
+// Keeps just a rectangle of the source, which has to be wholly inside it.
+pub fn Graph.crop(edit self, source: Node, rectangle: Rectangle) -> Node fails Problem {
+  spec right = rectangle.left + rectangle.width
+  spec bottom = rectangle.top + rectangle.height
+  claim if not (old self).knows(source) {
+    fails :unknown_node
+  } else if min(rectangle.width, rectangle.height) < 1 {
+    fails :empty_crop
+  } else if min(rectangle.left, rectangle.top) < 0
+      or right > source.shape.width
+      or bottom > source.shape.height {
+    fails :crop_outside(shape) and shape == source.shape
+  } else {
+    succeeds
+  }
+
+  claim if succeeds {
+    @stages[result.index].origin is :filtered(:crop(area))
+      and Rectangle(area.left, area.top, area.width, area.height) == rectangle
+      and @has_filtered(old self, result, :crop(area), [source])
+      and result.shape == Shape { ..source.shape, width: area.width, height: area.height }
+  }
+
+  claim if fails { identical(self, old self) }
+
+  _ = @index_of(source)  // Another graph's node is refused first.
+  Rectangle { left, top, width, height } = rectangle
+  if width < 1 or height < 1 { fail :empty_crop }
+  if not rectangle.is_inside(source.shape) { fail :crop_outside(source.shape) }
+  @add(:crop(Crop { left, top, width, height }), [source])
+}
+
 fn Graph.add(edit self, take filter: Filter, nodes: [Node]) -> Node fails Problem {
   require nodes.size > 0
-  proved require nodes.size == filter.source_count()
+  proved require nodes.size == filter.source_count() and filter.takes(nodes[0].shape)
   proved require every node in nodes { node.shape == nodes[0].shape }
 
   sources = nodes.map(node => @index_of(node))

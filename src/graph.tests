@@ -1,4 +1,4 @@
-test "only a shrink changes the shape, and it rounds up" {
+test "blurs, sharpens and blends keep the shape, and a shrink rounds it up" {
   var graph = Graph.new()
   photo = graph.input(10, 7, 3)
   mixed = graph.blend(graph.blur(photo, 1.0), graph.sharpen(graph.box_blur(photo, 2), 1.0, 80), 50)

@@ -77,7 +77,7 @@ pub fn Step.source_reach(self) -> Reach { @reach.through(@filter.footprint()) }
 // of a halo.
 pub spec fn Step.is_served_by(self, steps: [Step], count: Int) -> Bool {
   @sources.size == @filter.source_count() and every source in @sources {
-    @filter.result_shape(source.shape) == @shape
+    @filter.makes(@shape, source.shape)
       and if source.place is :step(at) {
         at < count
           and at < steps.size

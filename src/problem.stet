@@ -26,6 +26,8 @@ pub type Problem =
   | out_of_range(Setting)
   | unknown_node
   | shapes_differ(Shape, Shape)
+  | empty_crop
+  | crop_outside(Shape)
   | no_threads
   | empty_tile
   | does_not_fit(Shortage)
@@ -44,6 +46,8 @@ Problem is Shown {
       :out_of_range(setting) => "{setting.name} has to be from {setting.least} to {setting.most}"
       :unknown_node => "a node is from another graph"
       :shapes_differ(first, second) => "can't blend a {first} picture with a {second} one"
+      :empty_crop => "a crop has to be at least one pixel wide and high"
+      :crop_outside(source) => "the crop isn't inside its {source} picture"
       :no_threads => "a plan needs at least one thread"
       :empty_tile => "a tile has to be at least one pixel wide and high"
       :does_not_fit(shortage) => {

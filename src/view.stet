@@ -15,9 +15,9 @@ pub spec fn View.serves(self, footprint: Reach, part: Region) -> Bool {
   @is_sound()
     and @region.covers(footprint.region(part, @shape))
     and part.columns.size() > 0
-    and (part.columns.end - 1) * footprint.scale < @shape.width
+    and (part.columns.end - 1) * footprint.scale + footprint.shift.columns.end < @shape.width
     and part.rows.size() > 0
-    and (part.rows.end - 1) * footprint.scale < @shape.height
+    and (part.rows.end - 1) * footprint.scale + footprint.shift.rows.end < @shape.height
 }
 
 pub spec fn View.serves_row(self, footprint: Reach, columns: Span, y: Int) -> Bool {

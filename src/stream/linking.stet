@@ -21,7 +21,8 @@ pub fn Pipeline.of(steps: [Step]) -> Pipeline? {
 }
 
 fn can_stream(step: Step) -> Bool {
-  max(step.source_reach().scale, step.source_reach().halo) < geometry.max_side
+  not step.filter is :crop(_)
+    and max(step.source_reach().scale, step.source_reach().halo) < geometry.max_side
 }
 
 fn stations_for(steps: [Step]) -> List<Station> {
@@ -107,7 +108,7 @@ fn source_for(
   edit stations: List<Station>,
 ) -> Size {
   proved require are_linked(stations, shape) and can_stream(step)
-  proved require step.filter.result_shape(source.shape) == step.shape
+  proved require step.filter.makes(step.shape, source.shape)
     and step.source_reach().connects(shape, source.shape)
   proved require if source.place is :step(at) {
     at < writers.size and writers[at] < stations.size and stations[writers[at]].feeds(step)
@@ -171,6 +172,7 @@ fn station_for(step: Step, first: Size, last: Size) -> Station {
     :box_blur(radius) => (Work.box_blur(radius), mix_rows.no_mix)
     :shrink(factor) => (Work.shrink(factor), mix_rows.no_mix)
     :blend(percent) => (Work.unchanged, Mix.blend(100 - percent))
+    :crop(_) => panic("a pass with a crop is buffered")
   }
 
   var links: List<Link> = [

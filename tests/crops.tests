@@ -1,0 +1,154 @@
+import tilechain { Graph, Node, Part, Plan, Problem, Rectangle, Shape, WrongSize }
+import /testing/plain
+import /testing/regions
+
+const plenty = 1 << 40
+
+const gray: [u8] = [10, 20, 30, 40, 50, 60, 70, 80, 90, 100, 110, 120]
+const row: [u8] = [0, 90, 30, 60, 240, 0, 120, 255]
+
+fn plan_of_crop(edit graph: Graph, source: Node, area: Rectangle) -> Plan {
+  output = graph.crop(source, area)
+  Plan(graph, output, plenty, 1)
+}
+
+// The region needs exactly these parts, and has these samples.
+fn expect_region(plan: Plan, region: Rectangle, parts: [Part], samples: [u8]) {
+  expect plan.needs(region) == parts.map(part => some(part.rectangle))
+  expect plan.run_region(region, parts) == samples
+}
+
+fn expect_crops_of_gray(edit graph: Graph, photo: Node) {
+  middle = plan_of_crop(edit graph, photo, Rectangle(1, 1, 2, 2))
+  expect middle.shape == Shape { width: 2, height: 2, channels: 1 }
+  expect middle.run([gray]) == [60, 70, 100, 110]
+  expect plan_of_crop(edit graph, photo, Rectangle(3, 2, 1, 1)).run([gray]) == [120]
+  expect plan_of_crop(edit graph, photo, Rectangle(0, 0, 4, 3)).run([gray]) == gray
+}
+
+test "a crop gives its rectangle of the source, with every channel" {
+  var graph = Graph.new(), color = Graph.new()
+  (photo, rgb) = (graph.input(4, 3, 1), color.input(3, 1, 3))
+  expect_crops_of_gray(edit graph, photo)
+  plan = plan_of_crop(edit color, rgb, Rectangle(1, 0, 2, 1))
+  expect plan.run([[1, 2, 3, 4, 5, 6, 7, 8, 9]]) == [4, 5, 6, 7, 8, 9]
+}
+
+test "a crop can be cropped again" {
+  var graph = Graph.new()
+  middle = graph.crop(graph.input(4, 3, 1), Rectangle(1, 1, 2, 2))
+  plan = plan_of_crop(edit graph, middle, Rectangle(1, 0, 1, 2))
+  expect plan.run([gray]) == [70, 110]
+  part = Part { rectangle: Rectangle(2, 2, 1, 1), samples: gray[10..11] }
+  expect_region(plan, Rectangle(0, 1, 1, 1), [part], [110])
+}
+
+test "a blur before a crop reads beyond it, and a whole run takes the whole input" {
+  var graph = Graph.new()
+  soft = graph.box_blur(graph.input(8, 1, 1), 1)
+  plan = plan_of_crop(edit graph, soft, Rectangle(3, 0, 4, 1))
+  expect plan.run([row]) == [110, 100, 120, 125]
+  part = Part { rectangle: Rectangle(3, 0, 4, 1), samples: row[3..7] }
+  expect_region(plan, Rectangle(1, 0, 2, 1), [part], [100, 120])
+  expect plan.needs(Rectangle(3, 0, 2, 1)) fails :region_outside(Shape { width: 4, .. })
+  expect plan.run([row[..6]]) fails :wrong_input_size(0, WrongSize { expected: 8, given: 6 })
+}
+
+test "a blur after a crop repeats the crop's edges, and needs nothing beyond them" {
+  var graph = Graph.new()
+  output = graph.box_blur(graph.crop(graph.input(8, 1, 1), Rectangle(3, 0, 4, 1)), 1)
+  plan = Plan(graph, output, plenty, 1)
+  expect plan.run([row]) == [120, 100, 120, 80]
+  part = Part { rectangle: Rectangle(3, 0, 2, 1), samples: row[3..5] }
+  expect_region(plan, Rectangle(0, 0, 1, 1), [part], [120])
+}
+
+test "a shrink before a crop keeps its blocks where they were" {
+  var graph = Graph.new()
+  small = graph.shrink(graph.box_blur(graph.input(8, 1, 1), 1), 3)
+  plan = plan_of_crop(edit graph, small, Rectangle(1, 0, 2, 1))
+  expect plan.run([row]) == [110, 168]
+  part = Part { rectangle: Rectangle(5, 0, 3, 1), samples: row[5..] }
+  expect_region(plan, Rectangle(1, 0, 1, 1), [part], [168])
+}
+
+test "pictures of different sizes can be blended once they're cropped" {
+  var graph = Graph.new()
+  first = graph.crop(graph.input(4, 3, 1), Rectangle(1, 1, 2, 2))
+  second = graph.crop(graph.input(3, 2, 1), Rectangle(1, 0, 2, 2))
+  output = graph.blend(first, second, 50)
+  plan = Plan(graph, output, plenty, 1)
+  expect plan.run([gray, [0, 1, 2, 200, 201, 255]]) == [31, 36, 151, 183]
+  parts = [
+    Part { rectangle: Rectangle(2, 1, 1, 2), samples: [70, 110] },
+    Part { rectangle: Rectangle(2, 0, 1, 2), samples: [2, 255] },
+  ]
+  expect_region(plan, Rectangle(1, 0, 1, 2), parts, [36, 183])
+}
+
+test "a cropped chain gives that rectangle of the chain" {
+  (photo, threads) = (plain.noise(1001, 777, 3, 1), each(1, 4))
+  var graph = Graph.new()
+  crisp = graph.sharpen(graph.shrink(graph.blur(graph.input(1001, 777, 3), 2.0), 2), 1.0, 80)
+  area = Rectangle(37, 21, 400, 300)
+  output = graph.crop(crisp, area)
+  samples = Plan(graph, crisp, plenty, threads).run([photo.samples])
+  whole = plain.Picture { width: 501, height: 389, channels: 3, samples }
+  expect Plan(graph, output, plenty, threads).run([photo.samples])
+    == regions.cut(whole, area).samples
+  expect_region(
+    Plan(graph, output, plenty, threads, largest_region: (400, 100)),
+    Rectangle(0, 100, 400, 100),
+    regions.parts([regions.cut(photo, Rectangle(62, 230, 824, 224))]),
+    regions.cut(whole, Rectangle(37, 121, 400, 100)).samples,
+  )
+}
+
+test "a crop is refused for its source, then for being empty and then for being outside" {
+  var graph = Graph.new(), other = Graph.new()
+  (photo, stranger) = (graph.input(4, 3, 1), other.input(8, 1, 1))
+  (least, most) = (Int.min_value(), Int.max_value())
+  for area in [Rectangle(1, 1, 0, 2), Rectangle(1, 1, 2, -1), Rectangle(9, 9, 0, 0)] {
+    expect graph.crop(photo, area) fails :empty_crop
+  }
+
+  for area in [
+    Rectangle(3, 0, 2, 1),
+    Rectangle(0, 3, 1, 1),
+    Rectangle(-1, 0, 2, 2),
+    Rectangle(1, 0, most, 1),
+    Rectangle(most, most, most, most),
+    Rectangle(0, least, 1, most),
+  ] {
+    expect graph.crop(photo, area) fails :crop_outside(Shape { width: 4, height: 3, channels: 1 })
+  }
+
+  for area in [Rectangle(0, 0, 0, 0), Rectangle(9, 0, 1, 1), Rectangle(0, 0, 1, 1)] {
+    expect graph.crop(stranger, area) fails :unknown_node
+  }
+
+  expect_crops_of_gray(edit graph, photo)
+}
+
+test "a crop's refusal says that it's the crop that's wrong" {
+  expect "{Problem.empty_crop}" == "a crop has to be at least one pixel wide and high"
+  outside = Problem.crop_outside(Shape { width: 4, height: 3, channels: 1 })
+  expect "{outside}" == "the crop isn't inside its 4x3x1 picture"
+}
+
+test "another graph's crop is refused, even if only its place differs" {
+  var graph = Graph.new(), other = Graph.new()
+  _ = graph.crop(graph.input(4, 3, 1), Rectangle(0, 1, 2, 2))
+  stranger = other.crop(other.input(4, 3, 1), Rectangle(1, 0, 2, 2))
+  expect graph.blur(stranger, 1.0) fails :unknown_node
+}
+
+test "a plan prints a crop, and one of an input needs no scratch" {
+  var graph = Graph.new()
+  output = graph.crop(graph.input(4, 3, 1), Rectangle(1, 1, 2, 2))
+  expect "{Plan(graph, output, 0, 1)}" == """
+    0 bytes of scratch
+    output 2x2x1 in 2x2 tiles on 1 thread
+      crop 2x2x1, halo 0
+    """
+}
