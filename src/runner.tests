@@ -85,6 +85,18 @@ test "so it has where a stage is read at two scales" (seed: u64) {
   expect tilings.gives_any_regions(chain, edit rng)
 }
 
+test "a graph with crops gives the plain pixels, whole and in any region" (
+  size: (Small, Small, Channels),
+  seed: u64,
+) {
+  var rng = random.new(seed)
+  ceilings = if seed % 4 == 0 { chains.every_path } else { chains.light }
+  photo = plain.noise(2 * size.0, size.1, size.2, seed)
+  chain = chains.cropping_chain(photo, 1 + rng.below(6), seed, ceilings)
+  expect tilings.gives_plain_pixels(chain, tilings.any_plan(chain, edit rng).plan)
+  expect tilings.gives_any_regions(chain, edit rng)
+}
+
 test "every tile size and thread count gives the plain pixels on a small picture" {
   photo = plain.noise(9, 7, 2, 1)
   weights = plain.gaussian_weights(0.5)
@@ -158,7 +170,8 @@ test "a region stores just what it needs, and its threads take no more than is c
   seed: u64,
 ) {
   var rng = random.new(seed)
-  for chain in [any_chain(seed), chains.two_scale_chain(seed)] {
+  cropping = chains.cropping_chain(plain.noise(40, 30, 2, seed), 4, seed)
+  for chain in [any_chain(seed), chains.two_scale_chain(seed), cropping] {
     (made, region) = tilings.any_region_plan(chain, edit rng)
     (schedule, node) = (made.schedule, chain.output().node)
     (passes, needs) = (schedule.passes, Scope(chain.graph, node, node.shape).needs(region.region()))

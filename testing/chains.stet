@@ -1,15 +1,19 @@
 // Builds a graph and, beside it, the picture that the plain filters give for each of its nodes.
 import random
 import /src/graph { Graph, Node }
+import /src/rectangle { Rectangle }
 import ./plain { Picture }
 
-// A pixel is made from a block of each source that's `factor` wide, and `halo` more around that.
+// A pixel is made from a block of each source that's `factor` wide, and `halo` more around that. A
+// crop moves the block by `left` and `top`.
 pub data Made {
   node: Node,
   picture: Picture,
   sources: List<Node> = [],
   factor: Int = 1,
   halo: Int = 0,
+  left: Int = 0,
+  top: Int = 0,
 }
 
 // The output is the last picture that was made.
@@ -75,15 +79,70 @@ pub fn two_scale_chain(seed: u64) -> Chain {
     copy chain.output()
   })
 
-  (first, second) = (branches[0], branches[1])
-  chain.made.push(Made {
-    node: chain.graph.blend(first.node, second.node, 40),
+  chain.add_blend(branches[0], branches[1])
+  chain.add_unshrinking(rng.below(2), edit rng)
+  chain
+}
+
+// Returns a graph with crops among its filters. It also cuts any two of its pictures to one size
+// and blends them, so a stage can be read at several places and scales.
+pub fn cropping_chain(
+  take first: Picture,
+  steps: Int,
+  seed: u64,
+  ceilings: Ceilings = light,
+) -> Chain {
+  var rng = random.new(seed), chain = Chain {}
+  chain.add_input(first)
+  for _ in 0..steps {
+    latest = copy chain.output()
+    match rng.below(6) {
+      0 => chain.add_crop(latest, most_of([latest.picture], edit rng), edit rng)
+      1 | 2 => chain.add_blend_of_crops(latest, chain.made[rng.below(chain.made.size)], edit rng)
+      else => chain.add_any_filter(latest, ceilings, edit rng)
+    }
+  }
+
+  chain
+}
+
+// Returns a size that's at least half of the largest that fits in all of the pictures.
+fn most_of(pictures: [Picture], edit rng: random.Rng) -> (Int, Int) {
+  var width = pictures[0].width, height = pictures[0].height
+  for picture in pictures {
+    (width, height) = (min(width, picture.width), min(height, picture.height))
+  }
+
+  width -= rng.below(width / 2 + 1)
+  (width, height - rng.below(height / 2 + 1))
+}
+
+fn Chain.add_crop(edit self, source: Made, size: (Int, Int), edit rng: random.Rng) {
+  (width, height) = size
+  left = rng.below(source.picture.width - width + 1)
+  top = rng.below(source.picture.height - height + 1)
+  node = @graph.crop(source.node, Rectangle(left, top, width, height))
+  picture = plain.crop(source.picture, left, top, width, height)
+  @made.push(Made { node, picture, sources: [source.node], left, top })
+}
+
+fn Chain.add_blend_of_crops(edit self, first: Made, second: Made, edit rng: random.Rng) {
+  size = most_of([first.picture, second.picture], edit rng)
+  branches = [first, second].map(source => {
+    @add_crop(source, size, edit rng)
+    @add_unshrinking(rng.below(2), edit rng)
+    copy @output()
+  })
+
+  @add_blend(branches[0], branches[1])
+}
+
+fn Chain.add_blend(edit self, first: Made, second: Made) {
+  @made.push(Made {
+    node: @graph.blend(first.node, second.node, 40),
     picture: plain.blend(first.picture, second.picture, 40),
     sources: [first.node, second.node],
   })
-
-  chain.add_unshrinking(rng.below(2), edit rng)
-  chain
 }
 
 fn Chain.add_unshrinking(edit self, filters: Int, edit rng: random.Rng) {

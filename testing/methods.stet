@@ -81,6 +81,14 @@ fn any_chain_is_plain(seed: u64) -> Bool {
     and tilings.gives_any_regions(chains.two_scale_chain(seed), edit rng)
 }
 
+fn any_cropping_is_plain(seed: u64) -> Bool {
+  var rng = random.new(seed)
+  photo = plain.noise(1 + rng.below(260), 1 + rng.below(100), 1 + rng.below(4), seed)
+  chain = chains.cropping_chain(photo, 1 + rng.below(6), seed, chains.every_path)
+  tilings.gives_plain_pixels(chain, tilings.any_plan(chain, edit rng).plan)
+    and tilings.gives_any_regions(chain, edit rng)
+}
+
 // Tries each filter at the ends of its range, with the whole picture as one tile.
 fn extremes_agree(photo: Picture) -> Bool {
   var graph = Graph.new()
@@ -107,7 +115,9 @@ fn extremes_agree(photo: Picture) -> Bool {
 fn main() -> u8 {
   count = Env.args().first()?.to_int() else 1000
   for seed in 0..count {
-    if not any_graph_agrees(u64(seed)) or not any_chain_is_plain(u64(seed)) {
+    if not any_graph_agrees(u64(seed))
+        or not any_chain_is_plain(u64(seed))
+        or not any_cropping_is_plain(u64(seed)) {
       Log.line("graph {seed} has wrong pixels")
       return 1
     }

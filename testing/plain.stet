@@ -110,3 +110,9 @@ pub fn blend(first: Picture, second: Picture, percent: Int) -> Picture {
     rounded(first.at(x, y, channel) * (100 - percent) + second.at(x, y, channel) * percent, 100)
   })
 }
+
+pub fn crop(picture: Picture, left: Int, top: Int, width: Int, height: Int) -> Picture {
+  Picture.of(width, height, picture.channels, (x, y, channel) => {
+    picture.at(left + x, top + y, channel)
+  })
+}

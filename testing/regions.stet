@@ -12,8 +12,12 @@ pub fn plain_needs(chain: Chain, region: Rectangle) -> List<Rectangle?> {
     if made.sources.is_empty() { inputs.insert(0, needs[index]) }
     need = needs[index] else continue
     factor = made.factor
-    scaled =
-      Rectangle(need.left * factor, need.top * factor, need.width * factor, need.height * factor)
+    scaled = Rectangle(
+      need.left * factor + made.left,
+      need.top * factor + made.top,
+      need.width * factor,
+      need.height * factor,
+    )
     for node in made.sources {
       source = chain.made.find_where(other => other.node == node) else panic("it's in the chain")
       wanted = grown(scaled, made.halo, chain.made[source].picture)

@@ -1,4 +1,6 @@
+import random
 import tilechain { Graph, Node, Part, Plan, Problem, Rectangle, Shape, WrongSize }
+import /testing/chains
 import /testing/plain
 import /testing/regions
 
@@ -151,4 +153,15 @@ test "a plan prints a crop, and one of an input needs no scratch" {
     output 2x2x1 in 2x2 tiles on 1 thread
       crop 2x2x1, halo 0
     """
+}
+
+test "any region of any graph with crops needs what working backward gives" (seed: u64) {
+  var rng = random.new(seed)
+  chain = chains.cropping_chain(plain.noise(50, 40, 1, seed), 1 + rng.below(6), seed)
+  plan = Plan(chain.graph, chain.output().node, plenty, 3)
+  expect plan.run(chain.input_samples()) == chain.output().picture.samples
+  for _ in 0..10 {
+    region = regions.any_rectangle(chain.output().picture, (6, 6), edit rng)
+    expect plan.needs(region) == regions.plain_needs(chain, region)
+  }
 }

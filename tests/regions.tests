@@ -157,7 +157,12 @@ test "a plan for regions gives the plain pixels anywhere, from its least limit u
 ) {
   var rng = random.new(seed)
   photo = plain.noise(size.0, size.1, 1 + rng.below(4), seed)
-  for chain in [chains.any_chain(photo, rng.below(9), seed), chains.two_scale_chain(seed)] {
+  cropping = chains.cropping_chain(photo, 4, seed)
+  for chain in [
+    chains.any_chain(photo, rng.below(9), seed),
+    chains.two_scale_chain(seed),
+    cropping,
+  ] {
     (node, whole) = (chain.output().node, chain.output().picture)
     largest = regions.any_size(whole, edit rng)
     least = least_limit(chain.graph, node, largest)
