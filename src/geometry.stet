@@ -125,6 +125,9 @@ pub fn Reach.region(self, tile: Region, shape: Shape) -> Region {
 // How much longer than the scaled tile its span is, away from the picture's edges.
 pub fn Reach.overlap(self, axis: Axis) -> Int { @shift.along(axis).size() + 2 * @halo }
 
+// How far below the scaled tile's last row the rows that it needs go.
+pub fn Reach.lead(self) -> Int { @shift.rows.end + @halo }
+
 // Returns the longest span that a tile of this length can need, wherever it is.
 pub fn Reach.extent(self, axis: Axis, tile_size: Position, side: Side) -> Position {
   min(tile_size * @scale + @overlap(axis), side)

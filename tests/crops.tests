@@ -165,3 +165,43 @@ test "any region of any graph with crops needs what working backward gives" (see
     expect plan.needs(region) == regions.plain_needs(chain, region)
   }
 }
+
+const giant = 4_194_304
+
+test "giant crops are streamed through a small limit, and nothing is stored for them" {
+  var graph = Graph.new()
+  scan = graph.input(giant, giant, 3)
+  soft = graph.blur(scan, 2.0)
+  other_scan = graph.blur(graph.input(giant - 9, giant - 7, 3), 1.0)
+
+  // Two scans, far corners of one scan, and nearby rectangles of one blur.
+  (first, second, distance) =
+    [(soft, other_scan, 2_000_000), (scan, scan, 2_000_000), (soft, soft, 9)][each(0..3)]
+  near = graph.crop(first, Rectangle(3, 1, 2_000_000, 2_000_000))
+  far = graph.crop(second, Rectangle(distance, distance, 2_000_000, 2_000_000))
+  output = graph.sharpen(graph.blend(near, far, 50), 1.0, 80)
+  printed = "{Plan(graph, output, 1 << 20, 4)}"
+  expect printed.contains("on 4 threads, streamed") and not printed.contains("store")
+}
+
+test "a whole run stores a stage only as far as its crop needs it" {
+  var graph = Graph.new()
+  small = graph.shrink(graph.box_blur(graph.input(64_000, 64_000, 1), 1), 32)
+  output = graph.crop(graph.box_blur(small, 20), Rectangle(700, 900, 10, 5))
+  expect "{Plan(graph, output, 5000, 1)}".contains("store 2000x2000x1, up to 50x45, in ")
+}
+
+test "the far corner of the largest picture is cropped from a small part" {
+  var graph = Graph.new()
+  soft = graph.box_blur(graph.input(giant, giant, 3), 5)
+  corner = graph.crop(soft, Rectangle(giant - 201, giant - 99, 201, 99))
+  output = graph.box_blur(graph.shrink(corner, 2), 9)
+  photo = plain.noise(206, 104, 3, 1)
+  cropped = plain.crop(plain.box_blur(photo, 5), 5, 5, 201, 99)
+  expect_region(
+    Plan(graph, output, 1 << 20, 4),
+    Rectangle(0, 0, 101, 50),
+    [Part { rectangle: Rectangle(giant - 206, giant - 104, 206, 104), samples: photo.samples }],
+    plain.box_blur(plain.shrink(cropped, 2), 9).samples,
+  )
+}

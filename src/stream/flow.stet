@@ -216,7 +216,7 @@ fn Scratch.make_batch(edit self, pipeline: Pipeline, index: Size, pictures: Pict
 
   (first, last) = (station.links[0], station.links[station.links.size - 1])
   (from, other) = (@progress[first.index], @progress[last.index])
-  source_width = from.region.columns.end - columns.start * first.footprint.scale
+  source_width = from.region.columns.end - first.column(columns.start)
   count = @channels.size()
   proof progress.needs_grow_with_width(station, batch.width, station.widest(@capacity))
   prove from.ring.end <= ring.start and other.ring.end <= ring.start
@@ -272,7 +272,7 @@ spec fn has_lines(
   bytes >= station.line_size(width) and match station.work {
     :box_blur(radius) => sums >= box_rows.sums_size(radius, width)
     :shrink(factor) => sums >= shrink_rows.line_size(factor, width, source_width)
-    :fetch(_) | :blur(_) | :unchanged => true
+    :fetch(_) | :blur(_) | :crop(_) | :unchanged => true
   }
 }
 
@@ -291,7 +291,7 @@ inline fn make_plane(
   proved require station.has_its_links() and batch.fits(out.size) and mixer.has_room(batch.width)
   proved require source.has_rows(
     batch.y * footprint.scale + station.work.oldest_row(),
-    (batch.y + batch_rows) * footprint.scale + footprint.halo,
+    (batch.y + batch_rows) * footprint.scale + footprint.lead(),
   )
   proved require (batch.width - 1) * footprint.scale < source_width
   proved require source.room()
@@ -302,6 +302,8 @@ inline fn make_plane(
 
   match station.work {
     :fetch(_) | :unchanged => mix_rows.mix_source(source, mixer, batch, edit out)
+    :crop(area) =>
+      mix_rows.mix_source(source, mixer, Batch { ..batch, y: batch.y + area.top }, edit out)
     :blur(taps) => blur_rows.blur(taps, source, mixer, batch, edit state, edit line, edit out)
     :box_blur(radius) =>
       box_rows.blur(radius, source, mixer, batch, edit state, edit line, edit sums, edit out)

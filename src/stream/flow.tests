@@ -6,6 +6,7 @@ import ../graph { Graph, Node }
 import ../job { Job }
 import ../order
 import ../pass { Pass }
+import ../rectangle { Rectangle }
 import ../scope { Scope }
 import ../view { Layout }
 import /testing/chains
@@ -114,6 +115,22 @@ test "shrinks by different factors keep in step" (seed: u64) {
   weights = plain.gaussian_weights(0.5)
   mixed = plain.blend(plain.shrink(plain.blur(first, weights), 2), plain.shrink(second, 3), 50)
   expect_matches(graph, output, [first.samples, second.samples], plain.blur(mixed, weights), seed)
+}
+
+test "two crops of one stage keep in step, however far apart they are" (sample: Sample) {
+  photo = plain.noise(sample.width + 70, sample.height + 30, sample.channels, sample.seed)
+  var rng = random.new(sample.seed), graph = Graph.new()
+  (node, soft) = (graph.box_blur(graph.input_for(photo), 1), plain.box_blur(photo, 1))
+  areas = List.filled_by(2, _ => {
+    left = rng.below(71)
+    Rectangle(left, rng.below(31), sample.width, sample.height)
+  })
+
+  nodes = areas.map(area => graph.crop(node, area))
+  crops = areas.map(area => plain.crop(soft, area.left, area.top, area.width, area.height))
+  output = graph.box_blur(graph.blend(nodes[0], nodes[1], 30), 2)
+  expected = plain.box_blur(plain.blend(crops[0], crops[1], 30), 2)
+  expect_matches(graph, output, [photo.samples], expected, sample.seed)
 }
 
 test "a streamed box blur matches the plain one" (sample: Sample, size: u8) {

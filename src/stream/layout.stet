@@ -45,7 +45,7 @@ pub fn Station.state_size(self, width: Position) -> Size {
   match @work {
     :blur(taps) => taps.state_size(width)
     :box_blur(radius) => box_rows.state_size(radius, width)
-    :fetch(_) | :shrink(_) | :unchanged => 0
+    :fetch(_) | :shrink(_) | :crop(_) | :unchanged => 0
   }
 }
 
@@ -53,7 +53,7 @@ pub fn Station.line_size(self, width: Position) -> Size {
   match @work {
     :blur(taps) => taps.line_size(width)
     :box_blur(radius) => box_rows.line_size(radius, width)
-    :fetch(_) | :shrink(_) | :unchanged => 0
+    :fetch(_) | :shrink(_) | :crop(_) | :unchanged => 0
   }
 }
 
@@ -61,7 +61,7 @@ pub fn Station.sums_size(self, width: Position, stations: [Station]) -> Size {
   match @work {
     :box_blur(radius) => box_rows.sums_size(radius, width)
     :shrink(factor) => shrink_rows.line_size(factor, width, stations[@links[0].index].shape.width)
-    :fetch(_) | :blur(_) | :unchanged => 0
+    :fetch(_) | :blur(_) | :crop(_) | :unchanged => 0
   }
 }
 

@@ -21,8 +21,7 @@ pub fn Pipeline.of(steps: [Step]) -> Pipeline? {
 }
 
 fn can_stream(step: Step) -> Bool {
-  not step.filter is :crop(_)
-    and max(step.source_reach().scale, step.source_reach().halo) < geometry.max_side
+  max(step.source_reach().scale, step.source_reach().halo) < geometry.max_side
 }
 
 fn stations_for(steps: [Step]) -> List<Station> {
@@ -99,7 +98,7 @@ proof fn sources_fit(steps: [Step], at: Size, source: Source) {
 }
 
 // Returns the station that a step gets this source from. A picture is fetched once for all of
-// the steps that need it at one scale.
+// the steps that need it at one scale and shift.
 fn source_for(
   step: Step,
   source: Source,
@@ -130,6 +129,7 @@ fn source_for(
     station.work is :fetch(place)
       and station.source(place) == source
       and station.reach.scale == needed.scale
+      and station.reach.shift == needed.shift
   })
 
   if found is some(index) {
@@ -153,6 +153,7 @@ spec fn only_fetches_grow(before: [Station], after: [Station]) -> Bool {
     grown.work == station.work
       and grown.shape == station.shape
       and grown.reach.scale == station.reach.scale
+      and grown.reach.shift == station.reach.shift
       and grown.reach.halo >= station.reach.halo
       and (station.work is :fetch(_) or grown.reach == station.reach)
   }
@@ -172,7 +173,7 @@ fn station_for(step: Step, first: Size, last: Size) -> Station {
     :box_blur(radius) => (Work.box_blur(radius), mix_rows.no_mix)
     :shrink(factor) => (Work.shrink(factor), mix_rows.no_mix)
     :blend(percent) => (Work.unchanged, Mix.blend(100 - percent))
-    :crop(_) => panic("a pass with a crop is buffered")
+    :crop(area) => (Work.crop(area), mix_rows.no_mix)
   }
 
   var links: List<Link> = [
@@ -226,13 +227,13 @@ spec fn have_same_links(after: [Station], before: [Station]) -> Bool {
   }
 }
 
-// Each station runs ahead of the pass's picture by its halo. So a source has to keep the rows from
+// Each station runs ahead of the pass's picture by its lead. So a source has to keep the rows from
 // the first that a reader's batch needs up to its own newest.
 fn keep_rows(edit stations: [Station]) {
   claim have_same_links(stations, old stations) and keep_enough(stations, stations.size)
 
   for index in 0..stations.size {
-    batch_start = stations[index].reach.halo - batch_rows
+    batch_start = stations[index].reach.lead() - batch_rows
     for done, link in copy stations[index].links {
       invariant have_same_links(stations, old stations) and keep_enough(stations, index)
       invariant every other in stations[index].links[..done] {
@@ -242,7 +243,7 @@ fn keep_rows(edit stations: [Station]) {
 
       edit source = stations[link.index]
       oldest = batch_start * link.footprint.scale + link.oldest
-      source.kept_rows = max(source.kept_rows, source.reach.halo - oldest)
+      source.kept_rows = max(source.kept_rows, source.reach.lead() - oldest)
       source.margin = max(source.margin, link.footprint.halo)
     }
   }

@@ -3,6 +3,7 @@
 part layout, linking
 
 import ../box { Radius }
+import ../crop { Crop }
 import ../geometry { Channels, Position, Reach, Region, Shape, Side }
 import ../job { Job }
 import ../mixing { Percent }
@@ -15,7 +16,13 @@ import ./mix_rows { Mix }
 import ./ring { batch_rows, overread }
 import ./shrink_rows
 
-pub type Work = fetch(Place) | blur(Taps) | box_blur(Radius) | shrink(Factor) | unchanged
+pub type Work =
+  | fetch(Place)
+  | blur(Taps)
+  | box_blur(Radius)
+  | shrink(Factor)
+  | crop(Crop)
+  | unchanged
 
 // Returns about how many nanoseconds each sample of the result takes, with 64-byte vectors.
 pub fn Station.sample_time(self) -> F64 {
@@ -26,7 +33,7 @@ pub fn Station.sample_time(self) -> F64 {
     :box_blur(radius) => if radius <= box_rows.max_narrow_radius { 0.08 } else { 0.3 }
     :shrink(factor) if factor <= 4 => 0.01 * F64(factor * factor)
     :shrink(factor) => 0.3 + 0.3 * F64(factor) + 0.05 * F64(factor * factor)
-    :unchanged => 0.01
+    :crop(_) | :unchanged => 0.01
   }
 
   if @mix.is_needed() { work_time + 0.015 } else { work_time }
@@ -34,6 +41,9 @@ pub fn Station.sample_time(self) -> F64 {
 
 // How a station reads an earlier one. A batch from row y needs the rows from `y * scale + oldest`.
 pub data Link { index: Size, footprint: Reach = geometry.same_pixels, oldest: Int = 0 }
+
+// Where the reader's column x is in the source.
+pub fn Link.column(self, x: Position) -> Int { x * @footprint.scale + @footprint.shift.columns.end }
 
 pub type RowCount = Size where it >= batch_rows
 
@@ -114,9 +124,8 @@ pub spec fn Station.has_its_links(self) -> Bool {
 pub spec fn Station.serves(self, reach: Reach, shape: Shape, footprint: Reach) -> Bool {
   @reach.scale == reach.scale * footprint.scale
     and @reach.halo >= reach.halo * footprint.scale + footprint.halo
+    and @reach.shift.covers(footprint.source_shift(reach.shift))
     and footprint.connects(shape, @shape)
-    and @shape.width <= shape.width * footprint.scale
-    and @shape.height <= shape.height * footprint.scale
 }
 
 // The stations keep all the rows and the margins that the first `count` of them read.
@@ -129,7 +138,7 @@ pub spec fn keep_enough(stations: [Station], count: Int) -> Bool {
 }
 
 pub spec fn Station.keeps_for(self, reach: Reach, link: Link) -> Bool {
-  @kept_rows >= @reach.halo - (reach.halo - batch_rows) * link.footprint.scale - link.oldest
+  @kept_rows >= @reach.lead() - (reach.lead() - batch_rows) * link.footprint.scale - link.oldest
     and @margin >= link.footprint.halo
 }
 
@@ -161,6 +170,7 @@ pub fn Work.footprint(self) -> Reach {
     :blur(taps) => Reach { scale: 1, halo: taps.radius }
     :box_blur(radius) => box.footprint(radius)
     :shrink(factor) => shrink.footprint(factor)
+    :crop(area) => area.footprint()
     :fetch(_) | :unchanged => geometry.same_pixels
   }
 }
@@ -171,6 +181,7 @@ pub fn Work.oldest_row(self) -> Int {
   match self {
     :blur(taps) if taps.is_wide() => halo
     :box_blur(_) => -halo - 1
+    :crop(area) => area.top
     else => -halo
   }
 }
@@ -180,7 +191,7 @@ fn Station.has_fast_loops(self) -> Bool {
   match @work {
     :blur(_) => true
     :box_blur(radius) => radius <= box_rows.max_narrow_radius
-    :fetch(_) | :shrink(_) | :unchanged => false
+    :fetch(_) | :shrink(_) | :crop(_) | :unchanged => false
   }
 }
 

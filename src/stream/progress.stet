@@ -86,9 +86,9 @@ pub fn Timing.of(stations: [Station], tile: Region, job: Job) -> Timing {
   Timing { tile, job, ticks_per_batch }
 }
 
-// In tick 0, each station has just made the rows above the tile and its own halo's worth more.
+// In tick 0, each station has just made the rows above the tile and its own lead's worth more.
 fn Timing.origin(self, station: Station) -> Int {
-  @tile.rows.start * station.reach.scale + station.reach.halo
+  @tile.rows.start * station.reach.scale + station.reach.lead()
 }
 
 pub spec fn Timing.last_tick(self) -> Int { (geometry.max_side + 2) * @ticks_per_batch }
@@ -200,7 +200,8 @@ pub spec fn Progress.is_ready_for(self, reader: Progress, link: Link) -> Bool {
     and @slot < @ring.slots
     and @region.rows.size() > 0
     and if is_read {
-      @holds(reader.y * scale + link.oldest) and @holds((reader.y + batch_rows) * scale + halo - 1)
+      @holds(reader.y * scale + link.oldest)
+        and @holds((reader.y + batch_rows) * scale + link.footprint.lead() - 1)
     } else {
       true
     }
@@ -209,17 +210,18 @@ pub spec fn Progress.is_ready_for(self, reader: Progress, link: Link) -> Bool {
 // How many of this station's columns a reader takes in, with those in the margins.
 pub spec fn Progress.width_for(self, reader: Progress, link: Link) -> Int {
   (columns, scale) = (reader.region.columns, link.footprint.scale)
-  min(columns.size() * scale, @region.columns.end - columns.start * scale) + 2 * link.footprint.halo
+  min(columns.size() * scale, @region.columns.end - link.column(columns.start))
+    + 2 * link.footprint.halo
 }
 
 // Those columns are all in one of the ring's rows or its margins.
 pub spec fn Progress.has_columns_for(self, reader: Progress, link: Link) -> Bool {
   (columns, scale) = (reader.region.columns, link.footprint.scale)
-  left = columns.start * scale - link.footprint.halo - @region.columns.start
+  left = link.column(columns.start) - link.footprint.halo - @region.columns.start
   @ring.first + left >= @ring.start
     and left + @width_for(reader, link) <= @ring.pitch
-    and (columns.end - 1) * scale < @region.columns.end
     and columns.size() > 0
+    and link.column(columns.end - 1) < @region.columns.end
 }
 
 // All that the station's next batch reads is there, and there's room for what it makes.
@@ -249,11 +251,11 @@ pub fn Progress.window(self, samples: [u8], plane: Int, link: Link, reader: Prog
   claim never panics
   claim result.has_rows(
     reader.y * link.footprint.scale + link.oldest,
-    (reader.y + batch_rows) * link.footprint.scale + link.footprint.halo,
+    (reader.y + batch_rows) * link.footprint.scale + link.footprint.lead(),
   )
 
   made = @region.rows
-  column = reader.region.columns.start * link.footprint.scale - link.footprint.halo
+  column = link.column(reader.region.columns.start) - link.footprint.halo
   Window {
     samples,
     left: @ring.first + plane * @ring.plane_size() + column - @region.columns.start,
