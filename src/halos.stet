@@ -140,6 +140,8 @@ fn steps_for(stages: [Stage], is_stored: [Bool], target: Size) -> List<Step> {
 
   (reaches, earliest) = reaches_for(stages, is_stored, target)
   var steps = List<Step>(), step_numbers = Map<Size, Size>()
+  steps.reserve(reaches.size)
+  step_numbers.reserve(reaches.size)
   for index in earliest..target + 1 {
     invariant every at, step in steps {
       step.is_served_by(steps, at) and step.reach.connects(stages[target].shape, step.shape)

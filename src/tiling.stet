@@ -252,7 +252,7 @@ fn stream_time(
 
 // Adds up a stage's lengths along one axis, over all the tiles of a band. A filter also does part
 // of its work on its own halo, which counts for half.
-fn total_length(
+inline fn total_length(
   reach: Reach,
   axis: Axis,
   own_halo: Int,

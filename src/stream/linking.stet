@@ -36,6 +36,8 @@ fn stations_for(steps: [Step]) -> List<Station> {
 
   last_reader = pass.last_readers(steps)
   var stations = List<Station>(), writers = List<Size>()
+  stations.reserve(steps.size + 1)
+  writers.reserve(steps.size)
   for at, step in steps {
     invariant are_linked(stations, shape) and writers.size == at and fetch_for(stations, steps)
     invariant every made, index in writers {

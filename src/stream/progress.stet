@@ -216,7 +216,7 @@ pub spec fn Progress.width_for(self, reader: Progress, link: Link) -> Int {
 
 // Those columns are all in one of the ring's rows or its margins.
 pub spec fn Progress.has_columns_for(self, reader: Progress, link: Link) -> Bool {
-  (columns, scale) = (reader.region.columns, link.footprint.scale)
+  columns = reader.region.columns
   left = link.column(columns.start) - link.footprint.halo - @region.columns.start
   @ring.first + left >= @ring.start
     and left + @width_for(reader, link) <= @ring.pitch
