@@ -173,6 +173,10 @@ pub spec fn Reach.includes(self, other: Reach) -> Bool {
   @is_whole() or (@scale == other.scale and @halo >= other.halo and @shift.covers(other.shift))
 }
 
+pub spec fn Reach.has_halo_of(self, other: Reach) -> Bool {
+  @scale == other.scale and @halo == other.halo
+}
+
 // Every tile of the later picture starts inside the earlier one, and so needs some of it.
 pub spec fn Reach.connects(self, later: Shape, earlier: Shape) -> Bool {
   (later.width - 1) * @scale + @shift.columns.end < earlier.width
@@ -197,6 +201,23 @@ pub proof fn halo_covers_the_footprint(
 
   spec made = reach.through(footprint).span(axis, tile, source_side)
   claim made.covers(footprint.span(axis, reach.span(axis, tile, side), source_side))
+
+  spec (part, shift, scale) =
+    (reach.span(axis, tile, side), reach.shift.along(axis), footprint.scale)
+  spec (through, own) = (reach.through(footprint), footprint.shift.along(axis))
+  spec moved = through.shift.along(axis)
+  prove moved.start <= shift.start * scale + own.start
+  prove moved.end == min(shift.end * scale + own.end, max_side)
+  if through.halo < source_side {
+    prove part.start >= tile.start * reach.scale + shift.start - reach.halo
+    prove part.start * scale
+      >= tile.start * (reach.scale * scale) + shift.start * scale - reach.halo * scale
+    prove tile.start * through.scale <= tile.start * (reach.scale * scale)
+    prove part.end <= tile.end * reach.scale + shift.end + reach.halo
+    prove part.end * scale
+      <= tile.end * (reach.scale * scale) + shift.end * scale + reach.halo * scale
+    prove tile.end * through.scale >= min(tile.end * (reach.scale * scale), max_side)
+  }
 }
 
 // A picture with two readers is made large enough for both.
@@ -258,6 +279,27 @@ pub proof fn halo_covers_the_region(
   halo_covers_the_footprint(reach, footprint, :down, tile.rows, middle.height, first.height)
   included_reach_is_covered(made, reach.through(footprint), :across, tile.columns, first.width)
   included_reach_is_covered(made, reach.through(footprint), :down, tile.rows, first.height)
+}
+
+// That still holds once each part is cut to what's needed of its picture.
+pub proof fn cutting_keeps_the_cover(
+  footprint: Reach,
+  part: Region,
+  need: Region,
+  made: Region,
+  source_need: Region,
+  shape: Shape,
+  source: Shape,
+) {
+  require footprint.connects(shape, source), part.cut_to(need).is_part_of(shape)
+  require made.covers(footprint.region(part, source))
+  require source_need.is_part_of(source), source_need.covers(footprint.region(need, source))
+  claim made.cut_to(source_need).covers(footprint.region(part.cut_to(need), source))
+  claim made.cut_to(source_need).is_part_of(source)
+
+  more_needs_more(footprint, part, part.cut_to(need), source)
+  more_needs_more(footprint, need, part.cut_to(need), source)
+  tile_needs_a_part(footprint, part.cut_to(need), shape, source)
 }
 
 pub proof fn more_needs_more(reach: Reach, larger: Region, smaller: Region, shape: Shape) {

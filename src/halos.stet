@@ -25,7 +25,7 @@ spec fn has_halos(
   }
 }
 
-// Each reach but the target's is whole, or is just what a reader from `first` on needs.
+// Each reach but the target's is whole, or has just the halo that a reader from `first` on needs.
 spec fn are_tight(
   stages: [Stage],
   is_stored: [Bool],
@@ -57,7 +57,7 @@ spec fn sets_reach_of(
     and stages[reader].reads(index)
     and stages[reader].origin is :filtered(filter)
     and reaches.get(reader) is some(own)
-    and own.through(filter.footprint()) == reach
+    and reach.has_halo_of(own.through(filter.footprint()))
 }
 
 // Works backward from the target to find the reach of each stage that its pass makes. A stage's

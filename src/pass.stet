@@ -6,7 +6,7 @@ import ./filter { Filter }
 import ./geometry { Reach, Region, Shape }
 import ./graph { Stage, is_well_formed }
 import ./job { Job }
-import ./stream/pipeline { Pipeline }
+import ./stream/pipeline { Pipeline, Station, parts_cover_every_link }
 import ./view { View }
 
 // Where a step finds a source: among the inputs, among the stored stages, or as the result of the
@@ -81,6 +81,7 @@ pub spec fn Step.is_served_by(self, steps: [Step], count: Int) -> Bool {
       and if source.place is :step(at) {
         at < count
           and at < steps.size
+          and steps[at].stage == source.stage
           and steps[at].shape == source.shape
           and steps[at].reach.includes(@source_reach())
       } else {
@@ -118,9 +119,7 @@ pub type Pass {
   claim @buffers.size == @steps.size - 1 and every number in @buffers { number < @buffer_count }
   claim @largest.channels == @shape.channels
   claim keeps_results(@steps, @buffers)
-  claim if @pipeline is some(pipeline) {
-    pipeline.shape() == @shape and pipeline.fetches_for(@steps)
-  }
+  claim if @pipeline is some(pipeline) { pipeline.shape() == @shape and pipeline.is_for(@steps) }
 
 // What the pass makes for a job, and the shape of the picture that holds that.
 pub fn Pass.need(self, job: Job) -> Region {

@@ -152,7 +152,9 @@ fn run_pass(
   // room.
   holds(proof_only(picture.size <= tiling.threads * band_size))
   picture.parallel_chunks(band_size, (start, edit band) => {
-    rows = rows_of_band(target, band_height, start, band.size).moved(need.rows.start)
+    in_target = rows_of_band(target, band_height, start, band.size)
+    prove in_target.end + need.rows.start <= geometry.max_side
+    rows = in_target.moved(need.rows.start)
     make_band(pass, tiling, Region { ..need, rows }, pictures, room, edit band)
   })
 }

@@ -58,6 +58,9 @@ pub type Scope {
 }
   claim is_well_formed(@stages) and are_all_read(@stages) and are_spreads(@spreads, @stages)
   claim are_enough(@whole_needs, @stages)
+  claim if @largest == @stages[@stages.size - 1].shape {
+    every index, stage in @stages { @whole_needs[index].fits_in(stage.largest) }
+  }
   claim @whole_needs[@stages.size - 1] == Region.whole(@stages[@stages.size - 1].shape)
   claim every index, stage in @stages {
     most = stage.shape.cropped(@whole_needs[index])
@@ -91,6 +94,21 @@ pub fn Scope.new(graph: Graph, output: Node, largest: Shape) -> Scope fails Prob
     stages[index].largest = spread.largest(largest, output.shape, most)
   }
 
+  proof needs_are_bounded(whole, spreads, whole_needs, 0)
+  prove every index, stage in stages {
+    if largest == output.shape { whole_needs[index].fits_in(stage.largest) }
+  } by {
+    spec (region, need) = (Region.whole(output.shape), whole_needs[index])
+    bounded_need_fits(
+      spreads[index],
+      region,
+      need,
+      output.shape,
+      output.shape,
+      stage.shape.cropped(need),
+    )
+  }
+
   proof narrowing_keeps_the_graph(stages, whole, spreads, graph.inputs)
   Scope { stages, largest, whole_needs, spreads }
 }
@@ -106,6 +124,7 @@ pub fn Scope.needs(self, region: Region) -> List<Region> {
 
   needed = needs.of_stages(@stages, region)
   proof needs_are_bounded(@stages, @spreads, needed, 0)
+  proof needs_are_nested(@stages, @whole_needs, needed, 0)
   prove every index, stage in @stages { needed[index].fits_in(stage.largest) } by {
     bounded_need_fits(
       @spreads[index],
@@ -113,7 +132,7 @@ pub fn Scope.needs(self, region: Region) -> List<Region> {
       needed[index],
       @largest,
       @output().shape,
-      stage.shape,
+      stage.shape.cropped(@whole_needs[index]),
     )
   }
 

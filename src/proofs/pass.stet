@@ -16,7 +16,7 @@ pub spec fn are_from(steps: [Step], stages: [Stage]) -> Bool {
 }
 
 spec fn Source.is_stage(self, index: Size, steps: [Step], stages: [Stage]) -> Bool {
-  index < stages.size and stages[index].shape == @shape and match @place {
+  index == @stage and index < stages.size and stages[index].shape == @shape and match @place {
     :input(number) => stages[index].origin == :input(number)
     :stored(stage) => stage == index
     :step(at) => at < steps.size and steps[at].stage == index
@@ -41,10 +41,10 @@ pub spec fn can_do(steps: [Step], job: Job) -> Bool {
 spec fn Source.is_needed(self, part: Region, steps: [Step], job: Job) -> Bool {
   opaque
 
-  match @place {
-    :input(number) => job.has_input(number, @shape, part)
-    :stored(stage) => job.needs_all_of(stage, @shape, part)
-    :step(at) => at < steps.size and job.needs_all_of(steps[at].stage, @shape, part)
+  job.needs_all_of(@stage, @shape, part) and match @place {
+    :input(number) => job.has_input(number, @shape, job.need(@stage, @shape))
+    :stored(stage) => stage == @stage
+    :step(at) => at < steps.size and steps[at].stage == @stage
   }
 }
 
@@ -53,7 +53,7 @@ pub proof fn suitable_job_can_be_done(steps: [Step], stages: [Stage], job: Job) 
   claim can_do(steps, job)
 }
 
-// Unless a step's reach is whole, it's just what one of its readers needs.
+// Unless a step's reach is whole, its halo is just what one of its readers needs.
 spec fn have_tight_halos(steps: [Step]) -> Bool {
   opaque
 
@@ -63,7 +63,7 @@ spec fn have_tight_halos(steps: [Step]) -> Bool {
 }
 
 spec fn Step.sets_reach(self, at: Int, reach: Reach) -> Bool {
-  @source_reach() == reach and @reads(at)
+  reach.has_halo_of(@source_reach()) and @reads(at)
 }
 
 spec fn Step.reads(self, at: Int) -> Bool {
@@ -75,32 +75,48 @@ pub spec fn Pass.has_tile(self, tile: Region, job: Job) -> Bool {
   can_do(@steps, job) and tile.is_part_of(@shape) and job.needs_all_of(@stage, @shape, tile)
 }
 
-// If a step's part of a tile is needed, so is all that it reads.
-proof fn need_passes_on(pass: Pass, job: Job, tile: Region, at: Int, source: Source) {
+// If a step makes anything for a tile, a reach that includes its own gives all that it reads.
+proof fn need_passes_on(pass: Pass, job: Job, tile: Region, at: Int, source: Source, reach: Reach) {
   require pass.has_tile(tile, job), 0 <= at < pass.steps.size, pass.steps[at].sources.has(source)
 
   spec step = pass.steps[at]
 
-  require job.needs_all_of(step.stage, step.shape, step.reach.region(tile, step.shape))
+  require step.region(tile, job).is_part_of(step.shape), reach.includes(step.source_reach())
 
-  claim source.is_needed(step.source_reach().region(tile, source.shape), pass.steps, job)
+  claim job.has_need(source.stage, source.shape)
+  spec made = reach.region(tile, source.shape).cut_to(job.need(source.stage, source.shape))
+  claim made.covers(step.filter.footprint().region(step.region(tile, job), source.shape))
+  claim made.is_part_of(source.shape)
+
+  spec footprint = step.filter.footprint()
+  geometry.halo_covers_the_region(
+    step.reach, footprint, reach, tile, pass.shape, step.shape, source.shape,
+  )
+  geometry.cutting_keeps_the_cover(
+    footprint,
+    step.reach.region(tile, step.shape),
+    job.need(step.stage, step.shape),
+    reach.region(tile, source.shape),
+    job.need(source.stage, source.shape),
+    step.shape,
+    source.shape,
+  )
 }
 
+// Each step makes something for every tile, and nothing that the job doesn't need.
 pub proof fn step_stays_in_its_need(pass: Pass, job: Job, tile: Region, at: Int) {
   require pass.has_tile(tile, job), 0 <= at < pass.steps.size
   decreases pass.steps.size - at
 
   spec step = pass.steps[at]
   claim job.needs_all_of(step.stage, step.shape, step.region(tile, job))
+  claim step.region(tile, job).is_part_of(step.shape)
 
   if at < pass.steps.size - 1 and not step.reach.is_whole() {
     if pass.steps.find_where(other => other.sets_reach(at, step.reach)) is some(reader) {
+      spec source = Source { stage: step.stage, shape: step.shape, place: :step(at) }
       step_stays_in_its_need(pass, job, tile, reader)
-      need_passes_on(pass, job, tile, reader, Source {
-        stage: step.stage,
-        shape: step.shape,
-        place: :step(at),
-      })
+      need_passes_on(pass, job, tile, reader, source, step.reach)
     }
   }
 }
@@ -125,36 +141,59 @@ pub proof fn sources_cover_every_step(
     pictures.has(source.place, source.shape, needed)
   }
 
-  halos_cover_every_step(pass, at, source, tile)
   step_stays_in_its_need(pass, job, tile, at)
-  geometry.more_needs_more(
-    step.filter.footprint(),
-    job.need(step.stage, step.shape),
-    step.region(tile, job),
-    source.shape,
-  )
-  prove source.is_needed(needed, pass.steps, job)
+  spec reach = if source.place is :step(writer) {
+    pass.steps[writer].reach
+  } else {
+    step.source_reach()
+  }
+
+  need_passes_on(pass, job, tile, at, source, reach)
 }
 
 // The same for a streamed tile.
 pub proof fn pictures_cover_every_fetch(pass: Pass, pictures: Pictures, tile: Region) {
   require pictures.feed(pass.steps), pass.has_tile(tile, pictures.job)
+
+  spec job = pictures.job
   claim if pass.pipeline is some(pipeline) {
-    every station in pipeline.stations {
+    pipeline.has_parts(tile, job) and every station in pipeline.stations {
       if station.work is :fetch(place) {
-        pictures.has(place, station.shape, station.reach.region(tile, station.shape))
+        pictures.has(place, station.shape, station.region(tile, job))
       }
     }
   }
 
-  prove every at, step in pass.steps {
-    every source in step.sources {
-      if not step.source_reach().is_whole() and not source.place is :step(_) {
-        pictures.has(source.place, source.shape, step.source_reach().region(tile, source.shape))
-      }
+  if pass.pipeline is some(pipeline) {
+    prove every station in pipeline.stations {
+      station.has_part(tile, job)
+        and if station.work is :fetch(place) {
+          pictures.has(place, station.shape, station.region(tile, job))
+        } else {
+          true
+        }
+    } by {
+      station_has_its_part(pass, pictures, tile, station)
     }
-  } by {
-    step_stays_in_its_need(pass, pictures.job, tile, at)
-    need_passes_on(pass, pictures.job, tile, at, source)
+
+    parts_cover_every_link(pipeline, pass.steps, tile, job)
+  }
+}
+
+proof fn station_has_its_part(pass: Pass, pictures: Pictures, tile: Region, station: Station) {
+  require pictures.feed(pass.steps), pass.has_tile(tile, pictures.job)
+  require any step in pass.steps { station.works_for(step) }
+
+  spec job = pictures.job
+  claim station.has_part(tile, job)
+  claim if station.work is :fetch(place) {
+    pictures.has(place, station.shape, station.region(tile, job))
+  }
+
+  if pass.steps.find_where(step => station.works_for(step)) is some(at) {
+    step_stays_in_its_need(pass, job, tile, at)
+    if station.work is :fetch(place) {
+      need_passes_on(pass, job, tile, at, station.source(place), station.reach)
+    }
   }
 }

@@ -141,6 +141,41 @@ proof fn needs_are_bounded(stages: [Stage], spreads: [Spread], needed: [Region],
   }
 }
 
+// Less of the output needs no more of any stage.
+proof fn needs_are_nested(stages: [Stage], most: [Region], needed: [Region], first: Int) {
+  require is_well_formed(stages), 0 <= first < stages.size
+  require are_enough(most, stages), are_least(needed, stages)
+  require most[stages.size - 1].covers(needed[stages.size - 1])
+  decreases stages.size - first
+  claim every index in first..stages.size { most[index].covers(needed[index]) }
+
+  if first < stages.size - 1 {
+    needs_are_nested(stages, most, needed, first + 1)
+    prove every reader in first + 1..stages.size {
+      if stages[reader].reads(first) {
+        most[first].covers(read_by(stages[reader], needed[reader], stages[first]))
+      }
+    } by {
+      if stages[reader].origin is :filtered(filter) {
+        geometry.more_needs_more(
+          filter.footprint(),
+          most[reader],
+          needed[reader],
+          stages[first].shape,
+        )
+      }
+    }
+
+    prove every edge in 0..4 {
+      if edge == 0 or edge == 2 {
+        edge_of(needed[first], edge) >= edge_of(most[first], edge)
+      } else {
+        edge_of(needed[first], edge) <= edge_of(most[first], edge)
+      }
+    }
+  }
+}
+
 spec fn Spread.bounds_edge(self, region: Region, edge: Int, position: Int) -> Bool {
   shift = edge_of(@shift, edge)
   @halo == max_side
@@ -160,6 +195,6 @@ proof fn bounded_need_fits(
   shape: Shape,
 ) {
   require region.is_part_of(output), region.fits_in(largest)
-  require need.is_part_of(shape), spread.bounds(region, need)
+  require need.fits_in(shape), spread.bounds(region, need)
   claim need.fits_in(spread.largest(largest, output, shape))
 }

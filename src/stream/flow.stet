@@ -98,8 +98,8 @@ pub fn Scratch.new(pipeline: Pipeline, capacity: Capacity) -> Scratch {
 }
 
 pub spec fn is_fed(pipeline: Pipeline, pictures: Pictures, tile: Region) -> Bool {
-  every station in pipeline.stations {
-    can_fetch(station, station.reach.region(tile, station.shape), pictures)
+  pipeline.has_parts(tile, pictures.job) and every station in pipeline.stations {
+    can_fetch(station, station.region(tile, pictures.job), pictures)
   }
 }
 
@@ -293,7 +293,7 @@ inline fn make_plane(
     batch.y * footprint.scale + station.work.oldest_row(),
     (batch.y + batch_rows) * footprint.scale + footprint.lead(),
   )
-  proved require (batch.width - 1) * footprint.scale < source_width
+  proved require (batch.width - 1) * footprint.scale < source_width and batch.y < geometry.max_side
   proved require source.room()
     >= min(batch.width * footprint.scale, source_width) + 2 * footprint.halo + overread
   proved require state.size >= station.state_size(batch.width)

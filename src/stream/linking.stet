@@ -7,7 +7,7 @@ pub fn Pipeline.of(steps: [Step]) -> Pipeline? {
   proved require steps.size > 0 and can_make(steps, steps[steps.size - 1].shape)
   claim if result is not none { steps.all(can_stream) }
   claim if result is some(pipeline) {
-    pipeline.shape() == steps[steps.size - 1].shape and pipeline.fetches_for(steps)
+    pipeline.shape() == steps[steps.size - 1].shape and pipeline.is_for(steps)
   }
 
   if not steps.all(can_stream) { return none }
@@ -32,25 +32,41 @@ fn stations_for(steps: [Step]) -> List<Station> {
   claim result.size > 0
     and are_linked(result, shape)
     and result[result.size - 1].makes(steps[steps.size - 1])
-  claim fetch_for(result, steps)
+  claim work_for(result, steps) and follow_needs(result, steps)
+  claim result[result.size - 1].stage == steps[steps.size - 1].stage
 
   last_reader = pass.last_readers(steps)
   var stations = List<Station>(), writers = List<Size>()
   stations.reserve(steps.size + 1)
   writers.reserve(steps.size)
   for at, step in steps {
-    invariant are_linked(stations, shape) and writers.size == at and fetch_for(stations, steps)
+    invariant are_linked(stations, shape) and writers.size == at
+    invariant work_for(stations, steps) and follow_needs(stations, steps)
     invariant every made, index in writers {
       index < stations.size and stations[index].makes(steps[made])
     }
 
-    invariant if at > 0 { writers[at - 1] == stations.size - 1 }
+    invariant if at > 0 {
+      writers[at - 1] == stations.size - 1
+        and stations[stations.size - 1].stage == steps[at - 1].stage
+    }
+
+    // A station takes a blend's stage only if nothing else reads its own.
+    invariant every made, index in writers {
+      last_reader[made] < at
+        or (stations[index].stage == steps[made].stage
+          and (made == at - 1 or index < stations.size - 1))
+    }
 
     proof sources_fit(steps, at, step.sources[0])
     proof sources_fit(steps, at, step.sources[step.sources.size - 1])
+    proof step_passes_needs(steps, at, step.sources[0])
+    proof step_passes_needs(steps, at, step.sources[step.sources.size - 1])
 
     // For a filter with one source, these are the same.
     first = source_for(step, step.sources[0], writers, proof_only(shape), edit stations)
+    prove work_for(stations, steps)
+    prove follow_needs(stations, steps)
     last = source_for(
       step,
       step.sources[step.sources.size - 1],
@@ -58,10 +74,12 @@ fn stations_for(steps: [Step]) -> List<Station> {
       proof_only(shape),
       edit stations,
     )
+    prove work_for(stations, steps)
+    prove follow_needs(stations, steps)
     is_absorbed = step.filter is :blend(percent)
       and at > 0
       and last_reader[at - 1] == at
-      and absorb_blend(step, percent, first, last, proof_only(shape), edit stations)
+      and absorb_blend(steps, at, percent, first, last, proof_only(shape), edit stations)
     if not is_absorbed { stations.push(station_for(step, first, last)) }
     writers.push(stations.size - 1)
   }
@@ -75,6 +93,16 @@ spec fn Station.makes(self, step: Step) -> Bool {
 
 spec fn Station.feeds(self, step: Step) -> Bool {
   @serves(step.reach, step.shape, step.filter.footprint())
+}
+
+// It has one of the step's sources, as far as the step needs that for any tile of any job.
+spec fn Station.supplies(self, steps: [Step], at: Size) -> Bool {
+  require at < steps.size
+
+  step = steps[at]
+  @feeds(step)
+    and step.filter.makes(step.shape, @shape)
+    and passes_needs(steps, step.stage, step.filter.footprint(), @stage, @shape)
 }
 
 // A station that makes a source, or fetches all that's needed of it, can feed the step.
@@ -112,17 +140,29 @@ fn source_for(
   proved require step.filter.makes(step.shape, source.shape)
     and step.source_reach().connects(shape, source.shape)
   proved require if source.place is :step(at) {
-    at < writers.size and writers[at] < stations.size and stations[writers[at]].feeds(step)
+    at < writers.size
+      and writers[at] < stations.size
+      and stations[writers[at]].feeds(step)
+      and stations[writers[at]].source(source.place) == source
   }
 
   claim are_linked(stations, shape) and result < stations.size and stations[result].feeds(step)
   claim only_fetches_grow(old stations, stations)
+    and stations[result].source(source.place) == source
   claim every index, station in stations {
     (index < (old stations).size and station.reach == (old stations)[index].reach)
       or (station.work == :fetch(source.place)
-        and station.shape == source.shape
+        and station.source(source.place) == source
         and station.reach == step.source_reach()
         and not source.place is :step(_))
+  }
+
+  claim every index, station in stations {
+    if index < (old stations).size {
+      station.stage == (old stations)[index].stage and station.links == (old stations)[index].links
+    } else {
+      station.links.size == 0
+    }
   }
 
   if source.place is :step(at) { return writers[at] }
@@ -165,7 +205,7 @@ fn station_for(step: Step, first: Size, last: Size) -> Station {
   claim result.makes(step) and result.has_its_links()
   claim result.links[0].index == first and result.links[0].footprint == step.filter.footprint()
   claim if result.links.size > 1 {
-    result.links[1].index == last and step.filter.footprint().scale == 1
+    result.links[1].index == last and step.filter is (:sharpen(_, _) | :blend(_))
   }
 
   (work, mix) = match step.filter {
@@ -187,22 +227,34 @@ fn station_for(step: Step, first: Size, last: Size) -> Station {
 
 // Has the latest station do a blend of its own result, if it can. Returns whether it does.
 fn absorb_blend(
-  step: Step,
+  steps: [Step],
+  at: Size,
   percent: Percent,
   first: Size,
   second: Size,
   shape: ProofOnly<Shape>,
   edit stations: [Station],
 ) -> Bool {
-  proved require step.filter is :blend(_) and are_linked(stations, shape)
-  proved require first < stations.size and stations[first].feeds(step)
-  proved require second < stations.size and stations[second].feeds(step)
+  proved require at < steps.size and steps[at].filter is :blend(_) and are_linked(stations, shape)
+  proved require first < stations.size and stations[first].supplies(steps, at)
+  proved require second < stations.size and stations[second].supplies(steps, at)
+  proved require work_for(stations, steps) and follow_needs(stations, steps)
+  claim work_for(stations, steps) and follow_needs(stations, steps)
   claim are_linked(stations, shape) and only_fetches_grow(old stations, stations)
   claim stations.size == (old stations).size
     and every index, station in stations { station.reach == (old stations)[index].reach }
-  claim if result { stations[stations.size - 1].makes(step) }
+  claim if result { stations[stations.size - 1].makes(steps[at]) }
+  claim every index, station in stations {
+    station.stage
+      == if result and index == stations.size - 1 {
+        steps[at].stage
+      } else {
+        (old stations)[index].stage
+      }
+  }
 
-  latest = stations.size - 1
+  spec before = stations
+  (step, latest) = (steps[at], stations.size - 1)
   edit station = stations[latest]
   is_second = second == latest
   if not station.has_fast_loops()
@@ -212,6 +264,8 @@ fn absorb_blend(
     return false
   }
 
+  spec link = station.links[0]
+  proof blend_passes_needs(steps, step.stage, station, link.footprint, before[link.index])
   station.stage = step.stage
   station.mix = Mix.blend(if is_second { percent } else { 100 - percent })
   station.links.push(Link { index: if is_second { first } else { second } })
@@ -223,6 +277,7 @@ spec fn have_same_links(after: [Station], before: [Station]) -> Bool {
     other = before[index]
     station.work == other.work
       and station.mix == other.mix
+      and station.stage == other.stage
       and station.shape == other.shape
       and station.reach == other.reach
       and station.links == other.links

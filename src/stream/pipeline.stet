@@ -1,13 +1,13 @@
 // Lays a pass out for streaming. All of its steps go down a tile together, a batch of rows at a
 // time, so a tile can be as high as a thread's whole band and still stay in the cache.
-part layout, linking
+part layout, linking, proofs/pipeline
 
 import ../box { Radius }
 import ../crop { Crop }
 import ../geometry { Channels, Position, Reach, Region, Shape, Side }
 import ../job { Job }
 import ../mixing { Percent }
-import ../pass { Place, Source, Step, can_make }
+import ../pass { Place, Source, Step, can_do, can_make }
 import ../shrink { Factor }
 import ./blocks { block_size }
 import ./blur_rows { Taps }
@@ -71,7 +71,9 @@ pub fn Station.region(self, tile: Region, job: Job) -> Region {
   @reach.region(tile, @shape).cut_to(job.need(@stage, @shape))
 }
 
-fn Station.source(self, place: Place) -> Source { Source { stage: @stage, shape: @shape, place } }
+pub fn Station.source(self, place: Place) -> Source {
+  Source { stage: @stage, shape: @shape, place }
+}
 
 // The last station makes the pass's picture.
 pub type Pipeline { pub readonly stations: List<Station>, pub readonly shares: Size }
@@ -85,17 +87,26 @@ pub type Pipeline { pub readonly stations: List<Station>, pub readonly shares: S
 
 pub spec fn Pipeline.shape(self) -> Shape { @stations[@stations.size - 1].shape }
 
-pub spec fn Pipeline.fetches_for(self, steps: [Step]) -> Bool { fetch_for(@stations, steps) }
+pub spec fn Pipeline.is_for(self, steps: [Step]) -> Bool {
+  work_for(@stations, steps)
+    and follow_needs(@stations, steps)
+    and @stations.last()?.stage == steps.last()?.stage
+}
 
-// The stations fetch only pictures that the steps read, and only as far as one of those does.
-pub spec fn fetch_for(stations: [Station], steps: [Step]) -> Bool {
+spec fn work_for(stations: [Station], steps: [Step]) -> Bool {
   every station in stations {
-    if station.work is :fetch(place) {
-      not place is :step(_) and not station.reach.is_whole() and any step in steps {
-        step.sources.has(station.source(place)) and step.source_reach() == station.reach
-      }
-    }
+    any step in steps { station.works_for(step) }
   }
+}
+
+// It makes the step's result, or fetches a picture that the step reads, and only as far as that
+// does.
+pub spec fn Station.works_for(self, step: Step) -> Bool {
+  :fetch(place) = @work else return @makes(step) and @stage == step.stage
+  not place is :step(_)
+    and not @reach.is_whole()
+    and step.sources.has(@source(place))
+    and step.source_reach() == @reach
 }
 
 // The stations can make any tile of a picture that has this shape.

@@ -79,6 +79,7 @@ pub data Timing { tile: Region, job: Job, ticks_per_batch: Side }
 
 pub fn Timing.of(stations: [Station], tile: Region, job: Job) -> Timing {
   claim result.tile == tile
+    and identical(result.job, job)
     and every station in stations { station.reach.scale <= result.ticks_per_batch }
 
   var ticks_per_batch: Side = 1
@@ -98,7 +99,8 @@ pub spec fn Timing.has_reached(self, own: Progress, station: Station, tick: Int)
   opaque
 
   rows = own.y - @origin(station)
-  own.region == station.region(@tile, @job)
+  @job.has_need(station.stage, station.shape)
+    and own.region == station.region(@tile, @job)
     and own.is_started(station)
     and rows % batch_rows == 0
     and own.due == (rows / batch_rows + 1) * @ticks_per_batch
@@ -123,6 +125,7 @@ pub spec fn Timing.have_reached(
 // Puts each station at the top of the tile, and returns the first tick.
 pub fn Timing.start(self, pipeline: Pipeline, edit all: [Progress]) -> Int {
   proved require all.size == pipeline.stations.size and @tile.is_part_of(pipeline.shape())
+  proved require pipeline.has_parts(@tile, @job)
   proved require every own in all { own.ring.slots >= batch_rows }
   claim never panics
   claim @have_reached(all, pipeline.stations, result, 0)
@@ -144,7 +147,8 @@ pub fn Timing.start(self, pipeline: Pipeline, edit all: [Progress]) -> Int {
 
 spec fn Timing.is_at_top(self, own: Progress, station: Station) -> Bool {
   rows = own.y - @origin(station)
-  own.region == station.region(@tile, @job)
+  @job.has_need(station.stage, station.shape)
+    and own.region == station.region(@tile, @job)
     and own.is_started(station)
     and rows % batch_rows == 0
     and own.due == (rows / batch_rows + 1) * @ticks_per_batch
@@ -152,7 +156,7 @@ spec fn Timing.is_at_top(self, own: Progress, station: Station) -> Bool {
 }
 
 fn Timing.at_top(self, station: Station, ring: Ring) -> Progress {
-  proved require ring.slots >= batch_rows
+  proved require ring.slots >= batch_rows and @job.has_need(station.stage, station.shape)
   proved require @tile.rows.start * station.reach.scale <= geometry.max_side
   claim result.due.abs() <= 1 << 48
   claim never panics

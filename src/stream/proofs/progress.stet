@@ -26,7 +26,7 @@ proof fn rows_are_ready(
   tick: Int,
 ) {
   require index < line.stations.size, line.stations[index].links.has(link)
-  require capacity.takes(timing.tile, line.shape())
+  require capacity.takes(timing.tile, line.shape()), line.has_parts(timing.tile, timing.job)
   require line.stations[link.index].reach.scale <= timing.ticks_per_batch
   require timing.has_reached(own, line.stations[index], tick - 1)
   require own.due <= tick * line.stations[index].reach.scale, not own.is_done()
@@ -35,20 +35,21 @@ proof fn rows_are_ready(
   claim source.is_ready_for(own, link)
 
   spec (reader, maker) = (line.stations[index], line.stations[link.index])
-  spec (scale, halo) = (link.footprint.scale, link.footprint.halo)
+  spec (scale, halo, lead) = (link.footprint.scale, link.footprint.halo, link.footprint.lead())
   spec made = source.region.rows
-  pipeline.halos_cover_every_link(line, timing.tile, index, link)
+  prove maker.covers(reader, link, timing.tile, timing.job)
   prove maker.keeps_for(reader.reach, link)
     and maker.serves(reader.reach, reader.shape, link.footprint)
-  prove link.oldest <= halo
+  prove link.oldest <= lead
+  prove maker.reach.lead() >= reader.reach.lead() * scale + lead
   prove source.ring.slots >= min(maker.kept_rows, made.size() + batch_rows)
   if own.is_wanted() or halo > 0 {
     prove own.y + batch_rows + halo > max(own.region.rows.start - halo, 0)
       and (scale == 1 or own.is_wanted())
-    prove (own.y + batch_rows) * scale + halo > made.start
+    prove (own.y + batch_rows) * scale + lead > made.start
 
     // This is where the source is, unless it has finished.
-    spec level = (own.y + batch_rows - reader.reach.halo) * scale + maker.reach.halo
+    spec level = (own.y + batch_rows - reader.reach.lead()) * scale + maker.reach.lead()
     spec batches = (own.y - timing.origin(reader)) / batch_rows
     spec source_batches = (source.y - timing.origin(maker)) / batch_rows
     prove level == timing.origin(maker) + batch_rows * (batches + 1) * scale
@@ -57,7 +58,7 @@ proof fn rows_are_ready(
     )
     prove source.is_done() or source.y >= level
     prove source.y <= made.start or source.y <= level
-    prove level >= (own.y + batch_rows) * scale + halo
+    prove level >= (own.y + batch_rows) * scale + lead
     prove level - maker.kept_rows <= own.y * scale + link.oldest
   }
 }
@@ -91,7 +92,7 @@ pub proof fn due_batch_is_ready(
   tick: Int,
 ) {
   require index < all.size, timing.have_reached(all, line.stations, tick, index)
-  require capacity.takes(timing.tile, line.shape())
+  require capacity.takes(timing.tile, line.shape()), line.has_parts(timing.tile, timing.job)
   require every station in line.stations { station.reach.scale <= timing.ticks_per_batch }
   require every i, own in all { own.ring.suits(line.stations[i], capacity) }
   require all[index].due <= tick * line.stations[index].reach.scale, not all[index].is_done()
@@ -101,7 +102,7 @@ pub proof fn due_batch_is_ready(
 
   prove every i, own in all {
     own.is_placed(line.stations[i], capacity)
-      and own.region == line.stations[i].reach.region(timing.tile, line.stations[i].shape)
+      and own.region == line.stations[i].region(timing.tile, timing.job)
   } by {
     part_is_placed(
       timing,
@@ -119,7 +120,7 @@ pub proof fn due_batch_is_ready(
       and all[link.index].has_columns_for(all[index], link)
   } by {
     rows_are_ready(line, timing, capacity, index, link, all[index], all[link.index], tick)
-    pipeline.halos_cover_every_link(line, timing.tile, index, link)
+    prove line.stations[link.index].covers(line.stations[index], link, timing.tile, timing.job)
     columns_are_ready(
       line.stations[index],
       line.stations[link.index],
@@ -140,9 +141,8 @@ proof fn part_is_placed(
   tick: Int,
 ) {
   require timing.has_reached(own, station, tick), own.ring.suits(station, capacity)
-  require capacity.takes(timing.tile, shape), station.reach.connects(shape, station.shape)
-  claim own.is_placed(station, capacity)
-    and own.region == station.reach.region(timing.tile, station.shape)
+  require capacity.takes(timing.tile, shape), station.has_part(timing.tile, timing.job)
+  claim own.is_placed(station, capacity) and own.region == station.region(timing.tile, timing.job)
 }
 
 proof fn columns_are_ready(
