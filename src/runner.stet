@@ -143,6 +143,7 @@ fn run_pass(
   proved require pictures.feed(pass.steps)
   proved require picture.size == pass.target(pictures.job).sample_count()
   proved require room.has_buffers_for(pass, tiling)
+  claim never panics
 
   (need, target) = (pass.need(pictures.job), pass.target(pictures.job))
   band_height = memory.band_height(target.height, tiling.threads)

@@ -10,6 +10,13 @@ pub fn View.whole(samples: [u8], shape: Shape) -> View {
 
 pub spec fn View.is_sound(self) -> Bool { @samples.size >= @region.rows.size() * @stride() }
 
+// The pixel is counted from the corner of the whole picture.
+pub spec fn View.sample(self, x: Int, y: Int, channel: Int) -> u8? {
+  @samples.get(
+    (y - @region.rows.start) * @stride() + (x - @region.columns.start) * @shape.channels + channel
+  )
+}
+
 // The view has all that a filter with this footprint reads, to make this part of its result.
 pub spec fn View.serves(self, footprint: Reach, part: Region) -> Bool {
   @is_sound()
