@@ -169,7 +169,12 @@ fn expect_lean_search_finds(stages: [Stage], least: Int) {
 test "the lean search finds the leanest choice in a graph with branches" (seed: u64) {
   var rng = random.new(seed)
   chain = chains.any_chain(plain.noise(9, 7, 1, seed), 8, seed, chains.every_path)
-  for stages in [layers(2, edit rng), order.stages_of(chain.graph, chain.output().node)] {
+  cropping = chains.cropping_chain(plain.noise(24, 18, 1, seed), 2, seed)
+  for stages in [
+    layers(2, edit rng),
+    order.stages_of(chain.graph, chain.output().node),
+    order.stages_of(cropping.graph, cropping.output().node),
+  ] {
     var is_stored = List.filled(stages.size, false)
     expect_lean_search_finds(stages, least_of_all(stages, edit is_stored, 1))
   }

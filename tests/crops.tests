@@ -205,3 +205,36 @@ test "the far corner of the largest picture is cropped from a small part" {
     plain.box_blur(plain.shrink(cropped, 2), 9).samples,
   )
 }
+
+fn least_limit(graph: Graph, output: Node) -> Int {
+  _ = Plan(graph, output, -1, 1) catch :does_not_fit(shortage) { return shortage.needed }
+  panic("nothing fits in less than no memory")
+}
+
+// Returns one of the source's corners, of this size.
+fn any_corner(edit graph: Graph, source: Node, size: Shape, edit rng: random.Rng) -> Node {
+  left = rng.below(2) * (source.shape.width - size.width)
+  top = rng.below(2) * (source.shape.height - size.height)
+  graph.crop(source, Rectangle(left, top, size.width, size.height))
+}
+
+test "blends of a giant picture's corners are refused with a limit that gets them a plan" (
+  seed: u64,
+) {
+  var rng = random.new(seed), graph = Graph.new()
+  var node = graph.input(giant, giant, 4)
+  for _ in 0..1 + rng.below(3) {
+    soft = graph.box_blur(node, [0, 3, 1023][rng.below(3)])
+    small = graph.shrink(soft, [1, 1, 2, 2048][rng.below(4)])
+    width = small.shape.width.ceil_div([1, 2, giant][rng.below(3)])
+    size = Shape { ..small.shape, width, height: 1 + rng.below(small.shape.height) }
+    corners = [soft, small].map(source => any_corner(edit graph, source, size, edit rng))
+    node = graph.blend(corners[0], corners[1], 50)
+  }
+
+  needed = least_limit(graph, node)
+  expect Plan(graph, node, needed - 1, 4) fails :does_not_fit(_)
+  for limit in [needed, Int.max_value()] {
+    expect Plan(graph, node, limit, 4).scratch_bytes <= limit
+  }
+}
