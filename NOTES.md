@@ -1,7 +1,7 @@
 # Notes
 
 ## Open questions about the spec
-None.
+- **Should two distant crops of one filtered picture fit in a small limit?** The ticket doesn't say, so a stage with several readers is still made once for a tile, over the smallest rectangle that holds all their needs, unless the planner stores a stage. For opposite quarters of a 4.4 GB blur, the least limit is 361 MB. Crops of inputs, and crops that are close together, stream in little. README.md says to give each distant crop its own filters. The planner could do that by itself, but nested blends of crops could then double the stages at each level.
 
 ## Rules that must always hold
 1. Every pixel is what I'd get by running each filter over the whole picture in turn, whatever the tile size, the thread count or the stages that were stored.

@@ -1,5 +1,5 @@
 # tilechain
-Runs a whole chain of image filters tile by tile across threads, within a limit on scratch memory. You describe a graph of blurs, sharpens, shrinks and blends. The planner works backward to find the halo that each tile needs, and decides which stages to recompute for each tile and which to store whole. The pixels are exactly those of running each filter over the whole picture in turn. A plan can also make [just a region](#regions), so a picture needn't fit in memory.
+Runs a whole chain of image filters tile by tile across threads, within a limit on scratch memory. You describe a graph of blurs, sharpens, shrinks, blends and crops. The planner works backward to find the halo that each tile needs, and decides which stages to recompute for each tile and which to store whole. The pixels are exactly those of running each filter over the whole picture in turn. A plan can also make [just a region](#regions), so a picture needn't fit in memory.
 
 Add it with `stet add PATH/TO/THIS/FOLDER local/tilechain`, and then:
 
@@ -35,14 +35,19 @@ A picture is bytes, row by row from the top with no gaps, and with each pixel's 
 | `sharpen(source, sigma, percent)` | Moves away from its Gaussian blur by that percent of their distance, and stops at 0 and 255. It's the move that's rounded, so half a step darkens as much as it brightens. The percent is from 0 to 25,500. |
 | `shrink(source, factor)` | Is the mean of a factor × factor block. Sizes round up, and a block that's cut short is the mean of the pixels that it has. The factor is from 1 to 2,048. |
 | `blend(first, second, percent)` | Is that percent of the second picture and the rest of the first. Both have to have the same shape. |
+| `crop(source, Rectangle(left, top, width, height))` | Is the source's, unchanged: the pixel at (x, y) is its pixel at (left + x, top + y). The result has that width and height, and the source's channels. |
 
 Blurs and sharpens repeat a picture's edge pixels beyond its edges. The Gaussian's weights are whole 256ths: the bell is sampled at each whole distance, the share of each tail is rounded to 256ths, and a weight is the difference between two neighboring tails. testing/plain.stet has all of this as short, slow code.
+
+A crop is a picture like any other, so a blur after it repeats the crop's edges, and a blur before it reads beyond them. It's never trimmed to fit. It's refused with the first that applies of `:unknown_node` for a source from another graph, `:empty_crop` for a width or height below 1, and `:crop_outside(source_shape)`.
+
+**Give crops that are far apart a source each, unless it's an input.** If two crops share a filtered picture, a tile makes all of it that's between them, or else the planner stores a stage. Blending opposite quarters of one 40,000 × 37,000 blur needs 361 MB, but if you call `blur` once for each, it streams in 3 MB. The same goes for blending a crop and a shrink of one filtered picture.
 
 ## Plans
 | Call | What it does |
 |-|-|
 | `Plan(graph, output, scratch_limit, threads)` | Plans how to make `output`, without touching a pixel. Add `tile: (256, 64)` to fix the tile's width and height. |
-| `plan.run(inputs)` | Returns the output's samples. It takes every input of the graph, in the order that they were declared. |
+| `plan.run(inputs)` | Returns the output's samples. It takes every input of the graph whole, in the order that they were declared. |
 | `plan.run_into(inputs, edit output)` | Writes them into a picture that you already have. |
 | `plan.shape`, `plan.scratch_bytes` | The output's shape, and the most scratch that a run holds at once. |
 
@@ -94,7 +99,7 @@ A `Rectangle(left, top, width, height)` is in its own picture's pixels, counted 
 | `plan.run_region(region, parts)` | Returns the region's samples. It takes a `Part` for every input, in order: any rectangle inside the input that covers what's needed, and its samples, laid out as a picture. The part of an input that needs none is ignored. |
 | `plan.run_region_into(region, parts, edit output)` | Writes them into a picture of the region's size that you already have. |
 
-Working backward from the region, a blur or a sharpen grows the rectangle on every side by the distance of its farthest weight that isn't zero, and a box blur by its radius. A shrink multiplies it by its factor, and a blend needs it of both pictures, whatever the percent. At each stage it's cut to the picture, and a stage with several readers needs the smallest rectangle that holds all their needs.
+Working backward from the region, a blur or a sharpen grows the rectangle on every side by the distance of its farthest weight that isn't zero, and a box blur by its radius. A shrink multiplies it by its factor, a crop moves it by its left and top, and a blend needs it of both pictures, whatever the percent. At each stage it's cut to the picture, and a stage with several readers needs the smallest rectangle that holds all their needs.
 
 The first of these refusals that applies is given:
 1. `:empty_region`, `:region_outside(output_shape)` or `:region_too_large(largest_region)`, which `needs` gives too. `Plan` gives the first for a largest region below 1, and a whole run gives the last on a plan for less.
@@ -129,10 +134,12 @@ bench/main.stet compares the clean-up with running one filter at a time, on an R
 
 bench/strips.stet makes the batch in full-width strips of 1,024 rows, on plans for that size. Each job takes 1.0 to 1.2 times as long as its whole run. But every strip, and each thread's band of it, makes its own halo again. So on a 16,000 × 16,000 RGB picture with no shrink, three box blurs take 1.6 times as long in such strips at radius 20, 2.1 times at radius 100 and up to 3.8 times at radius 300. **If the halos add up to more than about 150 of the output's rows, use taller strips.**
 
+A crop costs about one copy within the cache. On the 40,000 × 37,000 picture, a blur with sigma 2 takes 0.8 to 0.9 s, with or without a crop to 39,000 × 36,000 before or after it. Cropped to 256 × 256 it takes 0.2 ms, since a run makes only what the output needs.
+
 Planning takes about 0.2 ms for ten filters, 25 ms for a hundred, half a second for 300 and 5 s for 1,000. Many long branches are worse: refusing 400 such filters took 2 s, and 2,400 took 13 minutes.
 
 ## What's proved, and what isn't
-***Proved about a run,** of the whole output or a region, for every graph, tile size, thread count and method:
+**Proved about a run,** of the whole output or a region, for every graph, tile size, thread count and method:
 - It never panics, and it always ends. Running out of memory is outside the proof.
 - `run` and `run_into` fail exactly when the plan is for less than the whole output, a picture has the wrong size or the number of inputs is wrong, and `run_into` then leaves the output alone.
 - `needs`, `run_region` and `run_region_into` fail exactly when one of their refusals above applies, and the last then leaves the output alone. A part never has to cover more than `needs` gave. Which refusal you get is only tested.
@@ -146,10 +153,11 @@ Planning takes about 0.2 ms for ten filters, 25 ms for a hundred, half a second 
 **Proved about the arithmetic,** buffered and streamed:
 - Given its two samples, each sample of a blend or a sharpen equals the definition above.
 - Given its sum, each mean of a box blur or a shrink is rounded as defined. A streamed box blur with a radius of 4 to 26 keeps no sum, and there each update of its mean and remainder is exact. A buffered shrink by 2 has its own formula, which is only tested.
+- A buffered crop's pixel at (x, y) is that of the picture it's given at (left + x, top + y), and any crop's footprint is just moved by its left and top. A streamed crop's pixels are only tested.
 - The proofs stop at those steps. Finding the samples and adding up the sums is only tested, and so is all of a Gaussian blur.
 
 **Proved about graphs and planning:**
-- A graph accepts a call exactly when its sizes and settings are in the ranges above and its nodes are the graph's own, as told by a hash. A refused call leaves it as it was, and one that's accepted adds just the input or the filter that you asked for.
+- A graph accepts a call exactly when its sizes and settings are in the ranges above and its nodes are the graph's own, as told by a hash. A refused call leaves it as it was, and one that's accepted adds just the input or the filter that you asked for. A crop gets the first of its refusals that applies.
 - `Plan` refuses a node from another graph, an empty tile or largest region, or fewer than one thread. Any other call is refused only for its limit.
 - A plan's `scratch_bytes` is within your limit, and no pass has more threads than you allowed.
 - Once a chain has been refused, it gets a plan exactly when the limit is at least the refusal's `needed`, if the tile and the largest region are the same.
