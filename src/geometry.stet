@@ -209,6 +209,7 @@ pub proof fn halo_covers_the_footprint(
   prove moved.start <= shift.start * scale + own.start
   prove moved.end == min(shift.end * scale + own.end, max_side)
   if through.halo < source_side {
+    // Each end of the part is scaled, and stopping at max_side moves neither of them inward.
     prove part.start >= tile.start * reach.scale + shift.start - reach.halo
     prove part.start * scale
       >= tile.start * (reach.scale * scale) + shift.start * scale - reach.halo * scale

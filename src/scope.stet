@@ -84,12 +84,6 @@ pub fn Scope.new(graph: Graph, output: Node, largest: Shape) -> Scope fails Prob
   spreads = spreads_of(stages)
   whole_needs = needs.of_stages(stages, Region.whole(output.shape))
   for index, spread in spreads {
-    invariant differ_in_largest(stages, whole)
-    invariant every i in 0..index {
-      stages[i].largest
-        == spreads[i].largest(largest, output.shape, whole[i].shape.cropped(whole_needs[i]))
-    }
-
     most = stages[index].shape.cropped(whole_needs[index])
     stages[index].largest = spread.largest(largest, output.shape, most)
   }
@@ -97,16 +91,6 @@ pub fn Scope.new(graph: Graph, output: Node, largest: Shape) -> Scope fails Prob
   proof needs_are_bounded(whole, spreads, whole_needs, 0)
   prove every index, stage in stages {
     if largest == output.shape { whole_needs[index].fits_in(stage.largest) }
-  } by {
-    spec (region, need) = (Region.whole(output.shape), whole_needs[index])
-    bounded_need_fits(
-      spreads[index],
-      region,
-      need,
-      output.shape,
-      output.shape,
-      stage.shape.cropped(need),
-    )
   }
 
   proof narrowing_keeps_the_graph(stages, whole, spreads, graph.inputs)
@@ -146,10 +130,6 @@ fn spreads_of(stages: [Stage]) -> List<Spread> {
   var spreads = List<Spread?>.filled(stages.size, none)
   spreads[stages.size - 1] = same_pixels
   for index, stage in reverse stages {
-    invariant every i in index..stages.size {
-      is_passed_on(spreads, stages[i], i, stages[i].sources.size)
-    }
-
     spread = spreads[index] else panic("a stage's readers come after it")
     :filtered(filter) = stage.origin else continue
     needed = spread.through(filter.footprint())

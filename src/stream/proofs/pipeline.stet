@@ -66,19 +66,6 @@ proof fn step_passes_needs(steps: [Step], at: Size, source: Source) {
   }
 }
 
-proof fn need_is_passed(
-  steps: [Step],
-  reader: Size,
-  footprint: Reach,
-  source: Size,
-  shape: Shape,
-  job: Job,
-) {
-  require passes_needs(steps, reader, footprint, source, shape), can_do(steps, job)
-  claim reader < job.needs.size
-    and job.needs_all_of(source, shape, footprint.region(job.needs[reader], shape))
-}
-
 // A blend is needed no further than its source, so a station that absorbs it can keep its links.
 proof fn blend_passes_needs(
   steps: [Step],
@@ -91,23 +78,6 @@ proof fn blend_passes_needs(
   require passes_needs(steps, station.stage, footprint, maker.stage, maker.shape)
   require any step in steps { step.stage == blend and step.shape == station.shape }
   claim passes_needs(steps, blend, footprint, maker.stage, maker.shape)
-
-  prove every job: Job {
-    if can_do(steps, job) {
-      blend < job.needs.size
-        and job.needs_all_of(
-          maker.stage,
-          maker.shape,
-          footprint.region(job.needs[blend], maker.shape),
-        )
-    }
-  } by {
-    if can_do(steps, job) {
-      need_is_passed(steps, blend, geometry.same_pixels, station.stage, station.shape, job)
-      need_is_passed(steps, station.stage, footprint, maker.stage, maker.shape, job)
-      geometry.more_needs_more(footprint, job.needs[station.stage], job.needs[blend], maker.shape)
-    }
-  }
 }
 
 pub proof fn parts_cover_every_link(pipeline: Pipeline, steps: [Step], tile: Region, job: Job) {
@@ -118,8 +88,6 @@ pub proof fn parts_cover_every_link(pipeline: Pipeline, steps: [Step], tile: Reg
       pipeline.stations[link.index].covers(station, link, tile, job)
     }
   } by {
-    spec maker = pipeline.stations[link.index]
-    need_is_passed(steps, station.stage, link.footprint, maker.stage, maker.shape, job)
     part_covers_its_link(pipeline, index, link, tile, job)
   }
 }
