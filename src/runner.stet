@@ -153,6 +153,7 @@ fn run_pass(
   // room.
   holds(proof_only(picture.size <= tiling.threads * band_size))
   picture.parallel_chunks(band_size, (start, edit band) => {
+    prove start < picture.size and picture.size == target.sample_count()
     in_target = rows_of_band(target, band_height, start, band.size)
     prove in_target.end + need.rows.start <= geometry.max_side
     rows = in_target.moved(need.rows.start)
