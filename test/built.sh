@@ -24,11 +24,15 @@ sed '1,/^import .*Rectangle/d' README.md | sed '/^```/,$d' | diff "$folder/shown
 cd "$folder"
 ./threads
 
-# These two are the slowest, so they run side by side.
-./methods-narrow 1000 &
-narrow=$!
-./methods || { wait "$narrow"; exit 1; }
-wait "$narrow"
+# These are the slowest, so they run side by side.
+started=
+for run in "methods 0 500" "methods 500 1000" "methods-narrow 0 500" "methods-narrow 500 1000" methods; do
+  ./$run &
+  started="$started $!"
+done
+failures=0
+for id in $started; do wait "$id" || failures=$((failures + 1)); done
+test "$failures" -eq 0
 
 ./bench 12001 8401
 ./batch 1 > sums

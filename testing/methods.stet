@@ -1,6 +1,6 @@
 // Compares every method with the plain filters, and streamed tiles with buffered ones on pictures
-// too large for those. test/built.sh runs this as an optimized build, on real threads. Given a
-// number, it tries just that many random graphs of each kind.
+// too large for those. test/built.sh runs this as an optimized build, on real threads. Given two
+// seeds, it tries the random graphs from one up to the other, and otherwise the extreme pictures.
 import random
 import /src/by_hand { Handmade }
 import /src/geometry { Shape }
@@ -113,8 +113,12 @@ fn extremes_agree(photo: Picture) -> Bool {
 }
 
 fn main() -> u8 {
-  count = Env.args().first()?.to_int() else 1000
-  for seed in 0..count {
+  seeds = Env.args().map(arg => arg.to_int() else panic("a seed is a number"))
+  if seeds is [first, end] { try_graphs(first, end) } else { try_extremes() }
+}
+
+fn try_graphs(first: Int, end: Int) -> u8 {
+  for seed in first..end {
     if not any_graph_agrees(u64(seed))
         or not any_chain_is_plain(u64(seed))
         or not any_cropping_is_plain(u64(seed)) {
@@ -123,7 +127,10 @@ fn main() -> u8 {
     }
   }
 
-  if not Env.args().is_empty() { return 0 }
+  0
+}
+
+fn try_extremes() -> u8 {
   white = Picture {
     width: 2100,
     height: 2100,
