@@ -167,7 +167,7 @@ Planning takes about 0.2 ms for ten filters, 25 ms for a hundred, half a second 
 - That the pixels equal the plain filters', on random graphs with settings from all over their ranges, and with random tiles, methods, thread counts and stored stages. This is what covers the filters' loops, the Gaussian's weights, and that each filter is given the right pictures in the right order. test/built.sh does it with vector instructions and real threads. It also compares streamed tiles with buffered ones, on large pictures and on the whole batch.
 - That a region's pixels equal the whole output's, and that nothing outside the needed rectangles affects them. That's tested in the same ways, from random parts whose other samples are spoiled. `needs` is compared with testing/regions.stet, which is what covers the size of each footprint.
 - That a small region allocates little on a plan for a large picture. Times are only measured, and no test holds them to a limit.
-- That the runtime allocates just what's counted, or for a region no more, on random graphs, and that a stored stage is counted for no longer than it's needed.
+- That the runtime allocates just what's counted, or for a region no more, on random graphs (with crops, just for regions), and that a stored stage is counted for no longer than it's needed.
 - That no choice of stored stages fits in less than `needed`, against every choice for up to 15 filters, and against the planner's own plans for up to 25. The proof only shows that the planner keeps to the number that it gave.
 - That each pass gets the tile that you fixed.
 - That planning doesn't panic, up to the largest pictures, settings and thread counts. Its other totals are Ints, which a graph would overflow by holding 131,072 of the largest pictures at once.
