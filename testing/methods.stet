@@ -6,6 +6,7 @@ import /src/by_hand { Handmade }
 import /src/geometry { Shape }
 import /src/graph { Graph, Node }
 import /src/memory { Method, Tiling }
+import /src/rectangle { Rectangle }
 import ./chains
 import ./plain { Picture }
 import ./tilings
@@ -93,7 +94,12 @@ fn any_cropping_is_plain(seed: u64) -> Bool {
 fn extremes_agree(photo: Picture) -> Bool {
   var graph = Graph.new()
   source = graph.input(photo.width, photo.height, photo.channels)
+  soft = graph.box_blur(source, 1)
+  (width, height) = (photo.width.ceil_div(3), photo.height.ceil_div(3))
+  near = graph.crop(soft, Rectangle(0, 0, width, height))
+  far = graph.crop(soft, Rectangle(photo.width - width, photo.height - height, width, height))
   outputs = [
+    graph.blend(near, far, 50),
     graph.blur(source, 0.5),
     graph.sharpen(source, 16.0, 25_500),
     graph.box_blur(source, 1),
