@@ -139,36 +139,41 @@ A crop costs about one copy within the cache. On the 40,000 × 37,000 picture, a
 Planning takes about 0.2 ms for ten filters, 25 ms for a hundred, half a second for 300 and 5 s for 1,000. Many long branches are worse: refusing 400 such filters took 2 s, and 2,400 took 13 minutes.
 
 ## What's proved, and what isn't
+A run is proved to finish, and to keep to your limit on scratch. **That its pixels are right is only tested,** apart from the steps below. Nothing is proved about how long a plan takes to make or to run.
+
+A filter's *footprint* is the pixels that it reads to make a part of its result. The proofs take each footprint's size from the code, and that those sizes are the ones under [Regions](#regions) is only tested, except for a crop's.
+
 **Proved about a run,** of the whole output or a region, for every graph, tile size, thread count and method:
 - It never panics, and it always ends. Running out of memory is outside the proof.
 - `run` and `run_into` fail exactly when the plan is for less than the whole output, a picture has the wrong size or the number of inputs is wrong, and `run_into` then leaves the output alone.
 - `needs`, `run_region` and `run_region_into` fail exactly when one of their refusals above applies, and the last then leaves the output alone. A part never has to cover more than `needs` gave. Which refusal you get is only tested.
-- At each stage and input, a region's rectangle is the smallest that holds its readers' footprints. Wherever the region is, that's no larger than the plan allowed for.
-- During each pass, the stored pictures and every thread's buffers, rings and lines add up to no more than `scratch_bytes`. That's about the lengths of the lists that the run makes. How many bytes the runtime takes for those is only tested.
+- Of each stage and input, a region needs just the smallest rectangle that holds the footprints of the filters that read it. Wherever the region is, that's no more than the plan allowed for.
+- During each pass, the stored pictures and every thread's buffers, rings and lines add up to no more than `scratch_bytes`. That counts the bytes that the run asks for. How many the runtime takes for them is only tested.
 - Working through a band's tiles allocates nothing.
-- All through the graph, a tile's halo covers the footprint of each filter that reads it, and so do the parts and the stored stages. A stored stage is kept until its last reader has run, and so is a tile buffer.
+- All through the graph, a filter's footprint is inside what it's given: a tile with its halo, a part of an input or a stored stage. A stored stage or a tile buffer is kept until its last reader has run.
 - Each buffer, ring and line is large enough for any tile, and no two rings overlap.
-- When a streamed filter asks for a row of its footprint, that row has been made and is still in its source's ring, in the slot that it was written to. The filters also load whole blocks, and a narrow blur spare rows, beyond the footprint. That those don't affect a result is only tested.
+- When a streamed filter asks for a row of its footprint, that row has been made and is still in its source's ring, in the slot that it was written to. For speed, the filters also load some samples beyond the footprint. That those don't affect a result is only tested.
 
 **Proved about the arithmetic,** buffered and streamed:
 - Given its two samples, each sample of a blend or a sharpen equals the definition above.
-- Given its sum, each mean of a box blur or a shrink is rounded as defined. A streamed box blur with a radius of 4 to 26 keeps no sum, and there each update of its mean and remainder is exact. A buffered shrink by 2 has its own formula, which is only tested.
-- A buffered crop's pixel at (x, y) is that of the picture it's given at (left + x, top + y), and any crop's footprint is just moved by its left and top. A streamed crop's pixels are only tested.
+- Given its sum, each mean of a box blur or a shrink is rounded as defined. A streamed box blur with a radius of 4 to 26 updates its means row by row instead, and each update is exact, given how much the sum changed. A buffered shrink by 2 has its own formula, which is only tested.
+- A crop moves the needed rectangle by just its left and top. A buffered crop copies each row unchanged from the right place. A streamed crop, which is the usual kind, is only tested.
 - The proofs stop at those steps. Finding the samples and adding up the sums is only tested, and so is all of a Gaussian blur.
 
 **Proved about graphs and planning:**
 - A graph accepts a call exactly when its sizes and settings are in the ranges above and its nodes are the graph's own, as told by a hash. A refused call leaves it as it was, and one that's accepted adds just the input or the filter that you asked for. A crop gets the first of its refusals that applies.
 - `Plan` refuses a node from another graph, an empty tile or largest region, or fewer than one thread. Any other call is refused only for its limit.
 - A plan's `scratch_bytes` is within your limit, and no pass has more threads than you allowed.
-- Once a chain has been refused, it gets a plan exactly when the limit is at least the refusal's `needed`, if the tile and the largest region are the same.
-- Planning always ends. Counting a streamed pass's bytes never panics. The rest of planning and of building a graph isn't proved never to panic, and these claims are about the calls that return.
+- Once a chain has been refused, it gets a plan exactly when the limit is at least the refusal's `needed`, if the tile and the largest region are the same. That doesn't mean that it can't be done in less: for a large graph, `needed` can be many times too high.
+- Planning always ends. That planning and building a graph don't panic is only tested, so the rules in this list are about the calls that return.
 
 **Only tested:**
 - That the pixels equal the plain filters', on random graphs with settings from all over their ranges, and with random tiles, methods, thread counts and stored stages. This is what covers the filters' loops, the Gaussian's weights, and that each filter is given the right pictures in the right order. test/built.sh does it with vector instructions and real threads. It also compares streamed tiles with buffered ones, on large pictures and on the whole batch.
-- That a region's pixels equal the whole output's, and that nothing outside the needed rectangles affects them. That's tested in the same ways, from random parts whose other samples are spoiled. `needs` is compared with testing/regions.stet, which is what covers the size of each footprint.
+- That a region's pixels equal the whole output's, and that nothing outside the needed rectangles affects them. That's tested in the same ways, from random parts whose other samples are spoiled. `needs` is compared with testing/regions.stet.
 - That a small region allocates little on a plan for a large picture. Times are only measured, and no test holds them to a limit.
-- That the runtime allocates just what's counted, or for a region no more, on random graphs (with crops, just for regions), and that a stored stage is counted for no longer than it's needed.
-- That no choice of stored stages fits in less than `needed`, against every choice for up to 15 filters, and against the planner's own plans for up to 25. The proof only shows that the planner keeps to the number that it gave.
+- That the runtime allocates no more than is counted, on random graphs. Those with crops are tested only as regions.
+- That a stored stage is counted for no longer than it's needed.
+- That no choice of stored stages fits in less than `needed`. That's tested against every choice in graphs of up to 15 filters, and against the planner's own plans for up to 25 without branches.
 - That each pass gets the tile that you fixed.
 - That planning doesn't panic, up to the largest pictures, settings and thread counts. Its other totals are Ints, which a graph would overflow by holding 131,072 of the largest pictures at once.
 
