@@ -1,5 +1,43 @@
 # Reviews
 
+## 2027-01-08, second review after crops (at 7268604)
+The speed bug in the review below is wider than it says: it needs no crop and no branch, and happens even in a limit of 1 GiB. I found no other bug, and no wrong pixel or panic. Times are from an optimized build on 4 cores, with `threads: 4`.
+
+### Bug: a larger limit can turn seconds into minutes in a plain chain too
+```stet
+photo = graph.input(20_000, 15_000, 3)
+crisp = graph.blur(graph.sharpen(photo, 8.0, 80), 4.0)
+soft = graph.box_blur(graph.blur(graph.box_blur(crisp, 100), 16.0), 100)
+output = graph.box_blur(graph.shrink(soft, 2), 1000)
+pixels = Plan(graph, output, limit, threads: 4, tile: (256, 64)).run([samples[..]])
+```
+
+**What it did.** It took 7.2 s in a limit of 512 MiB and 6.9 s in 2 GiB, but **116 s in 1 GiB.** That plan stores a 20000x15000 stage, where the one for 512 MiB stores the shrunk one.
+
+**The right answer** is about 7 s, since the plan for 512 MiB takes 329 MB and so fits in 1 GiB too. The slow one takes 1,038 MB. NOTES.md says that a stage is stored only if that's clearly faster or the chain needs it to fit, and here it's neither. README.md warns only of limits near the least one, which is 11.9 MB.
+
+It also happens when the planner chooses the tiles. In each of these, the faster plan for the smaller limit fits in the larger one, and the pixels are the same at all three limits.
+
+| Input | Graph | Times | Least limit |
+|-|-|-|-|
+| 40,000 × 37,000 RGB | `blend(small, box_blur(small, 200), 50)`, where `small` is `blend(shrink(photo, 50), shrink(box_blur(shrink(photo, 10), 50), 5), 50)` | 2.7 s in 2 MiB, **187 s in 3 MiB**, 1.0 s in 4 MiB | 1,823,013 |
+| 12,000 × 8,400 RGB | In turn: box blur 500, blur 8.0, box blur 3, sharpen 8.0 at 80, shrink 10, shrink 3, box blur 20 | 1.5 s in 2 MiB, **28 s in 3 MiB**, 0.5 s in 4 MiB | 434,712 |
+| 12,000 × 8,400 RGBA | In turn: box blur 1,000, shrink 10, shrink 2, box blur 100 | 1.2 s in 3 MiB, **21 s in 4 MiB**, 0.6 s in 6 MiB | 1,074,592 |
+
+The commit before crops (bb530eb) gives the same four slow plans. They're rare: by the planner's own estimates, a larger limit was over three times slower, and took over half a second, for 262 of 200,000 random graphs without crops.
+
+### Named gap, for the owner to decide
+- **Running a plan again can take the process 46 MiB past its limit,** where README.md says "a few MB more than `scratch_bytes`". Take an 8,000 × 6,000 RGBA input through box blurs of 1,000 and 300, a shrink by 2, and box blurs of 300, 300, 300 and 500. In a limit of 96 MiB, `scratch_bytes` is 95 MiB. Beyond the input and the output, the peak resident size grew by 105 MiB in the first `run_into` and by 142 MiB by the seventh, and stayed there for 30 runs. With `STET_MEMORY=340M` it grew by 110 MiB. README.md does say that memory which the allocator keeps isn't counted, but its figure could mislead someone who sizes a machine by it.
+
+### What I tried
+- The ticket's rule that graphs without a crop don't change, against bb530eb. On 20,000 random graphs with six sets of options each, the printed plans, scratch, refusals and `needs` were the same, and planning took about as long.
+- Pixels against a model of my own in C, whole, in a region and in fixed tiles, with and without AVX-512: every radius, every factor, every thousandth of sigma, and 160 graphs of 40 to 160 steps with crops and several inputs. With AVX-512, also the widest and tallest pictures with 2 to 4 channels, and an input and an output of over 2^32 samples.
+- 589 random graphs on pictures of up to 24 megapixels, at five limits and some with fixed tiles, timed against running one filter at a time. The slow ones had a small fixed tile with a wide halo, or were near their least limit.
+- 971 random graphs in strips of 1,024 rows and in a 256 × 256 preview, timed against the whole run and against a plan for just the preview. A preview of two or four distant crops of one blur takes about 1 ms or less, at sides from 4,000 to 40,000.
+- Planning ten kinds of graph with 100, 300 and 1,000 filters, at limits from 0 to 16 GiB. The slowest took 9 s.
+- Peak resident size over repeated runs, for about 900 plans with wide halos.
+- A separate project that adds the package with `stet add`, and builds both of README.md's examples. There, one plan gave the right pixels when run from parallel loops, tasks and several cores at once, in a canceled task, and after runs that were stopped by a limit on CPU time or memory.
+
 ## 2027-01-08, after crops (at 1081e5a)
 One bug, in speed. I found no wrong pixel, wrong needed rectangle or panic. Times are from an optimized build on 4 cores, with `threads: 4`.
 
