@@ -1,7 +1,9 @@
 import random
 import ./graph { Graph }
 import ./order
+import ./scope { Scope }
 import /testing/chains
+import /testing/giants { Giant }
 import /testing/plain
 
 const plenty = Budget { bytes: 1 << 40, threads: 4, tile: none }
@@ -205,4 +207,38 @@ test "15 filters with branches are refused only if no choice of stored stages fi
   stages = layers(4, edit rng)
   var is_stored = List.filled(stages.size, false)
   expect not any_choice_fits(stages, edit is_stored, 1, needed_for(stages, plenty) - 1)
+}
+
+fn scope_of(giant: Giant) -> Scope { Scope(giant.graph, giant.output(), giant.output().shape) }
+
+fn budget_for(giant: Giant, bytes: Int) -> Budget {
+  Budget { ..plenty, bytes, tile: giant.tile.map(((width, height)) => TileSize { width, height }) }
+}
+
+// Returns the planner's estimate for the plan that it makes, in milliseconds.
+fn planned_ms(scope: Scope, budget: Budget) -> F64 {
+  var is_stored = List.filled(scope.stages.size, false)
+  for made in schedule_of(scope.stages, budget).passes { is_stored[made.stage] = true }
+  estimated_ms(scope, is_stored, budget)
+}
+
+fn estimated_ms(scope: Scope, is_stored: [Bool], budget: Budget) -> F64 {
+  (draft_for(scope.stages, is_stored, budget)?.time else F64.infinity()) / 1e6
+}
+
+test "a limit with room for a poor stage to store gets no slower a plan" {
+  trap = giants.traps()[each(0..10)]
+  times = trap.limits_in_mib.map(mib => {
+    planned_ms(scope_of(trap.giant), budget_for(trap.giant, mib << 20))
+  })
+
+  expect times[1] <= 1.2 * times[0] and times[2] <= 1.2 * min(times[0], times[1])
+}
+
+test "a giant picture's corners take no more time or scratch than a smaller one's" {
+  budget = Budget { ..plenty, bytes: each(1, 64, 4096) << 20 }
+  small = scope_of(giants.woven(6000, 4000).with_corners(256, 256))
+  large = scope_of(giants.woven(24_000, 16_000).with_corners(256, 256))
+  expect planned_ms(large, budget) <= 1.2 * planned_ms(small, budget)
+  expect schedule_of(large.stages, budget).bytes < 4 << 20
 }

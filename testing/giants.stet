@@ -1,0 +1,120 @@
+// Graphs on large pictures, for checking how quick their plans are.
+import /src/graph { Graph, Node }
+import /src/rectangle { Rectangle }
+
+pub type Effect = blur(F64) | sharpen(F64) | box_blur(Int) | shrink(Int)
+
+// The output is the last node, and the one input is the first.
+pub data Giant { graph: Graph, nodes: List<Node>, tile: (Int, Int)? = none }
+
+pub fn Giant.new(width: Int, height: Int, channels: Int, effects: [Effect]) -> Giant {
+  var graph = Graph.new()
+  input = graph.input(width, height, channels)
+  var giant = Giant { graph, nodes: [input] }
+  _ = giant.apply(input, effects)
+  giant
+}
+
+pub fn Giant.output(self) -> Node { @nodes[@nodes.size - 1] }
+
+pub fn Giant.apply(edit self, source: Node, effects: [Effect]) -> Node {
+  var node = source
+  for effect in effects {
+    node = match effect {
+      :blur(sigma) => @graph.blur(node, sigma)
+      :sharpen(sigma) => @graph.sharpen(node, sigma, 80)
+      :box_blur(radius) => @graph.box_blur(node, radius)
+      :shrink(factor) => @graph.shrink(node, factor)
+    }
+
+    @nodes.push(node)
+  }
+
+  node
+}
+
+pub fn Giant.blend(edit self, first: Node, second: Node) {
+  @nodes.push(@graph.blend(first, second, 50))
+}
+
+// Ends with a blend of the output's opposite corners.
+pub fn Giant.with_corners(take self, width: Int, height: Int) -> Giant {
+  source = @output()
+  (left, top) = (source.shape.width - width, source.shape.height - height)
+  near = @graph.crop(source, Rectangle(0, 0, width, height))
+  far = @graph.crop(source, Rectangle(left, top, width, height))
+  @blend(near, far)
+  self
+}
+
+// In each of these, one of the larger limits has room for a stage that's a poor one to store.
+pub data Trap { giant: Giant, limits_in_mib: [Int; 3] }
+
+pub fn traps() -> List<Trap> {
+  long: List<Effect> = [
+    :box_blur(500),
+    :blur(8.0),
+    :box_blur(3),
+    :sharpen(8.0),
+    :shrink(10),
+    :shrink(3),
+    :box_blur(20),
+  ]
+  short: List<Effect> = [:box_blur(1000), :shrink(10), :shrink(2), :box_blur(100)]
+  steep: List<Effect> = [:box_blur(50), :shrink(40), :blur(4.0)]
+  soft: List<Effect> = [:sharpen(8.0), :blur(16.0), :shrink(10)]
+  [
+    trap(Giant(12_000, 8400, 3, long), [2, 3, 4]),
+    trap(Giant(12_000, 8400, 4, short), [3, 4, 6]),
+    trap(in_fixed_tiles(1), [128, 320, 640]),
+    trap(in_fixed_tiles(3), [512, 1024, 2048]),
+    trap(two_branches(), [2, 3, 4]),
+    trap(crop_and_shrink(), [2, 3, 4]),
+    trap(Giant(40_000, 37_000, 3, steep).with_corners(125, 115), [2, 3, 4]),
+    trap(woven(24_000, 16_000).with_corners(256, 256), [1, 64, 4096]),
+    trap(Giant(24_000, 16_000, 3, soft).with_corners(100, 92), [1, 64, 1024]),
+    trap(Giant(40_000, 37_000, 3, soft).with_corners(100, 92), [1, 64, 1024]),
+  ]
+}
+
+fn trap(take giant: Giant, limits_in_mib: [Int; 3]) -> Trap { Trap { giant, limits_in_mib } }
+
+fn in_fixed_tiles(channels: Int) -> Giant {
+  effects: List<Effect> = [
+    :sharpen(8.0),
+    :blur(4.0),
+    :box_blur(100),
+    :blur(16.0),
+    :box_blur(100),
+    :shrink(2),
+    :box_blur(1000),
+  ]
+  Giant { ..Giant(20_000, 15_000, channels, effects), tile: (256, 64) }
+}
+
+fn two_branches() -> Giant {
+  var giant = Giant(40_000, 37_000, 3, [:shrink(50)])
+  second = giant.apply(giant.nodes[0], [:shrink(10), :box_blur(50), :shrink(5)])
+  giant.blend(giant.nodes[1], second)
+  small = giant.output()
+  haze = giant.apply(small, [:box_blur(200)])
+  giant.blend(small, haze)
+  giant
+}
+
+fn crop_and_shrink() -> Giant {
+  var giant = Giant(40_000, 37_000, 3, [:shrink(40), :sharpen(2.0), :box_blur(100), :shrink(2)])
+  middle = giant.graph.crop(giant.nodes[3], Rectangle(250, 231, 500, 463))
+  giant.blend(middle, giant.output())
+  giant
+}
+
+// Eight filters, of which the first three are each read twice.
+pub fn woven(width: Int, height: Int) -> Giant {
+  var giant = Giant(width, height, 3, [:box_blur(20), :box_blur(5), :blur(2.0), :blur(2.0)])
+  giant.blend(giant.output(), giant.nodes[2])
+  giant.blend(giant.output(), giant.nodes[3])
+  soft = giant.apply(giant.output(), [:blur(2.0)])
+  giant.blend(soft, giant.nodes[1])
+  giant
+}
