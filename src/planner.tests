@@ -242,3 +242,92 @@ test "a giant picture's corners take no more time or scratch than a smaller one'
   expect planned_ms(large, budget) <= 1.2 * planned_ms(small, budget)
   expect schedule_of(large.stages, budget).bytes < 4 << 20
 }
+
+fn any_giant(filters: Int, kind: giants.Kind, edit rng: random.Rng) -> Giant {
+  giants.any_giant([1000, 4000, 12_000, 40_000][rng.below(4)], filters, kind, edit rng)
+}
+
+// Plans change most near the least limit, and where one more stage has only just room.
+fn any_limits(stages: [Stage], budget: Budget, count: Int, edit rng: random.Rng) -> List<Int> {
+  least = needed_for(stages, budget)
+  limits = List.filled_by(count, _ => {
+    var bytes = rng.below(2 << rng.below(26))
+    for _ in 0..rng.below(3) {
+      bytes += stages[rng.below(stages.size)].largest.sample_count()
+    }
+
+    if bytes < least { least + bytes } else { bytes }
+  })
+
+  limits.sorted()
+}
+
+// A run may take twice as long as in a smaller limit. Most of that is left for the estimates'
+// errors.
+fn expect_no_slower_with_more(giant: Giant, limits: Int, edit rng: random.Rng) {
+  var largest = giant.output().shape
+  if rng.below(4) == 0 { largest.height = 1 + rng.below(largest.height) }
+  scope = Scope(giant.graph, giant.output(), largest)
+  budget = Budget { ..budget_for(giant, 0), threads: [1, 4, 4, 16][rng.below(4)] }
+  var best = F64.infinity()
+  for bytes in any_limits(scope.stages, budget, limits, edit rng) {
+    time = planned_ms(scope, Budget { ..budget, bytes })
+    expect time <= 1.2 * best
+    best = min(best, time)
+  }
+}
+
+test "no limit gets a graph of up to 16 filters a much slower plan than a smaller one" (seed: u64) {
+  var rng = random.new(seed)
+  giant = any_giant(1 + rng.below(16), giants.Kind.all[rng.below(3)], edit rng)
+  expect_no_slower_with_more(giant, 16, edit rng)
+}
+
+test "nor does it for up to 40 filters without branches" (seed: u64) {
+  var rng = random.new(seed)
+  expect_no_slower_with_more(any_giant(17 + rng.below(24), :chain, edit rng), 5, edit rng)
+}
+
+test "no choice of stored stages is much quicker than the planner's" (seed: u64) {
+  var rng = random.new(seed)
+  giant = any_giant(7, giants.Kind.all[rng.below(3)], edit rng)
+  scope = scope_of(giant)
+  for bytes in any_limits(scope.stages, budget_for(giant, 0), 4, edit rng) {
+    budget = budget_for(giant, bytes)
+    planned = planned_ms(scope, budget)
+    for bits in 0..1 << (scope.stages.size - 1) by 2 {
+      is_stored = List.filled_by(scope.stages.size, index => (bits >> index) % 2 == 1)
+      expect planned <= 1.2 * estimated_ms(scope, is_stored, budget)
+    }
+  }
+}
+
+// Blends crops of 100 by 100, some with filters of their own, from all over one filtered picture.
+// The same seed gives the same filters on a picture of any size.
+fn scattered_crops(side: Int, seed: u64) -> Scope {
+  var rng = random.new(seed), places = random.new(seed), giant = Giant(side, side, 3, [:blur(1.0)])
+  effects: List<giants.Effect> = [:blur(1.0), :sharpen(2.0), :box_blur(1), :box_blur(5)]
+  for _ in 0..rng.below(30) {
+    if rng.below(3) == 0 {
+      giant.blend(giant.output(), giant.nodes[rng.below(giant.nodes.size)])
+    } else {
+      _ = giant.apply(giant.output(), [effects[rng.below(4)]])
+    }
+  }
+
+  source = giant.apply(giant.output(), [:shrink(1 + rng.below(4))])
+  for count in 0..2 + rng.below(5) {
+    mixed = giant.output()
+    cropped = giant.any_crop(source, 100, 100, edit places)
+    layer = giant.apply(cropped, effects[..rng.below(3)])
+    if count == 0 { giant.nodes.push(layer) } else { giant.blend(mixed, layer) }
+  }
+
+  scope_of(giant)
+}
+
+test "small crops take as long on any large picture, in any limit with room for them" (seed: u64) {
+  budget = Budget { ..plenty, bytes: 1 << (20 + seed % 20) }
+  expect planned_ms(scattered_crops(100_000, seed), budget)
+    <= 2.0 * planned_ms(scattered_crops(10_000, seed), budget)
+}

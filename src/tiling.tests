@@ -1,6 +1,8 @@
 import random
 import ./geometry { Shape }
 import ./graph { Graph, Node }
+import ./scope { Scope }
+import /testing/giants
 
 // One pass of this many box blurs, on a picture that's 8,000 pixels wide.
 fn blurs(count: Int, radius: Int, height: Int = 6000) -> Pass {
@@ -93,5 +95,20 @@ test "however many giant pictures a pass holds at once, it gets a tiling from it
   expect choose(pass, least - 1, threads, fixed) is none
   for room in [least, Int.max_value()] {
     expect (try choose(pass, room, threads, fixed)).bytes <= room
+  }
+}
+
+test "more room never gets a pass a much slower tiling" (seed: u64) {
+  var rng = random.new(seed)
+  giant = giants.any_giant(12_000, 1 + rng.below(5), giants.Kind.all[rng.below(3)], edit rng)
+  stages = Scope(giant.graph, giant.output(), giant.output().shape).stages
+  made = pass.passes_for(stages, List.filled(stages.size, false))[0]
+  fixed = giant.tile.map(((width, height)) => TileSize { width, height })
+  var room = least_bytes(made, fixed), best = F64.infinity()
+  for _ in 0..60 {
+    time = (try choose(made, room, 4, fixed)).time
+    expect time <= 1.2 * best
+    best = min(best, time)
+    room += 1 + room / 8
   }
 }

@@ -1,4 +1,5 @@
 // Graphs on large pictures, for checking how quick their plans are.
+import random
 import /src/graph { Graph, Node }
 import /src/rectangle { Rectangle }
 
@@ -45,6 +46,73 @@ pub fn Giant.with_corners(take self, width: Int, height: Int) -> Giant {
   far = @graph.crop(source, Rectangle(left, top, width, height))
   @blend(near, far)
   self
+}
+
+// What a random graph can have, beside filters in turn.
+pub type Kind = chain | branches | crops
+
+fn any_of(choices: [Int], edit rng: random.Rng) -> Int { choices[rng.below(choices.size)] }
+
+// Returns a graph of up to this many filters, with wide halos and steep shrinks among them.
+pub fn any_giant(width: Int, filters: Int, kind: Kind, edit rng: random.Rng) -> Giant {
+  var giant = Giant(width, width * 3 / 4, 1 + rng.below(4), [])
+  if rng.below(5) == 0 { giant.tile = [(16, 16), (256, 64), (1024, 8)][rng.below(3)] }
+  var left = filters
+  while left > 0 {
+    if kind is not :chain and left >= 3 and rng.below(3) == 0 {
+      left -= giant.add_any_blend(kind, edit rng)
+    } else {
+      _ = giant.apply(giant.output(), [any_effect(giant.output(), edit rng)])
+      left -= 1
+    }
+  }
+
+  giant
+}
+
+fn any_effect(source: Node, edit rng: random.Rng) -> Effect {
+  match rng.below(if source.shape.width > 300 { 5 } else { 4 }) {
+    0 => :blur(F64(1 << rng.below(5)))
+    1 => :sharpen(F64(1 << rng.below(5)))
+    2 | 3 => :box_blur(any_of([1, 3, 5, 20, 50, 100, 200, 500, 1000], edit rng))
+    else => :shrink(any_of([2, 2, 3, 4, 5, 10, 40], edit rng))
+  }
+}
+
+// Blends the output with any earlier picture that can be made its size. Returns how many filters
+// that took.
+fn Giant.add_any_blend(edit self, kind: Kind, edit rng: random.Rng) -> Int {
+  (latest, earlier) = (@output(), @nodes[rng.below(@nodes.size)])
+  if kind is :crops and rng.below(3) > 0 {
+    percent = any_of([98, 50, 12, 2], edit rng)
+    width = (latest.shape.width * percent).ceil_div(100)
+    height = (latest.shape.height * percent).ceil_div(100)
+    crops = [latest, earlier].map(source => @any_crop(source, width, height, edit rng))
+    @blend(crops[0], crops[1])
+    return 3
+  }
+
+  if earlier.shape == latest.shape {
+    @blend(latest, earlier)
+    return 1
+  }
+
+  shrunk = @graph.shrink(earlier, min(earlier.shape.width.ceil_div(latest.shape.width), 2048))
+  if shrunk.shape != latest.shape { return 0 }
+  @blend(latest, shrunk)
+  2
+}
+
+pub fn Giant.any_crop(
+  edit self,
+  source: Node,
+  width: Int,
+  height: Int,
+  edit rng: random.Rng,
+) -> Node {
+  left = rng.below(source.shape.width - width + 1)
+  top = rng.below(source.shape.height - height + 1)
+  @graph.crop(source, Rectangle(left, top, width, height))
 }
 
 // In each of these, one of the larger limits has room for a stage that's a poor one to store.
