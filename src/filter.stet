@@ -62,19 +62,6 @@ pub fn Filter.result_shape(self, source: Shape) -> Shape {
   }
 }
 
-// Returns about how many nanoseconds each sample of the result takes, with 32-byte vectors.
-pub fn Filter.sample_time(self) -> F64 {
-  match self {
-    :blur(kernel) => 0.1 + 0.08 * F64(kernel.radius())
-    :box_blur(_) => 0.8
-    :sharpen(kernel, _) => 0.3 + 0.08 * F64(kernel.radius())
-    :shrink(2) => 0.2
-    :shrink(factor) => 0.3 + 0.4 * F64(factor) + 0.1 * F64(factor * factor)
-    :blend(_) => 0.15
-    :crop(_) => 0.05
-  }
-}
-
 // A filter's working space, which holds a row or two of sums.
 pub data Lines { narrow: List<u16>, wide: List<u32> }
 pub data LineSizes { narrow: Size = 0, wide: Size = 0 }

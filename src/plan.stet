@@ -86,7 +86,7 @@ pub fn Plan.new(
   }
 
   scope = Scope(graph, output, largest)
-  schedule = planner.schedule(graph.inputs, scope.stages, budget)
+  schedule = planner.schedule(graph.inputs, scope.stages, scope.whole_needs, budget)
   Plan.of(scope, schedule)
 }
 

@@ -1,7 +1,8 @@
 // Decides which stages to store and which to recompute for each tile. Storing one costs its
 // memory and a trip through it, but the halos of the stages before it start again from nothing.
+import ./estimate
 import ./facts { holds }
-import ./geometry { Shape, Side }
+import ./geometry { Region, Shape, Side }
 import ./graph { Stage, is_well_formed, takes_inputs }
 import ./lean
 import ./memory { Tiling }
@@ -13,10 +14,12 @@ import ./tiling { TileSize }
 pub data Budget { bytes: Int, threads: Side, tile: TileSize? }
 
 // What a search makes as small as it can.
-type Goal = quickest(Budget) | leanest(TileSize?)
+type Goal = quickest([Region], Budget) | leanest(TileSize?)
 
-// The stages have to be in the order that they're made, with the output last.
-pub fn schedule(inputs: [Shape], stages: [Stage], budget: Budget) -> Schedule fails Problem {
+// The stages have to be in the order that they're made, with the output last. `needs` is what the
+// whole output needs of each.
+pub fn schedule(inputs: [Shape], stages: [Stage], needs: [Region], budget: Budget) -> Schedule
+    fails Problem {
   proved require is_well_formed(stages) and takes_inputs(stages, inputs)
   claim if succeeds { result.inputs == inputs and result.is_for(stages) }
   claim if succeeds { 0 <= result.bytes <= budget.bytes }
@@ -33,18 +36,18 @@ pub fn schedule(inputs: [Shape], stages: [Stage], budget: Budget) -> Schedule fa
 
   claim terminates
 
-  var is_stored = search(stages, :quickest(budget))
-  if draft_for(stages, is_stored, budget) is none {
+  var is_stored = search(stages, :quickest(needs, budget))
+  if draft_for(stages, needs, is_stored, budget) is none {
     is_stored = leanest(stages, budget.tile)
     needed = least_bytes(stages, is_stored, budget.tile)
     if needed > budget.bytes {
       fail :does_not_fit(problem.Shortage { needed, allowed: budget.bytes })
     }
 
-    _ = improve(stages, edit is_stored, :quickest(budget))
+    _ = improve(stages, edit is_stored, :quickest(needs, budget))
   }
 
-  found = draft_for(stages, is_stored, budget)
+  found = draft_for(stages, needs, is_stored, budget)
   holds(proof_only(found is not none))
   draft = found else panic("a search never leaves a choice that fits")
   proof memory.passes_are_fed(draft.passes, stages, is_stored, inputs)
@@ -65,7 +68,7 @@ pub fn least_limit(stages: [Stage], tile: TileSize?) -> Int {
 data Draft { passes: List<Pass>, tilings: List<Tiling>, time: F64 }
 
 // Returns none if a pass doesn't fit beside the stages that are stored while it runs.
-fn draft_for(stages: [Stage], is_stored: [Bool], budget: Budget) -> Draft? {
+fn draft_for(stages: [Stage], needs: [Region], is_stored: [Bool], budget: Budget) -> Draft? {
   proved require is_well_formed(stages)
   claim if result is some(draft) {
     pass.are_passes_for(draft.passes, stages, is_stored, stages.size)
@@ -94,10 +97,15 @@ fn draft_for(stages: [Stage], is_stored: [Bool], budget: Budget) -> Draft? {
       }
     }
 
-    choice = try tiling.choose(passes[i], budget.bytes - stored, budget.threads, budget.tile)
+    choice = try tiling.choose(
+      passes[i],
+      needs[passes[i].stage],
+      budget.bytes - stored,
+      budget.threads,
+      budget.tile,
+    )
     tilings.push(choice.tiling)
-    time += choice.time
-      + tiling.stored_byte_time * F64(passes[i].largest.sample_count()) / F64(choice.tiling.threads)
+    time += choice.time + estimate.of_storing(passes[i].largest, budget.threads)
   }
 
   Draft { passes, tilings, time }
@@ -110,7 +118,8 @@ fn cost(stages: [Stage], is_stored: [Bool], goal: Goal) -> u64 {
   proved require is_well_formed(stages)
 
   match goal {
-    :quickest(budget) => draft_for(stages, is_stored, budget)?.time.ordered_bits() else unfit
+    :quickest(needs, budget) =>
+      draft_for(stages, needs, is_stored, budget)?.time.ordered_bits() else unfit
     :leanest(tile) => u64(least_bytes(stages, is_stored, tile))
   }
 }

@@ -1,5 +1,6 @@
 import random
 import ./graph { Graph }
+import ./needs
 import ./order
 import ./scope { Scope }
 import /testing/chains
@@ -17,7 +18,11 @@ fn schedule_of(stages: [Stage], budget: Budget) -> Schedule {
     }
   }
 
-  schedule(inputs, stages, budget)
+  schedule(inputs, stages, needs_of(stages), budget)
+}
+
+fn needs_of(stages: [Stage]) -> List<Region> {
+  needs.of_stages(stages, Region.whole(stages[stages.size - 1].shape))
 }
 
 fn blurs(count: Int, radius: Int) -> List<Stage> {
@@ -33,8 +38,9 @@ test "ten light filters are recomputed in one pass" {
 }
 
 test "wide blurs are stored if there's room, and recomputed if there isn't" {
-  expect schedule_of(blurs(4, 400), plenty).passes.size > 1
-  expect schedule_of(blurs(4, 400), Budget { ..plenty, bytes: 100_000_000 }).passes.size == 1
+  expect schedule_of(blurs(4, 1000), plenty).passes.size > 1
+  expect schedule_of(blurs(4, each(400, 1000)), Budget { ..plenty, bytes: 100_000_000 }).passes.size
+    == 1
 }
 
 test "a chain fits by storing a small stage when recomputing it wouldn't" {
@@ -82,7 +88,7 @@ test "a short chain is refused only if no choice of stored stages fits" (
   expect schedule_of(stages, Budget { ..budget, bytes: needed }).bytes == needed
   tight = Budget { ..budget, bytes: needed - 1 }
   expect schedule_of(stages, tight) fails :does_not_fit(_)
-  expect draft_for(stages, flips[..stages.size], tight) is none
+  expect draft_for(stages, needs_of(stages), flips[..stages.size], tight) is none
 }
 
 test "any limit from the one in a refusal upward gets a plan" (seed: u64, spare: u16) {
@@ -223,7 +229,7 @@ fn planned_ms(scope: Scope, budget: Budget) -> F64 {
 }
 
 fn estimated_ms(scope: Scope, is_stored: [Bool], budget: Budget) -> F64 {
-  (draft_for(scope.stages, is_stored, budget)?.time else F64.infinity()) / 1e6
+  (draft_for(scope.stages, scope.whole_needs, is_stored, budget)?.time else F64.infinity()) / 1e6
 }
 
 test "a limit with room for a poor stage to store gets no slower a plan" {

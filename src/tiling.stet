@@ -1,28 +1,8 @@
-// Chooses a pass's tile size and thread count. The times here are rough guesses in nanoseconds.
-// They steer only how fast a plan is, and never its pixels or whether it fits.
-import ./geometry { Axis, Reach, Side }
+// Chooses a pass's tile size, thread count and method.
+import ./estimate { Band }
+import ./geometry { Region, Side }
 import ./memory { Method, Tiling }
-import ./pass { Pass, Step }
-import ./stream/pipeline { Station }
-
-// A thread's buffers should fit in its core's second-level cache.
-const cache_bytes = 1024.0 * 1024.0
-const uncached_sample_time = 0.05
-const row_time = 80.0
-const tile_time = 100.0
-
-// Each of a streamed tile's rings is in use all the time, beside the pictures that pass through.
-const ring_cache_bytes = 768.0 * 1024.0
-const uncached_ring_time = 0.005
-const batch_time = 120.0
-const reread_time = 0.04
-const tick_time = 2.0
-
-// Getting a byte of fresh memory, writing it and reading it back takes about half a nanosecond, or
-// a quarter of that for a whole picture, which gets huge pages. Both are charged at six times
-// their cost, so that memory isn't spent on a gain that nobody would feel.
-const scratch_byte_time = 3.0
-pub const stored_byte_time = 0.75
+import ./pass { Pass }
 
 const buffered_only: [Method] = [:buffered]
 const methods_for_gray: [Method] = [:streamed, :buffered]
@@ -61,7 +41,7 @@ fn methods_for(pass: Pass) -> [Method] {
 
 // Returns the quickest tiling that's found within `room` bytes, or none if none can fit. Where
 // memory is short, a few threads with large tiles can beat many with small ones.
-pub fn choose(pass: Pass, room: Int, max_threads: Side, fixed: TileSize?) -> Choice? {
+pub fn choose(pass: Pass, need: Region, room: Int, max_threads: Side, fixed: TileSize?) -> Choice? {
   claim if result is some(choice) { choice.bytes <= room and choice.is_counted(pass) }
   claim if result is some(choice) { choice.tiling.threads <= max_threads }
   claim if least_bytes(pass, fixed) returns least { (result is not none) == (least <= room) }
@@ -81,8 +61,8 @@ pub fn choose(pass: Pass, room: Int, max_threads: Side, fixed: TileSize?) -> Cho
       // No tile takes less work than a whole band in one, and fewer threads would each have more.
       time_to_beat = best?.time else F64.infinity()
       whole = fitted(pass, pass.largest.width, pass.largest.height, threads, method)
-      if best is not none and work_time(pass, whole, 0) >= time_to_beat { break }
-      if choose_tile(pass, room, threads, fixed, method) is some(choice) {
+      if best is not none and Band.of(pass, need, whole).least_time(0) >= time_to_beat { break }
+      if choose_tile(pass, need, room, threads, fixed, method) is some(choice) {
         if best is none or choice.time < time_to_beat { best = choice }
 
         // If the tile had room to double again, fewer threads would gain nothing.
@@ -96,20 +76,27 @@ pub fn choose(pass: Pass, room: Int, max_threads: Side, fixed: TileSize?) -> Cho
   best
 }
 
-fn choose_tile(pass: Pass, room: Int, threads: Side, fixed: TileSize?, method: Method) -> Choice? {
+fn choose_tile(
+  pass: Pass,
+  need: Region,
+  room: Int,
+  threads: Side,
+  fixed: TileSize?,
+  method: Method,
+) -> Choice? {
   claim if result is some(choice) { choice.bytes <= room and choice.is_counted(pass) }
   claim if result is some(choice) { choice.tiling.threads <= threads }
   claim if threads == 1 and least_by(pass, fixed, method) <= room { result is not none }
 
-  start = try rate(pass, smallest(pass, threads, fixed, method), room)
+  start = try rate(pass, need, smallest(pass, threads, fixed, method), room)
   if fixed is not none { return start }
-  if method is :buffered { return grow(pass, start, room) }
-  best_strips(pass, room, threads, method) else grow(pass, start, room)
+  if method is :buffered { return grow(pass, need, start, room) }
+  best_strips(pass, need, room, threads, method) else grow(pass, need, start, room)
 }
 
 // A streamed tile's height costs next to no memory. So this cuts each band into more and more
 // strips of its full height, until they fit and have stopped getting quicker.
-fn best_strips(pass: Pass, room: Int, threads: Side, method: Method) -> Choice? {
+fn best_strips(pass: Pass, need: Region, room: Int, threads: Side, method: Method) -> Choice? {
   claim if result is some(choice) { choice.bytes <= room and choice.is_counted(pass) }
   claim if result is some(choice) { choice.tiling.threads <= threads }
 
@@ -119,7 +106,7 @@ fn best_strips(pass: Pass, room: Int, threads: Side, method: Method) -> Choice? 
 
     tiling = fitted(pass, pass.largest.width.ceil_div(count), pass.largest.height, threads, method)
     count += 1 + count / 4
-    choice = rate(pass, tiling, room) else continue
+    choice = rate(pass, need, tiling, room) else continue
     time_to_beat = best?.time else F64.infinity()
     if choice.time > 1.02 * time_to_beat { break }
     if choice.time < time_to_beat { best = choice }
@@ -136,7 +123,7 @@ fn smallest(pass: Pass, threads: Side, fixed: TileSize?, method: Method) -> Tili
 }
 
 // Doubles the tile's width or its height, whichever saves more, for as long as that fits and helps.
-fn grow(pass: Pass, start: Choice, room: Int) -> Choice {
+fn grow(pass: Pass, need: Region, start: Choice, room: Int) -> Choice {
   proved require start.bytes <= room and start.is_counted(pass) and is_fitted(pass, start.tiling)
   claim result.bytes <= room and result.is_counted(pass)
   claim result.tiling.threads <= start.tiling.threads
@@ -148,7 +135,8 @@ fn grow(pass: Pass, start: Choice, room: Int) -> Choice {
 
     now = best.tiling
     for (width, height) in [(2 * now.width, Int(now.height)), (Int(now.width), 2 * now.height)] {
-      choice = rate(pass, fitted(pass, width, height, now.threads, now.method), room) else continue
+      choice =
+        rate(pass, need, fitted(pass, width, height, now.threads, now.method), room) else continue
       if choice.time < best.time { best = choice }
     }
 
@@ -176,7 +164,7 @@ fn fitted(pass: Pass, width: Int, height: Int, threads: Side, method: Method) ->
 }
 
 // Returns none if the tiling doesn't fit.
-fn rate(pass: Pass, tiling: Tiling, room: Int) -> Choice? {
+fn rate(pass: Pass, need: Region, tiling: Tiling, room: Int) -> Choice? {
   claim (result is not none) == (tiling.threads * memory.thread_bytes(pass, tiling) <= room)
   claim if result is some(choice) {
     choice.is_counted(pass) and choice.tiling == tiling and choice.bytes <= room
@@ -188,79 +176,6 @@ fn rate(pass: Pass, tiling: Tiling, room: Int) -> Choice? {
   Choice {
     tiling,
     bytes: tiling.threads * thread_bytes,
-    time: work_time(pass, tiling, thread_bytes) + scratch_byte_time * F64(thread_bytes),
+    time: Band.of(pass, need, tiling).time(thread_bytes),
   }
-}
-
-// Estimates the time for one band, on a thread that has this much scratch.
-fn work_time(pass: Pass, tiling: Tiling, thread_bytes: Int) -> F64 {
-  band = memory.band_height(pass.largest.height, tiling.threads)
-  if tiling.method is not :buffered and pass.pipeline is some(pipeline) {
-    spill = (F64(thread_bytes) / ring_cache_bytes - 1.0).clamp(0.0, 1.0) * uncached_ring_time
-    return stream_time(pipeline.stations, pass.largest.width, band, tiling, spill)
-  }
-
-  spill = (F64(thread_bytes) / cache_bytes - 1.0).clamp(0.0, 1.0) * uncached_sample_time
-  pass.steps.sum(step => band_time(step, pass.largest.width, band, tiling, spill))
-}
-
-// Estimates one step's time on one band, counting what neighboring tiles both have to make.
-fn band_time(step: Step, band_width: Side, band_height: Side, tiling: Tiling, spill: F64) -> F64 {
-  (across, down) = (band_width.ceil_div(tiling.width), band_height.ceil_div(tiling.height))
-  own_halo = step.filter.footprint().halo
-  columns =
-    total_length(step.reach, :across, own_halo, band_width, tiling.width, step.largest.width)
-  rows = total_length(step.reach, :down, own_halo, band_height, tiling.height, step.largest.height)
-  samples = columns * rows * F64(step.shape.channels)
-  samples * (step.filter.sample_time() + spill)
-    + F64(across) * (rows * row_time + F64(down) * tile_time)
-}
-
-// The same for all of a pipeline's stations. They make whole blocks and whole batches of rows.
-fn stream_time(
-  stations: [Station],
-  band_width: Side,
-  band_height: Side,
-  tiling: Tiling,
-  spill: F64,
-) -> F64 {
-  (across, down) =
-    (F64(band_width.ceil_div(tiling.width)), F64(band_height.ceil_div(tiling.height)))
-  var time = 0.0, scale = 1, overlap = 0
-  for station in stations {
-    (reach, shape) = (station.reach, station.shape)
-    own_halo = station.links.first()?.footprint.halo else 0
-    columns =
-      total_length(reach, :across, own_halo, band_width, tiling.width, shape.width) + 48.0 * across
-    rows =
-      total_length(reach, :down, own_halo, band_height, tiling.height, shape.height) + 3.0 * down
-    rereads = if station.work is :fetch(_) and tiling.method is :by_channel {
-      shape.channels - 1
-    } else {
-      0
-    }
-
-    row_cost = columns * (station.sample_time() + spill + F64(rereads) * reread_time)
-      + across * batch_time / 4.0
-    time += rows * F64(shape.channels) * row_cost
-    (scale, overlap) = (max(scale, reach.scale), max(overlap, reach.overlap(:down)))
-  }
-
-  ticks = down * F64(tiling.height * scale + overlap) / 4.0
-  time + across * ticks * F64(stations.size) * tick_time
-}
-
-// Adds up a stage's lengths along one axis, over all the tiles of a band. A filter also does part
-// of its work on its own halo, which counts for half.
-inline fn total_length(
-  reach: Reach,
-  axis: Axis,
-  own_halo: Int,
-  band: Side,
-  tile: Side,
-  side: Side,
-) -> F64 {
-  tiles = band.ceil_div(tile)
-  unclipped = band * reach.scale + reach.overlap(axis) * tiles
-  F64(min(unclipped, reach.extent(axis, tile, side) * tiles) + own_halo * tiles)
 }

@@ -12,26 +12,30 @@ fn blurs(count: Int, radius: Int, height: Int = 6000) -> Pass {
   pass.passes_for(graph.stages, List.filled(graph.stages.size, false))[0]
 }
 
+fn choice_for(pass: Pass, room: Int, threads: Side, fixed: TileSize?) -> Choice? {
+  choose(pass, Region.whole(pass.shape), room, threads, fixed)
+}
+
 test "with room to spare, tiles are wide and stay in the cache, and every thread is used" {
-  choice = try choose(blurs(5, 2), 1 << 40, 4, none)
+  choice = try choice_for(blurs(5, 2), 1 << 40, 4, none)
   expect choice.tiling.threads == 4 and choice.bytes <= 4 * 1024 * 1024
   expect choice.tiling.width >= 256 and choice.tiling.height >= 32
 }
 
 test "a wide halo gets a tile that's wider than it, though that leaves the cache" {
-  tiling = (try choose(blurs(3, 300), 1 << 40, 4, none)).tiling
+  tiling = (try choice_for(blurs(3, 300), 1 << 40, 4, none)).tiling
   expect tiling.width >= 1200 and tiling.height >= 1200
 }
 
 test "threads are given up before tiles become tiny" {
   pass = blurs(5, 10)
-  tiling = (try choose(pass, 4 * least_bytes(pass, none), 4, none)).tiling
+  tiling = (try choice_for(pass, 4 * least_bytes(pass, none), 4, none)).tiling
   expect tiling.threads < 4 and tiling.width * tiling.height >= 256
 }
 
 test "a fixed tile is kept, but cut to the picture, and no thread is left idle" {
   fixed = TileSize { width: 9000, height: 1 }
-  choice = try choose(blurs(2, 1, height: 5), 1 << 40, 4, fixed)
+  choice = try choice_for(blurs(2, 1, height: 5), 1 << 40, 4, fixed)
   expect choice.tiling == Tiling { ..choice.tiling, width: 8000, height: 1, threads: 3 }
 }
 
@@ -41,7 +45,7 @@ test "a tiling is found exactly when the least one fits" (
   fixed: TileSize?,
 ) {
   pass = blurs(3, 4)
-  choice = choose(pass, least_bytes(pass, fixed) + spare, threads, fixed)
+  choice = choice_for(pass, least_bytes(pass, fixed) + spare, threads, fixed)
   expect (choice is not none) == (spare >= 0)
   if choice is some(found) { expect found.tiling.threads <= threads }
 }
@@ -49,8 +53,12 @@ test "a tiling is found exactly when the least one fits" (
 test "more threads never take less memory than one" (threads: Side, fixed: TileSize?, radius: u8) {
   pass = blurs(3, radius)
   for method in Method.all {
-    expect rate(pass, smallest(pass, threads, fixed, method), least_by(pass, fixed, method) - 1)
-      is none
+    expect rate(
+      pass,
+      Region.whole(pass.shape),
+      smallest(pass, threads, fixed, method),
+      least_by(pass, fixed, method) - 1,
+    ) is none
   }
 }
 
@@ -69,7 +77,7 @@ fn ladder(shape: Shape, count: Int, radius: Int) -> Pass {
 
 test "a pass gets a tiling even if its rings would be longer than any list" {
   pass = ladder(Shape { width: 4_194_304, height: 4_194_304, channels: 4 }, 1200, 1000)
-  expect choose(pass, Int.max_value(), 4, none) is not none
+  expect choice_for(pass, Int.max_value(), 4, none) is not none
 }
 
 test "the same pass is streamed on a picture of a terabyte" {
@@ -92,9 +100,9 @@ test "however many giant pictures a pass holds at once, it gets a tiling from it
 
   pass = ladder(shape, 1 + rng.below(2500), 1023 - rng.below(400))
   least = least_bytes(pass, fixed)
-  expect choose(pass, least - 1, threads, fixed) is none
+  expect choice_for(pass, least - 1, threads, fixed) is none
   for room in [least, Int.max_value()] {
-    expect (try choose(pass, room, threads, fixed)).bytes <= room
+    expect (try choice_for(pass, room, threads, fixed)).bytes <= room
   }
 }
 
@@ -106,7 +114,7 @@ test "more room never gets a pass a much slower tiling" (seed: u64) {
   fixed = giant.tile.map(((width, height)) => TileSize { width, height })
   var room = least_bytes(made, fixed), best = F64.infinity()
   for _ in 0..60 {
-    time = (try choose(made, room, 4, fixed)).time
+    time = (try choice_for(made, room, 4, fixed)).time
     expect time <= 1.2 * best
     best = min(best, time)
     room += 1 + room / 8

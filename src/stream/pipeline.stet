@@ -24,21 +24,6 @@ pub type Work =
   | crop(Crop)
   | unchanged
 
-// Returns about how many nanoseconds each sample of the result takes, with 64-byte vectors.
-pub fn Station.sample_time(self) -> F64 {
-  work_time = match @work {
-    :fetch(_) => 0.035
-    :blur(taps) => 0.035 + 0.01 * F64(taps.radius)
-    :box_blur(radius) if radius <= box_rows.max_small_radius => 0.05
-    :box_blur(radius) => if radius <= box_rows.max_narrow_radius { 0.08 } else { 0.3 }
-    :shrink(factor) if factor <= 4 => 0.01 * F64(factor * factor)
-    :shrink(factor) => 0.3 + 0.3 * F64(factor) + 0.05 * F64(factor * factor)
-    :crop(_) | :unchanged => 0.01
-  }
-
-  if @mix.is_needed() { work_time + 0.015 } else { work_time }
-}
-
 // How a station reads an earlier one. A batch from row y needs the rows from `y * scale + oldest`.
 pub data Link { index: Size, footprint: Reach = geometry.same_pixels, oldest: Int = 0 }
 
