@@ -3,6 +3,10 @@ import ./estimate { Band }
 import ./geometry { Region, Side }
 import ./memory { Method, Tiling }
 import ./pass { Pass }
+import ./stream/ring { batch_rows }
+
+// Smaller tiles aren't tried unless they could be at least this much quicker.
+const least_gain = 1.02
 
 const buffered_only: [Method] = [:buffered]
 const methods_for_gray: [Method] = [:streamed, :buffered]
@@ -39,120 +43,132 @@ fn methods_for(pass: Pass) -> [Method] {
   if pass.shape.channels == 1 { methods_for_gray } else { methods_for_color }
 }
 
-// Returns the quickest tiling that's found within `room` bytes, or none if none can fit. Where
-// memory is short, a few threads with large tiles can beat many with small ones.
-pub fn choose(pass: Pass, need: Region, room: Int, max_threads: Side, fixed: TileSize?) -> Choice? {
+// Returns about the quickest tiling within `room` bytes, or none if none can fit. The sizes that it
+// picks from don't depend on the room, so more room can't get a much slower one. It doesn't look
+// for any that would take longer than `to_beat`, so if they all would, it returns any that fits.
+pub fn choose(
+  pass: Pass,
+  need: Region,
+  room: Int,
+  max_threads: Side,
+  fixed: TileSize?,
+  to_beat: F64 = F64.infinity(),
+) -> Choice? {
   claim if result is some(choice) { choice.bytes <= room and choice.is_counted(pass) }
   claim if result is some(choice) { choice.tiling.threads <= max_threads }
   claim if least_bytes(pass, fixed) returns least { (result is not none) == (least <= room) }
   claim terminates
 
-  var best: Choice? = none
-  for done, method in methods_for(pass) {
-    invariant (best is not none)
-      == any tried in methods_for(pass)[..done] { least_by(pass, fixed, tried) <= room }
-
-    if least_by(pass, fixed, method) > room { continue }
+  fitting = try methods_for(pass).first_where(method => least_by(pass, fixed, method) <= room)
+  var best = try rate(pass, need, smallest(pass, 1, fixed, fitting), room)
+  most = fixed else TileSize { width: pass.largest.width, height: pass.largest.height }
+  for method in methods_for(pass) {
     var threads: Int = min(max_threads, pass.largest.height)
+
+    // Where memory is short, a few threads with large tiles can beat many with small ones.
     while threads > 0 {
       decreases threads
-      invariant threads > 0 or best is not none
 
-      // No tile takes less work than a whole band in one, and fewer threads would each have more.
-      time_to_beat = best?.time else F64.infinity()
-      whole = fitted(pass, pass.largest.width, pass.largest.height, threads, method)
-      if best is not none and Band.of(pass, need, whole).least_time(0) >= time_to_beat { break }
-      if choose_tile(pass, need, room, threads, fixed, method) is some(choice) {
-        if best is none or choice.time < time_to_beat { best = choice }
+      time_to_beat = min(to_beat, best.time)
+      largest = fitted(pass, most.width, most.height, threads, method)
+      threads = threads * 3 / 4
 
-        // If the tile had room to double again, fewer threads would gain nothing.
-        if choice.bytes <= room / 2 { break }
+      // No tile takes less work than the largest, and fewer threads would each have more.
+      if not could_beat(Band.of(pass, need, largest), 0, time_to_beat) { break }
+      found = if fixed is none {
+        quickest_tiles(pass, need, room, largest, time_to_beat)
+      } else {
+        rate(pass, need, largest, room)
       }
 
-      threads = threads * 3 / 4
+      if found is some(choice) and choice.time < best.time { best = choice }
     }
   }
 
   best
 }
 
-fn choose_tile(
-  pass: Pass,
-  need: Region,
-  room: Int,
-  threads: Side,
-  fixed: TileSize?,
-  method: Method,
-) -> Choice? {
-  claim if result is some(choice) { choice.bytes <= room and choice.is_counted(pass) }
-  claim if result is some(choice) { choice.tiling.threads <= threads }
-  claim if threads == 1 and least_by(pass, fixed, method) <= room { result is not none }
-
-  start = try rate(pass, need, smallest(pass, threads, fixed, method), room)
-  if fixed is not none { return start }
-  if method is :buffered { return grow(pass, need, start, room) }
-  best_strips(pass, need, room, threads, method) else grow(pass, need, start, room)
+// Says whether the band's tiles or smaller ones are worth trying, if they take at least `bytes`.
+fn could_beat(band: Band, bytes: Int, time: F64) -> Bool {
+  least_gain * band.least_time(bytes) < time
 }
 
-// A streamed tile's height costs next to no memory. So this cuts each band into more and more
-// strips of its full height, until they fit and have stopped getting quicker.
-fn best_strips(pass: Pass, need: Region, room: Int, threads: Side, method: Method) -> Choice? {
+// Cuts a whole band into tiles that fit, and returns the quickest if they beat `to_beat`.
+fn quickest_tiles(pass: Pass, need: Region, room: Int, whole: Tiling, to_beat: F64) -> Choice? {
   claim if result is some(choice) { choice.bytes <= room and choice.is_counted(pass) }
-  claim if result is some(choice) { choice.tiling.threads <= threads }
+  claim if result is some(choice) { choice.tiling.threads == whole.threads }
 
-  var best: Choice? = none, count = 1
-  while count <= pass.largest.width {
-    decreases pass.largest.width - count
+  share = room.floor_div(whole.threads)
+  least = memory.thread_bytes(pass, Tiling { ..whole, width: 1, height: 1 })
+  if least > share { return none }
+  var best: Choice? = none, best_time = to_beat, widths = widths_for(whole)
+  for height in heights_for(whole) {
+    widest = Tiling { ..whole, width: widths.first() else break, height }
+    if not could_beat(Band.of(pass, need, widest), least, best_time) { break }
+    var at = too_wide(pass, widest, widths, share)
+    while at < widths.size {
+      tiling = Tiling { ..widest, width: widths[at] }
+      band = Band.of(pass, need, tiling)
+      if not could_beat(band, least, best_time) { break }
+      bytes = memory.thread_bytes(pass, tiling)
+      time = band.time(bytes)
 
-    tiling = fitted(pass, pass.largest.width.ceil_div(count), pass.largest.height, threads, method)
-    count += 1 + count / 4
-    choice = rate(pass, need, tiling, room) else continue
-    time_to_beat = best?.time else F64.infinity()
-    if choice.time > 1.02 * time_to_beat { break }
-    if choice.time < time_to_beat { best = choice }
+      // Far from the best, it's enough to try each halving of the width.
+      at += if time > least_gain * best_time { 3 } else { 1 }
+      if time < best_time and bytes <= share {
+        (best, best_time) = (Choice { tiling, bytes: tiling.threads * bytes, time }, time)
+      }
+    }
+
+    // Those that were too narrow would be no better in a lower tile.
+    widths.truncate(at)
   }
 
   best
 }
 
+// Returns how many of the widths take more than a thread's share of the room.
+fn too_wide(pass: Pass, widest: Tiling, widths: [Side], share: Int) -> Size {
+  if memory.thread_bytes(pass, widest) <= share { return 0 }
+  widths.partition_point(width => memory.thread_bytes(pass, Tiling { ..widest, width }) > share)
+}
+
+// These cut the band into more and more strips.
+fn widths_for(whole: Tiling) -> List<Side> {
+  var widths: List<Side> = [whole.width], count = 1
+  while count < whole.width {
+    decreases whole.width - count
+
+    count += 1 + count / 4
+    widths.push(whole.width.ceil_div(count))
+  }
+
+  widths.dedup()
+  widths
+}
+
+// A streamed tile's height costs no memory beyond its first batch of rows.
+fn heights_for(whole: Tiling) -> List<Side> {
+  var heights: List<Side> = [whole.height], height = whole.height
+  while height > 1 {
+    height = height.ceil_div(2)
+    if whole.method is :buffered or height < batch_rows { heights.push(height) }
+  }
+
+  heights
+}
+
 fn smallest(pass: Pass, threads: Side, fixed: TileSize?, method: Method) -> Tiling {
-  claim result.threads <= threads and is_fitted(pass, result)
+  claim result.threads <= threads
 
   tile = fixed else TileSize { width: 1, height: 1 }
   fitted(pass, tile.width, tile.height, threads, method)
 }
 
-// Doubles the tile's width or its height, whichever saves more, for as long as that fits and helps.
-fn grow(pass: Pass, need: Region, start: Choice, room: Int) -> Choice {
-  proved require start.bytes <= room and start.is_counted(pass) and is_fitted(pass, start.tiling)
-  claim result.bytes <= room and result.is_counted(pass)
-  claim result.tiling.threads <= start.tiling.threads
-
-  var best = start
-  loop {
-    decreases (best.tiling.threads, 2 * geometry.max_side - best.tiling.width - best.tiling.height)
-    invariant is_fitted(pass, best.tiling)
-
-    now = best.tiling
-    for (width, height) in [(2 * now.width, Int(now.height)), (Int(now.width), 2 * now.height)] {
-      choice =
-        rate(pass, need, fitted(pass, width, height, now.threads, now.method), room) else continue
-      if choice.time < best.time { best = choice }
-    }
-
-    if best.tiling == now { return best }
-  }
-}
-
-spec fn is_fitted(pass: Pass, tiling: Tiling) -> Bool {
-  tiling.width <= pass.largest.width
-    and tiling.height <= memory.band_height(pass.largest.height, tiling.threads)
-}
-
 // Leaves out any threads that would get no rows, and any part of the tile that's outside a band.
 fn fitted(pass: Pass, width: Int, height: Int, threads: Side, method: Method) -> Tiling {
   require width > 0, height > 0
-  claim result.threads <= threads and is_fitted(pass, result)
+  claim result.threads <= threads
 
   band = memory.band_height(pass.largest.height, threads)
   Tiling {
