@@ -72,7 +72,8 @@ pub fn Band.least_time(self, thread_bytes: Int) -> F64 {
   @work + @samples * miss_time + scratch_byte_time * bytes
 }
 
-// What a pass takes beside its bands, to get the memory for its picture.
+// What a pass takes beside its bands, to get the memory for its picture. For the output, that's the
+// same in every plan.
 pub fn of_storing(picture: Shape, threads: Int) -> F64 {
   stored_byte_time * F64(picture.sample_count()) / F64(min(threads, picture.height))
 }

@@ -48,14 +48,14 @@ pub fn stored_stages(stages: [Stage], tile: TileSize?, to_beat: Int) -> List<Boo
   marked(stages, (try choices.get([stages.size - 1])).stored)
 }
 
-fn marked(stages: [Stage], indexes: [Size]) -> List<Bool> {
+pub fn marked(stages: [Stage], indexes: [Size]) -> List<Bool> {
   var is_marked = List.filled(stages.size, false)
   for index in indexes { is_marked[index] = true }
   is_marked
 }
 
 // Returns those of the stored stages that the output needs, other than through another of them.
-fn still_read(stages: [Stage], stored: [Size]) -> List<Size> {
+pub fn still_read(stages: [Stage], stored: [Size]) -> List<Size> {
   is_stored = marked(stages, stored)
   var is_read = marked(stages, [stages.size - 1])
   for index, stage in reverse stages {

@@ -1,4 +1,5 @@
 import random
+import ./estimate
 import ./graph { Graph }
 import ./needs
 import ./order
@@ -229,7 +230,15 @@ fn planned_ms(scope: Scope, budget: Budget) -> F64 {
 }
 
 fn estimated_ms(scope: Scope, is_stored: [Bool], budget: Budget) -> F64 {
-  (draft_for(scope.stages, scope.whole_needs, is_stored, budget)?.time else F64.infinity()) / 1e6
+  draft = draft_for(scope.stages, scope.whole_needs, is_stored, budget) else return F64.infinity()
+  var time = 0.0
+  for i, made in draft.passes {
+    band = estimate.Band.of(made, scope.whole_needs[made.stage], draft.tilings[i])
+    time += band.time(memory.thread_bytes(made, draft.tilings[i]))
+      + estimate.of_storing(made.largest, budget.threads)
+  }
+
+  time / 1e6
 }
 
 test "a limit with room for a poor stage to store gets no slower a plan" {

@@ -1,0 +1,199 @@
+// Searches for the stored stages that take the least time within a limit.
+//
+// Its sweep decides the stages in order, as the search in lean.stet does, and keeps the quickest of
+// the choices that leave the same stages to be read. So it misses no choice that fits, and a larger
+// limit can only add to those. Changing one stage at a time wouldn't do, since that gets stuck on a
+// stage which only just fits.
+import ./estimate
+import ./geometry { Region }
+import ./graph { Stage, is_well_formed }
+import ./lean { marked, still_read }
+import ./memory
+import ./pass { Pass }
+import ./planner { Budget }
+import ./tiling
+
+// A larger graph can have too many choices, and the sweep then drops the less promising ones.
+const max_unthinned_filters = 16
+const max_rounds = 8
+
+// Returns how many choices the sweep keeps track of. A graph without branches has no more choices
+// than filters, so this leaves out none for 40 of those.
+fn most_choices(filters: Int) -> Int {
+  if filters <= max_unthinned_filters { return 1 << filters }
+  max((1 << 22) / filters / filters / filters, 8)
+}
+
+// The stages that are stored so far, and the time that their passes take.
+data Choice { stored: List<Size>, time: F64 }
+
+// Each is found by those of its stages that are still to be read.
+type Choices = Map<List<Size>, Choice>
+
+// A pass's time is found by the stages that it makes, and its room.
+type KnownTimes = Map<(List<Size>, Int), F64>
+
+data Search { stages: [Stage], needs: [Region], budget: Budget }
+
+// Returns the stages to store for the least time, given a choice of them that fits.
+pub fn stored_stages(
+  stages: [Stage],
+  needs: [Region],
+  budget: Budget,
+  fitting: [Bool],
+) -> List<Bool> {
+  proved require is_well_formed(stages)
+
+  search = Search { stages, needs, budget }
+  filters = stages.count(stage => stage.origin is :filtered(_))
+  var known = KnownTimes(), best = copy fitting
+
+  // Where it takes stored stages to fit at all, thinning may drop every choice that does.
+  if filters > max_unthinned_filters and best.has(true) { search.improve(edit best, edit known) }
+  var best_time = search.total_time(best, F64.infinity(), edit known)
+
+  // Storing all the stages up to some size is often good, as where small crops are far apart. It
+  // leaves the sweep far less to try.
+  magnitudes = stages.map(stage => stage.largest.sample_count().bit_width())
+  for most in Set.of(magnitudes) {
+    small = magnitudes.map(magnitude => magnitude <= most)
+    time = search.total_time(small, best_time, edit known)
+    if time < best_time { (best, best_time) = (small, time) }
+  }
+
+  if search.sweep(most_choices(filters), best_time) is some(found) { best = found }
+  if filters > max_unthinned_filters { search.improve(edit best, edit known) }
+  best
+}
+
+// Returns the quickest choice that it finds, unless none beats `to_beat`.
+fn Search.sweep(self, limit: Int, to_beat: F64) -> List<Bool>? {
+  require @stages.size > 0
+  proved require is_well_formed(@stages)
+
+  output = @stages.size - 1
+  var choices = Map.of_pairs([(List<Size>(), Choice { stored: [], time: 0.0 })])
+  var branch_ends = List<Size>(), thinned = 0
+  for index, stage in @stages {
+    if stage.origin is :input(_) { continue }
+    size = if index == output { 0 } else { stage.largest.sample_count() }
+    storing = estimate.of_storing(stage.largest, @budget.threads)
+
+    // The newest have the shortest passes, and leave the others a time to beat.
+    for entry in reverse choices.entry_list() {
+      (held, start) = (entry.key, entry.value.time + storing)
+      room = @room_beside(held) - size
+      if room < 0 { continue }
+      left = still_read(@stages, held + [index])
+      allowed = (choices.get(left)?.time else to_beat) - start
+      if allowed <= 0.0 { continue }
+      time = @time_of(@pass_for(held, index), room, allowed)
+      if time < allowed {
+        choices[left] = Choice { stored: entry.value.stored + [index], time: start + time }
+      }
+    }
+
+    branch_ends.retain(earlier => not stage.sources.has(earlier))
+    branch_ends.push(index)
+    if index < output and choices.size > max(limit, 2 * thinned) {
+      @thin(edit choices, branch_ends, limit / 2)
+      thinned = choices.size
+    }
+  }
+
+  // Once the output is made, nothing else is read.
+  marked(@stages, (try choices.get([output])).stored)
+}
+
+fn Search.room_beside(self, held: [Size]) -> Int {
+  @budget.bytes - held.sum(index => Int(@stages[index].largest.sample_count()))
+}
+
+fn Search.pass_for(self, held: [Size], target: Size) -> Pass {
+  require target < @stages.size, @stages[target].origin is :filtered(_)
+  proved require is_well_formed(@stages)
+
+  pass.pass_for(@stages, marked(@stages, held), target)
+}
+
+// It's infinite if the pass doesn't fit. Here and below, a time that doesn't beat `to_beat` may be
+// too high.
+fn Search.time_of(self, made: Pass, room: Int, to_beat: F64) -> F64 {
+  chosen = tiling.choose(made, @needs[made.stage], room, @budget.threads, @budget.tile, to_beat)
+  chosen?.time else F64.infinity()
+}
+
+fn Search.total_time(self, is_stored: [Bool], to_beat: F64, edit known: KnownTimes) -> F64 {
+  proved require is_well_formed(@stages)
+
+  passes = pass.passes_for(@stages, is_stored)
+  rooms = memory.stored_bytes(passes).map(stored => @budget.bytes - stored)
+  if rooms.any(room => room < 0) { return F64.infinity() }
+  var total = passes.sum(made => estimate.of_storing(made.largest, @budget.threads))
+  for i, made in passes {
+    key = (made.steps.map(step => step.stage), rooms[i])
+    time = known.get(key) else @time_of(made, rooms[i], to_beat - total)
+    total += time
+    if total >= to_beat { return F64.infinity() }
+    known[key] = time
+  }
+
+  total
+}
+
+// How a choice stands partway through. `time` includes making each branch as far as the sweep has
+// come, and `backlog` is the logarithm of how many steps that takes.
+data Outlook { held: List<Size>, room: Int, backlog: Int, time: F64 }
+
+fn Search.outlook(self, held: [Size], choice: Choice, branch_ends: [Size]) -> Outlook {
+  proved require is_well_formed(@stages)
+
+  room = @room_beside(held)
+  var time = choice.time, steps = 0
+  for end in branch_ends {
+    if held.has(end) { continue }
+    made = @pass_for(held, end)
+    time += @time_of(made, room, F64.infinity())
+    steps += made.steps.size
+  }
+
+  Outlook { held, room, backlog: steps.bit_width(), time }
+}
+
+// One choice beats another if it's no worse in time, room or backlog. This keeps the `count` that
+// are beaten least often, and any others that aren't beaten at all.
+fn Search.thin(self, edit choices: Choices, branch_ends: [Size], count: Int) {
+  proved require is_well_formed(@stages)
+
+  var ranked = choices.map((held, choice) => @outlook(held, choice, branch_ends))
+  ranked.sort_by(own => (own.time, -own.room, own.backlog))
+  defeats = List.filled_by(ranked.size, at => {
+    own = ranked[at]
+    (ranked[..at].count(other => other.room >= own.room and other.backlog <= own.backlog), at)
+  })
+
+  var kept = Set<List<Size>>()
+  for place, (beaten, at) in defeats.sorted() {
+    if place < count or beaten == 0 { kept.add(ranked[at].held) }
+  }
+
+  choices.retain((held, _) => kept.has(held))
+}
+
+// Changes its mind about one stage at a time, which wins back much of what thinning loses.
+fn Search.improve(self, edit is_stored: [Bool], edit known: KnownTimes) {
+  proved require is_well_formed(@stages)
+
+  var best = @total_time(is_stored, F64.infinity(), edit known)
+  for _ in 0..max_rounds {
+    before = best
+    for index in planner.storable(@stages) {
+      if @stages[index].largest.sample_count() > @budget.bytes { continue }
+      is_stored[index] = not is_stored[index]
+      time = @total_time(is_stored, best, edit known)
+      if time < best { best = time } else { is_stored[index] = not is_stored[index] }
+    }
+
+    if best > 0.95 * before { return }
+  }
+}
