@@ -105,7 +105,8 @@ test "a plan prints its passes and halos" {
 
 test "a refusal says what was needed and what was given" {
   shortage = Problem.does_not_fit(Shortage { needed: 9, allowed: 5 })
-  expect "{shortage}" == "the chain needs 9 bytes of scratch, and the limit is 5"
+  expect "{shortage}"
+    == "the chain needs 9 bytes of scratch, and the limit is 5; a run with only what it needs can be very slow"
   size = WrongSize { expected: 6, given: 4 }
   expect "{Problem.wrong_input_count(size)}" == "the plan takes 6 inputs, not 4"
   expect "{Problem.wrong_input_size(1, size)}" == "input 1 has 4 samples, not 6"

@@ -211,6 +211,19 @@ fn least_limit(graph: Graph, output: Node) -> Int {
   panic("nothing fits in less than no memory")
 }
 
+test "a refusal gives the least limit, and warns that it can be slow" {
+  var graph = Graph.new()
+  soft = graph.blur(graph.input(4000, 3000, 3), 2.0)
+  crops = [0, 50].map(place => graph.crop(soft, Rectangle(place, place, 3950, 2950)))
+  output = graph.blend(crops[0], crops[1], 50)
+  text = ("{Plan(graph, output, 4096, 4)}") catch problem { "{problem}" }
+  expect text
+    == "the chain needs 8187 bytes of scratch, and the limit is 4096; "
+      + "a run with only what it needs can be very slow"
+  expect Plan(graph, output, 8186, 4) fails :does_not_fit(_)
+  expect Plan(graph, output, 8187, 4) succeeds
+}
+
 // Returns one of the source's corners, of this size.
 fn any_corner(edit graph: Graph, source: Node, size: Shape, edit rng: random.Rng) -> Node {
   left = rng.below(2) * (source.shape.width - size.width)
