@@ -51,7 +51,8 @@ Problem is Shown {
       :no_threads => "a plan needs at least one thread"
       :empty_tile => "a tile has to be at least one pixel wide and high"
       :does_not_fit(shortage) => {
-        "the chain needs {shortage.needed} bytes of scratch, and the limit is {shortage.allowed}"
+        "the chain needs {shortage.needed} bytes of scratch, and the limit is {shortage.allowed}; "
+          + "a run with only what it needs can be very slow"
       }
       :wrong_input_count(count) => "the plan takes {count.expected} inputs, not {count.given}"
       :wrong_input_size(i, size) => "input {i} has {size.given} samples, not {size.expected}"
