@@ -66,7 +66,7 @@ pub fn Band.least_time(self, thread_bytes: Int) -> F64 {
   bytes = F64(thread_bytes)
 
   // For each sample, once the scratch has outgrown that cache.
-  (own_miss, shared_miss) = if @tiling.method is :buffered { (0.03, 0.02) } else { (0.012, 0.045) }
+  (own_miss, shared_miss) = if @tiling.method is :buffered { (0.03, 0.02) } else { (0.005, 0.045) }
   miss_time = own_miss * overflow(bytes, own_cache_bytes)
     + shared_miss * overflow(bytes * F64(@tiling.threads), shared_cache_bytes)
   @work + @samples * miss_time + scratch_byte_time * bytes
