@@ -21,7 +21,13 @@ fn time_of(plan: Plan, samples: [u8], edit pixels: [u8]) -> Duration {
 
 // The limits have to be in rising order. A run in one of the least could take hours, so this starts
 // from the largest, and stops once two runs have taken longer than `patience`.
-fn keeps_pace(name: Str, giant: Giant, limits: [Int], patience: Duration) -> Bool {
+fn keeps_pace(
+  name: Str,
+  giant: Giant,
+  limits: [Int],
+  patience: Duration,
+  sample: u8? = none,
+) -> Bool {
   var samples = List.filled(giant.nodes[0].shape.sample_count(), u8(40))
   samples[samples.size / 2..].fill(201)
   var pixels = List.filled(giant.output().shape.sample_count(), u8(77)), expected = List<u8>()
@@ -33,8 +39,8 @@ fn keeps_pace(name: Str, giant: Giant, limits: [Int], patience: Duration) -> Boo
     time = time_of(plan, samples, edit pixels)
     Console.print("{name} in {limit} bytes: {time.ms()} ms")
     if runs.is_empty() { expected = copy pixels }
-    if pixels != expected {
-      Console.print("{name} has other pixels in a larger limit")
+    if pixels != expected or (sample is some(only) and pixels.any(own => own != only)) {
+      Console.print("{name} has the wrong pixels, here or in a larger limit")
       return false
     }
 
@@ -78,7 +84,7 @@ fn main() -> u8 {
   } else {
     for number, trap in giants.traps() {
       limits = trap.limits_in_mib.map(mib => mib << 20)
-      if not keeps_pace("trap {number}", trap.giant, limits, 24h) { faults += 1 }
+      if not keeps_pace("trap {number}", trap.giant, limits, 24h, trap.sample) { faults += 1 }
     }
   }
 

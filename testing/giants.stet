@@ -115,8 +115,9 @@ pub fn Giant.any_crop(
   @graph.crop(source, Rectangle(left, top, width, height))
 }
 
-// In each of these, one of the larger limits has room for a stage that's a poor one to store.
-pub data Trap { giant: Giant, limits_in_mib: [Int; 3] }
+// In each of these, one of the larger limits has room for a stage that's a poor one to store. If
+// the input's top half is 40 and the rest 201, some have just one `sample` all over the output.
+pub data Trap { giant: Giant, limits_in_mib: [Int; 3], sample: u8? }
 
 pub fn traps() -> List<Trap> {
   long: List<Effect> = [
@@ -139,13 +140,15 @@ pub fn traps() -> List<Trap> {
     trap(two_branches(), [2, 3, 4]),
     trap(crop_and_shrink(), [2, 3, 4]),
     trap(Giant(40_000, 37_000, 3, steep).with_corners(125, 115), [2, 3, 4]),
-    trap(woven(24_000, 16_000).with_corners(256, 256), [1, 64, 4096]),
-    trap(Giant(24_000, 16_000, 3, soft).with_corners(100, 92), [1, 64, 1024]),
-    trap(Giant(40_000, 37_000, 3, soft).with_corners(100, 92), [1, 64, 1024]),
+    trap(woven(24_000, 16_000).with_corners(256, 256), [1, 64, 4096], 121),
+    trap(Giant(24_000, 16_000, 3, soft).with_corners(100, 92), [1, 64, 1024], 121),
+    trap(Giant(40_000, 37_000, 3, soft).with_corners(100, 92), [1, 64, 1024], 121),
   ]
 }
 
-fn trap(take giant: Giant, limits_in_mib: [Int; 3]) -> Trap { Trap { giant, limits_in_mib } }
+fn trap(take giant: Giant, limits_in_mib: [Int; 3], sample: u8? = none) -> Trap {
+  Trap { giant, limits_in_mib, sample }
+}
 
 fn in_fixed_tiles(channels: Int) -> Giant {
   effects: List<Effect> = [

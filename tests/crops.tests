@@ -224,6 +224,20 @@ test "a refusal gives the least limit, and warns that it can be slow" {
   expect Plan(graph, output, 8187, 4) succeeds
 }
 
+test "opposite quarters of one blur need what README.md says, and a blur for each needs little" {
+  var graph = Graph.new()
+  photo = graph.input(40_000, 37_000, 3)
+  (soft, own) = (graph.blur(photo, 2.0), graph.blur(photo, 2.0))
+  near = graph.crop(soft, Rectangle(0, 0, 20_000, 18_500))
+  outputs = [soft, own].map(source => {
+    graph.blend(near, graph.crop(source, Rectangle(20_000, 18_500, 20_000, 18_500)), 50)
+  })
+
+  expect Plan(graph, outputs[0], 361_000_000, 4) fails :does_not_fit(_)
+  expect least_limit(graph, outputs[0]) == 371_077_512
+  expect Plan(graph, outputs[1], 4 << 20, 4) succeeds
+}
+
 // Returns one of the source's corners, of this size.
 fn any_corner(edit graph: Graph, source: Node, size: Shape, edit rng: random.Rng) -> Node {
   left = rng.below(2) * (source.shape.width - size.width)
