@@ -1,7 +1,7 @@
 # Notes
 
 ## Open questions about the spec
-- **Should two distant crops of one filtered picture fit in a small limit?** The ticket doesn't say, so a stage with several readers is still made once for a tile, over the smallest rectangle that holds all their needs, unless the planner stores a stage. For opposite quarters of a 4.4 GB blur, the least limit is 361 MB. Crops of inputs, and crops that are close together, stream in little. README.md says to give each distant crop its own filters. The planner could do that by itself, but nested blends of crops could then double the stages at each level.
+None.
 
 ## Rules that must always hold
 1. Every pixel is what I'd get by running each filter over the whole picture in turn, whatever the tile size, the thread count or the stages that were stored.
@@ -14,6 +14,8 @@
 8. Every pixel of a region is that pixel of the whole output, whatever the parts, the tiles, the threads or the stored stages. Nothing outside the needed rectangles affects it.
 9. A region's time depends on the region and its halo, and not on the rest of the picture. A stored stage is kept only as far as the region needs it.
 10. A crop changes no sample: its pixel at (x, y) is its source's at (left + x, top + y).
+11. Allowing more memory doesn't make a job much slower: at most twice as long as in any smaller limit, plus 20 ms. README.md says where that stops.
+12. The time for small crops depends on them and their halos, and not on the rest of the picture, in any limit that has room for those.
 
 ## Other rules
 - Scratch is each thread's tile buffers or rings of rows, its line buffers, its filters' running sums and its table of their progress, and the stored stages. A region's list of each stage's rectangle doesn't count, any more than the lists' headers do.
@@ -22,7 +24,7 @@
 - A whole run on a plan for less is refused for that, before its inputs are looked at.
 - Stages that the output doesn't depend on are never made, but all of the graph's inputs still have to be passed.
 - The planner chooses the order of the stages, to keep few buffers alive. The least limit is the least for that order, with each pass made by the method that needs the least memory.
-- A stage is stored only if that's clearly faster or the chain needs it to fit, so a generous limit may go unused.
+- A stage is stored only if that's estimated to be faster or the chain needs it to fit, so a generous limit may go unused.
 - A fixed tile is cut to what the region needs of the picture, and to a thread's band of rows. It applies to every pass, in the pixels of the picture that the pass makes.
 - A pass whose rings of rows could take more than 2^54 bytes is buffered, and not streamed.
 - A pass never gets more threads than it has rows to make.
@@ -30,4 +32,4 @@
 - A whole run makes and stores a stage only as far as the output needs it, which a crop can make less than all of it.
 - A run keeps nothing from one strip for the next. Strips of 1,024 rows take at most twice a whole run's time only for halos up to the size that README.md gives.
 - A negative limit fits nothing.
-- A node from another graph is refused, unless both graphs were built alike up to that node. They're compared by a 64-bit hash.
+- Whether two graphs were built alike up to a node is told by a 64-bit hash.

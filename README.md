@@ -41,7 +41,11 @@ Blurs and sharpens repeat a picture's edge pixels beyond its edges. The Gaussian
 
 A crop is a picture like any other, so a blur after it repeats the crop's edges, and a blur before it reads beyond them. It's never trimmed to fit. It's refused with the first that applies of `:unknown_node` for a source from another graph, `:empty_crop` for a width or height below 1, and `:crop_outside(source_shape)`.
 
-**Give crops that are far apart a source each, unless it's an input.** If two crops share a filtered picture, a tile makes all of it that's between them, or else the planner stores a stage. Blending opposite quarters of one 40,000 × 37,000 blur needs 361 MB, but if you call `blur` once for each, it streams in 3 MB. The same goes for blending a crop and a shrink of one filtered picture.
+**Small crops can be as far apart as you like.** In a limit with room for them and their halos, the planner stores the crops and makes nothing between them. Blending 256 × 256 corners of a filtered 24,000 × 16,000 picture takes 1 ms.
+
+**Give large crops that are far apart a source each, unless it's an input.** If they share a filtered picture, a tile makes all of it that's between them, or else a crop is stored, so they needn't fit in a small limit. Blending opposite quarters of one 40,000 × 37,000 blur needs 371 MB (371,077,512 bytes), but if you call `blur` once for each, it streams in 4 MiB. The same goes for blending a crop and a shrink of one filtered picture, and for small, distant crops of such blends.
+
+A node belongs to the graph that returned it. Another graph refuses it with `:unknown_node`, unless both were built alike up to that node, so that it means the same picture in each.
 
 ## Plans
 | Call | What it does |
@@ -53,9 +57,24 @@ A crop is a picture like any other, so a blur after it repeats the crop's edges,
 
 A call that's refused fails with a `Problem`, and changes nothing. A plan can be run any number of times.
 
-- **Scratch** is all that the threads use for their tiles, plus the stages that are stored. Your inputs and output don't count, and nor do the plan, the lists' headers, a region's rectangle for each stage, the threads' stacks or memory that the allocator keeps after it's freed. So the process can grow by a few MB more than `scratch_bytes`.
+- **Scratch** is all that the threads use for their tiles, plus the stages that are stored. Your inputs and output don't count, and nor do the plan, the lists' headers, a region's rectangle for each stage, the threads' stacks or memory that the allocator keeps after it's freed.
+- **The limit is on scratch, and the process can grow by more.** Beyond your pictures and `scratch_bytes`, allow 10 MiB for a plan that stores no stage, and **100 MiB for one that does,** which prints a line that starts with `store`. Its passes free blocks of different sizes, which the allocator may keep, so it can grow again in later runs. For example, take an 8,000 × 6,000 RGBA input through box blurs of 1,000 and 300, a shrink by 2, and box blurs of 300, 300, 300 and 500. In a limit of 96 MiB it has 95 MiB of scratch, and the process grows by 98 MiB in one run and by 147 MiB in seven. These allowances are measured, and nothing enforces them. In 400 plans with up to 900 MiB of scratch, the most was 6 MiB extra without stored stages, and 75 MiB with them.
 - **`threads` is a maximum.** Each takes a band of rows. A plan uses fewer if larger tiles are a better use of the memory. Pass no more than you have cores, since the planner counts on each: on 4 cores, a plan for 1,000 threads ran 6 times slower than one for 4.
-- **`:does_not_fit(shortage)`** has `shortage.needed`, the least limit that gets a plan, on any number of threads. No choice of stored stages needs less, for up to 100 filters without branches or 13 in any graph. In a larger graph the search may have to drop some choices and miss a leaner plan, so a limit can be refused though it's as large as another plan's `scratch_bytes`. A limit near the least one means tiny tiles, and a run that can be thousands of times slower.
+- **`:does_not_fit(shortage)`** has `shortage.needed`, the least limit that gets a plan, on any number of threads. No choice of stored stages needs less, for up to 100 filters without branches or 13 in any graph. In a larger graph the search may have to drop some choices and miss a leaner plan, so a limit can be refused though it's as large as another plan's `scratch_bytes`.
+
+### Choosing a limit
+**Allow well over what a refusal asks for.** A limit near the least one means tiny tiles, and the refusal's text warns of that. Blur a 4,000 × 3,000 RGB input with sigma 2, and blend its crops (0, 0, 3950, 2950) and (50, 50, 3950, 2950), on 4 threads:
+
+| Limit | 8,187 bytes, the least | 16 KiB | 32 KiB | 128 KiB | 1 MiB | 64 MiB |
+|-|-|-|-|-|-|-|
+| `run_into` | 50 s | 250 ms | 35 ms | 7 ms | 4 ms | 3 ms |
+
+So start from four times `needed`, plus 1 MiB for each thread.
+
+**A larger limit doesn't make a job much slower.** With the same graph, threads, tile and largest region, a run takes at most twice as long as in any smaller limit, plus 20 ms. That promise stops in three places:
+- **It's for up to 16 filters in any graph, or 40 without branches.** Crops and blends count as filters. In a larger graph the planner drops some choices of stored stages, to keep planning quick. By its own estimates, some limit was then over twice as slow as a smaller one for 1 of 600 random graphs with 50 filters, and 3 of 300 with 100, by 14 times at worst.
+- **It rests on estimates** that were fitted to the machine under [Speed](#speed), with a free core for each thread. On another processor, two plans that are estimated alike can differ by more.
+- **It's for regions of about the largest size.** A plan isn't chosen for much smaller ones, so give a preview a plan of its own.
 
 ## Regions
 A plan can make one region of the output from parts of the inputs, to preview a corner or to work through a picture that's larger than memory:
@@ -101,6 +120,8 @@ A `Rectangle(left, top, width, height)` is in its own picture's pixels, counted 
 
 Working backward from the region, a blur or a sharpen grows the rectangle on every side by the distance of its farthest weight that isn't zero, and a box blur by its radius. A shrink multiplies it by its factor, a crop moves it by its left and top, and a blend needs it of both pictures, whatever the percent. At each stage it's cut to the picture, and a stage with several readers needs the smallest rectangle that holds all their needs.
 
+So a region needs one rectangle of each input, even if that input's crops are far apart and the rectangle is giant. To get small ones, declare the input once for each crop.
+
 The first of these refusals that applies is given:
 1. `:empty_region`, `:region_outside(output_shape)` or `:region_too_large(largest_region)`, which `needs` gives too. `Plan` gives the first for a largest region below 1, and a whole run gives the last on a plan for less.
 2. `:wrong_input_count(count)`, for the number of parts.
@@ -112,12 +133,12 @@ The planner picks a method for each pass, and a printed plan names it unless it'
 
 - **Streamed** is the usual one (src/stream/). The tile is a tall strip, which is split into a plane for each channel and goes through all the filters a few rows at a time. Each filter keeps only a ring of the rows that its readers still need, so the work stays in the cache and a tile's height costs next to nothing.
 - **Streamed by channel** does that for one channel at a time, so that a strip can be wider in the same memory. It pays when the halos are wide.
-- **Buffered** has each filter make all of its part of the tile before the next one starts. It's several times slower, and is left for tiny tiles and for a pass that needs one stage at two scales.
+- **Buffered** has each filter make all of its part of the tile before the next one starts. It's usually several times slower, and is left for tiny tiles, for some wide box blurs and steep shrinks, and for a pass that needs one stage at two scales.
 
 ## Speed
 These times are from a 4-core AMD EPYC with AVX-512 and VNNI. Without AVX-512 the batch below takes twice as long, and with neither it's an estimated six times. ARM wasn't measured.
 
-bench/batch.stet plans and runs three chains of ten filters on three grainy pictures, on 4 threads, in limits of 64 MiB and 4 MiB. All 18 jobs take 0.7 s. The limit makes little difference, and no plan takes more than 7.6 MB of scratch.
+bench/batch.stet plans and runs three chains of ten filters on three grainy pictures, on 4 threads, in limits of 64 MiB and 4 MiB. All 18 jobs take 0.7 s. The limit makes little difference, and no plan takes more than 16 MB of scratch.
 
 | Picture | Clean-up | Retouch, with wide halos | Overview |
 |-|-|-|-|
@@ -136,7 +157,7 @@ bench/strips.stet makes the batch in full-width strips of 1,024 rows, on plans f
 
 A crop costs about one copy within the cache. On the 40,000 × 37,000 picture, a blur with sigma 2 takes 0.8 to 0.9 s, with or without a crop to 39,000 × 36,000 before or after it. Cropped to 256 × 256 it takes 0.2 ms, since a run makes only what the output needs.
 
-Planning takes about 0.2 ms for ten filters, 25 ms for a hundred, half a second for 300 and 5 s for 1,000. Many long branches are worse: refusing 400 such filters took 2 s, and 2,400 took 13 minutes.
+Planning takes about 0.2 ms for ten filters, 10 ms for a hundred, 0.1 s for 300 and half a second for 1,000. A refusal or a limit near the least can take several times that, and many long branches are worse still: refusing 400 such filters took 2 s, and 2,400 took 13 minutes.
 
 ## What's proved, and what isn't
 A run is proved to finish, and to keep to your limit on scratch. **That its pixels are right is only tested,** apart from the steps below. Nothing is proved about how long a plan takes to make or to run.
@@ -170,7 +191,8 @@ A filter's *footprint* is the pixels that it reads to make a part of its result.
 **Only tested:**
 - That the pixels equal the plain filters', on random graphs with settings from all over their ranges, and with random tiles, methods, thread counts and stored stages. This is what covers the filters' loops, the Gaussian's weights, and that each filter is given the right pictures in the right order. test/built.sh does it with vector instructions and real threads. It also compares streamed tiles with buffered ones, on large pictures and on the whole batch.
 - That a region's pixels equal the whole output's, and that nothing outside the needed rectangles affects them. That's tested in the same ways, from random parts whose other samples are spoiled. `needs` is compared with testing/regions.stet.
-- That a small region allocates little on a plan for a large picture. Times are only measured, and no test holds them to a limit.
+- That a small region allocates little on a plan for a large picture.
+- That a larger limit isn't much slower, and that small crops don't cost more on a larger picture. The tests go by the planner's estimates, on random graphs. slow/limits.sh, which isn't run with them, compares limits by the clock. Other times are only measured, and no test holds them to a limit.
 - That the runtime allocates no more than is counted, on random graphs. Those with crops are tested only as regions.
 - That a stored stage is counted for no longer than it's needed.
 - That no choice of stored stages fits in less than `needed`. That's tested against every choice in graphs of up to 15 filters, and against the planner's own plans for up to 25 without branches.
