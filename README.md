@@ -72,7 +72,7 @@ A call that's refused fails with a `Problem`, and changes nothing. A plan can be
 So start from four times `needed`, plus 1 MiB for each thread.
 
 **A larger limit doesn't make a job much slower.** With the same graph, threads, tile and largest region, a run takes at most twice as long as in any smaller limit, plus 20 ms. That promise stops in three places:
-- **It's for up to 16 filters in any graph, or 40 without branches.** Crops and blends count as filters. In a larger graph the planner drops some choices of stored stages, to keep planning quick. By its own estimates, some limit was then over twice as slow as a smaller one for 1 of 600 random graphs with 50 filters, and 3 of 300 with 100, by 14 times at worst.
+- **It's for up to 16 filters in any graph, or 40 without branches.** Crops and blends count as filters. In a larger graph the planner drops some choices of stored stages, to keep planning quick. By its own estimates, some limit was then over twice as slow as a smaller one for 1 of 600 random graphs with 50 filters, and 2 of 300 with 100. Nothing bounds by how much.
 - **It rests on estimates** that were fitted to the machine under [Speed](#speed), with a free core for each thread. On another processor, two plans that are estimated alike can differ by more.
 - **It's for regions of about the largest size.** A plan isn't chosen for much smaller ones, so give a preview a plan of its own.
 

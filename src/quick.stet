@@ -15,13 +15,15 @@ import ./tiling
 
 // A larger graph can have too many choices, and the sweep then drops the less promising ones.
 const max_unthinned_filters = 16
+
+// How many times `improve` goes through the stages, at most.
 const max_rounds = 8
 
 // Returns how many choices the sweep keeps track of. A graph without branches has no more choices
 // than filters, so this leaves out none for 40 of those.
 fn most_choices(filters: Int) -> Int {
   if filters <= max_unthinned_filters { return 1 << filters }
-  max((1 << 22) / filters / filters / filters, 8)
+  max((1 << 22) / filters / filters / filters, 4)
 }
 
 // The stages that are stored so far, and the time that their passes take.
@@ -194,6 +196,7 @@ fn Search.improve(self, edit is_stored: [Bool], edit known: KnownTimes) {
       if time < best { best = time } else { is_stored[index] = not is_stored[index] }
     }
 
-    if best > 0.95 * before { return }
+    // Another round is worth its time only after a large gain.
+    if best > 0.8 * before { return }
   }
 }
