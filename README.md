@@ -69,7 +69,7 @@ A call that's refused fails with a `Problem`, and changes nothing. A plan can be
 |-|-|-|-|-|-|-|
 | `run_into` | 50 s | 250 ms | 35 ms | 7 ms | 4 ms | 3 ms |
 
-So start from four times `needed`, plus 1 MiB for each thread.
+So start from four times `needed`, plus 1 MiB for each thread. For three in four random graphs, that's estimated to take at most 1.3 times as long as with no limit. The others gain from more, a few by ten times.
 
 **A larger limit doesn't make a job much slower.** With the same graph, threads, tile and largest region, a run takes at most twice as long as in any smaller limit, plus 20 ms. That promise stops in three places:
 - **It's for up to 16 filters in any graph, or 40 without branches.** Crops and blends count as filters. In a larger graph the planner drops some choices of stored stages, to keep planning quick. By its own estimates, some limit was then over twice as slow as a smaller one for 1 of 600 random graphs with 50 filters, and 2 of 300 with 100. Nothing bounds by how much.
