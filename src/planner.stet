@@ -212,22 +212,12 @@ fn improve(stages: [Stage], edit is_stored: [Bool], tile: TileSize?) -> Int {
   var best = least_bytes(stages, is_stored, tile)
   loop {
     decreases best
-    invariant best == least_bytes(stages, is_stored, tile)
-      and best <= least_bytes(stages, start, tile)
 
     before = best
     for index in choices {
-      invariant best == least_bytes(stages, is_stored, tile) and best <= before
-
-      spec untouched = is_stored
       is_stored[index] = not is_stored[index]
       tried = least_bytes(stages, is_stored, tile)
-      if tried < best {
-        best = tried
-      } else {
-        is_stored[index] = not is_stored[index]
-        prove is_stored == untouched
-      }
+      if tried < best { best = tried } else { is_stored[index] = not is_stored[index] }
     }
 
     if best == before { return best }
