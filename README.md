@@ -157,7 +157,7 @@ bench/strips.stet makes the batch in full-width strips of 1,024 rows, on plans f
 
 A crop costs about one copy within the cache. On the 40,000 × 37,000 picture, a blur with sigma 2 takes 0.8 to 0.9 s, with or without a crop to 39,000 × 36,000 before or after it. Cropped to 256 × 256 it takes 0.2 ms, since a run makes only what the output needs.
 
-Planning takes about 0.2 ms for ten filters, 10 ms for a hundred, 0.1 s for 300 and half a second for 1,000. A refusal or a limit near the least can take several times that, and many long branches are worse still: refusing 400 such filters took 2 s, and 2,400 took 13 minutes.
+Planning takes about 0.2 ms for ten filters, 10 ms for a hundred, 0.1 s for 300 and half a second for 1,000. With many branches, 17 to 100 filters can take 50 to 100 ms. A refusal or a limit near the least can take several times that, and many long branches are worse still: refusing 400 such filters took 2 s, and 2,400 took 13 minutes.
 
 ## What's proved, and what isn't
 A run is proved to finish, and to keep to your limit on scratch. **That its pixels are right is only tested,** apart from the steps below. Nothing is proved about how long a plan takes to make or to run.
