@@ -60,6 +60,28 @@ test "bad settings for a plan are refused, and huge ones aren't" {
   expect Plan(graph, output, huge, huge, (huge, huge)).run([[0, 255, 0]]) == [27, 201, 27]
 }
 
+// Returns what the plan prints, or else what its refusal does.
+fn printed(make_plan: fn() -> Plan fails Problem) -> Text {
+  ("{make_plan()}") catch refusal { "{refusal}" }
+}
+
+test "a plan is refused for its threads, its tile, its largest region, its node and then its limit" {
+  var graph = Graph.new(), other = Graph.new()
+  (photo, stranger) = (graph.input(2, 1, 1), other.input(3, 1, 1))
+  expect printed(() => Plan(graph, stranger, -1, 0, (0, 1), (0, 1)))
+    == "a plan needs at least one thread"
+  expect printed(() => Plan(graph, stranger, -1, 1, (0, 1), (0, 1)))
+    == "a tile has to be at least one pixel wide and high"
+  expect printed(() => Plan(graph, stranger, -1, 1, (1, 1), (0, 1)))
+    == "a region has to be at least one pixel wide and high"
+  expect printed(() => Plan(graph, stranger, -1, 1, (1, 1), (1, 1)))
+    == "a node is from another graph"
+  expect printed(() => Plan(graph, photo, -1, 1, (1, 1), (1, 1)))
+    == "the chain needs 0 bytes of scratch, and the limit is -1; "
+      + "a run with only what it needs can be very slow"
+  expect printed(() => Plan(graph, photo, 0, 1, (1, 1), (1, 1))) == "0 bytes of scratch"
+}
+
 test "pictures of the wrong size are refused, and the output is left alone" {
   var graph = Graph.new()
   output = graph.blend(graph.input(2, 1, 1), graph.input(2, 1, 1), 50)
@@ -91,6 +113,28 @@ test "an input can be the output" {
   expect Plan(graph, second, 0, 1).run([[1], [2, 3]]) == [2, 3]
 }
 
+test "an unused input and its filters take no scratch, but a whole run still checks that input" {
+  var graph = Graph.new(), alone = Graph.new()
+  photo = graph.input(2, 1, 1)
+  _ = graph.box_blur(graph.input(3, 1, 1), 1023)
+  (output, only_output) = (graph.shrink(photo, 2), alone.shrink(alone.input(2, 1, 1), 2))
+  expect least_limit(graph, output, none) == 12 and least_limit(alone, only_output, none) == 12
+  plan = Plan(graph, output, 12, 1)
+  expect plan.run([[10, 21], [1, 2, 3]]) == [16]
+  text = ("{plan.run([[10, 21], [1]]).size}") catch refusal { "{refusal}" }
+  expect text == "input 1 has 1 samples, not 3"
+}
+
+test "another graph's node is accepted just as far as the two were built alike" {
+  var graph = Graph.new(), other = Graph.new()
+  _ = graph.box_blur(graph.input(4, 1, 1), 1)
+  soft = other.box_blur(other.input(4, 1, 1), 1)
+  cropped = other.crop(soft, Rectangle(0, 0, 2, 1))
+  output = graph.shrink(soft, 2)
+  expect Plan(graph, output, plenty, 1).run([[0, 90, 30, 240]]) == [35, 145]
+  expect Plan(graph, cropped, plenty, 1) fails :unknown_node
+}
+
 test "a plan prints its passes and halos" {
   var graph = Graph.new()
   output = graph.box_blur(graph.shrink(graph.blur(graph.input(80, 60, 1), 1.0), 2), 3)
@@ -100,6 +144,17 @@ test "a plan prints its passes and halos" {
       blur 80x60x1, halo 6
       shrink 40x30x1, halo 3
       box blur 40x30x1, halo 0
+    """
+}
+
+test "a plan says if it's streamed by channel" {
+  var graph = Graph.new()
+  output = graph.box_blur(graph.blur(graph.input(8000, 6000, 4), 1.0), 500)
+  expect "{Plan(graph, output, 4 << 20, 1, (1000, 6000))}" == """
+    3091256 bytes of scratch
+    output 8000x6000x4 in 1000x6000 tiles on 1 thread, streamed by channel
+      blur 8000x6000x4, halo 500
+      box blur 8000x6000x4, halo 0
     """
 }
 

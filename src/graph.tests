@@ -42,6 +42,13 @@ test "pictures of different shapes can't be blended" {
   expect graph.blend(photo, other, 50) fails :shapes_differ(_, _)
 }
 
+test "a blend's refusal gives both shapes" {
+  var graph = Graph.new()
+  (rgb, rgba) = (graph.input(4, 3, 3), graph.input(4, 3, 4))
+  text = ("{graph.blend(rgb, rgba, 50).shape}") catch refusal { "{refusal}" }
+  expect text == "can't blend a 4x3x3 picture with a 4x3x4 one"
+}
+
 test "another graph's node is refused" {
   var graph = Graph.new(), other = Graph.new()
   _ = graph.input(10, 7, 3)

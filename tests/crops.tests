@@ -238,6 +238,42 @@ test "opposite quarters of one blur need what README.md says, and a blur for eac
   expect Plan(graph, outputs[1], 4 << 20, 4) succeeds
 }
 
+fn plan_of_quarters(edit graph: Graph, first: Node, second: Node) -> Plan {
+  near = graph.crop(first, Rectangle(0, 0, 20_000, 18_500))
+  far = graph.crop(second, Rectangle(20_000, 18_500, 20_000, 18_500))
+  output = graph.blend(near, far, 50)
+  Plan(graph, output, plenty, 1)
+}
+
+test "distant crops of an input need all that's between them, unless it's declared for each" {
+  var once = Graph.new(), twice = Graph.new()
+  (photo, region) = (once.input(40_000, 37_000, 3), Rectangle(5, 7, 1, 1))
+  expect plan_of_quarters(edit once, photo, photo).needs(region)
+    == [Rectangle(5, 7, 20_001, 18_501)]
+
+  photos = List.filled_by(2, _ => twice.input(40_000, 37_000, 3))
+  parts = [
+    Part { rectangle: Rectangle(5, 7, 1, 1), samples: [10, 20, 30] },
+    Part { rectangle: Rectangle(20_005, 18_507, 1, 1), samples: [11, 200, 255] },
+  ]
+  expect_region(plan_of_quarters(edit twice, photos[0], photos[1]), region, parts, [11, 110, 143])
+}
+
+test "corners of a blur that's blended with its own shrink need much, and with two blurs little" {
+  var graph = Graph.new()
+  photo = graph.input(24_000, 16_000, 3)
+  (soft, own) = (graph.blur(photo, 2.0), graph.blur(photo, 2.0))
+  middle = graph.crop(soft, Rectangle(6000, 4000, 12_000, 8000))
+  outputs = [soft, own].map(source => {
+    mixed = graph.blend(middle, graph.shrink(source, 2), 50)
+    near = graph.crop(mixed, Rectangle(0, 0, 256, 256))
+    graph.blend(near, graph.crop(mixed, Rectangle(11_744, 7744, 256, 256)), 50)
+  })
+
+  expect least_limit(graph, outputs[0]) == 288_196_692
+  expect least_limit(graph, outputs[1]) == 196_746
+}
+
 // Returns one of the source's corners, of this size.
 fn any_corner(edit graph: Graph, source: Node, size: Shape, edit rng: random.Rng) -> Node {
   left = rng.below(2) * (source.shape.width - size.width)
