@@ -55,6 +55,15 @@ pub spec fn takes_inputs(stages: [Stage], inputs: [Shape]) -> Bool {
   }
 }
 
+pub fn filter_count(stages: [Stage]) -> Size { stages.count(stage => stage.origin is :filtered(_)) }
+
+// Returns the stages that a plan could store. The inputs and the output are the caller's.
+pub fn storable(stages: [Stage]) -> List<Int> {
+  List
+    .filled_by(stages.size - 1, index => index)
+    .filter(index => stages[index].origin is :filtered(_))
+}
+
 // Names a picture in the graph that returned it. The fingerprint is a hash of all the stages up to
 // this one, so another graph takes the node only if it means the same picture there.
 pub type Node { index: Size, fingerprint: u64, pub readonly shape: Shape }

@@ -1,10 +1,11 @@
 // A plan ties a graph's schedule to the pictures that it takes and makes.
+import ./budget { Budget }
 import ./geometry { Region, Shape }
 import ./graph { Graph, Node, takes_inputs }
 import ./job { Job }
 import ./needs
 import ./pass
-import ./planner { Budget }
+import ./planner
 import ./problem { Problem, WrongSize }
 import ./rectangle { Part, Rectangle }
 import ./runner { Schedule }

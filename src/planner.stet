@@ -1,8 +1,9 @@
 // Decides which stages to store and which to recompute for each tile. Storing one costs its
 // memory and a trip through it, but the halos of the stages before it start again from nothing.
+import ./budget { Budget }
 import ./facts { holds }
 import ./geometry { Region, Shape, Side }
-import ./graph { Stage, is_well_formed, takes_inputs }
+import ./graph { Stage, is_well_formed, storable, takes_inputs }
 import ./lean
 import ./memory { Tiling }
 import ./pass { Pass }
@@ -10,8 +11,6 @@ import ./problem { Problem }
 import ./quick
 import ./runner { Schedule }
 import ./tiling { TileSize }
-
-pub data Budget { bytes: Int, threads: Side, tile: TileSize? }
 
 // The stages have to be in the order that they're made, with the output last. `needs` is what the
 // whole output needs of each.
@@ -222,11 +221,4 @@ fn improve(stages: [Stage], edit is_stored: [Bool], tile: TileSize?) -> Int {
 
     if best == before { return best }
   }
-}
-
-// Inputs and the output are the caller's, so there's nothing to decide about them.
-pub fn storable(stages: [Stage]) -> List<Int> {
-  List
-    .filled_by(stages.size - 1, index => index)
-    .filter(index => stages[index].origin is :filtered(_))
 }

@@ -1,36 +1,28 @@
 // Searches for the stored stages that take the least time within a limit.
 //
-// Its sweep decides the stages in order, as the search in lean.stet does, and keeps the quickest of
-// the choices that leave the same stages to be read. So it misses no choice that fits, and a larger
-// limit can only add to those. Changing one stage at a time wouldn't do, since that gets stuck on a
-// stage which only just fits.
+// A full sweep misses no choice that fits, and a larger limit can only add to those. Changing one
+// stage at a time wouldn't do, since that gets stuck on a stage which only just fits.
+import ./budget { Budget }
 import ./estimate
 import ./geometry { Region }
-import ./graph { Stage, is_well_formed }
-import ./lean { marked, still_read }
+import ./graph { Stage, filter_count, is_well_formed, storable }
 import ./memory
 import ./pass { Pass }
-import ./planner { Budget }
+import ./sweep { Candidate, Sweep }
 import ./tiling
 
-// A larger graph can have too many choices, and the sweep then drops the less promising ones.
+// A larger graph can have too many candidates, and the less promising ones are then dropped.
 const max_unthinned_filters = 16
 
 // How many times `improve` goes through the stages, at most.
 const max_rounds = 8
 
-// Returns how many choices the sweep keeps track of. A graph without branches has no more choices
-// than filters, so this leaves out none for 40 of those.
-fn most_choices(filters: Int) -> Int {
+// Returns how many candidates the sweep keeps track of. A graph without branches has no more of
+// them than filters, so this leaves out none for 40 of those.
+fn most_candidates(filters: Int) -> Int {
   if filters <= max_unthinned_filters { return 1 << filters }
   max((1 << 22) / filters / filters / filters, 4)
 }
-
-// The stages that are stored so far, and the time that their passes take.
-data Choice { stored: List<Size>, time: F64 }
-
-// Each is found by those of its stages that are still to be read.
-type Choices = Map<List<Size>, Choice>
 
 // A pass's time is found by the stages that it makes, and its room.
 type KnownTimes = Map<(List<Size>, Int), F64>
@@ -47,7 +39,7 @@ pub fn stored_stages(
   proved require is_well_formed(stages)
 
   search = Search { stages, needs, budget }
-  filters = stages.count(stage => stage.origin is :filtered(_))
+  filters = filter_count(stages)
   var known = KnownTimes(), best = copy fitting
 
   // Where it takes stored stages to fit at all, thinning may drop every choice that does.
@@ -63,59 +55,43 @@ pub fn stored_stages(
     if time < best_time { (best, best_time) = (small, time) }
   }
 
-  if search.sweep(most_choices(filters), best_time) is some(found) { best = found }
+  if search.sweep_for_time(most_candidates(filters), best_time) is some(found) { best = found }
   if filters > max_unthinned_filters { search.improve(edit best, edit known) }
   best
 }
 
-// Returns the quickest choice that it finds, unless none beats `to_beat`.
-fn Search.sweep(self, limit: Int, to_beat: F64) -> List<Bool>? {
+// Returns the quickest choice that it finds, unless none beats `to_beat`. A candidate's cost is the
+// time that its passes take.
+fn Search.sweep_for_time(self, limit: Int, to_beat: F64) -> List<Bool>? {
   require @stages.size > 0
   proved require is_well_formed(@stages)
 
-  output = @stages.size - 1
-  var choices = Map.of_pairs([(List<Size>(), Choice { stored: [], time: 0.0 })])
+  var sweep = Sweep<F64>.new(@stages, max_stored_bytes: @budget.bytes, zero: 0.0, to_beat: to_beat)
   var branch_ends = List<Size>(), thinned = 0
   for index, stage in @stages {
     if stage.origin is :input(_) { continue }
-    size = if index == output { 0 } else { stage.largest.sample_count() }
     storing = estimate.of_storing(stage.largest, @budget.threads)
 
     // The newest have the shortest passes, and leave the others a time to beat.
-    for entry in reverse choices.entry_list() {
-      (held, start) = (entry.key, entry.value.time + storing)
-      room = @room_beside(held) - size
-      if room < 0 { continue }
-      left = still_read(@stages, held + [index])
-      allowed = (choices.get(left)?.time else to_beat) - start
-      if allowed <= 0.0 { continue }
-      time = @time_of(@pass_for(held, index), room, allowed)
-      if time < allowed {
-        choices[left] = Choice { stored: entry.value.stored + [index], time: start + time }
-      }
+    for candidate in reverse sweep.candidates() {
+      sweep.extend(candidate, index, (stored_bytes, rival_time) => {
+        start = candidate.cost + storing
+        allowed = rival_time - start
+        if allowed <= 0.0 { return none }
+        time = @time_of(candidate.pass_for(@stages, index), @budget.bytes - stored_bytes, allowed)
+        if time < allowed { start + time } else { none }
+      })
     }
 
     branch_ends.retain(earlier => not stage.sources.has(earlier))
     branch_ends.push(index)
-    if index < output and choices.size > max(limit, 2 * thinned) {
-      @thin(edit choices, branch_ends, limit / 2)
-      thinned = choices.size
+    if index < @stages.size - 1 and sweep.size() > max(limit, 2 * thinned) {
+      @thin(edit sweep, branch_ends, limit / 2)
+      thinned = sweep.size()
     }
   }
 
-  // Once the output is made, nothing else is read.
-  marked(@stages, (try choices.get([output])).stored)
-}
-
-fn Search.room_beside(self, held: [Size]) -> Int {
-  @budget.bytes - held.sum(index => Int(@stages[index].largest.sample_count()))
-}
-
-fn Search.pass_for(self, held: [Size], target: Size) -> Pass {
-  require target < @stages.size, @stages[target].origin is :filtered(_)
-  proved require is_well_formed(@stages)
-
-  pass.pass_for(@stages, marked(@stages, held), target)
+  sweep.winner()
 }
 
 // It's infinite if the pass doesn't fit. Here and below, a time that doesn't beat `to_beat` may be
@@ -143,31 +119,31 @@ fn Search.total_time(self, is_stored: [Bool], to_beat: F64, edit known: KnownTim
   total
 }
 
-// How a choice stands partway through. `time` includes making each branch as far as the sweep has
-// come, and `backlog` is the logarithm of how many steps that takes.
+// How a candidate stands partway through. `time` includes making each branch as far as the sweep
+// has come, and `backlog` is the logarithm of how many steps that takes.
 data Outlook { held: List<Size>, room: Int, backlog: Int, time: F64 }
 
-fn Search.outlook(self, held: [Size], choice: Choice, branch_ends: [Size]) -> Outlook {
+fn Search.outlook(self, candidate: Candidate<F64>, branch_ends: [Size]) -> Outlook {
   proved require is_well_formed(@stages)
 
-  room = @room_beside(held)
-  var time = choice.time, steps = 0
+  room = @budget.bytes - candidate.held_bytes(@stages)
+  var time = candidate.cost, steps = 0
   for end in branch_ends {
-    if held.has(end) { continue }
-    made = @pass_for(held, end)
+    if candidate.held.has(end) { continue }
+    made = candidate.pass_for(@stages, end)
     time += @time_of(made, room, F64.infinity())
     steps += made.steps.size
   }
 
-  Outlook { held, room, backlog: steps.bit_width(), time }
+  Outlook { held: candidate.held, room, backlog: steps.bit_width(), time }
 }
 
-// One choice beats another if it's no worse in time, room or backlog. This keeps the `count` that
-// are beaten least often, and any others that aren't beaten at all.
-fn Search.thin(self, edit choices: Choices, branch_ends: [Size], count: Int) {
+// One candidate beats another if it's no worse in time, room or backlog. This keeps the `count`
+// that are beaten least often, and any others that aren't beaten at all.
+fn Search.thin(self, edit sweep: Sweep<F64>, branch_ends: [Size], count: Int) {
   proved require is_well_formed(@stages)
 
-  var ranked = choices.map((held, choice) => @outlook(held, choice, branch_ends))
+  var ranked = sweep.candidates().map(candidate => @outlook(candidate, branch_ends))
   ranked.sort_by(own => (own.time, -own.room, own.backlog))
   defeats = List.filled_by(ranked.size, at => {
     own = ranked[at]
@@ -179,7 +155,7 @@ fn Search.thin(self, edit choices: Choices, branch_ends: [Size], count: Int) {
     if place < count or beaten == 0 { kept.add(ranked[at].held) }
   }
 
-  choices.retain((held, _) => kept.has(held))
+  sweep.retain(held => kept.has(held))
 }
 
 // Changes its mind about one stage at a time, which wins back much of what thinning loses.
@@ -189,7 +165,7 @@ fn Search.improve(self, edit is_stored: [Bool], edit known: KnownTimes) {
   var best = @total_time(is_stored, F64.infinity(), edit known)
   for _ in 0..max_rounds {
     before = best
-    for index in planner.storable(@stages) {
+    for index in storable(@stages) {
       if @stages[index].largest.sample_count() > @budget.bytes { continue }
       is_stored[index] = not is_stored[index]
       time = @total_time(is_stored, best, edit known)
