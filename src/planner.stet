@@ -1,16 +1,19 @@
 // Decides which stages to store and which to recompute for each tile. Storing one costs its
 // memory and a trip through it, but the halos of the stages before it start again from nothing.
+//
+// lean.stet finds some choice that fits, or refuses the chain. quick.stet then looks for a faster
+// one, and tiling.stet picks the tiles of each pass.
 import ./budget { Budget }
 import ./facts { holds }
-import ./geometry { Region, Shape, Side }
-import ./graph { Stage, is_well_formed, storable, takes_inputs }
-import ./lean
+import ./geometry { Region, Shape }
+import ./graph { Stage, is_well_formed, takes_inputs }
+import ./lean { least_during, least_limit, peak_bytes }
 import ./memory { Tiling }
 import ./pass { Pass }
 import ./problem { Problem }
 import ./quick
 import ./runner { Schedule }
-import ./tiling { TileSize }
+import ./tiling
 
 // The stages have to be in the order that they're made, with the output last. `needs` is what the
 // whole output needs of each.
@@ -32,9 +35,12 @@ pub fn schedule(inputs: [Shape], stages: [Stage], needs: [Region], budget: Budge
 
   claim terminates
 
-  fitting = any_fit(stages, budget)
+  fitting = lean.any_fit(stages, budget)
   proposed = quick.stored_stages(stages, needs, budget, fitting)
-  is_stored = if least_bytes(stages, proposed, budget.tile) <= budget.bytes {
+
+  // The quick search should only propose what fits, but that isn't proved. Checking it here lets
+  // the claims above hold whatever that search and its estimates do.
+  is_stored = if peak_bytes(stages, proposed, budget.tile) <= budget.bytes {
     proposed
   } else {
     fitting
@@ -42,37 +48,9 @@ pub fn schedule(inputs: [Shape], stages: [Stage], needs: [Region], budget: Budge
 
   found = draft_for(stages, needs, is_stored, budget)
   holds(proof_only(found is not none))
-  draft = found else panic("a search never leaves a choice that fits")
+  draft = found else panic("these stored stages fit, so each pass has a tiling")
   proof memory.passes_are_fed(draft.passes, stages, is_stored, inputs)
   Schedule(copy inputs, draft.passes, draft.tilings)
-}
-
-// Returns some choice of stored stages that fits. This alone decides whether a chain is refused.
-fn any_fit(stages: [Stage], budget: Budget) -> List<Bool> fails Problem {
-  proved require is_well_formed(stages)
-
-  for opening in openings(stages) {
-    if least_bytes(stages, opening, budget.tile) <= budget.bytes { return opening }
-  }
-
-  is_stored = leanest(stages, budget.tile)
-  needed = least_bytes(stages, is_stored, budget.tile)
-  if needed > budget.bytes {
-    fail :does_not_fit(problem.Shortage { needed, allowed: budget.bytes })
-  }
-
-  is_stored
-}
-
-// The least limit that gets a plan. It doesn't depend on the number of threads.
-pub fn least_limit(stages: [Stage], tile: TileSize?) -> Int {
-  proved require is_well_formed(stages)
-  claim openings(stages) returns _
-  claim every opening in openings(stages) {
-    least_bytes(stages, opening, tile) returns _ and result <= least_bytes(stages, opening, tile)
-  }
-
-  least_bytes(stages, leanest(stages, tile), tile)
 }
 
 data Draft { passes: List<Pass>, tilings: List<Tiling> }
@@ -93,7 +71,7 @@ fn draft_for(stages: [Stage], needs: [Region], is_stored: [Bool], budget: Budget
       }
   }
 
-  claim if least_bytes(stages, is_stored, budget.tile) returns least {
+  claim if peak_bytes(stages, is_stored, budget.tile) returns least {
     (result is not none) == (least <= budget.bytes)
   }
 
@@ -118,107 +96,4 @@ fn draft_for(stages: [Stage], needs: [Region], is_stored: [Bool], budget: Budget
   }
 
   Draft { passes, tilings }
-}
-
-spec fn least_during(passes: [Pass], i: Size, tile: TileSize?) -> Int {
-  require i < passes.size
-
-  memory.kept_bytes(passes, i) + memory.stored_size(passes, i) + tiling.least_bytes(passes[i], tile)
-}
-
-fn least_bytes(stages: [Stage], is_stored: [Bool], tile: TileSize?) -> Int {
-  proved require is_well_formed(stages)
-  spec all = pass.passes_for(stages, is_stored)
-  claim result >= 0 and every i in 0..all.size {
-    tiling.least_bytes(all[i], tile) returns _ and least_during(all, i, tile) <= result
-  }
-
-  claim result == 0 or any i in 0..all.size { least_during(all, i, tile) == result }
-
-  passes = pass.passes_for(stages, is_stored)
-  var peak = 0
-  for i, stored in memory.stored_bytes(passes) {
-    invariant peak >= 0 and every done in 0..i {
-      tiling.least_bytes(passes[done], tile) returns _ and least_during(passes, done, tile) <= peak
-    }
-
-    peak = max(peak, stored + tiling.least_bytes(passes[i], tile))
-  }
-
-  peak
-}
-
-// These store either nothing or everything, apart from at most one stage. If one fits, there's no
-// need to search for the leanest choice.
-fn openings(stages: [Stage]) -> List<List<Bool>> {
-  var choices: List<List<Bool>> = [List.filled(stages.size, false), List.filled(stages.size, true)]
-  for is_all in [false, true] {
-    for odd in 0..stages.size {
-      choices.push(List.filled_by(stages.size, index => is_all != (index == odd)))
-    }
-  }
-
-  choices
-}
-
-// Finds the stored stages that need the least memory. This doesn't depend on the budget, so a
-// caller who comes back with the number in a refusal gets a plan. It also tries all the openings,
-// so no smaller limit can get one.
-fn leanest(stages: [Stage], tile: TileSize?) -> List<Bool> {
-  proved require is_well_formed(stages)
-  claim openings(stages) returns _
-  claim every opening in openings(stages) {
-    least_bytes(stages, opening, tile) returns _
-      and least_bytes(stages, result, tile) <= least_bytes(stages, opening, tile)
-  }
-
-  var best = search(stages, tile)
-  var least = least_bytes(stages, best, tile)
-  for opening in openings(stages) {
-    invariant least == least_bytes(stages, best, tile)
-
-    bytes = least_bytes(stages, opening, tile)
-    if bytes < least { (best, least) = (opening, bytes) }
-  }
-
-  _ = improve(stages, edit best, tile)
-
-  // Changing one stage at a time can get stuck, but it leaves the full search far less to try.
-  least = least_bytes(stages, best, tile)
-  leaner = lean.stored_stages(stages, tile, to_beat: least) else return best
-  if least_bytes(stages, leaner, tile) < least { leaner } else { best }
-}
-
-// Works inward from storing nothing and from storing everything, and returns the leaner result.
-fn search(stages: [Stage], tile: TileSize?) -> List<Bool> {
-  proved require is_well_formed(stages)
-
-  var from_none = List.filled(stages.size, false), from_all = List.filled(stages.size, true)
-  none_bytes = improve(stages, edit from_none, tile)
-  all_bytes = improve(stages, edit from_all, tile)
-  if none_bytes <= all_bytes { from_none } else { from_all }
-}
-
-// Changes its mind about one stage at a time until no such change helps, and returns the bytes.
-fn improve(stages: [Stage], edit is_stored: [Bool], tile: TileSize?) -> Int {
-  proved require is_well_formed(stages)
-  spec start = old is_stored
-  claim result == least_bytes(stages, is_stored, tile)
-    and result <= least_bytes(stages, start, tile)
-  claim terminates
-
-  choices = storable(stages)
-  var best = least_bytes(stages, is_stored, tile)
-  loop {
-    decreases best
-
-    before = best
-    for index in choices {
-      is_stored[index] = not is_stored[index]
-      tried = least_bytes(stages, is_stored, tile)
-      if tried < best { best = tried } else { is_stored[index] = not is_stored[index] }
-    }
-
-    if best == before { return best }
-  }
 }

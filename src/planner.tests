@@ -47,7 +47,7 @@ test "wide blurs are stored if there's room, and recomputed if there isn't" {
 test "a chain fits by storing a small stage when recomputing it wouldn't" {
   var graph = Graph.new()
   _ = graph.box_blur(graph.shrink(graph.blur(graph.input(8000, 6000, 3), 2.0), 32), 100)
-  expect least_bytes(graph.stages, [false; 4], none) > 1_000_000
+  expect peak_bytes(graph.stages, [false; 4], none) > 1_000_000
   found = schedule_of(graph.stages, Budget { ..plenty, bytes: 1_000_000 })
   expect found.passes.map(pass => Int(pass.stage)) == [2, 3]
 }
@@ -80,7 +80,7 @@ fn any_stages(filters: Int, seed: u64) -> List<Stage> {
 
 test "a short chain is refused only if no choice of stored stages fits" (
   seed: u64,
-  tile: TileSize?,
+  tile: tiling.TileSize?,
   flips: [Bool; 16],
 ) {
   stages = any_stages(7, seed)
@@ -118,108 +118,14 @@ test "a refusal counts a plan that only the search for a quick one would come ac
   expect schedule_of(graph.stages, Budget { ..plenty, bytes: bytes - 1 }) fails :does_not_fit(_)
 }
 
-// Tries storing each stage from `index` on, and not storing it.
-fn least_of_all(stages: [Stage], edit is_stored: [Bool], index: Size) -> Int {
-  if index == stages.size - 1 { return least_bytes(stages, is_stored, none) }
-  var least = Int.max_value()
-  for choice in [false, true] {
-    is_stored[index] = choice
-    least = min(least, least_of_all(stages, edit is_stored, index + 1))
-  }
-
-  least
-}
-
-// With wide halos and steep shrinks, any of the stages can be worth storing.
-test "a short chain needs no more than its leanest choice of stored stages" (seed: u64) {
-  var rng = random.new(seed), graph = Graph.new()
-  var node = graph.input(4000, 4000, 1)
-  for _ in 0..1 + rng.below(8) {
-    node = if rng.below(3) == 0 {
-      graph.shrink(node, 2 + rng.below(12))
-    } else {
-      graph.box_blur(node, [1, 10, 100][rng.below(3)])
-    }
-  }
-
-  stages = graph.stages
-  var is_stored = List.filled(stages.size, false)
-  least = least_of_all(stages, edit is_stored, 1)
-  expect needed_for(stages, plenty) == least
-  expect_lean_search_finds(stages, least)
-}
-
-// Each layer is a blur, a shrink and another blur of one photo, and is blended into those before
-// it.
-fn layers(count: Int, edit rng: random.Rng) -> List<Stage> {
-  var graph = Graph.new()
-  photo = graph.input(8000, 6000, 3)
-  factor = 4 << rng.below(4)
-  made = List.filled_by(count, _ => {
-    small = graph.shrink(graph.box_blur(photo, [1, 10, 40, 100][rng.below(4)]), factor)
-    graph.box_blur(small, [1, 10, 40, 100][rng.below(4)])
-  })
-
-  var mixed = made[0]
-  for layer in made[1..] { mixed = graph.blend(mixed, layer, 50) }
-  order.stages_of(graph, mixed)
-}
-
-// The planner tries other searches first, which would hide most of this one's mistakes.
-fn expect_lean_search_finds(stages: [Stage], least: Int) {
-  for to_beat in [Int.max_value(), least + 1] {
-    found = lean.stored_stages(stages, none, to_beat)
-    expect found.map(is_stored => least_bytes(stages, is_stored, none)) == least
-  }
-
-  expect lean.stored_stages(stages, none, least) is none
-}
-
-test "the lean search finds the leanest choice in a graph with branches" (seed: u64) {
-  var rng = random.new(seed)
-  chain = chains.any_chain(plain.noise(9, 7, 1, seed), 8, seed, chains.every_path)
-  cropping = chains.cropping_chain(plain.noise(24, 18, 1, seed), 2, seed)
-  for stages in [
-    layers(2, edit rng),
-    order.stages_of(chain.graph, chain.output().node),
-    order.stages_of(cropping.graph, cropping.output().node),
-  ] {
-    var is_stored = List.filled(stages.size, false)
-    expect_lean_search_finds(stages, least_of_all(stages, edit is_stored, 1))
-  }
-}
-
-test "the lean search still finds a choice where it has to drop some" {
-  var rng = random.new(1)
-  stages = layers(25, edit rng)
-  to_beat = least_bytes(stages, List.filled(stages.size, true), none)
-  expect least_bytes(stages, try lean.stored_stages(stages, none, to_beat), none) < to_beat
-}
-
-// Tries each choice for the stages from `index` on. One that's larger than the limit can't be
-// stored.
-fn any_choice_fits(stages: [Stage], edit is_stored: [Bool], index: Size, limit: Int) -> Bool {
-  if index == stages.size - 1 { return least_bytes(stages, is_stored, none) <= limit }
-  for choice in [false, true] {
-    if choice and stages[index].shape.sample_count() > limit { continue }
-    is_stored[index] = choice
-    if any_choice_fits(stages, edit is_stored, index + 1, limit) { return true }
-  }
-
-  false
-}
-
-test "15 filters with branches are refused only if no choice of stored stages fits" (seed: u64) {
-  var rng = random.new(seed)
-  stages = layers(4, edit rng)
-  var is_stored = List.filled(stages.size, false)
-  expect not any_choice_fits(stages, edit is_stored, 1, needed_for(stages, plenty) - 1)
-}
-
 fn scope_of(giant: Giant) -> Scope { Scope(giant.graph, giant.output(), giant.output().shape) }
 
 fn budget_for(giant: Giant, bytes: Int) -> Budget {
-  Budget { ..plenty, bytes, tile: giant.tile.map(((width, height)) => TileSize { width, height }) }
+  Budget {
+    ..plenty,
+    bytes,
+    tile: giant.tile.map(((width, height)) => tiling.TileSize { width, height }),
+  }
 }
 
 // Returns the planner's estimate for the plan that it makes, in milliseconds.

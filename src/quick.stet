@@ -14,7 +14,7 @@ import ./tiling
 // A larger graph can have too many candidates, and the less promising ones are then dropped.
 const max_unthinned_filters = 16
 
-// How many times `improve` goes through the stages, at most.
+// How many times `flip_for_time` goes through the stages, at most.
 const max_rounds = 8
 
 // Returns how many candidates the sweep keeps track of. A graph without branches has no more of
@@ -43,7 +43,10 @@ pub fn stored_stages(
   var known = KnownTimes(), best = copy fitting
 
   // Where it takes stored stages to fit at all, thinning may drop every choice that does.
-  if filters > max_unthinned_filters and best.has(true) { search.improve(edit best, edit known) }
+  if filters > max_unthinned_filters and best.has(true) {
+    search.flip_for_time(edit best, edit known)
+  }
+
   var best_time = search.total_time(best, F64.infinity(), edit known)
 
   // Storing all the stages up to some size is often good, as where small crops are far apart. It
@@ -56,7 +59,7 @@ pub fn stored_stages(
   }
 
   if search.sweep_for_time(most_candidates(filters), best_time) is some(found) { best = found }
-  if filters > max_unthinned_filters { search.improve(edit best, edit known) }
+  if filters > max_unthinned_filters { search.flip_for_time(edit best, edit known) }
   best
 }
 
@@ -159,7 +162,7 @@ fn Search.thin(self, edit sweep: Sweep<F64>, branch_ends: [Size], count: Int) {
 }
 
 // Changes its mind about one stage at a time, which wins back much of what thinning loses.
-fn Search.improve(self, edit is_stored: [Bool], edit known: KnownTimes) {
+fn Search.flip_for_time(self, edit is_stored: [Bool], edit known: KnownTimes) {
   proved require is_well_formed(@stages)
 
   var best = @total_time(is_stored, F64.infinity(), edit known)
