@@ -1,11 +1,12 @@
 // Makes a plan without the planner, for the programs in testing/.
 import ./geometry { Shape }
 import ./graph { Graph, Node }
-import ./memory { Tiling }
 import ./pass
 import ./plan { Plan }
 import ./runner { Schedule }
 import ./scope { Scope }
+import ./storage
+import ./tiling { Tiling }
 
 pub data Handmade { plan: Plan, schedule: Schedule }
 
@@ -23,7 +24,7 @@ pub fn Handmade.new(
   stored = List.filled_by(stages.size, is_stored)
   passes = pass.passes_for(stages, stored)
   tilings = passes.map(pass => tiling_for(pass.largest))
-  proof memory.passes_are_fed(passes, stages, stored, graph.inputs)
+  proof storage.passes_are_fed(passes, stages, stored, graph.inputs)
   schedule = Schedule(graph.inputs, passes, tilings)
   Handmade { plan: Plan.of(scope, schedule), schedule }
 }

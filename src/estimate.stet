@@ -5,10 +5,10 @@
 // tiny tiles and wide halos too. The numbers were fitted to runs on README.md's machine, and
 // bench/limits.stet checks the plans that they lead to by the clock.
 import ./geometry { Axis, Reach, Region, Shape }
-import ./memory { Tiling }
 import ./pass { Pass, Step }
 import ./stream/box_rows
 import ./stream/pipeline { Station }
+import ./tiling { Tiling, band_height }
 
 // For each byte of an input, a stored stage or the output.
 const read_time = 0.03
@@ -28,14 +28,14 @@ pub type Band { tiling: Tiling, work: F64, samples: F64, row_waits: F64 }
 
 // `need` is where the pass's tiles can be.
 pub fn Band.of(pass: Pass, need: Region, tiling: Tiling) -> Band {
-  (width, height) = (pass.largest.width, memory.band_height(pass.largest.height, tiling.threads))
+  (width, height) = (pass.largest.width, band_height(pass.largest.height, tiling.threads))
   (across, down) = (F64(width.ceil_div(tiling.width)), F64(height.ceil_div(tiling.height)))
   tile = Tile { need, width: F64(width) / across, height: F64(height) / down }
   channels = F64(pass.shape.channels)
   sweeps = if tiling.method is :by_channel { channels } else { 1.0 }
 
   var work = sweeps * write_time * tile.width * tile.height * channels, pixels = 0.0
-  if tiling.method is not :buffered and pass.pipeline is some(pipeline) {
+  if tiling.pipeline(pass) is some(pipeline) {
     for station in pipeline.stations {
       part = tile.part(station.reach, station.shape)
       work += channels * plane_time(station, part, sweeps)

@@ -1,6 +1,6 @@
-import ./memory { Method }
 import ./rectangle { Rectangle }
 import ./scope { Scope }
+import ./tiling { Method }
 import /testing/giants { Giant }
 
 // The estimate for making all of the graph in one pass, in milliseconds, apart from its scratch.

@@ -1,10 +1,11 @@
 // Searches for the stored stages that need the least memory, and so decides whether a chain fits.
 import ./budget { Budget }
 import ./graph { Stage, filter_count, is_well_formed, storable }
-import ./memory
 import ./pass { Pass }
 import ./problem { Problem }
+import ./storage
 import ./sweep { Sweep }
+import ./tiler
 import ./tiling { TileSize }
 
 // Each candidate is tried at every filter, and a try takes longer the more filters there are. So
@@ -43,7 +44,9 @@ pub fn least_limit(stages: [Stage], tile: TileSize?) -> Int {
 pub spec fn least_during(passes: [Pass], i: Size, tile: TileSize?) -> Int {
   require i < passes.size
 
-  memory.kept_bytes(passes, i) + memory.stored_size(passes, i) + tiling.least_bytes(passes[i], tile)
+  storage.kept_bytes(passes, i)
+    + storage.stored_size(passes, i)
+    + tiler.least_bytes(passes[i], tile)
 }
 
 // The least limit in which these stages can be stored, which is the most that any pass needs.
@@ -51,19 +54,19 @@ pub fn peak_bytes(stages: [Stage], is_stored: [Bool], tile: TileSize?) -> Int {
   proved require is_well_formed(stages)
   spec all = pass.passes_for(stages, is_stored)
   claim result >= 0 and every i in 0..all.size {
-    tiling.least_bytes(all[i], tile) returns _ and least_during(all, i, tile) <= result
+    tiler.least_bytes(all[i], tile) returns _ and least_during(all, i, tile) <= result
   }
 
   claim result == 0 or any i in 0..all.size { least_during(all, i, tile) == result }
 
   passes = pass.passes_for(stages, is_stored)
   var peak = 0
-  for i, stored in memory.stored_bytes(passes) {
+  for i, stored in storage.stored_bytes(passes) {
     invariant peak >= 0 and every done in 0..i {
-      tiling.least_bytes(passes[done], tile) returns _ and least_during(passes, done, tile) <= peak
+      tiler.least_bytes(passes[done], tile) returns _ and least_during(passes, done, tile) <= peak
     }
 
-    peak = max(peak, stored + tiling.least_bytes(passes[i], tile))
+    peak = max(peak, stored + tiler.least_bytes(passes[i], tile))
   }
 
   peak
@@ -156,7 +159,7 @@ fn sweep_for_bytes(stages: [Stage], tile: TileSize?, to_beat: Int) -> List<Bool>
     for candidate in sweep.candidates() {
       sweep.extend(candidate, index, (stored_bytes, rival_peak) => {
         if max(candidate.cost, stored_bytes) >= rival_peak { return none }
-        tile_bytes = tiling.least_bytes(candidate.pass_for(stages, index), tile)
+        tile_bytes = tiler.least_bytes(candidate.pass_for(stages, index), tile)
         peak = max(candidate.cost, stored_bytes + tile_bytes)
         if peak < rival_peak { peak } else { none }
       })

@@ -2,18 +2,19 @@
 // memory and a trip through it, but the halos of the stages before it start again from nothing.
 //
 // lean.stet finds some choice that fits, or refuses the chain. quick.stet then looks for a faster
-// one, and tiling.stet picks the tiles of each pass.
+// one, and tiler.stet picks the tiles of each pass.
 import ./budget { Budget }
 import ./facts { holds }
 import ./geometry { Region, Shape }
 import ./graph { Stage, is_well_formed, takes_inputs }
 import ./lean { least_during, least_limit, peak_bytes }
-import ./memory { Tiling }
 import ./pass { Pass }
 import ./problem { Problem }
 import ./quick
 import ./runner { Schedule }
-import ./tiling
+import ./storage
+import ./tiler
+import ./tiling { Tiling }
 
 // The stages have to be in the order that they're made, with the output last. `needs` is what the
 // whole output needs of each.
@@ -49,7 +50,7 @@ pub fn schedule(inputs: [Shape], stages: [Stage], needs: [Region], budget: Budge
   found = draft_for(stages, needs, is_stored, budget)
   holds(proof_only(found is not none))
   draft = found else panic("these stored stages fit, so each pass has a tiling")
-  proof memory.passes_are_fed(draft.passes, stages, is_stored, inputs)
+  proof storage.passes_are_fed(draft.passes, stages, is_stored, inputs)
   Schedule(copy inputs, draft.passes, draft.tilings)
 }
 
@@ -78,14 +79,14 @@ fn draft_for(stages: [Stage], needs: [Region], is_stored: [Bool], budget: Budget
   if budget.bytes < 0 { return none }
   passes = pass.passes_for(stages, is_stored)
   var tilings = List<Tiling>()
-  for i, stored in memory.stored_bytes(passes) {
+  for i, stored in storage.stored_bytes(passes) {
     invariant every done in 0..i {
-      if tiling.least_bytes(passes[done], budget.tile) returns _ {
+      if tiler.least_bytes(passes[done], budget.tile) returns _ {
         least_during(passes, done, budget.tile) <= budget.bytes
       }
     }
 
-    choice = try tiling.choose(
+    choice = try tiler.choose(
       passes[i],
       needs[passes[i].stage],
       budget.bytes - stored,

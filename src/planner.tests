@@ -1,9 +1,11 @@
 import random
 import ./estimate
 import ./graph { Graph }
+import ./memory
 import ./needs
 import ./order
 import ./scope { Scope }
+import ./tiling
 import /testing/chains
 import /testing/giants { Giant }
 import /testing/plain

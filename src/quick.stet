@@ -6,10 +6,10 @@ import ./budget { Budget }
 import ./estimate
 import ./geometry { Region }
 import ./graph { Stage, filter_count, is_well_formed, storable }
-import ./memory
 import ./pass { Pass }
+import ./storage
 import ./sweep { Candidate, Sweep }
-import ./tiling
+import ./tiler
 
 // A larger graph can have too many candidates, and the less promising ones are then dropped.
 const max_unthinned_filters = 16
@@ -100,7 +100,7 @@ fn Search.sweep_for_time(self, limit: Int, to_beat: F64) -> List<Bool>? {
 // It's infinite if the pass doesn't fit. Here and below, a time that doesn't beat `to_beat` may be
 // too high.
 fn Search.time_of(self, made: Pass, room: Int, to_beat: F64) -> F64 {
-  chosen = tiling.choose(made, @needs[made.stage], room, @budget.threads, @budget.tile, to_beat)
+  chosen = tiler.choose(made, @needs[made.stage], room, @budget.threads, @budget.tile, to_beat)
   chosen?.time else F64.infinity()
 }
 
@@ -108,7 +108,7 @@ fn Search.total_time(self, is_stored: [Bool], to_beat: F64, edit known: KnownTim
   proved require is_well_formed(@stages)
 
   passes = pass.passes_for(@stages, is_stored)
-  rooms = memory.stored_bytes(passes).map(stored => @budget.bytes - stored)
+  rooms = storage.stored_bytes(passes).map(stored => @budget.bytes - stored)
   if rooms.any(room => room < 0) { return F64.infinity() }
   var total = passes.sum(made => estimate.of_storing(made.largest, @budget.threads))
   for i, made in passes {

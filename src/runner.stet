@@ -6,13 +6,15 @@ import ./filter { LineSizes, Lines }
 import ./geometry { Region, Shape, Side, Span }
 import ./graph { Stage }
 import ./job { Job }
-import ./memory { Scratch, ScratchSizes, Tiling }
+import ./memory { Scratch, ScratchSizes }
 import ./pass {
   Pass, Pictures, Source, Step, are_from, can_do, pictures_cover_every_fetch,
   sources_cover_every_step, step_stays_in_its_need,
 }
+import ./storage
 import ./stream/flow
 import ./stream/pipeline { Pipeline }
+import ./tiling { Tiling, band_height }
 import ./view { Layout, View }
 
 // The passes to run, each with its tiling. `bytes` is the most scratch that's held during any.
@@ -23,15 +25,15 @@ pub type Schedule {
   pub readonly bytes: Int,
 }
   claim @tilings.size == @passes.size and @bytes >= 0
-  claim memory.are_fed(@passes, @inputs)
+  claim storage.are_fed(@passes, @inputs)
   claim every i in 0..@passes.size { fits(@passes, i, @tilings[i], @bytes) }
 
 // The stored stages and all of the threads' buffers fit in this many bytes during pass i.
 pub spec fn fits(passes: [Pass], i: Size, tiling: Tiling, bytes: Int) -> Bool {
   i < passes.size
     and memory.thread_bytes(passes[i], tiling) returns _
-    and memory.kept_bytes(passes, i)
-        + memory.stored_size(passes, i)
+    and storage.kept_bytes(passes, i)
+        + storage.stored_size(passes, i)
         + tiling.threads * memory.thread_bytes(passes[i], tiling)
       <= bytes
 }
@@ -52,7 +54,7 @@ pub fn Schedule.new(
   take tilings: List<Tiling>,
 ) -> Schedule {
   require tilings.size == passes.size
-  proved require memory.are_fed(passes, inputs)
+  proved require storage.are_fed(passes, inputs)
   claim result.inputs == inputs and result.passes == passes and result.tilings == tilings
 
   // Nothing more is asked for than some pass takes.
@@ -60,7 +62,7 @@ pub fn Schedule.new(
     or any i in 0..passes.size { not fits(passes, i, tilings[i], result.bytes - 1) }
 
   var bytes = 0
-  for i, stored in memory.stored_bytes(passes) {
+  for i, stored in storage.stored_bytes(passes) {
     invariant bytes >= 0 and every done in 0..i { fits(passes, done, tilings[done], bytes) }
 
     bytes = max(bytes, stored + tilings[i].threads * memory.thread_bytes(passes[i], tilings[i]))
@@ -77,19 +79,22 @@ pub fn Schedule.run(self, job: Job, edit output: [u8]) {
   claim never panics
   claim terminates
 
-  var stored = List<List<u8>>.filled(memory.stage_count(@passes), [])
+  var stored = List<List<u8>>.filled(storage.stage_count(@passes), [])
   for i, pass in @passes {
-    invariant stored.size == memory.stage_count(@passes)
-    invariant every stage, picture in stored { picture.size <= memory.kept_size(@passes, i, stage) }
+    invariant stored.size == storage.stage_count(@passes)
+    invariant every stage, picture in stored {
+      picture.size <= storage.kept_size(@passes, i, stage)
+    }
+
     invariant every stage, picture in stored {
       every shape: Shape {
-        if memory.is_kept(@passes, i, stage, shape) { job.is_size_of(stage, shape, picture.size) }
+        if storage.is_kept(@passes, i, stage, shape) { job.is_size_of(stage, shape, picture.size) }
       }
     }
 
     // This is what's really left of the plan's bytes, beside the pictures that are stored.
     spec room = @bytes - stored.sum(picture => Int(picture.size))
-    prove room >= @bytes - memory.kept_bytes(@passes, i)
+    prove room >= @bytes - storage.kept_bytes(@passes, i)
     prove (Pictures { job, stored }).feed(pass.steps)
     if i == @passes.size - 1 {
       return run_pass(
@@ -146,15 +151,15 @@ fn run_pass(
   claim never panics
 
   (need, target) = (pass.need(pictures.job), pass.target(pictures.job))
-  band_height = memory.band_height(target.height, tiling.threads)
-  band_size = band_height * target.row_size()
+  height = band_height(target.height, tiling.threads)
+  band_size = height * target.row_size()
 
   // There are never more bands than threads, and each one's scratch is within its share of the
   // room.
   holds(proof_only(picture.size <= tiling.threads * band_size))
   picture.parallel_chunks(band_size, (start, edit band) => {
     prove start < picture.size and picture.size == target.sample_count()
-    in_target = rows_of_band(target, band_height, start, band.size)
+    in_target = rows_of_band(target, height, start, band.size)
     prove in_target.end + need.rows.start <= geometry.max_side
     rows = in_target.moved(need.rows.start)
     make_band(pass, tiling, Region { ..need, rows }, pictures, room, edit band)
@@ -175,7 +180,7 @@ fn make_band(
   proved require room.has_buffers_for(pass, planned)
 
   tiling = planned.cut_to(pass.target(pictures.job))
-  if tiling.method is not :buffered and pass.pipeline is some(pipeline) {
+  if tiling.pipeline(pass) is some(pipeline) {
     var scratch = flow.Scratch(pipeline, tiling.capacity(pass))
     holds(proof_only(tiling.threads * scratch.bytes() <= room.bytes))
     stream_band(pass, tiling, pipeline, area, pictures, edit scratch, edit band)
@@ -188,15 +193,15 @@ fn make_band(
 }
 
 // Returns the rows that these samples of the picture are in.
-fn rows_of_band(shape: Shape, band_height: Side, start: Size, size: Size) -> Span {
-  spec band_size = band_height * shape.row_size()
+fn rows_of_band(shape: Shape, height: Side, start: Size, size: Size) -> Span {
+  spec band_size = height * shape.row_size()
   proved require start < shape.sample_count() and start % band_size == 0
   proved require size == min(band_size, shape.sample_count() - start)
   claim size == result.size() * shape.row_size() and result.end <= shape.height
 
   row_size = shape.row_size()
-  spec top = start / band_size * band_height
-  spec bottom = min(top + band_height, shape.height)
+  spec top = start / band_size * height
+  spec bottom = min(top + height, shape.height)
   prove start == top * row_size and start / row_size == top
   prove start + size == bottom * row_size and (start + size) / row_size == bottom
   Span { start: start / row_size, end: (start + size) / row_size }

@@ -2,9 +2,11 @@ import random
 import sim
 import ./geometry { Channels }
 import ./graph { Graph, Node }
-import ./memory { Method }
+import ./memory
 import ./order
 import ./scope { Scope }
+import ./storage
+import ./tiling { Method }
 import /testing/chains
 import /testing/plain
 import /testing/regions
@@ -149,7 +151,7 @@ test "any schedule allocates just what's counted, beside its lists' headers" (se
   schedule = tilings.any_plan(chain, edit rng).schedule
   (passes, inputs) = (schedule.passes, chain.input_samples())
   var counted = passes[..passes.size - 1].sum(pass => Int(pass.shape.sample_count()))
-  var lists = memory.stage_count(passes)
+  var lists = storage.stage_count(passes)
   for i, tiling in schedule.tilings {
     pass = passes[i]
     bands = pass.shape.height.ceil_div(pass.shape.height.ceil_div(tiling.threads))
@@ -177,7 +179,7 @@ test "a region stores just what it needs, and its threads take no more than is c
     (passes, needs) = (schedule.passes, Scope(chain.graph, node, node.shape).needs(region.region()))
     sizes = passes.map(pass => Int(pass.shape.cropped(needs[pass.stage]).sample_count()))
     stored = sizes[..passes.size - 1].sum()
-    var counted = stored, lists = memory.stage_count(passes)
+    var counted = stored, lists = storage.stage_count(passes)
     for i, tiling in schedule.tilings {
       counted += tiling.threads * memory.thread_bytes(passes[i], tiling)
       lists += tiling.threads * 2 * passes[i].buffer_count
@@ -208,5 +210,5 @@ test "a stored stage is counted from the pass that makes it to the last that rea
     bytes
   })
 
-  expect memory.stored_bytes(passes) == expected
+  expect storage.stored_bytes(passes) == expected
 }

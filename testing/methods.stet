@@ -2,14 +2,14 @@
 // too large for those. test/built.sh runs this as an optimized build, on real threads. Given two
 // seeds, it tries the random graphs from one up to the other, and otherwise the extreme pictures.
 import random
-import /src/by_hand { Handmade }
-import /src/geometry { Shape }
-import /src/graph { Graph, Node }
-import /src/memory { Method, Tiling }
-import /src/rectangle { Rectangle }
 import ./chains
 import ./plain { Picture }
 import ./tilings
+import /src/by_hand { Handmade }
+import /src/geometry { Shape }
+import /src/graph { Graph, Node }
+import /src/rectangle { Rectangle }
+import /src/tiling { Method, Tiling }
 
 fn any_node(edit graph: Graph, nodes: [Node], edit rng: random.Rng) -> Node {
   back = if rng.below(4) == 0 { rng.below(nodes.size) } else { 0 }

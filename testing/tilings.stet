@@ -1,12 +1,12 @@
 // Runs a chain as no planner would, with any stored stages, tiles, threads and methods.
 import random
-import /src/by_hand { Handmade }
-import /src/geometry { Shape }
-import /src/memory { Method, Tiling }
-import /src/plan { Plan }
-import /src/rectangle { Rectangle }
 import ./chains { Chain }
 import ./regions
+import /src/by_hand { Handmade }
+import /src/geometry { Shape }
+import /src/plan { Plan }
+import /src/rectangle { Rectangle }
+import /src/tiling { Method, Tiling }
 
 // A tile is at least an eighth of its picture each way, since a wide halo makes tiny ones slow.
 pub fn any_plan(chain: Chain, edit rng: random.Rng, largest: Shape? = none) -> Handmade {
