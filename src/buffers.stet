@@ -1,25 +1,6 @@
 // Hands out a pass's tile buffers.
 part of pass
 
-// Returns the number of each step's last reader.
-pub fn last_readers(steps: [Step]) -> List<Size> {
-  claim result.size == steps.size
-  claim every reader, step in steps {
-    every source in step.sources {
-      if source.place is :step(writer) { writer < steps.size and reader <= result[writer] }
-    }
-  }
-
-  var readers = List<Size>.filled(steps.size, 0)
-  for reader, step in steps {
-    for source in step.sources {
-      if source.place is :step(writer) { readers[writer] = max(readers[writer], reader) }
-    }
-  }
-
-  readers
-}
-
 // Gives each step but the last a buffer, and frees that for another as soon as its last reader has
 // run. Also returns how many buffers that takes.
 fn buffers_for(steps: [Step]) -> (List<Size>, Size) {

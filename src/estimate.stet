@@ -5,7 +5,8 @@
 // tiny tiles and wide halos too. The numbers were fitted to runs on README.md's machine, and
 // bench/limits.stet checks the plans that they lead to by the clock.
 import ./geometry { Axis, Reach, Region, Shape }
-import ./pass { Pass, Step }
+import ./pass { Pass }
+import ./step { Step }
 import ./stream/box_rows
 import ./stream/pipeline { Station }
 import ./tiling { Tiling, band_height }

@@ -3,7 +3,8 @@
 import ./filter { LineSizes, Lines }
 import ./geometry { Shape }
 import ./job { Job }
-import ./pass { Pass, Step, can_do }
+import ./pass { Pass }
+import ./step { Step, can_do }
 import ./stream/flow
 import ./tiling { Tiling }
 

@@ -2,17 +2,13 @@
 // recomputes for each tile the stages between that picture and the inputs or the stored stages.
 part buffers, halos, proofs/pass
 
-import ./filter { Filter }
+import ./filter
 import ./geometry { Reach, Region, Shape }
 import ./graph { Stage, is_well_formed }
 import ./job { Job }
+import ./step { Place, Source, Step, are_from, can_do, can_make, have_tight_halos, last_readers }
 import ./stream/pipeline { Pipeline, Station, parts_cover_every_link }
 import ./view { View }
-
-// Where a step finds a source: among the inputs, among the stored stages, or as the result of the
-// pass's step with this number.
-pub type Place = input(Size) | stored(Size) | step(Size)
-pub data Source { stage: Size, shape: Shape, place: Place }
 
 // The pictures that a pass can read. Stored ones are found by their stage's number.
 pub data Pictures { job: Job, stored: [List<u8>] }
@@ -50,54 +46,6 @@ pub fn Pictures.view(self, place: Place, shape: Shape, part: ProofOnly<Region>) 
     :stored(stage) => View { samples: @stored[stage], shape, region: @job.need(stage, shape) }
     :step(_) => panic("a step's result is in a tile buffer")
   }
-}
-
-// One filter's work for a tile.
-pub data Step {
-  stage: Size,
-  filter: Filter,
-  shape: Shape,
-  largest: Shape,
-  reach: Reach,
-  sources: List<Source>,
-}
-
-// Returns what the step makes for a tile. A reach can take in more than the job needs, as where
-// it's whole, and the job's inputs may not cover that.
-pub fn Step.region(self, tile: Region, job: Job) -> Region {
-  proved require job.has_need(@stage, @shape)
-
-  @reach.region(tile, @shape).cut_to(job.need(@stage, @shape))
-}
-
-// What a tile needs of the step's sources.
-pub fn Step.source_reach(self) -> Reach { @reach.through(@filter.footprint()) }
-
-// Each source has the right shape, and one that's made for the tile is made earlier and with enough
-// of a halo.
-pub spec fn Step.is_served_by(self, steps: [Step], count: Int) -> Bool {
-  @sources.size == @filter.source_count() and every source in @sources {
-    @filter.makes(@shape, source.shape)
-      and if source.place is :step(at) {
-        at < count
-          and at < steps.size
-          and steps[at].stage == source.stage
-          and steps[at].shape == source.shape
-          and steps[at].reach.includes(@source_reach())
-      } else {
-        true
-      }
-  }
-}
-
-// The steps can make any tile of a picture that has this shape.
-pub spec fn can_make(steps: [Step], shape: Shape) -> Bool {
-  steps.size > 0
-    and steps[steps.size - 1].shape == shape
-    and steps[steps.size - 1].reach == geometry.same_pixels
-    and every at, step in steps {
-      step.is_served_by(steps, at) and step.reach.connects(shape, step.shape)
-    }
 }
 
 pub type Pass {
@@ -174,22 +122,22 @@ pub proof fn halos_cover_every_step(pass: Pass, at: Size, source: Source, tile: 
 }
 
 // The source is one of the graph's inputs, or a stage before the target that's stored.
-pub spec fn Source.is_among(self, stages: [Stage], is_stored: [Bool], target: Int) -> Bool {
-  match @place {
+pub spec fn is_among(source: Source, stages: [Stage], is_stored: [Bool], target: Int) -> Bool {
+  match source.place {
     :input(number) => any stage in stages {
-      stage.origin == :input(number) and stage.shape == @shape
+      stage.origin == :input(number) and stage.shape == source.shape
     }
     :stored(index) => index < target
       and index < stages.size
       and has_pass(stages, is_stored, index)
-      and stages[index].shape == @shape
+      and stages[index].shape == source.shape
     :step(_) => true
   }
 }
 
 pub spec fn have_sources(steps: [Step], stages: [Stage], is_stored: [Bool], target: Int) -> Bool {
   every step in steps {
-    every source in step.sources { source.is_among(stages, is_stored, target) }
+    every source in step.sources { is_among(source, stages, is_stored, target) }
   }
 }
 

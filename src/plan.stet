@@ -10,6 +10,7 @@ import ./problem { Problem, WrongSize }
 import ./rectangle { Part, Rectangle }
 import ./runner { Schedule }
 import ./scope { Scope }
+import ./step
 import ./tiling { TileSize }
 
 // If the output is itself an input, there's nothing to do but copy it.
@@ -260,7 +261,7 @@ fn Plan.make(self, region: Region, job: Job, edit output: [u8]) {
 
   match @work {
     :passes(schedule) => {
-      prove every made in schedule.passes { pass.can_do(made.steps, job) } by {
+      prove every made in schedule.passes { step.can_do(made.steps, job) } by {
         pass.suitable_job_can_be_done(made.steps, @scope.stages, job)
       }
 

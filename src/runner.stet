@@ -8,9 +8,9 @@ import ./graph { Stage }
 import ./job { Job }
 import ./memory { Scratch, ScratchSizes }
 import ./pass {
-  Pass, Pictures, Source, Step, are_from, can_do, pictures_cover_every_fetch,
-  sources_cover_every_step, step_stays_in_its_need,
+  Pass, Pictures, pictures_cover_every_fetch, sources_cover_every_step, step_stays_in_its_need,
 }
+import ./step { Source, Step, are_from, can_do }
 import ./storage
 import ./stream/flow
 import ./stream/pipeline { Pipeline }

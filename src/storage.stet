@@ -2,7 +2,8 @@
 // it.
 import ./geometry { Shape }
 import ./graph { Stage, takes_inputs }
-import ./pass { Pass, Source, are_passes_for, release_safely }
+import ./pass { Pass, are_passes_for, is_among, release_safely }
+import ./step { Source }
 
 // The last pass makes the output, which is the caller's. The others each store a stage.
 pub fn stored_size(passes: [Pass], i: Size) -> Size {
@@ -109,7 +110,7 @@ pub proof fn passes_are_fed(passes: [Pass], stages: [Stage], is_stored: [Bool], 
       every source in step.sources { is_at_hand(passes, i, inputs, source) }
     }
   } by {
-    prove source.is_among(stages, is_stored, pass.stage)
+    prove is_among(source, stages, is_stored, pass.stage)
     if source.place is :stored(stage) {
       if passes.find_where(maker => maker.stage == stage) is some(made) {
         stays_stored(passes, made, i, i)

@@ -1,73 +1,9 @@
 // Why a tile reads nothing beyond what its job needs.
 part of pass
 
-// The steps make these stages, from the same sources.
-pub spec fn are_from(steps: [Step], stages: [Stage]) -> Bool {
-  every step in steps {
-    step.stage < stages.size
-      and stages[step.stage].origin == :filtered(step.filter)
-      and stages[step.stage].shape == step.shape
-      and stages[step.stage].largest == step.largest
-      and stages[step.stage].sources.size == step.sources.size
-      and every i, source in step.sources {
-        source.is_stage(stages[step.stage].sources[i], steps, stages)
-      }
-  }
-}
-
-spec fn Source.is_stage(self, index: Size, steps: [Step], stages: [Stage]) -> Bool {
-  index == @stage and index < stages.size and stages[index].shape == @shape and match @place {
-    :input(number) => stages[index].origin == :input(number)
-    :stored(stage) => stage == index
-    :step(at) => at < steps.size and steps[at].stage == index
-  }
-}
-
-// This is Job.suits, for a pass's steps.
-pub spec fn can_do(steps: [Step], job: Job) -> Bool {
-  every step in steps {
-    job.has_need(step.stage, step.shape)
-      and job.need(step.stage, step.shape).fits_in(step.largest)
-      and every source in step.sources {
-        source.is_needed(
-          step.filter.footprint().region(job.need(step.stage, step.shape), source.shape),
-          steps,
-          job,
-        )
-      }
-  }
-}
-
-spec fn Source.is_needed(self, part: Region, steps: [Step], job: Job) -> Bool {
-  opaque
-
-  job.needs_all_of(@stage, @shape, part) and match @place {
-    :input(number) => job.has_input(number, @shape, job.need(@stage, @shape))
-    :stored(stage) => stage == @stage
-    :step(at) => at < steps.size and steps[at].stage == @stage
-  }
-}
-
 pub proof fn suitable_job_can_be_done(steps: [Step], stages: [Stage], job: Job) {
   require are_from(steps, stages), job.suits(stages)
   claim can_do(steps, job)
-}
-
-// Unless a step's reach is whole, its halo is just what one of its readers needs.
-spec fn have_tight_halos(steps: [Step]) -> Bool {
-  opaque
-
-  every at in 0..steps.size - 1 {
-    steps[at].reach.is_whole() or any reader in steps { reader.sets_reach(at, steps[at].reach) }
-  }
-}
-
-spec fn Step.sets_reach(self, at: Int, reach: Reach) -> Bool {
-  reach.has_halo_of(@source_reach()) and @reads(at)
-}
-
-spec fn Step.reads(self, at: Int) -> Bool {
-  any source in @sources { source.place is :step(writer) and writer == at }
 }
 
 // The tile is one of those that the pass makes for this job.

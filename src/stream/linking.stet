@@ -35,7 +35,7 @@ fn stations_for(steps: [Step]) -> List<Station> {
   claim work_for(result, steps) and follow_needs(result, steps)
   claim result[result.size - 1].stage == steps[steps.size - 1].stage
 
-  last_reader = pass.last_readers(steps)
+  last_reader = last_readers(steps)
   var stations = List<Station>(), writers = List<Size>()
   stations.reserve(steps.size + 1)
   writers.reserve(steps.size)

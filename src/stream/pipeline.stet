@@ -7,8 +7,8 @@ import ../crop { Crop }
 import ../geometry { Channels, Position, Reach, Region, Shape, Side }
 import ../job { Job }
 import ../mixing { Percent }
-import ../pass { Place, Source, Step, can_do, can_make }
 import ../shrink { Factor }
+import ../step { Place, Source, Step, can_do, can_make, last_readers }
 import ./blocks { block_size }
 import ./blur_rows { Taps }
 import ./box_rows
