@@ -1,12 +1,13 @@
 // Divides a graph into passes. A pass makes all that's needed of one picture, a tile at a time, and
 // recomputes for each tile the stages between that picture and the inputs or the stored stages.
-part buffers, halos, proofs/pass
+part halos, proofs/pass
 
+import ./buffered/reuse { buffers_for, keeps_results }
 import ./filter
 import ./geometry { Reach, Region, Shape }
 import ./graph { Stage, is_well_formed }
 import ./job { Job }
-import ./step { Place, Source, Step, are_from, can_do, can_make, have_tight_halos, last_readers }
+import ./step { Place, Source, Step, are_from, can_do, can_make, have_tight_halos }
 import ./stream/pipeline { Pipeline, Station, parts_cover_every_link }
 import ./view { View }
 
@@ -83,19 +84,6 @@ pub fn Pass.target(self, job: Job) -> Shape {
   claim job.is_size_of(@stage, @shape, result.sample_count())
 
   @shape.cropped(@need(job))
-}
-
-// No step's result is overwritten until all of its readers have run.
-pub spec fn keeps_results(steps: [Step], buffers: [Size]) -> Bool {
-  every reader, step in steps {
-    every source in step.sources {
-      if source.place is :step(writer) {
-        every later in writer + 1..min(reader + 1, buffers.size) {
-          buffers[later] != buffers[writer]
-        }
-      }
-    }
-  }
 }
 
 // No seams: whatever the graph and the tile, all that a step reads of a source has been made.

@@ -8,6 +8,7 @@ import ./facts { holds }
 import ./geometry { Region, Shape }
 import ./graph { Stage, is_well_formed, takes_inputs }
 import ./lean { least_during, least_limit, peak_bytes }
+import ./memory
 import ./pass { Pass }
 import ./problem { Problem }
 import ./quick
@@ -68,7 +69,7 @@ fn draft_for(stages: [Stage], needs: [Region], is_stored: [Bool], budget: Budget
     budget.bytes >= 0
       and draft.tilings.size == draft.passes.size
       and every i, chosen in draft.tilings {
-        runner.fits(draft.passes, i, chosen, budget.bytes) and chosen.threads <= budget.threads
+        memory.fits(draft.passes, i, chosen, budget.bytes) and chosen.threads <= budget.threads
       }
   }
 

@@ -1,21 +1,17 @@
-// Runs passes on threads.
-part buffered
-
+// Runs passes on threads. Each thread makes a band of rows, a tile at a time.
+import ./buffered/sizes { BufferSizes, jobs_take_no_more }
+import ./buffered/stepwise { BufferedScratch, buffer_tile }
 import ./facts { holds }
-import ./filter { LineSizes, Lines }
 import ./geometry { Region, Shape, Side, Span }
 import ./graph { Stage }
 import ./job { Job }
-import ./memory { Scratch, ScratchSizes }
-import ./pass {
-  Pass, Pictures, pictures_cover_every_fetch, sources_cover_every_step, step_stays_in_its_need,
-}
-import ./step { Source, Step, are_from, can_do }
+import ./memory { fits }
+import ./pass { Pass, Pictures, pictures_cover_every_fetch }
+import ./step { are_from, can_do }
 import ./storage
-import ./stream/flow
+import ./stream/flow { StreamedScratch, stream_tile }
 import ./stream/pipeline { Pipeline }
 import ./tiling { Tiling, band_height }
-import ./view { Layout, View }
 
 // The passes to run, each with its tiling. `bytes` is the most scratch that's held during any.
 pub type Schedule {
@@ -27,16 +23,6 @@ pub type Schedule {
   claim @tilings.size == @passes.size and @bytes >= 0
   claim storage.are_fed(@passes, @inputs)
   claim every i in 0..@passes.size { fits(@passes, i, @tilings[i], @bytes) }
-
-// The stored stages and all of the threads' buffers fit in this many bytes during pass i.
-pub spec fn fits(passes: [Pass], i: Size, tiling: Tiling, bytes: Int) -> Bool {
-  i < passes.size
-    and memory.thread_bytes(passes[i], tiling) returns _
-    and storage.kept_bytes(passes, i)
-        + storage.stored_size(passes, i)
-        + tiling.threads * memory.thread_bytes(passes[i], tiling)
-      <= bytes
-}
 
 // Its passes make these stages, and the last one makes the output, unless that's an input.
 pub spec fn Schedule.is_for(self, stages: [Stage]) -> Bool {
@@ -166,32 +152,6 @@ fn run_pass(
   })
 }
 
-fn make_band(
-  pass: Pass,
-  planned: Tiling,
-  area: Region,
-  pictures: Pictures,
-  room: ProofOnly<Room>,
-  edit band: [u8],
-) {
-  proved require pictures.feed(pass.steps)
-  proved require pass.has_tile(area, pictures.job)
-    and band.size == pass.shape.cropped(area).sample_count()
-  proved require room.has_buffers_for(pass, planned)
-
-  tiling = planned.cut_to(pass.target(pictures.job))
-  if tiling.pipeline(pass) is some(pipeline) {
-    var scratch = flow.Scratch(pipeline, tiling.capacity(pass))
-    holds(proof_only(tiling.threads * scratch.bytes() <= room.bytes))
-    stream_band(pass, tiling, pipeline, area, pictures, edit scratch, edit band)
-  } else {
-    proof memory.jobs_take_no_more(pass, planned, tiling, pictures.job)
-    var scratch = Scratch(ScratchSizes.of(pass, tiling, pictures.job))
-    holds(proof_only(tiling.threads * scratch.bytes() <= room.bytes))
-    run_band(pass, tiling, area, pictures, edit scratch, edit band)
-  }
-}
-
 // Returns the rows that these samples of the picture are in.
 fn rows_of_band(shape: Shape, height: Side, start: Size, size: Size) -> Span {
   spec band_size = height * shape.row_size()
@@ -207,13 +167,41 @@ fn rows_of_band(shape: Shape, height: Side, start: Size, size: Size) -> Span {
   Span { start: start / row_size, end: (start + size) / row_size }
 }
 
+// Allocates a thread's scratch, and then either streams the band's tiles or buffers them.
+fn make_band(
+  pass: Pass,
+  planned: Tiling,
+  area: Region,
+  pictures: Pictures,
+  room: ProofOnly<Room>,
+  edit band: [u8],
+) {
+  proved require pictures.feed(pass.steps)
+  proved require pass.has_tile(area, pictures.job)
+    and band.size == pass.shape.cropped(area).sample_count()
+  proved require room.has_buffers_for(pass, planned)
+
+  tiling = planned.cut_to(pass.target(pictures.job))
+  if tiling.pipeline(pass) is some(pipeline) {
+    var scratch = StreamedScratch(pipeline, tiling.capacity(pass))
+    holds(proof_only(tiling.threads * scratch.bytes() <= room.bytes))
+    stream_band(pass, tiling, pipeline, area, pictures, edit scratch, edit band)
+  } else {
+    proof jobs_take_no_more(pass, planned, tiling, pictures.job)
+    var scratch = BufferedScratch(BufferSizes.of(pass, tiling, pictures.job))
+    holds(proof_only(tiling.threads * scratch.bytes() <= room.bytes))
+    buffer_band(pass, tiling, area, pictures, edit scratch, edit band)
+  }
+}
+
+// This and buffer_band are apart from make_band so that they can claim to allocate nothing.
 fn stream_band(
   pass: Pass,
   tiling: Tiling,
   pipeline: Pipeline,
   area: Region,
   pictures: Pictures,
-  edit scratch: flow.Scratch,
+  edit scratch: StreamedScratch,
   edit band: [u8],
 ) {
   proved require pictures.feed(pass.steps) and identical(pass.pipeline, some(pipeline))
@@ -226,16 +214,16 @@ fn stream_band(
   target = pass.shape.cropped(area)
   each_tile(area, target, tiling, (tile, corner) => {
     proof pictures_cover_every_fetch(pass, pictures, tile)
-    flow.run_tile(pipeline, tile, pictures, target, edit scratch, edit band[corner..])
+    stream_tile(pipeline, tile, pictures, target, edit scratch, edit band[corner..])
   })
 }
 
-fn run_band(
+fn buffer_band(
   pass: Pass,
   tiling: Tiling,
   area: Region,
   pictures: Pictures,
-  edit scratch: Scratch,
+  edit scratch: BufferedScratch,
   edit band: [u8],
 ) {
   proved require pictures.feed(pass.steps)
@@ -247,7 +235,7 @@ fn run_band(
 
   target = pass.shape.cropped(area)
   each_tile(area, target, tiling, (tile, corner) => {
-    run_tile(pass, tiling, tile, pictures, target, edit scratch, edit band[corner..])
+    buffer_tile(pass, tiling, tile, pictures, target, edit scratch, edit band[corner..])
   })
 }
 

@@ -12,7 +12,7 @@ import ./progress { Progress, Timing, progress_bytes }
 import ./shrink_rows
 
 // What a thread reuses for all of its tiles in one pass.
-pub type Scratch {
+pub type StreamedScratch {
   samples: List<u8>,
   line: List<u8>,
   sums: List<u32>,
@@ -22,12 +22,12 @@ pub type Scratch {
   pub readonly capacity: ProofOnly<Capacity>,
 }
 
-pub spec fn Scratch.bytes(self) -> Int {
+pub spec fn StreamedScratch.bytes(self) -> Int {
   @samples.size + @line.size + 4 * @sums.size + progress_bytes * @progress.size
 }
 
 // Each station has a ring to itself, and the rings and lines are large enough for any tile.
-pub spec fn Scratch.suits(self, pipeline: Pipeline) -> Bool {
+pub spec fn StreamedScratch.suits(self, pipeline: Pipeline) -> Bool {
   @progress.size == pipeline.stations.size
     and have_rings(@progress, pipeline.stations, @capacity, @samples.size)
     and pipeline.fits_lines(@capacity, pipeline.stations.size, @line.size, @sums.size)
@@ -57,7 +57,7 @@ pub fn scratch_bytes(pipeline: Pipeline, capacity: Capacity) -> Size {
   size + lines.bytes + 4 * lines.sums + progress_bytes * pipeline.stations.size
 }
 
-pub fn Scratch.new(pipeline: Pipeline, capacity: Capacity) -> Scratch {
+pub fn StreamedScratch.new(pipeline: Pipeline, capacity: Capacity) -> StreamedScratch {
   claim never panics
   claim result.suits(pipeline) and result.capacity == capacity
   claim result.bytes() == scratch_bytes(pipeline, capacity)
@@ -87,7 +87,7 @@ pub fn Scratch.new(pipeline: Pipeline, capacity: Capacity) -> Scratch {
   }
 
   lines = pipeline.line_sizes(capacity)
-  Scratch {
+  StreamedScratch {
     samples: List.filled(size, u8(0)),
     line: List.filled(lines.bytes, u8(0)),
     sums: List.filled(lines.sums, u32(0)),
@@ -109,12 +109,12 @@ spec fn can_fetch(station: Station, part: Region, pictures: Pictures) -> Bool {
 }
 
 // `out` starts at the tile's first pixel, in a picture that has the shape `target`.
-pub fn run_tile(
+pub fn stream_tile(
   pipeline: Pipeline,
   tile: Region,
   pictures: Pictures,
   target: Shape,
-  edit scratch: Scratch,
+  edit scratch: StreamedScratch,
   edit out: [u8],
 ) {
   proved require is_fed(pipeline, pictures, tile)
@@ -138,7 +138,7 @@ fn sweep(
   tile: Region,
   pictures: Pictures,
   target: Shape,
-  edit scratch: Scratch,
+  edit scratch: StreamedScratch,
   edit out: [u8],
 ) {
   proved require is_fed(pipeline, pictures, tile)
@@ -185,7 +185,7 @@ fn sweep(
 }
 
 // The station's ring is among the samples, and the channels that are going through are its own.
-spec fn Scratch.has_ring(self, station: Station, own: Progress) -> Bool {
+spec fn StreamedScratch.has_ring(self, station: Station, own: Progress) -> Bool {
   own.is_placed(station, @capacity)
     and not own.is_done()
     and own.ring.end <= @samples.size
@@ -193,7 +193,7 @@ spec fn Scratch.has_ring(self, station: Station, own: Progress) -> Bool {
     and @channels.end <= station.shape.channels
 }
 
-fn Scratch.make_batch(edit self, pipeline: Pipeline, index: Size, pictures: Pictures) {
+fn StreamedScratch.make_batch(edit self, pipeline: Pipeline, index: Size, pictures: Pictures) {
   proved require @suits(pipeline) and @channels.end <= pipeline.shape().channels
   proved require progress.can_make_batch(@progress, pipeline.stations, @capacity, index)
   proved require can_fetch(pipeline.stations[0], @progress[0].region, pictures)
@@ -338,7 +338,7 @@ fn lookahead(
   }
 }
 
-fn Scratch.fetch(edit self, picture: View, station: Station, own: Progress) {
+fn StreamedScratch.fetch(edit self, picture: View, station: Station, own: Progress) {
   proved require @has_ring(station, own) and own.is_wanted()
   proved require picture.is_sound()
     and picture.shape == station.shape
@@ -358,7 +358,7 @@ fn Scratch.fetch(edit self, picture: View, station: Station, own: Progress) {
 }
 
 // Where a tile touches a side of the picture, fills the batch's margins with its nearest pixels.
-fn Scratch.repeat_edges(edit self, station: Station, own: Progress) {
+fn StreamedScratch.repeat_edges(edit self, station: Station, own: Progress) {
   proved require @has_ring(station, own)
   claim never panics
 
@@ -375,7 +375,7 @@ fn Scratch.repeat_edges(edit self, station: Station, own: Progress) {
   }
 }
 
-fn Scratch.deliver(self, station: Station, own: Progress, target: Shape, edit out: [u8]) {
+fn StreamedScratch.deliver(self, station: Station, own: Progress, target: Shape, edit out: [u8]) {
   proved require @has_ring(station, own)
     and own.is_wanted()
     and out.size >= own.region.stretch(target)

@@ -32,7 +32,7 @@ fn only_pass(graph: Graph, output: Node) -> Pass {
 fn streamed(graph: Graph, output: Node, inputs: [[u8]], capacity: Capacity) -> List<u8> {
   (width, height) = (capacity.width, capacity.height)
   line = only_pass(graph, output).pipeline else panic("a test's pass can be streamed")
-  var scratch = Scratch(line, capacity)
+  var scratch = StreamedScratch(line, capacity)
   scratch.samples.fill(0xa5)
   scratch.line.fill(0x5a)
   scratch.sums.fill(0xdead_beef)
@@ -48,7 +48,7 @@ fn streamed(graph: Graph, output: Node, inputs: [[u8]], capacity: Capacity) -> L
       }
 
       corner = y * shape.row_size() + x * shape.channels
-      run_tile(line, tile, pictures, shape, edit scratch, edit out[corner..])
+      stream_tile(line, tile, pictures, shape, edit scratch, edit out[corner..])
     }
   }
 
@@ -188,6 +188,6 @@ test "a thread's scratch is as large as it's counted to be" (width: Width, heigh
   output = graph.box_blur(small, 40)
   line = try only_pass(graph, output).pipeline
   capacity = Capacity { width, height, planes: each(1, 3) }
-  allocated = sim.bytes_allocated(() => { _ = Scratch(line, capacity) })
+  allocated = sim.bytes_allocated(() => { _ = StreamedScratch(line, capacity) })
   expect allocated == scratch_bytes(line, capacity)
 }

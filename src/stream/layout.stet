@@ -139,7 +139,7 @@ pub fn Ring.moved(self, distance: Size) -> Ring {
 }
 
 // The working space that the stations share, for a batch that's half made.
-pub data LineSizes { bytes: Size = 0, sums: Size = 0 }
+pub data BatchLineSizes { bytes: Size = 0, sums: Size = 0 }
 
 pub spec fn Pipeline.fits_lines(
   self,
@@ -155,12 +155,12 @@ pub spec fn Pipeline.fits_lines(
   }
 }
 
-pub fn Pipeline.line_sizes(self, capacity: Capacity) -> LineSizes {
+pub fn Pipeline.line_sizes(self, capacity: Capacity) -> BatchLineSizes {
   claim @fits_lines(capacity, @stations.size, result.bytes, result.sums)
   claim max(result.bytes, result.sums) <= 1 << 32
   claim @uses_all_of(capacity, result)
 
-  var sizes = LineSizes {}
+  var sizes = BatchLineSizes {}
   for station in @stations {
     width = station.widest(capacity)
     sizes.bytes = max(sizes.bytes, station.line_size(width))
@@ -170,7 +170,7 @@ pub fn Pipeline.line_sizes(self, capacity: Capacity) -> LineSizes {
   sizes
 }
 
-pub spec fn Pipeline.uses_all_of(self, capacity: Capacity, sizes: LineSizes) -> Bool {
+pub spec fn Pipeline.uses_all_of(self, capacity: Capacity, sizes: BatchLineSizes) -> Bool {
   (sizes.bytes == 0
       or any station in @stations { station.line_size(station.widest(capacity)) == sizes.bytes })
     and (sizes.sums == 0 or any station in @stations {

@@ -1,9 +1,22 @@
-// Hands out a pass's tile buffers.
-part of pass
+// Decides which of a pass's steps share a tile buffer.
+import ../step { Step, last_readers }
+
+// No step's result is overwritten until all of its readers have run.
+pub spec fn keeps_results(steps: [Step], buffers: [Size]) -> Bool {
+  every reader, step in steps {
+    every source in step.sources {
+      if source.place is :step(writer) {
+        every later in writer + 1..min(reader + 1, buffers.size) {
+          buffers[later] != buffers[writer]
+        }
+      }
+    }
+  }
+}
 
 // Gives each step but the last a buffer, and frees that for another as soon as its last reader has
 // run. Also returns how many buffers that takes.
-fn buffers_for(steps: [Step]) -> (List<Size>, Size) {
+pub fn buffers_for(steps: [Step]) -> (List<Size>, Size) {
   require steps.size > 0
   claim result.0.size == steps.size - 1 and every number in result.0 { number < result.1 }
   claim keeps_results(steps, result.0)

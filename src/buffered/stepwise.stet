@@ -1,14 +1,51 @@
-// Makes a tile one step at a time, in buffers.
-part of runner
+// Makes a buffered tile: each step makes all of its part before the next one starts.
+import ../filter { LineSizes, Lines }
+import ../geometry { Region, Shape }
+import ../job { Job }
+import ../pass { Pass, Pictures, sources_cover_every_step, step_stays_in_its_need }
+import ../step { Source, Step, can_do }
+import ../tiling { Tiling }
+import ../view { Layout, View }
+import ./sizes { BufferSizes, line_sizes, most_of, part_size }
+
+// What a thread reuses for all of its tiles in one pass.
+pub data BufferedScratch { buffers: List<List<u8>>, lines: Lines }
+
+// The buffers and the lines are large enough for every step, on any tile.
+pub spec fn BufferedScratch.suits(self, pass: Pass, tiling: Tiling, job: Job) -> Bool {
+  can_do(pass.steps, job)
+    and @buffers.size == pass.buffer_count
+    and (every at, number in pass.buffers {
+      part_size(pass.steps[at], tiling, job) <= @buffers[number].size
+    })
+    and every step in pass.steps { @lines.sizes().covers(line_sizes(step, tiling, job)) }
+}
+
+pub spec fn BufferedScratch.bytes(self) -> Int {
+  @buffers.sum(buffer => Int(buffer.size)) + 2 * @lines.narrow.size + 4 * @lines.wide.size
+}
+
+pub fn BufferedScratch.new(sizes: BufferSizes) -> BufferedScratch {
+  claim result.buffers.size == sizes.buffers.size
+  claim every i, buffer in result.buffers { buffer.size == sizes.buffers[i] }
+  claim result.lines.narrow.size == sizes.lines.narrow
+    and result.lines.wide.size == sizes.lines.wide
+  claim result.bytes() == sizes.buffers.sum() + 2 * sizes.lines.narrow + 4 * sizes.lines.wide
+
+  BufferedScratch {
+    buffers: sizes.buffers.map(size => List.filled(size, u8(0))),
+    lines: Lines(sizes.lines),
+  }
+}
 
 // `out` starts at the tile's first pixel, in a picture that has the shape `target`.
-fn run_tile(
+pub fn buffer_tile(
   pass: Pass,
   tiling: Tiling,
   tile: Region,
   pictures: Pictures,
   target: Shape,
-  edit scratch: Scratch,
+  edit scratch: BufferedScratch,
   edit out: [u8],
 ) {
   proved require pictures.feed(pass.steps) and pass.has_tile(tile, pictures.job)
@@ -60,8 +97,8 @@ spec fn lines_for(step: Step, tile: Region, job: Job) -> LineSizes {
 proof fn parts_fit(pass: Pass, tiling: Tiling, tile: Region, job: Job) {
   require tiling.takes(tile, pass.shape), pass.has_tile(tile, job)
   claim every at, step in pass.steps {
-    samples_for(step, tile, job) <= memory.part_size(step, tiling, job)
-      and memory.line_sizes(step, tiling, job).covers(lines_for(step, tile, job))
+    samples_for(step, tile, job) <= part_size(step, tiling, job)
+      and line_sizes(step, tiling, job).covers(lines_for(step, tile, job))
   } by {
     step_stays_in_its_need(pass, job, tile, at)
     part_fits(step, tiling, tile, job)
@@ -74,10 +111,10 @@ proof fn part_fits(step: Step, tiling: Tiling, tile: Region, job: Job) {
     step.sources.size > 0
   require job.has_need(step.stage, step.shape),
     job.need(step.stage, step.shape).covers(step.region(tile, job))
-  claim samples_for(step, tile, job) <= memory.part_size(step, tiling, job)
-  claim memory.line_sizes(step, tiling, job).covers(lines_for(step, tile, job))
+  claim samples_for(step, tile, job) <= part_size(step, tiling, job)
+  claim line_sizes(step, tiling, job).covers(lines_for(step, tile, job))
 
-  spec (region, most) = (step.region(tile, job), memory.most_of(step, job))
+  spec (region, most) = (step.region(tile, job), most_of(step, job))
   spec (width, height) = (
     step.reach.extent(:across, tiling.width, most.width),
     step.reach.extent(:down, tiling.height, most.height),
