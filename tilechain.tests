@@ -1,17 +1,9 @@
 import random
 import ./testing/chains
 import ./testing/plain
+import ./testing/plans { least_limit, plenty }
 
 type Small = Int where 1 <= it <= 40
-const plenty = 1 << 40
-
-fn least_limit(graph: Graph, output: Node, tile: (Int, Int)?) -> Int {
-  _ = Plan(graph, output, Int.min_value(), 1, tile) catch :does_not_fit(shortage) {
-    return shortage.needed
-  }
-
-  panic("nothing fits in less than no memory")
-}
 
 test "a plan gives the plain pixels within its limit, however tight that is" (
   size: (Small, Small, Channels),
@@ -35,7 +27,7 @@ test "a chain that can't be fitted is refused when it's planned, without any pix
 
   // One pixel needs 41 by 41 of the first blur, and a line of sums for each filter.
   needed = 41 * 41 * 4 + 41 * 4 * 2 + 84 * 4 * 4
-  expect least_limit(graph, output, none) == needed
+  expect least_limit(graph, output) == needed
   expect Plan(graph, output, needed - 1, 4) fails :does_not_fit(_)
   expect Plan(graph, output, needed, 4).scratch_bytes == needed
   expect Plan(graph, output, Int.max_value(), Int.max_value()) succeeds
@@ -44,7 +36,7 @@ test "a chain that can't be fitted is refused when it's planned, without any pix
 test "streaming by channel fits a wide blur in less than its buffers would take" {
   var graph = Graph.new()
   output = graph.box_blur(graph.blur(graph.input(4_194_304, 4_194_304, 4), 0.0), 500)
-  needed = least_limit(graph, output, none)
+  needed = least_limit(graph, output)
   expect 2 * 1001 * 1001 < needed < 4 * 1001 * 1001
   expect Plan(graph, output, needed - 1, 4) fails :does_not_fit(_)
   expect Plan(graph, output, needed, 4).scratch_bytes == needed
@@ -118,7 +110,7 @@ test "an unused input and its filters take no scratch, but a whole run still che
   photo = graph.input(2, 1, 1)
   _ = graph.box_blur(graph.input(3, 1, 1), 1023)
   (output, only_output) = (graph.shrink(photo, 2), alone.shrink(alone.input(2, 1, 1), 2))
-  expect least_limit(graph, output, none) == 12 and least_limit(alone, only_output, none) == 12
+  expect least_limit(graph, output) == 12 and least_limit(alone, only_output) == 12
   plan = Plan(graph, output, 12, 1)
   expect plan.run([[10, 21], [1, 2, 3]]) == [16]
   text = ("{plan.run([[10, 21], [1]]).size}") catch refusal { "{refusal}" }
@@ -224,7 +216,7 @@ fn blurs_and_shrinks(edit graph: Graph, settings: [Int]) -> Node {
 test "a chain of 14 filters isn't refused the bytes that its own plan takes" {
   var graph = Graph.new()
   output = blurs_and_shrinks(edit graph, [100, 3, 3, -4, -4, 1, 10, 100, 100, -3, 3, 100, -4, 30])
-  plan = Plan(graph, output, least_limit(graph, output, none), 1)
+  plan = Plan(graph, output, least_limit(graph, output), 1)
   expect Plan(graph, output, plan.scratch_bytes, 1) succeeds
 }
 
@@ -233,7 +225,7 @@ test "no chain without branches is refused the bytes that one of its plans takes
   settings =
     List.filled_by(14 + rng.below(12), _ => any_of([1, 3, 10, 30, 100, 100, -2, -3, -4], edit rng))
   output = blurs_and_shrinks(edit graph, settings)
-  needed = least_limit(graph, output, none)
+  needed = least_limit(graph, output)
   for limit in [needed, 2 * needed] {
     expect Plan(graph, output, Plan(graph, output, limit, 1).scratch_bytes, 1) succeeds
   }

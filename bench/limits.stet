@@ -6,6 +6,7 @@
 import random
 import tilechain { Plan }
 import /testing/giants { Giant, Kind }
+import /testing/plans { least_limit }
 
 data Run { limit: Int, plan: Plan, time: Duration }
 
@@ -64,13 +65,9 @@ fn keeps_pace(
 }
 
 fn rising_limits(giant: Giant) -> List<Int> {
-  _ = plan_for(giant, -1) catch :does_not_fit(shortage) {
-    var limits: List<Int> = [shortage.needed * 5 / 4]
-    while limits.last() is some(limit) and limit < 1 << 30 { limits.push(limit * 5 / 4 + 100) }
-    return limits
-  }
-
-  panic("nothing fits in less than no memory")
+  var limits: List<Int> = [least_limit(giant.graph, giant.output(), giant.tile) * 5 / 4]
+  while limits.last() is some(limit) and limit < 1 << 30 { limits.push(limit * 5 / 4 + 100) }
+  limits
 }
 
 fn main() -> u8 {

@@ -2,11 +2,12 @@ import ./rectangle { Rectangle }
 import ./scope { Scope }
 import ./tiling { Method }
 import /testing/giants { Giant }
+import /testing/plans { only_pass }
 
 // The estimate for making all of the graph in one pass, in milliseconds, apart from its scratch.
 fn estimated_ms(giant: Giant, tiling: Tiling) -> F64 {
   scope = Scope(giant.graph, giant.output(), giant.output().shape)
-  made = pass.passes_for(scope.stages, List.filled(scope.stages.size, false))[0]
+  made = only_pass(giant.graph, giant.output())
   Band.of(made, scope.whole_needs[made.stage], tiling).time(0) / 1e6
 }
 

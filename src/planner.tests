@@ -66,14 +66,6 @@ test "a chain fits when that takes two stored stages, and neither helps alone" {
   expect schedule_of(stages, Budget { ..plenty, bytes: 300_000 }).passes.size >= 3
 }
 
-fn needed_for(stages: [Stage], budget: Budget) -> Int {
-  _ = schedule_of(stages, Budget { ..budget, bytes: -1 }) catch :does_not_fit(shortage) {
-    return shortage.needed
-  }
-
-  panic("nothing fits in less than no memory")
-}
-
 // A chain's pictures are small here, so that its halos can be as large as they are.
 fn any_stages(filters: Int, seed: u64) -> List<Stage> {
   chain = chains.any_chain(plain.noise(24, 18, 1, seed), filters, seed)
@@ -87,7 +79,7 @@ test "a short chain is refused only if no choice of stored stages fits" (
 ) {
   stages = any_stages(7, seed)
   budget = Budget { ..plenty, tile }
-  needed = needed_for(stages, budget)
+  needed = least_limit(stages, budget.tile)
   expect schedule_of(stages, Budget { ..budget, bytes: needed }).bytes == needed
   tight = Budget { ..budget, bytes: needed - 1 }
   expect schedule_of(stages, tight) fails :does_not_fit(_)
@@ -96,14 +88,14 @@ test "a short chain is refused only if no choice of stored stages fits" (
 
 test "any limit from the one in a refusal upward gets a plan" (seed: u64, spare: u16) {
   stages = any_stages(Int(seed % 30), seed)
-  bytes = needed_for(stages, plenty) + spare
+  bytes = least_limit(stages, none) + spare
   expect schedule_of(stages, Budget { ..plenty, bytes }).bytes <= bytes
 }
 
 test "no limit below the one in a refusal gets a plan, even for a long chain" (seed: u64) {
   chain = chains.any_chain(plain.noise(9, 7, 1, seed), 40, seed, chains.every_path)
   stages = order.stages_of(chain.graph, chain.output().node)
-  bytes = needed_for(stages, plenty)
+  bytes = least_limit(stages, none)
   expect schedule_of(stages, Budget { ..plenty, bytes }).bytes <= bytes
   expect schedule_of(stages, Budget { ..plenty, bytes: bytes - 1 }) fails :does_not_fit(_)
 }
@@ -115,7 +107,7 @@ test "a refusal counts a plan that only the search for a quick one would come ac
     node = if setting < 0 { graph.shrink(node, -setting) } else { graph.box_blur(node, setting) }
   }
 
-  bytes = needed_for(graph.stages, plenty)
+  bytes = least_limit(graph.stages, none)
   expect bytes <= 1_123_180
   expect schedule_of(graph.stages, Budget { ..plenty, bytes: bytes - 1 }) fails :does_not_fit(_)
 }
@@ -172,7 +164,7 @@ fn any_giant(filters: Int, kind: giants.Kind, edit rng: random.Rng) -> Giant {
 
 // Plans change most near the least limit, and where one more stage has only just room.
 fn any_limits(stages: [Stage], budget: Budget, count: Int, edit rng: random.Rng) -> List<Int> {
-  least = needed_for(stages, budget)
+  least = least_limit(stages, budget.tile)
   limits = List.filled_by(count, _ => {
     var bytes = rng.below(2 << rng.below(26))
     for _ in 0..rng.below(3) {

@@ -3,21 +3,16 @@ import sim
 import ./geometry { Channels }
 import ./graph { Graph, Node }
 import ./memory
-import ./order
 import ./scope { Scope }
 import ./storage
 import ./tiling { Method }
 import /testing/chains
 import /testing/plain
+import /testing/plans { only_pass, passes_of }
 import /testing/regions
 import /testing/tilings
 
 type Small = Int where 1 <= it <= 40
-
-fn passes_of(graph: Graph, output: Node, is_stored: fn(Int) -> Bool) -> List<Pass> {
-  stages = order.stages_of(graph, output)
-  pass.passes_for(stages, List.filled_by(stages.size, is_stored))
-}
 
 fn whole_needs(graph: Graph, output: Node) -> List<Region> {
   Scope(graph, output, output.shape).whole_needs
@@ -110,7 +105,7 @@ test "every tile size and thread count gives the plain pixels on a small picture
   soft_node = graph.blur(graph.input(9, 7, 2), 0.5)
   mixed_node = graph.blend(soft_node, graph.box_blur(soft_node, 1), 30)
   output = graph.sharpen(graph.shrink(mixed_node, 2), 0.5, 200)
-  pass = passes_of(graph, output, _ => false)[0]
+  pass = only_pass(graph, output)
   tiling = Tiling {
     width: each(1..7),
     height: each(1..6),
@@ -129,7 +124,7 @@ test "one stage can be read at two scales" {
   var graph = Graph.new()
   soft_node = graph.box_blur(graph.input(16, 16, 1), 1)
   output = graph.blend(graph.shrink(soft_node, 4), graph.shrink(soft_node, 5), 50)
-  pass = passes_of(graph, output, _ => false)[0]
+  pass = only_pass(graph, output)
   tiling = Tiling { width: each(1..5), height: each(1..5), threads: 2 }
   expect output_of(graph, output, [pass], [tiling], [photo.samples[..]]) == expected.samples
 }

@@ -1,15 +1,15 @@
 import random
 import ./geometry { Shape }
 import ./graph { Graph, Node }
-import ./scope { Scope }
 import /testing/giants
+import /testing/plans { only_pass }
 
 // One pass of this many box blurs, on a picture that's 8,000 pixels wide.
 fn blurs(count: Int, radius: Int, height: Int = 6000) -> Pass {
   var graph = Graph.new()
   var node = graph.input(8000, height, 3)
   for _ in 0..count { node = graph.box_blur(node, radius) }
-  pass.passes_for(graph.stages, List.filled(graph.stages.size, false))[0]
+  only_pass(graph, node)
 }
 
 fn choice_for(pass: Pass, room: Int, threads: Side, fixed: TileSize?) -> Choice? {
@@ -71,12 +71,13 @@ fn ladder(shape: Shape, count: Int, radius: Int) -> Pass {
   var mixed = rungs[count]
   for i in reverse 0..count { mixed = graph.blend(mixed, rungs[i], 50) }
   haze = graph.box_blur(graph.box_blur(graph.shrink(rungs[count], 2048), radius), radius)
-  _ = graph.blend(haze, graph.shrink(mixed, 2048), 50)
-  pass.passes_for(graph.stages, List.filled(graph.stages.size, false))[0]
+  output = graph.blend(haze, graph.shrink(mixed, 2048), 50)
+  only_pass(graph, output)
 }
 
 test "a pass gets a tiling even if its rings would be longer than any list" {
   pass = ladder(Shape { width: 4_194_304, height: 4_194_304, channels: 4 }, 1200, 1000)
+  expect pass.pipeline is none and pass.buffer_count > 1200
   expect choice_for(pass, Int.max_value(), 4, none) is not none
 }
 
@@ -109,8 +110,7 @@ test "however many giant pictures a pass holds at once, it gets a tiling from it
 test "more room never gets a pass a much slower tiling" (seed: u64) {
   var rng = random.new(seed)
   giant = giants.any_giant(12_000, 1 + rng.below(5), giants.Kind.all[rng.below(3)], edit rng)
-  stages = Scope(giant.graph, giant.output(), giant.output().shape).stages
-  made = pass.passes_for(stages, List.filled(stages.size, false))[0]
+  made = only_pass(giant.graph, giant.output())
   fixed = giant.tile.map(((width, height)) => TileSize { width, height })
   var room = least_bytes(made, fixed), best = F64.infinity()
   for _ in 0..60 {

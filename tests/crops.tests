@@ -2,9 +2,8 @@ import random
 import tilechain { Graph, Node, Part, Plan, Problem, Rectangle, Shape, WrongSize }
 import /testing/chains
 import /testing/plain
+import /testing/plans { least_limit, plenty }
 import /testing/regions
-
-const plenty = 1 << 40
 
 const gray: [u8] = [10, 20, 30, 40, 50, 60, 70, 80, 90, 100, 110, 120]
 const row: [u8] = [0, 90, 30, 60, 240, 0, 120, 255]
@@ -204,11 +203,6 @@ test "the far corner of the largest picture is cropped from a small part" {
     [Part { rectangle: Rectangle(giant - 206, giant - 104, 206, 104), samples: photo.samples }],
     plain.box_blur(plain.shrink(cropped, 2), 9).samples,
   )
-}
-
-fn least_limit(graph: Graph, output: Node) -> Int {
-  _ = Plan(graph, output, -1, 1) catch :does_not_fit(shortage) { return shortage.needed }
-  panic("nothing fits in less than no memory")
 }
 
 test "a refusal gives the least limit, and warns that it can be slow" {

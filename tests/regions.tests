@@ -2,10 +2,10 @@ import random
 import tilechain { Graph, Node, Part, Plan, Problem, Rectangle, Shape, WrongSize }
 import /testing/chains
 import /testing/plain
+import /testing/plans { least_limit, plenty }
 import /testing/regions
 
 type Small = Int where 1 <= it <= 40
-const plenty = 1 << 40
 
 const row: [u8] = [0, 90, 30, 60, 240, 0, 120, 255]
 const row_shape = Shape { width: 8, height: 1, channels: 1 }
@@ -141,14 +141,6 @@ test "strips in any order join up to the whole output" {
   expect joined == Plan(graph, output, plenty, threads).run([photo.samples])
 }
 
-fn least_limit(graph: Graph, output: Node, largest_region: (Int, Int)?) -> Int {
-  _ = Plan(graph, output, -1, 1, none, largest_region) catch :does_not_fit(shortage) {
-    return shortage.needed
-  }
-
-  panic("nothing fits in less than no memory")
-}
-
 test "a plan for regions gives the plain pixels anywhere, from its least limit up" (
   size: (Small, Small),
   seed: u64,
@@ -165,7 +157,7 @@ test "a plan for regions gives the plain pixels anywhere, from its least limit u
   ] {
     (node, whole) = (chain.output().node, chain.output().picture)
     largest = regions.any_size(whole, edit rng)
-    least = least_limit(chain.graph, node, largest)
+    least = least_limit(chain.graph, node, largest_region: largest)
     expect Plan(chain.graph, node, least - 1, threads, none, largest) fails :does_not_fit(_)
     plan = Plan(chain.graph, node, least + spare, threads, none, largest)
     expect plan.scratch_bytes <= least + spare
@@ -190,14 +182,20 @@ test "a giant stage that's read at two scales needs room for just its worst regi
   expect Plan(graph, output, Int.max_value(), 1, largest_region: (1, 1)).scratch_bytes < 4010 * 4010
 
   // The least is for storing a shrink, so that each pass has one scale, and needs one block.
-  expect 2048 * 2048 < least_limit(graph, output, (1, 1)) < 2060 * 2060
+  expect 2048 * 2048 < least_limit(graph, output, largest_region: (1, 1)) < 2060 * 2060
 }
 
 test "a plan prints how much of each stage it keeps" {
   var graph = Graph.new()
   small = graph.shrink(graph.box_blur(graph.input(64_000, 64_000, 1), 1), 32)
   output = graph.box_blur(small, 20)
-  plan = Plan(graph, output, least_limit(graph, output, (10, 5)), 1, largest_region: (10, 5))
+  plan = Plan(
+    graph,
+    output,
+    least_limit(graph, output, largest_region: (10, 5)),
+    1,
+    largest_region: (10, 5),
+  )
   expect "{plan}".contains("store 2000x2000x1, up to 50x45, in ")
   expect "{plan}".contains("output 2000x2000x1, up to 10x5, in ")
 }

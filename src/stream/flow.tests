@@ -4,14 +4,13 @@ import ../box
 import ../geometry { Channels, Shape }
 import ../graph { Graph, Node }
 import ../job { Job }
-import ../order
-import ../pass { Pass }
+import ../mixing
 import ../rectangle { Rectangle }
 import ../scope { Scope }
 import ../view { Layout }
 import /testing/chains
 import /testing/plain { Picture }
-import ../mixing
+import /testing/plans { only_pass }
 
 // Widths reach past two blocks, and heights past several turns of a ring.
 type Width = Int where 1 <= it <= 150
@@ -22,11 +21,6 @@ fn Sample.picture(self) -> Picture { plain.noise(@width, @height, @channels, @se
 
 fn Graph.input_for(edit self, picture: Picture) -> Node {
   @input(picture.width, picture.height, picture.channels)
-}
-
-fn only_pass(graph: Graph, output: Node) -> Pass {
-  stages = order.stages_of(graph, output)
-  pass.passes_for(stages, List.filled(stages.size, false))[0]
 }
 
 fn streamed(graph: Graph, output: Node, inputs: [[u8]], capacity: Capacity) -> List<u8> {
