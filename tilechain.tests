@@ -1,9 +1,9 @@
 import random
+import ./testing/arbitrary { Small, any_of }
 import ./testing/chains
+import ./testing/giants { Effect, Giant }
 import ./testing/plain
 import ./testing/plans { least_limit, plenty }
-
-type Small = Int where 1 <= it <= 40
 
 test "a plan gives the plain pixels within its limit, however tight that is" (
   size: (Small, Small, Channels),
@@ -174,8 +174,6 @@ test "so it is where a fixed tile would, on every thread" {
   expect Plan(graph, node, Int.max_value(), Int.max_value(), (4_194_304, 1)) succeeds
 }
 
-fn any_of(choices: [Int], edit rng: random.Rng) -> Int { choices[rng.below(choices.size)] }
-
 test "any chain on a giant picture is refused with a limit that gets it a plan" (seed: u64) {
   var rng = random.new(seed), graph = Graph.new()
   sides = [1, 2, 63, 4097, 4_194_303, 4_194_304]
@@ -203,28 +201,44 @@ test "any chain on a giant picture is refused with a limit that gets it a plan" 
   }
 }
 
-// A setting is a box blur's radius, or if it's negative, a shrink's factor.
-fn blurs_and_shrinks(edit graph: Graph, settings: [Int]) -> Node {
-  var node = graph.input(4000, 4000, 1)
-  for setting in settings {
-    node = if setting < 0 { graph.shrink(node, -setting) } else { graph.box_blur(node, setting) }
-  }
-
-  node
-}
-
 test "a chain of 14 filters isn't refused the bytes that its own plan takes" {
-  var graph = Graph.new()
-  output = blurs_and_shrinks(edit graph, [100, 3, 3, -4, -4, 1, 10, 100, 100, -3, 3, 100, -4, 30])
+  effects: List<Effect> = [
+    :box_blur(100),
+    :box_blur(3),
+    :box_blur(3),
+    :shrink(4),
+    :shrink(4),
+    :box_blur(1),
+    :box_blur(10),
+    :box_blur(100),
+    :box_blur(100),
+    :shrink(3),
+    :box_blur(3),
+    :box_blur(100),
+    :shrink(4),
+    :box_blur(30),
+  ]
+  giant = Giant(4000, 4000, 1, effects)
+  (graph, output) = (giant.graph, giant.output())
   plan = Plan(graph, output, least_limit(graph, output), 1)
   expect Plan(graph, output, plan.scratch_bytes, 1) succeeds
 }
 
 test "no chain without branches is refused the bytes that one of its plans takes" (seed: u64) {
-  var rng = random.new(seed), graph = Graph.new()
-  settings =
-    List.filled_by(14 + rng.below(12), _ => any_of([1, 3, 10, 30, 100, 100, -2, -3, -4], edit rng))
-  output = blurs_and_shrinks(edit graph, settings)
+  var rng = random.new(seed)
+  effects: List<Effect> = [
+    :box_blur(1),
+    :box_blur(3),
+    :box_blur(10),
+    :box_blur(30),
+    :box_blur(100),
+    :box_blur(100),
+    :shrink(2),
+    :shrink(3),
+    :shrink(4),
+  ]
+  giant = Giant(4000, 4000, 1, List.filled_by(14 + rng.below(12), _ => any_of(effects, edit rng)))
+  (graph, output) = (giant.graph, giant.output())
   needed = least_limit(graph, output)
   for limit in [needed, 2 * needed] {
     expect Plan(graph, output, Plan(graph, output, limit, 1).scratch_bytes, 1) succeeds

@@ -1,13 +1,7 @@
 import random
-import ./geometry { Channels, Region, Span }
+import ./geometry { Region, Span }
+import /testing/arbitrary { Sample }
 import /testing/plain { Picture }
-
-// Widths reach past 128 samples, so that every size of block is used.
-type Width = Int where 1 <= it <= 150
-type Height = Int where 1 <= it <= 12
-data Sample { width: Width, height: Height, channels: Channels, seed: u64 }
-
-fn Sample.picture(self) -> Picture { plain.noise(@width, @height, @channels, @seed) }
 
 fn shape_of(picture: Picture) -> Shape {
   Shape { width: picture.width, height: picture.height, channels: picture.channels }

@@ -100,16 +100,27 @@ test "no limit below the one in a refusal gets a plan, even for a long chain" (s
   expect schedule_of(stages, Budget { ..plenty, bytes: bytes - 1 }) fails :does_not_fit(_)
 }
 
-test "a refusal counts a plan that only the search for a quick one would come across" {
-  var graph = Graph.new()
-  var node = graph.input(4000, 4000, 1)
-  for setting in [30, -2, 100, 10, 100, -2, -3, 3, 1, 1, 10, 30, 3, 100] {
-    node = if setting < 0 { graph.shrink(node, -setting) } else { graph.box_blur(node, setting) }
-  }
-
-  bytes = least_limit(graph.stages, none)
+test "a chain of 14 filters is asked for no more than a plan that's known to fit it" {
+  effects: List<giants.Effect> = [
+    :box_blur(30),
+    :shrink(2),
+    :box_blur(100),
+    :box_blur(10),
+    :box_blur(100),
+    :shrink(2),
+    :shrink(3),
+    :box_blur(3),
+    :box_blur(1),
+    :box_blur(1),
+    :box_blur(10),
+    :box_blur(30),
+    :box_blur(3),
+    :box_blur(100),
+  ]
+  stages = Giant(4000, 4000, 1, effects).graph.stages
+  bytes = least_limit(stages, none)
   expect bytes <= 1_123_180
-  expect schedule_of(graph.stages, Budget { ..plenty, bytes: bytes - 1 }) fails :does_not_fit(_)
+  expect schedule_of(stages, Budget { ..plenty, bytes: bytes - 1 }) fails :does_not_fit(_)
 }
 
 fn scope_of(giant: Giant) -> Scope { Scope(giant.graph, giant.output(), giant.output().shape) }

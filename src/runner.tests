@@ -6,13 +6,12 @@ import ./memory
 import ./scope { Scope }
 import ./storage
 import ./tiling { Method }
+import /testing/arbitrary { Small }
 import /testing/chains
 import /testing/plain
 import /testing/plans { only_pass, passes_of }
 import /testing/regions
 import /testing/tilings
-
-type Small = Int where 1 <= it <= 40
 
 fn whole_needs(graph: Graph, output: Node) -> List<Region> {
   Scope(graph, output, output.shape).whole_needs

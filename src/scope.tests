@@ -1,6 +1,6 @@
 import random
 import ./rectangle { Rectangle }
-import /testing/chains { Chain }
+import /testing/chains
 import /testing/plain
 import /testing/regions
 

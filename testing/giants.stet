@@ -1,5 +1,6 @@
 // Graphs on large pictures, for checking how quick their plans are.
 import random
+import ./arbitrary { any_of }
 import /src/graph { Graph, Node }
 import /src/rectangle { Rectangle }
 
@@ -50,8 +51,6 @@ pub fn Giant.with_corners(take self, width: Int, height: Int) -> Giant {
 
 // What a random graph can have, beside filters in turn.
 pub type Kind = chain | branches | crops
-
-fn any_of(choices: [Int], edit rng: random.Rng) -> Int { choices[rng.below(choices.size)] }
 
 // Returns a graph of up to this many filters, with wide halos and steep shrinks among them.
 pub fn any_giant(width: Int, filters: Int, kind: Kind, edit rng: random.Rng) -> Giant {

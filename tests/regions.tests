@@ -1,11 +1,10 @@
 import random
 import tilechain { Graph, Node, Part, Plan, Problem, Rectangle, Shape, WrongSize }
+import /testing/arbitrary { Small }
 import /testing/chains
 import /testing/plain
 import /testing/plans { least_limit, plenty }
 import /testing/regions
-
-type Small = Int where 1 <= it <= 40
 
 const row: [u8] = [0, 90, 30, 60, 240, 0, 120, 255]
 const row_shape = Shape { width: 8, height: 1, channels: 1 }

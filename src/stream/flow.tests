@@ -1,23 +1,17 @@
 import random
 import sim
 import ../box
-import ../geometry { Channels, Shape }
+import ../geometry { Shape }
 import ../graph { Graph, Node }
 import ../job { Job }
 import ../mixing
 import ../rectangle { Rectangle }
 import ../scope { Scope }
 import ../view { Layout }
+import /testing/arbitrary { Height, Sample, Width }
 import /testing/chains
 import /testing/plain { Picture }
 import /testing/plans { only_pass }
-
-// Widths reach past two blocks, and heights past several turns of a ring.
-type Width = Int where 1 <= it <= 150
-type Height = Int where 1 <= it <= 24
-data Sample { width: Width, height: Height, channels: Channels, seed: u64 }
-
-fn Sample.picture(self) -> Picture { plain.noise(@width, @height, @channels, @seed) }
 
 fn Graph.input_for(edit self, picture: Picture) -> Node {
   @input(picture.width, picture.height, picture.channels)
