@@ -221,18 +221,6 @@ pub proof fn halo_covers_the_footprint(
   }
 }
 
-// A picture with two readers is made large enough for both.
-pub proof fn merged_halo_covers_both(
-  first: Reach,
-  second: Reach,
-  axis: Axis,
-  tile: Span,
-  side: Side,
-) {
-  claim first.merged(second).span(axis, tile, side).covers(first.span(axis, tile, side))
-  claim first.merged(second).span(axis, tile, side).covers(second.span(axis, tile, side))
-}
-
 pub proof fn included_reach_is_covered(
   wider: Reach,
   reach: Reach,

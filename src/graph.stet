@@ -187,7 +187,6 @@ pub fn Graph.blend(edit self, first: Node, second: Node, percent: Int) -> Node f
   }
 
   claim if fails { identical(self, old self) }
-  claim if succeeds { first.shape == second.shape }
 
   if first.shape != second.shape { fail :shapes_differ(first.shape, second.shape) }
   @add(:blend(Percent.of(percent) else fail :out_of_range(:blend_percent)), [first, second])

@@ -86,29 +86,6 @@ pub fn Pass.target(self, job: Job) -> Shape {
   @shape.cropped(@need(job))
 }
 
-// No seams: whatever the graph and the tile, all that a step reads of a source has been made.
-pub proof fn halos_cover_every_step(pass: Pass, at: Size, source: Source, tile: Region) {
-  require at < pass.steps.size, pass.steps[at].sources.has(source), tile.is_part_of(pass.shape)
-
-  spec step = pass.steps[at]
-  spec needed = step.filter.footprint().region(step.reach.region(tile, step.shape), source.shape)
-  claim if source.place is :step(writer) {
-    pass.steps[writer].reach.region(tile, source.shape).covers(needed)
-  }
-
-  if source.place is :step(writer) {
-    geometry.halo_covers_the_region(
-      step.reach,
-      step.filter.footprint(),
-      pass.steps[writer].reach,
-      tile,
-      pass.shape,
-      step.shape,
-      source.shape,
-    )
-  }
-}
-
 // The source is one of the graph's inputs, or a stage before the target that's stored.
 pub spec fn is_among(source: Source, stages: [Stage], is_stored: [Bool], target: Int) -> Bool {
   match source.place {

@@ -138,7 +138,7 @@ pub spec fn Station.keeps_for(self, reach: Reach, link: Link) -> Bool {
     and @margin >= link.footprint.halo
 }
 
-// No seams: all that a station reads for a tile is inside the part that its source makes.
+// Before they're cut to a job, a source's part of a tile holds all that its reader's part needs.
 pub proof fn halos_cover_every_link(pipeline: Pipeline, tile: Region, index: Size, link: Link) {
   require index < pipeline.stations.size, pipeline.stations[index].links.has(link)
   require tile.is_part_of(pipeline.shape())

@@ -80,6 +80,7 @@ proof fn blend_passes_needs(
   claim passes_needs(steps, blend, footprint, maker.stage, maker.shape)
 }
 
+// No seams: all that a station reads for a tile is inside the part that its source makes.
 pub proof fn parts_cover_every_link(pipeline: Pipeline, steps: [Step], tile: Region, job: Job) {
   require pipeline.is_for(steps), can_do(steps, job), tile.is_part_of(pipeline.shape())
   require every station in pipeline.stations { station.has_part(tile, job) }
