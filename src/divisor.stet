@@ -1,4 +1,5 @@
 // Turns sums of samples into their means, by multiplying, since vectors can't divide.
+part proofs/divisor
 
 // The multiplier has to fit in 32 bits, which it does for a square of up to 2,048 pixels a side.
 pub type Count = Int where 1 <= it <= 2048 * 2048
@@ -50,18 +51,4 @@ pub simd fn Divisor.write_means(self, sums: [u32], edit means: [u8]) {
   } else {
     for i in 0..means.size { means[i] = @mean(sums[i]) }
   }
-}
-
-// The multiplier's excess adds less than 1 / count to a quotient, which can't carry it past the
-// next whole number.
-proof fn multiplying_divides(n: Int, count: Int, multiplier: Int, scale: Int) {
-  require count >= 1, 0 <= n < 256 * count, 256 * count * count <= scale
-  require 0 <= multiplier * count - scale < count
-  claim n * multiplier / scale == n / count
-  claim 0 <= n * multiplier < 256 * scale
-
-  spec quotient = n / count
-  spec excess = multiplier * count - scale
-  prove 0 <= n * excess < scale
-  prove quotient * count * scale <= n * scale <= (quotient * count + count - 1) * scale
 }

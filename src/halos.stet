@@ -188,29 +188,6 @@ fn steps_for(stages: [Stage], is_stored: [Bool], target: Size) -> List<Step> {
   steps
 }
 
-// The stage that set a reach has a step, which reads the step that has that reach.
-proof fn steps_are_tight(
-  steps: [Step],
-  stages: [Stage],
-  is_stored: [Bool],
-  reaches: Map<Size, Reach>,
-  numbers: Map<Size, Size>,
-  target: Size,
-) {
-  require is_stored.size == stages.size, are_tight(stages, is_stored, reaches, 0, target)
-  require are_from(steps, stages), numbers.get(target) is some(last) and last == steps.size - 1
-  require every stage, _ in reaches {
-    numbers.get(stage) is some(at) and at < steps.size and steps[at].stage == stage
-  }
-
-  require every at, step in steps {
-    reaches.get(step.stage) == step.reach and numbers.get(step.stage) is some(own) and own == at
-  }
-
-  require every step in steps { reads_its_steps(step, stages, is_stored, numbers) }
-  claim have_tight_halos(steps)
-}
-
 spec fn reads_its_steps(
   step: Step,
   stages: [Stage],

@@ -86,6 +86,11 @@ pub fn Pass.target(self, job: Job) -> Shape {
   @shape.cropped(@need(job))
 }
 
+// The tile is one of those that the pass makes for this job.
+pub spec fn Pass.has_tile(self, tile: Region, job: Job) -> Bool {
+  can_do(@steps, job) and tile.is_part_of(@shape) and job.needs_all_of(@stage, @shape, tile)
+}
+
 // The source is one of the graph's inputs, or a stage before the target that's stored.
 pub spec fn is_among(source: Source, stages: [Stage], is_stored: [Bool], target: Int) -> Bool {
   match source.place {

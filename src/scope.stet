@@ -48,6 +48,38 @@ fn Spread.largest(self, region: Shape, output: Shape, shape: Shape) -> Shape {
   }
 }
 
+spec fn Spread.includes(self, other: Spread) -> Bool {
+  @least_scale <= other.least_scale
+    and @most_scale >= other.most_scale
+    and @halo >= other.halo
+    and @shift.covers(other.shift)
+}
+
+// Each stage's spread includes what comes to it through each of its readers.
+spec fn are_spreads(spreads: [Spread], stages: [Stage]) -> Bool {
+  spreads.size == stages.size and spreads.last() == same_pixels and every index, stage in stages {
+    if stage.origin is :filtered(filter) {
+      every source in stage.sources {
+        source < index and spreads[source].includes(spreads[index].through(filter.footprint()))
+      }
+    }
+  }
+}
+
+// The same, for the first `count` sources of one stage.
+spec fn is_passed_on(spreads: [Spread?], stage: Stage, index: Int, count: Int) -> Bool {
+  require 0 <= index < spreads.size
+
+  own = spreads[index] else return false
+  :filtered(filter) = stage.origin else return true
+  every i, source in stage.sources {
+    i >= count
+      or (source < index
+        and spreads[source] is some(spread)
+        and spread.includes(own.through(filter.footprint())))
+  }
+}
+
 // The stages that an output depends on, each narrowed for regions up to the size of `largest`.
 pub type Scope {
   pub readonly stages: List<Stage>,

@@ -1,4 +1,6 @@
 // Makes a buffered tile: each step makes all of its part before the next one starts.
+part proofs/stepwise
+
 import ../filter { LineSizes, Lines }
 import ../geometry { Region, Shape }
 import ../job { Job }
@@ -92,34 +94,6 @@ spec fn lines_for(step: Step, tile: Region, job: Job) -> LineSizes {
   require step.sources.size > 0, job.has_need(step.stage, step.shape)
 
   step.filter.line_sizes(step.region(tile, job).columns.size(), step.sources[0].shape)
-}
-
-proof fn parts_fit(pass: Pass, tiling: Tiling, tile: Region, job: Job) {
-  require tiling.takes(tile, pass.shape), pass.has_tile(tile, job)
-  claim every at, step in pass.steps {
-    samples_for(step, tile, job) <= part_size(step, tiling, job)
-      and line_sizes(step, tiling, job).covers(lines_for(step, tile, job))
-  } by {
-    step_stays_in_its_need(pass, job, tile, at)
-    part_fits(step, tiling, tile, job)
-  }
-}
-
-proof fn part_fits(step: Step, tiling: Tiling, tile: Region, job: Job) {
-  require tile.columns.size() <= tiling.width,
-    tile.rows.size() <= tiling.height,
-    step.sources.size > 0
-  require job.has_need(step.stage, step.shape),
-    job.need(step.stage, step.shape).covers(step.region(tile, job))
-  claim samples_for(step, tile, job) <= part_size(step, tiling, job)
-  claim line_sizes(step, tiling, job).covers(lines_for(step, tile, job))
-
-  spec (region, most) = (step.region(tile, job), most_of(step, job))
-  spec (width, height) = (
-    step.reach.extent(:across, tiling.width, most.width),
-    step.reach.extent(:down, tiling.height, most.height),
-  )
-  prove region.columns.size() <= width and region.rows.size() <= height
 }
 
 fn run_step(

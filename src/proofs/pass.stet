@@ -6,11 +6,6 @@ pub proof fn suitable_job_can_be_done(steps: [Step], stages: [Stage], job: Job) 
   claim can_do(steps, job)
 }
 
-// The tile is one of those that the pass makes for this job.
-pub spec fn Pass.has_tile(self, tile: Region, job: Job) -> Bool {
-  can_do(@steps, job) and tile.is_part_of(@shape) and job.needs_all_of(@stage, @shape, tile)
-}
-
 // If a step makes anything for a tile, a reach that includes its own gives all that it reads.
 proof fn need_passes_on(pass: Pass, job: Job, tile: Region, at: Int, source: Source, reach: Reach) {
   require pass.has_tile(tile, job), 0 <= at < pass.steps.size, pass.steps[at].sources.has(source)
@@ -132,4 +127,27 @@ proof fn station_has_its_part(pass: Pass, pictures: Pictures, tile: Region, stat
       need_passes_on(pass, job, tile, at, station.source(place), station.reach)
     }
   }
+}
+
+// The stage that set a reach has a step, which reads the step that has that reach.
+proof fn steps_are_tight(
+  steps: [Step],
+  stages: [Stage],
+  is_stored: [Bool],
+  reaches: Map<Size, Reach>,
+  numbers: Map<Size, Size>,
+  target: Size,
+) {
+  require is_stored.size == stages.size, are_tight(stages, is_stored, reaches, 0, target)
+  require are_from(steps, stages), numbers.get(target) is some(last) and last == steps.size - 1
+  require every stage, _ in reaches {
+    numbers.get(stage) is some(at) and at < steps.size and steps[at].stage == stage
+  }
+
+  require every at, step in steps {
+    reaches.get(step.stage) == step.reach and numbers.get(step.stage) is some(own) and own == at
+  }
+
+  require every step in steps { reads_its_steps(step, stages, is_stored, numbers) }
+  claim have_tight_halos(steps)
 }

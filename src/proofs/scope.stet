@@ -1,38 +1,6 @@
 // Why no region needs more of a stage than its spread allows.
 part of scope
 
-spec fn Spread.includes(self, other: Spread) -> Bool {
-  @least_scale <= other.least_scale
-    and @most_scale >= other.most_scale
-    and @halo >= other.halo
-    and @shift.covers(other.shift)
-}
-
-// Each stage's spread includes what comes to it through each of its readers.
-spec fn are_spreads(spreads: [Spread], stages: [Stage]) -> Bool {
-  spreads.size == stages.size and spreads.last() == same_pixels and every index, stage in stages {
-    if stage.origin is :filtered(filter) {
-      every source in stage.sources {
-        source < index and spreads[source].includes(spreads[index].through(filter.footprint()))
-      }
-    }
-  }
-}
-
-// The same, for the first `count` sources of one stage.
-spec fn is_passed_on(spreads: [Spread?], stage: Stage, index: Int, count: Int) -> Bool {
-  require 0 <= index < spreads.size
-
-  own = spreads[index] else return false
-  :filtered(filter) = stage.origin else return true
-  every i, source in stage.sources {
-    i >= count
-      or (source < index
-        and spreads[source] is some(spread)
-        and spread.includes(own.through(filter.footprint())))
-  }
-}
-
 spec fn differ_in_largest(after: [Stage], before: [Stage]) -> Bool {
   after.size == before.size and every index, stage in after {
     stage.is_like(before[index])

@@ -105,28 +105,6 @@ spec fn Station.supplies(self, steps: [Step], at: Size) -> Bool {
     and passes_needs(steps, step.stage, step.filter.footprint(), @stage, @shape)
 }
 
-// A station that makes a source, or fetches all that's needed of it, can feed the step.
-proof fn sources_fit(steps: [Step], at: Size, source: Source) {
-  require at < steps.size, can_make(steps, steps[steps.size - 1].shape), steps.all(can_stream)
-  require steps[at].sources.has(source)
-
-  spec step = steps[at]
-  claim step.source_reach().connects(steps[steps.size - 1].shape, source.shape)
-  claim if source.place is :step(writer) {
-    every station: Station {
-      if station.makes(steps[writer]) { station.feeds(step) }
-    }
-  }
-
-  geometry.connections_chain(
-    step.reach,
-    step.filter.footprint(),
-    steps[steps.size - 1].shape,
-    step.shape,
-    source.shape,
-  )
-}
-
 // Returns the station that a step gets this source from. A picture is fetched once for all of
 // the steps that need it at one scale and shift.
 fn source_for(

@@ -1,5 +1,7 @@
 // Blends and sharpens, which mix a filter's result with another picture. They're done to each block
 // while it's still in a register, so that the unmixed result never goes to memory.
+part proofs/mix_rows
+
 import ../geometry
 import ../mixing { Percent, Strength, exact_blend, exact_sharpen }
 import ./blocks {
@@ -250,30 +252,4 @@ inline fn weigh_zipped(first: Block, second: Block, of_first: i8, of_second: i8)
 spec fn weighed(first: Int, second: Int, of_first: Int, of_second: Int) -> Int {
   opaque
   (first * of_first + second * of_second).clamp(-32_768, 32_767)
-}
-
-proof fn lanes_blend(mix: Mix, other: u8, made: u8, sum: i16) {
-  require mix.kind is :blend, sum == weighed(other, made, mix.weights.0, mix.weights.1)
-  claim mixing.hundredth(u16.wrap(sum)) == mix.exact(other, made)
-}
-
-proof fn lanes_blend_roundly(mix: Mix, other: u8, made: u8, sum: i16) {
-  require mix.kind is :round_blend, sum == weighed(other, made, mix.weights.0, mix.weights.1)
-  claim scaled(sum, mix.fraction) == mix.exact(other, made)
-}
-
-proof fn lanes_sharpen(mix: Mix, original: u8, blurred: u8, gap: i16, pushed: i16) {
-  require mix.kind is :sharpen, gap == weighed(original, blurred, 1, -1)
-  require pushed == weighed(original, blurred, mix.weights.0, mix.weights.1)
-  claim pushed.saturating_add(scaled(gap, mix.fraction)).clamp(0, 255)
-    == mix.exact(original, blurred)
-
-  fraction_rounds(Int(gap).abs(), mix.strength % 100, mix.fraction)
-}
-
-// The fraction's excess is enough to round a half away from zero, and too little to do more.
-proof fn fraction_rounds(gap: Int, percent: Int, fraction: Int) {
-  require 0 <= gap <= 255, 0 <= percent < 100, fraction == percent * 32_768 / 100 + 1
-  claim (gap * fraction + 16_384) / 32_768 == (gap * percent + 50) / 100
-  claim (16_384 - gap * fraction).floor_div(32_768) == -((gap * percent + 50) / 100)
 }

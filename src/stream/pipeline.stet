@@ -1,6 +1,6 @@
 // Lays a pass out for streaming. All of its steps go down a tile together, a batch of rows at a
 // time, so a tile can be as high as a thread's whole band and still stay in the cache.
-part layout, linking, proofs/pipeline
+part layout, linking, proofs/layout, proofs/linking, proofs/pipeline
 
 import ../box { Radius }
 import ../crop { Crop }
@@ -94,6 +94,60 @@ pub spec fn Station.works_for(self, step: Step) -> Bool {
     and step.source_reach() == @reach
 }
 
+spec fn follow_needs(stations: [Station], steps: [Step]) -> Bool {
+  every station in stations {
+    every link in station.links {
+      link.index < stations.size
+        and passes_needs(
+          steps,
+          station.stage,
+          link.footprint,
+          stations[link.index].stage,
+          stations[link.index].shape,
+        )
+    }
+  }
+}
+
+// Whatever a job needs of the reader, it needs this footprint of that of the source.
+spec fn passes_needs(
+  steps: [Step],
+  reader: Size,
+  footprint: Reach,
+  source: Size,
+  shape: Shape,
+) -> Bool {
+  opaque
+
+  every job: Job {
+    if can_do(steps, job) {
+      reader < job.needs.size
+        and job.needs_all_of(source, shape, footprint.region(job.needs[reader], shape))
+    }
+  }
+}
+
+// Each station makes something, its sources make all that it reads, and the last makes the tile.
+pub spec fn Pipeline.has_parts(self, tile: Region, job: Job) -> Bool {
+  opaque
+
+  (every station in @stations { station.has_part(tile, job) })
+    and @stations[@stations.size - 1].region(tile, job) == tile
+    and every station in @stations {
+      every link in station.links { @stations[link.index].covers(station, link, tile, job) }
+    }
+}
+
+pub spec fn Station.has_part(self, tile: Region, job: Job) -> Bool {
+  job.has_need(@stage, @shape) and @region(tile, job).is_part_of(@shape)
+}
+
+pub spec fn Station.covers(self, reader: Station, link: Link, tile: Region, job: Job) -> Bool {
+  @has_part(tile, job)
+    and reader.has_part(tile, job)
+    and @region(tile, job).covers(link.footprint.region(reader.region(tile, job), @shape))
+}
+
 // The stations can make any tile of a picture that has this shape.
 pub spec fn are_linked(stations: [Station], shape: Shape) -> Bool {
   every index, station in stations {
@@ -136,29 +190,6 @@ pub spec fn keep_enough(stations: [Station], count: Int) -> Bool {
 pub spec fn Station.keeps_for(self, reach: Reach, link: Link) -> Bool {
   @kept_rows >= @reach.lead() - (reach.lead() - batch_rows) * link.footprint.scale - link.oldest
     and @margin >= link.footprint.halo
-}
-
-// Before they're cut to a job, a source's part of a tile holds all that its reader's part needs.
-pub proof fn halos_cover_every_link(pipeline: Pipeline, tile: Region, index: Size, link: Link) {
-  require index < pipeline.stations.size, pipeline.stations[index].links.has(link)
-  require tile.is_part_of(pipeline.shape())
-
-  spec (reader, maker) = (pipeline.stations[index], pipeline.stations[link.index])
-  spec (region, made) =
-    (reader.reach.region(tile, reader.shape), maker.reach.region(tile, maker.shape))
-  claim made.covers(link.footprint.region(region, maker.shape))
-  claim region.is_part_of(reader.shape) and made.is_part_of(maker.shape)
-
-  geometry.tile_needs_a_part(reader.reach, tile, pipeline.shape(), reader.shape)
-  geometry.halo_covers_the_region(
-    reader.reach,
-    link.footprint,
-    maker.reach,
-    tile,
-    pipeline.shape(),
-    reader.shape,
-    maker.shape,
-  )
 }
 
 pub fn Work.footprint(self) -> Reach {
