@@ -1,5 +1,5 @@
 // The box blur, which takes about as long at any radius. It keeps a running sum of each column as
-// it goes down the region, and finds each square's sum as a difference of totals along the row.
+// it goes down the patch, and finds each square's sum as a difference of totals along the row.
 import ./divisor { Divisor }
 import ./geometry { Channels, Reach }
 import ./view { Layout, View, repeat_edges }
@@ -16,18 +16,18 @@ pub fn line_size(radius: Radius, width: Int, channels: Channels) -> Int {
 }
 
 pub fn blur(radius: Radius, source: View, layout: Layout, edit out: [u8], edit line: [u32]) {
-  proved require source.serves(footprint(radius), layout.region)
+  proved require source.serves(footprint(radius), layout.patch)
     and layout.fits(source.shape.channels, out.size)
-  proved require line.size >= line_size(radius, layout.region.columns.size(), source.shape.channels)
+  proved require line.size >= line_size(radius, layout.patch.columns.size(), source.shape.channels)
   claim never panics
 
   channels = source.shape.channels
-  columns = layout.region.columns
+  columns = layout.patch.columns
   inside = footprint(radius).span(:across, columns, source.shape.width)
   before = inside.start - (columns.start - radius)
   (inside_start, inside_end) = (before * channels, (before + inside.size()) * channels)
   padded_size = (columns.size() + 2 * radius) * channels
-  (first_y, last_y) = (layout.region.rows.start, source.shape.height - 1)
+  (first_y, last_y) = (layout.patch.rows.start, source.shape.height - 1)
   side = 2 * radius + 1
   divisor = Divisor(side * side)
 

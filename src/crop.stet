@@ -1,5 +1,5 @@
 // The crop, which keeps one rectangle of a picture and changes no sample.
-import ./geometry { Position, Reach, Region, Shape, Shift, Side, Span }
+import ./geometry { Patch, Position, Reach, Shape, Shift, Side, Span }
 import ./view { View }
 
 pub data Crop { left: Position, top: Position, width: Side, height: Side }
@@ -18,10 +18,10 @@ pub fn Crop.footprint(self) -> Reach {
 }
 
 // A part of a crop needs just that part of its source, moved by the crop's left and top.
-pub proof fn a_need_is_only_moved(area: Crop, part: Region, source: Shape) {
+pub proof fn a_need_is_only_moved(area: Crop, part: Patch, source: Shape) {
   require area.is_inside(source), part.columns.end <= area.width, part.rows.end <= area.height
 
-  spec need = area.footprint().region(part, source)
+  spec need = area.footprint().patch(part, source)
   claim need.columns.start == area.left + part.columns.start
     and need.columns.end == area.left + part.columns.end
   claim need.rows.start == area.top + part.rows.start and need.rows.end == area.top + part.rows.end

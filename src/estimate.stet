@@ -4,7 +4,7 @@
 // A larger limit gets another plan only if its estimate is lower, so the estimates have to hold for
 // tiny tiles and wide halos too. The numbers were fitted to runs on README.md's machine, and
 // bench/limits.stet checks the plans that they lead to by the clock.
-import ./geometry { Axis, Reach, Region, Shape }
+import ./geometry { Axis, Patch, Reach, Shape }
 import ./pass { Pass }
 import ./step { Step }
 import ./stream/box_rows
@@ -28,7 +28,7 @@ const shared_cache_bytes = 16e6
 pub type Band { tiling: Tiling, work: F64, samples: F64, row_waits: F64 }
 
 // `need` is where the pass's tiles can be.
-pub fn Band.of(pass: Pass, need: Region, tiling: Tiling) -> Band {
+pub fn Band.of(pass: Pass, need: Patch, tiling: Tiling) -> Band {
   (width, height) = (pass.largest.width, band_height(pass.largest.height, tiling.threads))
   (across, down) = (F64(width.ceil_div(tiling.width)), F64(height.ceil_div(tiling.height)))
   tile = Tile { need, width: F64(width) / across, height: F64(height) / down }
@@ -83,7 +83,7 @@ pub fn of_storing(picture: Shape, threads: Int) -> F64 {
 fn overflow(bytes: F64, cache_bytes: F64) -> F64 { (bytes / cache_bytes - 1.0).clamp(0.0, 1.0) }
 
 // The average tile, and what it needs of a stage.
-data Tile { need: Region, width: F64, height: F64 }
+data Tile { need: Patch, width: F64, height: F64 }
 data Extent { width: F64, height: F64 }
 
 inline fn Tile.part(self, reach: Reach, shape: Shape) -> Extent {

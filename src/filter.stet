@@ -88,18 +88,18 @@ pub fn Filter.line_sizes(self, width: Position, source: Shape) -> LineSizes {
   }
 }
 
-// Makes one region of the filter's result. Each source has to hold that region's footprint.
+// Makes one patch of the filter's result. Each source has to hold that patch's footprint.
 pub fn Filter.apply(self, sources: [View], layout: Layout, edit out: [u8], edit lines: Lines) {
   proved require sources.size >= @source_count() and every view in sources {
-    view.serves(@footprint(), layout.region) and view.shape.channels == sources[0].shape.channels
+    view.serves(@footprint(), layout.patch) and view.shape.channels == sources[0].shape.channels
   }
 
   proved require layout.fits(sources[0].shape.channels, out.size)
-  proved require lines.sizes().covers(@line_sizes(layout.region.columns.size(), sources[0].shape))
+  proved require lines.sizes().covers(@line_sizes(layout.patch.columns.size(), sources[0].shape))
   claim never panics
 
   source = sources[0]
-  columns = layout.region.columns
+  columns = layout.patch.columns
   match self {
     :blur(kernel) => layout.each_row(edit out, (y, edit row) => {
       gaussian.blur_row(kernel, source, columns, y, edit row, edit lines.narrow)

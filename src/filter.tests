@@ -1,5 +1,5 @@
 import random
-import ./geometry { Region, Span }
+import ./geometry { Patch, Span }
 import /testing/arbitrary { Sample }
 import /testing/plain { Picture }
 
@@ -7,10 +7,10 @@ fn shape_of(picture: Picture) -> Shape {
   Shape { width: picture.width, height: picture.height, channels: picture.channels }
 }
 
-fn cropped(picture: Picture, region: Region) -> List<u8> {
+fn cropped(picture: Picture, patch: Patch) -> List<u8> {
   var samples = List<u8>()
-  for y in region.rows.start..region.rows.end {
-    for x in region.columns.start..region.columns.end {
+  for y in patch.rows.start..patch.rows.end {
+    for x in patch.columns.start..patch.columns.end {
       for channel in 0..picture.channels { samples.push(u8(picture.at(x, y, channel))) }
     }
   }
@@ -18,18 +18,18 @@ fn cropped(picture: Picture, region: Region) -> List<u8> {
   samples
 }
 
-// Makes a region from nothing but its footprint, with lines that are left over from other work.
-fn apply_to(filter: Filter, sources: [Picture], region: Region) -> List<u8> {
+// Makes a patch from nothing but its footprint, with lines that are left over from other work.
+fn apply_to(filter: Filter, sources: [Picture], patch: Patch) -> List<u8> {
   shape = shape_of(sources[0])
-  needed = filter.footprint().region(region, shape)
+  needed = filter.footprint().patch(patch, shape)
   parts = sources.map(source => cropped(source, needed))
-  views = parts.map(samples => View { samples, shape, region: needed })
-  row_size = region.columns.size() * shape.channels
-  var out = List.filled(row_size * region.rows.size(), u8(77))
-  var lines = Lines(filter.line_sizes(region.columns.size(), shape))
+  views = parts.map(samples => View { samples, shape, patch: needed })
+  row_size = patch.columns.size() * shape.channels
+  var out = List.filled(row_size * patch.rows.size(), u8(77))
+  var lines = Lines(filter.line_sizes(patch.columns.size(), shape))
   lines.narrow.fill(0xbeef)
   lines.wide.fill(0xdead_beef)
-  layout = Layout { region, row_size, stride: row_size }
+  layout = Layout { patch, row_size, stride: row_size }
   filter.apply(views, layout, edit out, edit lines)
   out
 }
@@ -41,12 +41,12 @@ fn any_span(edit rng: random.Rng, side: Int) -> Span {
 
 fn expect_every_part_matches(filter: Filter, sources: [Picture], expected: Picture, seed: u64) {
   expect filter.result_shape(shape_of(sources[0])) == shape_of(expected)
-  expect apply_to(filter, sources, Region.whole(shape_of(expected))) == expected.samples
+  expect apply_to(filter, sources, Patch.whole(shape_of(expected))) == expected.samples
   var rng = random.new(seed)
   for _ in 0..4 {
     columns = any_span(edit rng, expected.width)
-    region = Region { columns, rows: any_span(edit rng, expected.height) }
-    expect apply_to(filter, sources, region) == cropped(expected, region)
+    patch = Patch { columns, rows: any_span(edit rng, expected.height) }
+    expect apply_to(filter, sources, patch) == cropped(expected, patch)
   }
 }
 
@@ -123,8 +123,7 @@ test "any part of a box blur matches the plain one" (sample: Sample, size: u8) {
 
 test "the widest box blur keeps white white, on a row so long that its totals wrap" {
   white = gray(9000, List.filled(9000, u8(255)))
-  expect apply_to(:box_blur(box.max_radius), [white], Region.whole(shape_of(white)))
-    == white.samples
+  expect apply_to(:box_blur(box.max_radius), [white], Patch.whole(shape_of(white))) == white.samples
 }
 
 test "a shrink's last blocks are the means of the pixels that they have" {
@@ -144,7 +143,7 @@ test "the largest shrink keeps white white" {
   white = gray(2048, List.filled(2048 * 2048, u8(255)))
   var out = [u8(0)], lines = Lines(Filter.shrink(2048).line_sizes(1, shape_of(white)))
   layout = Layout {
-    region: Region.whole(Shape { width: 1, height: 1, channels: 1 }),
+    patch: Patch.whole(Shape { width: 1, height: 1, channels: 1 }),
     row_size: 1,
     stride: 1,
   }

@@ -70,8 +70,8 @@ pub fn blur_row(
   // Rows beyond the picture repeat its first or last one.
   top = max(y - radius, 0)
   bottom = min(y + radius, source.shape.height - 1)
-  prove bottom < source.region.rows.end
-  prove (bottom - top) * source.stride() <= (source.region.rows.end - 1 - top) * source.stride()
+  prove bottom < source.patch.rows.end
+  prove (bottom - top) * source.stride() <= (source.patch.rows.end - 1 - top) * source.stride()
   rows = Rows {
     samples: source.starting_at(inside, top),
     stride: source.stride(),

@@ -39,58 +39,56 @@ pub fn Span.cut_to(self, bounds: Span) -> Span {
   Span { start: @start.clamp(bounds.start, bounds.end), end: @end.clamp(bounds.start, bounds.end) }
 }
 
-pub data Region { columns: Span, rows: Span }
+// A rectangle of any picture. As in README.md, only one of the output is called a region.
+pub data Patch { columns: Span, rows: Span }
 
 pub type Axis = across | down
 
-pub fn Region.along(self, axis: Axis) -> Span {
+pub fn Patch.along(self, axis: Axis) -> Span {
   if axis is :across { @columns } else { @rows }
 }
 
-pub fn Region.covers(self, other: Region) -> Bool {
+pub fn Patch.covers(self, other: Patch) -> Bool {
   @columns.covers(other.columns) and @rows.covers(other.rows)
 }
 
-// Returns the smallest region that holds both.
-pub fn Region.joined(self, other: Region) -> Region {
-  Region { columns: @columns.joined(other.columns), rows: @rows.joined(other.rows) }
+// Returns the smallest patch that holds both.
+pub fn Patch.joined(self, other: Patch) -> Patch {
+  Patch { columns: @columns.joined(other.columns), rows: @rows.joined(other.rows) }
 }
 
-pub fn Region.cut_to(self, bounds: Region) -> Region {
-  Region { columns: @columns.cut_to(bounds.columns), rows: @rows.cut_to(bounds.rows) }
+pub fn Patch.cut_to(self, bounds: Patch) -> Patch {
+  Patch { columns: @columns.cut_to(bounds.columns), rows: @rows.cut_to(bounds.rows) }
 }
 
-// How far it is from the region's first sample to just past its last, in a picture of this shape.
-pub spec fn Region.stretch(self, shape: Shape) -> Int {
+// How far it is from the patch's first sample to just past its last, in a picture of this shape.
+pub spec fn Patch.stretch(self, shape: Shape) -> Int {
   (@rows.size() - 1) * shape.row_size() + @columns.size() * shape.channels
 }
 
 // It has at least one pixel, and none outside the picture.
-pub spec fn Region.is_part_of(self, shape: Shape) -> Bool {
+pub spec fn Patch.is_part_of(self, shape: Shape) -> Bool {
   @columns.start < @columns.end <= shape.width and @rows.start < @rows.end <= shape.height
 }
 
-pub spec fn Region.fits_in(self, shape: Shape) -> Bool {
+pub spec fn Patch.fits_in(self, shape: Shape) -> Bool {
   @columns.size() <= shape.width and @rows.size() <= shape.height
 }
 
-pub fn Region.whole(shape: Shape) -> Region {
-  Region {
-    columns: Span { start: 0, end: shape.width },
-    rows: Span { start: 0, end: shape.height },
-  }
+pub fn Patch.whole(shape: Shape) -> Patch {
+  Patch { columns: Span { start: 0, end: shape.width }, rows: Span { start: 0, end: shape.height } }
 }
 
-// Returns the shape of a picture that holds just this region.
-internal fn Shape.cropped(self, region: Region) -> Shape {
-  require region.columns.size() > 0, region.rows.size() > 0
+// Returns the shape of a picture that holds just this patch.
+internal fn Shape.cropped(self, patch: Patch) -> Shape {
+  require patch.columns.size() > 0, patch.rows.size() > 0
 
-  Shape { width: region.columns.size(), height: region.rows.size(), channels: @channels }
+  Shape { width: patch.columns.size(), height: patch.rows.size(), channels: @channels }
 }
 
 // How far crops move a picture's columns and rows. Readers can differ in that, so each span goes
 // from the least distance to the most.
-pub type Shift = Region
+pub type Shift = Patch
 
 pub const no_shift = Shift { columns: Span { start: 0, end: 0 }, rows: Span { start: 0, end: 0 } }
 
@@ -116,8 +114,8 @@ pub fn Reach.span(self, axis: Axis, tile: Span, side: Side) -> Span {
   }
 }
 
-pub fn Reach.region(self, tile: Region, shape: Shape) -> Region {
-  Region {
+pub fn Reach.patch(self, tile: Patch, shape: Shape) -> Patch {
+  Patch {
     columns: @span(:across, tile.columns, shape.width),
     rows: @span(:down, tile.rows, shape.height),
   }

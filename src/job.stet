@@ -1,5 +1,5 @@
 // What one run is given, and how much of each stage it makes.
-import ./geometry { Region, Shape }
+import ./geometry { Patch, Shape }
 import ./graph { Stage }
 import ./rectangle { Part }
 import ./view { View }
@@ -8,13 +8,13 @@ import ./view { View }
 pub type Inputs = whole([[u8]]) | parts([Part])
 
 // `needs` is what the run's region needs of each stage.
-pub data Job { inputs: Inputs, needs: [Region] }
+pub data Job { inputs: Inputs, needs: [Patch] }
 
 pub spec fn Job.has_need(self, stage: Size, shape: Shape) -> Bool {
   stage < @needs.size and @needs[stage].is_part_of(shape)
 }
 
-pub fn Job.need(self, stage: Size, shape: Shape) -> Region {
+pub fn Job.need(self, stage: Size, shape: Shape) -> Patch {
   proved require @has_need(stage, shape)
   claim result.is_part_of(shape)
   claim never panics
@@ -22,7 +22,7 @@ pub fn Job.need(self, stage: Size, shape: Shape) -> Region {
   @needs[stage]
 }
 
-pub spec fn Job.needs_all_of(self, stage: Size, shape: Shape, part: Region) -> Bool {
+pub spec fn Job.needs_all_of(self, stage: Size, shape: Shape, part: Patch) -> Bool {
   @has_need(stage, shape) and @need(stage, shape).covers(part)
 }
 
@@ -33,24 +33,24 @@ pub spec fn Job.is_size_of(self, stage: Size, shape: Shape, size: Int) -> Bool {
 }
 
 // The job was given at least this part of an input.
-pub spec fn Job.has_input(self, number: Size, shape: Shape, part: Region) -> Bool {
+pub spec fn Job.has_input(self, number: Size, shape: Shape, part: Patch) -> Bool {
   match @inputs {
     :whole(inputs) => number < inputs.size
       and inputs[number].size == shape.sample_count()
-      and Region.whole(shape).covers(part)
+      and Patch.whole(shape).covers(part)
     :parts(parts) => number < parts.size and parts[number].serves(shape, part)
   }
 }
 
-pub fn Job.input(self, number: Size, shape: Shape, part: ProofOnly<Region>) -> View {
+pub fn Job.input(self, number: Size, shape: Shape, part: ProofOnly<Patch>) -> View {
   proved require @has_input(number, shape, part)
-  claim result.shape == shape and result.region.covers(part) and result.is_sound()
+  claim result.shape == shape and result.patch.covers(part) and result.is_sound()
   claim never panics
 
   match @inputs {
     :whole(inputs) => View.whole(inputs[number], shape)
     :parts(parts) => {
-      View { samples: parts[number].samples, shape, region: parts[number].rectangle.region() }
+      View { samples: parts[number].samples, shape, patch: parts[number].rectangle.patch() }
     }
   }
 }
@@ -67,7 +67,7 @@ pub spec fn Job.suits(self, stages: [Stage]) -> Bool {
             and @needs_all_of(
               source,
               stages[source].shape,
-              filter.footprint().region(@need(index, stage.shape), stages[source].shape),
+              filter.footprint().patch(@need(index, stage.shape), stages[source].shape),
             )
         }
       }

@@ -1,17 +1,17 @@
 // Works backward from a region of the output, to the part of each picture that it needs.
-import ./geometry { Region }
+import ./geometry { Patch }
 import ./graph { Stage, are_all_read, is_well_formed }
 
 // What a stage reads of a source, to make this much of itself.
-pub spec fn read_by(reader: Stage, need: Region, source: Stage) -> Region {
+pub spec fn read_by(reader: Stage, need: Patch, source: Stage) -> Patch {
   opaque
 
   :filtered(filter) = reader.origin else return need
-  filter.footprint().region(need, source.shape)
+  filter.footprint().patch(need, source.shape)
 }
 
 // Each need is a part of its picture, and holds all that its readers need of it.
-pub spec fn are_enough(needs: [Region], stages: [Stage]) -> Bool {
+pub spec fn are_enough(needs: [Patch], stages: [Stage]) -> Bool {
   needs.size == stages.size and every index, stage in stages {
     needs[index].is_part_of(stage.shape) and every source in stage.sources {
       source < index and needs[source].covers(read_by(stage, needs[index], stages[source]))
@@ -20,7 +20,7 @@ pub spec fn are_enough(needs: [Region], stages: [Stage]) -> Bool {
 }
 
 // Each edge of each need is where one of its readers needs it to be.
-pub spec fn are_least(needs: [Region], stages: [Stage]) -> Bool {
+pub spec fn are_least(needs: [Patch], stages: [Stage]) -> Bool {
   needs.size == stages.size and every index in 0..stages.size - 1 {
     every edge in 0..4 {
       any reader in index + 1..stages.size {
@@ -33,7 +33,7 @@ pub spec fn are_least(needs: [Region], stages: [Stage]) -> Bool {
 }
 
 // The edges are numbered left, right, top and bottom.
-pub spec fn edge_of(region: Region, edge: Int) -> Int {
+pub spec fn edge_of(region: Patch, edge: Int) -> Int {
   match edge {
     0 => region.columns.start
     1 => region.columns.end
@@ -44,7 +44,7 @@ pub spec fn edge_of(region: Region, edge: Int) -> Int {
 
 // The same two for one stage, partway through: for `count` of its sources, and for its readers from
 // `first` on.
-spec fn is_enough(needs: [Region?], stages: [Stage], index: Int, count: Int) -> Bool {
+spec fn is_enough(needs: [Patch?], stages: [Stage], index: Int, count: Int) -> Bool {
   require needs.size == stages.size, 0 <= index < stages.size
 
   needs[index] is some(need) and every i, source in stages[index].sources {
@@ -55,7 +55,7 @@ spec fn is_enough(needs: [Region?], stages: [Stage], index: Int, count: Int) -> 
   }
 }
 
-spec fn is_least(needs: [Region?], stages: [Stage], index: Int, first: Int) -> Bool {
+spec fn is_least(needs: [Patch?], stages: [Stage], index: Int, first: Int) -> Bool {
   require needs.size == stages.size, 0 <= index < stages.size, first >= 0
 
   held = needs[index] else return true
@@ -69,14 +69,14 @@ spec fn is_least(needs: [Region?], stages: [Stage], index: Int, first: Int) -> B
 }
 
 // The stages have to be just those that the output depends on, with the output last.
-pub fn of_stages(stages: [Stage], region: Region) -> List<Region> {
+pub fn of_stages(stages: [Stage], region: Patch) -> List<Patch> {
   proved require is_well_formed(stages) and are_all_read(stages)
   proved require region.is_part_of(stages[stages.size - 1].shape)
   claim are_enough(result, stages) and result[stages.size - 1] == region
   claim are_least(result, stages)
   claim never panics
 
-  var needs = List<Region?>.filled(stages.size, none)
+  var needs = List<Patch?>.filled(stages.size, none)
   needs[stages.size - 1] = region
   for index, stage in reverse stages {
     invariant needs.size == stages.size and needs[stages.size - 1] == region
@@ -102,7 +102,7 @@ pub fn of_stages(stages: [Stage], region: Region) -> List<Region> {
       invariant every i in 0..stages.size - 1 { is_least(needs, stages, i, index) }
 
       proof geometry.tile_needs_a_part(filter.footprint(), need, stage.shape, stages[source].shape)
-      needs[source] = joined(needs[source], filter.footprint().region(need, stages[source].shape))
+      needs[source] = joined(needs[source], filter.footprint().patch(need, stages[source].shape))
     }
   }
 
@@ -110,7 +110,7 @@ pub fn of_stages(stages: [Stage], region: Region) -> List<Region> {
 }
 
 // An input that the output doesn't depend on has no stage, and needs none.
-pub fn of_inputs(stages: [Stage], needs: [Region], input_count: Size) -> List<Region?> {
+pub fn of_inputs(stages: [Stage], needs: [Patch], input_count: Size) -> List<Patch?> {
   proved require needs.size == stages.size
   proved require every stage in stages {
     if stage.origin is :input(number) { number < input_count }
@@ -132,7 +132,7 @@ pub fn of_inputs(stages: [Stage], needs: [Region], input_count: Size) -> List<Re
 
   claim never panics
 
-  var inputs = List<Region?>.filled(input_count, none)
+  var inputs = List<Patch?>.filled(input_count, none)
   for index, stage in stages {
     if stage.origin is :input(number) { inputs[number] = joined(inputs[number], needs[index]) }
   }
@@ -140,4 +140,4 @@ pub fn of_inputs(stages: [Stage], needs: [Region], input_count: Size) -> List<Re
   inputs
 }
 
-fn joined(so_far: Region?, more: Region) -> Region { (so_far else more).joined(more) }
+fn joined(so_far: Patch?, more: Patch) -> Patch { (so_far else more).joined(more) }

@@ -4,7 +4,7 @@ part halos, proofs/pass
 
 import ./buffered/reuse { buffers_for, keeps_results }
 import ./filter
-import ./geometry { Reach, Region, Shape }
+import ./geometry { Patch, Reach, Shape }
 import ./graph { Stage, is_well_formed }
 import ./job { Job }
 import ./step { Place, Source, Step, are_from, can_do, can_make, have_tight_halos }
@@ -15,7 +15,7 @@ import ./view { View }
 pub data Pictures { job: Job, stored: [List<u8>] }
 
 // At least this part of the picture is there.
-pub spec fn Pictures.has(self, place: Place, shape: Shape, part: Region) -> Bool {
+pub spec fn Pictures.has(self, place: Place, shape: Shape, part: Patch) -> Bool {
   opaque
 
   match place {
@@ -37,14 +37,14 @@ pub spec fn Pictures.feed(self, steps: [Step]) -> Bool {
   }
 }
 
-pub fn Pictures.view(self, place: Place, shape: Shape, part: ProofOnly<Region>) -> View {
+pub fn Pictures.view(self, place: Place, shape: Shape, part: ProofOnly<Patch>) -> View {
   proved require @has(place, shape, part)
-  claim result.shape == shape and result.region.covers(part) and result.is_sound()
+  claim result.shape == shape and result.patch.covers(part) and result.is_sound()
   claim never panics
 
   match place {
     :input(number) => @job.input(number, shape, part)
-    :stored(stage) => View { samples: @stored[stage], shape, region: @job.need(stage, shape) }
+    :stored(stage) => View { samples: @stored[stage], shape, patch: @job.need(stage, shape) }
     :step(_) => panic("a step's result is in a tile buffer")
   }
 }
@@ -71,7 +71,7 @@ pub type Pass {
   claim if @pipeline is some(pipeline) { pipeline.shape() == @shape and pipeline.is_for(@steps) }
 
 // What the pass makes for a job, and the shape of the picture that holds that.
-pub fn Pass.need(self, job: Job) -> Region {
+pub fn Pass.need(self, job: Job) -> Patch {
   proved require can_do(@steps, job)
   claim result.is_part_of(@shape) and result.fits_in(@largest)
 
@@ -87,7 +87,7 @@ pub fn Pass.target(self, job: Job) -> Shape {
 }
 
 // The tile is one of those that the pass makes for this job.
-pub spec fn Pass.has_tile(self, tile: Region, job: Job) -> Bool {
+pub spec fn Pass.has_tile(self, tile: Patch, job: Job) -> Bool {
   can_do(@steps, job) and tile.is_part_of(@shape) and job.needs_all_of(@stage, @shape, tile)
 }
 

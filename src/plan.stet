@@ -1,6 +1,6 @@
 // A plan ties a graph's schedule to the pictures that it takes and makes.
 import ./budget { Budget }
-import ./geometry { Region, Shape }
+import ./geometry { Patch, Shape }
 import ./graph { Graph, Node, takes_inputs }
 import ./job { Job }
 import ./needs
@@ -172,11 +172,7 @@ pub fn Plan.run_into(self, inputs: [[u8]], edit output: [u8]) fails Problem {
     fail :wrong_output_size(WrongSize { expected: @shape.sample_count(), given: output.size })
   }
 
-  @make(
-    Region.whole(@shape),
-    Job { inputs: :whole(inputs), needs: @scope.whole_needs },
-    edit output,
-  )
+  @make(Patch.whole(@shape), Job { inputs: :whole(inputs), needs: @scope.whole_needs }, edit output)
 }
 
 spec fn Plan.accepts(self, inputs: [[u8]]) -> Bool {
@@ -229,7 +225,7 @@ pub fn Plan.run_region(self, region: Rectangle, parts: [Part]) -> List<u8> fails
   needed = @stage_needs(region)
   @check_parts(parts, needed)
   var output = List.filled(region.sample_count(@shape), u8(0))
-  @make(region.region(), Job { inputs: :parts(parts), needs: needed }, edit output)
+  @make(region.patch(), Job { inputs: :parts(parts), needs: needed }, edit output)
   output
 }
 
@@ -250,10 +246,10 @@ pub fn Plan.run_region_into(self, region: Rectangle, parts: [Part], edit output:
     fail :wrong_output_size(WrongSize { expected, given: output.size })
   }
 
-  @make(region.region(), Job { inputs: :parts(parts), needs: needed }, edit output)
+  @make(region.patch(), Job { inputs: :parts(parts), needs: needed }, edit output)
 }
 
-fn Plan.make(self, region: Region, job: Job, edit output: [u8]) {
+fn Plan.make(self, region: Patch, job: Job, edit output: [u8]) {
   proved require job.suits(@scope.stages) and job.need(@scope.stages.size - 1, @shape) == region
   proved require output.size == @shape.cropped(region).sample_count()
   claim never panics
@@ -281,19 +277,19 @@ spec fn Plan.can_make(self, region: Rectangle) -> Bool {
 }
 
 spec fn Plan.accepts_parts(self, region: Rectangle, parts: [Part]) -> Bool {
-  @can_make(region) and @are_served(parts, @scope.needs(region.region()))
+  @can_make(region) and @are_served(parts, @scope.needs(region.patch()))
 }
 
 // The same, by the rectangles that a caller is told.
 spec fn cover(parts: [Part], inputs: [Shape], asked: [Rectangle?]) -> Bool {
   parts.size == inputs.size and every i, input in inputs {
     if asked.get(i) is some(some(need)) {
-      need.is_inside(input) and parts[i].serves(input, need.region())
+      need.is_inside(input) and parts[i].serves(input, need.patch())
     }
   }
 }
 
-spec fn Plan.are_served(self, parts: [Part], needed: [Region]) -> Bool {
+spec fn Plan.are_served(self, parts: [Part], needed: [Patch]) -> Bool {
   require needed.size == @scope.stages.size
 
   parts.size == @inputs.size
@@ -302,7 +298,7 @@ spec fn Plan.are_served(self, parts: [Part], needed: [Region]) -> Bool {
     }
 }
 
-fn Plan.stage_needs(self, region: Rectangle) -> List<Region> fails Problem {
+fn Plan.stage_needs(self, region: Rectangle) -> List<Patch> fails Problem {
   claim succeeds == @can_make(region)
 
   if region.width < 1 or region.height < 1 { fail :empty_region }
@@ -311,10 +307,10 @@ fn Plan.stage_needs(self, region: Rectangle) -> List<Region> fails Problem {
     fail :region_too_large(@largest_region)
   }
 
-  @scope.needs(region.region())
+  @scope.needs(region.patch())
 }
 
-fn Plan.check_parts(self, parts: [Part], needed: [Region]) fails Problem {
+fn Plan.check_parts(self, parts: [Part], needed: [Patch]) fails Problem {
   proved require needed.size == @scope.stages.size
   claim succeeds == @are_served(parts, needed)
 
@@ -327,11 +323,11 @@ fn Plan.check_parts(self, parts: [Part], needed: [Region]) fails Problem {
   }
 }
 
-fn check_part(part: Part, number: Size, input: Shape, need: Region) fails Problem {
+fn check_part(part: Part, number: Size, input: Shape, need: Patch) fails Problem {
   claim succeeds == part.serves(input, need)
 
   if not part.rectangle.is_inside(input) { fail :part_outside(number, input) }
-  if not part.rectangle.region().covers(need) { fail :part_too_small(number, Rectangle.of(need)) }
+  if not part.rectangle.patch().covers(need) { fail :part_too_small(number, Rectangle.of(need)) }
   expected = part.rectangle.sample_count(input)
   if part.samples.size != expected {
     fail :wrong_input_size(number, WrongSize { expected, given: part.samples.size })

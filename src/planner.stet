@@ -5,7 +5,7 @@
 // one, and tiler.stet picks the tiles of each pass.
 import ./budget { Budget }
 import ./facts { holds }
-import ./geometry { Region, Shape }
+import ./geometry { Patch, Shape }
 import ./graph { Stage, is_well_formed, takes_inputs }
 import ./lean { least_during, least_limit, peak_bytes }
 import ./memory
@@ -19,7 +19,7 @@ import ./tiling { Tiling }
 
 // The stages have to be in the order that they're made, with the output last. `needs` is what the
 // whole output needs of each.
-pub fn schedule(inputs: [Shape], stages: [Stage], needs: [Region], budget: Budget) -> Schedule
+pub fn schedule(inputs: [Shape], stages: [Stage], needs: [Patch], budget: Budget) -> Schedule
     fails Problem {
   proved require is_well_formed(stages) and takes_inputs(stages, inputs)
   claim if succeeds { result.inputs == inputs and result.is_for(stages) }
@@ -58,7 +58,7 @@ pub fn schedule(inputs: [Shape], stages: [Stage], needs: [Region], budget: Budge
 data Draft { passes: List<Pass>, tilings: List<Tiling> }
 
 // Returns none if a pass doesn't fit beside the stages that are stored while it runs.
-fn draft_for(stages: [Stage], needs: [Region], is_stored: [Bool], budget: Budget) -> Draft? {
+fn draft_for(stages: [Stage], needs: [Patch], is_stored: [Bool], budget: Budget) -> Draft? {
   proved require is_well_formed(stages)
   claim if result is some(draft) {
     pass.are_passes_for(draft.passes, stages, is_stored, stages.size)

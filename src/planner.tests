@@ -24,8 +24,8 @@ fn schedule_of(stages: [Stage], budget: Budget) -> Schedule {
   schedule(inputs, stages, needs_of(stages), budget)
 }
 
-fn needs_of(stages: [Stage]) -> List<Region> {
-  needs.of_stages(stages, Region.whole(stages[stages.size - 1].shape))
+fn needs_of(stages: [Stage]) -> List<Patch> {
+  needs.of_stages(stages, Patch.whole(stages[stages.size - 1].shape))
 }
 
 fn blurs(count: Int, radius: Int) -> List<Stage> {

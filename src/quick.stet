@@ -4,7 +4,7 @@
 // stage at a time wouldn't do, since that gets stuck on a stage which only just fits.
 import ./budget { Budget }
 import ./estimate
-import ./geometry { Region }
+import ./geometry { Patch }
 import ./graph { Stage, filter_count, is_well_formed, storable }
 import ./pass { Pass }
 import ./storage
@@ -27,12 +27,12 @@ fn most_candidates(filters: Int) -> Int {
 // A pass's time is found by the stages that it makes, and its room.
 type KnownTimes = Map<(List<Size>, Int), F64>
 
-data Search { stages: [Stage], needs: [Region], budget: Budget }
+data Search { stages: [Stage], needs: [Patch], budget: Budget }
 
 // Returns the stages to store for the least time, given a choice of them that fits.
 pub fn stored_stages(
   stages: [Stage],
-  needs: [Region],
+  needs: [Patch],
   budget: Budget,
   fitting: [Bool],
 ) -> List<Bool> {

@@ -1,5 +1,5 @@
 // The parts of pictures that a caller names. They can hold any numbers, until a plan checks them.
-import ./geometry { Region, Shape, Span }
+import ./geometry { Patch, Shape, Span }
 
 // It's in its own picture's pixels, counted from 0.
 pub data Rectangle { left: Int, top: Int, width: Int, height: Int }
@@ -12,7 +12,7 @@ Rectangle is Shown {
 pub data Part { rectangle: Rectangle, samples: [u8] }
 
 // It's inside an input of this shape, covers what's needed of that, and has the right samples.
-internal spec fn Part.serves(self, shape: Shape, need: Region) -> Bool {
+internal spec fn Part.serves(self, shape: Shape, need: Patch) -> Bool {
   Rectangle { left, top, width, height } = @rectangle
   0 <= left <= need.columns.start
     and need.columns.end <= left + width <= shape.width
@@ -25,8 +25,8 @@ pub fn Rectangle.new(left: Int, top: Int, width: Int, height: Int) -> Rectangle 
   Rectangle { left, top, width, height }
 }
 
-internal fn Rectangle.of(region: Region) -> Rectangle {
-  Rectangle(region.columns.start, region.rows.start, region.columns.size(), region.rows.size())
+internal fn Rectangle.of(patch: Patch) -> Rectangle {
+  Rectangle(patch.columns.start, patch.rows.start, patch.columns.size(), patch.rows.size())
 }
 
 internal fn Rectangle.is_inside(self, shape: Shape) -> Bool {
@@ -40,11 +40,11 @@ internal fn Rectangle.is_inside(self, shape: Shape) -> Bool {
     and 0 <= @height <= shape.height - @top
 }
 
-internal fn Rectangle.region(self) -> Region {
+internal fn Rectangle.patch(self) -> Patch {
   require 0 <= @left <= @left + @width <= geometry.max_side
   require 0 <= @top <= @top + @height <= geometry.max_side
 
-  Region {
+  Patch {
     columns: Span { start: @left, end: @left + @width },
     rows: Span { start: @top, end: @top + @height },
   }

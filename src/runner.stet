@@ -2,7 +2,7 @@
 import ./buffered/sizes { BufferSizes, jobs_take_no_more }
 import ./buffered/stepwise { BufferedScratch, buffer_tile }
 import ./facts { holds }
-import ./geometry { Region, Shape, Side, Span }
+import ./geometry { Patch, Shape, Side, Span }
 import ./graph { Stage }
 import ./job { Job }
 import ./memory { fits }
@@ -148,7 +148,7 @@ fn run_pass(
     in_target = rows_of_band(target, height, start, band.size)
     prove in_target.end + need.rows.start <= geometry.max_side
     rows = in_target.moved(need.rows.start)
-    make_band(pass, tiling, Region { ..need, rows }, pictures, room, edit band)
+    make_band(pass, tiling, Patch { ..need, rows }, pictures, room, edit band)
   })
 }
 
@@ -171,26 +171,26 @@ fn rows_of_band(shape: Shape, height: Side, start: Size, size: Size) -> Span {
 fn make_band(
   pass: Pass,
   planned: Tiling,
-  area: Region,
+  patch: Patch,
   pictures: Pictures,
   room: ProofOnly<Room>,
   edit band: [u8],
 ) {
   proved require pictures.feed(pass.steps)
-  proved require pass.has_tile(area, pictures.job)
-    and band.size == pass.shape.cropped(area).sample_count()
+  proved require pass.has_tile(patch, pictures.job)
+    and band.size == pass.shape.cropped(patch).sample_count()
   proved require room.has_buffers_for(pass, planned)
 
   tiling = planned.cut_to(pass.target(pictures.job))
   if tiling.pipeline(pass) is some(pipeline) {
     var scratch = StreamedScratch(pipeline, tiling.capacity(pass))
     holds(proof_only(tiling.threads * scratch.bytes() <= room.bytes))
-    stream_band(pass, tiling, pipeline, area, pictures, edit scratch, edit band)
+    stream_band(pass, tiling, pipeline, patch, pictures, edit scratch, edit band)
   } else {
     proof jobs_take_no_more(pass, planned, tiling, pictures.job)
     var scratch = BufferedScratch(BufferSizes.of(pass, tiling, pictures.job))
     holds(proof_only(tiling.threads * scratch.bytes() <= room.bytes))
-    buffer_band(pass, tiling, area, pictures, edit scratch, edit band)
+    buffer_band(pass, tiling, patch, pictures, edit scratch, edit band)
   }
 }
 
@@ -199,20 +199,20 @@ fn stream_band(
   pass: Pass,
   tiling: Tiling,
   pipeline: Pipeline,
-  area: Region,
+  patch: Patch,
   pictures: Pictures,
   edit scratch: StreamedScratch,
   edit band: [u8],
 ) {
   proved require pictures.feed(pass.steps) and identical(pass.pipeline, some(pipeline))
-  proved require pass.has_tile(area, pictures.job) and pipeline.shape() == pass.shape
-  proved require band.size == pass.shape.cropped(area).sample_count()
+  proved require pass.has_tile(patch, pictures.job) and pipeline.shape() == pass.shape
+  proved require band.size == pass.shape.cropped(patch).sample_count()
   proved require scratch.suits(pipeline) and scratch.capacity == tiling.capacity(pass)
   claim never panics
   claim never allocates
 
-  target = pass.shape.cropped(area)
-  each_tile(area, target, tiling, (tile, corner) => {
+  target = pass.shape.cropped(patch)
+  each_tile(patch, target, tiling, (tile, corner) => {
     proof pictures_cover_every_fetch(pass, pictures, tile)
     stream_tile(pipeline, tile, pictures, target, edit scratch, edit band[corner..])
   })
@@ -221,30 +221,30 @@ fn stream_band(
 fn buffer_band(
   pass: Pass,
   tiling: Tiling,
-  area: Region,
+  patch: Patch,
   pictures: Pictures,
   edit scratch: BufferedScratch,
   edit band: [u8],
 ) {
   proved require pictures.feed(pass.steps)
-  proved require pass.has_tile(area, pictures.job)
-    and band.size == pass.shape.cropped(area).sample_count()
+  proved require pass.has_tile(patch, pictures.job)
+    and band.size == pass.shape.cropped(patch).sample_count()
   proved require scratch.suits(pass, tiling, pictures.job)
   claim never panics
   claim never allocates
 
-  target = pass.shape.cropped(area)
-  each_tile(area, target, tiling, (tile, corner) => {
+  target = pass.shape.cropped(patch)
+  each_tile(patch, target, tiling, (tile, corner) => {
     buffer_tile(pass, tiling, tile, pictures, target, edit scratch, edit band[corner..])
   })
 }
 
 // Calls `visit` with each tile of a band, and the place of its first pixel in that band.
-inline fn each_tile(area: Region, band: Shape, tiling: Tiling, visit: fn(Region, Int)) {
-  (columns, rows) = (area.columns, area.rows)
+inline fn each_tile(patch: Patch, band: Shape, tiling: Tiling, visit: fn(Patch, Int)) {
+  (columns, rows) = (patch.columns, patch.rows)
   for y in rows.start..rows.end by tiling.height {
     for x in columns.start..columns.end by tiling.width {
-      tile = Region {
+      tile = Patch {
         columns: Span { start: x, end: min(x + tiling.width, columns.end) },
         rows: Span { start: y, end: min(y + tiling.height, rows.end) },
       }

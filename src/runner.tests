@@ -13,7 +13,7 @@ import /testing/plans { only_pass, passes_of }
 import /testing/regions
 import /testing/tilings
 
-fn whole_needs(graph: Graph, output: Node) -> List<Region> {
+fn whole_needs(graph: Graph, output: Node) -> List<Patch> {
   Scope(graph, output, output.shape).whole_needs
 }
 
@@ -170,7 +170,7 @@ test "a region stores just what it needs, and its threads take no more than is c
   for chain in [any_chain(seed), chains.two_scale_chain(seed), cropping] {
     (made, region) = tilings.any_region_plan(chain, edit rng)
     (schedule, node) = (made.schedule, chain.output().node)
-    (passes, needs) = (schedule.passes, Scope(chain.graph, node, node.shape).needs(region.region()))
+    (passes, needs) = (schedule.passes, Scope(chain.graph, node, node.shape).needs(region.patch()))
     sizes = passes.map(pass => Int(pass.shape.cropped(needs[pass.stage]).sample_count()))
     stored = sizes[..passes.size - 1].sum()
     var counted = stored, lists = storage.stage_count(passes)

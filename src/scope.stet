@@ -1,7 +1,7 @@
 // Bounds how much of each stage a region can need, wherever in the output it is.
 part proofs/scope
 
-import ./geometry { Axis, Position, Reach, Region, Shape, Shift, Side, Span, max_side }
+import ./geometry { Axis, Patch, Position, Reach, Shape, Shift, Side, Span, max_side }
 import ./graph { Graph, Node, Stage, are_all_read, is_well_formed, takes_inputs }
 import ./needs { are_enough, are_least, edge_of, read_by }
 import ./order
@@ -85,7 +85,7 @@ pub type Scope {
   pub readonly stages: List<Stage>,
   pub readonly largest: Shape,
   // What the whole output needs of each stage. No region needs more.
-  pub readonly whole_needs: List<Region>,
+  pub readonly whole_needs: List<Patch>,
   spreads: List<Spread>,
 }
   claim is_well_formed(@stages) and are_all_read(@stages) and are_spreads(@spreads, @stages)
@@ -93,7 +93,7 @@ pub type Scope {
   claim if @largest == @stages[@stages.size - 1].shape {
     every index, stage in @stages { @whole_needs[index].fits_in(stage.largest) }
   }
-  claim @whole_needs[@stages.size - 1] == Region.whole(@stages[@stages.size - 1].shape)
+  claim @whole_needs[@stages.size - 1] == Patch.whole(@stages[@stages.size - 1].shape)
   claim every index, stage in @stages {
     most = stage.shape.cropped(@whole_needs[index])
     stage.largest == @spreads[index].largest(@largest, @stages[@stages.size - 1].shape, most)
@@ -114,7 +114,7 @@ pub fn Scope.new(graph: Graph, output: Node, largest: Shape) -> Scope fails Prob
   var stages = order.stages_of(graph, output)
   spec whole = stages
   spreads = spreads_of(stages)
-  whole_needs = needs.of_stages(stages, Region.whole(output.shape))
+  whole_needs = needs.of_stages(stages, Patch.whole(output.shape))
   for index, spread in spreads {
     most = stages[index].shape.cropped(whole_needs[index])
     stages[index].largest = spread.largest(largest, output.shape, most)
@@ -130,7 +130,7 @@ pub fn Scope.new(graph: Graph, output: Node, largest: Shape) -> Scope fails Prob
 }
 
 // Returns what a region needs of each stage.
-pub fn Scope.needs(self, region: Region) -> List<Region> {
+pub fn Scope.needs(self, region: Patch) -> List<Patch> {
   proved require region.is_part_of(@output().shape), region.fits_in(@largest)
   claim are_enough(result, @stages)
     and are_least(result, @stages)

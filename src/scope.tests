@@ -10,7 +10,7 @@ fn worst_needs(stages: [Stage], largest: Shape) -> List<(Int, Int)> {
   var worst = List.filled(stages.size, (0, 0))
   for top in 0..=output.height - largest.height {
     for left in 0..=output.width - largest.width {
-      region = Rectangle(left, top, largest.width, largest.height).region()
+      region = Rectangle(left, top, largest.width, largest.height).patch()
       for i, need in needs.of_stages(stages, region) {
         worst[i] = (max(worst[i].0, need.columns.size()), max(worst[i].1, need.rows.size()))
       }

@@ -2,7 +2,7 @@
 // may be cut short, and is then the mean of the pixels that it has.
 import ./box
 import ./divisor { Divisor }
-import ./geometry { Channels, Reach, Region, Shape, Span }
+import ./geometry { Channels, Patch, Reach, Shape, Span }
 import ./view { View }
 
 // This is the largest square that a Divisor takes.
@@ -38,7 +38,7 @@ pub fn shrink_row(
 
   channels = source.shape.channels
   needed =
-    footprint(factor).region(Region { columns, rows: Span { start: y, end: y + 1 } }, source.shape)
+    footprint(factor).patch(Patch { columns, rows: Span { start: y, end: y + 1 } }, source.shape)
   full_blocks = needed.columns.size() / factor
   full = Span { ..needed.columns, end: needed.columns.start + full_blocks * factor }
   rest = Span { ..needed.columns, start: full.end }
@@ -50,7 +50,7 @@ pub fn shrink_row(
   } else {
     write_block_means(
       source,
-      Region { ..needed, columns: full },
+      Patch { ..needed, columns: full },
       factor,
       edit row[..split],
       edit line,
@@ -61,7 +61,7 @@ pub fn shrink_row(
     prove row.size - split == channels
     write_block_means(
       source,
-      Region { ..needed, columns: rest },
+      Patch { ..needed, columns: rest },
       rest.size(),
       edit row[split..],
       edit line,
@@ -69,26 +69,26 @@ pub fn shrink_row(
   }
 }
 
-// Cuts a region into blocks that are `width` wide and as high as it is.
+// Cuts a patch into blocks that are `width` wide and as high as it is.
 fn write_block_means(
   source: View,
-  region: Region,
+  patch: Patch,
   width: Factor,
   edit means: [u8],
   edit line: [u32],
 ) {
   proved require source.is_sound()
-    and source.region.covers(region)
-    and 1 <= region.rows.size() <= max_factor
-  proved require means.size * width == region.columns.size() * source.shape.channels
+    and source.patch.covers(patch)
+    and 1 <= patch.rows.size() <= max_factor
+  proved require means.size * width == patch.columns.size() * source.shape.channels
   proved require line.size >= means.size * width + means.size
   claim never panics
 
-  split = region.columns.size() * source.shape.channels
+  split = patch.columns.size() * source.shape.channels
   end = split + means.size
   line[..split].fill(0)
-  for y in region.rows.start..region.rows.end {
-    box.add_row(source.row(region.columns, y), edit line[..split])
+  for y in patch.rows.start..patch.rows.end {
+    box.add_row(source.row(patch.columns, y), edit line[..split])
   }
 
   match source.shape.channels {
@@ -98,7 +98,7 @@ fn write_block_means(
     else => add_across<4>(line[..split], width, edit line[split..end])
   }
 
-  Divisor(width * region.rows.size()).write_means(line[split..end], edit means)
+  Divisor(width * patch.rows.size()).write_means(line[split..end], edit means)
 }
 
 // A block's sum is at most 2,048 * 2,048 * 255, so it never wraps.

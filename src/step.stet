@@ -1,6 +1,6 @@
 // The steps of a pass, and what has to be true of them for a run to be safe.
 import ./filter { Filter }
-import ./geometry { Reach, Region, Shape }
+import ./geometry { Patch, Reach, Shape }
 import ./graph { Stage }
 import ./job { Job }
 
@@ -21,10 +21,10 @@ pub data Step {
 
 // Returns what the step makes for a tile. A reach can take in more than the job needs, as where
 // it's whole, and the job's inputs may not cover that.
-pub fn Step.region(self, tile: Region, job: Job) -> Region {
+pub fn Step.patch(self, tile: Patch, job: Job) -> Patch {
   proved require job.has_need(@stage, @shape)
 
-  @reach.region(tile, @shape).cut_to(job.need(@stage, @shape))
+  @reach.patch(tile, @shape).cut_to(job.need(@stage, @shape))
 }
 
 // What a tile needs of the step's sources.
@@ -65,7 +65,7 @@ pub spec fn can_do(steps: [Step], job: Job) -> Bool {
       and job.need(step.stage, step.shape).fits_in(step.largest)
       and every source in step.sources {
         source.is_needed(
-          step.filter.footprint().region(job.need(step.stage, step.shape), source.shape),
+          step.filter.footprint().patch(job.need(step.stage, step.shape), source.shape),
           steps,
           job,
         )
@@ -73,7 +73,7 @@ pub spec fn can_do(steps: [Step], job: Job) -> Bool {
   }
 }
 
-spec fn Source.is_needed(self, part: Region, steps: [Step], job: Job) -> Bool {
+spec fn Source.is_needed(self, part: Patch, steps: [Step], job: Job) -> Bool {
   opaque
 
   job.needs_all_of(@stage, @shape, part) and match @place {

@@ -1,6 +1,6 @@
 // Chooses a pass's tile size, thread count and method.
 import ./estimate { Band }
-import ./geometry { Region, Side }
+import ./geometry { Patch, Side }
 import ./memory
 import ./pass { Pass }
 import ./stream/ring { batch_rows }
@@ -47,7 +47,7 @@ fn methods_for(pass: Pass) -> [Method] {
 // for any that would take longer than `to_beat`, so if they all would, it returns any that fits.
 pub fn choose(
   pass: Pass,
-  need: Region,
+  need: Patch,
   room: Int,
   max_threads: Side,
   fixed: TileSize?,
@@ -93,7 +93,7 @@ fn could_beat(band: Band, bytes: Int, time: F64) -> Bool {
 }
 
 // Cuts a whole band into tiles that fit, and returns the quickest if they beat `to_beat`.
-fn quickest_tiles(pass: Pass, need: Region, room: Int, whole: Tiling, to_beat: F64) -> Choice? {
+fn quickest_tiles(pass: Pass, need: Patch, room: Int, whole: Tiling, to_beat: F64) -> Choice? {
   claim if result is some(choice) { choice.bytes <= room and choice.is_counted(pass) }
   claim if result is some(choice) { choice.tiling.threads == whole.threads }
 
@@ -179,7 +179,7 @@ fn fitted(pass: Pass, width: Int, height: Int, threads: Side, method: Method) ->
 }
 
 // Returns none if the tiling doesn't fit.
-fn rate(pass: Pass, need: Region, tiling: Tiling, room: Int) -> Choice? {
+fn rate(pass: Pass, need: Patch, tiling: Tiling, room: Int) -> Choice? {
   claim (result is not none) == (tiling.threads * memory.thread_bytes(pass, tiling) <= room)
   claim if result is some(choice) {
     choice.is_counted(pass) and choice.tiling == tiling and choice.bytes <= room

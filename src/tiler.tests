@@ -13,7 +13,7 @@ fn blurs(count: Int, radius: Int, height: Int = 6000) -> Pass {
 }
 
 fn choice_for(pass: Pass, room: Int, threads: Side, fixed: TileSize?) -> Choice? {
-  choose(pass, Region.whole(pass.shape), room, threads, fixed)
+  choose(pass, Patch.whole(pass.shape), room, threads, fixed)
 }
 
 test "with room to spare, tiles are wide and stay in the cache, and every thread is used" {
@@ -55,7 +55,7 @@ test "more threads never take less memory than one" (threads: Side, fixed: TileS
   for method in Method.all {
     expect rate(
       pass,
-      Region.whole(pass.shape),
+      Patch.whole(pass.shape),
       smallest(pass, threads, fixed, method),
       least_by(pass, fixed, method) - 1,
     ) is none

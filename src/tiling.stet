@@ -1,5 +1,5 @@
 // How a pass is cut into tiles, and by which method they're made. tiler.stet chooses that.
-import ./geometry { Region, Shape, Side }
+import ./geometry { Patch, Shape, Side }
 import ./pass { Pass }
 import ./stream/pipeline { Capacity, Pipeline }
 
@@ -16,13 +16,13 @@ pub data TileSize { width: Side, height: Side }
 // A pass's picture is cut into a band of rows for each thread, and each band into tiles.
 pub data Tiling { width: Side, height: Side, threads: Side, method: Method = :buffered }
 
-pub spec fn Tiling.takes(self, tile: Region, shape: Shape) -> Bool {
+pub spec fn Tiling.takes(self, tile: Patch, shape: Shape) -> Bool {
   tile.is_part_of(shape) and tile.columns.size() <= @width and tile.rows.size() <= @height
 }
 
-// A region may be smaller than the tile that was planned.
-pub fn Tiling.cut_to(self, region: Shape) -> Tiling {
-  Tiling { ..self, width: min(@width, region.width), height: min(@height, region.height) }
+// A region may need less of a pass than the tile that was planned.
+pub fn Tiling.cut_to(self, target: Shape) -> Tiling {
+  Tiling { ..self, width: min(@width, target.width), height: min(@height, target.height) }
 }
 
 // Returns the pipeline that the pass's tiles stream through, or none if they're buffered. A pass

@@ -2,7 +2,7 @@
 part proofs/stepwise
 
 import ../filter { LineSizes, Lines }
-import ../geometry { Region, Shape }
+import ../geometry { Patch, Shape }
 import ../job { Job }
 import ../pass { Pass, Pictures, sources_cover_every_step, step_stays_in_its_need }
 import ../step { Source, Step, can_do }
@@ -44,7 +44,7 @@ pub fn BufferedScratch.new(sizes: BufferSizes) -> BufferedScratch {
 pub fn buffer_tile(
   pass: Pass,
   tiling: Tiling,
-  tile: Region,
+  tile: Patch,
   pictures: Pictures,
   target: Shape,
   edit scratch: BufferedScratch,
@@ -81,25 +81,25 @@ pub fn buffer_tile(
 }
 
 // How many samples the step makes for this tile, and the lines that it needs to.
-spec fn samples_for(step: Step, tile: Region, job: Job) -> Int {
+spec fn samples_for(step: Step, tile: Patch, job: Job) -> Int {
   opaque
 
   require job.has_need(step.stage, step.shape)
 
-  region = step.region(tile, job)
-  region.rows.size() * (region.columns.size() * step.shape.channels)
+  patch = step.patch(tile, job)
+  patch.rows.size() * (patch.columns.size() * step.shape.channels)
 }
 
-spec fn lines_for(step: Step, tile: Region, job: Job) -> LineSizes {
+spec fn lines_for(step: Step, tile: Patch, job: Job) -> LineSizes {
   require step.sources.size > 0, job.has_need(step.stage, step.shape)
 
-  step.filter.line_sizes(step.region(tile, job).columns.size(), step.sources[0].shape)
+  step.filter.line_sizes(step.patch(tile, job).columns.size(), step.sources[0].shape)
 }
 
 fn run_step(
   pass: Pass,
   at: Size,
-  tile: Region,
+  tile: Patch,
   pictures: Pictures,
   buffers: [List<u8>],
   target: Shape,
@@ -123,18 +123,18 @@ fn run_step(
   claim never panics
 
   step = pass.steps[at]
-  region = step.region(tile, pictures.job)
-  row_size = region.columns.size() * step.shape.channels
+  patch = step.patch(tile, pictures.job)
+  row_size = patch.columns.size() * step.shape.channels
   stride = if at == pass.buffers.size { target.row_size() } else { row_size }
-  prove if at == pass.buffers.size { region == tile }
+  prove if at == pass.buffers.size { patch == tile }
 
   // For a filter with one source, these are the same.
   first = view_of(pass, at, step.sources[0], tile, pictures, buffers)
   last = view_of(pass, at, step.sources[step.sources.size - 1], tile, pictures, buffers)
-  step.filter.apply([first, last], Layout { region, row_size, stride }, edit out, edit lines)
+  step.filter.apply([first, last], Layout { patch, row_size, stride }, edit out, edit lines)
 }
 
-spec fn is_held(pass: Pass, source: Source, tile: Region, job: Job, buffers: [List<u8>]) -> Bool {
+spec fn is_held(pass: Pass, source: Source, tile: Patch, job: Job, buffers: [List<u8>]) -> Bool {
   require can_do(pass.steps, job)
 
   :step(writer) = source.place else return true
@@ -147,7 +147,7 @@ fn view_of(
   pass: Pass,
   reader: Size,
   source: Source,
-  tile: Region,
+  tile: Patch,
   pictures: Pictures,
   buffers: [List<u8>],
 ) -> View {
@@ -155,20 +155,20 @@ fn view_of(
   proved require reader < pass.steps.size and pass.steps[reader].sources.has(source)
   proved require is_held(pass, source, tile, pictures.job, buffers)
   spec step = pass.steps[reader]
-  claim result.serves(step.filter.footprint(), step.region(tile, pictures.job))
+  claim result.serves(step.filter.footprint(), step.patch(tile, pictures.job))
   claim result.shape == source.shape and source.shape.channels == step.shape.channels
   claim never panics
 
   shape = source.shape
   proof sources_cover_every_step(pass, pictures, tile, reader, source)
-  spec needed = step.filter.footprint().region(step.region(tile, pictures.job), shape)
+  spec needed = step.filter.footprint().patch(step.patch(tile, pictures.job), shape)
   prove step.filter.footprint().connects(step.shape, shape)
   match source.place {
     :input(_) | :stored(_) => pictures.view(source.place, shape, proof_only(needed))
     :step(at) => View {
       samples: buffers[pass.buffers[at]],
       shape,
-      region: pass.steps[at].region(tile, pictures.job),
+      patch: pass.steps[at].patch(tile, pictures.job),
     }
   }
 }

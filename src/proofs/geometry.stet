@@ -39,11 +39,11 @@ pub proof fn halo_covers_the_footprint(
 }
 
 // The same for a tile of the `last` picture, with a filter that makes `middle` from `first`.
-pub proof fn halo_covers_the_region(
+pub proof fn halo_covers_the_patch(
   reach: Reach,
   footprint: Reach,
   made: Reach,
-  tile: Region,
+  tile: Patch,
   last: Shape,
   middle: Shape,
   first: Shape,
@@ -51,7 +51,7 @@ pub proof fn halo_covers_the_region(
   require tile.is_part_of(last),
     reach.connects(last, middle),
     made.includes(reach.through(footprint))
-  claim made.region(tile, first).covers(footprint.region(reach.region(tile, middle), first))
+  claim made.patch(tile, first).covers(footprint.patch(reach.patch(tile, middle), first))
 
   // The two axes are alike.
   halo_covers_the_footprint(reach, footprint, :across, tile.columns, middle.width, first.width)
@@ -63,17 +63,17 @@ pub proof fn halo_covers_the_region(
 // That still holds once each part is cut to what's needed of its picture.
 pub proof fn cutting_keeps_the_cover(
   footprint: Reach,
-  part: Region,
-  need: Region,
-  made: Region,
-  source_need: Region,
+  part: Patch,
+  need: Patch,
+  made: Patch,
+  source_need: Patch,
   shape: Shape,
   source: Shape,
 ) {
   require footprint.connects(shape, source), part.cut_to(need).is_part_of(shape)
-  require made.covers(footprint.region(part, source))
-  require source_need.is_part_of(source), source_need.covers(footprint.region(need, source))
-  claim made.cut_to(source_need).covers(footprint.region(part.cut_to(need), source))
+  require made.covers(footprint.patch(part, source))
+  require source_need.is_part_of(source), source_need.covers(footprint.patch(need, source))
+  claim made.cut_to(source_need).covers(footprint.patch(part.cut_to(need), source))
   claim made.cut_to(source_need).is_part_of(source)
 
   more_needs_more(footprint, part, part.cut_to(need), source)
@@ -92,14 +92,14 @@ pub proof fn included_reach_is_covered(
   claim wider.span(axis, tile, side).covers(reach.span(axis, tile, side))
 }
 
-pub proof fn more_needs_more(reach: Reach, larger: Region, smaller: Region, shape: Shape) {
+pub proof fn more_needs_more(reach: Reach, larger: Patch, smaller: Patch, shape: Shape) {
   require larger.covers(smaller)
-  claim reach.region(larger, shape).covers(reach.region(smaller, shape))
+  claim reach.patch(larger, shape).covers(reach.patch(smaller, shape))
 }
 
-pub proof fn tile_needs_a_part(reach: Reach, tile: Region, later: Shape, earlier: Shape) {
+pub proof fn tile_needs_a_part(reach: Reach, tile: Patch, later: Shape, earlier: Shape) {
   require tile.is_part_of(later), reach.connects(later, earlier)
-  claim reach.region(tile, earlier).is_part_of(earlier)
+  claim reach.patch(tile, earlier).is_part_of(earlier)
 }
 
 pub proof fn connections_chain(

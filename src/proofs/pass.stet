@@ -7,27 +7,27 @@ pub proof fn suitable_job_can_be_done(steps: [Step], stages: [Stage], job: Job) 
 }
 
 // If a step makes anything for a tile, a reach that includes its own gives all that it reads.
-proof fn need_passes_on(pass: Pass, job: Job, tile: Region, at: Int, source: Source, reach: Reach) {
+proof fn need_passes_on(pass: Pass, job: Job, tile: Patch, at: Int, source: Source, reach: Reach) {
   require pass.has_tile(tile, job), 0 <= at < pass.steps.size, pass.steps[at].sources.has(source)
 
   spec step = pass.steps[at]
 
-  require step.region(tile, job).is_part_of(step.shape), reach.includes(step.source_reach())
+  require step.patch(tile, job).is_part_of(step.shape), reach.includes(step.source_reach())
 
   claim job.has_need(source.stage, source.shape)
-  spec made = reach.region(tile, source.shape).cut_to(job.need(source.stage, source.shape))
-  claim made.covers(step.filter.footprint().region(step.region(tile, job), source.shape))
+  spec made = reach.patch(tile, source.shape).cut_to(job.need(source.stage, source.shape))
+  claim made.covers(step.filter.footprint().patch(step.patch(tile, job), source.shape))
   claim made.is_part_of(source.shape)
 
   spec footprint = step.filter.footprint()
-  geometry.halo_covers_the_region(
+  geometry.halo_covers_the_patch(
     step.reach, footprint, reach, tile, pass.shape, step.shape, source.shape,
   )
   geometry.cutting_keeps_the_cover(
     footprint,
-    step.reach.region(tile, step.shape),
+    step.reach.patch(tile, step.shape),
     job.need(step.stage, step.shape),
-    reach.region(tile, source.shape),
+    reach.patch(tile, source.shape),
     job.need(source.stage, source.shape),
     step.shape,
     source.shape,
@@ -35,13 +35,13 @@ proof fn need_passes_on(pass: Pass, job: Job, tile: Region, at: Int, source: Sou
 }
 
 // Each step makes something for every tile, and nothing that the job doesn't need.
-pub proof fn step_stays_in_its_need(pass: Pass, job: Job, tile: Region, at: Int) {
+pub proof fn step_stays_in_its_need(pass: Pass, job: Job, tile: Patch, at: Int) {
   require pass.has_tile(tile, job), 0 <= at < pass.steps.size
   decreases pass.steps.size - at
 
   spec step = pass.steps[at]
-  claim job.needs_all_of(step.stage, step.shape, step.region(tile, job))
-  claim step.region(tile, job).is_part_of(step.shape)
+  claim job.needs_all_of(step.stage, step.shape, step.patch(tile, job))
+  claim step.patch(tile, job).is_part_of(step.shape)
 
   if at < pass.steps.size - 1 and not step.reach.is_whole() {
     if pass.steps.find_where(other => other.sets_reach(at, step.reach)) is some(reader) {
@@ -56,7 +56,7 @@ pub proof fn step_stays_in_its_need(pass: Pass, job: Job, tile: Region, at: Int)
 pub proof fn sources_cover_every_step(
   pass: Pass,
   pictures: Pictures,
-  tile: Region,
+  tile: Patch,
   at: Size,
   source: Source,
 ) {
@@ -64,10 +64,10 @@ pub proof fn sources_cover_every_step(
   require at < pass.steps.size, pass.steps[at].sources.has(source)
 
   spec (step, job) = (pass.steps[at], pictures.job)
-  spec needed = step.filter.footprint().region(step.region(tile, job), source.shape)
-  claim step.region(tile, job).is_part_of(step.shape)
+  spec needed = step.filter.footprint().patch(step.patch(tile, job), source.shape)
+  claim step.patch(tile, job).is_part_of(step.shape)
   claim if source.place is :step(writer) {
-    pass.steps[writer].region(tile, job).covers(needed)
+    pass.steps[writer].patch(tile, job).covers(needed)
   } else {
     pictures.has(source.place, source.shape, needed)
   }
@@ -83,14 +83,14 @@ pub proof fn sources_cover_every_step(
 }
 
 // The same for a streamed tile.
-pub proof fn pictures_cover_every_fetch(pass: Pass, pictures: Pictures, tile: Region) {
+pub proof fn pictures_cover_every_fetch(pass: Pass, pictures: Pictures, tile: Patch) {
   require pictures.feed(pass.steps), pass.has_tile(tile, pictures.job)
 
   spec job = pictures.job
   claim if pass.pipeline is some(pipeline) {
     pipeline.has_parts(tile, job) and every station in pipeline.stations {
       if station.work is :fetch(place) {
-        pictures.has(place, station.shape, station.region(tile, job))
+        pictures.has(place, station.shape, station.patch(tile, job))
       }
     }
   }
@@ -99,7 +99,7 @@ pub proof fn pictures_cover_every_fetch(pass: Pass, pictures: Pictures, tile: Re
     prove every station in pipeline.stations {
       station.has_part(tile, job)
         and if station.work is :fetch(place) {
-          pictures.has(place, station.shape, station.region(tile, job))
+          pictures.has(place, station.shape, station.patch(tile, job))
         } else {
           true
         }
@@ -111,14 +111,14 @@ pub proof fn pictures_cover_every_fetch(pass: Pass, pictures: Pictures, tile: Re
   }
 }
 
-proof fn station_has_its_part(pass: Pass, pictures: Pictures, tile: Region, station: Station) {
+proof fn station_has_its_part(pass: Pass, pictures: Pictures, tile: Patch, station: Station) {
   require pictures.feed(pass.steps), pass.has_tile(tile, pictures.job)
   require any step in pass.steps { station.works_for(step) }
 
   spec job = pictures.job
   claim station.has_part(tile, job)
   claim if station.work is :fetch(place) {
-    pictures.has(place, station.shape, station.region(tile, job))
+    pictures.has(place, station.shape, station.patch(tile, job))
   }
 
   if pass.steps.find_where(step => station.works_for(step)) is some(at) {

@@ -27,7 +27,7 @@ spec fn Spread.bounds_span(self, axis: Axis, span: Span, need: Span) -> Bool {
       and need.end <= span.end * @most_scale + @shift.along(axis).end + @halo)
 }
 
-spec fn Spread.bounds(self, region: Region, need: Region) -> Bool {
+spec fn Spread.bounds(self, region: Patch, need: Patch) -> Bool {
   @bounds_span(:across, region.columns, need.columns)
     and @bounds_span(:down, region.rows, need.rows)
 }
@@ -51,9 +51,9 @@ proof fn bound_passes_on(
 proof fn reading_is_bounded(
   stages: [Stage],
   spreads: [Spread],
-  region: Region,
+  region: Patch,
   reader: Int,
-  need: Region,
+  need: Patch,
   index: Int,
 ) {
   require is_well_formed(stages), are_spreads(spreads, stages), 0 <= index < reader < stages.size
@@ -85,7 +85,7 @@ proof fn reading_is_bounded(
 }
 
 // Each edge of a need comes from a reader, whose own need is already known to be bounded.
-proof fn needs_are_bounded(stages: [Stage], spreads: [Spread], needed: [Region], first: Int) {
+proof fn needs_are_bounded(stages: [Stage], spreads: [Spread], needed: [Patch], first: Int) {
   require is_well_formed(stages), are_spreads(spreads, stages), 0 <= first < stages.size
   require are_enough(needed, stages), are_least(needed, stages)
   decreases stages.size - first
@@ -110,7 +110,7 @@ proof fn needs_are_bounded(stages: [Stage], spreads: [Spread], needed: [Region],
 }
 
 // Less of the output needs no more of any stage.
-proof fn needs_are_nested(stages: [Stage], most: [Region], needed: [Region], first: Int) {
+proof fn needs_are_nested(stages: [Stage], most: [Patch], needed: [Patch], first: Int) {
   require is_well_formed(stages), 0 <= first < stages.size
   require are_enough(most, stages), are_least(needed, stages)
   require most[stages.size - 1].covers(needed[stages.size - 1])
@@ -144,7 +144,7 @@ proof fn needs_are_nested(stages: [Stage], most: [Region], needed: [Region], fir
   }
 }
 
-spec fn Spread.bounds_edge(self, region: Region, edge: Int, position: Int) -> Bool {
+spec fn Spread.bounds_edge(self, region: Patch, edge: Int, position: Int) -> Bool {
   shift = edge_of(@shift, edge)
   @halo == max_side
     or if edge == 0 or edge == 2 {
@@ -156,8 +156,8 @@ spec fn Spread.bounds_edge(self, region: Region, edge: Int, position: Int) -> Bo
 
 proof fn bounded_need_fits(
   spread: Spread,
-  region: Region,
-  need: Region,
+  region: Patch,
+  need: Patch,
   largest: Shape,
   output: Shape,
   shape: Shape,

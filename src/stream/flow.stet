@@ -1,5 +1,5 @@
 // Streams one tile through a pipeline.
-import ../geometry { Channels, Position, Region, Shape, Side, Span }
+import ../geometry { Channels, Patch, Position, Shape, Side, Span }
 import ../pass { Pictures }
 import ../view { View }
 import ./blur_rows
@@ -82,7 +82,7 @@ pub fn StreamedScratch.new(pipeline: Pipeline, capacity: Capacity) -> StreamedSc
     prove size + station.ring(capacity).end
       <= pipeline.stations.sum(other => Int(other.ring(capacity).end))
     ring = station.ring(capacity).moved(size)
-    progress.push(Progress { ring, region: Region.whole(station.shape) })
+    progress.push(Progress { ring, patch: Patch.whole(station.shape) })
     size = ring.end
   }
 
@@ -97,13 +97,13 @@ pub fn StreamedScratch.new(pipeline: Pipeline, capacity: Capacity) -> StreamedSc
   }
 }
 
-pub spec fn is_fed(pipeline: Pipeline, pictures: Pictures, tile: Region) -> Bool {
+pub spec fn is_fed(pipeline: Pipeline, pictures: Pictures, tile: Patch) -> Bool {
   pipeline.has_parts(tile, pictures.job) and every station in pipeline.stations {
-    can_fetch(station, station.region(tile, pictures.job), pictures)
+    can_fetch(station, station.patch(tile, pictures.job), pictures)
   }
 }
 
-spec fn can_fetch(station: Station, part: Region, pictures: Pictures) -> Bool {
+spec fn can_fetch(station: Station, part: Patch, pictures: Pictures) -> Bool {
   :fetch(place) = station.work else return true
   pictures.has(place, station.shape, part)
 }
@@ -111,7 +111,7 @@ spec fn can_fetch(station: Station, part: Region, pictures: Pictures) -> Bool {
 // `out` starts at the tile's first pixel, in a picture that has the shape `target`.
 pub fn stream_tile(
   pipeline: Pipeline,
-  tile: Region,
+  tile: Patch,
   pictures: Pictures,
   target: Shape,
   edit scratch: StreamedScratch,
@@ -135,7 +135,7 @@ pub fn stream_tile(
 // their turns less often.
 fn sweep(
   pipeline: Pipeline,
-  tile: Region,
+  tile: Patch,
   pictures: Pictures,
   target: Shape,
   edit scratch: StreamedScratch,
@@ -196,27 +196,27 @@ spec fn StreamedScratch.has_ring(self, station: Station, own: Progress) -> Bool 
 fn StreamedScratch.make_batch(edit self, pipeline: Pipeline, index: Size, pictures: Pictures) {
   proved require @suits(pipeline) and @channels.end <= pipeline.shape().channels
   proved require progress.can_make_batch(@progress, pipeline.stations, @capacity, index)
-  proved require can_fetch(pipeline.stations[0], @progress[0].region, pictures)
-  proved require can_fetch(pipeline.stations[index], @progress[index].region, pictures)
+  proved require can_fetch(pipeline.stations[0], @progress[0].patch, pictures)
+  proved require can_fetch(pipeline.stations[index], @progress[index].patch, pictures)
   claim never panics
 
   (station, own) = (pipeline.stations[index], @progress[index])
-  (columns, ring) = (own.region.columns, own.ring)
+  (columns, ring) = (own.patch.columns, own.ring)
   if station.work is :fetch(place) {
-    return @fetch(pictures.view(place, station.shape, proof_only(own.region)), station, own)
+    return @fetch(pictures.view(place, station.shape, proof_only(own.patch)), station, own)
   }
 
   var batch = Batch {
     y: own.y,
     width: columns.size(),
     pitch: ring.pitch,
-    is_first: own.y <= station.first_row(own.region.rows.start),
+    is_first: own.y <= station.first_row(own.patch.rows.start),
     is_wanted: own.is_wanted(),
   }
 
   (first, last) = (station.links[0], station.links[station.links.size - 1])
   (from, other) = (@progress[first.index], @progress[last.index])
-  source_width = from.region.columns.end - first.column(columns.start)
+  source_width = from.patch.columns.end - first.column(columns.start)
   count = @channels.size()
   proof progress.needs_grow_with_width(station, batch.width, station.widest(@capacity))
   prove from.ring.end <= ring.start and other.ring.end <= ring.start
@@ -320,17 +320,17 @@ fn lookahead(
   plane_count: Channels,
   width: Side,
 ) -> Lookahead {
-  proved require can_fetch(pipeline.stations[0], first.region, pictures)
-  proved require first.region.is_part_of(pipeline.stations[0].shape)
+  proved require can_fetch(pipeline.stations[0], first.patch, pictures)
+  proved require first.patch.is_part_of(pipeline.stations[0].shape)
     and 0 <= part < pipeline.shares * plane_count
   claim never panics
 
-  (station, columns) = (pipeline.stations[0], first.region.columns)
+  (station, columns) = (pipeline.stations[0], first.patch.columns)
   :fetch(place) = station.work else panic("the first station has nothing to read but a picture")
   if first.is_done() { return Lookahead {} }
   size = (columns.size() * station.shape.channels).ceil_div(pipeline.shares * plane_count)
-  picture = pictures.view(place, station.shape, proof_only(first.region))
-  row = picture.starting_at(columns, max(first.y, first.region.rows.start))
+  picture = pictures.view(place, station.shape, proof_only(first.patch))
+  row = picture.starting_at(columns, max(first.y, first.patch.rows.start))
   Lookahead {
     samples: row[min(part * size, row.size)..],
     stride: picture.stride(),
@@ -342,13 +342,13 @@ fn StreamedScratch.fetch(edit self, picture: View, station: Station, own: Progre
   proved require @has_ring(station, own) and own.is_wanted()
   proved require picture.is_sound()
     and picture.shape == station.shape
-    and picture.region.covers(own.region)
+    and picture.patch.covers(own.patch)
   claim never panics
 
   (shape, rows) = (station.shape, own.batch_span())
   for y in rows.start..rows.end {
     edit row = @samples[own.row_offset(0, y - own.y)..]
-    pixels = picture.row(own.region.columns, y)
+    pixels = picture.row(own.patch.columns, y)
     if @channels.size() == shape.channels {
       planes.split(pixels, shape.channels, edit row, own.ring.plane_size())
     } else {
@@ -362,7 +362,7 @@ fn StreamedScratch.repeat_edges(edit self, station: Station, own: Progress) {
   proved require @has_ring(station, own)
   claim never panics
 
-  (columns, margin) = (own.region.columns, station.margin)
+  (columns, margin) = (own.patch.columns, station.margin)
   if columns.start > 0 and columns.end < station.shape.width { return }
   for plane in 0..@channels.size() {
     for i in 0..batch_rows {
@@ -378,14 +378,14 @@ fn StreamedScratch.repeat_edges(edit self, station: Station, own: Progress) {
 fn StreamedScratch.deliver(self, station: Station, own: Progress, target: Shape, edit out: [u8]) {
   proved require @has_ring(station, own)
     and own.is_wanted()
-    and out.size >= own.region.stretch(target)
+    and out.size >= own.patch.stretch(target)
     and target.channels == station.shape.channels
   claim never panics
 
   (shape, rows) = (station.shape, own.batch_span())
   for y in rows.start..rows.end {
-    start = (y - own.region.rows.start) * target.row_size()
-    edit pixels = out[start..start + own.region.columns.size() * shape.channels]
+    start = (y - own.patch.rows.start) * target.row_size()
+    edit pixels = out[start..start + own.patch.columns.size() * shape.channels]
     row = @samples[own.row_offset(0, y - own.y)..]
     if @channels.size() == shape.channels {
       planes.join(row, own.ring.plane_size(), shape.channels, edit pixels)

@@ -30,7 +30,7 @@ fn streamed(graph: Graph, output: Node, inputs: [[u8]], capacity: Capacity) -> L
   var out = List.filled(shape.sample_count(), u8(77))
   for y in 0..shape.height by height {
     for x in 0..shape.width by width {
-      tile = Region {
+      tile = Patch {
         columns: Span { start: x, end: min(x + width, shape.width) },
         rows: Span { start: y, end: min(y + height, shape.height) },
       }
@@ -133,7 +133,7 @@ test "a streamed box blur matches the plain one" (sample: Sample, size: u8) {
 fn buffered_box_blur(source: Picture, radius: Int) -> Picture {
   shape = Shape { width: source.width, height: source.height, channels: source.channels }
   layout = Layout {
-    region: Region.whole(shape),
+    patch: Patch.whole(shape),
     row_size: shape.row_size(),
     stride: shape.row_size(),
   }

@@ -5,7 +5,7 @@ part of pipeline
 // either all of them or one.
 pub data Capacity { width: Side, height: Side, planes: Channels }
 
-pub spec fn Capacity.takes(self, tile: Region, shape: Shape) -> Bool {
+pub spec fn Capacity.takes(self, tile: Patch, shape: Shape) -> Bool {
   tile.is_part_of(shape)
     and tile.columns.size() <= @width
     and tile.rows.size() <= @height

@@ -4,7 +4,7 @@ part layout, linking, proofs/layout, proofs/linking, proofs/pipeline
 
 import ../box { Radius }
 import ../crop { Crop }
-import ../geometry { Channels, Position, Reach, Region, Shape, Side }
+import ../geometry { Channels, Patch, Position, Reach, Shape, Side }
 import ../job { Job }
 import ../mixing { Percent }
 import ../shrink { Factor }
@@ -49,11 +49,11 @@ pub data Station {
   share: Size? = none,
 }
 
-// Returns what the station makes for a tile, as Step.region does.
-pub fn Station.region(self, tile: Region, job: Job) -> Region {
+// Returns what the station makes for a tile, as Step.patch does.
+pub fn Station.patch(self, tile: Patch, job: Job) -> Patch {
   proved require job.has_need(@stage, @shape)
 
-  @reach.region(tile, @shape).cut_to(job.need(@stage, @shape))
+  @reach.patch(tile, @shape).cut_to(job.need(@stage, @shape))
 }
 
 pub fn Station.source(self, place: Place) -> Source {
@@ -122,30 +122,30 @@ spec fn passes_needs(
   every job: Job {
     if can_do(steps, job) {
       reader < job.needs.size
-        and job.needs_all_of(source, shape, footprint.region(job.needs[reader], shape))
+        and job.needs_all_of(source, shape, footprint.patch(job.needs[reader], shape))
     }
   }
 }
 
 // Each station makes something, its sources make all that it reads, and the last makes the tile.
-pub spec fn Pipeline.has_parts(self, tile: Region, job: Job) -> Bool {
+pub spec fn Pipeline.has_parts(self, tile: Patch, job: Job) -> Bool {
   opaque
 
   (every station in @stations { station.has_part(tile, job) })
-    and @stations[@stations.size - 1].region(tile, job) == tile
+    and @stations[@stations.size - 1].patch(tile, job) == tile
     and every station in @stations {
       every link in station.links { @stations[link.index].covers(station, link, tile, job) }
     }
 }
 
-pub spec fn Station.has_part(self, tile: Region, job: Job) -> Bool {
-  job.has_need(@stage, @shape) and @region(tile, job).is_part_of(@shape)
+pub spec fn Station.has_part(self, tile: Patch, job: Job) -> Bool {
+  job.has_need(@stage, @shape) and @patch(tile, job).is_part_of(@shape)
 }
 
-pub spec fn Station.covers(self, reader: Station, link: Link, tile: Region, job: Job) -> Bool {
+pub spec fn Station.covers(self, reader: Station, link: Link, tile: Patch, job: Job) -> Bool {
   @has_part(tile, job)
     and reader.has_part(tile, job)
-    and @region(tile, job).covers(link.footprint.region(reader.region(tile, job), @shape))
+    and @patch(tile, job).covers(link.footprint.patch(reader.patch(tile, job), @shape))
 }
 
 // The stations can make any tile of a picture that has this shape.

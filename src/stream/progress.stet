@@ -2,7 +2,7 @@
 // always in its source's ring.
 part proofs/progress
 
-import ../geometry { Position, Region, Shape, Side, Span }
+import ../geometry { Patch, Position, Shape, Side, Span }
 import ../job { Job }
 import ./blocks { Offset }
 import ./box_rows
@@ -11,14 +11,14 @@ import ./ring { Window, batch_rows, overread }
 
 // A station's progress down the tile. Its next batch starts at row y, goes in that slot of its
 // ring, and is made once the tile's ticks times the station's scale reach `due`.
-pub data Progress { ring: Ring, region: Region, y: Int = 0, slot: Size = 0, due: Int = 0 }
+pub data Progress { ring: Ring, patch: Patch, y: Int = 0, slot: Size = 0, due: Int = 0 }
 
 // A Progress is 13 Ints.
 pub const progress_bytes = 104
 
-pub fn Progress.is_wanted(self) -> Bool { @y + batch_rows > @region.rows.start }
+pub fn Progress.is_wanted(self) -> Bool { @y + batch_rows > @patch.rows.start }
 
-pub fn Progress.is_done(self) -> Bool { @y >= @region.rows.end }
+pub fn Progress.is_done(self) -> Bool { @y >= @patch.rows.end }
 
 pub fn Progress.is_due(self, station: Station, tick: Int) -> Bool {
   @due <= i128(tick) * station.reach.scale and not @is_done()
@@ -54,13 +54,13 @@ pub spec fn Progress.has_plane(self, plane: Int) -> Bool {
 
 // The rows of the next batch that are part of the tile.
 pub fn Progress.batch_span(self) -> Span {
-  Span { start: max(@y, @region.rows.start), end: min(@y + batch_rows, @region.rows.end) }
+  Span { start: max(@y, @patch.rows.start), end: min(@y + batch_rows, @patch.rows.end) }
 }
 
 // The next batch has a row that's needed, or comes after one, and fits in the ring.
 pub spec fn Progress.is_started(self, station: Station) -> Bool {
-  @y + batch_rows > station.first_row(@region.rows.start)
-    and @y < @region.rows.end + batch_rows
+  @y + batch_rows > station.first_row(@patch.rows.start)
+    and @y < @patch.rows.end + batch_rows
     and @slot % batch_rows == 0
     and @slot + batch_rows <= @ring.slots
 }
@@ -69,15 +69,15 @@ pub spec fn Progress.is_started(self, station: Station) -> Bool {
 pub spec fn Progress.is_placed(self, station: Station, capacity: Capacity) -> Bool {
   @ring.suits(station, capacity)
     and @is_started(station)
-    and @region.is_part_of(station.shape)
-    and @region.columns.size() <= station.widest(capacity)
+    and @patch.is_part_of(station.shape)
+    and @patch.columns.size() <= station.widest(capacity)
     and every plane in 0..capacity.planes { @has_plane(plane) }
 }
 
 // `ticks_per_batch` is for the last station. Those before a shrink take fewer.
-pub data Timing { tile: Region, job: Job, ticks_per_batch: Side }
+pub data Timing { tile: Patch, job: Job, ticks_per_batch: Side }
 
-pub fn Timing.of(stations: [Station], tile: Region, job: Job) -> Timing {
+pub fn Timing.of(stations: [Station], tile: Patch, job: Job) -> Timing {
   claim result.tile == tile
     and identical(result.job, job)
     and every station in stations { station.reach.scale <= result.ticks_per_batch }
@@ -100,12 +100,12 @@ pub spec fn Timing.has_reached(self, own: Progress, station: Station, tick: Int)
 
   rows = own.y - @origin(station)
   @job.has_need(station.stage, station.shape)
-    and own.region == station.region(@tile, @job)
+    and own.patch == station.patch(@tile, @job)
     and own.is_started(station)
     and rows % batch_rows == 0
     and own.due == (rows / batch_rows + 1) * @ticks_per_batch
     and (own.is_done() or own.due > tick * station.reach.scale)
-    and (own.y <= station.first_row(own.region.rows.start)
+    and (own.y <= station.first_row(own.patch.rows.start)
       or own.due - @ticks_per_batch <= tick * station.reach.scale)
 }
 
@@ -148,11 +148,11 @@ pub fn Timing.start(self, pipeline: Pipeline, edit all: [Progress]) -> Int {
 spec fn Timing.is_at_top(self, own: Progress, station: Station) -> Bool {
   rows = own.y - @origin(station)
   @job.has_need(station.stage, station.shape)
-    and own.region == station.region(@tile, @job)
+    and own.patch == station.patch(@tile, @job)
     and own.is_started(station)
     and rows % batch_rows == 0
     and own.due == (rows / batch_rows + 1) * @ticks_per_batch
-    and own.y <= station.first_row(own.region.rows.start)
+    and own.y <= station.first_row(own.patch.rows.start)
 }
 
 fn Timing.at_top(self, station: Station, ring: Ring) -> Progress {
@@ -162,10 +162,10 @@ fn Timing.at_top(self, station: Station, ring: Ring) -> Progress {
   claim never panics
   claim result.ring == ring and @is_at_top(result, station)
 
-  region = station.region(@tile, @job)
+  patch = station.patch(@tile, @job)
   origin = @origin(station)
-  batches = (station.first_row(region.rows.start) - origin).floor_div(batch_rows)
-  Progress { ring, region, y: origin + batches * batch_rows, due: (batches + 1) * @ticks_per_batch }
+  batches = (station.first_row(patch.rows.start) - origin).floor_div(batch_rows)
+  Progress { ring, patch, y: origin + batches * batch_rows, due: (batches + 1) * @ticks_per_batch }
 }
 
 pub fn Progress.advanced(
@@ -191,7 +191,7 @@ pub fn Progress.advanced(
 
 // This row is in the ring, or if it's beyond the tile's rows, the nearest one is.
 spec fn Progress.holds(self, y: Int) -> Bool {
-  nearest = max(min(y, @region.rows.end - 1), @region.rows.start)
+  nearest = max(min(y, @patch.rows.end - 1), @patch.rows.start)
   @y - @ring.slots <= nearest < @y
 }
 
@@ -202,7 +202,7 @@ pub spec fn Progress.is_ready_for(self, reader: Progress, link: Link) -> Bool {
   is_read = reader.is_wanted() or halo > 0
   @y.abs() <= 2 * geometry.max_side
     and @slot < @ring.slots
-    and @region.rows.size() > 0
+    and @patch.rows.size() > 0
     and if is_read {
       @holds(reader.y * scale + link.oldest)
         and @holds((reader.y + batch_rows) * scale + link.footprint.lead() - 1)
@@ -213,19 +213,19 @@ pub spec fn Progress.is_ready_for(self, reader: Progress, link: Link) -> Bool {
 
 // How many of this station's columns a reader takes in, with those in the margins.
 pub spec fn Progress.width_for(self, reader: Progress, link: Link) -> Int {
-  (columns, scale) = (reader.region.columns, link.footprint.scale)
-  min(columns.size() * scale, @region.columns.end - link.column(columns.start))
+  (columns, scale) = (reader.patch.columns, link.footprint.scale)
+  min(columns.size() * scale, @patch.columns.end - link.column(columns.start))
     + 2 * link.footprint.halo
 }
 
 // Those columns are all in one of the ring's rows or its margins.
 pub spec fn Progress.has_columns_for(self, reader: Progress, link: Link) -> Bool {
-  columns = reader.region.columns
-  left = link.column(columns.start) - link.footprint.halo - @region.columns.start
+  columns = reader.patch.columns
+  left = link.column(columns.start) - link.footprint.halo - @patch.columns.start
   @ring.first + left >= @ring.start
     and left + @width_for(reader, link) <= @ring.pitch
     and columns.size() > 0
-    and link.column(columns.end - 1) < @region.columns.end
+    and link.column(columns.end - 1) < @patch.columns.end
 }
 
 // All that the station's next batch reads is there, and there's room for what it makes.
@@ -258,11 +258,11 @@ pub fn Progress.window(self, samples: [u8], plane: Int, link: Link, reader: Prog
     (reader.y + batch_rows) * link.footprint.scale + link.footprint.lead(),
   )
 
-  made = @region.rows
-  column = link.column(reader.region.columns.start) - link.footprint.halo
+  made = @patch.rows
+  column = link.column(reader.patch.columns.start) - link.footprint.halo
   Window {
     samples,
-    left: @ring.first + plane * @ring.plane_size() + column - @region.columns.start,
+    left: @ring.first + plane * @ring.plane_size() + column - @patch.columns.start,
     pitch: @ring.pitch,
     slots: @ring.slots,
     rows: Span { start: max(made.start, @y - @ring.slots), end: min(made.end, @y) },

@@ -36,7 +36,7 @@ proof fn rows_are_ready(
 
   spec (reader, maker) = (line.stations[index], line.stations[link.index])
   spec (scale, halo, lead) = (link.footprint.scale, link.footprint.halo, link.footprint.lead())
-  spec made = source.region.rows
+  spec made = source.patch.rows
   prove maker.covers(reader, link, timing.tile, timing.job)
   prove maker.keeps_for(reader.reach, link)
     and maker.serves(reader.reach, reader.shape, link.footprint)
@@ -44,7 +44,7 @@ proof fn rows_are_ready(
   prove maker.reach.lead() >= reader.reach.lead() * scale + lead
   prove source.ring.slots >= min(maker.kept_rows, made.size() + batch_rows)
   if own.is_wanted() or halo > 0 {
-    prove own.y + batch_rows + halo > max(own.region.rows.start - halo, 0)
+    prove own.y + batch_rows + halo > max(own.patch.rows.start - halo, 0)
       and (scale == 1 or own.is_wanted())
     prove (own.y + batch_rows) * scale + lead > made.start
 
@@ -98,11 +98,11 @@ pub proof fn due_batch_is_ready(
   require all[index].due <= tick * line.stations[index].reach.scale, not all[index].is_done()
   claim can_make_batch(all, line.stations, capacity, index)
   claim timing.tile.rows.start * line.stations[index].reach.scale <= geometry.max_side
-  claim if index == all.size - 1 { all[index].region == timing.tile }
+  claim if index == all.size - 1 { all[index].patch == timing.tile }
 
   prove every i, own in all {
     own.is_placed(line.stations[i], capacity)
-      and own.region == line.stations[i].region(timing.tile, timing.job)
+      and own.patch == line.stations[i].patch(timing.tile, timing.job)
   } by {
     part_is_placed(
       timing,
@@ -142,7 +142,7 @@ proof fn part_is_placed(
 ) {
   require timing.has_reached(own, station, tick), own.ring.suits(station, capacity)
   require capacity.takes(timing.tile, shape), station.has_part(timing.tile, timing.job)
-  claim own.is_placed(station, capacity) and own.region == station.region(timing.tile, timing.job)
+  claim own.is_placed(station, capacity) and own.patch == station.patch(timing.tile, timing.job)
 }
 
 proof fn columns_are_ready(
@@ -156,7 +156,7 @@ proof fn columns_are_ready(
   require own.is_placed(reader, capacity), source.is_placed(maker, capacity)
   require maker.serves(reader.reach, reader.shape, link.footprint),
     maker.keeps_for(reader.reach, link)
-  require source.region.covers(link.footprint.region(own.region, maker.shape))
+  require source.patch.covers(link.footprint.patch(own.patch, maker.shape))
   claim source.has_columns_for(own, link)
 }
 
