@@ -8,14 +8,7 @@ pub spec fn Crop.is_inside(self, source: Shape) -> Bool {
   @left + @width <= source.width and @top + @height <= source.height
 }
 
-pub fn Crop.footprint(self) -> Reach {
-  shift = Shift {
-    columns: Span { start: @left, end: @left },
-    rows: Span { start: @top, end: @top },
-  }
-
-  Reach { scale: 1, halo: 0, shift }
-}
+pub fn Crop.footprint(self) -> Reach { Reach { scale: 1, halo: 0, shift: Shift(@left, @top) } }
 
 // A part of a crop needs just that part of its source, moved by the crop's left and top.
 pub proof fn a_need_is_only_moved(area: Crop, part: Patch, source: Shape) {

@@ -96,10 +96,10 @@ inline fn Tile.part(self, reach: Reach, shape: Shape) -> Extent {
 inline fn Tile.length(self, reach: Reach, axis: Axis, own: F64, side: Int) -> F64 {
   (span, shift) = (@need.along(axis), reach.shift.along(axis))
   travel = (F64(span.size()) - own) * F64(reach.scale)
-  before = span.start * reach.scale + shift.start
-  after = side - span.end * reach.scale - shift.end
+  before = span.start * reach.scale + shift.least
+  after = side - span.end * reach.scale - shift.most
   own * F64(reach.scale)
-    + F64(shift.size())
+    + F64(shift.variation())
     + mean_halo(F64(reach.halo), F64(before), travel)
     + mean_halo(F64(reach.halo), F64(after), travel)
 }

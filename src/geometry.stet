@@ -86,11 +86,44 @@ internal fn Shape.cropped(self, patch: Patch) -> Shape {
   Shape { width: patch.columns.size(), height: patch.rows.size(), channels: @channels }
 }
 
-// How far crops move a picture's columns and rows. Readers can differ in that, so each span goes
-// from the least distance to the most.
-pub type Shift = Patch
+// How far crops move a picture along one axis. Its readers can differ in that.
+pub data Distances { least: Position, most: Position } where least <= most
 
-pub const no_shift = Shift { columns: Span { start: 0, end: 0 }, rows: Span { start: 0, end: 0 } }
+pub fn Distances.variation(self) -> Position { @most - @least }
+
+fn Distances.joined(self, other: Distances) -> Distances {
+  Distances { least: min(@least, other.least), most: max(@most, other.most) }
+}
+
+fn Distances.scaled(self, scale: Side, plus: Distances) -> Distances {
+  Distances {
+    least: min(@least * scale + plus.least, max_side),
+    most: min(@most * scale + plus.most, max_side),
+  }
+}
+
+pub data Shift { across: Distances, down: Distances }
+
+pub const no_shift = Shift(0, 0)
+
+pub fn Shift.new(left: Position, top: Position) -> Shift {
+  Shift { across: Distances { least: left, most: left }, down: Distances { least: top, most: top } }
+}
+
+pub fn Shift.along(self, axis: Axis) -> Distances {
+  if axis is :across { @across } else { @down }
+}
+
+pub fn Shift.joined(self, other: Shift) -> Shift {
+  Shift { across: @across.joined(other.across), down: @down.joined(other.down) }
+}
+
+pub spec fn Shift.includes(self, other: Shift) -> Bool {
+  @across.least <= other.across.least
+    and other.across.most <= @across.most
+    and @down.least <= other.down.least
+    and other.down.most <= @down.most
+}
 
 // Says which part of an earlier picture is needed to make a part of a later one. Positions are
 // multiplied by scale and moved by shift, and then halo more are added at each end.
@@ -109,8 +142,8 @@ pub fn Reach.span(self, axis: Axis, tile: Span, side: Side) -> Span {
   if @halo >= side { return Span { start: 0, end: side } }
   shift = @shift.along(axis)
   Span {
-    start: (tile.start * @scale + shift.start - @halo).clamp(0, side),
-    end: min(tile.end * @scale + shift.end + @halo, side),
+    start: (tile.start * @scale + shift.least - @halo).clamp(0, side),
+    end: min(tile.end * @scale + shift.most + @halo, side),
   }
 }
 
@@ -122,10 +155,10 @@ pub fn Reach.patch(self, tile: Patch, shape: Shape) -> Patch {
 }
 
 // How much longer than the scaled tile its span is, away from the picture's edges.
-pub fn Reach.overlap(self, axis: Axis) -> Int { @shift.along(axis).size() + 2 * @halo }
+pub fn Reach.overlap(self, axis: Axis) -> Int { @shift.along(axis).variation() + 2 * @halo }
 
 // How far below the scaled tile's last row the rows that it needs go.
-pub fn Reach.lead(self) -> Int { @shift.rows.end + @halo }
+pub fn Reach.lead(self) -> Int { @shift.down.most + @halo }
 
 // Returns the longest span that a tile of this length can need, wherever it is.
 pub fn Reach.extent(self, axis: Axis, tile_size: Position, side: Side) -> Position {
@@ -146,15 +179,8 @@ pub fn Reach.through(self, footprint: Reach) -> Reach {
 // Takes that step for just a shift, through this footprint.
 pub fn Reach.source_shift(self, shift: Shift) -> Shift {
   Shift {
-    columns: shift.columns.scaled(@scale, @shift.columns),
-    rows: shift.rows.scaled(@scale, @shift.rows),
-  }
-}
-
-fn Span.scaled(self, scale: Side, plus: Span) -> Span {
-  Span {
-    start: min(@start * scale + plus.start, max_side),
-    end: min(@end * scale + plus.end, max_side),
+    across: shift.across.scaled(@scale, @shift.across),
+    down: shift.down.scaled(@scale, @shift.down),
   }
 }
 
@@ -169,7 +195,7 @@ pub fn Reach.merged(self, other: Reach) -> Reach {
 }
 
 pub spec fn Reach.includes(self, other: Reach) -> Bool {
-  @is_whole() or (@scale == other.scale and @halo >= other.halo and @shift.covers(other.shift))
+  @is_whole() or (@scale == other.scale and @halo >= other.halo and @shift.includes(other.shift))
 }
 
 pub spec fn Reach.has_halo_of(self, other: Reach) -> Bool {
@@ -178,7 +204,7 @@ pub spec fn Reach.has_halo_of(self, other: Reach) -> Bool {
 
 // Every tile of the later picture starts inside the earlier one, and so needs some of it.
 pub spec fn Reach.connects(self, later: Shape, earlier: Shape) -> Bool {
-  (later.width - 1) * @scale + @shift.columns.end < earlier.width
-    and (later.height - 1) * @scale + @shift.rows.end < earlier.height
+  (later.width - 1) * @scale + @shift.across.most < earlier.width
+    and (later.height - 1) * @scale + @shift.down.most < earlier.height
     and later.channels == earlier.channels
 }

@@ -33,10 +33,7 @@ test "a span that's cut to another keeps just what they share" {
 }
 
 fn moved_by(left: Position, top: Position) -> Reach {
-  Reach {
-    ..same_pixels,
-    shift: Shift { columns: no_shift.columns.moved(left), rows: no_shift.rows.moved(top) },
-  }
+  Reach { ..same_pixels, shift: Shift(left, top) }
 }
 
 test "shifts add up on each axis, and a shrink multiplies those that come after it" {

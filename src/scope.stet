@@ -36,7 +36,7 @@ fn Spread.merged(self, other: Spread) -> Spread {
 // worst place is at the output's far end.
 fn Spread.extent(self, axis: Axis, length: Side, output_side: Side, side: Side) -> Side {
   drift = output_side * (@most_scale - @least_scale)
-  min(length * @least_scale + drift + @shift.along(axis).size() + 2 * @halo, side)
+  min(length * @least_scale + drift + @shift.along(axis).variation() + 2 * @halo, side)
 }
 
 // `shape` is that of all that the whole output needs of the stage.
@@ -52,7 +52,7 @@ spec fn Spread.includes(self, other: Spread) -> Bool {
   @least_scale <= other.least_scale
     and @most_scale >= other.most_scale
     and @halo >= other.halo
-    and @shift.covers(other.shift)
+    and @shift.includes(other.shift)
 }
 
 // Each stage's spread includes what comes to it through each of its readers.

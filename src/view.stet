@@ -22,9 +22,9 @@ pub spec fn View.serves(self, footprint: Reach, part: Patch) -> Bool {
   @is_sound()
     and @patch.covers(footprint.patch(part, @shape))
     and part.columns.size() > 0
-    and (part.columns.end - 1) * footprint.scale + footprint.shift.columns.end < @shape.width
+    and (part.columns.end - 1) * footprint.scale + footprint.shift.across.most < @shape.width
     and part.rows.size() > 0
-    and (part.rows.end - 1) * footprint.scale + footprint.shift.rows.end < @shape.height
+    and (part.rows.end - 1) * footprint.scale + footprint.shift.down.most < @shape.height
 }
 
 pub spec fn View.serves_row(self, footprint: Reach, columns: Span, y: Int) -> Bool {

@@ -14,7 +14,7 @@ pub proof fn halo_covers_the_footprint(
 
   // A crop leaves some of its source out, so there the tile has to start inside its result.
   require source_side <= side * footprint.scale
-    or tile.start * reach.scale + reach.shift.along(axis).end < side
+    or tile.start * reach.scale + reach.shift.along(axis).most < side
 
   spec made = reach.through(footprint).span(axis, tile, source_side)
   claim made.covers(footprint.span(axis, reach.span(axis, tile, side), source_side))
@@ -23,17 +23,17 @@ pub proof fn halo_covers_the_footprint(
     (reach.span(axis, tile, side), reach.shift.along(axis), footprint.scale)
   spec (through, own) = (reach.through(footprint), footprint.shift.along(axis))
   spec moved = through.shift.along(axis)
-  prove moved.start <= shift.start * scale + own.start
-  prove moved.end == min(shift.end * scale + own.end, max_side)
+  prove moved.least <= shift.least * scale + own.least
+  prove moved.most == min(shift.most * scale + own.most, max_side)
   if through.halo < source_side {
     // Each end of the part is scaled, and stopping at max_side moves neither of them inward.
-    prove part.start >= tile.start * reach.scale + shift.start - reach.halo
+    prove part.start >= tile.start * reach.scale + shift.least - reach.halo
     prove part.start * scale
-      >= tile.start * (reach.scale * scale) + shift.start * scale - reach.halo * scale
+      >= tile.start * (reach.scale * scale) + shift.least * scale - reach.halo * scale
     prove tile.start * through.scale <= tile.start * (reach.scale * scale)
-    prove part.end <= tile.end * reach.scale + shift.end + reach.halo
+    prove part.end <= tile.end * reach.scale + shift.most + reach.halo
     prove part.end * scale
-      <= tile.end * (reach.scale * scale) + shift.end * scale + reach.halo * scale
+      <= tile.end * (reach.scale * scale) + shift.most * scale + reach.halo * scale
     prove tile.end * through.scale >= min(tile.end * (reach.scale * scale), max_side)
   }
 }

@@ -23,8 +23,8 @@ proof fn narrowing_keeps_the_graph(
 
 spec fn Spread.bounds_span(self, axis: Axis, span: Span, need: Span) -> Bool {
   @halo == max_side
-    or (need.start >= span.start * @least_scale + @shift.along(axis).start - @halo
-      and need.end <= span.end * @most_scale + @shift.along(axis).end + @halo)
+    or (need.start >= span.start * @least_scale + @shift.along(axis).least - @halo
+      and need.end <= span.end * @most_scale + @shift.along(axis).most + @halo)
 }
 
 spec fn Spread.bounds(self, region: Patch, need: Patch) -> Bool {
@@ -41,7 +41,7 @@ proof fn bound_passes_on(
   need: Span,
   side: Side,
 ) {
-  require span.size() > 0, need.start * footprint.scale + footprint.shift.along(axis).end < side
+  require span.size() > 0, need.start * footprint.scale + footprint.shift.along(axis).most < side
   require own.bounds_span(axis, span, need), source.includes(own.through(footprint))
   claim source.bounds_span(axis, span, footprint.span(axis, need, side))
 
@@ -145,12 +145,12 @@ proof fn needs_are_nested(stages: [Stage], most: [Patch], needed: [Patch], first
 }
 
 spec fn Spread.bounds_edge(self, region: Patch, edge: Int, position: Int) -> Bool {
-  shift = edge_of(@shift, edge)
+  shift = if edge == 0 or edge == 1 { @shift.across } else { @shift.down }
   @halo == max_side
     or if edge == 0 or edge == 2 {
-      position >= edge_of(region, edge) * @least_scale + shift - @halo
+      position >= edge_of(region, edge) * @least_scale + shift.least - @halo
     } else {
-      position <= edge_of(region, edge) * @most_scale + shift + @halo
+      position <= edge_of(region, edge) * @most_scale + shift.most + @halo
     }
 }
 

@@ -28,7 +28,7 @@ pub type Work =
 pub data Link { index: Size, footprint: Reach = geometry.same_pixels, oldest: Int = 0 }
 
 // Where the reader's column x is in the source.
-pub fn Link.column(self, x: Position) -> Int { x * @footprint.scale + @footprint.shift.columns.end }
+pub fn Link.column(self, x: Position) -> Int { x * @footprint.scale + @footprint.shift.across.most }
 
 pub type RowCount = Size where it >= batch_rows
 
@@ -174,7 +174,7 @@ pub spec fn Station.has_its_links(self) -> Bool {
 pub spec fn Station.serves(self, reach: Reach, shape: Shape, footprint: Reach) -> Bool {
   @reach.scale == reach.scale * footprint.scale
     and @reach.halo >= reach.halo * footprint.scale + footprint.halo
-    and @reach.shift.covers(footprint.source_shift(reach.shift))
+    and @reach.shift.includes(footprint.source_shift(reach.shift))
     and footprint.connects(shape, @shape)
 }
 
