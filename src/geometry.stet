@@ -114,7 +114,7 @@ pub fn Shift.along(self, axis: Axis) -> Distances {
   if axis is :across { @across } else { @down }
 }
 
-pub fn Shift.joined(self, other: Shift) -> Shift {
+fn Shift.joined(self, other: Shift) -> Shift {
   Shift { across: @across.joined(other.across), down: @down.joined(other.down) }
 }
 
@@ -190,8 +190,16 @@ pub fn Reach.source_shift(self, shift: Shift) -> Shift {
 pub fn Reach.merged(self, other: Reach) -> Reach {
   claim result.includes(self) and result.includes(other)
 
-  if @scale != other.scale { return whole_picture }
-  Reach { scale: @scale, halo: max(@halo, other.halo), shift: @shift.joined(other.shift) }
+  if @scale == other.scale { @widened(other) } else { whole_picture }
+}
+
+// Takes the lesser scale, the wider halo and both shifts.
+pub fn Reach.widened(self, other: Reach) -> Reach {
+  Reach {
+    scale: min(@scale, other.scale),
+    halo: max(@halo, other.halo),
+    shift: @shift.joined(other.shift),
+  }
 }
 
 pub spec fn Reach.includes(self, other: Reach) -> Bool {

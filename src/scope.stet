@@ -1,63 +1,47 @@
 // Bounds how much of each stage a region can need, wherever in the output it is.
 part proofs/scope
 
-import ./geometry { Axis, Patch, Position, Reach, Shape, Shift, Side, Span, max_side }
+import ./geometry { Axis, Patch, Reach, Shape, Side, Span, max_side }
 import ./graph { Graph, Node, Stage, are_all_read, is_well_formed, takes_inputs }
 import ./needs { are_enough, are_least, edge_of, read_by }
 import ./order
 import ./problem { Problem }
 
-// It's like a Reach from the output, but the paths to a stage can have different scales. A region's
-// start is multiplied by the least of them, and its end by the most.
-data Spread { least_scale: Side, most_scale: Side, halo: Position, shift: Shift }
-  where least_scale <= most_scale
-
-const same_pixels = Spread { least_scale: 1, most_scale: 1, halo: 0, shift: geometry.no_shift }
+// A reach from the output, over paths whose scales can differ. `reach` has the least of those, and
+// a region's far end is multiplied by up to `most_scale`.
+data Spread { reach: Reach = geometry.same_pixels, most_scale: Side = 1 }
+  where reach.scale <= most_scale
 
 fn Spread.through(self, footprint: Reach) -> Spread {
   Spread {
-    least_scale: min(@least_scale * footprint.scale, max_side),
+    reach: @reach.through(footprint),
     most_scale: min(@most_scale * footprint.scale, max_side),
-    halo: min(@halo * footprint.scale + footprint.halo, max_side),
-    shift: footprint.source_shift(@shift),
   }
 }
 
-fn Spread.merged(self, other: Spread) -> Spread {
-  Spread {
-    least_scale: min(@least_scale, other.least_scale),
-    most_scale: max(@most_scale, other.most_scale),
-    halo: max(@halo, other.halo),
-    shift: @shift.joined(other.shift),
-  }
+fn Spread.widened(self, other: Spread) -> Spread {
+  Spread { reach: @reach.widened(other.reach), most_scale: max(@most_scale, other.most_scale) }
 }
 
-// Returns the longest span that a region of this length can need. Two scales drift apart, so the
-// worst place is at the output's far end.
-fn Spread.extent(self, axis: Axis, length: Side, output_side: Side, side: Side) -> Side {
-  drift = output_side * (@most_scale - @least_scale)
-  min(length * @least_scale + drift + @shift.along(axis).variation() + 2 * @halo, side)
-}
-
-// `shape` is that of all that the whole output needs of the stage.
+// Returns the most that a region of this size can need of a stage, of which the whole output needs
+// `shape`. Two scales drift apart, so the worst place is at the output's far corner.
 fn Spread.largest(self, region: Shape, output: Shape, shape: Shape) -> Shape {
-  Shape {
-    ..shape,
-    width: @extent(:across, region.width, output.width, shape.width),
-    height: @extent(:down, region.height, output.height, shape.height),
-  }
+  drift = @most_scale - @reach.scale
+  width = @reach.extent(:across, region.width, shape.width) + drift * output.width
+  height = @reach.extent(:down, region.height, shape.height) + drift * output.height
+  Shape { ..shape, width: min(width, shape.width), height: min(height, shape.height) }
 }
 
 spec fn Spread.includes(self, other: Spread) -> Bool {
-  @least_scale <= other.least_scale
+  @reach.scale <= other.reach.scale
     and @most_scale >= other.most_scale
-    and @halo >= other.halo
-    and @shift.includes(other.shift)
+    and @reach.halo >= other.reach.halo
+    and @reach.shift.includes(other.reach.shift)
 }
 
 // Each stage's spread includes what comes to it through each of its readers.
 spec fn are_spreads(spreads: [Spread], stages: [Stage]) -> Bool {
-  spreads.size == stages.size and spreads.last() == same_pixels and every index, stage in stages {
+  spreads.size == stages.size and spreads.last() == Spread {} and every index, stage in stages {
     if stage.origin is :filtered(filter) {
       every source in stage.sources {
         source < index and spreads[source].includes(spreads[index].through(filter.footprint()))
@@ -160,20 +144,20 @@ fn spreads_of(stages: [Stage]) -> List<Spread> {
   claim are_spreads(result, stages)
 
   var spreads = List<Spread?>.filled(stages.size, none)
-  spreads[stages.size - 1] = same_pixels
+  spreads[stages.size - 1] = Spread {}
   for index, stage in reverse stages {
     spread = spreads[index] else panic("a stage's readers come after it")
     :filtered(filter) = stage.origin else continue
     needed = spread.through(filter.footprint())
     for done, source in stage.sources {
-      invariant spreads.size == stages.size and spreads[stages.size - 1] == same_pixels
+      invariant spreads.size == stages.size and spreads[stages.size - 1] == Spread {}
       invariant every i in index + 1..stages.size {
         is_passed_on(spreads, stages[i], i, stages[i].sources.size)
       }
 
       invariant spreads[index] == spread and is_passed_on(spreads, stage, index, done)
 
-      spreads[source] = (spreads[source] else needed).merged(needed)
+      spreads[source] = (spreads[source] else needed).widened(needed)
     }
   }
 

@@ -22,9 +22,9 @@ proof fn narrowing_keeps_the_graph(
 }
 
 spec fn Spread.bounds_span(self, axis: Axis, span: Span, need: Span) -> Bool {
-  @halo == max_side
-    or (need.start >= span.start * @least_scale + @shift.along(axis).least - @halo
-      and need.end <= span.end * @most_scale + @shift.along(axis).most + @halo)
+  @reach.halo == max_side
+    or (need.start >= span.start * @reach.scale + @reach.shift.along(axis).least - @reach.halo
+      and need.end <= span.end * @most_scale + @reach.shift.along(axis).most + @reach.halo)
 }
 
 spec fn Spread.bounds(self, region: Patch, need: Patch) -> Bool {
@@ -145,12 +145,12 @@ proof fn needs_are_nested(stages: [Stage], most: [Patch], needed: [Patch], first
 }
 
 spec fn Spread.bounds_edge(self, region: Patch, edge: Int, position: Int) -> Bool {
-  shift = if edge == 0 or edge == 1 { @shift.across } else { @shift.down }
-  @halo == max_side
+  shift = if edge == 0 or edge == 1 { @reach.shift.across } else { @reach.shift.down }
+  @reach.halo == max_side
     or if edge == 0 or edge == 2 {
-      position >= edge_of(region, edge) * @least_scale + shift.least - @halo
+      position >= edge_of(region, edge) * @reach.scale + shift.least - @reach.halo
     } else {
-      position <= edge_of(region, edge) * @most_scale + shift.most + @halo
+      position <= edge_of(region, edge) * @most_scale + shift.most + @reach.halo
     }
 }
 
