@@ -2,27 +2,16 @@
 // its pixels or whether it fits.
 //
 // A larger limit gets another plan only if its estimate is lower, so the estimates have to hold for
-// tiny tiles and wide halos too. The numbers were fitted to runs on README.md's machine, and
-// bench/limits.stet checks the plans that they lead to by the clock.
+// tiny tiles and wide halos too. This file counts the work, and costs.stet has its prices.
+import ./costs
+import ./gaussian
 import ./geometry { Axis, Patch, Reach, Shape }
 import ./pass { Pass }
 import ./step { Step }
 import ./stream/box_rows
 import ./stream/pipeline { Station }
+import ./stream/shrink_rows
 import ./tiling { Tiling, band_height }
-
-// For each byte of an input, a stored stage or the output.
-const read_time = 0.03
-const write_time = 0.09
-
-// For each byte of fresh memory. These are a little high, so that memory isn't spent on a gain that
-// nobody would feel. If they were much higher, a slow plan could beat a quick one that stores.
-const scratch_byte_time = 1.0
-const stored_byte_time = 0.5
-
-// Scratch slows down as it outgrows a core's cache, and again beyond the one that the cores share.
-const own_cache_bytes = 768.0 * 1024.0
-const shared_cache_bytes = 16e6
 
 // What one thread does for its band. Neither `work` nor `samples` rises as the tile grows.
 pub type Band { tiling: Tiling, work: F64, samples: F64, row_waits: F64 }
@@ -35,7 +24,7 @@ pub fn Band.of(pass: Pass, need: Patch, tiling: Tiling) -> Band {
   channels = F64(pass.shape.channels)
   sweeps = if tiling.method is :by_channel { channels } else { 1.0 }
 
-  var work = sweeps * write_time * tile.width * tile.height * channels, pixels = 0.0
+  var work = sweeps * costs.written_byte * tile.width * tile.height * channels, pixels = 0.0
   if tiling.pipeline(pass) is some(pipeline) {
     for station in pipeline.stations {
       part = tile.part(station.reach, station.shape)
@@ -67,16 +56,21 @@ pub fn Band.least_time(self, thread_bytes: Int) -> F64 {
   bytes = F64(thread_bytes)
 
   // For each sample, once the scratch has outgrown that cache.
-  (own_miss, shared_miss) = if @tiling.method is :buffered { (0.03, 0.02) } else { (0.005, 0.045) }
-  miss_time = own_miss * overflow(bytes, own_cache_bytes)
-    + shared_miss * overflow(bytes * F64(@tiling.threads), shared_cache_bytes)
-  @work + @samples * miss_time + scratch_byte_time * bytes
+  (own_miss, shared_miss) = if @tiling.method is :buffered {
+    costs.buffered_cache_misses
+  } else {
+    costs.streamed_cache_misses
+  }
+
+  miss_time = own_miss * overflow(bytes, costs.own_cache_size)
+    + shared_miss * overflow(bytes * F64(@tiling.threads), costs.shared_cache_size)
+  @work + @samples * miss_time + costs.scratch_byte * bytes
 }
 
 // What a pass takes beside its bands, to get the memory for its picture. For the output, that's the
 // same in every plan.
 pub fn of_storing(picture: Shape, threads: Int) -> F64 {
-  stored_byte_time * F64(picture.sample_count()) / F64(min(threads, picture.height))
+  costs.stored_byte * F64(picture.sample_count()) / F64(min(threads, picture.height))
 }
 
 // Goes from 0 for bytes that fit in the cache, to 1 for twice as many.
@@ -118,12 +112,13 @@ fn Extent.cut_to(self, shape: Shape) -> Extent {
 
 // The processor can't fetch ahead for the rows of a tall tile, so each starts with a wait.
 fn row_waits(tile: Tile, picture: Shape) -> F64 {
-  if tile.height <= 32.0 or F64(picture.sample_count()) <= shared_cache_bytes { return 0.0 }
-  0.04 * tile.height * min(tile.width * F64(picture.channels), 512.0)
+  is_cached = F64(picture.sample_count()) <= costs.shared_cache_size
+  if is_cached or tile.height <= costs.max_prefetched_rows { return 0.0 }
+  row_bytes = tile.width * F64(picture.channels)
+  costs.awaited_byte * tile.height * min(row_bytes, costs.max_awaited_bytes)
 }
 
-// The time for a buffered step to make its part of one tile. A box blur starts by adding up a whole
-// square's rows, and pads each row to its full halo, even beyond the picture.
+// The time for a buffered step to make its part of one tile.
 fn step_time(step: Step, part: Extent) -> F64 {
   (footprint, channels) = (step.filter.footprint(), F64(step.shape.channels))
   (scale, halo) = (F64(footprint.scale), F64(footprint.halo))
@@ -134,53 +129,70 @@ fn step_time(step: Step, part: Extent) -> F64 {
 
   (row, source_row) = (part.width * channels, source.width * channels)
   pictures = F64(step.sources.count(from => from.place is not :step(_)))
-  var start_time = 19.0 + pictures * read_time * source_row * source.height
+  var start_time = costs.step_tile + pictures * costs.read_byte * source_row * source.height
   row_time = match step.filter {
-    :blur(_) => 22.0 + (halo + 1.0) * (tap_time(source_row) + tap_time(row))
-    :sharpen(_, _) => 22.0 + (halo + 1.0) * (tap_time(source_row) + tap_time(row)) + 0.145 * row
+    :blur(_) => gaussian_row_time(halo, source_row, row)
+    :sharpen(_, _) => gaussian_row_time(halo, source_row, row) + costs.sharpened_sample * row
     :box_blur(_) => {
-      start_time += 0.047 * (2.0 * halo + 1.0) * source_row
+      start_time += costs.box_starting_sample * (2.0 * halo + 1.0) * source_row
       padded = row + 2.0 * halo * channels
-      0.19 * row + 0.28 * padded + 0.5 * (padded - source_row)
+      costs.box_result_sample * row
+        + costs.box_padded_sample * padded
+        + costs.box_repeated_sample * (padded - source_row)
     }
-    :shrink(2) => 0.1 * row
-    :shrink(_) => scale * (5.3 + 0.068 * source_row) + 0.38 * source_row
+    :shrink(2) => costs.halved_sample * row
+    :shrink(_) => scale * (costs.shrink_source_row + costs.shrink_source_sample * source_row)
+      + costs.shrink_column_sum * source_row
     :blend(_) | :crop(_) => 0.0
   }
 
-  start_time + part.height * (9.0 + 0.015 * row + row_time)
+  start_time + part.height * (costs.step_row + costs.step_sample * row + row_time)
 }
 
-// One of a Gaussian's weights, on a row of this many samples. A short row gets narrower vectors.
+// Each weight is used down the source's columns, and then along the row.
+fn gaussian_row_time(halo: F64, source_row: F64, row: F64) -> F64 {
+  costs.gaussian_row + (halo + 1.0) * (tap_time(source_row) + tap_time(row))
+}
+
+// One of a Gaussian's weights, on a row of this many samples. A row's last block overlaps the one
+// before it, by half on average.
 fn tap_time(row: F64) -> F64 {
-  if row >= 128.0 {
-    0.0186 * (row + 64.0)
-  } else if row >= 16.0 {
-    0.04 * (row + 8.0)
+  (wide, narrow) = (F64(gaussian.wide_block), F64(gaussian.narrow_block))
+  if row >= wide {
+    costs.wide_block_tap * (row + wide / 2.0)
+  } else if row >= narrow {
+    costs.narrow_block_tap * (row + narrow / 2.0)
   } else {
-    0.54 * row
+    costs.single_tap * row
   }
 }
 
-// The time for a station to make one channel of its part of a tile. A wide blur and a box blur
-// first take in the rows of their halo.
+// The time for a station to make one channel of its part of a tile. The tile is streamed `sweeps`
+// times, which is once unless it goes by channel.
 fn plane_time(station: Station, part: Extent, sweeps: F64) -> F64 {
-  // Most work is done in whole blocks, and whole batches of rows.
-  (width, height) = (part.width + 48.0, part.height + 3.0)
+  (width, height) = (part.width + costs.extra_columns, part.height + costs.extra_rows)
   footprint = station.work.footprint()
   (scale, halo) = (F64(footprint.scale), F64(footprint.halo))
   work_time = match station.work {
-    :fetch(_) => sweeps * read_time * part.width * part.height
-    :blur(taps) if taps.is_wide() => halo * (0.0096 * height * (width + halo) + 15.0)
-    :blur(_) => 0.043 * height * width
-    :box_blur(radius) if radius <= box_rows.max_narrow_radius =>
-      0.044 * (height + 2.0 * halo) * (width + halo) + 18.0 * halo
-    :box_blur(_) => (0.165 * height + 0.094 * halo) * (width + 2.0 * halo)
-    :shrink(factor) if factor <= 4 => 0.033 * scale * scale * part.height * width
-    :shrink(_) => part.height * scale * (3.6 + part.width * (0.42 + 0.065 * scale))
-    :crop(_) | :unchanged => 0.01 * height * width
+    :fetch(_) => sweeps * costs.read_byte * part.width * part.height
+    :blur(taps) if taps.is_wide() =>
+      halo * (costs.wide_blur_tap * height * (width + halo) + costs.wide_blur_halo_row)
+    :blur(_) => costs.narrow_blur_sample * height * width
+    :box_blur(radius) if radius <= box_rows.max_narrow_radius => costs.narrow_box_sample
+        * (height + 2.0 * halo) * (width + halo)
+      + costs.narrow_box_halo_row * halo
+    :box_blur(_) =>
+      (costs.wide_box_sample * height + costs.wide_box_halo_sample * halo) * (width + 2.0 * halo)
+    :shrink(factor) if factor <= shrink_rows.max_small_factor =>
+      costs.small_shrink_sample * scale * scale * part.height * width
+    :shrink(_) => {
+      square_row_time = costs.steep_shrink_square_row + costs.steep_shrink_sample * scale
+      part.height * scale * (costs.steep_shrink_row + part.width * square_row_time)
+    }
+    :crop(_) | :unchanged => costs.copied_sample * height * width
   }
 
-  mix_time = if station.mix.is_needed() { 0.02 * width } else { 0.0 }
-  work_time + height * (mix_time + 9.0 + 8.0 * sweeps / F64(station.shape.channels))
+  mix_time = if station.mix.is_needed() { costs.mixed_sample * width } else { 0.0 }
+  shared_time = costs.station_row * sweeps / F64(station.shape.channels)
+  work_time + height * (mix_time + costs.station_plane_row + shared_time)
 }

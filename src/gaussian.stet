@@ -7,6 +7,10 @@ import ./view { View, repeat_edges }
 pub const max_sigma = 16
 const total_weight = 256
 
+// How many samples are blurred at once, in a row that has at least that many.
+pub const wide_block = 128
+pub const narrow_block = 16
+
 // weights[d] is the share of each pixel that's d away from the center.
 pub data Kernel { weights: List<u16> }
   where 1 <= weights.size <= 128,
@@ -97,10 +101,10 @@ fn blur_down(weights: [u16], rows: Rows, edit line: [u16]) {
     and rows.last + line.size <= rows.samples.size
   claim never panics
 
-  if line.size >= 128 {
-    down_in_blocks<128>(weights, rows, edit line)
-  } else if line.size >= 16 {
-    down_in_blocks<16>(weights, rows, edit line)
+  if line.size >= wide_block {
+    down_in_blocks<wide_block>(weights, rows, edit line)
+  } else if line.size >= narrow_block {
+    down_in_blocks<narrow_block>(weights, rows, edit line)
   } else {
     down_in_blocks<1>(weights, rows, edit line)
   }
@@ -112,10 +116,10 @@ fn blur_across(weights: [u16], line: [u16], channels: Channels, edit row: [u8]) 
     and line.size >= row.size + 2 * (weights.size - 1) * channels
   claim never panics
 
-  if row.size >= 128 {
-    across_in_blocks<128>(weights, line, channels, edit row)
-  } else if row.size >= 16 {
-    across_in_blocks<16>(weights, line, channels, edit row)
+  if row.size >= wide_block {
+    across_in_blocks<wide_block>(weights, line, channels, edit row)
+  } else if row.size >= narrow_block {
+    across_in_blocks<narrow_block>(weights, line, channels, edit row)
   } else {
     across_in_blocks<1>(weights, line, channels, edit row)
   }

@@ -8,6 +8,9 @@ import ./blocks {
 }
 import ./ring { Batch, Window, batch_rows, overread }
 
+// Up to this factor, a square's row fits in one lane of a vector, and has loops of its own.
+pub const max_small_factor = 4
+
 // Returns the room for the columns' sums and the squares' sums.
 pub fn line_size(factor: Factor, width: Position, source_width: Position) -> Size {
   min(width * factor, source_width) + width
@@ -37,7 +40,8 @@ pub fn reduce(
     match if height == factor { factor } else { 0 } {
       2 => halve(source.row(top), source.row(top + 1), full_width, edit row)
       3 => shrink_small<3>(source, top, full_width, edit row)
-      4 => shrink_small<4>(source, top, full_width, edit row)
+      shrink_rows.max_small_factor =>
+        shrink_small<max_small_factor>(source, top, full_width, edit row)
       else => write_means(source, top, factor, height, edit line, edit row[..full_width])
     }
 
