@@ -1,5 +1,13 @@
 // The measured numbers behind estimate.stet. Each is in nanoseconds on one core, for one of the
 // things that its name ends with, unless its comment gives another unit.
+//
+// They were fitted to timed runs on the machine that README.md names. To fit a filter's again after
+// changing it:
+// 1. Build and run bench/costs.stet before and after the change. Another machine may be slower all
+//    round, which doesn't matter, since the planner only compares its estimates with each other.
+// 2. Adjust the filter's numbers until its estimates have changed as its times did. One large tile
+//    shows the cost of a sample, narrow tiles that of a row, and low tiles that of starting one.
+// 3. Run slow/limits.sh, which checks the plans that they lead to by the clock.
 
 // A byte of an input, a stored stage or the output.
 pub const read_byte = 0.03
