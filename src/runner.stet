@@ -136,20 +136,78 @@ fn run_pass(
   proved require room.has_buffers_for(pass, tiling)
   claim never panics
 
-  (need, target) = (pass.need(pictures.job), pass.target(pictures.job))
+  target = pass.target(pictures.job)
   height = band_height(target.height, tiling.threads)
-  band_size = height * target.row_size()
+  bands = Bands { height, size: height * target.row_size(), total: picture.size }
 
   // There are never more bands than threads, and each one's scratch is within its share of the
   // room.
-  holds(proof_only(picture.size <= tiling.threads * band_size))
-  picture.parallel_chunks(band_size, (start, edit band) => {
-    prove start < picture.size and picture.size == target.sample_count()
-    in_target = rows_of_band(target, height, start, band.size)
-    prove in_target.end + need.rows.start <= geometry.max_side
-    rows = in_target.moved(need.rows.start)
-    make_band(pass, tiling, Patch { ..need, rows }, pictures, room, edit band)
+  holds(proof_only(picture.size <= tiling.threads * bands.size))
+  make_bands(pass, tiling, pictures, room, bands, edit picture)
+}
+
+// A picture of `total` samples is cut into bands of `size` samples, which are `height` rows each.
+data Bands { height: Side, size: Size, total: Size } where size > 0
+
+spec fn Bands.can_be_made(self, pass: Pass, pictures: Pictures) -> Bool {
+  opaque
+
+  pictures.feed(pass.steps)
+    and @total == pass.target(pictures.job).sample_count()
+    and @size == @height * pass.target(pictures.job).row_size()
+}
+
+// Keep this loop by itself, with just this opaque fact about the pass. With the bands' arithmetic
+// in sight, the search for its proof can go on for over 15 minutes.
+fn make_bands(
+  pass: Pass,
+  tiling: Tiling,
+  pictures: Pictures,
+  room: ProofOnly<Room>,
+  bands: Bands,
+  edit picture: [u8],
+) {
+  proved require bands.can_be_made(pass, pictures) and picture.size == bands.total
+  proved require room.has_buffers_for(pass, tiling)
+  claim never panics
+
+  picture.parallel_chunks(bands.size, (start, edit band) => {
+    make_band(pass, tiling, pictures, room, bands, start, edit band)
   })
+}
+
+// Allocates a thread's scratch, and then either streams the band's tiles or buffers them.
+fn make_band(
+  pass: Pass,
+  planned: Tiling,
+  pictures: Pictures,
+  room: ProofOnly<Room>,
+  bands: Bands,
+  start: Size,
+  edit band: [u8],
+) {
+  proved require bands.can_be_made(pass, pictures) and room.has_buffers_for(pass, planned)
+  proved require start < bands.total and start % bands.size == 0
+  proved require band.size == min(bands.size, bands.total - start)
+  claim never panics
+
+  (need, target) = (pass.need(pictures.job), pass.target(pictures.job))
+  in_target = rows_of_band(target, bands.height, start, band.size)
+  prove in_target.end + need.rows.start <= geometry.max_side
+  patch = Patch { ..need, rows: in_target.moved(need.rows.start) }
+  prove pass.has_tile(patch, pictures.job) and band.size == pass.shape.cropped(patch).sample_count()
+
+  tiling = planned.cut_to(target)
+  if tiling.pipeline(pass) is some(pipeline) {
+    var scratch = StreamedScratch(pipeline, tiling.capacity(pass))
+    holds(proof_only(tiling.threads * scratch.bytes() <= room.bytes))
+    stream_band(pass, tiling, pipeline, patch, pictures, edit scratch, edit band)
+  } else {
+    proof jobs_take_no_more(pass, planned, tiling, pictures.job)
+    var scratch = BufferedScratch(BufferSizes.of(pass, tiling, pictures.job))
+    holds(proof_only(tiling.threads * scratch.bytes() <= room.bytes))
+    buffer_band(pass, tiling, patch, pictures, edit scratch, edit band)
+  }
 }
 
 // Returns the rows that these samples of the picture are in.
@@ -165,33 +223,6 @@ fn rows_of_band(shape: Shape, height: Side, start: Size, size: Size) -> Span {
   prove start == top * row_size and start / row_size == top
   prove start + size == bottom * row_size and (start + size) / row_size == bottom
   Span { start: start / row_size, end: (start + size) / row_size }
-}
-
-// Allocates a thread's scratch, and then either streams the band's tiles or buffers them.
-fn make_band(
-  pass: Pass,
-  planned: Tiling,
-  patch: Patch,
-  pictures: Pictures,
-  room: ProofOnly<Room>,
-  edit band: [u8],
-) {
-  proved require pictures.feed(pass.steps)
-  proved require pass.has_tile(patch, pictures.job)
-    and band.size == pass.shape.cropped(patch).sample_count()
-  proved require room.has_buffers_for(pass, planned)
-
-  tiling = planned.cut_to(pass.target(pictures.job))
-  if tiling.pipeline(pass) is some(pipeline) {
-    var scratch = StreamedScratch(pipeline, tiling.capacity(pass))
-    holds(proof_only(tiling.threads * scratch.bytes() <= room.bytes))
-    stream_band(pass, tiling, pipeline, patch, pictures, edit scratch, edit band)
-  } else {
-    proof jobs_take_no_more(pass, planned, tiling, pictures.job)
-    var scratch = BufferedScratch(BufferSizes.of(pass, tiling, pictures.job))
-    holds(proof_only(tiling.threads * scratch.bytes() <= room.bytes))
-    buffer_band(pass, tiling, patch, pictures, edit scratch, edit band)
-  }
 }
 
 // This and buffer_band are apart from make_band so that they can claim to allocate nothing.

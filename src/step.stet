@@ -49,6 +49,8 @@ pub spec fn Step.is_served_by(self, steps: [Step], count: Int) -> Bool {
 
 // The steps can make any tile of a picture that has this shape.
 pub spec fn can_make(steps: [Step], shape: Shape) -> Bool {
+  opaque  // The proof of runner.stet's make_bands doesn't end without this.
+
   steps.size > 0
     and steps[steps.size - 1].shape == shape
     and steps[steps.size - 1].reach == geometry.same_pixels
