@@ -1,31 +1,70 @@
 # tilechain
-Runs a whole chain of image filters tile by tile across threads, within a limit on scratch memory. You describe a graph of blurs, sharpens, shrinks, blends and crops. The planner works backward to find the halo that each tile needs, and decides which stages to recompute for each tile and which to store whole. The pixels are exactly those of running each filter over the whole picture in turn. A plan can also make [just a region](#regions), so a picture needn't fit in memory.
+This Stet package runs a chain of image filters on giant pictures, quickly and in little memory. Applying ten filters one at a time would write ten giant temporary pictures. Here you describe all of the blurs, sharpens, shrinks, blends and crops first, and several threads then take one small tile of the picture at a time through all of them. The pixels are exactly those that you'd get by running each filter over the whole picture in turn.
 
-Add it with `stet add PATH/TO/THIS/FOLDER local/tilechain`, and then:
+## Filtering a picture
+Add the package to your project with `stet add PATH/TO/THIS/FOLDER local/tilechain`. Then describe your filters in a `Graph`, make a `Plan` for it, and run that plan on your picture's bytes.
+
+A plan takes a limit on its *scratch*, which is the working memory that a run uses beside your input and output. If the filters can't be run within the limit, `Plan` fails before any work starts, and tells you a limit that is enough.
 
 ```stet
 import local/tilechain { Graph, Plan }
 
 fn main() {
   var graph = Graph.new()
-  photo = graph.input(width: 4000, height: 3000, channels: 3)
+  photo = graph.input(width: 4000, height: 3000, channels: 1)
   soft = graph.blend(photo, graph.blur(photo, sigma: 2.0), percent: 50)
   output = graph.sharpen(graph.shrink(soft, factor: 2), sigma: 1.0, percent: 80)
 
-  // A chain that can't be fitted fails here, with a limit that would be enough.
   plan = Plan(graph, output, scratch_limit: 4 << 20, threads: 4)
-  Console.print("{plan}")  // This shows the passes, tiles and halos.
+  Console.print("{plan}")
 
-  samples = List.filled(photo.shape.sample_count(), u8(200))
+  // This gray picture is dark on the left, and light on the right.
+  samples = List.filled_by(4000 * 3000, i => if i % 4000 < 2000 { u8(40) } else { 200 })
   pixels = plan.run([samples[..]])
-  Console.print("{plan.shape} starts with {pixels[0]}")
+  Console.print("across the edge: {pixels[997..1003].map(pixel => Int(pixel))}")
 }
 ```
 
-demo/main.stet draws a picture, filters it and saves demo.ppm. Build it with `stet build demo/main.stet -o tmp/demo`, and run `tmp/demo`.
+It prints the plan, and then six pixels of the result:
+
+```text
+431392 bytes of scratch
+output 2000x1500x1 in 1000x375 tiles on 4 threads, streamed
+  blur 4000x3000x1, halo 6
+  blend 4000x3000x1, halo 6
+  shrink 2000x1500x1, halo 3
+  sharpen 2000x1500x1, halo 0
+across the edge: [39, 37, 43, 197, 204, 202]
+```
+
+Each filter's result is called a *stage*, and the plan has a line for each. A filter such as the sharpen reads the pixels around the one that it makes, so the stages before it have to make an extra border around each tile. That border is the *halo*, and the plan gives its width in pixels.
+
+This plan has one *pass* over the picture, which makes every stage afresh for each tile. Where the halos are wide, it can be better to *store* a stage whole, in a pass of its own. The planner decides that for you.
+
+For a picture to look at, build the demo with `stet build demo/main.stet -o tmp/demo`, and run `tmp/demo`, which saves demo.ppm. If your picture doesn't fit in memory, you can make the output one rectangle, or [*region*](#regions), at a time.
+
+## What's proved, and what's only tested
+Stet's compiler proves these for every graph, tile size and thread count:
+- **A run always finishes, and never panics,** unless the machine runs out of memory.
+- **A run keeps to your limits** on scratch and threads, going by the bytes that it asks for. A thread allocates nothing as it works through its tiles.
+- **A tile has all the pixels that its filters need.** Those are made before they're read, and kept until they have been. The proof takes from the code how far each filter reaches. For speed, some filters also load pixels that they don't need.
+- **A region needs no more of an input** than the smallest rectangle that holds what those filters need, and that rectangle is always enough.
+- **A call is refused exactly when one of the reasons on this page applies.** A refused call leaves your graph and your output as they were, and one that a graph accepts adds just what you asked for.
+- **The limit in a refusal gets a plan, and no smaller one does,** for the same tile and largest region. For a large graph, it can still be many times more than the best plan would need.
+- **Planning always ends.**
+- **Single steps of the arithmetic are exact.** A blend or a sharpen is right given its two samples, and the mean of a box blur or a shrink is rounded correctly given its sum. One formula for shrinking by 2 is only tested, and so are the sums themselves and all of a Gaussian blur.
+
+These are only tested:
+- **The pixels are right,** whole or in a region, and nothing outside the needed rectangles affects them. The tests compare random graphs, tiles, threads and stored stages with the short, slow filters in testing/plain.stet.
+- Each filter reaches as far as [Regions](#regions) says, and you get the first of several refusals that apply. For a crop, both of these are proved.
+- Building a graph and planning don't panic, so what's proved of those is about the calls that return.
+- The runtime allocates no more than a run counts, a stored stage is counted for no longer than it's needed, and each pass gets the tile that you fixed.
+- The promises under [Limits and speed](#limits-and-speed) hold. The tests of time go by the planner's estimates, and only slow/limits.sh goes by the clock. The other times on this page, and the allowances for memory beyond the limit, are just measurements.
+
+The planner's search for the fastest plan isn't proved. Its answer is checked against your limit on every call, and if it didn't fit, you'd get a plan that's proved to.
 
 ## Pictures and filters
-A picture is bytes, row by row from the top with no gaps, and with each pixel's 1 to 4 channels side by side. Its width and height can each be up to 4,194,304. Each channel is filtered by itself, so premultiply alpha first. All rounding is to the nearest integer, with halves going up.
+A picture is a list of bytes, or *samples*, row by row from the top with no gaps, and with each pixel's 1 to 4 channels side by side. Its width and height can each be up to 4,194,304. Each channel is filtered by itself, so premultiply alpha first. All rounding is to the nearest integer, with halves going up.
 
 | Call on a Graph | Each sample of the result |
 |-|-|
@@ -37,15 +76,11 @@ A picture is bytes, row by row from the top with no gaps, and with each pixel's 
 | `blend(first, second, percent)` | Is that percent of the second picture and the rest of the first. Both have to have the same shape. |
 | `crop(source, Rectangle(left, top, width, height))` | Is the source's, unchanged: the pixel at (x, y) is its pixel at (left + x, top + y). The result has that width and height, and the source's channels. |
 
-Blurs and sharpens repeat a picture's edge pixels beyond its edges. The Gaussian's weights are whole 256ths: the bell is sampled at each whole distance, the share of each tail is rounded to 256ths, and a weight is the difference between two neighboring tails. testing/plain.stet has all of this as short, slow code.
+Blurs and sharpens repeat a picture's edge pixels beyond its edges. The Gaussian's weights are whole 256ths: the bell is sampled at each whole distance, the share of each tail is rounded to 256ths, and a weight is the difference between two neighboring tails.
 
-A crop is a picture like any other, so a blur after it repeats the crop's edges, and a blur before it reads beyond them. It's never trimmed to fit. It's refused with the first that applies of `:unknown_node` for a source from another graph, `:empty_crop` for a width or height below 1, and `:crop_outside(source_shape)`.
+A crop is a picture like any other, so a blur after it repeats the crop's edges, and a blur before it reads beyond them. It's never trimmed to fit. It's refused with the first that applies of `:unknown_node`, `:empty_crop` for a width or height below 1, and `:crop_outside(source_shape)`.
 
-**Small crops can be as far apart as you like.** In a limit with room for them and their halos, the planner stores the crops and makes nothing between them. Blending 256 × 256 corners of a filtered 24,000 × 16,000 picture takes 1 ms.
-
-**Give large crops that are far apart a source each, unless it's an input.** If they share a filtered picture, a tile makes all of it that's between them, or else a crop is stored, so they needn't fit in a small limit. Blending opposite quarters of one 40,000 × 37,000 blur needs 371 MB (371,077,512 bytes), but if you call `blur` once for each, it streams in 4 MiB. The same goes for blending a crop and a shrink of one filtered picture, and for small, distant crops of such blends.
-
-A node belongs to the graph that returned it. Another graph refuses it with `:unknown_node`, unless both were built alike up to that node, so that it means the same picture in each.
+Each call returns a `Node`, which names its picture. Another graph refuses that with `:unknown_node`, unless both were built alike up to that node, as told by a 64-bit hash.
 
 ## Plans
 | Call | What it does |
@@ -55,29 +90,14 @@ A node belongs to the graph that returned it. Another graph refuses it with `:un
 | `plan.run_into(inputs, edit output)` | Writes them into a picture that you already have. |
 | `plan.shape`, `plan.scratch_bytes` | The output's shape, and the most scratch that a run holds at once. |
 
-A call that's refused fails with a `Problem`, and changes nothing. A plan can be run any number of times.
+A call that's refused fails with a `Problem`. A plan needs at least one thread, and a tile of at least one pixel. A run needs the right number of inputs, and pictures of the right sizes. You can run a plan any number of times.
 
-- **Scratch** is all that the threads use for their tiles, plus the stages that are stored. Your inputs and output don't count, and nor do the plan, the lists' headers, a region's rectangle for each stage, the threads' stacks or memory that the allocator keeps after it's freed.
-- **The limit is on scratch, and the process can grow by more.** Beyond your pictures and `scratch_bytes`, allow 10 MiB for a plan that stores no stage, and **100 MiB for one that does,** which prints a line that starts with `store`. Its passes free blocks of different sizes, which the allocator may keep, so it can grow again in later runs. For example, take an 8,000 × 6,000 RGBA input through box blurs of 1,000 and 300, a shrink by 2, and box blurs of 300, 300, 300 and 500. In a limit of 96 MiB it has 95 MiB of scratch, and the process grows by 98 MiB in one run and by 147 MiB in seven. These allowances are measured, and nothing enforces them. In 400 plans with up to 900 MiB of scratch, the most was 6 MiB extra without stored stages, and 75 MiB with them.
-- **`threads` is a maximum.** Each takes a band of rows. A plan uses fewer if larger tiles are a better use of the memory. Pass no more than you have cores, since the planner counts on each: on 4 cores, a plan for 1,000 threads ran 6 times slower than one for 4.
-- **`:does_not_fit(shortage)`** has `shortage.needed`, the least limit that gets a plan, on any number of threads. No choice of stored stages needs less, for up to 100 filters without branches or 13 in any graph. In a larger graph the search may have to drop some choices and miss a leaner plan, so a limit can be refused though it's as large as another plan's `scratch_bytes`.
+`threads` is a maximum, and a plan uses fewer if larger tiles are a better use of the memory. Pass no more than you have cores, since the planner counts on having a core for each.
 
-### Choosing a limit
-**Allow well over what a refusal asks for.** A limit near the least one means tiny tiles, and the refusal's text warns of that. Blur a 4,000 × 3,000 RGB input with sigma 2, and blend its crops (0, 0, 3950, 2950) and (50, 50, 3950, 2950), on 4 threads:
-
-| Limit | 8,187 bytes, the least | 16 KiB | 32 KiB | 128 KiB | 1 MiB | 64 MiB |
-|-|-|-|-|-|-|-|
-| `run_into` | 50 s | 250 ms | 35 ms | 7 ms | 4 ms | 3 ms |
-
-So start from four times `needed`, plus 1 MiB for each thread. For three in four random graphs, that's estimated to take at most 1.3 times as long as with no limit. The others gain from more, a few by ten times.
-
-**A larger limit doesn't make a job much slower.** With the same graph, threads, tile and largest region, a run takes at most twice as long as in any smaller limit, plus 20 ms. That promise stops in three places:
-- **It's for up to 16 filters in any graph, or 40 without branches.** Crops and blends count as filters. In a larger graph the planner drops some choices of stored stages, to keep planning quick. By its own estimates, some limit was then over twice as slow as a smaller one for 1 of 600 random graphs with 50 filters, and 2 of 300 with 100. Nothing bounds by how much.
-- **It rests on estimates** that were fitted to the machine under [Speed](#speed), with a free core for each thread. On another processor, two plans that are estimated alike can differ by more.
-- **It's for regions of about the largest size.** A plan isn't chosen for much smaller ones, so give a preview a plan of its own.
+A printed plan says how each pass makes its tiles, which never changes the pixels. Most are *streamed*, which takes a tall strip through all the filters a few rows at a time. With wide halos they may be *streamed by channel*, so that a strip can be wider in the same memory. A pass that says neither is *buffered*: each filter finishes its part of the tile before the next one starts, which is usually slower.
 
 ## Regions
-A plan can make one region of the output from parts of the inputs, to preview a corner or to work through a picture that's larger than memory:
+A plan can make one region of the output from parts of the inputs, to preview a corner or to work through a picture that's larger than memory. This program takes about 300 MB, where a whole run would need 5.5 GB:
 
 ```stet
 import local/tilechain { Graph, Part, Plan, Rectangle }
@@ -107,7 +127,12 @@ fn main() {
 }
 ```
 
-That's demo/strips.stet. It takes 0.5 s, in a process of 312 MB, nearly all of which is one strip's input and output. A whole run needs 5.5 GB.
+It prints 19 lines, which begin with these:
+
+```text
+(0, 0, 20000, 1024) needs (0, 0, 40000, 2054), and starts with 0
+(0, 1024, 20000, 1024) needs (0, 2042, 40000, 2060), and starts with 14
+```
 
 A `Rectangle(left, top, width, height)` is in its own picture's pixels, counted from 0. A region is a rectangle of the output, and its pixels are exactly those of the whole output there.
 
@@ -120,83 +145,60 @@ A `Rectangle(left, top, width, height)` is in its own picture's pixels, counted 
 
 Working backward from the region, a blur or a sharpen grows the rectangle on every side by the distance of its farthest weight that isn't zero, and a box blur by its radius. A shrink multiplies it by its factor, a crop moves it by its left and top, and a blend needs it of both pictures, whatever the percent. At each stage it's cut to the picture, and a stage with several readers needs the smallest rectangle that holds all their needs.
 
-So a region needs one rectangle of each input, even if that input's crops are far apart and the rectangle is giant. To get small ones, declare the input once for each crop.
-
 The first of these refusals that applies is given:
 1. `:empty_region`, `:region_outside(output_shape)` or `:region_too_large(largest_region)`, which `needs` gives too. `Plan` gives the first for a largest region below 1, and a whole run gives the last on a plan for less.
 2. `:wrong_input_count(count)`, for the number of parts.
 3. Input by input, `:part_outside(input, shape)`, `:part_too_small(input, needed)` or `:wrong_input_size(input, size)`.
 4. `:wrong_output_size(size)`.
 
-## How a tile is made
-The planner picks a method for each pass, and a printed plan names it unless it's buffered. The pixels are the same either way.
+## Limits and speed
+### Choosing a limit
+A limit that's too small is refused with `:does_not_fit(shortage)`, and `shortage.needed` is the least limit that gets a plan, on any number of threads. **Start from four times that, plus 1 MiB for each thread,** since a limit near the least one means tiny tiles. One job took 50 s in its least limit of 8,187 bytes, 250 ms in twice that, and 4 ms in 1 MiB. About one graph in four gains from more still.
 
-- **Streamed** is the usual one (src/stream/). The tile is a tall strip, which is split into a plane for each channel and goes through all the filters a few rows at a time. Each filter keeps only a ring of the rows that its readers still need, so the work stays in the cache and a tile's height costs next to nothing.
-- **Streamed by channel** does that for one channel at a time, so that a strip can be wider in the same memory. It pays when the halos are wide.
-- **Buffered** has each filter make all of its part of the tile before the next one starts. It's usually several times slower, and is left for tiny tiles, for some wide box blurs and steep shrinks, and for a pass that needs one stage at two scales.
+No choice of stored stages needs less than `needed`, for up to 13 filters in any graph, or 100 without branches. In a larger graph the planner may miss a leaner choice, so it can refuse a limit that's as large as another plan's `scratch_bytes`.
 
-## Speed
-These times are from a 4-core AMD EPYC with AVX-512 and VNNI. Without AVX-512 the batch below takes twice as long, and with neither it's an estimated six times. ARM wasn't measured.
+**A larger limit doesn't make a job much slower.** With the same graph, threads, tile and largest region, a run takes at most twice as long as in any smaller limit, plus 20 ms. That promise stops in three places:
+- It's for up to 16 filters in any graph, or 40 without branches, counting crops and blends. Larger graphs rarely break it, but nothing bounds by how much.
+- It rests on estimates that were fitted to the machine under [Measured times](#measured-times), with a free core for each thread. On another processor, two plans that are estimated alike can differ by more.
+- It's for regions of about the plan's largest size, so give a small preview a plan of its own.
 
-bench/batch.stet plans and runs three chains of ten filters on three grainy pictures, on 4 threads, in limits of 64 MiB and 4 MiB. All 18 jobs take 0.7 s. The limit makes little difference, and no plan takes more than 16 MB of scratch.
+### Memory beyond the limit
+Scratch is all that the threads use for their tiles, plus the stages that are stored. It leaves out your pictures, the plan, the lists' headers, a region's rectangle for each stage, the threads' stacks and memory that the allocator keeps after it's freed.
 
-| Picture | Clean-up | Retouch, with wide halos | Overview |
+So beyond your pictures and `scratch_bytes`, **allow 10 MiB for a plan that stores no stage, and 100 MiB for one that does,** which prints a line that starts with `store`. That covers repeated runs, in which the process can keep growing for a while. These allowances are measured, and nothing enforces them.
+
+### Crops that are far apart
+**Small crops can be as far apart as you like, with one exception.** In a limit with room for them and their halos, the planner stores the crops and makes nothing between them. The exception is crops of a filtered picture that's been blended with itself at another scale or a distant place. The way around it is to give each side of that blend its own filters. For example, blend the middle of a 24,000 × 16,000 RGB blur with that blur's shrink by 2. Blending two opposite 256 × 256 corners of the result needs 288 MB, but only 197 KB if you call `blur` once for each side.
+
+**Give large crops that are far apart their own filters too.** If they share a filtered picture, a tile makes all of it that's between them, or else a crop is stored. Blending opposite quarters of one 40,000 × 37,000 RGB blur needs 371 MB, but with a blur for each, it runs in 4 MiB. The same goes for blending a crop and a shrink of one filtered picture.
+
+Distant crops of an input take little scratch. But a region needs one rectangle of each input, which holds all that's between them. To get small rectangles, declare the input once for each crop.
+
+### Measured times
+These are from 4 threads on an AMD EPYC with AVX-512 and VNNI. A run takes twice as long without AVX-512, and an estimated six times with neither. ARM wasn't measured.
+
+| Ten filters | Picture | Limit | Time |
 |-|-|-|-|
-| 12,000 × 8,400 RGB | 40 ms | 76 ms | 10 ms |
-| 9,000 × 6,000 RGBA | 29 ms | 57 ms | 8 ms |
-| 20,000 × 15,000 gray | 37 ms | 68 ms | 9 ms |
+| With narrow halos | 12,000 × 8,400 RGB | 8 MiB | 40 ms, against 180 ms one at a time |
+| With wide halos | 12,000 × 8,400 RGB | 4 to 64 MiB | About 80 ms |
+| With narrow halos | 40,000 × 37,000 RGB | 8 MiB | 0.9 s, against 8.2 s one at a time |
 
-bench/main.stet compares the clean-up with running one filter at a time, on an RGB picture:
+Full-width strips of 1,024 rows usually take up to 1.2 times as long as a whole run. But a run keeps nothing for the next, so each strip makes its own halo again. **If the halos add up to more than about 150 of the output's rows, use taller strips,** or they can take over twice as long.
 
-| Picture | As one chain, in 8 MiB | The same on one thread | One filter at a time, with the same loops on 4 threads |
-|-|-|-|-|
-| 12,000 × 8,400 (300 MB) | 0.04 s | 0.15 s | 0.18 s |
-| 40,000 × 37,000 (4.4 GB) | 0.9 s | 2.9 s | 8.2 s |
+Planning takes about 0.2 ms for ten filters, 10 to 100 ms for a hundred, and half a second for 1,000. A refusal or a limit near the least can take several times that. Many long branches are worse still: refusing 400 such filters took 2 s, and 2,400 took 13 minutes. A graph that held 131,072 of the largest pictures at once would overflow the planner's totals.
 
-bench/strips.stet makes the batch in full-width strips of 1,024 rows, on plans for that size. Each job takes 1.0 to 1.2 times as long as its whole run. But every strip, and each thread's band of it, makes its own halo again. So on a 16,000 × 16,000 RGB picture with no shrink, three box blurs take 1.6 times as long in such strips at radius 20, 2.1 times at radius 100 and up to 3.8 times at radius 300. **If the halos add up to more than about 150 of the output's rows, use taller strips.**
+## Working on the package
+A change has to pass `stet prove --thorough`, and then `stet test --thorough --scripts`. NOTES.md has the rules that it has to keep.
 
-A crop costs about one copy within the cache. On the 40,000 × 37,000 picture, a blur with sigma 2 takes 0.8 to 0.9 s, with or without a crop to 39,000 × 36,000 before or after it. Cropped to 256 × 256 it takes 0.2 ms, since a run makes only what the output needs.
-
-Planning takes about 0.2 ms for ten filters, 10 ms for a hundred, 0.1 s for 300 and half a second for 1,000. With many branches, 17 to 100 filters can take 50 to 100 ms. A refusal or a limit near the least can take several times that, and many long branches are worse still: refusing 400 such filters took 2 s, and 2,400 took 13 minutes.
-
-## What's proved, and what isn't
-A run is proved to finish, and to keep to your limit on scratch. **That its pixels are right is only tested,** apart from the steps below. Nothing is proved about how long a plan takes to make or to run.
-
-A filter's *footprint* is the pixels that it reads to make a part of its result. The proofs take each footprint's size from the code, and that those sizes are the ones under [Regions](#regions) is only tested, except for a crop's.
-
-**Proved about a run,** of the whole output or a region, for every graph, tile size, thread count and method:
-- It never panics, and it always ends. Running out of memory is outside the proof.
-- `run` and `run_into` fail exactly when the plan is for less than the whole output, a picture has the wrong size or the number of inputs is wrong, and `run_into` then leaves the output alone.
-- `needs`, `run_region` and `run_region_into` fail exactly when one of their refusals above applies, and the last then leaves the output alone. A part never has to cover more than `needs` gave. Which refusal you get is only tested.
-- Of each stage and input, a region needs just the smallest rectangle that holds the footprints of the filters that read it. Wherever the region is, that's no more than the plan allowed for.
-- During each pass, the stored pictures and every thread's buffers, rings and lines add up to no more than `scratch_bytes`. That counts the bytes that the run asks for. How many the runtime takes for them is only tested.
-- Working through a band's tiles allocates nothing.
-- All through the graph, a filter's footprint is inside what it's given: a tile with its halo, a part of an input or a stored stage. A stored stage or a tile buffer is kept until its last reader has run.
-- Each buffer, ring and line is large enough for any tile, and no two rings overlap.
-- When a streamed filter asks for a row of its footprint, that row has been made and is still in its source's ring, in the slot that it was written to. For speed, the filters also load some samples beyond the footprint. That those don't affect a result is only tested.
-
-**Proved about the arithmetic,** buffered and streamed:
-- Given its two samples, each sample of a blend or a sharpen equals the definition above.
-- Given its sum, each mean of a box blur or a shrink is rounded as defined. A streamed box blur with a radius of 4 to 26 updates its means row by row instead, and each update is exact, given how much the sum changed. A buffered shrink by 2 has its own formula, which is only tested.
-- A crop moves the needed rectangle by just its left and top. A buffered crop copies each row unchanged from the right place. A streamed crop, which is the usual kind, is only tested.
-- The proofs stop at those steps. Finding the samples and adding up the sums is only tested, and so is all of a Gaussian blur.
-
-**Proved about graphs and planning:**
-- A graph accepts a call exactly when its sizes and settings are in the ranges above and its nodes are the graph's own, as told by a hash. A refused call leaves it as it was, and one that's accepted adds just the input or the filter that you asked for. A crop gets the first of its refusals that applies.
-- `Plan` refuses a node from another graph, an empty tile or largest region, or fewer than one thread. Any other call is refused only for its limit.
-- A plan's `scratch_bytes` is within your limit, and no pass has more threads than you allowed.
-- Once a chain has been refused, it gets a plan exactly when the limit is at least the refusal's `needed`, if the tile and the largest region are the same. That doesn't mean that it can't be done in less: for a large graph, `needed` can be many times too high.
-- Planning always ends. That planning and building a graph don't panic is only tested, so the rules in this list are about the calls that return.
-
-**Only tested:**
-- That the pixels equal the plain filters', on random graphs with settings from all over their ranges, and with random tiles, methods, thread counts and stored stages. This is what covers the filters' loops, the Gaussian's weights, and that each filter is given the right pictures in the right order. test/built.sh does it with vector instructions and real threads. It also compares streamed tiles with buffered ones, on large pictures and on the whole batch.
-- That a region's pixels equal the whole output's, and that nothing outside the needed rectangles affects them. That's tested in the same ways, from random parts whose other samples are spoiled. `needs` is compared with testing/regions.stet.
-- That a small region allocates little on a plan for a large picture.
-- That a larger limit isn't much slower, and that small crops don't cost more on a larger picture. The tests go by the planner's estimates, on random graphs. slow/limits.sh, which isn't run with them, compares limits by the clock. Other times are only measured, and no test holds them to a limit.
-- That the runtime allocates no more than is counted, on random graphs. Those with crops are tested only as regions.
-- That a stored stage is counted for no longer than it's needed.
-- That no choice of stored stages fits in less than `needed`. That's tested against every choice in graphs of up to 15 filters, and against the planner's own plans for up to 25 without branches.
-- That each pass gets the tile that you fixed.
-- That planning doesn't panic, up to the largest pictures, settings and thread counts. Its other totals are Ints, which a graph would overflow by holding 131,072 of the largest pictures at once.
-
-No rule rests on a check at run time. The code still has guards on indexes and sums, and those in a run are proved never to fail.
+| Where | What's there |
+|-|-|
+| tilechain.stet | This lists all that a user can import. |
+| src/ | The code starts at plan.stet, which plans with planner.stet and runs with runner.stet. A module's own tests are beside it. |
+| src/stream/, src/buffered/ | These are the two ways to make a tile. |
+| Each proofs/ under src/ | These hold the lemmas. What's promised, and the terms that it's stated in, stay with the code. |
+| proofs/found/ | Stet saves its slow proofs here. Commit them. |
+| tests/ | These test crops and regions through the public calls, as tilechain.tests does the rest. |
+| testing/ | This has the slow models and helpers that tests share, and two programs that test/built.sh runs. |
+| test/ | `stet test --scripts` runs these scripts, which try optimized builds on real threads, and this page's examples. |
+| slow/ | This script takes minutes, so run it by hand after changing the planner. |
+| bench/, demo/ | These are the benchmarks and the demo. |
