@@ -52,14 +52,14 @@ Stet's compiler proves these for every graph, tile size and thread count:
 - **A call is refused exactly when one of the reasons on this page applies.** A refused call leaves your graph and your output as they were, and one that a graph accepts adds just what you asked for.
 - **The limit in a refusal gets a plan, and no smaller one does,** for the same tile and largest region. For a large graph, it can still be many times more than the best plan would need.
 - **Planning always ends.**
-- **Single steps of the arithmetic are exact.** A blend or a sharpen is right given its two samples, and the mean of a box blur or a shrink is rounded correctly given its sum. One formula for shrinking by 2 is only tested, and so are the sums themselves and all of a Gaussian blur.
+- **Single steps of the arithmetic are exact.** A blend or a sharpen is right given its two samples, and the mean of a box blur or a shrink is rounded correctly given its sum. One formula for shrinking by 2 is only tested, and so are the sums themselves, all of a Gaussian blur and the usual way that a crop copies its rows.
 
 These are only tested:
 - **The pixels are right,** whole or in a region, and nothing outside the needed rectangles affects them. The tests compare random graphs, tiles, threads and stored stages with the short, slow filters in testing/plain.stet.
 - Each filter reaches as far as [Regions](#regions) says, and you get the first of several refusals that apply. For a crop, both of these are proved.
 - Building a graph and planning don't panic, so what's proved of those is about the calls that return.
 - The runtime allocates no more than a run counts, a stored stage is counted for no longer than it's needed, and each pass gets the tile that you fixed.
-- The promises under [Limits and speed](#limits-and-speed) hold. The tests of time go by the planner's estimates, and only slow/limits.sh goes by the clock. The other times on this page, and the allowances for memory beyond the limit, are just measurements.
+- The promises under [Limits and speed](#limits-and-speed) hold. The least limit is tested against every choice of stored stages for up to 15 filters, and against the planner's own plans for up to 25 without branches. The tests of time go by the planner's estimates, and only slow/limits.sh goes by the clock. The other times on this page, and the allowances for memory beyond the limit, are just measurements.
 
 The planner's search for the fastest plan isn't proved. Its answer is checked against your limit on every call, and if it didn't fit, you'd get a plan that's proved to.
 
@@ -94,7 +94,7 @@ A call that's refused fails with a `Problem`. A plan needs at least one thread, 
 
 `threads` is a maximum, and a plan uses fewer if larger tiles are a better use of the memory. Pass no more than you have cores, since the planner counts on having a core for each.
 
-A printed plan says how each pass makes its tiles, which never changes the pixels. Most are *streamed*, which takes a tall strip through all the filters a few rows at a time. With wide halos they may be *streamed by channel*, so that a strip can be wider in the same memory. A pass that says neither is *buffered*: each filter finishes its part of the tile before the next one starts, which is usually slower.
+A printed plan says how each pass makes its tiles, which never changes the pixels. Most are *streamed*, which takes a tall strip through all the filters a few rows at a time. With wide halos they may be *streamed by channel*, so that a strip can be wider in the same memory. A pass that says neither is *buffered*: each filter finishes its part of the tile before the next one starts. That's usually slower, and is left for tiny tiles, some wide box blurs and steep shrinks, and a pass that needs one stage at two scales.
 
 ## Regions
 A plan can make one region of the output from parts of the inputs, to preview a corner or to work through a picture that's larger than memory. This program takes about 300 MB, where a whole run would need 5.5 GB:
